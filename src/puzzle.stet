@@ -1,0 +1,52 @@
+// A puzzle's pegs, links and size rules. A disk is known by its size, from 1 up, and a peg by its
+// place in the list of pegs.
+
+// Every disk takes at least one bit of a 64-bit word.
+pub const max_disks = 64
+
+pub type DiskCount = Int where 1 <= it <= max_disks
+
+// `holds` has the disks that may be on this peg.
+pub data Peg { name: Text, holds: Set<Int> }
+
+// A disk may be moved along a link in this direction only.
+pub data Link { from: Size, to: Size }
+
+// The disks on each peg, from the bottom up.
+pub type Position = List<List<Int>>
+
+pub data Puzzle {
+  pegs: List<Peg>,
+  disks: DiskCount,
+  links: Set<Link>,
+  overhang: Size,  // how many sizes larger a disk may be than any disk beneath it
+  gaps: Set<Int>,  // the differences in size that two disks may have if they touch
+  start: Position,
+}
+
+// Why a disk can't go on a peg. `below` is the disk that's in the way.
+pub type Refusal = not_held | too_large(below: Int) | wrong_gap(below: Int)
+
+pub fn Puzzle.may_be_above(self, upper: Int, lower: Int) -> Bool { upper - lower <= @overhang }
+
+pub fn Puzzle.may_touch(self, upper: Int, lower: Int) -> Bool { @gaps.has((upper - lower).abs()) }
+
+// Returns none if the size rules let `disk` go on top of `stack`, which is on `peg`.
+pub fn Puzzle.refusal(self, disk: Int, peg: Int, stack: [Int]) -> Refusal? {
+  if not @pegs[peg].holds.has(disk) { return :not_held }
+  if stack.min() is some(smallest) and not @may_be_above(disk, smallest) {
+    return :too_large(smallest)
+  }
+
+  if stack.last() is some(top) and not @may_touch(disk, top) { return :wrong_gap(top) }
+  none
+}
+
+// Returns a line for each peg, such as "A: 3 2 1", with its disks from the bottom up.
+pub fn Puzzle.describe(self, position: Position) -> List<Text> {
+  List.filled_by(@pegs.size, peg => {
+    var line = "{@pegs[peg].name}:"
+    for disk in position[peg] { line.add(" {disk}") }
+    line
+  })
+}
