@@ -1,0 +1,70 @@
+fn links_of(lines: Str) -> List<(Int, Int)> {
+  parse("pegs A B C\ndisks 1\n{lines}").links.map(link => (Int(link.from), Int(link.to))).sorted()
+}
+
+// Returns the mistake in a puzzle of three pegs and three disks, whose third line is `line`.
+fn mistake_in(line: Str) -> Text {
+  _ = parse("pegs A B C\ndisks 3\n{line}") catch e { return "{e.line_number else 0}: {e.message}" }
+  "no mistake"
+}
+
+test "by default the disks start on the first peg, and follow the classic rule" {
+  puzzle = parse("\u{feff}# Hanoi\r\ndisks 3\r\n\r\n  pegs A B  # two of them\r\n")
+  expect puzzle.start == [[3, 2, 1], []]
+  expect puzzle.refusal(1, 1, [3]) is none
+  expect puzzle.refusal(2, 1, [1]) == :too_large(1)
+}
+
+test "links go one way, unless they say otherwise" {
+  expect links_of("") == []
+  expect links_of("link A -> B <-> C\nlink A -> B") == [(0, 1), (1, 2), (2, 1)]
+  expect links_of("link all") == [(0, 1), (0, 2), (1, 0), (1, 2), (2, 0), (2, 1)]
+}
+
+test "every kind of line" {
+  puzzle = parse("""
+    pegs left right
+    disks 6
+    link left -> right
+    overhang 9
+    gaps odd 4
+    peg right holds 1..2 even
+    start left 5 4..3
+    start right 6 2 1
+    """)
+  expect puzzle.overhang == 5 and puzzle.gaps == Set.of([1, 3, 4, 5])
+  expect puzzle.pegs[1].holds == Set.of([1, 2, 4, 6])
+  expect puzzle.start == [[5, 4, 3], [6, 2, 1]]
+}
+
+test "the pegs and the disks have to be given" {
+  expect parse("") fails Mistake { message: "there's no `pegs` line", .. }
+  expect parse("pegs A") fails Mistake { message: "there's no `disks` line", .. }
+  expect parse("pegs\ndisks 1") fails Mistake { line_number: some(1), .. }
+  expect parse("pegs A A\ndisks 1") fails Mistake { message: "two pegs are called `A`", .. }
+  expect parse("pegs A -> B\ndisks 1") fails Mistake { message: "a peg can't be called `->`", .. }
+  expect parse(
+    "pegs A\ndisks {each("0", "65", "-1", "x", "", "1 2", "99999999999999999999")}"
+  ) fails Mistake { line_number: some(2), .. }
+}
+
+test mistake_in {
+  "ring A"               => "3: unknown keyword `ring`"
+  "disks 3"              => "3: there's already a line for `disks`"
+  "start A 3\nstart A 2" => "4: there's already a line for `start A`"
+  "link A -> D"          => "3: no peg is called `D`"
+  "link A -> A"          => "3: a link has to join two different pegs"
+  "link A->B"            => "3: expected `link all`, or pegs with ` -> ` or ` <-> ` between them"
+  "link A B C"           => "3: expected `link all`, or pegs with ` -> ` or ` <-> ` between them"
+  "overhang"             => "3: expected one number"
+  "gaps"                 => "3: expected some sizes"
+  "gaps 0..2"            => "3: expected a number from 1 to 64, and not `0`"
+  "peg A 1"              => "3: expected `peg NAME holds SIZES`"
+  "start"                => "3: expected `start NAME SIZES`"
+  "start A 4..1"         => "3: there are only 3 disks"
+  "start A 3 2"          => "0: the start has disk 1 0 times"
+  "start A 3 2 2 1"      => "0: the start has disk 2 2 times"
+  "start A 3 1 2"        => "0: the start breaks the rules: disk 2 is too large to be above disk 1"
+  "gaps 2"               => "0: the start breaks the rules: disk 2 may not touch disk 3"
+  "peg A holds odd"      => "0: the start breaks the rules: peg A doesn't hold disk 2"
+}
