@@ -1,0 +1,88 @@
+// The plain version of the census, which the other tests compare with. It keeps stacks of disks in
+// lists and every position in a Set, and calls none of the program's code.
+import random
+import ./puzzle { Link, Peg, Position, Puzzle }
+
+fn is_legal(puzzle: Puzzle, peg: Int, stack: [Int]) -> Bool {
+  for height, disk in stack {
+    if not puzzle.pegs[peg].holds.has(disk) { return false }
+    if stack[..height].any(below => disk > below + puzzle.overhang) { return false }
+    if height > 0 and not puzzle.gaps.has((disk - stack[height - 1]).abs()) { return false }
+  }
+
+  true
+}
+
+pub fn successors(puzzle: Puzzle, position: Position) -> List<Position> {
+  var found = List<Position>()
+  for link in puzzle.links {
+    var next = position
+    disk = next[link.from].pop() else continue
+    next[link.to].push(disk)
+    if is_legal(puzzle, link.to, next[link.to]) { found.push(next) }
+  }
+
+  found
+}
+
+// Returns the positions at each distance from the start.
+pub fn layers(puzzle: Puzzle) -> List<List<Position>> {
+  var seen = Set.of([puzzle.start]), all = List<List<Position>>()
+  var layer: List<Position> = [puzzle.start]
+  while not layer.is_empty() {
+    var next = List<Position>()
+    for position in layer {
+      for successor in successors(puzzle, position) {
+        if seen.has(successor) { continue }
+        seen.add(successor)
+        next.push(successor)
+      }
+    }
+
+    all.push(replace(edit layer, next))
+  }
+
+  all
+}
+
+// Makes a puzzle of up to a few thousand positions, with any mix of rules and any legal start.
+pub fn random_puzzle(seed: u64) -> Puzzle {
+  var rng = random.new(seed)
+  peg_count = 2 + rng.below(4)
+  disks = 1 + rng.below(if peg_count <= 3 { 5 } else { 4 })
+  var sizes = List.filled_by(disks, i => i + 1)
+  var puzzle = Puzzle {
+    pegs: List.filled_by(peg_count, i => Peg { name: "P{i}", holds: Set.of(sizes) }),
+    disks,
+    links: Set(),
+    overhang: if rng.below(2) == 0 { 0 } else { rng.below(disks) },
+    gaps: Set.of(sizes),
+    start: List.filled(peg_count, List<Int>()),
+  }
+
+  is_two_way = rng.below(3) == 0
+  for _ in 0..peg_count * (1 + rng.below(4)) {
+    from = rng.below(peg_count)
+    to = (from + 1 + rng.below(peg_count - 1)) % peg_count
+    puzzle.links.add(Link { from, to })
+    if is_two_way { puzzle.links.add(Link { from: to, to: from }) }
+  }
+
+  if rng.below(3) == 0 { puzzle.gaps.retain(_ => rng.below(3) > 0) }
+  for edit peg in puzzle.pegs {
+    if rng.below(4) == 0 { peg.holds.retain(_ => rng.below(2) > 0) }
+  }
+
+  // Deal out the disks, and loosen any rule that the result breaks.
+  sizes.reverse()
+  if puzzle.overhang > 0 { rng.shuffle(edit sizes) }
+  for disk in sizes {
+    peg = rng.below(peg_count)
+    puzzle.pegs[peg].holds.add(disk)
+    if puzzle.start[peg].last() is some(top) { puzzle.gaps.add((disk - top).abs()) }
+    for below in puzzle.start[peg] { puzzle.overhang = max(Int(puzzle.overhang), disk - below) }
+    puzzle.start[peg].push(disk)
+  }
+
+  puzzle
+}
