@@ -1,0 +1,110 @@
+// A run is a sorted set of words, stored as pages. A layer of the search is a run, and so is a
+// sorted batch of the positions that it leads to.
+import crc
+import io
+import ./page
+
+// The pieces are in ascending order, and don't overlap. Each core writes its own.
+pub data Run { pieces: List<Piece> = [] }
+
+// A piece is in the file `name`, unless it's small enough that its pages are `held` here. That way
+// a puzzle with a million tiny layers doesn't need a million files.
+pub data Piece { name: Text, count: Size, last: u64, page_count: Size, held: List<u8>? }
+
+// A file doesn't have what was written to it.
+pub data Damaged { name: Text }
+
+const file_suffix = ".run"
+
+pub fn Run.count(self) -> Int { @pieces.sum(piece => piece.count) }
+
+pub fn Run.file_names(self) -> List<Text> {
+  @pieces.filter_map(piece => if piece.held is none { piece.name } else { none })
+}
+
+pub fn Run.remove_files(self, folder: Path) {
+  for name in @file_names() { io.remove("{folder}/{name}", durable: false) }
+}
+
+fn page_salt(name: Str, number: Int) -> u32 { crc.crc32(0, name) +% u32.wrap(number) }
+
+// Reads a piece's pages. Its file is open for as long as this lives.
+pub type PieceReader { piece: read Piece, file: io.File? }
+
+pub fn Piece.open(self, folder: Path) -> PieceReader {
+  PieceReader { piece: self, file: if @held is none { io.open("{folder}/{@name}") } else { none } }
+}
+
+// Fills `pages`, starting with the page numbered `first`, and checks each of them.
+pub fn PieceReader.read(self, first: Size, edit pages: [u8]) {
+  at = first * page.size
+  if @piece.held is some(held) { pages.copy_from(held[at..at + pages.size]) }
+  if @file is some(file) and file.read_at(at, edit pages) < pages.size {
+    fail Damaged { name: @piece.name }
+  }
+
+  for i in 0..pages.size / page.size {
+    if not page.is_intact(pages.chunk(i, page.size), page_salt(@piece.name, first + i)) {
+      fail Damaged { name: @piece.name }
+    }
+  }
+}
+
+const max_pending_words = 2 * page.max_words
+const max_unwritten_bytes = 32 * page.size
+
+// Writes a run of one piece. It doesn't sync, since most runs are gone before the next checkpoint.
+pub type Writer {
+  folder: Path,
+  name: Text,
+  file: io.File? = none,
+  pending: List<u64> = [],   // words that aren't in a page yet
+  unwritten: List<u8> = [],  // pages that aren't in the file yet
+  count: Size = 0,
+  last: u64 = 0,
+  page_count: Size = 0,
+}
+
+// No other run in the folder may have this label.
+pub fn Writer.new(folder: Path, label: Str) -> Writer {
+  Writer { folder, name: "{label}{file_suffix}" }
+}
+
+// Each word has to be larger than the one before.
+pub inline fn Writer.add(edit self, word: u64) {
+  @pending.push(word)
+  if @pending.size == max_pending_words { @make_page() }
+}
+
+pub fn Writer.add_all(edit self, words: [u64]) {
+  for word in words { @add(word) }
+}
+
+// The run stays in memory if it takes at most `max_held_bytes`.
+pub fn Writer.finish(take self, max_held_bytes: Size) -> Run {
+  while not @pending.is_empty() { @make_page() }
+  if @count == 0 { return Run {} }
+  is_held = @file is none and @unwritten.size <= max_held_bytes
+  if not is_held { @write_pages() }
+  if @file.take() is some(file) { file.close() }
+  held = if is_held { take @unwritten } else { none }
+  Run { pieces: [Piece { name: @name, count: @count, last: @last, page_count: @page_count, held }] }
+}
+
+fn Writer.make_page(edit self) {
+  if @unwritten.size == max_unwritten_bytes { @write_pages() }
+  at = @unwritten.size
+  @unwritten.grow_by(page.size, 0)
+  taken = page.fill(edit @unwritten[at..], @pending, page_salt(@name, @page_count))
+  @last = @pending[taken - 1]
+  @pending.remove_range(0, taken)
+  @count += taken
+  @page_count += 1
+}
+
+fn Writer.write_pages(edit self) {
+  file = @file.take() else io.create_new("{@folder}/{@name}", none)
+  file.write_at(@page_count * page.size - @unwritten.size, @unwritten)
+  @file = file
+  @unwritten.clear()
+}
