@@ -9,7 +9,7 @@ pub data Run { pieces: List<Piece> = [] }
 
 // A piece is in the file `name`, unless it's small enough that its pages are `held` here. That way
 // a puzzle with a million tiny layers doesn't need a million files.
-pub data Piece { name: Text, count: Size, last: u64, page_count: Size, held: List<u8>? }
+pub data Piece { name: Text, count: Size, first: u64, last: u64, page_count: Size, held: List<u8>? }
 
 // A file doesn't have what was written to it.
 pub data Damaged { name: Text }
@@ -61,6 +61,7 @@ pub type Writer {
   pending: List<u64> = [],   // words that aren't in a page yet
   unwritten: List<u8> = [],  // pages that aren't in the file yet
   count: Size = 0,
+  first: u64 = 0,
   last: u64 = 0,
   page_count: Size = 0,
 }
@@ -87,8 +88,9 @@ pub fn Writer.finish(take self, max_held_bytes: Size) -> Run {
   is_held = @file is none and @unwritten.size <= max_held_bytes
   if not is_held { @write_pages() }
   if @file.take() is some(file) { file.close() }
-  held = if is_held { take @unwritten } else { none }
-  Run { pieces: [Piece { name: @name, count: @count, last: @last, page_count: @page_count, held }] }
+  held = if is_held { @unwritten.take() } else { none }
+  Writer { name, count, first, last, page_count, .. } = take self
+  Run { pieces: [Piece { name, count, first, last, page_count, held }] }
 }
 
 fn Writer.make_page(edit self) {
@@ -96,6 +98,7 @@ fn Writer.make_page(edit self) {
   at = @unwritten.size
   @unwritten.grow_by(page.size, 0)
   taken = page.fill(edit @unwritten[at..], @pending, page_salt(@name, @page_count))
+  if @count == 0 { @first = @pending[0] }
   @last = @pending[taken - 1]
   @pending.remove_range(0, taken)
   @count += taken

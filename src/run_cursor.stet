@@ -1,0 +1,114 @@
+// Reads a run in ascending order, and can skip far ahead without reading what's in between.
+import ./page { Place }
+import ./runs { Piece, PieceReader, Run }
+
+// Reading more at once gains nothing.
+pub const max_pages = 64
+
+pub type BufferPages = Int where 1 <= it <= max_pages
+
+pub type Cursor {
+  folder: Path,
+  pieces: [Piece],  // the current piece, and those after it
+  max_buffer_pages: BufferPages,
+  buffer: List<u8> = [],   // consecutive pages of the current piece
+  buffer_start: Size = 0,  // the number of the first of them
+  page_number: Size = 0,
+  place: Place? = none,
+}
+
+// Starts at the first word that's at least `from`.
+pub fn Cursor.new(folder: Path, run: Run, from: u64, max_buffer_pages: BufferPages) -> Cursor {
+  var cursor = Cursor { folder, pieces: run.pieces, max_buffer_pages }
+  cursor.enter_piece_with(from)
+  cursor.skip_to(from)
+  cursor
+}
+
+// Returns the next word, or none at the end of the run.
+pub fn Cursor.head(self) -> u64? { @place?.word }
+
+// Visits and passes the words through `limit`, but stops at the end of the current page.
+pub inline fn Cursor.visit_page(edit self, limit: u64, visit: fn(u64)) {
+  place = @place else return
+  @place = page.visit_through(@current_page(), place, limit, visit)
+  if @place is none { @turn_page() }
+}
+
+pub inline fn Cursor.visit_through(edit self, limit: u64, visit: fn(u64)) {
+  while @head() is some(word) and word <= limit { @visit_page(limit, visit) }
+}
+
+// Passes all the words that are less than `word`.
+pub fn Cursor.skip_to(edit self, word: u64) {
+  while @head() is some(head) and head < word {
+    if word <= page.last_word(@current_page()) {
+      @visit_page(word - 1, _ => {})
+    } else if word <= page.last_word(@buffer.last_items(page.size)) {
+      @turn_page()
+    } else if word <= @pieces[0].last {
+      @go_to(find_page(@pieces[0].open(@folder), word, @buffer_end(), @pieces[0].page_count, 1))
+    } else {
+      @enter_piece_with(word)
+    }
+  }
+}
+
+inline fn Cursor.current_page(self) -> [u8] {
+  @buffer.chunk(@page_number - @buffer_start, page.size)
+}
+
+fn Cursor.buffer_end(self) -> Size { @buffer_start + @buffer.size / page.size }
+
+fn Cursor.turn_page(edit self) {
+  if @page_number + 1 < @pieces[0].page_count {
+    @go_to(@page_number + 1)
+  } else {
+    @pieces = @pieces[1..]
+    @enter_piece_with(0)
+  }
+}
+
+// Goes to the first page that has `word` or a larger one.
+fn Cursor.enter_piece_with(edit self, word: u64) {
+  @pieces = @pieces[@pieces.partition_point(piece => piece.last < word)..]
+  @place = none
+  @buffer.clear()
+  @buffer_start = 0
+  piece = @pieces.first() else return
+  pages = piece.page_count
+  @go_to(
+    if word <= piece.first { 0 } else { find_page(piece.open(@folder), word, 0, pages, pages) }
+  )
+}
+
+// The file is opened for each read, so a merge of any number of runs has just one open at a time.
+fn Cursor.go_to(edit self, number: Size) {
+  if number >= @buffer_end() {
+    // It reads further ahead each time, until a skip shows that this may be wasted.
+    wanted = if number == @buffer_end() { 2 * @buffer.size / page.size } else { 1 }
+    pages = min(wanted.clamp(1, @max_buffer_pages), @pieces[0].page_count - number)
+    @buffer.truncate(pages * page.size)
+    @buffer.reserve_exact(pages * page.size - @buffer.size)
+    @buffer.grow_to(pages * page.size, 0)
+    @pieces[0].open(@folder).read(number, edit @buffer)
+    @buffer_start = number
+  }
+
+  @page_number = number
+  @place = page.start(@current_page())
+}
+
+// Returns the first page in `from..to` that ends with `word` or a larger one. There has to be one.
+// It's a binary search whose first look is within `first_reach` pages, and which doubles that.
+fn find_page(reader: PieceReader, word: u64, from: Size, to: Size, first_reach: Size) -> Size {
+  var low = from, high = to - 1, reach = first_reach, bytes = [u8(0); page.size]
+  while low < high {
+    middle = low + min(reach - 1, (high - low) / 2)
+    reader.read(middle, edit bytes)
+    if page.last_word(bytes) < word { low = middle + 1 } else { high = middle }
+    reach = min(2 * reach, to)
+  }
+
+  low
+}
