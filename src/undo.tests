@@ -1,0 +1,43 @@
+import ./model
+import ./puzzle { Position }
+import ./puzzle_file
+
+fn limit_of(rules: Str) -> Size? {
+  undo_limit(puzzle_file.parse("pegs A B C D\ndisks 3\n{rules}"))
+}
+
+test limit_of {
+  ""                                        => 0
+  "link all"                                => 1
+  "link A <-> B <-> C\ngaps odd"            => 1
+  "link A -> B"                             => none
+  "link A -> B -> C -> A"                   => none
+  "link A -> B -> C -> A\noverhang 1"       => none
+  "link A -> B -> C -> A\noverhang 2"       => 2
+  "link A -> B -> C -> A\noverhang 2\ngaps 1" => none
+  "link A -> B -> C -> D -> A\noverhang 2"  => 3
+  "link A <-> B -> C -> A\npeg C holds 1"   => 2
+  "link A <-> B -> C -> A\npeg C holds 1 2" => none
+}
+
+test "no move of any position leads into a layer that may be discarded" (seed: u64) {
+  // Most puzzles have a limit of 1 or none, so look for one of the rest too.
+  wants_detour = each(false, true)
+  var puzzle = model.random_puzzle(seed), tries: u64 = 0
+  while wants_detour and (undo_limit(puzzle) else 0) < 2 {
+    tries += 1
+    puzzle = model.random_puzzle(seed +% tries)
+  }
+
+  var distances = Map<Position, Size>()
+  for distance, layer in model.layers(puzzle) {
+    for position in layer { distances[position] = distance }
+  }
+
+  limit = undo_limit(puzzle)
+  for position, distance in distances {
+    expect model.successors(puzzle, position).all(next => {
+      not may_discard(distances.get(next) else panic("it's reachable"), distance, limit)
+    })
+  }
+}
