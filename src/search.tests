@@ -1,0 +1,57 @@
+import system { FakeDisk }
+import ./model
+import ./puzzle_file
+import ./sample_plans { TinyPlan }
+import ./sample_runs { words_in }
+
+with Fs, Disk, FileInfo, FileControl = FakeDisk.new()
+
+// Returns the most positions that the search ever had in its old layers.
+fn expect_the_models_layers(puzzle: Puzzle, plan: Plan) -> Int {
+  packing = Packing.new(puzzle)
+  search = Search.new(puzzle, packing, ".", plan)
+  expected = model.layers(puzzle)
+  var layers = search.first_layer(), most_kept = 0
+  for distance, positions in expected {
+    words = positions.map(position => packing.pack(position)).sorted()
+    expect layers.distance == distance and words_in(".", layers.frontier) == words
+    expect layers.frontier.count() == words.size and layers.sample() == words[0]
+    expect search.advance(edit layers) == (distance + 1 < expected.size)
+
+    kept = layers.older.sum(older => older.run.count())
+    expect layers.older.size <= u64(kept).bit_width()
+    most_kept = max(most_kept, kept)
+  }
+
+  most_kept
+}
+
+test "each layer is the model's, under any plan" (seed: u64, tiny: TinyPlan) {
+  _ = expect_the_models_layers(model.random_puzzle(seed), tiny.plan())
+}
+
+fn most_kept(text: Str) -> Int {
+  expect_the_models_layers(puzzle_file.parse(text), Plan.new(1 << 20))
+}
+
+test "two-way links keep one old layer, and a one-way ring keeps them all" {
+  expect most_kept("pegs A B C\ndisks 4\nlink A <-> B <-> C") == 1
+  expect most_kept("pegs A B C\ndisks 4\nlink A -> B -> C -> A") == 80
+}
+
+test "a one-way ring whose moves can be undone keeps only some" {
+  expect most_kept("pegs A B C\ndisks 4\nlink A -> B -> C -> A\noverhang 3") < 300
+}
+
+test "positions that fill the word are spread over many windows" (tiny: TinyPlan) {
+  puzzle = puzzle_file.parse("""
+    pegs A B C D
+    disks 32
+    link A -> B -> C <-> A
+    peg A holds 1 2 20 32
+    peg B holds 1 2 20 32
+    start A 32 20 2 1
+    start D 31..21 19..3
+    """)
+  _ = expect_the_models_layers(puzzle, tiny.plan())
+}
