@@ -18,15 +18,14 @@ pub type Packing {
   pub readonly cover_bits: CoverBits,
 } where disks * (peg_bits + cover_bits) <= 64
 
-// A position would take `bits` bits, and at most `most_disks` disks would fit.
-pub data TooWide { bits: Int, most_disks: Int }
+// A position would take this many bits.
+pub data TooWide { bits: Int }
 
 pub fn Packing.new(puzzle: Puzzle) -> Packing {
   peg_bits = max(u64(puzzle.pegs.size - 1).bit_width(), 1)
   cover_bits = u64(puzzle.overhang).bit_width()
-  field_bits = peg_bits + cover_bits
-  bits = puzzle.disks * field_bits
-  if bits > 64 { fail TooWide { bits, most_disks: 64 / field_bits } }
+  bits = puzzle.disks * (peg_bits + cover_bits)
+  if bits > 64 { fail TooWide { bits } }
   Packing { disks: puzzle.disks, peg_count: puzzle.pegs.size, peg_bits, cover_bits }
 }
 

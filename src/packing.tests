@@ -22,6 +22,6 @@ test "a position may fill the word, and no more" {
   expect packing.pack(position) == u64.max_value()
   expect packing.unpack(u64.max_value()) == position
 
-  expect packing_of("pegs A B C D\ndisks 33") fails TooWide { bits: 66, most_disks: 32 }
-  expect packing_of("pegs A B C\ndisks 22\noverhang 1") fails TooWide { bits: 66, most_disks: 21 }
+  expect packing_of("pegs A B C D\ndisks 33") fails TooWide { bits: 66 }
+  expect packing_of("pegs A B C\ndisks 22\noverhang 1") fails TooWide { bits: 66 }
 }
