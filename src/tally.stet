@@ -1,0 +1,47 @@
+// The count at each distance so far, one to a line, so that a resumed census can print them again.
+// There may be billions of layers, so they're appended to a file and not kept in memory.
+import crc
+import io
+import ./runs { Damaged }
+
+const file_name = "counts"
+const max_unwritten_bytes = 16 << 10
+
+// How much of the file a checkpoint vouches for. Anything after that is left from lost work.
+pub data Mark { size: Size = 0, checksum: u32 = 0 }
+
+pub type Tally { file: io.File, written: Mark, unwritten: Text = "" }
+
+// Checks the file against the mark, and only then visits each count before the mark.
+pub fn Tally.open(folder: Path, mark: Mark, visit: fn(Int)) -> Tally {
+  file = io.open_to_write("{folder}/{file_name}")
+  if file.size() < mark.size { fail Damaged { name: file_name } }
+  file.resize(mark.size)
+
+  var checksum: u32 = 0
+  file.read_with(chunk => { checksum = crc.crc32(checksum, chunk) })
+  if checksum != mark.checksum { fail Damaged { name: file_name } }
+  file.each_line(line => visit(line.parse_digits(10) else fail Damaged { name: file_name }))
+  Tally { file, written: mark }
+}
+
+pub fn Tally.add(edit self, count: Int) {
+  @unwritten.add("{count}\n")
+  if @unwritten.size >= max_unwritten_bytes { @write() }
+}
+
+// Makes every count durable, and returns the mark that covers them.
+pub fn Tally.sync(edit self) -> Mark {
+  claim if succeeds { io.File.sync returned _ }
+
+  @write()
+  @file.sync()
+  @written
+}
+
+fn Tally.write(edit self) {
+  @file.write_at(@written.size, @unwritten)
+  @written.size += @unwritten.size
+  @written.checksum = crc.crc32(@written.checksum, @unwritten)
+  @unwritten.clear()
+}

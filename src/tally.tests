@@ -1,0 +1,32 @@
+import system { FakeDisk }
+
+with Fs, Disk, FileInfo, FileControl = FakeDisk.new()
+
+fn appended(mark: Mark, counts: [Int]) -> Mark {
+  var tally = Tally.open(".", mark, _ => {})
+  for count in counts { tally.add(count) }
+  tally.sync()
+}
+
+fn counts_at(mark: Mark) -> List<Int> {
+  var counts = List<Int>()
+  _ = Tally.open(".", mark, count => counts.push(count))
+  counts
+}
+
+test "the counts read back, however many there are" {
+  counts = List.filled_by(each(0, 3, 5000), i => i * i * i * i * i)
+  expect counts_at(appended(Mark {}, counts)) == counts
+}
+
+test "counts after the mark are replaced" {
+  mark = appended(Mark {}, [1, 2])
+  _ = appended(mark, [333, 444])
+  expect counts_at(appended(mark, [5])) == [1, 2, 5]
+}
+
+test "no count is reported from a file that's changed or cut short" {
+  mark = appended(Mark {}, [1, 2])
+  io.save("counts", each("1\n3\n", "1\n", ""))
+  expect Tally.open(".", mark, _ => panic("it was visited")) fails Damaged { name: "counts" }
+}
