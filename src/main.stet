@@ -1,4 +1,4 @@
-// census PUZZLE FOLDER [--memory SIZE]
+// census PUZZLE FOLDER [--memory SIZE] [--save-every TIME]
 import cli
 import io
 import settings
@@ -8,16 +8,22 @@ import ./packing { TooWide }
 import ./plan { Memory, Plan }
 import ./puzzle_file { Mistake }
 import ./runs { Damaged }
+import ./workspace { WrongFolder }
 
-// Counts the positions of a disk-stacking puzzle at each distance from its start.
+// Counts the positions of a disk-stacking puzzle at each distance from its start. If it's stopped,
+// run it again with the same folder to resume.
 data Options {
-  puzzle: cli.File,       // the puzzle's description
-  folder: cli.File,       // where to keep the search's files
-  memory: Text = "256M",  // how much memory the search may use, at least 1M
+  puzzle: cli.File,            // the puzzle's description
+  folder: cli.File,            // where to keep the search's files
+  memory: Text = "256M",       // how much memory the search may use, at least 1M
+  save_every: Duration = 10s,  // how often to save progress
 }
 
 Options is cli.Cli {
-  puzzle as "PUZZLE", folder as "FOLDER", memory as "-m --memory SIZE"
+  puzzle as "PUZZLE",
+  folder as "FOLDER",
+  memory as "-m --memory SIZE",
+  save_every as "--save-every TIME"
 }
 
 const search_failed: u8 = 1
@@ -41,9 +47,11 @@ fn main() -> u8 {
   }
 
   folder = options.folder.text()
-  census.take_census(puzzle, options.folder.path(), Plan.new(memory)) catch failure {
+  plan = Plan.new(memory)
+  census.take_census(puzzle, options.folder.path(), plan, options.save_every) catch failure {
     return match failure {
       TooWide(wide) => stop(refused, "a position would take {wide.bits} bits, and a word has 64")
+      WrongFolder(wrong) => stop(refused, "{folder} {wrong.reason}")
       Damaged(file) => stop(search_failed, "{folder}/{file.name} is damaged")
       io.Error(e) => stop(search_failed, e.unquoted())
     }

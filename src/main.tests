@@ -1,5 +1,5 @@
 // These tests run the real main on a simulated machine.
-import server/scenarios { CommandResult, run_command, write_file }
+import server/scenarios { CommandResult, check_concurrent, read_file, run_command, write_file }
 
 const hanoi = "pegs A B C\ndisks 3\nlink all\n"
 
@@ -64,5 +64,42 @@ test "a bad command or puzzle is refused" with scenarios {
     expect_failure("puzzle work", 2, "puzzle: there's no `disks` line")
     write_file("puzzle", "pegs A B C\ndisks 33")
     expect_failure("puzzle work", 2, "a position would take 66 bits, and a word has 64")
+  })
+}
+
+test "a finished census is printed again, but only for the same puzzle" with scenarios {
+  with_puzzle(hanoi, () => {
+    expect run_command("puzzle work").stdout == hanoi_census
+    write_file("puzzle", "pegs A B C\ndisks 3\nlink A <-> B <-> C")
+    expect_failure("puzzle work", 2, "work has the census of a different puzzle")
+    write_file("puzzle", "# The same rules\npegs A B C\ndisks 3\nlink C <-> B <-> A <-> C")
+    expect run_command("puzzle work") == CommandResult { stdout: hanoi_census }
+  })
+}
+
+test "the user's files are left alone" with scenarios {
+  with_puzzle(hanoi, () => {
+    expect_failure("puzzle .", 2, ". isn't empty, and has no census in it")
+    expect read_file("checkpoint") is none
+
+    expect run_command("puzzle work").exit_code == 0
+    write_file("work/notes", "mine")
+    expect run_command("puzzle work").exit_code == 0
+    expect read_file("work/notes") == "mine" and read_file("puzzle") == hanoi
+  })
+}
+
+test "a damaged file is reported" with scenarios {
+  with_puzzle(hanoi, () => {
+    name = each("work/checkpoint", "work/counts")
+    expect run_command("puzzle work").exit_code == 0
+    write_file(name, "1\n")
+    expect_failure("puzzle work", 1, "{name} is damaged")
+  })
+}
+
+test "two commands on one folder take turns" with scenarios {
+  with_puzzle("pegs A B C\ndisks 1\nlink all", () => {
+    check_concurrent("puzzle work", "puzzle work", busy: ["in use by another census"])
   })
 }

@@ -14,7 +14,7 @@ pub data Piece { name: Text, count: Size, first: u64, last: u64, page_count: Siz
 // A file doesn't have what was written to it.
 pub data Damaged { name: Text }
 
-const file_suffix = ".run"
+const file_suffix = ".census"
 
 pub fn Run.count(self) -> Int { @pieces.sum(piece => piece.count) }
 
@@ -23,8 +23,13 @@ pub fn Run.file_names(self) -> List<Text> {
 }
 
 pub fn Run.remove_files(self, folder: Path) {
-  for name in @file_names() { io.remove("{folder}/{name}", durable: false) }
+  for name in @file_names() { remove_file(folder, name) }
 }
+
+pub fn is_run_file(name: Str) -> Bool { name.ends_with(file_suffix) }
+
+// If a power failure brings the file back, it's removed again when the census resumes.
+pub fn remove_file(folder: Path, name: Str) { io.remove("{folder}/{name}", durable: false) }
 
 fn page_salt(name: Str, number: Int) -> u32 { crc.crc32(0, name) +% u32.wrap(number) }
 

@@ -41,12 +41,12 @@ test "an empty run has no file" {
 test "a file that's cut short, reordered or swapped for another is noticed" {
   run = written("a", far_apart(200), 0)
   _ = written("b", far_apart(200), 0)
-  bytes = io.read("a.run")
-  io.save("a.run", match each(0..3) {
+  bytes = io.read("a.census")
+  io.save("a.census", match each(0..3) {
     0 => copy bytes[..page.size]
     1 => bytes[page.size..] + bytes[..page.size]
-    else => io.read("b.run")
+    else => io.read("b.census")
   })
 
-  expect words_of(run.pieces[0]) fails Damaged { name: "a.run" }
+  expect words_of(run.pieces[0]) fails Damaged { name: "a.census" }
 }

@@ -3,6 +3,7 @@ import ./batches
 import ./merge { Span }
 import ./moves { Moves }
 import ./packing { Packing }
+import ./page
 import ./plan { Plan }
 import ./puzzle { Puzzle }
 import ./runs { Run, Writer }
@@ -34,10 +35,11 @@ pub fn Search.new(puzzle: Puzzle, packing: Packing, folder: Path, plan: Plan) ->
   }
 }
 
+// It writes no file, so it can be called before the folder is ready.
 pub fn Search.first_layer(self) -> Layers {
   var writer = Writer.new(@folder, "layer-0")
   writer.add(@start)
-  Layers { distance: 0, frontier: writer.finish(@plan.max_held_bytes), older: [] }
+  Layers { distance: 0, frontier: writer.finish(page.size), older: [] }
 }
 
 // Moves on by one layer, or returns false if the frontier is the last. It leaves the files of the

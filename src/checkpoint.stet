@@ -1,0 +1,36 @@
+// What a census saves so that it can be resumed. Nothing in it depends on the memory limit.
+import bytes { Bytes }
+import crc
+import ./puzzle { Puzzle }
+import ./search { Layers }
+import ./tally { Mark }
+
+// `counts` covers the layers before the frontier, or all of them once the census is finished.
+pub data Checkpoint { puzzle: Puzzle, counts: Mark, stage: Stage }
+
+pub type Stage = searching(Layers) | finished(farthest: u64)
+
+pub Checkpoint is Bytes { is_saved = true }
+
+// Change this if the packing or the pages change, so that old files aren't misread.
+const heading = "census checkpoint 1\n"
+
+pub fn Stage.file_names(self) -> List<Text> {
+  match self {
+    :searching(layers) => layers.file_names()
+    :finished(_) => []
+  }
+}
+
+pub fn Checkpoint.encode(self) -> List<u8> {
+  body = bytes.encode(self)
+  concat([heading, crc.crc32(0, body).le_bytes(), body])
+}
+
+// Returns none unless these bytes came from `encode`.
+pub fn Checkpoint.decode(saved: [u8]) -> Checkpoint? {
+  rest = try saved.strip_prefix(heading)
+  checksum = try rest.le32(0)
+  if checksum != crc.crc32(0, rest[4..]) { return none }
+  bytes.try_decode<Checkpoint>(rest[4..])
+}
