@@ -51,6 +51,7 @@ pub fn Workspace.save(edit self, checkpoint: Checkpoint) {
   io.save("{@folder}/{checkpoint_name}", checkpoint.encode())
   @saved_files = names
   @release(io.list_names(@folder))
+  io.sync(@folder)  // After the last save, nothing would remove a run that came back.
 }
 
 // Removes those of these runs that the checkpoint doesn't need. The rest go at a later save.
