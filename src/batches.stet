@@ -1,33 +1,53 @@
 // Expands a layer a batch at a time, and turns each batch into a sorted run. Duplicates between
 // batches, and positions that aren't new, are left for a later merge.
-import ./merge { Span }
+import ./merge
 import ./moves { Moves, max_group_size }
 import ./plan { Plan }
 import ./radix
 import ./run_cursor { Cursor }
 import ./runs { Run, Writer }
+import ./spans { Span }
 import ./window { Window }
 
 const frontier_buffer_pages = 16
 
 // Returns at most `plan.max_runs` runs, which together have every position that's one move from
 // the frontier. Their labels start with `label`.
-pub fn expand(folder: Path, label: Str, frontier: Run, moves: Moves, plan: Plan) -> List<Run> {
-  links = moves.link_count()
-  if links == 0 { return [] }
+pub fn expand(
+  folder: Path,
+  label: Str,
+  frontier: Run,
+  moves: Moves,
+  plan: Plan,
+  parts: [Span],
+) -> List<Run> {
+  if moves.link_count() == 0 { return [] }
+  spans.flat_map(parts, part => {
+    var pile = Pile { folder, label: "{label}-{part}", plan }
+    pile.expand(frontier, parts[part], moves, plan.max_held_bytes_of_piece(parts.size))
+    pile.finish(plan.max_runs / parts.size)
+  })
+}
 
+// The sorted batches so far. Whenever a level is full, it's merged into one run of the next level.
+// So the runs stay few however small the memory is, and no word is merged more than a few times.
+type Pile { folder: Path, label: Str, plan: Plan, levels: List<List<Run>> = [], written: Size = 0 }
+
+// Only the last batch may be held in memory.
+fn Pile.expand(edit self, frontier: Run, span: Span, moves: Moves, max_held_bytes: Size) {
   // A batch has room for one position's moves at least, and for no more than it can be given.
-  capacity = links * (plan.batch_words / links).clamp(1, max(frontier.count(), 1))
+  links = moves.link_count()
+  capacity = links * (@plan.batch_words / links).clamp(1, max(frontier.count(), 1))
   group_size = min(max_group_size, capacity / links)
   var batch = List.filled(capacity, u64(0)), spare = List.filled(capacity, u64(0)), filled = 0
-  var pile = Pile { folder, label, plan }, scratch = moves.scratch(), positions = List<u64>()
-  var cursor = Cursor.new(folder, frontier, 0, frontier_buffer_pages)
-  while cursor.head() is not none {
+  var scratch = moves.scratch(), positions = List<u64>()
+  var cursor = Cursor.new(@folder, frontier, span.first, frontier_buffer_pages)
+  while cursor.head() is some(head) and head <= span.last {
     positions.clear()
-    cursor.visit_page(u64.max_value(), word => positions.push(word))
+    cursor.visit_page(span.last, word => positions.push(word))
     for group in positions.chunks(group_size) {
       if filled + group.size * links > capacity {
-        pile.add_batch(edit batch[..filled], edit spare[..filled], 0)
+        @add_batch(edit batch[..filled], edit spare[..filled], 0)
         filled = 0
       }
 
@@ -35,13 +55,8 @@ pub fn expand(folder: Path, label: Str, frontier: Run, moves: Moves, plan: Plan)
     }
   }
 
-  pile.add_batch(edit batch[..filled], edit spare[..filled], plan.max_held_bytes)
-  pile.finish(plan.max_runs)
+  @add_batch(edit batch[..filled], edit spare[..filled], max_held_bytes)
 }
-
-// The sorted batches so far. Whenever a level is full, it's merged into one run of the next level.
-// So the runs stay few however small the memory is, and no word is merged more than a few times.
-type Pile { folder: Path, label: Str, plan: Plan, levels: List<List<Run>> = [], written: Size = 0 }
 
 fn Pile.add_batch(edit self, edit words: [u64], edit spare: [u64], max_held_bytes: Size) {
   var bitmap = Window.new(), writer = @next_writer()

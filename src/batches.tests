@@ -13,7 +13,9 @@ test "a few runs have all the successors, and no other file is left" (seed: u64,
   positions = model.layers(puzzle).flatten().first_items(200).list()
   frontier = run_of("frontier", positions.map(position => packing.pack(position)).sorted(), 70)
 
-  batches = expand(".", "batch", frontier, Moves.new(puzzle, packing), tiny.plan())
+  plan = tiny.plan()
+  parts = spans.split(".", frontier, plan.parts(frontier.count()))
+  batches = expand(".", "batch", frontier, Moves.new(puzzle, packing), plan, parts)
   expected = positions.flat_map(position => model.successors(puzzle, position))
   expect Set.of(batches.flat_map(run => words_in(".", run)))
     == Set.of(expected.map(position => packing.pack(position)))

@@ -1,5 +1,6 @@
 // census PUZZLE FOLDER [--memory SIZE] [--save-every TIME]
 import cli
+import cores
 import io
 import settings
 import system
@@ -47,7 +48,8 @@ fn main() -> u8 {
   }
 
   folder = options.folder.text()
-  plan = Plan.new(memory)
+  plan = Plan.new(memory, cores.count())
+  cores.at_most(plan.workers)
   census.take_census(puzzle, options.folder.path(), plan, options.save_every) catch failure {
     return match failure {
       TooWide(wide) => stop(refused, "a position would take {wide.bits} bits, and a word has 64")

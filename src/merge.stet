@@ -5,10 +5,8 @@
 import ./page
 import ./run_cursor { Cursor }
 import ./runs { Run, Writer }
+import ./spans { Span }
 import ./window { Window }
-
-// The words from `first` through `last`.
-pub data Span { first: u64 = 0, last: u64 = u64.max_value() }
 
 // A source that has words left, and the next of them.
 type Waiting { head: u64, source: Size }

@@ -1,5 +1,7 @@
-// Divides the memory limit among the search's buffers. A plan affects speed, and never the counts.
+// Divides the memory limit among the cores, and among each one's buffers. A plan affects speed, and
+// never the counts.
 
+// What one worker needs.
 pub const min_memory = 1 << 20
 
 pub type Memory = Int where it >= min_memory
@@ -16,19 +18,45 @@ const max_batch_words = 1 << 21
 const min_buffer_bytes_per_run = 4 << 10
 const max_buffer_bytes = 8 << 20
 
+// With several parts each, the workers finish at about the same time.
+const parts_per_worker = 4
+
+// The sizes of the batch and the buffers are for each worker.
 pub data Plan {
+  workers: Size,
   batch_words: Size,
   buffer_bytes: Size,               // for reading the runs of one merge
   max_runs: Size,                   // how many batches one merge may take
+  min_part_words: Size = 1 << 12,   // a smaller job isn't worth another core
   max_held_bytes: Size = 16 << 10,  // a run of up to this size has no file
-} where max_runs >= 2
+} where workers >= 1, max_runs >= 2, min_part_words >= 1
 
-pub fn Plan.new(memory: Memory) -> Plan {
-  available = memory - fixed_bytes
+pub fn Plan.new(memory: Memory, cores: Int) -> Plan {
+  require cores >= 1
+
+  claim result.workers <= cores
+  claim result.workers
+      * (fixed_bytes + bytes_per_batch_word * result.batch_words + result.buffer_bytes)
+    <= memory
+
+  workers = min(cores, memory / min_memory)
+  available = memory / workers - fixed_bytes
   buffer_bytes = min(available / 4, max_buffer_bytes)
   Plan {
+    workers,
     batch_words: min((available - buffer_bytes) / bytes_per_batch_word, max_batch_words),
     buffer_bytes,
     max_runs: buffer_bytes / min_buffer_bytes_per_run,
   }
 }
+
+// Returns how many parts to divide a job of this many words into.
+pub fn Plan.parts(self, words: Int) -> Int {
+  claim 1 <= result <= @max_runs
+
+  if @workers == 1 { return 1 }
+  (words / @min_part_words).clamp(1, min(parts_per_worker * @workers, @max_runs))
+}
+
+// A run's pieces share its allowance.
+pub fn Plan.max_held_bytes_of_piece(self, parts: Int) -> Size { @max_held_bytes / parts }

@@ -17,11 +17,13 @@ pub type Cursor {
   place: Place? = none,
 }
 
-// Starts at the first word that's at least `from`.
-pub fn Cursor.new(folder: Path, run: Run, from: u64, max_buffer_pages: BufferPages) -> Cursor {
+// Starts at the first word that's at least `start`.
+pub fn Cursor.new(folder: Path, run: Run, start: u64, max_buffer_pages: BufferPages) -> Cursor {
+  from run
+
   var cursor = Cursor { folder, pieces: run.pieces, max_buffer_pages }
-  cursor.enter_piece_with(from)
-  cursor.skip_to(from)
+  cursor.enter_piece_with(start)
+  cursor.skip_to(start)
   cursor
 }
 

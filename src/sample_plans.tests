@@ -4,10 +4,17 @@ import ./plan { Plan }
 type BatchWords = Int where 0 <= it <= 400
 type MaxRuns = Int where 2 <= it <= 5
 
-pub data TinyPlan { batch_words: BatchWords, max_runs: MaxRuns, holds_runs: Bool }
+pub data TinyPlan {
+  batch_words: BatchWords,
+  max_runs: MaxRuns,
+  holds_runs: Bool,
+  is_parallel: Bool = false,
+}
 
 pub fn TinyPlan.plan(self) -> Plan {
   Plan {
+    workers: if @is_parallel { 2 } else { 1 },
+    min_part_words: 1,
     batch_words: @batch_words,
     buffer_bytes: 0,
     max_runs: @max_runs,

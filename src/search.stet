@@ -1,12 +1,13 @@
 // The breadth-first search, one layer at a time.
 import ./batches
-import ./merge { Span }
+import ./merge
 import ./moves { Moves }
 import ./packing { Packing }
 import ./page
 import ./plan { Plan }
 import ./puzzle { Puzzle }
 import ./runs { Run, Writer }
+import ./spans { Span }
 import ./undo
 
 // All that the search needs to go on. The frontier has the positions at `distance`, and `older`
@@ -57,12 +58,15 @@ pub fn Search.advance(self, edit layers: Layers) -> Bool {
 
 fn Search.next_layer(self, layers: Layers) -> Run {
   distance = layers.distance + 1
-  candidates = batches.expand(@folder, "batch-{distance}", layers.frontier, @moves, @plan)
+
+  // The next layer's words are spread much as the frontier's are, so the same spans suit both.
+  parts = spans.split(@folder, layers.frontier, @plan.parts(layers.frontier.count()))
+  candidates = batches.expand(@folder, "batch-{distance}", layers.frontier, @moves, @plan, parts)
   var seen = List<read Run>()
   seen.push(layers.frontier)
   for older in layers.older { seen.push(older.run) }
 
-  next = @merged("layer-{distance}", candidates, seen)
+  next = @merged("layer-{distance}", candidates, seen, parts)
   for run in candidates { run.remove_files(@folder) }
   next
 }
@@ -88,11 +92,16 @@ fn Search.compact(self, edit older: List<OldLayers>) {
 
   if first == older.size - 1 { return }
   sources = older.split_off(first).map(layers => layers.run)
-  older.push(OldLayers { run: @merged("older-{newest}", sources, []), newest })
+  parts = spans.split(@folder, sources[0], @plan.parts(count))
+  older.push(OldLayers { run: @merged("older-{newest}", sources, [], parts), newest })
 }
 
-fn Search.merged(self, label: Str, sources: [Run], excluded: [read Run]) -> Run {
-  var writer = Writer.new(@folder, label)
-  merge.merge(@folder, sources, excluded, Span {}, @plan.buffer_bytes, edit writer)
-  writer.finish(@plan.max_held_bytes)
+fn Search.merged(self, label: Str, sources: [Run], excluded: [read Run], parts: [Span]) -> Run {
+  pieces = spans.flat_map(parts, part => {
+    var writer = Writer.new(@folder, "{label}-{part}")
+    merge.merge(@folder, sources, excluded, parts[part], @plan.buffer_bytes, edit writer)
+    writer.finish(@plan.max_held_bytes_of_piece(parts.size)).pieces
+  })
+
+  Run { pieces }
 }

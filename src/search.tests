@@ -31,7 +31,7 @@ test "each layer is the model's, under any plan" (seed: u64, tiny: TinyPlan) {
 }
 
 fn most_kept(text: Str) -> Int {
-  expect_the_models_layers(puzzle_file.parse(text), Plan.new(1 << 20))
+  expect_the_models_layers(puzzle_file.parse(text), Plan.new(1 << 20, 1))
 }
 
 test "two-way links keep one old layer, and a one-way ring keeps them all" {
@@ -54,4 +54,22 @@ test "positions that fill the word are spread over many windows" (tiny: TinyPlan
     start D 31..21 19..3
     """)
   _ = expect_the_models_layers(puzzle, tiny.plan())
+}
+
+// A layer is only divided if it has several pages, as these do: their positions are far apart.
+test "workers that share each layer find the same ones" {
+  set_time_limit(120s)
+  links = each("all", "A -> B -> C -> D -> E -> A -> C -> E -> B")
+  puzzle = puzzle_file.parse("""
+    pegs A B C D E F
+    disks 21
+    link {links}
+    peg F holds 1..16
+    start F 16..1
+    start A 21..17
+    {["A", "B", "C", "D", "E"].map(peg => "peg {peg} holds 17..21").join("\n")}
+    """)
+  tiny = TinyPlan { batch_words: 400, max_runs: 5, holds_runs: false, is_parallel: true }
+  _ = expect_the_models_layers(puzzle, tiny.plan())
+  expect Fs.files.keys().any(name => name.starts_with("layer") and name.ends_with("-2.census"))
 }
