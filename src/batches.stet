@@ -1,7 +1,7 @@
 // Expands a layer a batch at a time, and turns each batch into a sorted run. Duplicates between
 // batches, and positions that aren't new, are left for a later merge.
 import ./merge
-import ./moves { Moves, max_group_size }
+import ./moves { Moves }
 import ./plan { Plan }
 import ./radix
 import ./run_cursor { Cursor }
@@ -33,35 +33,43 @@ pub fn expand(
 // So the runs stay few however small the memory is, and no word is merged more than a few times.
 type Pile { folder: Path, label: Str, plan: Plan, levels: List<List<Run>> = [], written: Size = 0 }
 
-// Only the last batch may be held in memory.
-fn Pile.expand(edit self, frontier: Run, span: Span, moves: Moves, max_held_bytes: Size) {
-  // A batch has room for one position's moves at least, and for no more than it can be given.
-  links = moves.link_count()
-  capacity = links * (@plan.batch_words / links).clamp(1, max(frontier.count(), 1))
-  group_size = min(max_group_size, capacity / links)
-  var batch = List.filled(capacity, u64(0)), spare = List.filled(capacity, u64(0)), filled = 0
+// The frontier is sorted, and most moves stay in the Window that they start from. For those, the
+// high digits are in order already, so each window's moves are a batch that needs only the radix
+// sort's last step, and all those batches make one run. The other moves are sorted in full.
+simd fn Pile.expand(edit self, frontier: Run, span: Span, moves: Moves, max_held_bytes: Size) {
+  var near = Window.new(), near_writer = @next_writer(), far = List<u64>()
+  far.reserve_exact(min(@plan.batch_words, frontier.count() * moves.link_count()))
   var scratch = moves.scratch(), positions = List<u64>()
   var cursor = Cursor.new(@folder, frontier, span.first, frontier_buffer_pages)
   while cursor.head() is some(head) and head <= span.last {
+    base = window.first_word(head)
+    last = min(window.last_word(head), span.last)
     positions.clear()
-    cursor.visit_page(span.last, word => positions.push(word))
-    for group in positions.chunks(group_size) {
-      if filled + group.size * links > capacity {
-        @add_batch(edit batch[..filled], edit spare[..filled], 0)
-        filled = 0
+    cursor.visit_page(last, word => positions.push(word))
+    moves.each_move(positions, edit scratch, word => {
+      if window.first_word(word) == base {
+        near.add(word)
+      } else {
+        if far.size == @plan.batch_words { @add_batch(edit far, 0) }
+        far.push(word)
       }
+    })
 
-      filled += moves.expand(group, edit scratch, edit batch[filled..])
-    }
+    is_window_done = not (cursor.head() is some(next) and next <= last)
+    if is_window_done { near.drain(base, word => near_writer.add(word)) }
   }
 
-  @add_batch(edit batch[..filled], edit spare[..filled], max_held_bytes)
+  // Only these two runs may be held in memory. The second is the largest, so it's merged last.
+  if not far.is_empty() { @add_batch(edit far, max_held_bytes) }
+  @levels.push([near_writer.finish(max_held_bytes)])
 }
 
-fn Pile.add_batch(edit self, edit words: [u64], edit spare: [u64], max_held_bytes: Size) {
-  var bitmap = Window.new(), writer = @next_writer()
-  count = radix.sort_distinct(edit words, edit spare, edit bitmap)
-  writer.add_all(words[..count])
+// Sorts the batch into a run, and empties it.
+fn Pile.add_batch(edit self, edit batch: List<u64>, max_held_bytes: Size) {
+  var spare = List.filled(batch.size, u64(0)), bitmap = Window.new(), writer = @next_writer()
+  count = radix.sort_distinct(edit batch, edit spare, edit bitmap)
+  writer.add_all(batch[..count])
+  batch.clear()
   @add(writer.finish(max_held_bytes), 0)
 }
 

@@ -84,5 +84,19 @@ pub fn random_puzzle(seed: u64) -> Puzzle {
     puzzle.start[peg].push(disk)
   }
 
-  puzzle
+  if rng.below(2) == 0 { puzzle } else { with_parked_disks(puzzle, 1 + rng.below(5)) }
+}
+
+// Adds smaller disks, on a peg of their own with no links. They never move, but the disks that do
+// are then in a word's high bits, as a large puzzle's are.
+pub fn with_parked_disks(puzzle: Puzzle, count: Int) -> Puzzle {
+  parked = List.filled_by(count, i => count - i)
+  pegs = puzzle.pegs.map(peg => Peg { ..peg, holds: Set.of(peg.holds.map(disk => disk + count)) })
+  Puzzle {
+    ..puzzle,
+    pegs: pegs + [Peg { name: "parked", holds: Set.of(parked) }],
+    disks: puzzle.disks + count,
+    gaps: if count > 1 { puzzle.gaps.union(Set.of([1])) } else { puzzle.gaps },
+    start: puzzle.start.map(stack => stack.map(disk => disk + count)) + [parked],
+  }
 }

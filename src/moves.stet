@@ -5,9 +5,11 @@
 import ./packing { Packing }
 import ./puzzle { Link, Puzzle }
 
-pub const max_group_size = 128
+// A u64 has a bit for each position of a group.
+const max_group_size = 64
 
 type Disks = u64
+type Shift = Int where 0 <= it < 64
 
 // It's indexed by a set's trailing zeros: where its smallest disk's field starts, or 64 if it's
 // empty.
@@ -17,9 +19,9 @@ pub type Moves {
   packing: Packing,
   links: List<Link>,
   all: Disks,
-  held: List<Disks>,  // for each peg
-  may_be_above: ByDisk,
-  may_touch: ByDisk,
+  held: List<Disks>,     // for each peg
+  overhang_bits: Shift,  // the width of as many fields as the overhang
+  may_touch: ByDisk?,    // none if any two disks may touch
 }
 
 // What one peg is like in each position of a group.
@@ -30,20 +32,25 @@ type PegView {
   lifted: [u64; max_group_size],      // the position once its top disk is off, with that field 0
 }
 
-// Room for `Moves.expand` to work in.
+// Room for `Moves.each_move` to work in.
 pub type Scratch { pegs: List<PegView> }
 
 pub fn Moves.new(puzzle: Puzzle, packing: Packing) -> Moves {
   all = disks_where(packing, _ => true)
-  var may_be_above = [all; 65], may_touch = [all; 65]
+  var may_touch = [all; 65]
   for lower in 1..=puzzle.disks {
-    at = packing.shift(lower)
-    may_be_above[at] = disks_where(packing, upper => puzzle.may_be_above(upper, lower))
-    may_touch[at] = disks_where(packing, upper => puzzle.may_touch(upper, lower))
+    may_touch[packing.shift(lower)] =
+      disks_where(packing, upper => upper == lower or puzzle.may_touch(upper, lower))
   }
 
-  held = puzzle.pegs.map(peg => disks_where(packing, disk => peg.holds.has(disk)))
-  Moves { packing, links: puzzle.links.keys(), all, held, may_be_above, may_touch }
+  Moves {
+    packing,
+    links: puzzle.links.keys(),
+    all,
+    held: puzzle.pegs.map(peg => disks_where(packing, disk => peg.holds.has(disk))),
+    overhang_bits: packing.shift(1 + puzzle.overhang),
+    may_touch: if may_touch == [all; 65] { none } else { may_touch },
+  }
 }
 
 fn disks_where(packing: Packing, is_member: fn(Int) -> Bool) -> Disks {
@@ -61,61 +68,85 @@ pub fn Moves.scratch(self) -> Scratch {
   Scratch { pegs: List.filled(@held.size, view) }
 }
 
-// How much room `expand` needs for each position.
+// No position has more moves than this.
 pub fn Moves.link_count(self) -> Size { @links.size }
 
-// Writes where each legal move of each position leads at the start of `out`, in no set order, and
-// returns how many words that is.
-pub fn Moves.expand(self, group: [u64], edit scratch: Scratch, edit out: [u64]) -> Size {
-  require group.size <= max_group_size, out.size >= group.size * @link_count()
-
-  for peg, edit view in scratch.pegs { @look_at(peg, group, edit view) }
-  var count: Size = 0
-  for link in @links {
-    room = count + group.size
-    count += @follow(scratch.pegs[link.from], scratch.pegs[link.to], link.to, edit out[count..room])
+// Visits where each legal move of each position leads, in no set order.
+pub inline fn Moves.each_move<E>(
+  self,
+  positions: [u64],
+  edit scratch: Scratch,
+  visit: fn(u64) fails E,
+) {
+  var results = [u64(0); max_group_size]
+  for group in positions.chunks(max_group_size) {
+    for peg, edit view in scratch.pegs { @look_at(peg, group, edit view) }
+    for link in @links {
+      var legal = @follow(link, scratch.pegs, group.size, edit results)
+      while legal != 0 {
+        visit(results[legal.trailing_zeros()])
+        legal &= legal - 1
+      }
+    }
   }
-
-  count
 }
 
-fn Moves.look_at(self, peg: Int, group: [u64], edit view: PegView) {
+simd fn Moves.look_at(self, peg: Int, group: [u64], edit view: PegView) {
   require group.size <= max_group_size
 
+  all = @all
   peg_bits = @packing.peg_bits
   field_bits = peg_bits + @packing.cover_bits
-  everywhere = @all * u64(peg)
+  everywhere = all * u64(peg)
   held = @held[peg]
+  reach = @overhang_bits
   for i, word in group {
     differences = word ^ everywhere
-    disks = zero_fields(differences, @all, peg_bits)
+    disks = zero_fields(differences, all, peg_bits)
 
     // The top disk covers all the smaller ones, so it's the smallest that nothing covers.
-    uncovered = zero_fields(differences, @all, field_bits)
-    top = uncovered & (0 -% uncovered)
+    top = smallest(zero_fields(differences, all, field_bits))
     view.disks[i] = disks
     view.top[i] = top
-    view.accepted[i] =
-      held & @may_be_above[disks.trailing_zeros()] & @may_touch[top.trailing_zeros()]
     view.lifted[i] = word -% top *% u64(peg) -% cover_by(top, disks, peg_bits)
+
+    // This has every disk if the peg is empty, or if the overhang reaches past the largest.
+    small_enough = ((smallest(disks) <<% reach) <<% 1) -% 1
+    view.accepted[i] = held & small_enough
+  }
+
+  // A table can't be read by vectors, so this has a loop of its own, which most puzzles skip.
+  if @may_touch is some(by_top) {
+    for i in 0..group.size { view.accepted[i] &= by_top[view.top[i].trailing_zeros()] }
   }
 }
 
-// Tries one link in the first `out.size` positions. An illegal move's word is written too, and then
-// overwritten or left past the end, which is why its arithmetic may wrap.
-fn Moves.follow(self, from: PegView, to: PegView, to_peg: Size, edit out: [u64]) -> Size {
-  require out.size <= max_group_size
+// Tries one link in each of a group's positions, and returns a bit for each one in which it's
+// legal. An illegal move's result is worked out too, which is why the arithmetic may wrap.
+simd fn Moves.follow(
+  self,
+  link: Link,
+  pegs: [PegView],
+  size: Size,
+  edit results: [u64; max_group_size],
+) -> u64 {
+  require size <= max_group_size
 
-  var count: Size = 0
-  for i in 0..out.size {
-    disk = from.top[i]
-    out[count] =
-      from.lifted[i] +% disk *% u64(to_peg) +% cover_by(disk, to.disks[i], @packing.peg_bits)
-    count += Int(disk & to.accepted[i] != 0)
+  source = pegs[link.from]
+  target = pegs[link.to]
+  peg_bits = @packing.peg_bits
+  var legal: u64 = 0
+  for i in 0..size {
+    disk = source.top[i]
+    results[i] =
+      source.lifted[i] +% disk *% u64(link.to) +% cover_by(disk, target.disks[i], peg_bits)
+    legal |= u64(disk & target.accepted[i] != 0) << i
   }
 
-  count
+  legal
 }
+
+inline fn smallest(disks: Disks) -> Disks { disks & (0 -% disks) }
 
 // Returns the disks whose fields in `word` begin with `width` zero bits.
 inline fn zero_fields(word: u64, all: Disks, width: Int) -> Disks {

@@ -6,13 +6,11 @@ import ./puzzle_file
 fn expect_the_models_moves(puzzle: Puzzle, positions: [Position]) {
   packing = Packing.new(puzzle)
   moves = Moves.new(puzzle, packing)
-  var scratch = moves.scratch()
-  for group in positions.chunks(max_group_size) {
-    var out = List.filled(group.size * moves.link_count(), u64(0))
-    count = moves.expand(group.map(position => packing.pack(position)), edit scratch, edit out)
-    expected = group.flat_map(position => model.successors(puzzle, position))
-    expect out[..count].sorted() == expected.map(position => packing.pack(position)).sorted()
-  }
+  var scratch = moves.scratch(), found = List<u64>()
+  words = positions.map(position => packing.pack(position))
+  moves.each_move(words, edit scratch, word => found.push(word))
+  expected = positions.flat_map(position => model.successors(puzzle, position))
+  expect found.sorted() == expected.map(position => packing.pack(position)).sorted()
 }
 
 test "every position of a small puzzle has the model's moves" (seed: u64) {

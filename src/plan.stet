@@ -13,7 +13,7 @@ const fixed_bytes = 384 << 10
 const bytes_per_batch_word = 16
 
 // A larger batch falls out of the cache, and takes longer to sort than it saves in merging.
-const max_batch_words = 1 << 21
+const max_batch_words = 1 << 20
 
 const min_buffer_bytes_per_run = 4 << 10
 const max_buffer_bytes = 8 << 20
@@ -27,9 +27,9 @@ pub data Plan {
   batch_words: Size,
   buffer_bytes: Size,               // for reading the runs of one merge
   max_runs: Size,                   // how many batches one merge may take
-  min_part_words: Size = 1 << 12,   // a smaller job isn't worth another core
+  min_part_words: Size = 1 << 13,   // a smaller job isn't worth another core
   max_held_bytes: Size = 16 << 10,  // a run of up to this size has no file
-} where workers >= 1, max_runs >= 2, min_part_words >= 1
+} where workers >= 1, batch_words >= 1, max_runs >= 2, min_part_words >= 1
 
 pub fn Plan.new(memory: Memory, cores: Int) -> Plan {
   require cores >= 1

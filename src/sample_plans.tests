@@ -1,7 +1,7 @@
 // Plans far smaller than any memory limit gives, so that a small puzzle takes a large one's paths.
 import ./plan { Plan }
 
-type BatchWords = Int where 0 <= it <= 400
+type BatchWords = Int where 1 <= it <= 400
 type MaxRuns = Int where 2 <= it <= 5
 
 pub data TinyPlan {
