@@ -37,8 +37,8 @@ type Pile { folder: Path, label: Str, plan: Plan, levels: List<List<Run>> = [], 
 // high digits are in order already, so each window's moves are a batch that needs only the radix
 // sort's last step, and all those batches make one run. The other moves are sorted in full.
 simd fn Pile.expand(edit self, frontier: Run, span: Span, moves: Moves, max_held_bytes: Size) {
-  var near = Window.new(), near_writer = @next_writer(), far = List<u64>()
-  far.reserve_exact(min(@plan.batch_words, frontier.count() * moves.link_count()))
+  var near = Window.new(), near_writer = @next_writer()
+  var far = @empty_batch(), spare = @empty_batch()
   var scratch = moves.scratch(), positions = List<u64>()
   var cursor = Cursor.new(@folder, frontier, span.first, frontier_buffer_pages)
   while cursor.head() is some(head) and head <= span.last {
@@ -50,7 +50,7 @@ simd fn Pile.expand(edit self, frontier: Run, span: Span, moves: Moves, max_held
       if window.first_word(word) == base {
         near.add(word)
       } else {
-        if far.size == @plan.batch_words { @add_batch(edit far, 0) }
+        if far.size == @plan.batch_words { @add_batch(edit far, edit spare, 0) }
         far.push(word)
       }
     })
@@ -60,14 +60,22 @@ simd fn Pile.expand(edit self, frontier: Run, span: Span, moves: Moves, max_held
   }
 
   // Only these two runs may be held in memory. The second is the largest, so it's merged last.
-  if not far.is_empty() { @add_batch(edit far, max_held_bytes) }
+  if not far.is_empty() { @add_batch(edit far, edit spare, max_held_bytes) }
   @levels.push([near_writer.finish(max_held_bytes)])
 }
 
+// Every batch is allocated at one size, so that the allocator can reuse the last one's memory.
+fn Pile.empty_batch(self) -> List<u64> {
+  var batch = List<u64>()
+  batch.reserve_exact(@plan.batch_words)
+  batch
+}
+
 // Sorts the batch into a run, and empties it.
-fn Pile.add_batch(edit self, edit batch: List<u64>, max_held_bytes: Size) {
-  var spare = List.filled(batch.size, u64(0)), bitmap = Window.new(), writer = @next_writer()
-  count = radix.sort_distinct(edit batch, edit spare, edit bitmap)
+fn Pile.add_batch(edit self, edit batch: List<u64>, edit spare: List<u64>, max_held_bytes: Size) {
+  var bitmap = Window.new(), writer = @next_writer()
+  spare.grow_to(batch.size, 0)
+  count = radix.sort_distinct(edit batch, edit spare[..batch.size], edit bitmap)
   writer.add_all(batch[..count])
   batch.clear()
   @add(writer.finish(max_held_bytes), 0)

@@ -16,7 +16,7 @@ import ./workspace { WrongFolder }
 data Options {
   puzzle: cli.File,            // the puzzle's description
   folder: cli.File,            // where to keep the search's files
-  memory: Text = "256M",       // how much memory the search may use, at least 1M
+  memory: Text = "256M",       // how much memory to use, at least 8M
   save_every: Duration = 10s,  // how often to save progress
 }
 
@@ -39,7 +39,7 @@ fn stop(exit_code: u8, message: Str) -> u8 {
 fn main() -> u8 {
   options = cli.read<Options>("census") catch e { return cli.report(e) }
   memory = parse_memory(options.memory)
-    else return stop(refused, "--memory takes a size of at least 1M, such as 64M or 2G")
+    else return stop(refused, "--memory takes a size of at least 8M, such as 64M or 2G")
 
   text = io.read_text(options.puzzle.path()) catch e { return stop(refused, e.unquoted()) }
   puzzle = puzzle_file.parse(text) catch Mistake { message, line_number } {

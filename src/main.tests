@@ -32,7 +32,7 @@ fn expect_failure(arguments: Str, exit_code: u8, message: Str) {
 
 test "the Tower of Hanoi" with scenarios {
   with_puzzle(hanoi, () => {
-    expect run_command("puzzle work {each("", "-m 1M", "--memory 1000G")}")
+    expect run_command("puzzle work {each("", "-m 8M", "--memory 1000G")}")
       == CommandResult { stdout: hanoi_census }
   })
 }
@@ -50,11 +50,11 @@ test "a bad command or puzzle is refused" with scenarios {
     expect run_command("--help").stdout.contains("usage")
     expect run_command("puzzle").exit_code == 2
     expect_failure("other work", 2, "other: no such file or folder")
-    for size in ["1023K", "lots"] {
+    for size in ["8191K", "lots"] {
       expect_failure(
         "puzzle work -m {size}",
         2,
-        "--memory takes a size of at least 1M, such as 64M or 2G",
+        "--memory takes a size of at least 8M, such as 64M or 2G",
       )
     }
 

@@ -2,12 +2,14 @@
 // never the counts.
 
 // What one worker needs.
-pub const min_memory = 1 << 20
+pub const min_memory = 8 << 20
 
 pub type Memory = Int where it >= min_memory
 
-// What a worker needs whatever the plan: its windows, writers and a page of each run of old layers.
-const fixed_bytes = 384 << 10
+// What a worker needs whatever the plan. Its windows, writers and a page of each run of old layers
+// take under half a megabyte. The rest was measured: the program, and what the allocator holds on
+// to.
+const fixed_bytes = 5 << 20
 
 // A batch and the radix sort's spare each take 8 bytes for a word.
 const bytes_per_batch_word = 16
@@ -17,6 +19,10 @@ const max_batch_words = 1 << 20
 
 const min_buffer_bytes_per_run = 4 << 10
 const max_buffer_bytes = 8 << 20
+
+// Merges use buffers of different sizes, and the allocator keeps freed ones of each size for a
+// time.
+const buffer_overhead = 3
 
 // With several parts each, the workers finish at about the same time.
 const parts_per_worker = 4
@@ -35,16 +41,19 @@ pub fn Plan.new(memory: Memory, cores: Int) -> Plan {
   require cores >= 1
 
   claim result.workers <= cores
-  claim result.workers
-      * (fixed_bytes + bytes_per_batch_word * result.batch_words + result.buffer_bytes)
-    <= memory
+  claim result.workers * (
+    fixed_bytes + bytes_per_batch_word * result.batch_words + buffer_overhead * result.buffer_bytes
+  ) <= memory
 
   workers = min(cores, memory / min_memory)
   available = memory / workers - fixed_bytes
-  buffer_bytes = min(available / 4, max_buffer_bytes)
+  buffer_bytes = min(available / 8, max_buffer_bytes)
   Plan {
     workers,
-    batch_words: min((available - buffer_bytes) / bytes_per_batch_word, max_batch_words),
+    batch_words: min(
+      (available - buffer_overhead * buffer_bytes) / bytes_per_batch_word,
+      max_batch_words,
+    ),
     buffer_bytes,
     max_runs: buffer_bytes / min_buffer_bytes_per_run,
   }

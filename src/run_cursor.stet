@@ -22,6 +22,7 @@ pub fn Cursor.new(folder: Path, run: Run, start: u64, max_buffer_pages: BufferPa
   from run
 
   var cursor = Cursor { folder, pieces: run.pieces, max_buffer_pages }
+  cursor.buffer.reserve_exact(max_buffer_pages * page.size)
   cursor.enter_piece_with(start)
   cursor.skip_to(start)
   cursor
@@ -91,7 +92,6 @@ fn Cursor.go_to(edit self, number: Size) {
     wanted = if number == @buffer_end() { 2 * @buffer.size / page.size } else { 1 }
     pages = min(wanted.clamp(1, @max_buffer_pages), @pieces[0].page_count - number)
     @buffer.truncate(pages * page.size)
-    @buffer.reserve_exact(pages * page.size - @buffer.size)
     @buffer.grow_to(pages * page.size, 0)
     @pieces[0].open(@folder).read(number, edit @buffer)
     @buffer_start = number

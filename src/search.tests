@@ -31,7 +31,7 @@ test "each layer is the model's, under any plan" (seed: u64, tiny: TinyPlan) {
 }
 
 fn most_kept(text: Str) -> Int {
-  expect_the_models_layers(puzzle_file.parse(text), Plan.new(1 << 20, 1))
+  expect_the_models_layers(puzzle_file.parse(text), Plan.new(plan.min_memory, 1))
 }
 
 test "two-way links keep one old layer, and a one-way ring keeps them all" {
