@@ -73,9 +73,10 @@ fn Search.next_layer(self, layers: Layers) -> Run {
 
 fn discard(edit older: List<OldLayers>, frontier: Size, undo_limit: Size?) {
   // Nothing is discarded if a move can't be undone, and otherwise just what's out of its reach.
-  claim older == (old older).filter(layers => {
-    undo_limit is not some(_) or layers.newest >= frontier - (undo_limit else 0)
-  })
+  claim if undo_limit is none { older == old older }
+  claim if undo_limit is some(moves) {
+    older == (old older).filter(layers => layers.newest >= frontier - moves)
+  }
 
   older.retain(layers => not undo.may_discard(layers.newest, frontier, undo_limit))
 }
