@@ -15,3 +15,18 @@
 5. Damaged files, or another puzzle's, are refused. They never turn into a wrong count.
 6. The search stays within the memory that I gave it, however many positions there are.
 7. No file of mine is changed or removed.
+
+## Other rules
+- A folder resumes only the puzzle that it began with, including its pegs' names and order. Comments and
+  the order of lines don't matter.
+- Only one census can use a folder at a time. A second is refused, and doesn't wait.
+- In its folder, the census owns `checkpoint`, `counts` and every name that ends in `.census`. It leaves
+  any other file that's added later.
+- A finished census keeps just `checkpoint` and `counts`, and running it again prints the answer at once.
+- Damage isn't repaired. The counts printed before it was found are right, and the census has to be
+  started again in an empty folder.
+- The puzzle's own description is held in memory, and isn't counted in the limit. That matters only with
+  a hundred pegs or more.
+- A list of `gaps` or `holds` may name sizes up to 64 that the puzzle doesn't have, so that `disks` can be
+  changed by itself. An overhang that reaches past the largest disk lets disks stack in any order.
+- More than about 50M for each core isn't used, since larger batches are no faster.

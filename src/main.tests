@@ -98,6 +98,13 @@ test "a damaged file is reported" with scenarios {
   })
 }
 
+test "a folder that can't be made is reported" with scenarios {
+  with_puzzle(hanoi, () => {
+    result = run_command("puzzle puzzle/work")
+    expect result.exit_code == 1 and result.stdout == "" and result.stderr.contains("puzzle/work")
+  })
+}
+
 test "two commands on one folder take turns" with scenarios {
   with_puzzle("pegs A B C\ndisks 1\nlink all", () => {
     check_concurrent("puzzle work", "puzzle work", busy: ["in use by another census"])

@@ -1,0 +1,4 @@
+# The Tower of Hanoi.
+pegs A B C
+disks 3
+link all
