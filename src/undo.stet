@@ -32,16 +32,6 @@ pub proof fn no_move_lands_in_a_discarded_layer(walk: [Size], earlier: Size, lim
   require every i in 1..walk.size { walk[i] <= walk[i - 1] + 1 }
   require earlier <= walk[walk.size - 1]
   claim not may_discard(walk[0], earlier, limit)
-
-  rises_slowly(walk, walk.size - 1)
-}
-
-proof fn rises_slowly(walk: [Size], steps: Int) {
-  require 0 <= steps < walk.size
-  require every i in 1..walk.size { walk[i] <= walk[i - 1] + 1 }
-  claim walk[steps] <= walk[0] + steps
-
-  if steps > 0 { rises_slowly(walk, steps - 1) }
 }
 
 claim every layer: Size {
