@@ -1,0 +1,18 @@
+#!/bin/sh
+# Resumes folders that the first version of the program left, which stored a word for each position.
+# Each is beside its puzzle, and the whole output of that version.
+set -e
+
+samples="$(dirname "$0")/old_folders"
+for name in five_pegs finished overhang ring; do
+  cp -R "$samples/$name/work" "$name"
+  "$PROGRAM" "$samples/$name/puzzle" "$name" | cmp - "$samples/$name/expected"
+  [ "$(ls -A "$name" | tr '\n' ' ')" = "checkpoint counts " ]
+done
+
+cp -R "$samples/overhang/work" damaged
+printf 'damage' | dd of=damaged/layer-14-0.census bs=1 seek=5000 conv=notrunc 2> /dev/null
+code=0
+"$PROGRAM" "$samples/overhang/puzzle" damaged > out 2> err || code=$?
+[ "$code" = 1 ]
+grep -q 'layer-14-0.census is damaged' err

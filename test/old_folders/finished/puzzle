@@ -1,0 +1,4 @@
+pegs A B C
+disks 4
+link all
+overhang 2

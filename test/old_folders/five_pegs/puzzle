@@ -1,0 +1,3 @@
+pegs A B C D E
+disks 9
+link all
