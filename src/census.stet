@@ -36,5 +36,5 @@ pub fn take_census(puzzle: Puzzle, folder: Path, plan: Plan, save_every: Duratio
   }
 
   :finished(farthest) = checkpoint.stage else panic("the loop runs until the census is finished")
-  report.finish(puzzle, packing.unpack(farthest))
+  report.finish(puzzle, packing.unpack_covers(farthest))
 }

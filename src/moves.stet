@@ -96,7 +96,7 @@ simd fn Moves.look_at(self, peg: Int, group: [u64], edit view: PegView) {
 
   all = @all
   peg_bits = @packing.peg_bits
-  field_bits = peg_bits + @packing.cover_bits
+  field_bits = peg_bits + @packing.order_bits
   everywhere = all * u64(peg)
   held = @held[peg]
   reach = @overhang_bits

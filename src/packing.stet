@@ -1,66 +1,103 @@
 // Packs a position into a 64-bit word.
 //
 // Each disk has a field, and the smallest disk has the lowest. The field's low bits say which peg
-// the disk is on. Its high bits are the disk's cover: the number of larger disks above it. The
-// covers fix the order of each stack, and none can exceed the overhang, so under the classic rule
+// the disk is on. Its high bits are the disk's height: the number of smaller disks beneath it. The
+// heights fix the order of each stack, and none can exceed the overhang, so under the classic rule
 // they take no bits at all.
 //
-// Most moves are of small disks, so a position's neighbors are mostly words that are close to it.
+// A move changes only the field of the disk that's moved, and the low fields of a word are a
+// position of the small disks by themselves. Most moves are of small disks, so a position's
+// neighbors are mostly words that are close to it.
 import ./puzzle { DiskCount, Position, Puzzle }
 
 type PegBits = Int where 1 <= it <= 64
-type CoverBits = Int where 0 <= it <= 64
+type OrderBits = Int where 0 <= it <= 64
 
 pub type Packing {
   pub readonly disks: DiskCount,
   pub readonly peg_count: Size,
   pub readonly peg_bits: PegBits,
-  pub readonly cover_bits: CoverBits,
-} where disks * (peg_bits + cover_bits) <= 64
+  pub readonly order_bits: OrderBits,
+} where disks * (peg_bits + order_bits) <= 64
 
 // A position would take this many bits.
 pub data TooWide { bits: Int }
 
 pub fn Packing.new(puzzle: Puzzle) -> Packing {
   peg_bits = max(u64(puzzle.pegs.size - 1).bit_width(), 1)
-  cover_bits = u64(puzzle.overhang).bit_width()
-  bits = puzzle.disks * (peg_bits + cover_bits)
+  order_bits = u64(puzzle.overhang).bit_width()
+  bits = puzzle.disks * (peg_bits + order_bits)
   if bits > 64 { fail TooWide { bits } }
-  Packing { disks: puzzle.disks, peg_count: puzzle.pegs.size, peg_bits, cover_bits }
+  Packing { disks: puzzle.disks, peg_count: puzzle.pegs.size, peg_bits, order_bits }
 }
 
 // Returns where a disk's field starts.
 pub fn Packing.shift(self, disk: Int) -> Int {
   require 1 <= disk <= @disks
 
-  (disk - 1) * (@peg_bits + @cover_bits)
+  (disk - 1) * (@peg_bits + @order_bits)
+}
+
+// Returns the field of a disk that's on `peg`, at its place in the word. `order` is its height.
+pub fn Packing.field(self, disk: Int, peg: Int, order: Int) -> u64 {
+  (u64(peg) | (u64(order) << @peg_bits)) << @shift(disk)
 }
 
 // The position has to obey the size rules.
 pub fn Packing.pack(self, position: Position) -> u64 {
-  var word: u64 = 0
-  for peg, stack in position {
-    for height, disk in stack {
-      cover = stack[height..].count(above => above > disk)
-      word |= (u64(peg) | (u64(cover) << @peg_bits)) << @shift(disk)
-    }
-  }
-
-  word
+  @pack_by(position, (stack, at) => stack[..at].count(below => below < stack[at]))
 }
 
 pub fn Packing.unpack(self, word: u64) -> Position {
   var position = List.filled(@peg_count, List<Int>())
 
-  // The larger disks are in place already, so each disk slides in under as many as cover it.
-  for disk in reverse 1..@disks + 1 {
-    field = word >> @shift(disk)
-    edit stack = position[Int(field & low_bits(@peg_bits))]
-    cover = Int((field >> @peg_bits) & low_bits(@cover_bits))
-    stack.insert(stack.size - cover, disk)
+  // The smaller disks are in place already, so each disk slides in at its height.
+  for disk in 1..=@disks {
+    (peg, height) = @read_field(word, disk)
+    position[peg].insert(height, disk)
   }
 
   position
 }
 
-fn low_bits(count: Int) -> u64 { (u64(1) << count) - 1 }
+// Packs each disk's cover in place of its height. That's the number of larger disks above it. The
+// first version searched with these words, and they still decide which farthest position is shown.
+pub fn Packing.pack_covers(self, position: Position) -> u64 {
+  @pack_by(position, (stack, at) => stack[at..].count(above => above > stack[at]))
+}
+
+pub fn Packing.unpack_covers(self, word: u64) -> Position {
+  var position = List.filled(@peg_count, List<Int>())
+
+  // The larger disks are in place already, so each disk slides in under as many as cover it.
+  for disk in reverse 1..@disks + 1 {
+    (peg, cover) = @read_field(word, disk)
+    position[peg].insert(position[peg].size - cover, disk)
+  }
+
+  position
+}
+
+fn Packing.pack_by(self, position: Position, order: fn([Int], Int) -> Int) -> u64 {
+  var word: u64 = 0
+  for peg, stack in position {
+    for at, disk in stack { word |= @field(disk, peg, order(stack, at)) }
+  }
+
+  word
+}
+
+// Returns a disk's peg, and its height or cover.
+pub fn Packing.read_field(self, word: u64, disk: Int) -> (Int, Int) {
+  field = word >> @shift(disk)
+  (Int(field & low_bits(@peg_bits)), Int((field >> @peg_bits) & low_bits(@order_bits)))
+}
+
+// Returns a mask of the fields of the smallest `count` disks.
+pub fn Packing.fields_of_smallest(self, count: Int) -> u64 {
+  low_bits(count * (@peg_bits + @order_bits))
+}
+
+fn low_bits(count: Int) -> u64 {
+  if count == 64 { u64.max_value() } else { (u64(1) << count) - 1 }
+}

@@ -30,7 +30,7 @@ pub fn Search.new(puzzle: Puzzle, packing: Packing, folder: Path, plan: Plan) ->
   Search {
     folder,
     plan,
-    start: packing.pack(puzzle.start),
+    start: packing.pack_covers(puzzle.start),
     moves: Moves.new(puzzle, packing),
     undo_limit: undo.undo_limit(puzzle),
   }

@@ -13,7 +13,7 @@ fn expect_the_models_layers(puzzle: Puzzle, plan: Plan) -> Int {
   expected = model.layers(puzzle)
   var layers = search.first_layer(), most_kept = 0
   for distance, positions in expected {
-    words = positions.map(position => packing.pack(position)).sorted()
+    words = positions.map(position => packing.pack_covers(position)).sorted()
     expect layers.distance == distance and words_in(".", layers.frontier) == words
     expect layers.frontier.count() == words.size and layers.sample() == words[0]
     expect search.advance(edit layers) == (distance + 1 < expected.size)
