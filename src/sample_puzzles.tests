@@ -1,5 +1,6 @@
 // Puzzles whose positions fill the word, and are too many to list.
 import random
+import ./layout { Shape }
 import ./model
 import ./puzzle { Position, Puzzle }
 import ./puzzle_file
@@ -27,4 +28,16 @@ pub fn Wide.walk(self, seed: u64) -> List<Position> {
   }
 
   walk
+}
+
+type FewDisks = Int where 0 <= it <= 3
+
+// With few disks in a window, a small puzzle has the many windows of a large one.
+pub type AnyShape = largest | small(cell_disks: FewDisks, middle_disks: FewDisks)
+
+pub fn AnyShape.limit(self) -> Shape {
+  match self {
+    :largest => layout.any_shape
+    :small(cell_disks, middle) => Shape { cell_disks, window_disks: cell_disks + middle }
+  }
 }
