@@ -1,32 +1,47 @@
 // Takes a census to its end, from wherever its folder says that it has got to.
 import ./checkpoint { Checkpoint }
-import ./packing { Packing }
+import ./farthest
 import ./plan { Plan }
 import ./puzzle { Puzzle }
 import ./report { Report }
+import ./rules { Rules }
 import ./search { Search }
 import ./tally { Mark, Tally }
+import ./upgrade
 import ./workspace { Workspace }
 
 // It saves after the first layer that ends at least `save_every` after the last save.
 pub fn take_census(puzzle: Puzzle, folder: Path, plan: Plan, save_every: Duration) {
-  packing = Packing.new(puzzle)
-  search = Search.new(puzzle, packing, folder, plan)
-  beginning = Checkpoint { puzzle, counts: Mark {}, stage: :searching(search.first_layer()) }
+  rules = Rules.new(puzzle)
+  beginning = Checkpoint { puzzle, counts: Mark {}, stage: :starting }
   var (workspace, checkpoint) = Workspace.open(folder, beginning)
   var report = Report.new()
   var tally = Tally.open(folder, checkpoint.counts, count => report.add_layer(count))
 
-  var saved_at = Clock.monotonic()
-  while edit checkpoint.stage is :searching(layers) {
-    report.add_layer(layers.frontier.count())
-    tally.add(layers.frontier.count())
+  shape = if checkpoint.stage is :in_cells(saved, _) { saved } else { plan.shape }
+  search = Search.new(puzzle, rules, shape, folder, plan)
+  match checkpoint.stage {
+    :starting => checkpoint.stage = :in_cells(search.shape(), search.first_layer())
+    :in_words(layers) => {
+      cells = upgrade.to_cells(folder, search.table, plan, layers)
+      checkpoint.stage = :in_cells(search.shape(), cells)
+    }
+    :in_cells(_, _) | :finished(_) => {}
+  }
 
+  var saved_at = Clock.monotonic()
+  while edit checkpoint.stage is :in_cells(_, layers) {
     files_before = layers.file_names()
-    is_last = not search.advance(edit layers)
+    is_last = not search.advance(edit layers, count => {
+      report.add_layer(count)
+      tally.add(count)
+    })
+
     files_after = layers.file_names()
     workspace.release(files_before.filter(name => not files_after.has(name)))
-    if is_last { checkpoint.stage = :finished(layers.sample()) }
+    if is_last {
+      checkpoint.stage = :finished(farthest.choose(folder, search.table, layers.frontier))
+    }
 
     if is_last or Clock.monotonic() - saved_at >= save_every {
       checkpoint.counts = tally.sync()
@@ -35,6 +50,6 @@ pub fn take_census(puzzle: Puzzle, folder: Path, plan: Plan, save_every: Duratio
     }
   }
 
-  :finished(farthest) = checkpoint.stage else panic("the loop runs until the census is finished")
-  report.finish(puzzle, packing.unpack_covers(farthest))
+  :finished(word) = checkpoint.stage else panic("the loop runs until the census is finished")
+  report.finish(puzzle, rules.packing.unpack_covers(word))
 }

@@ -11,16 +11,17 @@ table Example | text: Str {
   one_way     | "pegs A B C\ndisks 2\nlink A -> B -> C -> A\nlink B -> A"
 }
 
-// The parked disks make every move leave its window, so that batches are sorted and merged too.
 fn Example.puzzle(self) -> Puzzle {
-  model.with_parked_disks(puzzle_file.parse(@text) catch _ { panic("the examples are valid") }, 9)
+  puzzle_file.parse(@text) catch _ { panic("the examples are valid") }
 }
 
 // Stands in for main, with the arguments EXAMPLE STYLE.
 fn program() -> u8 {
   [name, style] = Env.args() else panic("expected two arguments")
   example = Example.from_name(name) else panic("no such example")
-  tiny = TinyPlan { batch_words: 1, max_runs: 2, holds_runs: style == "held" }
+
+  // With no disks in a window, every move leaves its own, so batches are sorted and merged too.
+  tiny = TinyPlan { batch_cells: 1, max_runs: 2, holds_runs: style == "held", shape: :small(0, 0) }
   puzzle = example.puzzle()
   take_census(puzzle, "work", tiny.plan(), if style == "seldom" { 1h } else { 0s }) catch e {
     return io.report(1, "{e}")

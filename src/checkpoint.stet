@@ -1,6 +1,7 @@
 // What a census saves so that it can be resumed. Nothing in it depends on the memory limit.
 import bytes { Bytes }
 import crc
+import ./layout { Shape }
 import ./puzzle { Puzzle }
 import ./search { Layers }
 import ./tally { Mark }
@@ -8,17 +9,23 @@ import ./tally { Mark }
 // `counts` covers the layers before the frontier, or all of them once the census is finished.
 pub data Checkpoint { puzzle: Puzzle, counts: Mark, stage: Stage }
 
-pub type Stage = searching(Layers) | finished(farthest: u64)
+pub type Stage =
+  | starting
+  | in_words(Layers)  // the first version's search, with a word for each position
+  | in_cells(Shape, Layers)
+  | finished(farthest: u64)  // packed by covers
 
+pub Stage is Bytes { in_words as "searching" }
 pub Checkpoint is Bytes { is_saved = true }
 
-// Change this if the packing or the pages change, so that old files aren't misread.
+// Change this if the packing, the layout or the pages change and the Stage doesn't say so, so that
+// old files aren't misread.
 const heading = "census checkpoint 1\n"
 
 pub fn Stage.file_names(self) -> List<Text> {
   match self {
-    :searching(layers) => layers.file_names()
-    :finished(_) => []
+    :in_words(layers) | :in_cells(_, layers) => layers.file_names()
+    :starting | :finished(_) => []
   }
 }
 

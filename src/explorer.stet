@@ -47,8 +47,21 @@ fn destination(table: MoveTable, word: u64, link: Link) -> u64? {
   table.layout.window_of(move.word)
 }
 
-// Returns the members that obey the rules, of a cell that moves within its window have reached.
-pub inline fn Explorer.legal_members(edit self, table: MoveTable, cell: Cell) -> u64 {
+// Takes cells that moves within a window have reached, and leaves out the positions that break a
+// rule. Returns how many cells still have members, which it puts first.
+pub simd fn Explorer.keep_legal(edit self, table: MoveTable, edit cells: [Cell]) -> Size {
+  if not table.rules.has_gaps and table.rules.overhang == 0 { return cells.size }
+  var count: Size = 0
+  for i in 0..cells.size {
+    members = @legal_members(table, cells[i])
+    cells[count] = Cell { key: cells[i].key, members }
+    count += Int(members != 0)
+  }
+
+  count
+}
+
+inline fn Explorer.legal_members(edit self, table: MoveTable, cell: Cell) -> u64 {
   offset = table.layout.offset(cell.key)
   var members = cell.members & table.layout.possible[offset]
   if members & table.checks.askers[offset] == 0 { return members }

@@ -28,10 +28,8 @@ fn expect_the_models_moves(puzzle: Puzzle, limit: Shape, layers: [List<Position>
       })
     }
 
-    for cell in within {
-      legal = Cell { ..cell, members: explorer.legal_members(table, cell) }
-      table.layout.each_word(legal, word => found.add(word))
-    }
+    within.truncate(explorer.keep_legal(table, edit within))
+    for cell in within { table.layout.each_word(cell, word => found.add(word)) }
 
     expected = positions.flat_map(position => model.successors(puzzle, position))
     expect found == Set.of(expected.map(position => packing.pack(position)))

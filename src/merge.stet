@@ -1,63 +1,80 @@
-// Merges runs, and leaves out duplicates and the words of other runs.
+// Merges runs, and leaves out duplicates and the positions of other runs.
 //
 // It goes a Window at a time: the sources set their bits, the excluded runs clear theirs, and the
-// rest is written. Words aren't compared with each other, so more sources cost little more.
+// rest is written. Cells aren't compared with each other, so more sources cost little more.
+import ./layout { OffsetMask }
 import ./page
-import ./run_cursor { Cursor }
+import ./run_cursor { BufferPages, Cursor }
 import ./runs { Run, Writer }
 import ./spans { Span }
 import ./window { Window }
 
-// A source that has words left, and the next of them.
+// A source that has cells left, and the key of the next.
 type Waiting { head: u64, source: Size }
 
 fn is_earlier(a: Waiting, b: Waiting) -> Bool { a.head < b.head }
 
-// Writes each word of `span` that's in some source and in no excluded run. The runs' read buffers
-// share `buffer_bytes`, but each gets at least a page.
+// Reads one span of several runs at once.
+pub type Sources { cursors: List<Cursor>, queue: Heap<Waiting>, last: u64 }
+
+pub fn Sources.new(folder: Path, runs: [Run], span: Span, pages: BufferPages) -> Sources {
+  from runs
+
+  cursors = runs.map(run => Cursor.new(folder, run, span.first, pages))
+  var sources = Sources { cursors, queue: Heap(), last: span.last }
+  for source in 0..runs.size { sources.enqueue(source) }
+  sources
+}
+
+// Returns the smallest key that's left.
+pub fn Sources.head(self) -> u64? { @queue.peek()?.head }
+
+// Adds the cells through the key `last`, which have to be in one window.
+pub fn Sources.add_to(edit self, edit bitmap: Window, last: u64) {
+  while @queue.peek() is some(waiting) and waiting.head <= last {
+    source = waiting.source
+    @queue.pop(is_earlier)
+    @cursors[source].visit_through(last, cell => bitmap.add(cell))
+    @enqueue(source)
+  }
+}
+
+fn Sources.enqueue(edit self, source: Size) {
+  if @cursors[source].head() is some(head) and head <= @last {
+    @queue.push(Waiting { head, source }, is_earlier)
+  }
+}
+
+// The read buffers of a merge's runs share `buffer_bytes`, but each gets at least a page.
+pub fn buffer_pages(buffer_bytes: Size, runs: Size) -> BufferPages {
+  (buffer_bytes / page.size / max(runs, 1)).clamp(1, run_cursor.max_pages)
+}
+
+// Writes each position of `span` that's in some run. The span has to be of whole windows.
 pub fn merge(
   folder: Path,
-  sources: [Run],
-  excluded: [read Run],
+  runs: [Run],
   span: Span,
+  offset_mask: OffsetMask,
   buffer_bytes: Size,
   edit writer: Writer,
 ) {
-  if sources.is_empty() { return }
-  pages = (buffer_bytes / page.size / (sources.size + excluded.size)).clamp(1, run_cursor.max_pages)
-  var adders = sources.map(run => Cursor.new(folder, run, span.first, pages))
-  var queue = Heap<Waiting>()
-  for source, cursor in adders { enqueue(edit queue, source, cursor, span) }
-
-  lowest = queue.peek()?.head else return
-  var removers = excluded.map(run => Cursor.new(folder, run, lowest, pages))
-  var bitmap = Window.new()
-  while queue.peek()?.head is some(first) {
-    last = min(window.last_word(first), span.last)
-    while queue.peek() is some(waiting) and waiting.head <= last {
-      source = waiting.source
-      queue.pop(is_earlier)
-      adders[source].visit_through(last, word => bitmap.add(word))
-      enqueue(edit queue, source, adders[source], span)
-    }
-
-    for edit cursor in removers { remove_words(edit bitmap, edit cursor, first, last) }
-    bitmap.drain(window.first_word(first), word => writer.add(word))
+  var sources = Sources.new(folder, runs, span, buffer_pages(buffer_bytes, runs.size))
+  var bitmap = Window.new(offset_mask), cells = bitmap.room()
+  while sources.head() is some(head) {
+    sources.add_to(edit bitmap, bitmap.last_key(head))
+    count = bitmap.drain(bitmap.first_key(head), edit cells)
+    writer.add_all(cells[..count])
   }
 }
 
-fn enqueue(edit queue: Heap<Waiting>, source: Size, cursor: Cursor, span: Span) {
-  if cursor.head() is some(head) and head <= span.last {
-    queue.push(Waiting { head, source }, is_earlier)
-  }
-}
-
-// Removes the cursor's words from `first` through `last`. It skips the pages that can't hold a
-// member, since a run of old layers may be millions of times larger than the new one.
-fn remove_words(edit bitmap: Window, edit cursor: Cursor, first: u64, last: u64) {
+// Removes the cursor's positions from the window that starts at `first`. It skips the pages that
+// can't hold a member, since a run of old layers may be millions of times larger than the new one.
+pub fn subtract(edit bitmap: Window, edit cursor: Cursor, first: u64) {
+  last = bitmap.last_key(first)
   while cursor.head() is some(head) and head <= last {
     member = bitmap.first_from(max(head, first)) else return
     cursor.skip_to(member)
-    cursor.visit_page(last, word => bitmap.remove(word))
+    cursor.visit_page(last, cell => bitmap.remove(cell))
   }
 }

@@ -1,38 +1,58 @@
 import system { FakeDisk }
-import ./sample_runs { clustered_words, run_of, words_in }
+import ./layout { Cell }
+import ./sample_runs { cells_in, clustered_cells, difference, joined, run_of, with_members }
 
 with Fs, Disk, FileInfo, FileControl = FakeDisk.new()
 
 type Seeds = List<u64> where it.size <= 4
+type OffsetBits = Int where 0 <= it <= 12
 
-fn merged(sources: [List<u64>], excluded: [List<u64>], span: Span) -> List<u64> {
-  source_runs = List.filled_by(sources.size, i => run_of("source{i}", sources[i], 400))
-  excluded_runs = List.filled_by(excluded.size, i => run_of("excluded{i}", excluded[i], 400))
-  var borrowed = List<read Run>(), writer = Writer.new(".", "out")
-  for run in excluded_runs { borrowed.push(run) }
-  merge(".", source_runs, borrowed, span, 8 * page.size, edit writer)
-  words_in(".", writer.finish(0))
+fn runs_of(label: Str, lists: [List<Cell>]) -> List<Run> {
+  List.filled_by(lists.size, i => run_of("{label}{i}", lists[i], 400))
 }
 
-test "it agrees with a Set" (source_seeds: Seeds, excluded_seeds: Seeds, ends: (u64, u64)?) {
-  sources = source_seeds.map(seed => clustered_words(seed, 1500))
-  excluded = excluded_seeds.map(seed => clustered_words(~seed, 1500))
-  span = if ends is some((a, b)) { Span { first: min(a, b), last: max(a, b) } } else { Span {} }
-  expected = Set.of(sources.flatten()).difference(Set.of(excluded.flatten())).keys().sorted()
-  expect merged(sources, excluded, span) == expected.filter(word => span.first <= word <= span.last)
+test "a merge agrees with a Map" (seeds: Seeds, ends: (u64, u64)?, offset_bits: OffsetBits) {
+  mask = (u64(1) << offset_bits) - 1
+  sources = seeds.map(seed => clustered_cells(seed, 1500))
+  (a, b) = ends else (0, u64.max_value())
+  span = Span { first: min(a, b) & ~mask, last: max(a, b) | mask }
+  var writer = Writer.new(".", "out", 8)
+  merge(".", runs_of("source", sources), span, mask, 8 * page.size, edit writer)
+  expect cells_in(".", writer.finish(0))
+    == joined(sources.flatten()).filter(cell => span.first <= cell.key <= span.last)
 }
 
-test "a span may begin and end inside a window" {
-  expect merged([[1, 2, 3, 5], [3, 4, 6]], [[0, 4]], Span { first: 2, last: 5 }) == [2, 3, 5]
+fn subtracted(sources: [List<Cell>], excluded: [List<Cell>], mask: OffsetMask) -> List<Cell> {
+  source_runs = runs_of("source", sources)
+  excluded_runs = runs_of("excluded", excluded)
+  var adders = Sources.new(".", source_runs, Span {}, 2)
+  var removers = excluded_runs.map(run => Cursor.new(".", run, 0, 2))
+  var bitmap = Window.new(mask), room = bitmap.room(), cells = List<Cell>()
+  while adders.head() is some(head) {
+    adders.add_to(edit bitmap, bitmap.last_key(head))
+    for edit cursor in removers { subtract(edit bitmap, edit cursor, bitmap.first_key(head)) }
+    count = bitmap.drain(bitmap.first_key(head), edit room)
+    cells.extend(room[..count])
+  }
+
+  cells
 }
 
-test "the smallest and the largest word can be kept or left out" {
-  ends: List<u64> = [0, u64.max_value()]
+test "so does subtracting" (source_seeds: Seeds, excluded_seeds: Seeds, offset_bits: OffsetBits) {
+  sources = source_seeds.map(seed => clustered_cells(seed, 1500))
+  excluded = excluded_seeds.map(seed => clustered_cells(~seed, 1500))
+  expect subtracted(sources, excluded, (u64(1) << offset_bits) - 1)
+    == difference(sources.flatten(), excluded.flatten())
+}
+
+test "the smallest and the largest key can be kept or left out" {
+  ends = with_members([0, u64.max_value()])
   (kept, left_out) = each((0, 1), (1, 0))
-  expect merged([ends], [[ends[left_out]]], Span {}) == [ends[kept]]
+  expect subtracted([ends], [[ends[left_out]]], 4095) == [ends[kept]]
 }
 
-test "a few words are checked against many pages of one window" {
-  even = List.filled_by(20_000, i => u64(2 * i))
-  expect merged([[0, 1, 9000, 9001, 39_998, 39_999]], [even], Span {}) == [1, 9001, 39_999]
+test "a few cells are checked against many pages of one window" {
+  even = with_members(List.filled_by(2000, i => u64(2 * i)))
+  expect subtracted([with_members([0, 1, 900, 901, 3998, 3999])], [even], 4095)
+    == with_members([1, 901, 3999])
 }

@@ -33,6 +33,7 @@ pub type MoveTable {
   pub readonly exits: Questions<Link>,
   pub readonly checks: Questions<Int>,
   pub readonly steps_per_cell: Size,
+  pub readonly groups_reached: List<u64>,  // for each cell, a bit for each 64 that it may lead to
   by_byte: Box<[[u64; 256]; 8]>,  // where the small disks' moves lead from each byte of members
   steps: List<Step>,
   masks: List<u64>,
@@ -54,6 +55,7 @@ fn MoveTable.of(rules: Rules, layout: Layout) -> MoveTable? {
   groups = rules.links.map(link => link_groups(rules, layout, link))
   var exits = Asking<Link>.new(), checks = Asking<Int>.new()
   var masks = Set.of([u64(0)]), steps = List<Step>(), ends = List<Int>(), steps_per_cell = 0
+  var groups_reached = List<u64>()
   for offset in 0..layout.possible.size {
     start = steps.size
     for i, link in rules.links {
@@ -64,6 +66,7 @@ fn MoveTable.of(rules: Rules, layout: Layout) -> MoveTable? {
     exits.end_cell()
     checks.end_cell()
     ends.push(steps.size)
+    groups_reached.push(groups_of(offset, steps[start..]))
     steps_per_cell = max(steps_per_cell, steps.size - start)
     bytes = 4 * steps_per_cell * layout.possible.size + exits.bytes() + checks.bytes()
     if bytes > max_bytes and layout.shape.window_disks > 0 { return none }
@@ -75,6 +78,7 @@ fn MoveTable.of(rules: Rules, layout: Layout) -> MoveTable? {
     exits: exits.finish(),
     checks: checks.finish(),
     steps_per_cell,
+    groups_reached,
     by_byte: small_moves(rules, layout),
     steps: padded(steps, ends, steps_per_cell),
     masks: masks.keys(),
@@ -148,6 +152,12 @@ fn add_checks(
       checks.ask(group, peg, (rules.footing(word, stack, uncoverable), 0))
     }
   })
+}
+
+fn groups_of(offset: Int, steps: [Step]) -> u64 {
+  var groups = u64(1) << (offset / 64)
+  for step in steps { groups |= u64(1) << (Int(step.target) / 64) }
+  groups
 }
 
 // Gives every cell as many steps, so that the loop over them is predictable.

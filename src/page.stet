@@ -1,30 +1,50 @@
-// A page stores ascending words as the differences between them, which mostly take one byte each.
+// A page stores cells in ascending order, with the differences between their keys, which mostly
+// take one byte each. All its cells' members take the same number of bytes, its width.
 //
-//     checksum (4 bytes) | first word (8) | last word (8) | differences (LEB128) | zeros
+//     checksum (4 bytes) | first key (8) | last key (8) | width (1) | members | difference (LEB128) |
+//     members | difference | ... | members | zeros
 //
 // Every page has the same size and stands alone, so a file of them can be searched with no index.
 import crc
+import ./layout { Cell }
 
 pub const size = 1024
 
 const first_at = 4
 const last_at = 12
-const header_size = 20
-const max_difference_size = 10
+const width_at = 20
+const header_size = 21
 
-pub const max_words = size - header_size + 1
+// A difference takes up to 10 bytes, and members are always stored and loaded as 8.
+const max_cell_bytes = 18
 
-// A word of a page, and where the difference to the next one starts.
-pub type Place { pub readonly word: u64, at: Size }
+pub type Width = Int where 1 <= it <= 8
 
-// Writes as many of the ascending words as fit, and returns how many that is. The `salt` goes into
-// the checksum, so that a page isn't accepted in another's place.
-pub fn fill(edit page: [u8], words: [u64], salt: u32) -> Size {
-  require page.size == size, words.size > 0
+// A key of a page, and where its members are.
+pub type Place { pub readonly key: u64, at: Size }
 
-  var at = header_size, count: Size = 1
-  while count < words.size and at <= size - max_difference_size {
-    var difference = words[count] - words[count - 1]
+pub fn width_for(cell_size: Int) -> Width { Width(cell_size.ceil_div(8)) }
+
+// Starts a page of zeros with its first cell, and returns how many of its bytes are then used.
+pub fn begin(edit page: [u8], width: Width, cell: Cell) -> Size {
+  require page.size == size
+
+  page.store_le64(first_at, cell.key)
+  page.store_le64(last_at, cell.key)
+  page[width_at] = u8(width)
+  page.store_le64(header_size, cell.members)
+  header_size + width
+}
+
+// Adds as many of the ascending cells as fit, and returns how many that is.
+pub fn extend(edit page: [u8], edit used: Size, cells: [Cell]) -> Size {
+  require page.size == size
+
+  width = Int(page[width_at])
+  var at = used, key = last_key(page), count: Size = 0
+  while count < cells.size and at <= size - max_cell_bytes {
+    cell = cells[count]
+    var difference = cell.key - key
     while difference >= 0x80 {
       page[at] = u8.wrap(difference) | 0x80
       difference >>= 7
@@ -32,43 +52,68 @@ pub fn fill(edit page: [u8], words: [u64], salt: u32) -> Size {
     }
 
     page[at] = u8(difference)
-    at += 1
+    page.store_le64(at + 1, cell.members)
+    at += 1 + width
+    key = cell.key
     count += 1
   }
 
-  page[at..].fill(0)
-  page.store_le64(first_at, words[0])
-  page.store_le64(last_at, words[count - 1])
-  page.store_le32(0, crc.crc32(salt, page[first_at..]))
+  page.store_le64(last_at, key)
+  used = at
   count
 }
 
-// The functions after this one are only for a page that has passed it.
+// The `salt` goes into the checksum, so that a page isn't accepted in another's place.
+pub fn seal(edit page: [u8], salt: u32) {
+  require page.size == size
+
+  page.store_le32(0, crc.crc32(salt, page[first_at..]))
+}
+
+// A page from a file has to pass this before it's read.
 pub fn is_intact(page: [u8], salt: u32) -> Bool {
   page.size == size and page.load_le32(0) == crc.crc32(salt, page[first_at..])
 }
 
-pub fn start(page: [u8]) -> Place { Place { word: page.load_le64(first_at), at: header_size } }
+pub fn start(page: [u8]) -> Place { Place { key: page.load_le64(first_at), at: header_size } }
 
-pub fn last_word(page: [u8]) -> u64 { page.load_le64(last_at) }
+pub fn last_key(page: [u8]) -> u64 { page.load_le64(last_at) }
 
-// Visits the words from `place` through `limit`. Returns the place of the next word, or none if the
-// page has no more.
-pub inline fn visit_through(page: [u8], place: Place, limit: u64, visit: fn(u64)) -> Place? {
-  last = last_word(page)
-  var word = place.word, at = place.at
-  while word <= limit {
-    visit(word)
-    if word == last { return none }
-    word += read_difference(page, edit at)
+// Visits the cells from `place` through the key `limit`. Returns the place of the next cell, or
+// none if the page has no more.
+pub inline fn visit_through(page: [u8], place: Place, limit: u64, visit: fn(Cell)) -> Place? {
+  require page.size == size
+
+  last = last_key(page)
+  width = Width(Int(page[width_at]))
+  mask = u64.max_value() >> (64 - 8 * width)
+  var key = place.key, at = place.at
+  while key <= limit {
+    visit(Cell { key, members: page.load_le64(at) & mask })
+    if key == last { return none }
+    at += width
+    key += read_difference(page, edit at)
   }
 
-  Place { word, at }
+  Place { key, at }
+}
+
+// Visits the words of a page that the first version wrote. It has no width and no members, and each
+// key is a whole position.
+pub fn each_old_word<E>(page: [u8], visit: fn(u64) fails E) {
+  var word = page.load_le64(first_at), at: Size = width_at
+  visit(word)
+  while word != last_key(page) {
+    word += read_difference(page, edit at)
+    visit(word)
+  }
 }
 
 inline fn read_difference(page: [u8], edit at: Size) -> u64 {
-  var byte = page[at], difference = u64(byte & 0x7f), shift = 0
+  var byte = page[at]
   at += 1
+  if byte < 0x80 { return u64(byte) }
+  var difference = u64(byte & 0x7f), shift = 0
   while byte >= 0x80 {
     byte = page[at]
     at += 1

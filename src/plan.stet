@@ -1,5 +1,6 @@
 // Divides the memory limit among the cores, and among each one's buffers. A plan affects speed, and
 // never the counts.
+import ./layout { Shape }
 
 // What one worker needs.
 pub const min_memory = 8 << 20
@@ -11,11 +12,11 @@ pub type Memory = Int where it >= min_memory
 // to.
 const fixed_bytes = 5 << 20
 
-// A batch and the radix sort's spare each take 8 bytes for a word.
-const bytes_per_batch_word = 16
+// A batch and the radix sort's spare each take 16 bytes for a cell.
+const bytes_per_batch_cell = 32
 
 // A larger batch falls out of the cache, and takes longer to sort than it saves in merging.
-const max_batch_words = 1 << 20
+const max_batch_cells = 1 << 16
 
 const min_buffer_bytes_per_run = 4 << 10
 const max_buffer_bytes = 8 << 20
@@ -30,19 +31,20 @@ const parts_per_worker = 4
 // The sizes of the batch and the buffers are for each worker.
 pub data Plan {
   workers: Size,
-  batch_words: Size,
+  batch_cells: Size,
   buffer_bytes: Size,               // for reading the runs of one merge
   max_runs: Size,                   // how many batches one merge may take
-  min_part_words: Size = 1 << 13,   // a smaller job isn't worth another core
+  min_part_cells: Size = 1 << 11,   // a smaller job isn't worth another core
   max_held_bytes: Size = 16 << 10,  // a run of up to this size has no file
-} where workers >= 1, batch_words >= 1, max_runs >= 2, min_part_words >= 1
+  shape: Shape = layout.any_shape,  // the most disks for a new census to put in a window
+} where workers >= 1, batch_cells >= 1, max_runs >= 2, min_part_cells >= 1
 
 pub fn Plan.new(memory: Memory, cores: Int) -> Plan {
   require cores >= 1
 
   claim result.workers <= cores
   claim result.workers * (
-    fixed_bytes + bytes_per_batch_word * result.batch_words + buffer_overhead * result.buffer_bytes
+    fixed_bytes + bytes_per_batch_cell * result.batch_cells + buffer_overhead * result.buffer_bytes
   ) <= memory
 
   workers = min(cores, memory / min_memory)
@@ -50,21 +52,21 @@ pub fn Plan.new(memory: Memory, cores: Int) -> Plan {
   buffer_bytes = min(available / 8, max_buffer_bytes)
   Plan {
     workers,
-    batch_words: min(
-      (available - buffer_overhead * buffer_bytes) / bytes_per_batch_word,
-      max_batch_words,
+    batch_cells: min(
+      (available - buffer_overhead * buffer_bytes) / bytes_per_batch_cell,
+      max_batch_cells,
     ),
     buffer_bytes,
     max_runs: buffer_bytes / min_buffer_bytes_per_run,
   }
 }
 
-// Returns how many parts to divide a job of this many words into.
-pub fn Plan.parts(self, words: Int) -> Int {
+// Returns how many parts to divide a job of this many cells into.
+pub fn Plan.parts(self, cells: Int) -> Int {
   claim 1 <= result <= @max_runs
 
   if @workers == 1 { return 1 }
-  (words / @min_part_words).clamp(1, min(parts_per_worker * @workers, @max_runs))
+  (cells / @min_part_cells).clamp(1, min(parts_per_worker * @workers, @max_runs))
 }
 
 // A run's pieces share its allowance.

@@ -1,17 +1,22 @@
 import random
+import ./sample_runs { joined }
 
-fn expect_sorted(words: [u64]) {
-  var sorted = copy words, spare = copy words, bitmap = Window.new()
+fn expect_sorted(cells: [Cell]) {
+  var sorted = copy cells, spare = copy cells, bitmap = Window.new(each(0, 4095))
   count = sort_distinct(edit sorted, edit spare, edit bitmap)
-  expect sorted[..count] == Set.of(words).keys().sorted()
+  expect sorted[..count] == joined(cells)
   expect bitmap.first_from(0) is none
 }
 
-test "it sorts a few words, and drops the duplicates" (words: [u64]) { expect_sorted(words) }
+test "it sorts a few cells, and joins the duplicates" (cells: [Cell]) {
+  expect_sorted(cells.filter(cell => cell.members != 0))
+}
 
-// The masks choose which bits vary, so the words are dense, sparse or in clusters.
-test "it sorts many words" (seed: u64, fixed: u64, mask: u64, size: u8) {
+// The masks choose which bits vary, so the keys are dense, sparse or in clusters.
+test "it sorts many cells" (seed: u64, fixed: u64, mask: u64, size: u8) {
   var rng = random.new(seed)
-  varying = each(mask, 0, 0xff, 0x7_ffff, 0xf000_0000_0003_003f, u64.max_value())
-  expect_sorted(List.filled_by(Int(size) * 8, _ => fixed ^ (rng.next() & varying)))
+  varying = each(mask, 0, 0xff, 0x1fff, 0xf000_0000_0000_0c3f, u64.max_value())
+  expect_sorted(List.filled_by(Int(size) * 8, _ => {
+    Cell { key: fixed ^ (rng.next() & varying), members: u64(1) << rng.below(64) }
+  }))
 }

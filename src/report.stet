@@ -7,7 +7,7 @@ pub type Report { layers: Size = 0, total: i128 = 0 }
 pub fn Report.new() -> Report { Report {} }
 
 // Prints the count at the next distance.
-pub fn Report.add_layer(edit self, count: Int) {
+pub fn Report.add_layer(edit self, count: u64) {
   if @layers == 0 { print_row("distance", "positions") }
   print_row("{@layers}", "{count}")
   @layers += 1

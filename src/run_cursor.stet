@@ -1,4 +1,5 @@
 // Reads a run in ascending order, and can skip far ahead without reading what's in between.
+import ./layout { Cell }
 import ./page { Place }
 import ./runs { Piece, PieceReader, Run }
 
@@ -17,7 +18,7 @@ pub type Cursor {
   place: Place? = none,
 }
 
-// Starts at the first word that's at least `start`.
+// Starts at the first key that's at least `start`.
 pub fn Cursor.new(folder: Path, run: Run, start: u64, max_buffer_pages: BufferPages) -> Cursor {
   from run
 
@@ -28,31 +29,42 @@ pub fn Cursor.new(folder: Path, run: Run, start: u64, max_buffer_pages: BufferPa
   cursor
 }
 
-// Returns the next word, or none at the end of the run.
-pub fn Cursor.head(self) -> u64? { @place?.word }
+// Returns the next key, or none at the end of the run.
+pub fn Cursor.head(self) -> u64? { @place?.key }
 
-// Visits and passes the words through `limit`, but stops at the end of the current page.
-pub inline fn Cursor.visit_page(edit self, limit: u64, visit: fn(u64)) {
+// Visits and passes the cells through the key `limit`, but stops at the end of the current page.
+pub inline fn Cursor.visit_page(edit self, limit: u64, visit: fn(Cell)) {
   place = @place else return
   @place = page.visit_through(@current_page(), place, limit, visit)
   if @place is none { @turn_page() }
 }
 
-pub inline fn Cursor.visit_through(edit self, limit: u64, visit: fn(u64)) {
-  while @head() is some(word) and word <= limit { @visit_page(limit, visit) }
+pub inline fn Cursor.visit_through(edit self, limit: u64, visit: fn(Cell)) {
+  while @head() is some(key) and key <= limit { @visit_page(limit, visit) }
 }
 
-// Passes all the words that are less than `word`.
-pub fn Cursor.skip_to(edit self, word: u64) {
-  while @head() is some(head) and head < word {
-    if word <= page.last_word(@current_page()) {
-      @visit_page(word - 1, _ => {})
-    } else if word <= page.last_word(@buffer.last_items(page.size)) {
+// Moves the cells through the key `limit` to `out`, and returns how many there are.
+pub fn Cursor.read_through(edit self, limit: u64, edit out: [Cell]) -> Size {
+  var count: Size = 0
+  @visit_through(limit, cell => {
+    out[count] = cell
+    count += 1
+  })
+
+  count
+}
+
+// Passes all the cells whose keys are less than `key`.
+pub fn Cursor.skip_to(edit self, key: u64) {
+  while @head() is some(head) and head < key {
+    if key <= page.last_key(@current_page()) {
+      @visit_page(key - 1, _ => {})
+    } else if key <= page.last_key(@buffer.last_items(page.size)) {
       @turn_page()
-    } else if word <= @pieces[0].last {
-      @go_to(find_page(@pieces[0].open(@folder), word, @buffer_end(), @pieces[0].page_count, 1))
+    } else if key <= @pieces[0].last {
+      @go_to(find_page(@pieces[0].open(@folder), key, @buffer_end(), @pieces[0].page_count, 1))
     } else {
-      @enter_piece_with(word)
+      @enter_piece_with(key)
     }
   }
 }
@@ -72,17 +84,15 @@ fn Cursor.turn_page(edit self) {
   }
 }
 
-// Goes to the first page that has `word` or a larger one.
-fn Cursor.enter_piece_with(edit self, word: u64) {
-  @pieces = @pieces[@pieces.partition_point(piece => piece.last < word)..]
+// Goes to the first page that has `key` or a larger one.
+fn Cursor.enter_piece_with(edit self, key: u64) {
+  @pieces = @pieces[@pieces.partition_point(piece => piece.last < key)..]
   @place = none
   @buffer.clear()
   @buffer_start = 0
   piece = @pieces.first() else return
   pages = piece.page_count
-  @go_to(
-    if word <= piece.first { 0 } else { find_page(piece.open(@folder), word, 0, pages, pages) }
-  )
+  @go_to(if key <= piece.first { 0 } else { find_page(piece.open(@folder), key, 0, pages, pages) })
 }
 
 // The file is opened for each read, so a merge of any number of runs has just one open at a time.
@@ -101,14 +111,14 @@ fn Cursor.go_to(edit self, number: Size) {
   @place = page.start(@current_page())
 }
 
-// Returns the first page in `from..to` that ends with `word` or a larger one. There has to be one.
+// Returns the first page in `from..to` that ends with `key` or a larger one. There has to be one.
 // It's a binary search whose first look is within `first_reach` pages, and which doubles that.
-fn find_page(reader: PieceReader, word: u64, from: Size, to: Size, first_reach: Size) -> Size {
+fn find_page(reader: PieceReader, key: u64, from: Size, to: Size, first_reach: Size) -> Size {
   var low = from, high = to - 1, reach = first_reach, bytes = [u8(0); page.size]
   while low < high {
     middle = low + min(reach - 1, (high - low) / 2)
     reader.read(middle, edit bytes)
-    if page.last_word(bytes) < word { low = middle + 1 } else { high = middle }
+    if page.last_key(bytes) < key { low = middle + 1 } else { high = middle }
     reach = min(2 * reach, to)
   }
 

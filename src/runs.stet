@@ -1,14 +1,16 @@
-// A run is a sorted set of words, stored as pages. A layer of the search is a run, and so is a
+// A run is a sorted set of cells, stored as pages. A layer of the search is a run, and so is a
 // sorted batch of the positions that it leads to.
 import crc
 import io
-import ./page
+import ./layout { Cell }
+import ./page { Width }
 
 // The pieces are in ascending order, and don't overlap. Each core writes its own.
 pub data Run { pieces: List<Piece> = [] }
 
 // A piece is in the file `name`, unless it's small enough that its pages are `held` here. That way
-// a puzzle with a million tiny layers doesn't need a million files.
+// a puzzle with a million tiny layers doesn't need a million files. It has `count` cells, with keys
+// from `first` through `last`.
 pub data Piece { name: Text, count: Size, first: u64, last: u64, page_count: Size, held: List<u8>? }
 
 // A file doesn't have what was written to it.
@@ -40,14 +42,13 @@ pub fn Piece.open(self, folder: Path) -> PieceReader {
   PieceReader { piece: self, file: if @held is none { io.open("{folder}/{@name}") } else { none } }
 }
 
-// Fills `pages`, starting with the page numbered `first`, and checks each of them.
+// Fills `pages`, starting with the page numbered `first`, and checks each one that's from a file.
+// Held pages have no checksums of their own, since they're only saved inside a checkpoint.
 pub fn PieceReader.read(self, first: Size, edit pages: [u8]) {
   at = first * page.size
   if @piece.held is some(held) { pages.copy_from(held[at..at + pages.size]) }
-  if @file is some(file) and file.read_at(at, edit pages) < pages.size {
-    fail Damaged { name: @piece.name }
-  }
-
+  some(file) = @file else return
+  if file.read_at(at, edit pages) < pages.size { fail Damaged { name: @piece.name } }
   for i in 0..pages.size / page.size {
     if not page.is_intact(pages.chunk(i, page.size), page_salt(@piece.name, first + i)) {
       fail Damaged { name: @piece.name }
@@ -55,16 +56,16 @@ pub fn PieceReader.read(self, first: Size, edit pages: [u8]) {
   }
 }
 
-const max_pending_words = 2 * page.max_words
 const max_unwritten_bytes = 32 * page.size
 
 // Writes a run of one piece. It doesn't sync, since most runs are gone before the next checkpoint.
 pub type Writer {
   folder: Path,
   name: Text,
+  width: Width,
   file: io.File? = none,
-  pending: List<u64> = [],   // words that aren't in a page yet
   unwritten: List<u8> = [],  // pages that aren't in the file yet
+  used: Size = page.size,    // how many bytes of the last page are taken
   count: Size = 0,
   first: u64 = 0,
   last: u64 = 0,
@@ -72,23 +73,27 @@ pub type Writer {
 }
 
 // No other run in the folder may have this label.
-pub fn Writer.new(folder: Path, label: Str) -> Writer {
-  Writer { folder, name: "{label}{file_suffix}" }
+pub fn Writer.new(folder: Path, label: Str, width: Width) -> Writer {
+  Writer { folder, name: "{label}{file_suffix}", width }
 }
 
-// Each word has to be larger than the one before.
-pub inline fn Writer.add(edit self, word: u64) {
-  @pending.push(word)
-  if @pending.size == max_pending_words { @make_page() }
-}
+// Each key has to be larger than the one before.
+pub fn Writer.add_all(edit self, cells: [Cell]) {
+  if cells.is_empty() { return }
+  var rest = cells
+  if @count == 0 { @first = cells[0].key } else { rest = rest[@extend_page(rest)..] }
 
-pub fn Writer.add_all(edit self, words: [u64]) {
-  for word in words { @add(word) }
+  while not rest.is_empty() {
+    @begin_page(rest[0])
+    rest = rest[1 + @extend_page(rest[1..])..]
+  }
+
+  @count += cells.size
+  @last = cells[cells.size - 1].key
 }
 
 // The run stays in memory if it takes at most `max_held_bytes`.
 pub fn Writer.finish(take self, max_held_bytes: Size) -> Run {
-  while not @pending.is_empty() { @make_page() }
   if @count == 0 { return Run {} }
   is_held = @file is none and @unwritten.size <= max_held_bytes
   if not is_held { @write_pages() }
@@ -98,21 +103,25 @@ pub fn Writer.finish(take self, max_held_bytes: Size) -> Run {
   Run { pieces: [Piece { name, count, first, last, page_count, held }] }
 }
 
-fn Writer.make_page(edit self) {
+fn Writer.begin_page(edit self, cell: Cell) {
   if @unwritten.size == max_unwritten_bytes { @write_pages() }
-  at = @unwritten.size
   @unwritten.grow_by(page.size, 0)
-  taken = page.fill(edit @unwritten[at..], @pending, page_salt(@name, @page_count))
-  if @count == 0 { @first = @pending[0] }
-  @last = @pending[taken - 1]
-  @pending.remove_range(0, taken)
-  @count += taken
+  @used = page.begin(edit @unwritten[@unwritten.size - page.size..], @width, cell)
   @page_count += 1
 }
 
+fn Writer.extend_page(edit self, cells: [Cell]) -> Size {
+  page.extend(edit @unwritten[@unwritten.size - page.size..], edit @used, cells)
+}
+
 fn Writer.write_pages(edit self) {
+  first = @page_count - @unwritten.size / page.size
+  for i in 0..@unwritten.size / page.size {
+    page.seal(edit @unwritten.chunk(i, page.size), page_salt(@name, first + i))
+  }
+
   file = @file.take() else io.create_new("{@folder}/{@name}", none)
-  file.write_at(@page_count * page.size - @unwritten.size, @unwritten)
+  file.write_at(first * page.size, @unwritten)
   @file = file
   @unwritten.clear()
 }

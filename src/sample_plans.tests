@@ -1,23 +1,26 @@
 // Plans far smaller than any memory limit gives, so that a small puzzle takes a large one's paths.
 import ./plan { Plan }
+import ./sample_puzzles { AnyShape }
 
-type BatchWords = Int where 1 <= it <= 400
+type BatchCells = Int where 1 <= it <= 400
 type MaxRuns = Int where 2 <= it <= 5
 
 pub data TinyPlan {
-  batch_words: BatchWords,
+  batch_cells: BatchCells,
   max_runs: MaxRuns,
   holds_runs: Bool,
+  shape: AnyShape,
   is_parallel: Bool = false,
 }
 
 pub fn TinyPlan.plan(self) -> Plan {
   Plan {
     workers: if @is_parallel { 2 } else { 1 },
-    min_part_words: 1,
-    batch_words: @batch_words,
+    min_part_cells: 1,
+    batch_cells: @batch_cells,
     buffer_bytes: 0,
     max_runs: @max_runs,
     max_held_bytes: if @holds_runs { 1024 } else { 0 },
+    shape: @shape.limit(),
   }
 }

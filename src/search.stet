@@ -1,11 +1,13 @@
 // The breadth-first search, one layer at a time.
-import ./batches
+import ./batches { Pile }
+import ./expand
+import ./layout { Shape }
 import ./merge
-import ./moves { Moves }
-import ./packing { Packing }
+import ./move_table { MoveTable }
 import ./page
 import ./plan { Plan }
 import ./puzzle { Puzzle }
+import ./rules { Rules }
 import ./runs { Run, Writer }
 import ./spans { Span }
 import ./undo
@@ -21,32 +23,43 @@ pub fn Layers.file_names(self) -> List<Text> {
   @frontier.file_names() + @older.flat_map(layers => layers.run.file_names())
 }
 
-// Returns the frontier's smallest word, which depends on nothing but the puzzle.
-pub fn Layers.sample(self) -> u64 { @frontier.pieces[0].first }
+pub type Search {
+  pub readonly table: MoveTable,
+  folder: Path,
+  plan: Plan,
+  start: u64,
+  undo_limit: Size?,
+}
 
-pub type Search { folder: Path, plan: Plan, start: u64, moves: Moves, undo_limit: Size? }
-
-pub fn Search.new(puzzle: Puzzle, packing: Packing, folder: Path, plan: Plan) -> Search {
+pub fn Search.new(puzzle: Puzzle, rules: Rules, limit: Shape, folder: Path, plan: Plan) -> Search {
   Search {
+    table: MoveTable.new(rules, limit),
     folder,
     plan,
-    start: packing.pack_covers(puzzle.start),
-    moves: Moves.new(puzzle, packing),
+    start: rules.packing.pack(puzzle.start),
     undo_limit: undo.undo_limit(puzzle),
   }
 }
 
-// It writes no file, so it can be called before the folder is ready.
+// A search that's given this as its limit has the same cells, and so can go on from its layers.
+pub fn Search.shape(self) -> Shape { @table.layout.shape }
+
 pub fn Search.first_layer(self) -> Layers {
-  var writer = Writer.new(@folder, "layer-0")
-  writer.add(@start)
+  var writer = @writer("layer-0")
+  writer.add_all([@table.layout.cell_of(@start)])
   Layers { distance: 0, frontier: writer.finish(page.size), older: [] }
 }
 
-// Moves on by one layer, or returns false if the frontier is the last. It leaves the files of the
-// layers that it was given, since a checkpoint may need them.
-pub fn Search.advance(self, edit layers: Layers) -> Bool {
-  next = @next_layer(layers)
+// Reports how many positions the frontier has. Then it moves on by one layer, or returns false if
+// the frontier is the last. It leaves the files of the layers that it was given, since a checkpoint
+// may need them.
+pub fn Search.advance<E>(self, edit layers: Layers, report: fn(u64) fails E) -> Bool {
+  // The next layer's cells are spread much as the frontier's are, so the same spans suit both.
+  parts = @split(layers.frontier, layers.frontier.count())
+  (positions, exits) = @find_exits(layers, parts)
+  report(positions)
+  next = @next_layer(layers, exits, parts)
+  for run in exits { run.remove_files(@folder) }
   if next.pieces.is_empty() { return false }
 
   layers.older.push(OldLayers { run: replace(edit layers.frontier, next), newest: layers.distance })
@@ -56,19 +69,40 @@ pub fn Search.advance(self, edit layers: Layers) -> Bool {
   true
 }
 
-fn Search.next_layer(self, layers: Layers) -> Run {
-  distance = layers.distance + 1
+// Returns the number of positions in the frontier, and at most `plan.max_runs` runs of its exits.
+fn Search.find_exits(self, layers: Layers, parts: [Span]) -> (u64, List<Run>) {
+  found = spans.map(parts, part => {
+    var pile = Pile.new(@folder, "batch-{layers.distance + 1}-{part}", @plan, @table.layout)
+    positions = expand.find_exits(@folder, @table, layers.frontier, parts[part], edit pile)
+    (positions, pile.finish(@plan.max_runs / parts.size, @plan.max_held_bytes_of_piece(parts.size)))
+  })
 
-  // The next layer's words are spread much as the frontier's are, so the same spans suit both.
-  parts = spans.split(@folder, layers.frontier, @plan.parts(layers.frontier.count()))
-  candidates = batches.expand(@folder, "batch-{distance}", layers.frontier, @moves, @plan, parts)
-  var seen = List<read Run>()
-  seen.push(layers.frontier)
-  for older in layers.older { seen.push(older.run) }
+  var positions: u64 = 0, exits = List<Run>()
+  for (count, runs) in take found {
+    positions += count
+    exits.append(runs)
+  }
 
-  next = @merged("layer-{distance}", candidates, seen, parts)
-  for run in candidates { run.remove_files(@folder) }
-  next
+  (positions, exits)
+}
+
+fn Search.next_layer(self, layers: Layers, exits: [Run], parts: [Span]) -> Run {
+  var older = List<read Run>()
+  for old_layers in layers.older { older.push(old_layers.run) }
+  end_to_end(spans.map(parts, part => {
+    var writer = @writer("layer-{layers.distance + 1}-{part}")
+    expand.write_next_layer(
+      @folder,
+      @table,
+      layers.frontier,
+      exits,
+      older,
+      parts[part],
+      @plan.buffer_bytes,
+      edit writer,
+    )
+    writer.finish(@plan.max_held_bytes_of_piece(parts.size))
+  }))
 }
 
 fn discard(edit older: List<OldLayers>, frontier: Size, undo_limit: Size?) {
@@ -93,16 +127,32 @@ fn Search.compact(self, edit older: List<OldLayers>) {
 
   if first == older.size - 1 { return }
   sources = older.split_off(first).map(layers => layers.run)
-  parts = spans.split(@folder, sources[0], @plan.parts(count))
-  older.push(OldLayers { run: @merged("older-{newest}", sources, [], parts), newest })
+  older.push(OldLayers {
+    run: @merged("older-{newest}", sources, @split(sources[0], count)),
+    newest,
+  })
 }
 
-fn Search.merged(self, label: Str, sources: [Run], excluded: [read Run], parts: [Span]) -> Run {
-  pieces = spans.flat_map(parts, part => {
-    var writer = Writer.new(@folder, "{label}-{part}")
-    merge.merge(@folder, sources, excluded, parts[part], @plan.buffer_bytes, edit writer)
-    writer.finish(@plan.max_held_bytes_of_piece(parts.size)).pieces
-  })
+fn Search.merged(self, label: Str, sources: [Run], parts: [Span]) -> Run {
+  end_to_end(spans.map(parts, part => {
+    var writer = @writer("{label}-{part}")
+    offset_mask = @table.layout.offset_mask
+    merge.merge(@folder, sources, parts[part], offset_mask, @plan.buffer_bytes, edit writer)
+    writer.finish(@plan.max_held_bytes_of_piece(parts.size))
+  }))
+}
 
-  Run { pieces }
+// Divides a job of this many cells, which are spread as the run's are.
+fn Search.split(self, run: Run, cells: Int) -> List<Span> {
+  spans.split(@folder, run, @plan.parts(cells), @table.layout.offset_mask)
+}
+
+fn Search.writer(self, label: Str) -> Writer {
+  Writer.new(@folder, label, page.width_for(@table.layout.cell_size()))
+}
+
+fn end_to_end(take parts: List<Run>) -> Run {
+  var run = Run {}
+  for part in take parts { run.pieces.append(take part.pieces) }
+  run
 }

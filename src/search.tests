@@ -1,22 +1,30 @@
 import system { FakeDisk }
+import ./farthest
 import ./model
 import ./puzzle_file
 import ./sample_plans { TinyPlan }
-import ./sample_runs { words_in }
+import ./sample_runs { cells_in, joined }
 
 with Fs, Disk, FileInfo, FileControl = FakeDisk.new()
 
-// Returns the most positions that the search ever had in its old layers.
+// Returns the most cells that the search ever had in its old layers.
 fn expect_the_models_layers(puzzle: Puzzle, plan: Plan) -> Int {
-  packing = Packing.new(puzzle)
-  search = Search.new(puzzle, packing, ".", plan)
+  rules = Rules.new(puzzle)
+  search = Search.new(puzzle, rules, plan.shape, ".", plan)
   expected = model.layers(puzzle)
   var layers = search.first_layer(), most_kept = 0
   for distance, positions in expected {
-    words = positions.map(position => packing.pack_covers(position)).sorted()
-    expect layers.distance == distance and words_in(".", layers.frontier) == words
-    expect layers.frontier.count() == words.size and layers.sample() == words[0]
-    expect search.advance(edit layers) == (distance + 1 < expected.size)
+    cells =
+      joined(positions.map(position => search.table.layout.cell_of(rules.packing.pack(position))))
+    expect layers.distance == distance and cells_in(".", layers.frontier) == cells
+    expect layers.frontier.count() == cells.size
+    expect farthest.choose(".", search.table, layers.frontier)
+      == positions.map(position => rules.packing.pack_covers(position)).min()
+
+    var counts = List<u64>()
+    expect search.advance(edit layers, count => counts.push(count))
+      == (distance + 1 < expected.size)
+    expect counts == [u64(positions.size)]
 
     kept = layers.older.sum(older => older.run.count())
     expect layers.older.size <= u64(kept).bit_width()
@@ -30,8 +38,12 @@ test "each layer is the model's, under any plan" (seed: u64, tiny: TinyPlan) {
   _ = expect_the_models_layers(model.random_puzzle(seed), tiny.plan())
 }
 
+// Each cell has one position.
 fn most_kept(text: Str) -> Int {
-  expect_the_models_layers(puzzle_file.parse(text), Plan.new(plan.min_memory, 1))
+  expect_the_models_layers(puzzle_file.parse(text), Plan {
+    ..Plan.new(plan.min_memory, 1),
+    shape: Shape { cell_disks: 0, window_disks: 2 },
+  })
 }
 
 test "two-way links keep one old layer, and a one-way ring keeps them all" {
@@ -69,7 +81,14 @@ test "workers that share each layer find the same ones" {
     start A 21..17
     {["A", "B", "C", "D", "E"].map(peg => "peg {peg} holds 17..21").join("\n")}
     """)
-  tiny = TinyPlan { batch_words: 400, max_runs: 5, holds_runs: false, is_parallel: true }
+  tiny = TinyPlan {
+    batch_cells: 400,
+    max_runs: 5,
+    holds_runs: false,
+    shape: :small(0, 0),
+    is_parallel: true,
+  }
+
   _ = expect_the_models_layers(puzzle, tiny.plan())
   expect Fs.files.keys().any(name => name.starts_with("layer") and name.ends_with("-2.census"))
 }

@@ -1,22 +1,23 @@
-// Divides the work on a run among the cores. Each takes the words of one span, so they share
+// Divides the work on a run among the cores. Each takes the cells of one span, so they share
 // nothing that changes, and the pieces that they write are in order as they stand.
 import cores
 import ./page
 import ./runs { Run }
 
-// The words from `first` through `last`.
+// The keys from `first` through `last`.
 pub data Span { first: u64 = 0, last: u64 = u64.max_value() }
 
-// Returns at most `parts` ascending spans that have every possible word between them, and about
-// equal shares of the run's pages.
-pub fn split(folder: Path, run: Run, parts: Int) -> List<Span> {
+// Returns at most `parts` ascending spans that have every possible key between them, and about
+// equal shares of the run's pages. No window is divided.
+pub fn split(folder: Path, run: Run, parts: Int, offset_mask: u64) -> List<Span> {
   require parts >= 1
 
   page_count = run.pieces.sum(piece => piece.page_count)
   span_count = min(parts, page_count)
   var spans = List<Span>(), first: u64 = 0
   for part in 1..span_count {
-    next = first_word_of_page(folder, run, part * page_count / span_count)
+    next = first_key_of_page(folder, run, part * page_count / span_count) & ~offset_mask
+    if next == first { continue }
     spans.push(Span { first, last: next - 1 })
     first = next
   }
@@ -25,7 +26,7 @@ pub fn split(folder: Path, run: Run, parts: Int) -> List<Span> {
   spans
 }
 
-fn first_word_of_page(folder: Path, run: Run, number: Int) -> u64 {
+fn first_key_of_page(folder: Path, run: Run, number: Int) -> u64 {
   var piece = 0, within = number, bytes = [u8(0); page.size]
   while within >= run.pieces[piece].page_count {
     within -= run.pieces[piece].page_count
@@ -33,15 +34,15 @@ fn first_word_of_page(folder: Path, run: Run, number: Int) -> u64 {
   }
 
   run.pieces[piece].open(folder).read(within, edit bytes)
-  page.start(bytes).word
+  page.start(bytes).key
 }
 
-// Calls `work` with each span's number, and joins the results in order.
-pub inline fn flat_map<T: Copy + Owned, E: Copy>(
+// Calls `work` with each span's number, and returns the results in order.
+pub inline fn map<T: Copy + Owned, E: Copy>(
   spans: [Span],
-  work: concurrent fn(Int) -> List<T> fails E,
+  work: concurrent fn(Int) -> T fails E,
 ) -> List<T> {
   // Starting the cores would take far longer than a small layer does.
-  if spans.size == 1 { return work(0) }
-  cores.map(List.filled_by(spans.size, i => i), work).flatten()
+  if spans.size == 1 { return [work(0)] }
+  cores.map(List.filled_by(spans.size, i => i), work)
 }

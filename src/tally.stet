@@ -13,7 +13,7 @@ pub data Mark { size: Size = 0, checksum: u32 = 0 }
 pub type Tally { file: io.File, written: Mark, unwritten: Text = "" }
 
 // Checks the file against the mark, and only then visits each count before the mark.
-pub fn Tally.open(folder: Path, mark: Mark, visit: fn(Int)) -> Tally {
+pub fn Tally.open(folder: Path, mark: Mark, visit: fn(u64)) -> Tally {
   file = io.open_to_write("{folder}/{file_name}")
   if file.size() < mark.size { fail Damaged { name: file_name } }
   file.resize(mark.size)
@@ -21,11 +21,11 @@ pub fn Tally.open(folder: Path, mark: Mark, visit: fn(Int)) -> Tally {
   var checksum: u32 = 0
   file.read_with(chunk => { checksum = crc.crc32(checksum, chunk) })
   if checksum != mark.checksum { fail Damaged { name: file_name } }
-  file.each_line(line => visit(line.parse_digits(10) else fail Damaged { name: file_name }))
+  file.each_line(line => visit(line.parse_digits_u64(10) else fail Damaged { name: file_name }))
   Tally { file, written: mark }
 }
 
-pub fn Tally.add(edit self, count: Int) {
+pub fn Tally.add(edit self, count: u64) {
   @unwritten.add("{count}\n")
   if @unwritten.size >= max_unwritten_bytes { @write() }
 }

@@ -2,20 +2,20 @@ import system { FakeDisk }
 
 with Fs, Disk, FileInfo, FileControl = FakeDisk.new()
 
-fn appended(mark: Mark, counts: [Int]) -> Mark {
+fn appended(mark: Mark, counts: [u64]) -> Mark {
   var tally = Tally.open(".", mark, _ => {})
   for count in counts { tally.add(count) }
   tally.sync()
 }
 
-fn counts_at(mark: Mark) -> List<Int> {
-  var counts = List<Int>()
+fn counts_at(mark: Mark) -> List<u64> {
+  var counts = List<u64>()
   _ = Tally.open(".", mark, count => counts.push(count))
   counts
 }
 
 test "the counts read back, however many there are" {
-  counts = List.filled_by(each(0, 3, 5000), i => i * i * i * i * i)
+  counts = List.filled_by(each(0, 3, 5000), i => u64(i).pow(5) * 5)
   expect counts_at(appended(Mark {}, counts)) == counts
 }
 

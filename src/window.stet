@@ -1,63 +1,87 @@
-// A set of words that differ only in their low bits, kept as a bitmap that fits in the fastest
-// cache. Adding words and then draining them sorts them and drops the duplicates.
+// A set of positions from one window, kept as a bitmap that fits in the fastest cache. Adding cells
+// and then draining them sorts them and drops the duplicates.
+import masks
+import ./layout { Cell, OffsetMask, each_bit, max_window_cells }
+import ./move_table { MoveTable }
 
-pub const bits = 18
-
-const offset_mask: u64 = (1 << bits) - 1
-const cell_count = 1 << (bits - 6)
-const line_cells = 8
-const line_count = cell_count / line_cells
-
-// A cell has a bit for each of 64 words. `used` is 1 for each line of cells that has been added to,
-// so that a nearly empty window is quick to drain.
-pub type Window { cells: Box<[u64; cell_count]>, used: [u8; line_count] }
-
-// These return the ends of the window that a word belongs to.
-pub fn first_word(word: u64) -> u64 { word & ~offset_mask }
-pub fn last_word(word: u64) -> u64 { word | offset_mask }
-
-pub fn Window.new() -> Window {
-  Window { cells: Box.of([u64(0); cell_count]), used: [u8(0); line_count] }
+// `groups` has a bit for each 64 cells that may have members, so that a nearly empty window is
+// quick to drain.
+pub type Window {
+  pub readonly offset_mask: OffsetMask,
+  cells: Box<[u64; max_window_cells]>,
+  groups: u64 = 0,
 }
 
-pub inline fn Window.add(edit self, word: u64) {
-  cell = cell_of(word)
-  @cells[cell] |= bit_of(word)
-  @used[cell / line_cells] = 1
+pub fn Window.new(offset_mask: OffsetMask) -> Window {
+  Window { offset_mask, cells: Box.of([u64(0); max_window_cells]) }
 }
 
-pub inline fn Window.remove(edit self, word: u64) { @cells[cell_of(word)] &= ~bit_of(word) }
+// These return the keys at the ends of the window that a key belongs to.
+pub inline fn Window.first_key(self, key: u64) -> u64 { key & ~@offset_mask }
+pub inline fn Window.last_key(self, key: u64) -> u64 { key | @offset_mask }
 
-// Returns the first member that's at least `word`, which has to belong to this window.
-pub fn Window.first_from(self, word: u64) -> u64? {
-  var cell = cell_of(word), members = @cells[cell] & ~(bit_of(word) - 1)
-  while members == 0 {
-    cell += 1
-    if cell % line_cells == 0 { cell = line_cells * (try @used_line_from(cell / line_cells)) }
-    members = @cells[cell]
+pub inline fn Window.add(edit self, cell: Cell) {
+  offset = Int(cell.key & @offset_mask)
+  @cells[offset] |= cell.members
+  @groups |= u64(1) << (offset / 64)
+}
+
+pub inline fn Window.remove(edit self, cell: Cell) {
+  @cells[Int(cell.key & @offset_mask)] &= ~cell.members
+}
+
+// Adds the positions that these cells lead to when a small or a middle disk moves.
+pub simd fn Window.add_moves(edit self, table: MoveTable, cells: [Cell]) {
+  var groups = @groups
+  for cell in cells {
+    offset = Int(cell.key & @offset_mask)
+    @cells[offset] |= table.within_cell(cell.members)
+    table.each_step(offset, cell.members, (target, members) => { @cells[Int(target)] |= members })
+    groups |= table.groups_reached[offset]
   }
 
-  first_word(word) | u64(64 * cell + members.trailing_zeros())
+  @groups = groups
 }
 
-// Empties the window, and visits its members in ascending order. `base` is its `first_word`.
-pub inline fn Window.drain<E>(edit self, base: u64, visit: fn(u64) fails E) {
-  var next_line = 0
-  while @used_line_from(next_line) is some(line) {
-    @used[line] = 0
-    for cell in line * line_cells..(line + 1) * line_cells {
-      var members = replace(edit @cells[cell], 0)
-      while members != 0 {
-        visit(base | u64(64 * cell + members.trailing_zeros()))
-        members &= members - 1
-      }
+// Returns the key of the first cell with members, from `key` to the end of its window.
+pub simd fn Window.first_from(self, key: u64) -> u64? {
+  offset = Int(key & @offset_mask)
+  var groups = @groups & (u64.max_value() <<% (offset / 64))
+  while groups != 0 {
+    group = groups.trailing_zeros()
+    occupied = @occupied(group) & (u64.max_value() <<% max(offset - 64 * group, 0))
+    if occupied != 0 {
+      return @first_key(key) | u64(64 * group + occupied.trailing_zeros())
     }
 
-    next_line = line + 1
+    groups &= groups - 1
   }
+
+  none
 }
 
-inline fn Window.used_line_from(self, line: Int) -> Int? { line + (try @used[line..].find(1)) }
+// Moves the cells that have members to `out`, in ascending order, and returns how many there are.
+// `base` is the window's `first_key`.
+pub simd fn Window.drain(edit self, base: u64, edit out: [Cell]) -> Size {
+  var count: Size = 0
+  each_bit(replace(edit @groups, 0), group => {
+    each_bit(@occupied(group), bit => {
+      offset = 64 * group + bit
+      out[count] = Cell { key: base | u64(offset), members: replace(edit @cells[offset], 0) }
+      count += 1
+    })
+  })
 
-inline fn cell_of(word: u64) -> Int { Int((word & offset_mask) >> 6) }
-inline fn bit_of(word: u64) -> u64 { u64(1) << Int(word & 63) }
+  count
+}
+
+inline fn Window.occupied(self, group: Int) -> u64 {
+  require 0 <= group < 64
+
+  masks.bitmask_x64(k => @cells[64 * group + k] != 0)
+}
+
+// Returns room for all the cells of a window.
+pub fn Window.room(self) -> List<Cell> {
+  List.filled(Int(@offset_mask) + 1, Cell { key: 0, members: 0 })
+}

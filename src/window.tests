@@ -1,31 +1,39 @@
-type Offset = Int where 0 <= it < 1 << bits
+import ./sample_runs { difference }
 
-fn drained(edit window: Window, base: u64) -> List<u64> {
-  var words = List<u64>()
-  window.drain(base, word => words.push(word))
-  words
+type Offset = Int where 0 <= it < max_window_cells
+
+fn drained(edit window: Window, base: u64) -> List<Cell> {
+  var cells = window.room()
+  count = window.drain(base, edit cells)
+  copy cells[..count]
 }
 
-test "it acts as a sorted set" (anywhere: u64, added: [Offset], removed: [Offset], from: Offset) {
-  base = first_word(anywhere)
-  var window = Window.new()
-  for offset in added { window.add(base + u64(offset)) }
-  for offset in removed { window.remove(base + u64(offset)) }
-  kept = Set.of(added.filter(offset => not removed.has(offset))).keys()
-  expected = kept.map(offset => base + u64(offset)).sorted()
+test "it acts as a sorted set" (
+  anywhere: u64,
+  added: [(Offset, u64)],
+  removed: [(Offset, u64)],
+  from: Offset,
+) {
+  var window = Window.new(4095)
+  base = window.first_key(anywhere)
+  adding = added.map(((offset, members)) => Cell { key: base + u64(offset), members })
+  removing = removed.map(((offset, members)) => Cell { key: base + u64(offset), members })
+  for cell in adding { window.add(cell) }
+  for cell in removing { window.remove(cell) }
+  expected = difference(adding, removing)
 
   start = base + u64(from)
-  expect window.first_from(start) == expected.filter(word => word >= start).min()
+  expect window.first_from(start) == expected.first_where(cell => cell.key >= start)?.key
   expect drained(edit window, base) == expected
   expect drained(edit window, base) == []
 }
 
-test "the largest word fits in the last window" {
+test "the largest key fits in the last window" {
   largest = u64.max_value()
-  var window = Window.new()
-  window.add(largest)
-  expect last_word(largest) == largest
-  expect window.first_from(first_word(largest)) == largest
-  window.remove(largest)
+  var window = Window.new(4095)
+  window.add(Cell { key: largest, members: 1 })
+  expect window.last_key(largest) == largest
+  expect window.first_from(window.first_key(largest)) == largest
+  window.remove(Cell { key: largest, members: 1 })
   expect window.first_from(largest) is none
 }
