@@ -7,7 +7,7 @@
 // exits, and removes the earlier layers.
 import ./batches { Pile }
 import ./explorer { Explorer }
-import ./layout { Cell }
+import ./layout
 import ./merge { Sources }
 import ./move_table { MoveTable }
 import ./run_cursor { Cursor }
@@ -17,8 +17,9 @@ import ./window { Window }
 
 const frontier_buffer_pages = 16
 
-// Adds the exits of a span of the frontier to `pile`, and returns how many positions the span has.
-pub simd fn find_exits(
+// Adds the exits of a span of the frontier to `pile`, and returns how many positions the span
+// stands for.
+pub fn find_exits(
   folder: Path,
   table: MoveTable,
   frontier: Run,
@@ -27,13 +28,11 @@ pub simd fn find_exits(
 ) -> u64 {
   var explorer = Explorer.new(table), positions: u64 = 0
   var cursor = Cursor.new(folder, frontier, span.first, frontier_buffer_pages)
-  var cells = List.filled(table.layout.possible.size, Cell { key: 0, members: 0 })
+  var cells = table.layout.room()
   while cursor.head() is some(head) and head <= span.last {
     count = cursor.read_through(table.layout.last_key(head), edit cells)
-    for cell in cells[..count] {
-      positions += u64(cell.members.count_ones())
-      explorer.each_exit(table, cell, exit => pile.add(exit))
-    }
+    positions += layout.count_members(cells[..count]) * table.copies(head)
+    explorer.each_exit(table, cells[..count], exit => pile.add(exit))
   }
 
   positions

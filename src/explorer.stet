@@ -1,15 +1,25 @@
 // Answers a MoveTable's questions about the large disks, for one window after another. It tries
 // each question on the first position that asks it, and remembers the answer for the rest.
-import ./layout { Cell }
+import ./layout { Cell, each_bit }
 import ./move_table { MoveTable }
 import ./puzzle { Link }
+import ./symmetry { Swap }
 
-// An answer holds only in the window that has this first key.
-type Answer<T> { window: u64, value: T }
+// An answer holds only during one visit to a window, which the Explorer counts.
+type Answer<T> { visit: u64, value: T }
+
+// Some consecutive items of a list.
+type Range { start: Size, end: Size }
+
+// An exit leads to the window with this first key, once these twins have been swapped.
+type Landing { window: u64, swaps: Range }
 
 pub type Explorer {
-  exits: List<Answer<u64?>?>,  // the first key of the window that an exit leads to
+  exits: List<Answer<Range>?>,  // each exit's landings
   checks: List<Answer<Bool>?>,
+  landings: List<Landing> = [],
+  swaps: List<Swap> = [],
+  visits: u64 = 0,
 }
 
 pub fn Explorer.new(table: MoveTable) -> Explorer {
@@ -19,38 +29,95 @@ pub fn Explorer.new(table: MoveTable) -> Explorer {
   }
 }
 
-// Visits the positions that a cell's members lead to when a large disk moves.
+// Visits the positions that the cells of one window lead to when a large disk moves, as they are in
+// leading windows.
 pub inline fn Explorer.each_exit<E>(
   edit self,
   table: MoveTable,
-  cell: Cell,
+  cells: [Cell],
   visit: fn(Cell) fails E,
 ) {
-  offset = table.layout.offset(cell.key)
-  if cell.members & table.exits.askers[offset] == 0 { return }
-  for question in table.exits.of_cell(offset) {
-    members = cell.members & question.askers
-    if members == 0 { continue }
-    target = answer(edit @exits[question.number], table.layout.first_key(cell.key), () => {
-      word = table.layout.word(cell.key, members.trailing_zeros())
-      destination(table, word, table.exits.subjects[question.number])
-    })
+  @visits += 1
+  @landings.clear()
+  @swaps.clear()
+  for cell in cells {
+    offset = table.layout.offset(cell.key)
+    if cell.members & table.exits.askers[offset] == 0 { continue }
+    for question in table.exits.of_cell(offset) {
+      members = cell.members & question.askers
+      if members == 0 { continue }
+      landings = if @exits[question.number] is some(known) and known.visit == @visits {
+        known.value
+      } else {
+        @try_exit(table, question.number, table.layout.word(cell.key, members.trailing_zeros()))
+      }
 
-    if target is some(window) { visit(Cell { key: window | u64(offset), members }) }
+      for landing in @landings[landings.start..landings.end] {
+        swaps = @swaps[landing.swaps.start..landing.swaps.end]
+        arrival = Cell { key: u64(offset), members }
+        moved = if swaps.is_empty() { arrival } else { swapped(table, arrival, swaps) }
+        visit(Cell { key: landing.window | moved.key, members: moved.members })
+      }
+    }
   }
 }
 
-fn destination(table: MoveTable, word: u64, link: Link) -> u64? {
-  move = try table.rules.follow(word, link, table.rules.all)
-  if move.disk & table.layout.large == 0 { return none }
-  if table.rules.has_gaps and not table.rules.is_legal(move.word, link.to) { return none }
-  table.layout.window_of(move.word)
+fn Explorer.try_exit(edit self, table: MoveTable, number: Size, word: u64) -> Range {
+  start = @landings.size
+  @add_landings(table, word, table.exits.subjects[number])
+  landings = Range { start, end: @landings.size }
+  @exits[number] = Answer { visit: @visits, value: landings }
+  landings
 }
 
-// Takes cells that moves within a window have reached, and leaves out the positions that break a
-// rule. Returns how many cells still have members, which it puts first.
+fn Explorer.add_landings(edit self, table: MoveTable, word: u64, link: Link) {
+  rules = table.rules
+  large = table.layout.large
+
+  // The window also has this position with the two twins swapped, and its move has the same result.
+  if table.symmetry.unused_before(rules, word, link.to, large) is not none { return }
+  move = rules.follow(word, link, rules.all) else return
+  if move.disk & large == 0 or (rules.has_gaps and not rules.is_legal(move.word, link.to)) {
+    return
+  }
+
+  @add_landing(table, move.word, @swaps.size)
+
+  // If the last large disk has left a peg, then in windows that aren't kept, it has left each of
+  // that peg's unused twins. Those moves all land here too.
+  if rules.stack(move.word, link.from, large) != 0 { return }
+  table.symmetry.each_unused_twin(rules, move.word, link.from, large, twin => {
+    @swaps.push(Swap { a: link.from, b: twin })
+    @add_landing(table, move.word, @swaps.size - 1)
+  })
+}
+
+fn Explorer.add_landing(edit self, table: MoveTable, word: u64, first_swap: Size) {
+  leading =
+    table.symmetry.put_in_order(table.rules, word, table.layout.large, swap => @swaps.push(swap))
+  swaps = Range { start: first_swap, end: @swaps.size }
+  @landings.push(Landing { window: table.layout.window_of(leading), swaps })
+}
+
+// Swaps pegs in a cell whose key is just its offset.
+fn swapped(table: MoveTable, cell: Cell, swaps: [Swap]) -> Cell {
+  layout = table.layout
+  var middle = layout.middle_part(layout.offset(cell.key)), members: u64 = 0
+  for swap in swaps { middle = swap.apply(table.rules, middle, layout.middle) }
+  each_bit(cell.members, bit => {
+    var small = layout.small_part(bit)
+    for swap in swaps { small = swap.apply(table.rules, small, layout.small) }
+    members |= u64(1) << (layout.bit_of(small) else panic("twins have the same rules"))
+  })
+
+  Cell { key: u64(layout.offset_of(middle) else panic("twins have the same rules")), members }
+}
+
+// Takes the cells that moves within one window have reached, and leaves out the positions that
+// break a rule. Returns how many cells still have members, which it puts first.
 pub simd fn Explorer.keep_legal(edit self, table: MoveTable, edit cells: [Cell]) -> Size {
   if not table.rules.has_gaps and table.rules.overhang == 0 { return cells.size }
+  @visits += 1
   var count: Size = 0
   for i in 0..cells.size {
     members = @legal_members(table, cells[i])
@@ -68,7 +135,7 @@ inline fn Explorer.legal_members(edit self, table: MoveTable, cell: Cell) -> u64
   for question in table.checks.of_cell(offset) {
     askers = members & question.askers
     if askers == 0 { continue }
-    is_legal = answer(edit @checks[question.number], table.layout.first_key(cell.key), () => {
+    is_legal = answer(edit @checks[question.number], @visits, () => {
       word = table.layout.word(cell.key, askers.trailing_zeros())
       table.rules.is_legal(word, table.checks.subjects[question.number])
     })
@@ -79,9 +146,9 @@ inline fn Explorer.legal_members(edit self, table: MoveTable, cell: Cell) -> u64
   members
 }
 
-inline fn answer<T: Plain>(edit known: Answer<T>?, window: u64, work_out: fn() -> T) -> T {
-  if known is some(earlier) and earlier.window == window { return earlier.value }
+inline fn answer<T: Plain>(edit known: Answer<T>?, visit: u64, work_out: fn() -> T) -> T {
+  if known is some(earlier) and earlier.visit == visit { return earlier.value }
   value = work_out()
-  known = Answer { window, value }
+  known = Answer { visit, value }
   value
 }

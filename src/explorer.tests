@@ -4,43 +4,65 @@ import ./puzzle { Position, Puzzle }
 import ./puzzle_file
 import ./rules { Rules }
 import ./sample_puzzles { AnyShape, Wide }
+import ./sample_runs { joined }
 
-// The positions that share a cell are moved together.
+fn leading_words(table: MoveTable, positions: [Position]) -> List<u64> {
+  positions
+    .map(position => table.rules.packing.pack(position))
+    .filter(word => table.is_leading(word))
+}
+
+fn successors(table: MoveTable, edit explorer: Explorer, cells: [Cell]) -> List<Cell> {
+  var found = List<Cell>()
+  for window in cells.chunks_by(cell => table.layout.first_key(cell.key)) {
+    for cell in window {
+      found.push(Cell { ..cell, members: table.within_cell(cell.members) })
+      table.each_step(table.layout.offset(cell.key), cell.members, (target, members) => {
+        found.push(Cell { key: table.layout.first_key(cell.key) | u64(target), members })
+      })
+    }
+  }
+
+  found = joined(found)
+    .chunks_by(cell => table.layout.first_key(cell.key))
+    .list()
+    .flat_map(window => {
+      var legal = copy window
+      legal.truncate(explorer.keep_legal(table, edit legal))
+      legal
+    })
+
+  for window in cells.chunks_by(cell => table.layout.first_key(cell.key)) {
+    explorer.each_exit(table, window, cell => found.push(cell))
+  }
+
+  joined(found)
+}
+
+// Each layer has to stay the same if twins are swapped.
 fn expect_the_models_moves(puzzle: Puzzle, limit: Shape, layers: [List<Position>]) {
-  table = MoveTable.new(Rules.new(puzzle), limit)
-  packing = table.rules.packing
+  table = MoveTable.new(puzzle, Rules.new(puzzle), limit)
   var explorer = Explorer.new(table)
   for positions in layers {
-    var cells = Map<u64, u64>(), found = Set<u64>(), within = List<Cell>()
-    for position in positions {
-      cell = table.layout.cell_of(packing.pack(position))
-      cells.get_or_insert(cell.key, 0) |= cell.members
-    }
-
-    for key, members in cells {
-      within.push(Cell { key, members: table.within_cell(members) })
-      table.each_step(table.layout.offset(key), members, (target, arriving) => {
-        within.push(Cell { key: table.layout.first_key(key) | u64(target), members: arriving })
-      })
-
-      explorer.each_exit(table, Cell { key, members }, cell => {
-        table.layout.each_word(cell, word => found.add(word))
-      })
-    }
-
-    within.truncate(explorer.keep_legal(table, edit within))
-    for cell in within { table.layout.each_word(cell, word => found.add(word)) }
-
-    expected = positions.flat_map(position => model.successors(puzzle, position))
-    expect found == Set.of(expected.map(position => packing.pack(position)))
+    cells = joined(leading_words(table, positions).map(word => table.layout.cell_of(word)))
+    expected =
+      leading_words(table, positions.flat_map(position => model.successors(puzzle, position)))
+    expect successors(table, edit explorer, cells)
+      == joined(expected.map(word => table.layout.cell_of(word)))
   }
+}
+
+// Tries each position by itself. To make the pegs differ, each holds its own size that no disk has.
+fn expect_each_ones_moves(take puzzle: Puzzle, limit: Shape, positions: [Position]) {
+  for i, edit peg in puzzle.pegs { peg.holds.add(100 + i) }
+  expect_the_models_moves(puzzle, limit, positions.map(position => List.filled(1, position)))
 }
 
 test "every position of a small puzzle has the model's moves" (seed: u64, shape: AnyShape) {
   puzzle = model.random_puzzle(seed)
   layers = model.layers(puzzle)
-  alone = layers.flatten().map(position => List.filled(1, position))
-  expect_the_models_moves(puzzle, shape.limit(), layers + alone)
+  expect_the_models_moves(puzzle, shape.limit(), layers)
+  expect_each_ones_moves(puzzle, shape.limit(), layers.flatten())
 }
 
 test "positions that fill the word have the model's moves" (
@@ -48,17 +70,12 @@ test "positions that fill the word have the model's moves" (
   seed: u64,
   shape: AnyShape,
 ) {
-  walk = wide.walk(seed)
-  expect_the_models_moves(
-    wide.puzzle(),
-    shape.limit(),
-    walk.map(position => List.filled(1, position)),
-  )
+  expect_each_ones_moves(wide.puzzle(), shape.limit(), wide.walk(seed))
 }
 
 test "a puzzle with many links gets smaller windows" {
   names = List.filled_by(16, i => "P{i}").join(" ")
   puzzle = puzzle_file.parse("pegs {names}\ndisks 6\nlink all")
-  expect MoveTable.new(Rules.new(puzzle), layout.any_shape).layout.shape.window_disks == 3
+  expect MoveTable.new(puzzle, Rules.new(puzzle), layout.any_shape).layout.shape.window_disks == 3
   expect_the_models_moves(puzzle, layout.any_shape, [model.successors(puzzle, puzzle.start)])
 }

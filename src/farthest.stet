@@ -28,6 +28,9 @@ pub fn choose(folder: Path, table: MoveTable, layer: Run) -> u64 {
   best
 }
 
+// Of all the positions that this one stands for, it packs the smallest.
 fn by_covers(table: MoveTable, word: u64) -> u64 {
-  table.rules.packing.pack_covers(table.rules.packing.unpack(word))
+  rules = table.rules
+  ordered = table.symmetry.put_in_order(rules, word, rules.all, _ => {})
+  rules.packing.pack_covers(rules.packing.unpack(ordered))
 }

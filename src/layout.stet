@@ -192,6 +192,15 @@ pub fn Layout.cell_of(self, word: u64) -> Cell {
   Cell { key: @window_of(word) | u64(offset), members: u64(1) << bit }
 }
 
+// Returns room for all the cells of a window.
+pub fn Layout.room(self) -> List<Cell> { List.filled(@possible.size, Cell { key: 0, members: 0 }) }
+
+pub simd fn count_members(cells: [Cell]) -> u64 {
+  var count = 0
+  for cell in cells { count += cell.members.count_ones() }
+  u64(count)
+}
+
 pub inline fn each_bit<E>(bits: u64, visit: fn(Int) fails E) {
   var rest = bits
   while rest != 0 {

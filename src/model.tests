@@ -84,7 +84,28 @@ pub fn random_puzzle(seed: u64) -> Puzzle {
     puzzle.start[peg].push(disk)
   }
 
+  if disks <= 4 and rng.below(2) == 0 {
+    for _ in peg_count..5 {
+      add_twin(edit puzzle, rng.below(puzzle.pegs.size), rng.below(2) == 0)
+    }
+  }
+
   if rng.below(2) == 0 { puzzle } else { with_parked_disks(puzzle, 1 + rng.below(5)) }
+}
+
+// Adds an empty peg with the rules of another. They're interchangeable if that one is empty too.
+fn add_twin(edit puzzle: Puzzle, peg: Size, are_linked: Bool) {
+  twin = puzzle.pegs.size
+  puzzle.pegs.push(Peg { ..puzzle.pegs[peg], name: "P{twin}" })
+  puzzle.start.push([])
+  for link in puzzle.links.keys() {
+    if link.from == peg { puzzle.links.add(Link { from: twin, to: link.to }) }
+    if link.to == peg { puzzle.links.add(Link { from: link.from, to: twin }) }
+  }
+
+  if are_linked {
+    puzzle.links.extend([Link { from: peg, to: twin }, Link { from: twin, to: peg }])
+  }
 }
 
 // Adds smaller disks, on a peg of their own with no links. They never move, but the disks that do

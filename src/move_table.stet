@@ -5,7 +5,8 @@
 // so a *check* may rule out the result. A move of a large disk is an *exit*, to the same cell and
 // bit of another window. explorer.stet works out the checks and the exits for each window.
 import ./layout { Layout, Shape, each_sample, max_window_cells }
-import ./puzzle { Link }
+import ./puzzle { Link, Puzzle }
+import ./symmetry { Symmetry }
 import ./rules { Disks, Rules }
 
 // With many links, windows are made smaller until the table is within this size.
@@ -30,6 +31,7 @@ pub type Questions<T> {
 pub type MoveTable {
   pub readonly rules: Rules,
   pub readonly layout: Layout,
+  pub readonly symmetry: Symmetry,
   pub readonly exits: Questions<Link>,
   pub readonly checks: Questions<Int>,
   pub readonly steps_per_cell: Size,
@@ -39,18 +41,19 @@ pub type MoveTable {
   masks: List<u64>,
 }
 
-pub fn MoveTable.new(rules: Rules, limit: Shape) -> MoveTable {
+pub fn MoveTable.new(puzzle: Puzzle, rules: Rules, limit: Shape) -> MoveTable {
+  symmetry = Symmetry.new(puzzle)
   var shape = limit
   loop {
     layout = Layout.new(rules, shape)
-    if MoveTable.of(rules, layout) is some(table) { return table }
+    if MoveTable.of(rules, layout, symmetry) is some(table) { return table }
     window_disks = layout.shape.window_disks - 1
     shape = Shape { cell_disks: min(layout.shape.cell_disks, window_disks), window_disks }
   }
 }
 
 // Returns none if the table would be too large, unless the windows have only one position.
-fn MoveTable.of(rules: Rules, layout: Layout) -> MoveTable? {
+fn MoveTable.of(rules: Rules, layout: Layout, symmetry: Symmetry) -> MoveTable? {
   footings = layout.footings(rules)
   groups = rules.links.map(link => link_groups(rules, layout, link))
   var exits = Asking<Link>.new(), checks = Asking<Int>.new()
@@ -75,6 +78,7 @@ fn MoveTable.of(rules: Rules, layout: Layout) -> MoveTable? {
   MoveTable {
     rules,
     layout,
+    symmetry,
     exits: exits.finish(),
     checks: checks.finish(),
     steps_per_cell,
@@ -188,6 +192,16 @@ fn small_moves(rules: Rules, layout: Layout) -> Box<[[u64; 256]; 8]> {
   }
 
   by_byte
+}
+
+// Returns how many windows the one with this key stands for.
+pub fn MoveTable.copies(self, key: u64) -> u64 {
+  @symmetry.copies(@rules, @layout.large_part(key), @layout.large)
+}
+
+// Whether a position's window is one that the search keeps.
+pub fn MoveTable.is_leading(self, word: u64) -> Bool {
+  @symmetry.put_in_order(@rules, word, @layout.large, _ => {}) == word
 }
 
 // Returns the positions that a cell's members lead to when a small disk moves.

@@ -70,6 +70,20 @@ pub inline fn Rules.stack(self, word: u64, peg: Int, among: Disks) -> Disks {
   zero_fields(word ^ (among * u64(peg)), among, @packing.peg_bits)
 }
 
+pub inline fn Rules.peg_of(self, word: u64, disk: Disks) -> Size {
+  Size((word & ((disk <<% @packing.peg_bits) -% disk)) >> disk.trailing_zeros())
+}
+
+// Visits each disk from the largest down, with the ones that were visited before it.
+pub inline fn Rules.each_downward(self, disks: Disks, visit: fn(Disks, Disks)) {
+  var larger: Disks = 0
+  while larger != disks {
+    disk = largest(disks - larger)
+    visit(disk, larger)
+    larger |= disk
+  }
+}
+
 // Returns the bits of `word` that have these disks' heights.
 pub inline fn Rules.heights(self, word: u64, disks: Disks) -> u64 {
   word & (((disks <<% @packing.order_bits) -% disks) <<% @packing.peg_bits)

@@ -33,7 +33,7 @@ pub type Search {
 
 pub fn Search.new(puzzle: Puzzle, rules: Rules, limit: Shape, folder: Path, plan: Plan) -> Search {
   Search {
-    table: MoveTable.new(rules, limit),
+    table: MoveTable.new(puzzle, rules, limit),
     folder,
     plan,
     start: rules.packing.pack(puzzle.start),

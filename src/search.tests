@@ -14,8 +14,9 @@ fn expect_the_models_layers(puzzle: Puzzle, plan: Plan) -> Int {
   expected = model.layers(puzzle)
   var layers = search.first_layer(), most_kept = 0
   for distance, positions in expected {
-    cells =
-      joined(positions.map(position => search.table.layout.cell_of(rules.packing.pack(position))))
+    words = positions.map(position => rules.packing.pack(position))
+    leading = words.filter(word => search.table.is_leading(word))
+    cells = joined(leading.map(word => search.table.layout.cell_of(word)))
     expect layers.distance == distance and cells_in(".", layers.frontier) == cells
     expect layers.frontier.count() == cells.size
     expect farthest.choose(".", search.table, layers.frontier)
@@ -78,7 +79,9 @@ test "workers that share each layer find the same ones" {
     link {links}
     peg F holds 1..16
     start F 16..1
-    start A 21..17
+    start A 21..19
+    start B 18
+    start C 17
     {["A", "B", "C", "D", "E"].map(peg => "peg {peg} holds 17..21").join("\n")}
     """)
   tiny = TinyPlan {

@@ -35,7 +35,7 @@ fn converted(folder: Path, label: Str, table: MoveTable, plan: Plan, run: Run) -
           packing.pack(packing.unpack_covers(old_word))
         }
 
-        pile.add(table.layout.cell_of(word))
+        if table.is_leading(word) { pile.add(table.layout.cell_of(word)) }
       })
     }
   }
