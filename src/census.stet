@@ -19,7 +19,7 @@ pub fn take_census(puzzle: Puzzle, folder: Path, plan: Plan, save_every: Duratio
   var tally = Tally.open(folder, checkpoint.counts, count => report.add_layer(count))
 
   shape = if checkpoint.stage is :in_cells(saved, _) { saved } else { plan.shape }
-  search = Search.new(puzzle, rules, shape, folder, plan)
+  var search = Search.new(puzzle, rules, shape, folder, plan)
   match checkpoint.stage {
     :starting => checkpoint.stage = :in_cells(search.shape(), search.first_layer())
     :in_words(layers) => {
@@ -32,10 +32,14 @@ pub fn take_census(puzzle: Puzzle, folder: Path, plan: Plan, save_every: Duratio
   var saved_at = Clock.monotonic()
   while edit checkpoint.stage is :in_cells(_, layers) {
     files_before = layers.file_names()
-    is_last = not search.advance(edit layers, count => {
-      report.add_layer(count)
-      tally.add(count)
-    })
+    is_last = not search.advance(
+      edit layers,
+      () => Clock.monotonic() - saved_at >= save_every,
+      count => {
+        report.add_layer(count)
+        tally.add(count)
+      },
+    )
 
     files_after = layers.file_names()
     workspace.release(files_before.filter(name => not files_after.has(name)))

@@ -21,7 +21,17 @@ fn program() -> u8 {
   example = Example.from_name(name) else panic("no such example")
 
   // With no disks in a window, every move leaves its own, so batches are sorted and merged too.
-  tiny = TinyPlan { batch_cells: 1, max_runs: 2, holds_runs: style == "held", shape: :small(0, 0) }
+  var tiny = TinyPlan {
+    batch_cells: 1,
+    max_runs: 2,
+    holds_runs: style == "held",
+    shape: :small(0, 0),
+  }
+
+  if style == "stretches" {
+    tiny = TinyPlan { ..tiny, batch_cells: 8, stretch_kilobytes: 200, shape: :small(1, 0) }
+  }
+
   puzzle = example.puzzle()
   take_census(puzzle, "work", tiny.plan(), if style == "seldom" { 1h } else { 0s }) catch e {
     return io.report(1, "{e}")
@@ -60,7 +70,8 @@ fn work_files() -> List<Text> {
 test "whatever stops it, it resumes to the same answer" with scenarios {
   set_time_limit(300s)
   example = each(Example.all)
-  (first, second) = each(("files", "held"), ("held", "files"), ("seldom", "files"))
+  (first, second) =
+    each(("files", "held"), ("held", "files"), ("seldom", "files"), ("stretches", "files"))
   expected = expected_output(example)
   scenarios.run(program, autostart: false, () => {
     stopped = simulate(() => run_command("{example.name} {first}"))

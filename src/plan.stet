@@ -32,8 +32,11 @@ const parts_per_worker = 4
 pub data Plan {
   workers: Size,
   batch_cells: Size,
-  buffer_bytes: Size,               // for reading the runs of one merge
-  max_runs: Size,                   // how many batches one merge may take
+  buffer_bytes: Size,                 // for reading the runs of one merge
+  max_runs: Size,                     // how many batches one merge may take
+  stretch_bytes: Size,                // for the windows and cells of a stretch of thin layers
+  layers_before_stretch: Size = 200,  // with fewer layers, opening their runs takes no time
+  min_shard_cells: Size = 200,
   min_part_cells: Size = 1 << 11,   // a smaller job isn't worth another core
   max_held_bytes: Size = 16 << 10,  // a run of up to this size has no file
   shape: Shape = layout.any_shape,  // the most disks for a new census to put in a window
@@ -57,6 +60,7 @@ pub fn Plan.new(memory: Memory, cores: Int) -> Plan {
       max_batch_cells,
     ),
     buffer_bytes,
+    stretch_bytes: memory / 2,
     max_runs: buffer_bytes / min_buffer_bytes_per_run,
   }
 }

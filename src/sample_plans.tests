@@ -5,11 +5,18 @@ import ./sample_puzzles { AnyShape }
 type BatchCells = Int where 1 <= it <= 400
 type MaxRuns = Int where 2 <= it <= 5
 
+type FewLayers = Int where 0 <= it <= 5
+
+// A stretch has room for a window in each 33 of these.
+type Kilobytes = Int where 0 <= it <= 1000
+
 pub data TinyPlan {
   batch_cells: BatchCells,
   max_runs: MaxRuns,
   holds_runs: Bool,
   shape: AnyShape,
+  stretch_kilobytes: Kilobytes = 0,
+  layers_before_stretch: FewLayers = 0,
   is_parallel: Bool = false,
 }
 
@@ -20,6 +27,9 @@ pub fn TinyPlan.plan(self) -> Plan {
     batch_cells: @batch_cells,
     buffer_bytes: 0,
     max_runs: @max_runs,
+    stretch_bytes: @stretch_kilobytes << 10,
+    layers_before_stretch: @layers_before_stretch,
+    min_shard_cells: 1,
     max_held_bytes: if @holds_runs { 1024 } else { 0 },
     shape: @shape.limit(),
   }

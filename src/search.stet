@@ -10,6 +10,7 @@ import ./puzzle { Puzzle }
 import ./rules { Rules }
 import ./runs { Run, Writer }
 import ./spans { Span }
+import ./stretch { Ending, Stretch }
 import ./undo
 
 // All that the search needs to go on. The frontier has the positions at `distance`, and `older`
@@ -23,12 +24,22 @@ pub fn Layers.file_names(self) -> List<Text> {
   @frontier.file_names() + @older.flat_map(layers => layers.run.file_names())
 }
 
+fn Layers.older_runs(self) -> List<read Run> {
+  var runs = List<read Run>()
+  for layers in @older { runs.push(layers.run) }
+  runs
+}
+
+// A shorter stretch doesn't repay unpacking its windows, so the next one is put off.
+const min_stretch_layers = 16
+
 pub type Search {
   pub readonly table: MoveTable,
   folder: Path,
   plan: Plan,
   start: u64,
   undo_limit: Size?,
+  next_stretch: Size,  // the distance from which to try a Stretch
 }
 
 pub fn Search.new(puzzle: Puzzle, rules: Rules, limit: Shape, folder: Path, plan: Plan) -> Search {
@@ -38,6 +49,7 @@ pub fn Search.new(puzzle: Puzzle, rules: Rules, limit: Shape, folder: Path, plan
     plan,
     start: rules.packing.pack(puzzle.start),
     undo_limit: undo.undo_limit(puzzle),
+    next_stretch: plan.layers_before_stretch,
   }
 }
 
@@ -50,10 +62,47 @@ pub fn Search.first_layer(self) -> Layers {
   Layers { distance: 0, frontier: writer.finish(page.size), older: [] }
 }
 
-// Reports how many positions the frontier has. Then it moves on by one layer, or returns false if
-// the frontier is the last. It leaves the files of the layers that it was given, since a checkpoint
-// may need them.
-pub fn Search.advance<E>(self, edit layers: Layers, report: fn(u64) fails E) -> Bool {
+// Moves on by one layer, or by many if they're thin, until `is_due`. It reports how many positions
+// each layer has that it leaves. If it gets to the last layer, it reports that too and returns
+// false. It leaves the files of the layers that it was given, since a checkpoint may need them.
+pub fn Search.advance<E>(
+  edit self,
+  edit layers: Layers,
+  is_due: fn() -> Bool,
+  report: fn(u64) fails E,
+) -> Bool {
+  distance = layers.distance
+  if distance < @next_stretch { return @advance_one(edit layers, report) }
+  ending = @advance_many(edit layers, is_due, report)
+  if ending is :no_room and layers.distance < distance + min_stretch_layers {
+    @next_stretch = layers.distance + @plan.layers_before_stretch
+  }
+
+  if ending is :no_room and layers.distance == distance { return @advance_one(edit layers, report) }
+  ending is not :last_layer
+}
+
+fn Search.advance_many<E>(
+  self,
+  edit layers: Layers,
+  is_due: fn() -> Bool,
+  report: fn(u64) fails E,
+) -> Ending {
+  older = layers.older_runs()
+  var stretch = Stretch.start(@folder, @table, @plan, layers.frontier, older, @plan.stretch_bytes)
+    else return :no_room
+
+  ending = stretch.run(is_due, report)
+  if stretch.layers == 0 { return ending }
+  distance = layers.distance + stretch.layers
+  var frontier = @writer("layer-{distance}-0"), earlier = @writer("stretch-{distance - 1}")
+  stretch.write(edit frontier, edit earlier)
+  layers.frontier = frontier.finish(@plan.max_held_bytes)
+  @add_older(edit layers, earlier.finish(@plan.max_held_bytes), distance)
+  ending
+}
+
+fn Search.advance_one<E>(self, edit layers: Layers, report: fn(u64) fails E) -> Bool {
   // The next layer's cells are spread much as the frontier's are, so the same spans suit both.
   parts = @split(layers.frontier, layers.frontier.count())
   (positions, exits) = @find_exits(layers, parts)
@@ -61,12 +110,17 @@ pub fn Search.advance<E>(self, edit layers: Layers, report: fn(u64) fails E) -> 
   next = @next_layer(layers, exits, parts)
   for run in exits { run.remove_files(@folder) }
   if next.pieces.is_empty() { return false }
-
-  layers.older.push(OldLayers { run: replace(edit layers.frontier, next), newest: layers.distance })
-  layers.distance += 1
-  discard(edit layers.older, layers.distance, @undo_limit)
-  @compact(edit layers.older)
+  left = replace(edit layers.frontier, next)
+  @add_older(edit layers, left, layers.distance + 1)
   true
+}
+
+// Takes the run of the layers that the frontier has left on its way to `distance`.
+fn Search.add_older(self, edit layers: Layers, take run: Run, distance: Size) {
+  layers.older.push(OldLayers { run, newest: distance - 1 })
+  layers.distance = distance
+  discard(edit layers.older, distance, @undo_limit)
+  @compact(edit layers.older)
 }
 
 // Returns the number of positions in the frontier, and at most `plan.max_runs` runs of its exits.
@@ -87,8 +141,7 @@ fn Search.find_exits(self, layers: Layers, parts: [Span]) -> (u64, List<Run>) {
 }
 
 fn Search.next_layer(self, layers: Layers, exits: [Run], parts: [Span]) -> Run {
-  var older = List<read Run>()
-  for old_layers in layers.older { older.push(old_layers.run) }
+  older = layers.older_runs()
   end_to_end(spans.map(parts, part => {
     var writer = @writer("layer-{layers.distance + 1}-{part}")
     expand.write_next_layer(

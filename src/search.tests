@@ -7,44 +7,59 @@ import ./sample_runs { cells_in, joined }
 
 with Fs, Disk, FileInfo, FileControl = FakeDisk.new()
 
-// Returns the most cells that the search ever had in its old layers.
-fn expect_the_models_layers(puzzle: Puzzle, plan: Plan) -> Int {
+// Returns the most cells that the search ever had in its old layers. A stretch is paused whenever
+// it asks, if `is_due`.
+fn expect_the_models_layers(puzzle: Puzzle, plan: Plan, is_due: Bool = false) -> Int {
   rules = Rules.new(puzzle)
-  search = Search.new(puzzle, rules, plan.shape, ".", plan)
+  var search = Search.new(puzzle, rules, plan.shape, ".", plan)
   expected = model.layers(puzzle)
-  var layers = search.first_layer(), most_kept = 0
-  for distance, positions in expected {
+  var layers = search.first_layer(), counts = List<u64>(), most_kept = 0, has_more = true
+  loop {
+    positions = expected[layers.distance]
     words = positions.map(position => rules.packing.pack(position))
     leading = words.filter(word => search.table.is_leading(word))
     cells = joined(leading.map(word => search.table.layout.cell_of(word)))
-    expect layers.distance == distance and cells_in(".", layers.frontier) == cells
-    expect layers.frontier.count() == cells.size
+    expect cells_in(".", layers.frontier) == cells and layers.frontier.count() == cells.size
     expect farthest.choose(".", search.table, layers.frontier)
       == positions.map(position => rules.packing.pack_covers(position)).min()
-
-    var counts = List<u64>()
-    expect search.advance(edit layers, count => counts.push(count))
-      == (distance + 1 < expected.size)
-    expect counts == [u64(positions.size)]
 
     kept = layers.older.sum(older => older.run.count())
     expect layers.older.size <= u64(kept).bit_width()
     most_kept = max(most_kept, kept)
+    if not has_more { break }
+
+    has_more = search.advance(edit layers, () => is_due, count => counts.push(count))
+    expect counts.size == layers.distance + Int(not has_more)
   }
 
+  expect counts == expected.map(positions => u64(positions.size))
   most_kept
 }
 
-test "each layer is the model's, under any plan" (seed: u64, tiny: TinyPlan) {
-  _ = expect_the_models_layers(model.random_puzzle(seed), tiny.plan())
+test "each layer is the model's, under any plan" (seed: u64, tiny: TinyPlan, is_due: Bool) {
+  _ = expect_the_models_layers(model.random_puzzle(seed), tiny.plan(), is_due)
+}
+
+test "so is each layer of a stretch that has plenty of room" (seed: u64, tiny: TinyPlan) {
+  roomy = Plan { ..tiny.plan(), stretch_bytes: 16 << 20, batch_cells: 1 << 16 }
+  _ = expect_the_models_layers(model.random_puzzle(seed), roomy)
+}
+
+test "stretches that run out of room go on from each other's runs" (tiny: TinyPlan) {
+  links = each("A -> B -> C -> A", "A <-> B <-> C")
+  plan = Plan {
+    ..tiny.plan(),
+    shape: Shape { cell_disks: 1, window_disks: 2 },
+    stretch_bytes: 400 << 10,
+  }
+
+  _ = expect_the_models_layers(puzzle_file.parse("pegs A B C\ndisks 5\nlink {links}"), plan)
 }
 
 // Each cell has one position.
 fn most_kept(text: Str) -> Int {
-  expect_the_models_layers(puzzle_file.parse(text), Plan {
-    ..Plan.new(plan.min_memory, 1),
-    shape: Shape { cell_disks: 0, window_disks: 2 },
-  })
+  shape = Shape { cell_disks: 0, window_disks: 2 }
+  expect_the_models_layers(puzzle_file.parse(text), Plan { ..Plan.new(plan.min_memory, 1), shape })
 }
 
 test "two-way links keep one old layer, and a one-way ring keeps them all" {
