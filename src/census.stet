@@ -17,6 +17,7 @@ pub fn take_census(puzzle: Puzzle, folder: Path, plan: Plan, save_every: Duratio
   var (workspace, checkpoint) = Workspace.open(folder, beginning)
   var report = Report.new()
   var tally = Tally.open(folder, checkpoint.counts, count => report.add_layer(count))
+  report.flush()
 
   shape = if checkpoint.stage is :in_cells(saved, _) { saved } else { plan.shape }
   var search = Search.new(puzzle, rules, shape, folder, plan)
@@ -41,6 +42,7 @@ pub fn take_census(puzzle: Puzzle, folder: Path, plan: Plan, save_every: Duratio
       },
     )
 
+    report.flush()
     files_after = layers.file_names()
     workspace.release(files_before.filter(name => not files_after.has(name)))
     if is_last {
