@@ -57,12 +57,12 @@ pub fn Pile.finish(take self, max_runs: Size, max_held_bytes: Size) -> List<Run>
 
 // Sorts the batch into a run, and empties it.
 fn Pile.sort_batch(edit self, max_held_bytes: Size) {
-  var bitmap = Window.new(@offset_mask), writer = @next_writer()
+  var bitmap = Window.new(@offset_mask), writer = @next_writer(max_held_bytes)
   @spare.grow_to(@batch.size, Cell { key: 0, members: 0 })
   count = radix.sort_distinct(edit @batch, edit @spare[..@batch.size], edit bitmap)
   writer.add_all(@batch[..count])
   @batch.clear()
-  @add_run(writer.finish(max_held_bytes), 0)
+  @add_run(writer.finish(), 0)
 }
 
 fn Pile.add_run(edit self, take run: Run, level: Size) {
@@ -72,13 +72,13 @@ fn Pile.add_run(edit self, take run: Run, level: Size) {
 }
 
 fn Pile.combine(edit self, sources: [Run]) -> Run {
-  var writer = @next_writer()
+  var writer = @next_writer(0)
   merge.merge(@folder, sources, Span {}, @offset_mask, @plan.buffer_bytes, edit writer)
   for source in sources { source.remove_files(@folder) }
-  writer.finish(0)
+  writer.finish()
 }
 
-fn Pile.next_writer(edit self) -> Writer {
+fn Pile.next_writer(edit self, max_held_bytes: Size) -> Writer {
   @written += 1
-  Writer.new(@folder, "{@label}-{@written}", @width)
+  Writer.new(@folder, "{@label}-{@written}", @width, max_held_bytes)
 }

@@ -21,7 +21,7 @@ test "a few runs have all the successors, and no other file is left" (seed: u64,
   var pile = Pile.new(".", "batch", plan, layout)
   for cell in cells { pile.add(cell) }
   max_runs = 1 + random.new(seed).below(tiny.max_runs)
-  batches = pile.finish(max_runs, plan.max_held_bytes)
+  batches = pile.finish(max_runs, plan.small_run_bytes)
   expect joined(batches.flat_map(run => cells_in(".", run))) == joined(cells)
   expect batches.size <= max_runs
   expect io.list_names(".") == batches.flat_map(run => run.file_names()).sorted()

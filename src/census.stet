@@ -47,13 +47,15 @@ pub fn take_census(puzzle: Puzzle, folder: Path, plan: Plan, save_every: Duratio
     workspace.release(files_before.filter(name => not files_after.has(name)))
     if is_last {
       checkpoint.stage = :finished(farthest.choose(folder, search.table, layers.frontier))
+    } else if Clock.monotonic() - saved_at >= save_every {
+      layers.store(folder, plan.small_run_bytes)
+    } else {
+      continue
     }
 
-    if is_last or Clock.monotonic() - saved_at >= save_every {
-      checkpoint.counts = tally.sync()
-      workspace.save(checkpoint)
-      saved_at = Clock.monotonic()
-    }
+    checkpoint.counts = tally.sync()
+    workspace.save(checkpoint)
+    saved_at = Clock.monotonic()
   }
 
   :finished(word) = checkpoint.stage else panic("the loop runs until the census is finished")

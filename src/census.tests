@@ -29,7 +29,7 @@ fn program() -> u8 {
   }
 
   if style == "stretches" {
-    tiny = TinyPlan { ..tiny, batch_cells: 8, stretch_kilobytes: 200, shape: :small(1, 0) }
+    tiny = TinyPlan { ..tiny, batch_cells: 8, held_kilobytes: 200, shape: :small(1, 0) }
   }
 
   puzzle = example.puzzle()

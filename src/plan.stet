@@ -7,10 +7,12 @@ pub const min_memory = 8 << 20
 
 pub type Memory = Int where it >= min_memory
 
-// What a worker needs whatever the plan. Its windows, writers and a page of each run of old layers
-// take under half a megabyte. The rest was measured: the program, and what the allocator holds on
-// to.
-const fixed_bytes = 5 << 20
+// What the process needs whatever the plan. The table of moves takes up to a megabyte. The rest was
+// measured: the program, and what the allocator holds on to.
+const process_bytes = 4 << 20
+
+// What each worker needs too, for its thread, its windows, its writers and a page of each old run.
+const worker_bytes = 1 << 20
 
 // A batch and the radix sort's spare each take 16 bytes for a cell.
 const bytes_per_batch_cell = 32
@@ -25,6 +27,9 @@ const max_buffer_bytes = 8 << 20
 // time.
 const buffer_overhead = 3
 
+// Runs this large take so long to work on that their files add little.
+const max_held_bytes = 1 << 30
+
 // With several parts each, the workers finish at about the same time.
 const parts_per_worker = 4
 
@@ -34,34 +39,31 @@ pub data Plan {
   batch_cells: Size,
   buffer_bytes: Size,                 // for reading the runs of one merge
   max_runs: Size,                     // how many batches one merge may take
-  stretch_bytes: Size,                // for the windows and cells of a stretch of thin layers
+  held_bytes: Size,                   // for runs that have no file, and for a Stretch
+  small_run_bytes: Size = 16 << 10,   // a run this small is always held, even in a checkpoint
+  min_part_cells: Size = 1 << 11,     // a smaller job isn't worth another core
+  min_shard_cells: Size = 200,        // the same in a Stretch, where the cores start sooner
   layers_before_stretch: Size = 200,  // with fewer layers, opening their runs takes no time
-  min_shard_cells: Size = 200,
-  min_part_cells: Size = 1 << 11,   // a smaller job isn't worth another core
-  max_held_bytes: Size = 16 << 10,  // a run of up to this size has no file
-  shape: Shape = layout.any_shape,  // the most disks for a new census to put in a window
+  shape: Shape = layout.any_shape,    // the most disks for a new census to put in a window
 } where workers >= 1, batch_cells >= 1, max_runs >= 2, min_part_cells >= 1
 
 pub fn Plan.new(memory: Memory, cores: Int) -> Plan {
   require cores >= 1
 
-  claim result.workers <= cores
-  claim result.workers * (
-    fixed_bytes + bytes_per_batch_cell * result.batch_cells + buffer_overhead * result.buffer_bytes
+  tested claim result.workers <= cores
+  tested claim process_bytes + result.held_bytes + result.workers * (
+    worker_bytes + bytes_per_batch_cell * result.batch_cells + buffer_overhead * result.buffer_bytes
   ) <= memory
 
   workers = min(cores, memory / min_memory)
-  available = memory / workers - fixed_bytes
-  buffer_bytes = min(available / 8, max_buffer_bytes)
+  available = (memory - process_bytes) / workers - worker_bytes
+  buffer_bytes = min(available / 32, max_buffer_bytes)
   Plan {
     workers,
-    batch_cells: min(
-      (available - buffer_overhead * buffer_bytes) / bytes_per_batch_cell,
-      max_batch_cells,
-    ),
+    batch_cells: min(available / 4 / bytes_per_batch_cell, max_batch_cells),
     buffer_bytes,
-    stretch_bytes: memory / 2,
     max_runs: buffer_bytes / min_buffer_bytes_per_run,
+    held_bytes: min(available / 8 * 5 * workers, max_held_bytes),
   }
 }
 
@@ -73,5 +75,5 @@ pub fn Plan.parts(self, cells: Int) -> Int {
   (cells / @min_part_cells).clamp(1, min(parts_per_worker * @workers, @max_runs))
 }
 
-// A run's pieces share its allowance.
-pub fn Plan.max_held_bytes_of_piece(self, parts: Int) -> Size { @max_held_bytes / parts }
+// Returns how much of a new run each of its parts may hold in memory, when there's `room` for it.
+pub fn Plan.allowance(self, room: Int, parts: Int) -> Size { max(room, @small_run_bytes) / parts }

@@ -12,7 +12,7 @@ pub type Cursor {
   folder: Path,
   pieces: [Piece],  // the current piece, and those after it
   max_buffer_pages: BufferPages,
-  buffer: List<u8> = [],   // consecutive pages of the current piece
+  buffer: List<u8> = [],   // consecutive pages of the current piece, unless it's held
   buffer_start: Size = 0,  // the number of the first of them
   page_number: Size = 0,
   place: Place? = none,
@@ -23,7 +23,6 @@ pub fn Cursor.new(folder: Path, run: Run, start: u64, max_buffer_pages: BufferPa
   from run
 
   var cursor = Cursor { folder, pieces: run.pieces, max_buffer_pages }
-  cursor.buffer.reserve_exact(max_buffer_pages * page.size)
   cursor.enter_piece_with(start)
   cursor.skip_to(start)
   cursor
@@ -59,7 +58,7 @@ pub fn Cursor.skip_to(edit self, key: u64) {
   while @head() is some(head) and head < key {
     if key <= page.last_key(@current_page()) {
       @visit_page(key - 1, _ => {})
-    } else if key <= page.last_key(@buffer.last_items(page.size)) {
+    } else if key <= page.last_key(@pages().last_items(page.size)) {
       @turn_page()
     } else if key <= @pieces[0].last {
       @go_to(find_page(@pieces[0].open(@folder), key, @buffer_end(), @pieces[0].page_count, 1))
@@ -69,11 +68,16 @@ pub fn Cursor.skip_to(edit self, key: u64) {
   }
 }
 
-inline fn Cursor.current_page(self) -> [u8] {
-  @buffer.chunk(@page_number - @buffer_start, page.size)
+// Returns the pages that are at hand. A held piece's are all there, and aren't copied.
+inline fn Cursor.pages(self) -> [u8] {
+  if @pieces[0].held is some(held) { held } else { @buffer }
 }
 
-fn Cursor.buffer_end(self) -> Size { @buffer_start + @buffer.size / page.size }
+inline fn Cursor.current_page(self) -> [u8] {
+  @pages().chunk(@page_number - @buffer_start, page.size)
+}
+
+fn Cursor.buffer_end(self) -> Size { @buffer_start + @pages().size / page.size }
 
 fn Cursor.turn_page(edit self) {
   if @page_number + 1 < @pieces[0].page_count {
@@ -84,7 +88,7 @@ fn Cursor.turn_page(edit self) {
   }
 }
 
-// Goes to the first page that has `key` or a larger one.
+// Goes to the first piece that has `key` or a larger one, and in a file, to the first such page.
 fn Cursor.enter_piece_with(edit self, key: u64) {
   @pieces = @pieces[@pieces.partition_point(piece => piece.last < key)..]
   @place = none
@@ -92,7 +96,13 @@ fn Cursor.enter_piece_with(edit self, key: u64) {
   @buffer_start = 0
   piece = @pieces.first() else return
   pages = piece.page_count
-  @go_to(if key <= piece.first { 0 } else { find_page(piece.open(@folder), key, 0, pages, pages) })
+  @go_to(
+    if key <= piece.first or piece.held is not none {
+      0
+    } else {
+      find_page(piece.open(@folder), key, 0, pages, pages)
+    }
+  )
 }
 
 // The file is opened for each read, so a merge of any number of runs has just one open at a time.
@@ -101,6 +111,7 @@ fn Cursor.go_to(edit self, number: Size) {
     // It reads further ahead each time, until a skip shows that this may be wasted.
     wanted = if number == @buffer_end() { 2 * @buffer.size / page.size } else { 1 }
     pages = min(wanted.clamp(1, @max_buffer_pages), @pieces[0].page_count - number)
+    @buffer.reserve_exact(@max_buffer_pages * page.size - @buffer.size)
     @buffer.truncate(pages * page.size)
     @buffer.grow_to(pages * page.size, 0)
     @pieces[0].open(@folder).read(number, edit @buffer)

@@ -8,9 +8,8 @@ import ./page { Width }
 // The pieces are in ascending order, and don't overlap. Each core writes its own.
 pub data Run { pieces: List<Piece> = [] }
 
-// A piece is in the file `name`, unless it's small enough that its pages are `held` here. That way
-// a puzzle with a million tiny layers doesn't need a million files. It has `count` cells, with keys
-// from `first` through `last`.
+// A piece is in the file `name`, unless there's room for its pages to be `held` here. Consecutive
+// held pieces may share a name. It has `count` cells, with keys from `first` through `last`.
 pub data Piece { name: Text, count: Size, first: u64, last: u64, page_count: Size, held: List<u8>? }
 
 // A file doesn't have what was written to it.
@@ -19,6 +18,8 @@ pub data Damaged { name: Text }
 const file_suffix = ".census"
 
 pub fn Run.count(self) -> Int { @pieces.sum(piece => piece.count) }
+
+pub fn Run.held_bytes(self) -> Int { @pieces.sum(piece => piece.held?.size else 0) }
 
 pub fn Run.file_names(self) -> List<Text> {
   @pieces.filter_map(piece => if piece.held is none { piece.name } else { none })
@@ -56,72 +57,120 @@ pub fn PieceReader.read(self, first: Size, edit pages: [u8]) {
   }
 }
 
-const max_unwritten_bytes = 32 * page.size
+// Pages are held and written in blocks of this size. So a growing run is never copied, and the
+// allocator can reuse one run's memory for the next.
+const block_size = 32 * page.size
 
-// Writes a run of one piece. It doesn't sync, since most runs are gone before the next checkpoint.
+// Writes a run. It doesn't sync, since most runs are gone before the next checkpoint.
 pub type Writer {
   folder: Path,
-  name: Text,
   width: Width,
+  max_held_bytes: Size,
+  pieces: List<Piece> = [],  // a held piece for each earlier block, or one for the file
   file: io.File? = none,
-  unwritten: List<u8> = [],  // pages that aren't in the file yet
-  used: Size = page.size,    // how many bytes of the last page are taken
-  count: Size = 0,
-  first: u64 = 0,
-  last: u64 = 0,
-  page_count: Size = 0,
+  name: Text,
+  block: List<u8> = [],
+  count: Size = 0,  // of the block's cells
+  used: Size = 0,   // how many bytes of its last page are taken
 }
 
-// No other run in the folder may have this label.
-pub fn Writer.new(folder: Path, label: Str, width: Width) -> Writer {
-  Writer { folder, name: "{label}{file_suffix}", width }
+// No other run in the folder may have this label. The run stays in memory if it takes at most
+// `max_held_bytes`, and otherwise goes in one file.
+pub fn Writer.new(folder: Path, label: Str, width: Width, max_held_bytes: Size) -> Writer {
+  Writer { folder, name: "{label}{file_suffix}", width, max_held_bytes }
 }
 
 // Each key has to be larger than the one before.
 pub fn Writer.add_all(edit self, cells: [Cell]) {
-  if cells.is_empty() { return }
-  var rest = cells
-  if @count == 0 { @first = cells[0].key } else { rest = rest[@extend_page(rest)..] }
-
+  var rest = if @block.is_empty() { cells } else { cells[@extend_page(cells)..] }
   while not rest.is_empty() {
     @begin_page(rest[0])
     rest = rest[1 + @extend_page(rest[1..])..]
   }
-
-  @count += cells.size
-  @last = cells[cells.size - 1].key
 }
 
-// The run stays in memory if it takes at most `max_held_bytes`.
-pub fn Writer.finish(take self, max_held_bytes: Size) -> Run {
-  if @count == 0 { return Run {} }
-  is_held = @file is none and @unwritten.size <= max_held_bytes
-  if not is_held { @write_pages() }
+pub fn Writer.finish(take self) -> Run {
+  if not @block.is_empty() { @end_block() }
   if @file.take() is some(file) { file.close() }
-  held = if is_held { @unwritten.take() } else { none }
-  Writer { name, count, first, last, page_count, .. } = take self
-  Run { pieces: [Piece { name, count, first, last, page_count, held }] }
+  Run { pieces: @pieces.take() }
 }
 
 fn Writer.begin_page(edit self, cell: Cell) {
-  if @unwritten.size == max_unwritten_bytes { @write_pages() }
-  @unwritten.grow_by(page.size, 0)
-  @used = page.begin(edit @unwritten[@unwritten.size - page.size..], @width, cell)
-  @page_count += 1
+  if @block.size == block_size { @end_block() }
+  if @block.size == page.size or not @pieces.is_empty() {
+    @block.reserve_exact(block_size - @block.size)
+  }
+
+  @block.grow_by(page.size, 0)
+  @used = page.begin(edit @block[@block.size - page.size..], @width, cell)
+  @count += 1
 }
 
 fn Writer.extend_page(edit self, cells: [Cell]) -> Size {
-  page.extend(edit @unwritten[@unwritten.size - page.size..], edit @used, cells)
+  taken = page.extend(edit @block[@block.size - page.size..], edit @used, cells)
+  @count += taken
+  taken
 }
 
-fn Writer.write_pages(edit self) {
-  first = @page_count - @unwritten.size / page.size
-  for i in 0..@unwritten.size / page.size {
-    page.seal(edit @unwritten.chunk(i, page.size), page_salt(@name, first + i))
+fn Writer.end_block(edit self) {
+  held_bytes = @pieces.size * block_size + @block.size
+  @pieces.push(Piece {
+    name: @name,
+    count: replace(edit @count, 0),
+    first: page.start(@block).key,
+    last: page.last_key(@block.last_items(page.size)),
+    page_count: @block.size / page.size,
+    held: @block.take(),
+  })
+
+  if @file is none and held_bytes <= @max_held_bytes { return }
+  file = @file.take() else io.create_new("{@folder}/{@name}", none)
+  @pieces = [write_out(file, @pieces.take())]
+  @file = file
+}
+
+// Moves the held pieces to files, if they take more than `max_held_bytes`.
+pub fn Run.store(edit self, folder: Path, max_held_bytes: Size) {
+  if @held_bytes() <= max_held_bytes { return }
+  var rest = @pieces.take()
+  while not rest.is_empty() {
+    later = rest.split_off(rest.find_where(piece => piece.name != rest[0].name) else rest.size)
+    if rest[0].held is none {
+      @pieces.append(replace(edit rest, later))
+    } else {
+      file = io.create_new("{folder}/{rest[0].name}", none)
+      @pieces.push(write_out(file, replace(edit rest, later)))
+      file.close()
+    }
+  }
+}
+
+// Joins consecutive pieces into one that's in `file`. The first of them may be there already.
+fn write_out(file: io.File, take pieces: List<Piece>) -> Piece {
+  require pieces.size > 0
+
+  var whole = Piece {
+    name: pieces[0].name,
+    count: 0,
+    first: pieces[0].first,
+    last: 0,
+    page_count: 0,
+    held: none,
   }
 
-  file = @file.take() else io.create_new("{@folder}/{@name}", none)
-  file.write_at(first * page.size, @unwritten)
-  @file = file
-  @unwritten.clear()
+  for edit piece in pieces {
+    if edit piece.held is some(pages) {
+      for i in 0..piece.page_count {
+        page.seal(edit pages.chunk(i, page.size), page_salt(whole.name, whole.page_count + i))
+      }
+
+      file.write_at(whole.page_count * page.size, pages)
+    }
+
+    whole.count += piece.count
+    whole.last = piece.last
+    whole.page_count += piece.page_count
+  }
+
+  whole
 }

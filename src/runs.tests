@@ -7,9 +7,9 @@ with Fs, Disk, FileInfo, FileControl = FakeDisk.new()
 fn far_apart(count: Int) -> List<Cell> { with_members(List.filled_by(count, i => u64(i) << 50)) }
 
 fn written(label: Str, cells: [Cell], max_held_bytes: Size) -> Run {
-  var writer = Writer.new(".", label, 8)
+  var writer = Writer.new(".", label, 8, max_held_bytes)
   for some_cells in cells.chunks(70) { writer.add_all(some_cells) }
-  writer.finish(max_held_bytes)
+  writer.finish()
 }
 
 fn cells_of(piece: Piece) -> List<Cell> {
@@ -33,6 +33,23 @@ test "a run reads back, from memory or from a file" {
   expect run.file_names().is_empty() == is_held and io.list_names(".") == run.file_names()
   run.remove_files(".")
   expect io.list_names(".").is_empty()
+}
+
+test "a run of many blocks is held until it's too large, or is stored" {
+  cells = far_apart(7000)
+  max_held_bytes = each(2 * block_size, 1 << 20)
+  var run = written("a", cells[..6000], max_held_bytes)
+  run.pieces.append(written("b", cells[6000..], max_held_bytes).pieces)
+  expect run.pieces.flat_map(piece => cells_of(piece)) == cells and run.count() == cells.size
+  expect run.file_names().size == Int(max_held_bytes < 3 * block_size)
+
+  run.store(".", run.held_bytes())
+  expect run.held_bytes() > 0
+  run.store(".", 0)
+  expect run.pieces.flat_map(piece => cells_of(piece)) == cells and run.held_bytes() == 0
+  expect run.pieces.map(piece => (piece.count, piece.first, piece.last))
+    == [(6000, cells[0].key, cells[5999].key), (1000, cells[6000].key, cells[6999].key)]
+  expect io.list_names(".") == ["a.census", "b.census"]
 }
 
 test "an empty run has no file" {

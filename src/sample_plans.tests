@@ -15,7 +15,7 @@ pub data TinyPlan {
   max_runs: MaxRuns,
   holds_runs: Bool,
   shape: AnyShape,
-  stretch_kilobytes: Kilobytes = 0,
+  held_kilobytes: Kilobytes = 0,
   layers_before_stretch: FewLayers = 0,
   is_parallel: Bool = false,
 }
@@ -27,10 +27,10 @@ pub fn TinyPlan.plan(self) -> Plan {
     batch_cells: @batch_cells,
     buffer_bytes: 0,
     max_runs: @max_runs,
-    stretch_bytes: @stretch_kilobytes << 10,
+    held_bytes: @held_kilobytes << 10,
     layers_before_stretch: @layers_before_stretch,
     min_shard_cells: 1,
-    max_held_bytes: if @holds_runs { 1024 } else { 0 },
+    small_run_bytes: if @holds_runs { 1024 } else { 0 },
     shape: @shape.limit(),
   }
 }

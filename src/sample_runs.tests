@@ -35,9 +35,9 @@ pub fn with_members(keys: [u64]) -> List<Cell> { keys.map(key => Cell { key, mem
 pub fn run_of(label: Str, cells: [Cell], piece_size: Int) -> Run {
   var run = Run {}
   for i, piece in cells.chunks(piece_size).list() {
-    var writer = Writer.new(".", "{label}-{i}", 8)
+    var writer = Writer.new(".", "{label}-{i}", 8, i % 2 * (1 << 20))
     writer.add_all(piece)
-    run.pieces.append(writer.finish(i % 2 * (1 << 20)).pieces)
+    run.pieces.append(writer.finish().pieces)
   }
 
   run

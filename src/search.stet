@@ -24,6 +24,12 @@ pub fn Layers.file_names(self) -> List<Text> {
   @frontier.file_names() + @older.flat_map(layers => layers.run.file_names())
 }
 
+// Moves each run that holds more than `max_held_bytes` to files.
+pub fn Layers.store(edit self, folder: Path, max_held_bytes: Size) {
+  @frontier.store(folder, max_held_bytes)
+  for edit layers in @older { layers.run.store(folder, max_held_bytes) }
+}
+
 fn Layers.older_runs(self) -> List<read Run> {
   var runs = List<read Run>()
   for layers in @older { runs.push(layers.run) }
@@ -57,9 +63,9 @@ pub fn Search.new(puzzle: Puzzle, rules: Rules, limit: Shape, folder: Path, plan
 pub fn Search.shape(self) -> Shape { @table.layout.shape }
 
 pub fn Search.first_layer(self) -> Layers {
-  var writer = @writer("layer-0")
+  var writer = @writer("layer-0", page.size)
   writer.add_all([@table.layout.cell_of(@start)])
-  Layers { distance: 0, frontier: writer.finish(page.size), older: [] }
+  Layers { distance: 0, frontier: writer.finish(), older: [] }
 }
 
 // Moves on by one layer, or by many if they're thin, until `is_due`. It reports how many positions
@@ -88,17 +94,23 @@ fn Search.advance_many<E>(
   is_due: fn() -> Bool,
   report: fn(u64) fails E,
 ) -> Ending {
+  // A stretch has more use for the memory than the old layers do, since it seldom reads them.
+  if @room(layers) < @plan.held_bytes / 2 {
+    for edit older in layers.older { older.run.store(@folder, @plan.small_run_bytes) }
+  }
+
   older = layers.older_runs()
-  var stretch = Stretch.start(@folder, @table, @plan, layers.frontier, older, @plan.stretch_bytes)
+  var stretch = Stretch.start(@folder, @table, @plan, layers.frontier, older, @room(layers))
     else return :no_room
 
   ending = stretch.run(is_due, report)
   if stretch.layers == 0 { return ending }
   distance = layers.distance + stretch.layers
-  var frontier = @writer("layer-{distance}-0"), earlier = @writer("stretch-{distance - 1}")
+  var frontier = @writer("layer-{distance}-0", @plan.small_run_bytes)
+  var earlier = @writer("stretch-{distance - 1}", @plan.small_run_bytes)
   stretch.write(edit frontier, edit earlier)
-  layers.frontier = frontier.finish(@plan.max_held_bytes)
-  @add_older(edit layers, earlier.finish(@plan.max_held_bytes), distance)
+  layers.frontier = frontier.finish()
+  @add_older(edit layers, earlier.finish(), distance)
   ending
 }
 
@@ -120,15 +132,16 @@ fn Search.add_older(self, edit layers: Layers, take run: Run, distance: Size) {
   layers.older.push(OldLayers { run, newest: distance - 1 })
   layers.distance = distance
   discard(edit layers.older, distance, @undo_limit)
-  @compact(edit layers.older)
+  @compact(edit layers.older, @room(layers) / 4)
 }
 
 // Returns the number of positions in the frontier, and at most `plan.max_runs` runs of its exits.
 fn Search.find_exits(self, layers: Layers, parts: [Span]) -> (u64, List<Run>) {
+  allowance = @plan.allowance(@room(layers) / 3, parts.size)
   found = spans.map(parts, part => {
     var pile = Pile.new(@folder, "batch-{layers.distance + 1}-{part}", @plan, @table.layout)
     positions = expand.find_exits(@folder, @table, layers.frontier, parts[part], edit pile)
-    (positions, pile.finish(@plan.max_runs / parts.size, @plan.max_held_bytes_of_piece(parts.size)))
+    (positions, pile.finish(@plan.max_runs / parts.size, allowance))
   })
 
   var positions: u64 = 0, exits = List<Run>()
@@ -142,8 +155,9 @@ fn Search.find_exits(self, layers: Layers, parts: [Span]) -> (u64, List<Run>) {
 
 fn Search.next_layer(self, layers: Layers, exits: [Run], parts: [Span]) -> Run {
   older = layers.older_runs()
+  allowance = @plan.allowance(@room(layers) - exits.sum(run => run.held_bytes()), parts.size)
   end_to_end(spans.map(parts, part => {
-    var writer = @writer("layer-{layers.distance + 1}-{part}")
+    var writer = @writer("layer-{layers.distance + 1}-{part}", allowance)
     expand.write_next_layer(
       @folder,
       @table,
@@ -154,7 +168,7 @@ fn Search.next_layer(self, layers: Layers, exits: [Run], parts: [Span]) -> Run {
       @plan.buffer_bytes,
       edit writer,
     )
-    writer.finish(@plan.max_held_bytes_of_piece(parts.size))
+    writer.finish()
   }))
 }
 
@@ -170,7 +184,7 @@ fn discard(edit older: List<OldLayers>, frontier: Size, undo_limit: Size?) {
 
 // Merges the newest runs until each is less than half the size of the one before it. So however
 // many layers have to be kept, each new one is checked against a few dozen runs at most.
-fn Search.compact(self, edit older: List<OldLayers>) {
+fn Search.compact(self, edit older: List<OldLayers>, room: Int) {
   newest = older.last()?.newest else return
   var first = older.size - 1, count = older[first].run.count()
   while first > 0 and older[first - 1].run.count() <= 2 * count {
@@ -179,20 +193,27 @@ fn Search.compact(self, edit older: List<OldLayers>) {
   }
 
   if first == older.size - 1 { return }
-  sources = older.split_off(first).map(layers => layers.run)
+  var sources = List<Run>()
+  for layers in take older.split_off(first) { sources.push(take layers.run) }
   older.push(OldLayers {
-    run: @merged("older-{newest}", sources, @split(sources[0], count)),
+    run: @merged("older-{newest}", sources, @split(sources[0], count), room),
     newest,
   })
 }
 
-fn Search.merged(self, label: Str, sources: [Run], parts: [Span]) -> Run {
+fn Search.merged(self, label: Str, sources: [Run], parts: [Span], room: Int) -> Run {
   end_to_end(spans.map(parts, part => {
-    var writer = @writer("{label}-{part}")
+    var writer = @writer("{label}-{part}", @plan.allowance(room, parts.size))
     offset_mask = @table.layout.offset_mask
     merge.merge(@folder, sources, parts[part], offset_mask, @plan.buffer_bytes, edit writer)
-    writer.finish(@plan.max_held_bytes_of_piece(parts.size))
+    writer.finish()
   }))
+}
+
+// Returns how much of the memory for runs and stretches the layers leave free.
+fn Search.room(self, layers: Layers) -> Size {
+  held = layers.frontier.held_bytes() + layers.older.sum(older => older.run.held_bytes())
+  max(@plan.held_bytes - held, 0)
 }
 
 // Divides a job of this many cells, which are spread as the run's are.
@@ -200,8 +221,8 @@ fn Search.split(self, run: Run, cells: Int) -> List<Span> {
   spans.split(@folder, run, @plan.parts(cells), @table.layout.offset_mask)
 }
 
-fn Search.writer(self, label: Str) -> Writer {
-  Writer.new(@folder, label, page.width_for(@table.layout.cell_size()))
+fn Search.writer(self, label: Str, max_held_bytes: Size) -> Writer {
+  Writer.new(@folder, label, page.width_for(@table.layout.cell_size()), max_held_bytes)
 }
 
 fn end_to_end(take parts: List<Run>) -> Run {

@@ -7,8 +7,8 @@ import ./sample_runs { cells_in, joined }
 
 with Fs, Disk, FileInfo, FileControl = FakeDisk.new()
 
-// Returns the most cells that the search ever had in its old layers. A stretch is paused whenever
-// it asks, if `is_due`.
+// Returns the most cells that the search ever had in its old layers. If `is_due`, it acts as though
+// it always had to save.
 fn expect_the_models_layers(puzzle: Puzzle, plan: Plan, is_due: Bool = false) -> Int {
   rules = Rules.new(puzzle)
   var search = Search.new(puzzle, rules, plan.shape, ".", plan)
@@ -28,6 +28,7 @@ fn expect_the_models_layers(puzzle: Puzzle, plan: Plan, is_due: Bool = false) ->
     most_kept = max(most_kept, kept)
     if not has_more { break }
 
+    if is_due { layers.store(".", plan.small_run_bytes) }
     has_more = search.advance(edit layers, () => is_due, count => counts.push(count))
     expect counts.size == layers.distance + Int(not has_more)
   }
@@ -41,7 +42,7 @@ test "each layer is the model's, under any plan" (seed: u64, tiny: TinyPlan, is_
 }
 
 test "so is each layer of a stretch that has plenty of room" (seed: u64, tiny: TinyPlan) {
-  roomy = Plan { ..tiny.plan(), stretch_bytes: 16 << 20, batch_cells: 1 << 16 }
+  roomy = Plan { ..tiny.plan(), held_bytes: 16 << 20, batch_cells: 1 << 16 }
   _ = expect_the_models_layers(model.random_puzzle(seed), roomy)
 }
 
@@ -50,7 +51,7 @@ test "stretches that run out of room go on from each other's runs" (tiny: TinyPl
   plan = Plan {
     ..tiny.plan(),
     shape: Shape { cell_disks: 1, window_disks: 2 },
-    stretch_bytes: 400 << 10,
+    held_bytes: 400 << 10,
   }
 
   _ = expect_the_models_layers(puzzle_file.parse("pegs A B C\ndisks 5\nlink {links}"), plan)

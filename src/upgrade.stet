@@ -40,5 +40,5 @@ fn converted(folder: Path, label: Str, table: MoveTable, plan: Plan, run: Run) -
     }
   }
 
-  pile.finish(1, plan.max_held_bytes).pop() else panic("no layer is empty")
+  pile.finish(1, plan.small_run_bytes).pop() else panic("no layer is empty")
 }
