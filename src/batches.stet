@@ -9,6 +9,9 @@ import ./runs { Run, Writer }
 import ./spans { Span }
 import ./window { Window }
 
+// Room for the last cell's exits, which may go past the batch's size.
+const overshoot = 256
+
 // `levels` has the sorted batches so far. Whenever a level is full, it's merged into one run of the
 // next level. So the runs stay few however small the memory is, and no cell is merged more than a
 // few times.
@@ -30,15 +33,18 @@ pub fn Pile.new(folder: Path, take label: Text, plan: Plan, layout: Layout) -> P
   var pile = Pile { folder, label, plan, offset_mask: layout.offset_mask, width }
 
   // Every batch is allocated at one size, so that the allocator can reuse the last one's memory.
-  pile.batch.reserve_exact(plan.batch_cells)
-  pile.spare.reserve_exact(plan.batch_cells)
+  pile.batch.reserve_exact(plan.batch_cells + overshoot)
+  pile.spare.reserve_exact(plan.batch_cells + overshoot)
   pile
 }
 
-pub inline fn Pile.add(edit self, cell: Cell) {
-  if @batch.size == @plan.batch_cells { @sort_batch(0) }
-  @batch.push(cell)
+// Has `fill` add to the batch, which has some room left. It should stop at about the given size.
+pub inline fn Pile.fill<R>(edit self, fill: fn(edit List<Cell>, Size) -> R) -> R {
+  if @batch.size >= @plan.batch_cells { @sort_batch(0) }
+  fill(edit @batch, @plan.batch_cells)
 }
+
+pub inline fn Pile.add(edit self, cell: Cell) { @fill((edit batch, _) => batch.push(cell)) }
 
 // Returns at most `max_runs` runs, by merging the smallest. Only the last batch may be held in
 // memory.

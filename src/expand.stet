@@ -32,7 +32,12 @@ pub fn find_exits(
   while cursor.head() is some(head) and head <= span.last {
     count = cursor.read_through(table.layout.last_key(head), edit cells)
     positions += layout.count_members(cells[..count]) * table.copies(head)
-    explorer.each_exit(table, cells[..count], exit => pile.add(exit))
+    var done = 0
+    while done < count {
+      done += pile.fill(
+        (edit batch, size) => explorer.add_exits(table, cells[done..count], edit batch, size)
+      )
+    }
   }
 
   positions
@@ -59,9 +64,8 @@ pub fn write_next_layer(
   while earlier(cursor.head(), arrivals.head()) is some(head) and head <= span.last {
     (first, last) = (bitmap.first_key(head), bitmap.last_key(head))
     count = cursor.read_through(last, edit cells)
-    bitmap.add_moves(table, cells[..count])
     arrivals.add_to(edit bitmap, last)
-    for cell in cells[..count] { bitmap.remove(cell) }
+    bitmap.replace_by_moves(table, cells[..count])
     for edit run in seen { merge.subtract(edit bitmap, edit run, first) }
 
     reached = bitmap.drain(first, edit cells)

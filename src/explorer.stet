@@ -29,35 +29,46 @@ pub fn Explorer.new(table: MoveTable) -> Explorer {
   }
 }
 
-// Visits the positions that the cells of one window lead to when a large disk moves, as they are in
-// leading windows.
-pub inline fn Explorer.each_exit<E>(
+// Adds the positions that the cells of one window lead to when a large disk moves, as they are in
+// leading windows. It stops early once `out` has `max_size` cells, and returns how many of `cells`
+// it has dealt with.
+pub simd fn Explorer.add_exits(
   edit self,
   table: MoveTable,
   cells: [Cell],
-  visit: fn(Cell) fails E,
-) {
+  edit out: List<Cell>,
+  max_size: Size,
+) -> Size {
   @visits += 1
   @landings.clear()
   @swaps.clear()
-  for cell in cells {
-    offset = table.layout.offset(cell.key)
-    if cell.members & table.exits.askers[offset] == 0 { continue }
-    for question in table.exits.of_cell(offset) {
-      members = cell.members & question.askers
-      if members == 0 { continue }
-      landings = if @exits[question.number] is some(known) and known.visit == @visits {
-        known.value
-      } else {
-        @try_exit(table, question.number, table.layout.word(cell.key, members.trailing_zeros()))
-      }
+  askers = table.exits.askers[..]
+  offset_mask = table.layout.offset_mask
+  for i, cell in cells {
+    if cell.members & askers[Int(cell.key & offset_mask)] == 0 { continue }
+    if out.size >= max_size { return i }
+    @add_exits_of(table, cell, edit out)
+  }
 
-      for landing in @landings[landings.start..landings.end] {
-        swaps = @swaps[landing.swaps.start..landing.swaps.end]
-        arrival = Cell { key: u64(offset), members }
-        moved = if swaps.is_empty() { arrival } else { swapped(table, arrival, swaps) }
-        visit(Cell { key: landing.window | moved.key, members: moved.members })
-      }
+  cells.size
+}
+
+inline fn Explorer.add_exits_of(edit self, table: MoveTable, cell: Cell, edit out: List<Cell>) {
+  offset = table.layout.offset(cell.key)
+  for question in table.exits.of_cell(offset) {
+    members = cell.members & question.askers
+    if members == 0 { continue }
+    landings = if @exits[question.number] is some(known) and known.visit == @visits {
+      known.value
+    } else {
+      @try_exit(table, question.number, table.layout.word(cell.key, members.trailing_zeros()))
+    }
+
+    for landing in @landings[landings.start..landings.end] {
+      swaps = @swaps[landing.swaps.start..landing.swaps.end]
+      arrival = Cell { key: u64(offset), members }
+      moved = if swaps.is_empty() { arrival } else { swapped(table, arrival, swaps) }
+      out.push(Cell { key: landing.window | moved.key, members: moved.members })
     }
   }
 }

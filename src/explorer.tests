@@ -15,12 +15,17 @@ fn leading_words(table: MoveTable, positions: [Position]) -> List<u64> {
 fn successors(table: MoveTable, edit explorer: Explorer, cells: [Cell]) -> List<Cell> {
   var found = List<Cell>()
   for window in cells.chunks_by(cell => table.layout.first_key(cell.key)) {
-    for cell in window {
-      found.push(Cell { ..cell, members: table.within_cell(cell.members) })
-      table.each_step(table.layout.offset(cell.key), cell.members, (target, members) => {
-        found.push(Cell { key: table.layout.first_key(cell.key) | u64(target), members })
-      })
-    }
+    var nearby = window.map(cell => cell.members)
+    move_table.make_room(edit nearby, window.size)
+    table.move_small_disks(edit nearby, window.size)
+    for i, cell in window { found.push(Cell { ..cell, members: nearby[i] }) }
+    table.each_step(
+      window,
+      (_, _, _) => {},
+      (target, members) => {
+        found.push(Cell { key: table.layout.first_key(window[0].key) | u64(target), members })
+      },
+    )
   }
 
   found = joined(found)
@@ -33,7 +38,7 @@ fn successors(table: MoveTable, edit explorer: Explorer, cells: [Cell]) -> List<
     })
 
   for window in cells.chunks_by(cell => table.layout.first_key(cell.key)) {
-    explorer.each_exit(table, window, cell => found.push(cell))
+    expect explorer.add_exits(table, window, edit found, 1 << 30) == window.size
   }
 
   joined(found)

@@ -4,7 +4,7 @@
 // is a *step* to the same bit of another cell. Both are found without looking at the large disks,
 // so a *check* may rule out the result. A move of a large disk is an *exit*, to the same cell and
 // bit of another window. explorer.stet works out the checks and the exits for each window.
-import ./layout { Layout, Shape, each_sample, max_window_cells }
+import ./layout { Cell, Layout, Shape, each_sample, max_window_cells }
 import ./puzzle { Link, Puzzle }
 import ./symmetry { Symmetry }
 import ./rules { Disks, Rules }
@@ -15,7 +15,17 @@ const max_bytes = 1 << 20
 pub type Offset = u16 where it < max_window_cells
 
 // The positions in `masks[mask]` can step to the cell at `target`.
-type Step { target: Offset, mask: u16 }
+type Step { target: Offset, mask: MaskNumber }
+
+const max_masks = 1024
+type MaskNumber = u16 where it < max_masks
+
+// A small disk's move takes each position in `movers` this many bits to the left.
+type Rotation { movers: u64, by: u64 where it < 64 }
+
+// How many cells' small disks are moved at once, in vectors.
+const long_row = 32
+const short_row = 8
 
 // In any one window, all the positions that ask the same question get the same answer.
 pub data Question { askers: u64, number: Size }
@@ -36,9 +46,9 @@ pub type MoveTable {
   pub readonly checks: Questions<Int>,
   pub readonly steps_per_cell: Size,
   pub readonly groups_reached: List<u64>,  // for each cell, a bit for each 64 that it may lead to
-  by_byte: Box<[[u64; 256]; 8]>,  // where the small disks' moves lead from each byte of members
+  rotations: List<Rotation>,
   steps: List<Step>,
-  masks: List<u64>,
+  masks: Box<[u64; max_masks]>,
 }
 
 pub fn MoveTable.new(puzzle: Puzzle, rules: Rules, limit: Shape) -> MoveTable {
@@ -72,9 +82,13 @@ fn MoveTable.of(rules: Rules, layout: Layout, symmetry: Symmetry) -> MoveTable? 
     groups_reached.push(groups_of(offset, steps[start..]))
     steps_per_cell = max(steps_per_cell, steps.size - start)
     bytes = 4 * steps_per_cell * layout.possible.size + exits.bytes() + checks.bytes()
-    if bytes > max_bytes and layout.shape.window_disks > 0 { return none }
+    if masks.size > max_masks or (bytes > max_bytes and layout.shape.window_disks > 0) {
+      return none
+    }
   }
 
+  var mask_table = Box.of([u64(0); max_masks])
+  mask_table[..masks.size].copy_from(masks.keys())
   MoveTable {
     rules,
     layout,
@@ -83,9 +97,9 @@ fn MoveTable.of(rules: Rules, layout: Layout, symmetry: Symmetry) -> MoveTable? 
     checks: checks.finish(),
     steps_per_cell,
     groups_reached,
-    by_byte: small_moves(rules, layout),
+    rotations: rotations(rules, layout),
     steps: padded(steps, ends, steps_per_cell),
-    masks: masks.keys(),
+    masks: mask_table,
   }
 }
 
@@ -126,8 +140,9 @@ fn add_link(
         and move.disk & layout.middle != 0
         and layout.offset_of(move.word) is some(target) {
       masks.add(group)
+      if masks.size > max_masks { return }
       mask = masks.position(group) else panic("it was just added")
-      steps.push(Step { target: Offset(target), mask: u16(mask) })
+      steps.push(Step { target: Offset(target), mask: MaskNumber(mask) })
     }
 
     if layout.large != 0
@@ -177,21 +192,19 @@ fn padded(steps: [Step], ends: [Int], steps_per_cell: Size) -> List<Step> {
   all
 }
 
-fn small_moves(rules: Rules, layout: Layout) -> Box<[[u64; 256]; 8]> {
-  var by_byte = Box.of([[u64(0); 256]; 8])
+fn rotations(rules: Rules, layout: Layout) -> List<Rotation> {
+  var movers = [u64(0); 64]
   for bit in 0..layout.cell_size() {
-    var reached: u64 = 0
     for link in rules.links {
       move = rules.follow(layout.small_part(bit), link, layout.small) else continue
-      reached |= u64(1) << (layout.bit_of(move.word) else continue)
-    }
-
-    for byte in 0..256 {
-      if (byte >> (bit % 8)) & 1 == 1 { by_byte[bit / 8][byte] |= reached }
+      target = layout.bit_of(move.word) else continue
+      movers[(target - bit).floor_mod(64)] |= u64(1) << bit
     }
   }
 
-  by_byte
+  List
+    .filled_by(64, by => Rotation { movers: movers[by], by: u64(by) })
+    .filter(rotation => rotation.movers != 0)
 }
 
 // Returns how many windows the one with this key stands for.
@@ -204,21 +217,76 @@ pub fn MoveTable.is_leading(self, word: u64) -> Bool {
   @symmetry.put_in_order(@rules, word, @layout.large, _ => {}) == word
 }
 
-// Returns the positions that a cell's members lead to when a small disk moves.
-pub inline fn MoveTable.within_cell(self, members: u64) -> u64 {
-  var reached: u64 = 0
-  for byte in 0..8 {
-    reached |= @by_byte[byte][Int((members >> (8 * byte)) & 0xff)]
-  }
-
-  reached
+// Makes a list long enough to pass to `move_small_disks` with this count.
+pub inline fn make_room(edit members: List<u64>, count: Size) {
+  if members.size < count + long_row { members.grow_to(count + long_row, 0) }
 }
 
-// Visits the cells that a middle disk's move may lead to, each with the members that arrive there.
-// Often there are none.
-pub inline fn MoveTable.each_step(self, offset: Int, members: u64, visit: fn(Offset, u64)) {
-  for step in @steps.chunk(offset, @steps_per_cell) {
-    visit(step.target, members & @masks[Int(step.mask)])
+// Replaces each of the first `count` cells' members with the positions that they lead to when a
+// small disk moves. It may overwrite some after those.
+pub inline fn MoveTable.move_small_disks(self, edit members: [u64], count: Size) {
+  var at = 0
+  while count - at > short_row {
+    rotate<long_row>(@rotations, edit members[at..at + long_row])
+    at += long_row
+  }
+
+  if at < count {
+    rotate<short_row>(@rotations, edit members[at..at + short_row])
+  }
+}
+
+inline fn rotate<n>(rotations: [Rotation], edit members: [u64]) {
+  require members.size == n
+
+  var row = [u64(0); n], reached = [u64(0); n]
+  for k in 0..n { row[k] = members[k] }
+  for rotation in rotations {
+    for k in 0..n {
+      reached[k] |= (row[k] & rotation.movers).rotate_left(Int(rotation.by))
+    }
+  }
+
+  for k in 0..n { members[k] = reached[k] }
+}
+
+// Calls `begin` with each cell's index, offset and members. Then it visits the cells that a middle
+// disk's move may lead to from there, each with the members that arrive. Often there are none.
+pub inline fn MoveTable.each_step(
+  self,
+  cells: [Cell],
+  begin: fn(Int, Int, u64),
+  visit: fn(Offset, u64),
+) {
+  // With a constant count, the inner loop is unrolled.
+  match @steps_per_cell {
+    2 => @each_of_steps(2, cells, begin, visit)
+    3 => @each_of_steps(3, cells, begin, visit)
+    4 => @each_of_steps(4, cells, begin, visit)
+    6 => @each_of_steps(6, cells, begin, visit)
+    8 => @each_of_steps(8, cells, begin, visit)
+    10 => @each_of_steps(10, cells, begin, visit)
+    12 => @each_of_steps(12, cells, begin, visit)
+    else => @each_of_steps(@steps_per_cell, cells, begin, visit)
+  }
+}
+
+inline fn MoveTable.each_of_steps(
+  self,
+  count: Size,
+  cells: [Cell],
+  begin: fn(Int, Int, u64),
+  visit: fn(Offset, u64),
+) {
+  offset_mask = @layout.offset_mask
+  steps = @steps[..]
+  masks = @masks[..]
+  for i, cell in cells {
+    offset = Int(cell.key & offset_mask)
+    members = cell.members
+    begin(i, offset, members)
+    row = steps[offset * count..offset * count + count]
+    for k in 0..count { visit(row[k].target, members & masks[Int(row[k].mask)]) }
   }
 }
 

@@ -37,23 +37,24 @@ pub fn begin(edit page: [u8], width: Width, cell: Cell) -> Size {
 }
 
 // Adds as many of the ascending cells as fit, and returns how many that is.
-pub fn extend(edit page: [u8], edit used: Size, cells: [Cell]) -> Size {
+pub simd fn extend(edit page: [u8], edit used: Size, cells: [Cell]) -> Size {
   require page.size == size
 
-  width = Int(page[width_at])
+  width = Width(Int(page[width_at]))
   var at = used, key = last_key(page), count: Size = 0
   while count < cells.size and at <= size - max_cell_bytes {
     cell = cells[count]
-    var difference = cell.key - key
-    while difference >= 0x80 {
-      page[at] = u8.wrap(difference) | 0x80
-      difference >>= 7
-      at += 1
+    difference = cell.key - key
+    if difference < 0x80 {
+      page[at] = u8(difference)
+      page.store_le64(at + 1, cell.members)
+      at += 1 + width
+    } else {
+      end = put_long_difference(edit page, at, difference)
+      page.store_le64(end, cell.members)
+      at = end + width
     }
 
-    page[at] = u8(difference)
-    page.store_le64(at + 1, cell.members)
-    at += 1 + width
     key = cell.key
     count += 1
   }
@@ -61,6 +62,19 @@ pub fn extend(edit page: [u8], edit used: Size, cells: [Cell]) -> Size {
   page.store_le64(last_at, key)
   used = at
   count
+}
+
+// Returns where the difference ends.
+inline fn put_long_difference(edit page: [u8], start: Size, difference: u64) -> Size {
+  var at = start, rest = difference
+  while rest >= 0x80 {
+    page[at] = u8.wrap(rest) | 0x80
+    rest >>= 7
+    at += 1
+  }
+
+  page[at] = u8(rest)
+  at + 1
 }
 
 // The `salt` goes into the checksum, so that a page isn't accepted in another's place.
@@ -81,21 +95,48 @@ pub fn last_key(page: [u8]) -> u64 { page.load_le64(last_at) }
 
 // Visits the cells from `place` through the key `limit`. Returns the place of the next cell, or
 // none if the page has no more.
-pub inline fn visit_through(page: [u8], place: Place, limit: u64, visit: fn(Cell)) -> Place? {
+//
+// A caller that waits for files keeps its variables in memory, so it shouldn't inline this loop.
+pub simd fn visit_through(page: [u8], place: Place, limit: u64, visit: fn(Cell)) -> Place? {
+  decode(page, place, limit, visit)
+}
+
+// The same, but it puts the cells in `out` from `count` on, and adds them to `count`.
+pub simd fn read_through(
+  page: [u8],
+  place: Place,
+  limit: u64,
+  edit out: [Cell],
+  edit count: Size,
+) -> Place? {
+  var next = count
+  rest = decode(page, place, limit, cell => {
+    out[next] = cell
+    next += 1
+  })
+
+  count = next
+  rest
+}
+
+inline fn decode(page: [u8], place: Place, limit: u64, visit: fn(Cell)) -> Place? {
   require page.size == size
 
   last = last_key(page)
   width = Width(Int(page[width_at]))
   mask = u64.max_value() >> (64 - 8 * width)
   var key = place.key, at = place.at
-  while key <= limit {
+  end = if limit < last { limit + 1 } else { last }
+  while key < end {
+    if at > size - 9 { panic("another cell follows this one") }
     visit(Cell { key, members: page.load_le64(at) & mask })
-    if key == last { return none }
     at += width
     key += read_difference(page, edit at)
   }
 
-  Place { key, at }
+  if key > limit { return Place { key, at } }
+  visit(Cell { key, members: page.load_le64(at) & mask })
+  none
 }
 
 // Visits the words of a page that the first version wrote. It has no width and no members, and each

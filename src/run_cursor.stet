@@ -45,10 +45,10 @@ pub inline fn Cursor.visit_through(edit self, limit: u64, visit: fn(Cell)) {
 // Moves the cells through the key `limit` to `out`, and returns how many there are.
 pub fn Cursor.read_through(edit self, limit: u64, edit out: [Cell]) -> Size {
   var count: Size = 0
-  @visit_through(limit, cell => {
-    out[count] = cell
-    count += 1
-  })
+  while @place is some(place) and place.key <= limit {
+    @place = page.read_through(@current_page(), place, limit, edit out, edit count)
+    if @place is none { @turn_page() }
+  }
 
   count
 }

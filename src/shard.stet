@@ -32,6 +32,7 @@ pub type Shard {
   explorer: Explorer,
   stepped: Bitmap,  // where the middle disks' moves have led, in the current window
   targets: List<Offset> = [],
+  nearby: List<u64> = [],
 }
 
 pub fn Shard.new(table: MoveTable, max_exits: Size) -> Shard {
@@ -71,6 +72,7 @@ pub simd fn Shard.advance(edit self, table: MoveTable) {
     start = visit.end
 
     most_targets = cells.size * table.steps_per_cell + resident.arrivals.size
+    move_table.make_room(edit @nearby, cells.size)
     @targets.grow_to(most_targets, 0)
     @frontier.cells.grow_to(
       @frontier.size + min(cells.size + most_targets, max_window_cells) + 1,
@@ -78,16 +80,17 @@ pub simd fn Shard.advance(edit self, table: MoveTable) {
     )
 
     edit room = @frontier.cells[@frontier.size..]
-    reached = expand(table, cells, edit resident, edit @stepped, edit @targets, edit room)
+    reached =
+      expand(table, cells, edit resident, edit @stepped, edit @targets, edit @nearby, edit room)
     count = @explorer.keep_legal(table, edit room[..reached])
     resident.is_listed = count > 0
     if count == 0 { continue }
 
     resident.has_news = true
     @positions += layout.count_members(room[..count]) * resident.copies
-    @explorer.each_exit(table, room[..count], exit => {
-      if @exits.size < @max_exits { @exits.push(exit) } else { @has_too_many_exits = true }
-    })
+    if @explorer.add_exits(table, room[..count], edit @exits, @max_exits) < count {
+      @has_too_many_exits = true
+    }
 
     @frontier.size += count
     @frontier.visits.push(Visit { resident: visit.resident, end: @frontier.size })
@@ -105,16 +108,20 @@ inline fn expand(
   edit resident: Resident,
   edit stepped: Bitmap,
   edit targets: [Offset],
+  edit nearby: [u64],
   edit out: [Cell],
 ) -> Size {
   var target_count: Size = 0, count: Size = 0
-  for cell in cells {
-    table.each_step(table.layout.offset(cell.key), cell.members, (target, members) => {
+  edit cells_nearby = nearby[..cells.size]
+  table.each_step(
+    cells,
+    (i, _, members) => { cells_nearby[i] = members },
+    (target, members) => {
       stepped[Int(target)] |= members
       targets[target_count] = target
       target_count += Int(members != 0)
-    })
-  }
+    },
+  )
 
   for cell in resident.arrivals {
     offset = table.layout.offset(cell.key)
@@ -124,9 +131,10 @@ inline fn expand(
   }
 
   resident.arrivals.clear()
-  for cell in cells {
+  table.move_small_disks(edit nearby, cells.size)
+  for i, cell in cells {
     offset = table.layout.offset(cell.key)
-    reached = table.within_cell(cell.members) | replace(edit stepped[offset], 0)
+    reached = nearby[i] | replace(edit stepped[offset], 0)
     members = take_unseen(edit resident.seen[offset], reached)
     out[count] = Cell { key: cell.key, members }
     count += Int(members != 0)

@@ -10,6 +10,7 @@ pub type Window {
   pub readonly offset_mask: OffsetMask,
   cells: Box<[u64; max_window_cells]>,
   groups: u64 = 0,
+  nearby: List<u64> = [],  // room to move the small disks in
 }
 
 pub fn Window.new(offset_mask: OffsetMask) -> Window {
@@ -30,17 +31,30 @@ pub inline fn Window.remove(edit self, cell: Cell) {
   @cells[Int(cell.key & @offset_mask)] &= ~cell.members
 }
 
-// Adds the positions that these cells lead to when a small or a middle disk moves.
-pub simd fn Window.add_moves(edit self, table: MoveTable, cells: [Cell]) {
+// Adds the positions that these cells lead to when a small or a middle disk moves, and then removes
+// the cells' own.
+pub simd fn Window.replace_by_moves(edit self, table: MoveTable, cells: [Cell]) {
+  move_table.make_room(edit @nearby, cells.size)
+  edit bitmap = @cells[..]
+  edit nearby = @nearby[..cells.size]
+  offset_mask = @offset_mask
+  groups_reached = table.groups_reached[..]
   var groups = @groups
-  for cell in cells {
-    offset = Int(cell.key & @offset_mask)
-    @cells[offset] |= table.within_cell(cell.members)
-    table.each_step(offset, cell.members, (target, members) => { @cells[Int(target)] |= members })
-    groups |= table.groups_reached[offset]
-  }
+  table.each_step(
+    cells,
+    (i, offset, members) => {
+      nearby[i] = members
+      groups |= groups_reached[offset]
+    },
+    (target, members) => { bitmap[Int(target)] |= members },
+  )
 
   @groups = groups
+  table.move_small_disks(edit @nearby, cells.size)
+  for i, reached in @nearby[..cells.size] {
+    edit members = @cells[Int(cells[i].key & offset_mask)]
+    members = (members | reached) & ~cells[i].members
+  }
 }
 
 // Returns the key of the first cell with members, from `key` to the end of its window.
