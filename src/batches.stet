@@ -9,8 +9,8 @@ import ./runs { Run, Writer }
 import ./spans { Span }
 import ./window { Window }
 
-// Room for the last cell's exits, which may go past the batch's size.
-const overshoot = 256
+// Room for the last window's exits, which may go past the batch's size.
+const overshoot = 4096
 
 // `levels` has the sorted batches so far. Whenever a level is full, it's merged into one run of the
 // next level. So the runs stay few however small the memory is, and no cell is merged more than a
@@ -38,13 +38,13 @@ pub fn Pile.new(folder: Path, take label: Text, plan: Plan, layout: Layout) -> P
   pile
 }
 
-// Has `fill` add to the batch, which has some room left. It should stop at about the given size.
-pub inline fn Pile.fill<R>(edit self, fill: fn(edit List<Cell>, Size) -> R) -> R {
+// Has `fill` add one window's cells to the batch, or fewer.
+pub inline fn Pile.fill(edit self, fill: fn(edit List<Cell>)) {
   if @batch.size >= @plan.batch_cells { @sort_batch(0) }
-  fill(edit @batch, @plan.batch_cells)
+  fill(edit @batch)
 }
 
-pub inline fn Pile.add(edit self, cell: Cell) { @fill((edit batch, _) => batch.push(cell)) }
+pub inline fn Pile.add(edit self, cell: Cell) { @fill((edit batch) => batch.push(cell)) }
 
 // Returns at most `max_runs` runs, by merging the smallest. Only the last batch may be held in
 // memory.

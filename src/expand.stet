@@ -7,7 +7,7 @@
 // exits, and removes the earlier layers.
 import ./batches { Pile }
 import ./explorer { Explorer }
-import ./layout
+import ./layout { Cell }
 import ./merge { Sources }
 import ./move_table { MoveTable }
 import ./run_cursor { Cursor }
@@ -32,15 +32,14 @@ pub fn find_exits(
   while cursor.head() is some(head) and head <= span.last {
     count = cursor.read_through(table.layout.last_key(head), edit cells)
     positions += layout.count_members(cells[..count]) * table.copies(head)
-    var done = 0
-    while done < count {
-      done += pile.fill(
-        (edit batch, size) => explorer.add_exits(table, cells[done..count], edit batch, size)
-      )
-    }
+    pile.fill((edit batch) => add_exits(table, cells[..count], edit explorer, edit batch))
   }
 
   positions
+}
+
+simd fn add_exits(table: MoveTable, cells: [Cell], edit explorer: Explorer, edit out: List<Cell>) {
+  explorer.add_exits(table, cells, edit out)
 }
 
 // Writes the positions of `span` that are one move from the frontier, and are in neither it nor an

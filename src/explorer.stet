@@ -1,137 +1,153 @@
 // Answers a MoveTable's questions about the large disks, for one window after another. It tries
-// each question on the first position that asks it, and remembers the answer for the rest.
-import ./layout { Cell, each_bit }
+// each question on just one of the positions that ask it.
+import hint
+import ./bit_moves
+import ./layout { Cell }
 import ./move_table { MoveTable }
 import ./puzzle { Link }
+import ./questions { Question }
 import ./symmetry { Swap }
 
-// An answer holds only during one visit to a window, which the Explorer counts.
-type Answer<T> { visit: u64, value: T }
+// With more exits than this in a cell, it pays to look up just those from the large disks' pegs.
+const few_questions = 24
 
-// Some consecutive items of a list.
-type Range { start: Size, end: Size }
-
-// An exit leads to the window with this first key, once these twins have been swapped.
-type Landing { window: u64, swaps: Range }
+// A check's answer holds only in the window with this first key.
+type Answer { window: u64, is_legal: Bool }
 
 pub type Explorer {
-  exits: List<Answer<Range>?>,  // each exit's landings
-  checks: List<Answer<Bool>?>,
-  landings: List<Landing> = [],
+  askers: List<List<Cell>>,  // for each exit, the current window's cells that ask about it
+  asked: List<Int> = [],     // the exits that have any
   swaps: List<Swap> = [],
-  visits: u64 = 0,
+  members: List<u64> = [],  // room to swap pegs in
+  checks: List<Answer?>,
 }
 
 pub fn Explorer.new(table: MoveTable) -> Explorer {
   Explorer {
-    exits: List.filled(table.exits.subjects.size, none),
+    askers: List.filled(table.exits.subjects.size, []),
     checks: List.filled(table.checks.subjects.size, none),
   }
 }
 
 // Adds the positions that the cells of one window lead to when a large disk moves, as they are in
-// leading windows. It stops early once `out` has `max_size` cells, and returns how many of `cells`
-// it has dealt with.
-pub simd fn Explorer.add_exits(
-  edit self,
-  table: MoveTable,
-  cells: [Cell],
-  edit out: List<Cell>,
-  max_size: Size,
-) -> Size {
-  @visits += 1
-  @landings.clear()
-  @swaps.clear()
+// leading windows.
+pub inline fn Explorer.add_exits(edit self, table: MoveTable, cells: [Cell], edit out: List<Cell>) {
   askers = table.exits.askers[..]
   offset_mask = table.layout.offset_mask
-  for i, cell in cells {
-    if cell.members & askers[Int(cell.key & offset_mask)] == 0 { continue }
-    if out.size >= max_size { return i }
-    @add_exits_of(table, cell, edit out)
+  for cell in cells {
+    if cell.members & askers[Int(cell.key & offset_mask)] != 0 { @ask_about_exits(table, cell) }
   }
 
-  cells.size
+  while @asked.pop() is some(number) { @follow_exit(table, number, edit out) }
 }
 
-inline fn Explorer.add_exits_of(edit self, table: MoveTable, cell: Cell, edit out: List<Cell>) {
-  offset = table.layout.offset(cell.key)
-  for question in table.exits.of_cell(offset) {
-    members = cell.members & question.askers
-    if members == 0 { continue }
-    landings = if @exits[question.number] is some(known) and known.visit == @visits {
-      known.value
-    } else {
-      @try_exit(table, question.number, table.layout.word(cell.key, members.trailing_zeros()))
-    }
-
-    for landing in @landings[landings.start..landings.end] {
-      swaps = @swaps[landing.swaps.start..landing.swaps.end]
-      arrival = Cell { key: u64(offset), members }
-      moved = if swaps.is_empty() { arrival } else { swapped(table, arrival, swaps) }
-      out.push(Cell { key: landing.window | moved.key, members: moved.members })
-    }
-  }
-}
-
-fn Explorer.try_exit(edit self, table: MoveTable, number: Size, word: u64) -> Range {
-  start = @landings.size
-  @add_landings(table, word, table.exits.subjects[number])
-  landings = Range { start, end: @landings.size }
-  @exits[number] = Answer { visit: @visits, value: landings }
-  landings
-}
-
-fn Explorer.add_landings(edit self, table: MoveTable, word: u64, link: Link) {
-  rules = table.rules
-  large = table.layout.large
-
-  // The window also has this position with the two twins swapped, and its move has the same result.
-  if table.symmetry.unused_before(rules, word, link.to, large) is not none { return }
-  move = rules.follow(word, link, rules.all) else return
-  if move.disk & large == 0 or (rules.has_gaps and not rules.is_legal(move.word, link.to)) {
+fn Explorer.ask_about_exits(edit self, table: MoveTable, cell: Cell) {
+  hint.no_inline()
+  questions = table.exits.of_cell(table.layout.offset(cell.key))
+  if questions.size <= few_questions {
+    for question in questions { @ask(question, cell) }
     return
   }
 
-  @add_landing(table, move.word, @swaps.size)
-
-  // If the last large disk has left a peg, then in windows that aren't kept, it has left each of
-  // that peg's unused twins. Those moves all land here too.
-  if rules.stack(move.word, link.from, large) != 0 { return }
-  table.symmetry.each_unused_twin(rules, move.word, link.from, large, twin => {
-    @swaps.push(Swap { a: link.from, b: twin })
-    @add_landing(table, move.word, @swaps.size - 1)
+  word = table.layout.large_part(cell.key)
+  table.rules.each_peg_with(word, table.layout.large, peg => {
+    for question in questions[questions.partition_point(question => Int(question.peg) < peg)..] {
+      if Int(question.peg) != peg { break }
+      @ask(question, cell)
+    }
   })
 }
 
-fn Explorer.add_landing(edit self, table: MoveTable, word: u64, first_swap: Size) {
-  leading =
-    table.symmetry.put_in_order(table.rules, word, table.layout.large, swap => @swaps.push(swap))
-  swaps = Range { start: first_swap, end: @swaps.size }
-  @landings.push(Landing { window: table.layout.window_of(leading), swaps })
+inline fn Explorer.ask(edit self, question: Question, cell: Cell) {
+  members = cell.members & question.askers
+  if members == 0 { return }
+  edit askers = @askers[Int(question.number)]
+  if askers.is_empty() { @asked.push(Int(question.number)) }
+  askers.push(Cell { key: cell.key, members })
 }
 
-// Swaps pegs in a cell whose key is just its offset.
-fn swapped(table: MoveTable, cell: Cell, swaps: [Swap]) -> Cell {
+simd fn Explorer.follow_exit(edit self, table: MoveTable, number: Int, edit out: List<Cell>) {
+  sample = @askers[number][0]
+  link = table.exits.subjects[number]
+  word = table.layout.word(sample.key, sample.members.trailing_zeros())
+  if destination(table, word, link) is some(moved) {
+    @swaps.clear()
+    @land(table, number, moved, edit out)
+
+    // If the last large disk has left a peg, then in windows that aren't kept, it has left each of
+    // that peg's unused twins. Those moves all land here too.
+    if table.rules.stack(moved, link.from, table.layout.large) == 0 {
+      table.symmetry.each_unused_twin(table.rules, moved, link.from, table.layout.large, twin => {
+        @swaps.clear()
+        @swaps.push(Swap.of(link.from, twin))
+        @land(table, number, moved, edit out)
+      })
+    }
+  }
+
+  @askers[number].clear()
+}
+
+fn destination(table: MoveTable, word: u64, link: Link) -> u64? {
+  rules = table.rules
+
+  // The window also has this position with the two twins swapped, and its move has the same result.
+  if table.symmetry.unused_before(rules, word, link.to, table.layout.large) is not none {
+    return none
+  }
+
+  move = try rules.follow(word, link, rules.all)
+  if move.disk & table.layout.large == 0 { return none }
+  if rules.has_gaps and not rules.is_legal(move.word, link.to) { return none }
+  move.word
+}
+
+// Adds an exit's askers, as they are in the leading window that stands for that of `word`. It makes
+// any `swaps` before those that take them there.
+simd fn Explorer.land(edit self, table: MoveTable, number: Int, word: u64, edit out: List<Cell>) {
   layout = table.layout
-  var middle = layout.middle_part(layout.offset(cell.key)), members: u64 = 0
-  for swap in swaps { middle = swap.apply(table.rules, middle, layout.middle) }
-  each_bit(cell.members, bit => {
-    var small = layout.small_part(bit)
-    for swap in swaps { small = swap.apply(table.rules, small, layout.small) }
-    members |= u64(1) << (layout.bit_of(small) else panic("twins have the same rules"))
-  })
+  leading = table.symmetry.put_in_order(table.rules, word, layout.large, swap => @swaps.push(swap))
+  window = layout.window_of(leading)
+  start = out.size
+  out.extend(@askers[number])
+  edit landed = out[start..]
+  for edit cell in landed { cell.key = window | (cell.key & layout.offset_mask) }
+  if @swaps.is_empty() or layout.shape.window_disks == 0 { return }
 
-  Cell { key: u64(layout.offset_of(middle) else panic("twins have the same rules")), members }
+  bit_moves.make_room(edit @members, landed.size)
+  for i, cell in landed { @members[i] = cell.members }
+  for swap in @swaps {
+    swapped = table.swapped(swap)
+    swapped.bits.apply(edit @members, landed.size)
+    for edit cell in landed {
+      cell.key = window | u64(swapped.offsets[layout.offset(cell.key)])
+    }
+  }
+
+  for i, edit cell in landed { cell.members = @members[i] }
 }
 
 // Takes the cells that moves within one window have reached, and leaves out the positions that
 // break a rule. Returns how many cells still have members, which it puts first.
-pub simd fn Explorer.keep_legal(edit self, table: MoveTable, edit cells: [Cell]) -> Size {
-  if not table.rules.has_gaps and table.rules.overhang == 0 { return cells.size }
-  @visits += 1
+pub inline fn Explorer.keep_legal(edit self, table: MoveTable, edit cells: [Cell]) -> Size {
+  if table.rules.is_classic() or cells.is_empty() { cells.size } else { @screen(table, edit cells) }
+}
+
+simd fn Explorer.screen(edit self, table: MoveTable, edit cells: [Cell]) -> Size {
+  possible = table.layout.possible[..]
+  offset_mask = table.layout.offset_mask
+  var count = keep_members(edit cells, cell => cell.members & possible[Int(cell.key & offset_mask)])
+  if table.needs_checks(cells[0].key) {
+    count = keep_members(edit cells[..count], cell => @checked_members(table, cell))
+  }
+
+  count
+}
+
+inline fn keep_members(edit cells: [Cell], kept: fn(Cell) -> u64) -> Size {
   var count: Size = 0
   for i in 0..cells.size {
-    members = @legal_members(table, cells[i])
+    members = kept(cells[i])
     cells[count] = Cell { key: cells[i].key, members }
     count += Int(members != 0)
   }
@@ -139,27 +155,24 @@ pub simd fn Explorer.keep_legal(edit self, table: MoveTable, edit cells: [Cell])
   count
 }
 
-inline fn Explorer.legal_members(edit self, table: MoveTable, cell: Cell) -> u64 {
+inline fn Explorer.checked_members(edit self, table: MoveTable, cell: Cell) -> u64 {
   offset = table.layout.offset(cell.key)
-  var members = cell.members & table.layout.possible[offset]
-  if members & table.checks.askers[offset] == 0 { return members }
+  window = table.layout.first_key(cell.key)
+  var members = cell.members
   for question in table.checks.of_cell(offset) {
-    askers = members & question.askers
-    if askers == 0 { continue }
-    is_legal = answer(edit @checks[question.number], @visits, () => {
-      word = table.layout.word(cell.key, askers.trailing_zeros())
-      table.rules.is_legal(word, table.checks.subjects[question.number])
-    })
+    edit answer = @checks[Int(question.number)]
+    is_legal = if answer is some(known) and known.window == window {
+      known.is_legal
+    } else {
+      if members & question.askers == 0 { continue }
+      word = table.layout.word(cell.key, (members & question.askers).trailing_zeros())
+      found = table.rules.is_legal(word, Int(question.peg))
+      answer = Answer { window, is_legal: found }
+      found
+    }
 
-    members &= if is_legal { members } else { ~askers }
+    members &= ~(question.askers & (u64(is_legal) -% 1))
   }
 
   members
-}
-
-inline fn answer<T: Plain>(edit known: Answer<T>?, visit: u64, work_out: fn() -> T) -> T {
-  if known is some(earlier) and earlier.visit == visit { return earlier.value }
-  value = work_out()
-  known = Answer { visit, value }
-  value
 }

@@ -16,8 +16,8 @@ fn successors(table: MoveTable, edit explorer: Explorer, cells: [Cell]) -> List<
   var found = List<Cell>()
   for window in cells.chunks_by(cell => table.layout.first_key(cell.key)) {
     var nearby = window.map(cell => cell.members)
-    move_table.make_room(edit nearby, window.size)
-    table.move_small_disks(edit nearby, window.size)
+    bit_moves.make_room(edit nearby, window.size)
+    table.small_moves.apply(edit nearby, window.size)
     for i, cell in window { found.push(Cell { ..cell, members: nearby[i] }) }
     table.each_step(
       window,
@@ -38,7 +38,7 @@ fn successors(table: MoveTable, edit explorer: Explorer, cells: [Cell]) -> List<
     })
 
   for window in cells.chunks_by(cell => table.layout.first_key(cell.key)) {
-    expect explorer.add_exits(table, window, edit found, 1 << 30) == window.size
+    explorer.add_exits(table, window, edit found)
   }
 
   joined(found)
@@ -81,6 +81,6 @@ test "positions that fill the word have the model's moves" (
 test "a puzzle with many links gets smaller windows" {
   names = List.filled_by(16, i => "P{i}").join(" ")
   puzzle = puzzle_file.parse("pegs {names}\ndisks 6\nlink all")
-  expect MoveTable.new(puzzle, Rules.new(puzzle), layout.any_shape).layout.shape.window_disks == 3
+  expect MoveTable.new(puzzle, Rules.new(puzzle), layout.any_shape).layout.shape.window_disks == 2
   expect_the_models_moves(puzzle, layout.any_shape, [model.successors(puzzle, puzzle.start)])
 }

@@ -4,10 +4,12 @@
 // is a *step* to the same bit of another cell. Both are found without looking at the large disks,
 // so a *check* may rule out the result. A move of a large disk is an *exit*, to the same cell and
 // bit of another window. explorer.stet works out the checks and the exits for each window.
+import ./bit_moves { BitMoves }
 import ./layout { Cell, Layout, Shape, each_sample, max_window_cells }
 import ./puzzle { Link, Puzzle }
-import ./symmetry { Symmetry }
+import ./questions { Asking, Questions, Stacks }
 import ./rules { Disks, Rules }
+import ./symmetry { Swap, Symmetry }
 
 // With many links, windows are made smaller until the table is within this size.
 const max_bytes = 1 << 20
@@ -20,23 +22,8 @@ type Step { target: Offset, mask: MaskNumber }
 const max_masks = 1024
 type MaskNumber = u16 where it < max_masks
 
-// A small disk's move takes each position in `movers` this many bits to the left.
-type Rotation { movers: u64, by: u64 where it < 64 }
-
-// How many cells' small disks are moved at once, in vectors.
-const long_row = 32
-const short_row = 8
-
-// In any one window, all the positions that ask the same question get the same answer.
-pub data Question { askers: u64, number: Size }
-
-// Each cell's questions. A question is about a link or a peg, which is its subject.
-pub type Questions<T> {
-  pub readonly askers: List<u64>,  // for each cell, the positions that ask anything
-  pub readonly subjects: List<T>,  // by the question's number
-  starts: List<u32>,
-  questions: List<Question>,
-}
+// Where a window's cells and a cell's bits go when two twins are swapped.
+pub data Swapped { offsets: List<Offset>, bits: BitMoves }
 
 pub type MoveTable {
   pub readonly rules: Rules,
@@ -46,7 +33,9 @@ pub type MoveTable {
   pub readonly checks: Questions<Int>,
   pub readonly steps_per_cell: Size,
   pub readonly groups_reached: List<u64>,  // for each cell, a bit for each 64 that it may lead to
-  rotations: List<Rotation>,
+  pub readonly small_moves: BitMoves,
+  swaps: Map<Swap, Swapped>,
+  coverers: Disks,  // the large disks that may be above one of a window's own
   steps: List<Step>,
   masks: Box<[u64; max_masks]>,
 }
@@ -64,6 +53,14 @@ pub fn MoveTable.new(puzzle: Puzzle, rules: Rules, limit: Shape) -> MoveTable {
 
 // Returns none if the table would be too large, unless the windows have only one position.
 fn MoveTable.of(rules: Rules, layout: Layout, symmetry: Symmetry) -> MoveTable? {
+  window_disks = layout.shape.window_disks
+  needs_swaps = window_disks > 0 and layout.large != 0
+  swap_bytes = if needs_swaps {
+    symmetry.swap_count() * (2 * layout.possible.size + 256)
+  } else {
+    0
+  }
+
   footings = layout.footings(rules)
   groups = rules.links.map(link => link_groups(rules, layout, link))
   var exits = Asking<Link>.new(), checks = Asking<Int>.new()
@@ -81,12 +78,11 @@ fn MoveTable.of(rules: Rules, layout: Layout, symmetry: Symmetry) -> MoveTable? 
     ends.push(steps.size)
     groups_reached.push(groups_of(offset, steps[start..]))
     steps_per_cell = max(steps_per_cell, steps.size - start)
-    bytes = 4 * steps_per_cell * layout.possible.size + exits.bytes() + checks.bytes()
-    if masks.size > max_masks or (bytes > max_bytes and layout.shape.window_disks > 0) {
-      return none
-    }
+    bytes = 4 * steps_per_cell * layout.possible.size + exits.bytes() + checks.bytes() + swap_bytes
+    if masks.size > max_masks or (bytes > max_bytes and window_disks > 0) { return none }
   }
 
+  swaps = if needs_swaps { symmetry.swaps() } else { [] }
   var mask_table = Box.of([u64(0); max_masks])
   mask_table[..masks.size].copy_from(masks.keys())
   MoveTable {
@@ -97,7 +93,10 @@ fn MoveTable.of(rules: Rules, layout: Layout, symmetry: Symmetry) -> MoveTable? 
     checks: checks.finish(),
     steps_per_cell,
     groups_reached,
-    rotations: rotations(rules, layout),
+    small_moves: small_moves(rules, layout),
+    swaps: Map.of(swaps, swap => (swap, Swapped.new(rules, layout, swap))),
+    coverers: rules.smallest_disks(min(window_disks + rules.overhang, rules.packing.disks))
+      & layout.large,
     steps: padded(steps, ends, steps_per_cell),
     masks: mask_table,
   }
@@ -106,7 +105,7 @@ fn MoveTable.of(rules: Rules, layout: Layout, symmetry: Symmetry) -> MoveTable? 
 // Groups a cell's bits by the small disks that are on a link's two pegs. It leaves out those where
 // one of these disks keeps any larger disk from using the link.
 fn link_groups(rules: Rules, layout: Layout, link: Link) -> List<u64> {
-  var groups = Map<(u64, u64), u64>()
+  var groups = Map<Stacks, u64>()
   for bit in 0..layout.cell_size() {
     stacks = open_stacks(rules, layout.small_part(bit), link, layout.shape.cell_disks) else continue
     groups.get_or_insert(stacks, 0) |= u64(1) << bit
@@ -115,13 +114,20 @@ fn link_groups(rules: Rules, layout: Layout, link: Link) -> List<u64> {
   groups.values()
 }
 
-// Describes how the smallest `disks` are stacked on a link's two pegs, if larger ones may cover
-// them.
-inline fn open_stacks(rules: Rules, word: u64, link: Link, disks: Size) -> (u64, u64)? {
+// Describes the smallest `disks` on a link's two pegs, if larger ones may cover them all.
+inline fn open_stacks(rules: Rules, word: u64, link: Link, disks: Size) -> Stacks? {
   source = rules.stack(word, link.from, rules.smallest_disks(disks))
   target = rules.stack(word, link.to, rules.smallest_disks(disks))
   if (source | target) & rules.uncoverable(disks) != 0 { return none }
-  (source | rules.heights(word, source), target | rules.heights(word, target))
+  Stacks {
+    source_size: source.count_ones(),
+    target_size: target.count_ones(),
+    target: if rules.has_gaps {
+      target | rules.heights(word, target)
+    } else {
+      rules.may_be_above(target) & rules.all
+    },
+  }
 }
 
 fn add_link(
@@ -147,7 +153,7 @@ fn add_link(
 
     if layout.large != 0
         and open_stacks(rules, word, link, layout.shape.window_disks) is some(stacks) {
-      exits.ask(group, link, stacks)
+      exits.ask(group, link.from, link, stacks)
     }
   })
 }
@@ -162,13 +168,15 @@ fn add_checks(
   groups: [u64],
   edit checks: Asking<Int>,
 ) {
-  if layout.large == 0 or (rules.overhang == 0 and not rules.has_gaps) { return }
+  if layout.large == 0 or rules.is_classic() { return }
   uncoverable = rules.uncoverable(layout.shape.window_disks)
   each_sample(groups, layout.possible[offset], (group, bit) => {
     word = layout.word(u64(offset), bit)
     stack = rules.stack(word, peg, layout.small | layout.middle)
-    if stack.count_ones() < rules.overhang or (rules.has_gaps and stack != 0) {
-      checks.ask(group, peg, (rules.footing(word, stack, uncoverable), 0))
+    if rules.has_gaps and (stack != 0 or rules.overhang > 0) {
+      checks.ask(group, peg, peg, Stacks { target: rules.footing(word, stack, uncoverable) })
+    } else if stack.count_ones() < rules.overhang {
+      checks.ask(group, peg, peg, Stacks { source_size: stack.count_ones() })
     }
   })
 }
@@ -192,19 +200,39 @@ fn padded(steps: [Step], ends: [Int], steps_per_cell: Size) -> List<Step> {
   all
 }
 
-fn rotations(rules: Rules, layout: Layout) -> List<Rotation> {
-  var movers = [u64(0); 64]
-  for bit in 0..layout.cell_size() {
+fn small_moves(rules: Rules, layout: Layout) -> BitMoves {
+  BitMoves.new(layout.cell_size(), bit => {
+    var targets: u64 = 0
     for link in rules.links {
       move = rules.follow(layout.small_part(bit), link, layout.small) else continue
-      target = layout.bit_of(move.word) else continue
-      movers[(target - bit).floor_mod(64)] |= u64(1) << bit
+      targets |= u64(1) << (layout.bit_of(move.word) else continue)
     }
-  }
 
-  List
-    .filled_by(64, by => Rotation { movers: movers[by], by: u64(by) })
-    .filter(rotation => rotation.movers != 0)
+    targets
+  })
+}
+
+fn Swapped.new(rules: Rules, layout: Layout, swap: Swap) -> Swapped {
+  offsets = List.filled_by(layout.possible.size, offset => {
+    word = swap.apply(rules, layout.middle_part(offset), layout.middle)
+    Offset(layout.offset_of(word) else panic("twins have the same rules"))
+  })
+
+  bits = BitMoves.new(layout.cell_size(), bit => {
+    word = swap.apply(rules, layout.small_part(bit), layout.small)
+    u64(1) << (layout.bit_of(word) else panic("twins have the same rules"))
+  })
+
+  Swapped { offsets, bits }
+}
+
+// There has to be a disk in the windows, and one outside them.
+pub fn MoveTable.swapped(self, swap: Swap) -> read Swapped { @swaps[swap] }
+
+// Whether a check can fail in the window with this key. Without gaps, that takes a large disk on
+// top of a smaller one.
+pub fn MoveTable.needs_checks(self, key: u64) -> Bool {
+  @rules.has_gaps or @rules.heights(@layout.large_part(key), @coverers) != 0
 }
 
 // Returns how many windows the one with this key stands for.
@@ -215,39 +243,6 @@ pub fn MoveTable.copies(self, key: u64) -> u64 {
 // Whether a position's window is one that the search keeps.
 pub fn MoveTable.is_leading(self, word: u64) -> Bool {
   @symmetry.put_in_order(@rules, word, @layout.large, _ => {}) == word
-}
-
-// Makes a list long enough to pass to `move_small_disks` with this count.
-pub inline fn make_room(edit members: List<u64>, count: Size) {
-  if members.size < count + long_row { members.grow_to(count + long_row, 0) }
-}
-
-// Replaces each of the first `count` cells' members with the positions that they lead to when a
-// small disk moves. It may overwrite some after those.
-pub inline fn MoveTable.move_small_disks(self, edit members: [u64], count: Size) {
-  var at = 0
-  while count - at > short_row {
-    rotate<long_row>(@rotations, edit members[at..at + long_row])
-    at += long_row
-  }
-
-  if at < count {
-    rotate<short_row>(@rotations, edit members[at..at + short_row])
-  }
-}
-
-inline fn rotate<n>(rotations: [Rotation], edit members: [u64]) {
-  require members.size == n
-
-  var row = [u64(0); n], reached = [u64(0); n]
-  for k in 0..n { row[k] = members[k] }
-  for rotation in rotations {
-    for k in 0..n {
-      reached[k] |= (row[k] & rotation.movers).rotate_left(Int(rotation.by))
-    }
-  }
-
-  for k in 0..n { members[k] = reached[k] }
 }
 
 // Calls `begin` with each cell's index, offset and members. Then it visits the cells that a middle
@@ -289,37 +284,3 @@ inline fn MoveTable.each_of_steps(
     for k in 0..count { visit(row[k].target, members & masks[Int(row[k].mask)]) }
   }
 }
-
-pub inline fn Questions.of_cell<T>(self, offset: Int) -> [Question] {
-  @questions[Int(@starts[offset])..Int(@starts[offset + 1])]
-}
-
-// Collects each cell's questions in turn. Two are the same if they have the same subject, and the
-// window's disks are stacked there in the same way.
-type Asking<T: Key> { all: Questions<T>, numbers: Map<(T, (u64, u64)), Size>, askers: u64 = 0 }
-
-fn Asking.new<T: Key + Plain>() -> Asking<T> {
-  Asking { all: Questions { askers: [], subjects: [], starts: [0], questions: [] }, numbers: Map() }
-}
-
-fn Asking.ask<T: Key + Plain>(edit self, askers: u64, subject: T, stacks: (u64, u64)) {
-  number = @numbers.get_or_insert((subject, stacks), @all.subjects.size)
-  if number == @all.subjects.size { @all.subjects.push(subject) }
-  if @askers != 0 and @all.questions[@all.questions.size - 1].number == number {
-    @all.questions[@all.questions.size - 1].askers |= askers
-  } else {
-    @all.questions.push(Question { askers, number })
-  }
-
-  @askers |= askers
-}
-
-fn Asking.end_cell<T: Key + Plain>(edit self) {
-  @all.askers.push(replace(edit @askers, 0))
-  @all.starts.push(u32(@all.questions.size))
-}
-
-// Each different question also takes room in the Map here, and for its answer on every core.
-fn Asking.bytes<T: Key + Plain>(self) -> Int { 16 * @all.questions.size + 64 * @numbers.size }
-
-fn Asking.finish<T: Key + Plain>(take self) -> Questions<T> { @all }

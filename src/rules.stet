@@ -14,7 +14,7 @@ type ByDisk = [Disks; 65]
 
 pub type Rules {
   pub readonly packing: Packing,
-  pub readonly links: List<Link>,
+  pub readonly links: List<Link>,  // in the order of the pegs that they start from
   pub readonly overhang: Size,
   pub readonly all: Disks,
   pub readonly has_gaps: Bool,  // whether some two disks may not touch
@@ -37,7 +37,7 @@ pub fn Rules.new(puzzle: Puzzle) -> Rules {
 
   Rules {
     packing,
-    links: puzzle.links.keys(),
+    links: puzzle.links.keys().sorted_by(link => link.from),
     overhang: puzzle.overhang,
     all,
     has_gaps: may_touch != [all; 65],
@@ -63,6 +63,9 @@ pub fn Rules.uncoverable(self, count: Int) -> Disks {
   @smallest_disks(if count == @packing.disks { count } else { max(count - @overhang, 0) })
 }
 
+// Whether a disk may go on every larger one, and on no smaller one.
+pub fn Rules.is_classic(self) -> Bool { @overhang == 0 and not @has_gaps }
+
 pub fn Rules.held_by(self, peg: Int) -> Disks { @held[peg] }
 
 // Returns the disks that are on a peg.
@@ -81,6 +84,16 @@ pub inline fn Rules.each_downward(self, disks: Disks, visit: fn(Disks, Disks)) {
     disk = largest(disks - larger)
     visit(disk, larger)
     larger |= disk
+  }
+}
+
+// Visits each peg that has any of these disks.
+pub inline fn Rules.each_peg_with(self, word: u64, disks: Disks, visit: fn(Size)) {
+  var rest = disks
+  while rest != 0 {
+    peg = @peg_of(word, smallest(rest))
+    visit(peg)
+    rest -= @stack(word, peg, rest)
   }
 }
 
@@ -117,7 +130,7 @@ inline fn Rules.top(self, word: u64, stack: Disks) -> Disks {
 }
 
 // This has every disk if the stack is empty, or if the overhang reaches past the largest.
-inline fn Rules.may_be_above(self, stack: Disks) -> Disks {
+pub inline fn Rules.may_be_above(self, stack: Disks) -> Disks {
   ((smallest(stack) <<% @overhang_bits) <<% 1) -% 1
 }
 

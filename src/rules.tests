@@ -11,7 +11,8 @@ fn expect_the_models_moves(puzzle: Puzzle, positions: [Position]) {
       if rules.is_legal(move.word, link.to) { move.word } else { none }
     })
 
-    expect found == model.successors(puzzle, position).map(next => rules.packing.pack(next))
+    expected = model.successors(puzzle, position).map(next => rules.packing.pack(next))
+    expect found.sorted() == expected.sorted()
   }
 }
 

@@ -1,4 +1,5 @@
 // One core's share of a stretch of thin layers: some windows, and their part of the frontier.
+import ./bit_moves
 import ./explorer { Explorer }
 import ./layout { Cell, max_window_cells }
 import ./move_table { MoveTable, Offset }
@@ -25,7 +26,6 @@ pub type Shard {
   pub readonly residents: List<Resident> = [],
   pub readonly positions: u64 = 0,      // how many the frontier stands for
   pub readonly exits: List<Cell> = [],  // the frontier's, unless there are too many
-  pub readonly has_too_many_exits: Bool = false,
   max_exits: Size,
   frontier: Layer = Layer {},
   previous: Layer = Layer {},
@@ -40,6 +40,8 @@ pub fn Shard.new(table: MoveTable, max_exits: Size) -> Shard {
 }
 
 pub fn Shard.frontier_cells(self) -> [Cell] { @frontier.cells[..@frontier.size] }
+
+pub fn Shard.has_too_many_exits(self) -> Bool { @exits.size > @max_exits }
 
 pub fn Shard.busy_windows(self) -> Size { @frontier.visits.size }
 
@@ -72,7 +74,7 @@ pub simd fn Shard.advance(edit self, table: MoveTable) {
     start = visit.end
 
     most_targets = cells.size * table.steps_per_cell + resident.arrivals.size
-    move_table.make_room(edit @nearby, cells.size)
+    bit_moves.make_room(edit @nearby, cells.size)
     @targets.grow_to(most_targets, 0)
     @frontier.cells.grow_to(
       @frontier.size + min(cells.size + most_targets, max_window_cells) + 1,
@@ -88,10 +90,7 @@ pub simd fn Shard.advance(edit self, table: MoveTable) {
 
     resident.has_news = true
     @positions += layout.count_members(room[..count]) * resident.copies
-    if @explorer.add_exits(table, room[..count], edit @exits, @max_exits) < count {
-      @has_too_many_exits = true
-    }
-
+    if @exits.size <= @max_exits { @explorer.add_exits(table, room[..count], edit @exits) }
     @frontier.size += count
     @frontier.visits.push(Visit { resident: visit.resident, end: @frontier.size })
   }
@@ -131,7 +130,7 @@ inline fn expand(
   }
 
   resident.arrivals.clear()
-  table.move_small_disks(edit nearby, cells.size)
+  table.small_moves.apply(edit nearby, cells.size)
   for i, cell in cells {
     offset = table.layout.offset(cell.key)
     reached = nearby[i] | replace(edit stepped[offset], 0)

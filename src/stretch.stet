@@ -110,7 +110,7 @@ fn Stretch.advance_shards(edit self, cells: Int) {
 fn Stretch.send_exits(edit self, cells: Int) -> Bool {
   var most_cells = cells * (1 + @table.steps_per_cell)
   for shard in @shards {
-    if shard.has_too_many_exits { return false }
+    if shard.has_too_many_exits() { return false }
     most_cells += shard.exits.size
   }
 

@@ -7,7 +7,9 @@
 import ./puzzle { Link, Puzzle }
 import ./rules { Disks, Rules }
 
-pub data Swap { a: Size, b: Size }
+pub type Swap { a: Size, b: Size } where a <= b
+
+pub fn Swap.of(one: Size, other: Size) -> Swap { Swap { a: min(one, other), b: max(one, other) } }
 
 // A peg's neighbors in its family, and how many of the family are left from it on.
 type Twin { previous: Size? = none, next: Size? = none, remaining: u64 = 1 }
@@ -44,7 +46,7 @@ pub fn Symmetry.new(puzzle: Puzzle) -> Symmetry {
 
 // `touching` has each peg's links, both in and out.
 fn are_twins(puzzle: Puzzle, touching: [List<Link>], a: Size, b: Size) -> Bool {
-  swap = Swap { a, b }
+  swap = Swap.of(a, b)
   puzzle.start[a].is_empty()
     and puzzle.start[b].is_empty()
     and touching[a].size == touching[b].size
@@ -52,6 +54,22 @@ fn are_twins(puzzle: Puzzle, touching: [List<Link>], a: Size, b: Size) -> Bool {
       puzzle.links.has(Link { from: swap.peg(link.from), to: swap.peg(link.to) })
     })
     and puzzle.pegs[a].holds == puzzle.pegs[b].holds
+}
+
+pub fn Symmetry.swap_count(self) -> Int { @pegs.sum(twin => Int(twin.remaining) - 1) }
+
+// Returns a Swap for every two twins.
+pub fn Symmetry.swaps(self) -> List<Swap> {
+  var swaps = List<Swap>()
+  for peg, twin in @pegs {
+    var later = twin.next
+    while later is some(other) {
+      swaps.push(Swap.of(peg, other))
+      later = @pegs[other].next
+    }
+  }
+
+  swaps
 }
 
 fn Swap.peg(self, peg: Size) -> Size {
@@ -80,7 +98,7 @@ pub inline fn Symmetry.put_in_order(
     var first = peg
     while @unused_before(rules, ordered, first, larger) is some(previous) { first = previous }
     if first != peg {
-      swap = Swap { a: first, b: peg }
+      swap = Swap.of(first, peg)
       ordered = swap.apply(rules, ordered, rules.all)
       visit(swap)
     }

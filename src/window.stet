@@ -1,6 +1,7 @@
 // A set of positions from one window, kept as a bitmap that fits in the fastest cache. Adding cells
 // and then draining them sorts them and drops the duplicates.
 import masks
+import ./bit_moves
 import ./layout { Cell, OffsetMask, each_bit, max_window_cells }
 import ./move_table { MoveTable }
 
@@ -34,7 +35,7 @@ pub inline fn Window.remove(edit self, cell: Cell) {
 // Adds the positions that these cells lead to when a small or a middle disk moves, and then removes
 // the cells' own.
 pub simd fn Window.replace_by_moves(edit self, table: MoveTable, cells: [Cell]) {
-  move_table.make_room(edit @nearby, cells.size)
+  bit_moves.make_room(edit @nearby, cells.size)
   edit bitmap = @cells[..]
   edit nearby = @nearby[..cells.size]
   offset_mask = @offset_mask
@@ -50,7 +51,7 @@ pub simd fn Window.replace_by_moves(edit self, table: MoveTable, cells: [Cell]) 
   )
 
   @groups = groups
-  table.move_small_disks(edit @nearby, cells.size)
+  table.small_moves.apply(edit @nearby, cells.size)
   for i, reached in @nearby[..cells.size] {
     edit members = @cells[Int(cells[i].key & offset_mask)]
     members = (members | reached) & ~cells[i].members
