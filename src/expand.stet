@@ -31,15 +31,23 @@ pub fn find_exits(
   var cells = table.layout.room()
   while cursor.head() is some(head) and head <= span.last {
     count = cursor.read_through(table.layout.last_key(head), edit cells)
-    positions += layout.count_members(cells[..count]) * table.copies(head)
-    pile.fill((edit batch) => add_exits(table, cells[..count], edit explorer, edit batch))
+    pile.fill((edit batch) => {
+      positions += survey(table, cells[..count], edit explorer, edit batch)
+    })
   }
 
   positions
 }
 
-simd fn add_exits(table: MoveTable, cells: [Cell], edit explorer: Explorer, edit out: List<Cell>) {
+// Adds one window's exits to `out`, and returns how many positions its cells stand for.
+simd fn survey(
+  table: MoveTable,
+  cells: [Cell],
+  edit explorer: Explorer,
+  edit out: List<Cell>,
+) -> u64 {
   explorer.add_exits(table, cells, edit out)
+  layout.count_members(cells) * table.copies(cells[0].key)
 }
 
 // Writes the positions of `span` that are one move from the frontier, and are in neither it nor an

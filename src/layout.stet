@@ -195,7 +195,7 @@ pub fn Layout.cell_of(self, word: u64) -> Cell {
 // Returns room for all the cells of a window.
 pub fn Layout.room(self) -> List<Cell> { List.filled(@possible.size, Cell { key: 0, members: 0 }) }
 
-pub simd fn count_members(cells: [Cell]) -> u64 {
+pub inline fn count_members(cells: [Cell]) -> u64 {
   var count = 0
   for cell in cells { count += cell.members.count_ones() }
   u64(count)

@@ -106,9 +106,17 @@ fn Search.advance_many<E>(
   ending = stretch.run(is_due, report)
   if stretch.layers == 0 { return ending }
   distance = layers.distance + stretch.layers
+  cells = stretch.frontier()
   var frontier = @writer("layer-{distance}-0", @plan.small_run_bytes)
+  frontier.add_all(cells)
+  if ending is :last_layer {
+    // No move leads anywhere new, so the earlier layers aren't needed.
+    layers = Layers { distance, frontier: frontier.finish(), older: [] }
+    return ending
+  }
+
   var earlier = @writer("stretch-{distance - 1}", @plan.small_run_bytes)
-  stretch.write(edit frontier, edit earlier)
+  stretch.write_earlier(cells, edit earlier)
   layers.frontier = frontier.finish()
   @add_older(edit layers, earlier.finish(), distance)
   ending

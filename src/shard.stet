@@ -6,18 +6,20 @@ import ./move_table { MoveTable, Offset }
 
 pub type Bitmap = Box<[u64; max_window_cells]>
 
-// A window whose earlier layers are unpacked, in `seen`. That has the frontier too.
+// A window whose earlier layers are unpacked, in `seen`. That has the frontier too. Once the
+// frontier has been through all its positions and has left, it's finished, and needs no bitmap.
 pub data Resident {
   first: u64,
   copies: u64,
-  seen: Bitmap,
+  seen: Bitmap?,
+  unseen: u64,                // how many of its possible positions aren't known to be seen
   arrivals: List<Cell> = [],  // the exits of other windows that lead here
   is_listed: Bool = false,    // whether the shard's frontier has a Visit for it
   has_news: Bool = false,     // whether it has seen more than the older runs have
 }
 
-// A window's cells are in its layer's list, from the end of the Visit before up to `end`.
-type Visit { resident: Size, end: Size }
+// A window, and how many cells it has in a layer. They're in the order of the Visits.
+type Visit { resident: Size, size: Size }
 
 // Only the first `size` cells count. The rest is room to write in.
 type Layer { visits: List<Visit> = [], cells: List<Cell> = [], size: Size = 0 }
@@ -30,20 +32,29 @@ pub type Shard {
   frontier: Layer = Layer {},
   previous: Layer = Layer {},
   explorer: Explorer,
-  stepped: Bitmap,  // where the middle disks' moves have led, in the current window
-  targets: List<Offset> = [],
-  nearby: List<u64> = [],
+  scratch: Scratch,
+  spare: List<Bitmap> = [],  // from finished windows
 }
 
+// Room to expand one window in.
+type Scratch {
+  stepped: Bitmap,             // where the middle disks' moves and the arrivals lead
+  targets: List<Offset> = [],  // the cells that they lead to
+  nearby: List<u64> = [],      // for each cell, where the small disks' moves lead
+}
+
+pub fn empty_bitmap() -> Bitmap { Box.of([u64(0); max_window_cells]) }
+
 pub fn Shard.new(table: MoveTable, max_exits: Size) -> Shard {
-  Shard { max_exits, explorer: Explorer.new(table), stepped: Box.of([u64(0); max_window_cells]) }
+  Shard { max_exits, explorer: Explorer.new(table), scratch: Scratch { stepped: empty_bitmap() } }
 }
 
 pub fn Shard.frontier_cells(self) -> [Cell] { @frontier.cells[..@frontier.size] }
 
 pub fn Shard.has_too_many_exits(self) -> Bool { @exits.size > @max_exits }
 
-pub fn Shard.busy_windows(self) -> Size { @frontier.visits.size }
+// The allocator wouldn't reuse a bitmap that another core had freed.
+pub fn Shard.take_spare(edit self) -> Bitmap? { @spare.pop() }
 
 // Returns the window's number in this shard.
 pub fn Shard.adopt(edit self, take resident: Resident) -> Size {
@@ -51,12 +62,36 @@ pub fn Shard.adopt(edit self, take resident: Resident) -> Size {
   @residents.size - 1
 }
 
+// Hands over the window that does most to even out the two frontiers, if any would help. Returns
+// its first key and its new number.
+pub fn Shard.share_with(edit self, edit other: Shard) -> (u64, Size)? {
+  excess = @frontier.size - other.frontier.size
+  index = try @frontier.visits.find_min_by(visit => (excess - 2 * visit.size).abs())
+  if not 0 < 4 * @frontier.visits[index].size < 3 * excess { return none }
+
+  visit = @frontier.visits.remove(index)
+  start = @frontier.visits[..index].sum(earlier => earlier.size)
+  other.frontier.cells.truncate(other.frontier.size)
+  other.frontier.cells.extend(@frontier.cells[start..start + visit.size])
+  other.frontier.size += visit.size
+  @frontier.cells.remove_range(start, start + visit.size)
+  @frontier.size -= visit.size
+
+  // An empty window is left in its place, so that the others keep their numbers.
+  first = @residents[visit.resident].first
+  empty = Resident { first, copies: 0, seen: none, unseen: 0 }
+  number = other.adopt(replace(edit @residents[visit.resident], empty))
+  other.frontier.visits.push(Visit { resident: number, size: visit.size })
+  (first, number)
+}
+
 // Has a cell join the next layer, apart from the positions that its window has seen.
 pub fn Shard.receive(edit self, number: Size, cell: Cell) {
   edit resident = @residents[number]
+  if resident.seen is none { return }
   resident.arrivals.push(cell)
   if not replace(edit resident.is_listed, true) {
-    @frontier.visits.push(Visit { resident: number, end: @frontier.size })
+    @frontier.visits.push(Visit { resident: number, size: 0 })
   }
 }
 
@@ -70,51 +105,59 @@ pub simd fn Shard.advance(edit self, table: MoveTable) {
   var start: Size = 0
   for visit in @previous.visits {
     edit resident = @residents[visit.resident]
-    cells = @previous.cells[start..visit.end]
-    start = visit.end
+    cells = @previous.cells[start..start + visit.size]
+    start += visit.size
 
     most_targets = cells.size * table.steps_per_cell + resident.arrivals.size
-    bit_moves.make_room(edit @nearby, cells.size)
-    @targets.grow_to(most_targets, 0)
-    @frontier.cells.grow_to(
-      @frontier.size + min(cells.size + most_targets, max_window_cells) + 1,
-      Cell { key: 0, members: 0 },
-    )
+    most_cells = @frontier.size + min(cells.size + most_targets, max_window_cells) + 1
+    if @frontier.cells.size < most_cells {
+      @frontier.cells.grow_to(most_cells, Cell { key: 0, members: 0 })
+    }
 
+    @scratch.make_room(cells.size, most_targets)
     edit room = @frontier.cells[@frontier.size..]
-    reached =
-      expand(table, cells, edit resident, edit @stepped, edit @targets, edit @nearby, edit room)
+    reached = @scratch.expand(table, cells, edit resident, edit room)
     count = @explorer.keep_legal(table, edit room[..reached])
-    resident.is_listed = count > 0
-    if count == 0 { continue }
+    if count == 0 {
+      resident.is_listed = false
+      if resident.unseen == 0 and resident.seen.take() is some(bitmap) { @spare.push(bitmap) }
+      continue
+    }
 
+    found = layout.count_members(room[..count])
+    resident.unseen -= found
     resident.has_news = true
-    @positions += layout.count_members(room[..count]) * resident.copies
+    @positions += found * resident.copies
     if @exits.size <= @max_exits { @explorer.add_exits(table, room[..count], edit @exits) }
     @frontier.size += count
-    @frontier.visits.push(Visit { resident: visit.resident, end: @frontier.size })
+    @frontier.visits.push(Visit { resident: visit.resident, size: count })
   }
 }
 
 // Takes back an advance that found nothing, so that the last layer can be read.
 pub fn Shard.go_back(edit self) { swap(edit @frontier, edit @previous) }
 
+inline fn Scratch.make_room(edit self, cells: Size, targets: Size) {
+  bit_moves.make_room(edit @nearby, cells)
+  if @targets.size < targets { @targets.grow_to(targets, 0) }
+}
+
 // Writes the cells that a window reaches next to `out`, and returns how many there are. Its loops
 // write every item and count only those that are wanted, since a branch would be unpredictable.
-inline fn expand(
+inline fn Scratch.expand(
+  edit self,
   table: MoveTable,
   cells: [Cell],
   edit resident: Resident,
-  edit stepped: Bitmap,
-  edit targets: [Offset],
-  edit nearby: [u64],
   edit out: [Cell],
 ) -> Size {
+  edit stepped = @stepped[..]
+  edit targets = @targets[..]
+  edit nearby = @nearby[..]
   var target_count: Size = 0, count: Size = 0
-  edit cells_nearby = nearby[..cells.size]
   table.each_step(
     cells,
-    (i, _, members) => { cells_nearby[i] = members },
+    (i, _, members) => { nearby[i] = members },
     (target, members) => {
       stepped[Int(target)] |= members
       targets[target_count] = target
@@ -131,18 +174,19 @@ inline fn expand(
 
   resident.arrivals.clear()
   table.small_moves.apply(edit nearby, cells.size)
+  first = resident.first
+  edit seen = resident.seen else panic("a finished window isn't visited")
   for i, cell in cells {
     offset = table.layout.offset(cell.key)
-    reached = nearby[i] | replace(edit stepped[offset], 0)
-    members = take_unseen(edit resident.seen[offset], reached)
+    members = take_unseen(edit seen[offset], nearby[i] | replace(edit stepped[offset], 0))
     out[count] = Cell { key: cell.key, members }
     count += Int(members != 0)
   }
 
   // A cell's second turn, here or after the loop above, finds nothing left in `stepped`.
   for target in targets[..target_count] {
-    members = take_unseen(edit resident.seen[Int(target)], replace(edit stepped[Int(target)], 0))
-    out[count] = Cell { key: resident.first | u64(target), members }
+    members = take_unseen(edit seen[Int(target)], replace(edit stepped[Int(target)], 0))
+    out[count] = Cell { key: first | u64(target), members }
     count += Int(members != 0)
   }
 

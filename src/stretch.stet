@@ -9,16 +9,20 @@ import ./plan { Plan }
 import ./radix
 import ./run_cursor { Cursor }
 import ./runs { Run, Writer }
-import ./shard { Resident, Shard }
+import ./shard { Bitmap, Resident, Shard }
 import ./window { Window }
 
-const bytes_per_window = 8 * max_window_cells + 512
+const bytes_per_bitmap = 8 * max_window_cells
+const bytes_per_window = 512
 
 // A cell takes 16 bytes in each of two layers, and a list may have twice the room that it uses.
 const bytes_per_cell = 64
 
 // Reading the clock takes as long as a few cells do, so it's read once for this many.
 const cells_per_clock_reading = 256
+
+// The frontier changes slowly, and a window that changes cores leaves its cache behind.
+const layers_between_moves = 4
 
 type Address { shard: Size, number: Size }
 
@@ -27,8 +31,9 @@ pub type Stretch {
   folder: Path,
   table: read MoveTable,
   older: [read Run],
-  max_bytes: Size,
-  min_shared_cells: Size,
+  free_bytes: Int,  // what the windows leave for the cells
+  plan: Plan,
+  window_size: u64,  // how many positions a window can have
   shards: List<Shard>,
   addresses: Map<u64, Address> = Map(),  // by a window's first key
 }
@@ -51,9 +56,10 @@ pub fn Stretch.start(
     folder,
     table,
     older,
-    max_bytes,
-    min_shared_cells: plan.min_shard_cells * plan.workers,
-    shards: List.filled_by(plan.workers, _ => Shard.new(table, plan.batch_cells)),
+    free_bytes: max_bytes,
+    plan,
+    window_size: u64(table.layout.possible.sum(members => members.count_ones())),
+    shards: [Shard.new(table, plan.batch_cells)],
   }
 
   // The frontier enters as though each of its cells were an exit.
@@ -74,6 +80,7 @@ pub fn Stretch.start(
 pub fn Stretch.run<E>(edit self, is_due: fn() -> Bool, report: fn(u64) fails E) -> Ending {
   var cells = @frontier_size(), until_reading = 0
   loop {
+    if @is_shared(cells) and @layers % layers_between_moves == 0 { @even_out() }
     if not @send_exits(cells) { return :no_room }
     var positions: u64 = 0
     for shard in @shards { positions += shard.positions }
@@ -99,11 +106,30 @@ fn Stretch.frontier_size(self) -> Int { @shards.sum(shard => shard.frontier_cell
 
 fn Stretch.advance_shards(edit self, cells: Int) {
   table = @table
-  if cells >= @min_shared_cells {
+  if @is_shared(cells) {
     @shards.parallel_each((_, edit shard) => shard.advance(table))
   } else {
     for edit shard in @shards { shard.advance(table) }
   }
+}
+
+fn Stretch.is_shared(self, cells: Int) -> Bool { cells >= @plan.min_shard_cells * @plan.workers }
+
+// Moves a window from the shard that has most to do to the one that has least. There's only one
+// shard until the frontier is worth sharing.
+fn Stretch.even_out(edit self) {
+  while @shards.size < @plan.workers { @shards.push(Shard.new(@table, @plan.batch_cells)) }
+  most = @shards.find_max_by(shard => shard.frontier_cells().size) else return
+  least = @least_busy()
+  if most == least { return }
+  (first, number) =
+    @shards.edit_two(most, least, (edit busy, edit idle) => busy.share_with(edit idle)) else return
+  @free_bytes -= bytes_per_window
+  @addresses[first] = Address { shard: least, number }
+}
+
+fn Stretch.least_busy(self) -> Size {
+  @shards.find_min_by(shard => shard.frontier_cells().size) else panic("there's always a shard")
 }
 
 // Returns false if the next layer mightn't fit.
@@ -120,18 +146,16 @@ fn Stretch.send_exits(edit self, cells: Int) -> Bool {
     }
   }
 
-  @has_room(@addresses.size, most_cells)
+  @spare_bytes(most_cells) >= 0
 }
 
-fn Stretch.has_room(self, windows: Int, cells: Int) -> Bool {
-  windows * bytes_per_window + cells * bytes_per_cell <= @max_bytes
-}
+inline fn Stretch.spare_bytes(self, cells: Int) -> Int { @free_bytes - cells * bytes_per_cell }
 
 // Passes a cell to its window. Returns false if there's no room for that beside `most_cells`.
 fn Stretch.send(edit self, cell: Cell, most_cells: Int) -> Bool {
   first = @table.layout.first_key(cell.key)
   address = @addresses.get(first) else {
-    if not @has_room(@addresses.size + 1, most_cells) { return false }
+    if @spare_bytes(most_cells) < bytes_per_bitmap + bytes_per_window { return false }
     @unpack(first)
   }
 
@@ -142,43 +166,61 @@ fn Stretch.send(edit self, cell: Cell, most_cells: Int) -> Bool {
 // Reads a window from the older runs, and gives it to the shard that has least to do.
 fn Stretch.unpack(edit self, first: u64) -> Address {
   layout = @table.layout
-  var seen = Box.of([u64(0); max_window_cells])
+  var seen = @empty_bitmap(), unseen = @window_size
   for run in @older {
     var cursor = Cursor.new(@folder, run, first, 16)
     cursor.visit_through(layout.last_key(first), cell => {
-      seen[layout.offset(cell.key)] |= cell.members
+      offset = layout.offset(cell.key)
+      unseen -= u64((cell.members & layout.possible[offset] & ~seen[offset]).count_ones())
+      seen[offset] |= cell.members
     })
   }
 
-  shard = @shards.find_min_by(shard => shard.busy_windows()) else panic("there's always a shard")
-  number = @shards[shard].adopt(Resident { first, copies: @table.copies(first), seen })
-  @addresses[first] = Address { shard, number }
-  Address { shard, number }
+  @free_bytes -= bytes_per_window
+  owner = @least_busy()
+  number = @shards[owner].adopt(Resident { first, copies: @table.copies(first), seen, unseen })
+  @addresses[first] = Address { shard: owner, number }
+  Address { shard: owner, number }
 }
 
-// Writes the frontier, and to `earlier` the layers that the stretch has left behind. Those may come
-// with some that are older still.
-pub fn Stretch.write(self, edit frontier: Writer, edit earlier: Writer) {
-  var bitmap = Window.new(@table.layout.offset_mask), room = bitmap.room()
-  var cells = @shards.flat_map(shard => copy shard.frontier_cells()), spare = copy cells
-  _ = radix.sort_distinct(edit cells, edit spare, edit bitmap)
-  frontier.add_all(cells)
+fn Stretch.empty_bitmap(edit self) -> Bitmap {
+  for edit shard in @shards {
+    var bitmap = shard.take_spare() else continue
+    bitmap[..].fill(0)
+    return bitmap
+  }
 
-  var next = 0
+  @free_bytes -= bytes_per_bitmap
+  shard.empty_bitmap()
+}
+
+// Returns the frontier's cells in ascending order.
+pub fn Stretch.frontier(self) -> List<Cell> {
+  var cells = @shards.flat_map(shard => copy shard.frontier_cells()), spare = copy cells
+  var bitmap = Window.new(@table.layout.offset_mask)
+  cells.truncate(radix.sort_distinct(edit cells, edit spare, edit bitmap))
+  cells
+}
+
+// Writes the layers that the stretch has left behind, which may come with some that are older
+// still.
+pub fn Stretch.write_earlier(self, frontier: [Cell], edit writer: Writer) {
+  var bitmap = Window.new(@table.layout.offset_mask), room = bitmap.room(), next = 0
   for first in @addresses.keys().sorted() {
     address = @addresses[first]
     resident = @shards[address.shard].residents[address.number]
     if not resident.has_news { continue }
-    for offset in 0..@table.layout.possible.size {
-      bitmap.add(Cell { key: u64(offset), members: resident.seen[offset] })
+    for offset, possible in @table.layout.possible {
+      members = if resident.seen is some(seen) { seen[offset] & possible } else { possible }
+      bitmap.add(Cell { key: u64(offset), members })
     }
 
-    while next < cells.size and cells[next].key <= bitmap.last_key(first) {
-      bitmap.remove(cells[next])
+    while next < frontier.size and frontier[next].key <= bitmap.last_key(first) {
+      bitmap.remove(frontier[next])
       next += 1
     }
 
     count = bitmap.drain(first, edit room)
-    earlier.add_all(room[..count])
+    writer.add_all(room[..count])
   }
 }
