@@ -16,7 +16,7 @@ pub fn take_census(puzzle: Puzzle, folder: Path, plan: Plan, save_every: Duratio
   beginning = Checkpoint { puzzle, counts: Mark {}, stage: :starting }
   var (workspace, checkpoint) = Workspace.open(folder, beginning)
   var report = Report.new()
-  var tally = Tally.open(folder, checkpoint.counts, count => report.add_layer(count))
+  var tally = Tally.open(folder, checkpoint.counts, count => report.add_layers([count]))
   report.flush()
 
   shape = if checkpoint.stage is :in_cells(saved, _) { saved } else { plan.shape }
@@ -36,9 +36,9 @@ pub fn take_census(puzzle: Puzzle, folder: Path, plan: Plan, save_every: Duratio
     is_last = not search.advance(
       edit layers,
       () => Clock.monotonic() - saved_at >= save_every,
-      count => {
-        report.add_layer(count)
-        tally.add(count)
+      counts => {
+        report.add_layers(counts)
+        tally.add(counts)
       },
     )
 

@@ -75,7 +75,7 @@ pub fn Search.advance<E>(
   edit self,
   edit layers: Layers,
   is_due: fn() -> Bool,
-  report: fn(u64) fails E,
+  report: fn([u64]) fails E,
 ) -> Bool {
   distance = layers.distance
   if distance < @next_stretch { return @advance_one(edit layers, report) }
@@ -92,7 +92,7 @@ fn Search.advance_many<E>(
   self,
   edit layers: Layers,
   is_due: fn() -> Bool,
-  report: fn(u64) fails E,
+  report: fn([u64]) fails E,
 ) -> Ending {
   // A stretch has more use for the memory than the old layers do, since it seldom reads them.
   if @room(layers) < @plan.held_bytes / 2 {
@@ -122,11 +122,11 @@ fn Search.advance_many<E>(
   ending
 }
 
-fn Search.advance_one<E>(self, edit layers: Layers, report: fn(u64) fails E) -> Bool {
+fn Search.advance_one<E>(self, edit layers: Layers, report: fn([u64]) fails E) -> Bool {
   // The next layer's cells are spread much as the frontier's are, so the same spans suit both.
   parts = @split(layers.frontier, layers.frontier.count())
   (positions, exits) = @find_exits(layers, parts)
-  report(positions)
+  report([positions])
   next = @next_layer(layers, exits, parts)
   for run in exits { run.remove_files(@folder) }
   if next.pieces.is_empty() { return false }

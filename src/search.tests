@@ -29,7 +29,7 @@ fn expect_the_models_layers(puzzle: Puzzle, plan: Plan, is_due: Bool = false) ->
     if not has_more { break }
 
     if is_due { layers.store(".", plan.small_run_bytes) }
-    has_more = search.advance(edit layers, () => is_due, count => counts.push(count))
+    has_more = search.advance(edit layers, () => is_due, more => counts.extend(more))
     expect counts.size == layers.distance + Int(not has_more)
   }
 

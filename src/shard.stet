@@ -49,6 +49,8 @@ pub fn Shard.new(table: MoveTable, max_exits: Size) -> Shard {
   Shard { max_exits, explorer: Explorer.new(table), scratch: Scratch { stepped: empty_bitmap() } }
 }
 
+pub fn Shard.frontier_size(self) -> Size { @frontier.size }
+
 pub fn Shard.frontier_cells(self) -> [Cell] { @frontier.cells[..@frontier.size] }
 
 pub fn Shard.has_too_many_exits(self) -> Bool { @exits.size > @max_exits }

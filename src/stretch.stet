@@ -19,7 +19,7 @@ const bytes_per_window = 512
 const bytes_per_cell = 64
 
 // Reading the clock takes as long as a few cells do, so it's read once for this many.
-const cells_per_clock_reading = 256
+const cells_per_clock_reading = 1024
 
 // The frontier changes slowly, and a window that changes cores leaves its cache behind.
 const layers_between_moves = 4
@@ -77,34 +77,58 @@ pub fn Stretch.start(
 
 // Moves on by as many layers as it can, and reports the count of each one that it leaves or ends
 // at.
-pub fn Stretch.run<E>(edit self, is_due: fn() -> Bool, report: fn(u64) fails E) -> Ending {
-  var cells = @frontier_size(), until_reading = 0
+pub fn Stretch.run<E>(edit self, is_due: fn() -> Bool, report: fn([u64]) fails E) -> Ending {
+  var counts = List<u64>(), max_cells = 0, round = 0
   loop {
-    if @is_shared(cells) and @layers % layers_between_moves == 0 { @even_out() }
+    cells = @frontier_size()
+    round += 1
+    if @is_shared(cells) and round % layers_between_moves == 0 { @even_out() }
     if not @send_exits(cells) { return :no_room }
+    counts.clear()
+    has_more = @advance_to_an_exit(max_cells, edit counts)
+    report(counts)
+    if not has_more { return :last_layer }
+    if is_due() { return :paused }
+    max_cells = cells_per_clock_reading
+  }
+}
+
+// Moves on by one layer, and then by more while they have no exits, up to about `max_cells` in all.
+// Adds the count of each that it leaves. If it gets to the last layer, it adds that too and returns
+// false.
+simd fn Stretch.advance_to_an_exit(edit self, max_cells: Int, edit counts: List<u64>) -> Bool {
+  var cells = @frontier_size(), total = 0
+  loop {
     var positions: u64 = 0
     for shard in @shards { positions += shard.positions }
-    report(positions)
-
+    counts.push(positions)
     @advance_shards(cells)
     cells = @frontier_size()
     if cells == 0 {
       for edit shard in @shards { shard.go_back() }
-      return :last_layer
+      return false
     }
 
     @layers += 1
-    until_reading -= cells
-    if until_reading < 0 {
-      if is_due() { return :paused }
-      until_reading = cells_per_clock_reading
+    total += cells
+    if total > max_cells
+        or @shards.any(shard => not shard.exits.is_empty())
+        or @spare_bytes(@most_successors(cells)) < 0 {
+      return true
     }
   }
 }
 
-fn Stretch.frontier_size(self) -> Int { @shards.sum(shard => shard.frontier_cells().size) }
+// Returns how many cells this many can lead to, apart from their exits.
+inline fn Stretch.most_successors(self, cells: Int) -> Int { cells * (1 + @table.steps_per_cell) }
 
-fn Stretch.advance_shards(edit self, cells: Int) {
+inline fn Stretch.frontier_size(self) -> Int {
+  var cells = 0
+  for shard in @shards { cells += shard.frontier_size() }
+  cells
+}
+
+inline fn Stretch.advance_shards(edit self, cells: Int) {
   table = @table
   if @is_shared(cells) {
     @shards.parallel_each((_, edit shard) => shard.advance(table))
@@ -119,7 +143,7 @@ fn Stretch.is_shared(self, cells: Int) -> Bool { cells >= @plan.min_shard_cells 
 // shard until the frontier is worth sharing.
 fn Stretch.even_out(edit self) {
   while @shards.size < @plan.workers { @shards.push(Shard.new(@table, @plan.batch_cells)) }
-  most = @shards.find_max_by(shard => shard.frontier_cells().size) else return
+  most = @shards.find_max_by(shard => shard.frontier_size()) else return
   least = @least_busy()
   if most == least { return }
   (first, number) =
@@ -129,12 +153,12 @@ fn Stretch.even_out(edit self) {
 }
 
 fn Stretch.least_busy(self) -> Size {
-  @shards.find_min_by(shard => shard.frontier_cells().size) else panic("there's always a shard")
+  @shards.find_min_by(shard => shard.frontier_size()) else panic("there's always a shard")
 }
 
 // Returns false if the next layer mightn't fit.
 fn Stretch.send_exits(edit self, cells: Int) -> Bool {
-  var most_cells = cells * (1 + @table.steps_per_cell)
+  var most_cells = @most_successors(cells)
   for shard in @shards {
     if shard.has_too_many_exits() { return false }
     most_cells += shard.exits.size

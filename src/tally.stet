@@ -25,8 +25,8 @@ pub fn Tally.open(folder: Path, mark: Mark, visit: fn(u64)) -> Tally {
   Tally { file, written: mark }
 }
 
-pub fn Tally.add(edit self, count: u64) {
-  @unwritten.add("{count}\n")
+pub fn Tally.add(edit self, counts: [u64]) {
+  for count in counts { @unwritten.add("{count}\n") }
   if @unwritten.size >= max_unwritten_bytes { @write() }
 }
 

@@ -4,7 +4,7 @@ with Fs, Disk, FileInfo, FileControl = FakeDisk.new()
 
 fn appended(mark: Mark, counts: [u64]) -> Mark {
   var tally = Tally.open(".", mark, _ => {})
-  for count in counts { tally.add(count) }
+  for some_counts in counts.chunks(100) { tally.add(some_counts) }
   tally.sync()
 }
 
