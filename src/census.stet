@@ -48,7 +48,7 @@ pub fn take_census(puzzle: Puzzle, folder: Path, plan: Plan, save_every: Duratio
     if is_last {
       checkpoint.stage = :finished(farthest.choose(folder, search.table, layers.frontier))
     } else if Clock.monotonic() - saved_at >= save_every {
-      layers.store(folder, plan.small_run_bytes)
+      search.prepare_to_save(edit layers)
     } else {
       continue
     }

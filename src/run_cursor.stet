@@ -120,6 +120,11 @@ fn Cursor.go_to(edit self, number: Size) {
 
   @page_number = number
   @place = page.start(@current_page())
+
+  // A held page is far from the cache. Each hint loads half of one.
+  ahead = (number + 2 - @buffer_start) * page.size
+  @pages().prefetch(ahead)
+  @pages().prefetch(ahead + page.size / 2)
 }
 
 // Returns the first page in `from..to` that ends with `key` or a larger one. There has to be one.

@@ -11,6 +11,7 @@ import ./rules { Rules }
 import ./runs { Run, Writer }
 import ./spans { Span }
 import ./stretch { Ending, Stretch }
+import ./survey { Survey, Surveyor }
 import ./undo
 
 // All that the search needs to go on. The frontier has the positions at `distance`, and `older`
@@ -22,12 +23,6 @@ pub data OldLayers { run: Run, newest: Size }
 
 pub fn Layers.file_names(self) -> List<Text> {
   @frontier.file_names() + @older.flat_map(layers => layers.run.file_names())
-}
-
-// Moves each run that holds more than `max_held_bytes` to files.
-pub fn Layers.store(edit self, folder: Path, max_held_bytes: Size) {
-  @frontier.store(folder, max_held_bytes)
-  for edit layers in @older { layers.run.store(folder, max_held_bytes) }
 }
 
 fn Layers.older_runs(self) -> List<read Run> {
@@ -45,7 +40,8 @@ pub type Search {
   plan: Plan,
   start: u64,
   undo_limit: Size?,
-  next_stretch: Size,  // the distance from which to try a Stretch
+  next_stretch: Size,      // the distance from which to try a Stretch
+  survey: Survey? = none,  // the frontier's, if it was made as that was written
 }
 
 pub fn Search.new(puzzle: Puzzle, rules: Rules, limit: Shape, folder: Path, plan: Plan) -> Search {
@@ -79,6 +75,7 @@ pub fn Search.advance<E>(
 ) -> Bool {
   distance = layers.distance
   if distance < @next_stretch { return @advance_one(edit layers, report) }
+  @drop_survey()
   ending = @advance_many(edit layers, is_due, report)
   if ending is :no_room and layers.distance < distance + min_stretch_layers {
     @next_stretch = layers.distance + @plan.layers_before_stretch
@@ -95,10 +92,7 @@ fn Search.advance_many<E>(
   report: fn([u64]) fails E,
 ) -> Ending {
   // A stretch has more use for the memory than the old layers do, since it seldom reads them.
-  if @room(layers) < @plan.held_bytes / 2 {
-    for edit older in layers.older { older.run.store(@folder, @plan.small_run_bytes) }
-  }
-
+  if @room(layers) < @plan.held_bytes / 2 { @store_older(edit layers) }
   older = layers.older_runs()
   var stretch = Stretch.start(@folder, @table, @plan, layers.frontier, older, @room(layers))
     else return :no_room
@@ -122,17 +116,33 @@ fn Search.advance_many<E>(
   ending
 }
 
-fn Search.advance_one<E>(self, edit layers: Layers, report: fn([u64]) fails E) -> Bool {
+fn Search.advance_one<E>(edit self, edit layers: Layers, report: fn([u64]) fails E) -> Bool {
   // The next layer's cells are spread much as the frontier's are, so the same spans suit both.
   parts = @split(layers.frontier, layers.frontier.count())
-  (positions, exits) = @find_exits(layers, parts)
-  report([positions])
-  next = @next_layer(layers, exits, parts)
-  for run in exits { run.remove_files(@folder) }
+  survey = @survey.take() else @survey_of(layers, parts)
+  report([survey.positions])
+  (next, next_survey) = @next_layer(layers, survey, parts)
+  survey.remove_files(@folder)
   if next.pieces.is_empty() { return false }
+  @survey = next_survey
   left = replace(edit layers.frontier, next)
   @add_older(edit layers, left, layers.distance + 1)
   true
+}
+
+// Moves the layers to files, apart from the small ones. A save removes every other run.
+pub fn Search.prepare_to_save(edit self, edit layers: Layers) {
+  @drop_survey()
+  layers.frontier.store(@folder, @plan.small_run_bytes)
+  @store_older(edit layers)
+}
+
+fn Search.store_older(self, edit layers: Layers) {
+  for edit older in layers.older { older.run.store(@folder, @plan.small_run_bytes) }
+}
+
+fn Search.drop_survey(edit self) {
+  if @survey.take() is some(survey) { survey.remove_files(@folder) }
 }
 
 // Takes the run of the layers that the frontier has left on its way to `distance`.
@@ -143,41 +153,56 @@ fn Search.add_older(self, edit layers: Layers, take run: Run, distance: Size) {
   @compact(edit layers.older, @room(layers) / 4)
 }
 
-// Returns the number of positions in the frontier, and at most `plan.max_runs` runs of its exits.
-fn Search.find_exits(self, layers: Layers, parts: [Span]) -> (u64, List<Run>) {
-  allowance = @plan.allowance(@room(layers) / 3, parts.size)
+fn Search.survey_of(self, layers: Layers, parts: [Span]) -> Survey {
+  allowance = @plan.allowance(@room(layers) / 4, parts.size)
   found = spans.map(parts, part => {
-    var pile = Pile.new(@folder, "batch-{layers.distance + 1}-{part}", @plan, @table.layout)
-    positions = expand.find_exits(@folder, @table, layers.frontier, parts[part], edit pile)
-    (positions, pile.finish(@plan.max_runs / parts.size, allowance))
+    var surveyor = @surveyor(layers.distance, part)
+    surveyor.add_span(@folder, layers.frontier, parts[part])
+    surveyor.finish(@plan.max_runs / parts.size, allowance)
   })
 
-  var positions: u64 = 0, exits = List<Run>()
-  for (count, runs) in take found {
-    positions += count
-    exits.append(runs)
-  }
-
-  (positions, exits)
+  var whole = Survey {}
+  for survey in take found { whole.add(survey) }
+  whole
 }
 
-fn Search.next_layer(self, layers: Layers, exits: [Run], parts: [Span]) -> Run {
+// Each window of the new layer is surveyed as it's written, while it's still in the cache.
+fn Search.next_layer(self, layers: Layers, survey: Survey, parts: [Span]) -> (Run, Survey) {
+  distance = layers.distance + 1
   older = layers.older_runs()
-  allowance = @plan.allowance(@room(layers) - exits.sum(run => run.held_bytes()), parts.size)
-  end_to_end(spans.map(parts, part => {
-    var writer = @writer("layer-{layers.distance + 1}-{part}", allowance)
-    expand.write_next_layer(
+  quarter = (@room(layers) - survey.held_bytes()) / 4
+  found = spans.map(parts, part => {
+    var writer = @writer("layer-{distance}-{part}", @plan.allowance(3 * quarter, parts.size))
+    var surveyor = @surveyor(distance, part)
+    expand.each_new_window(
       @folder,
       @table,
       layers.frontier,
-      exits,
+      survey.exits,
       older,
       parts[part],
       @plan.buffer_bytes,
-      edit writer,
+      cells => {
+        writer.add_all(cells)
+        surveyor.add_window(cells)
+      },
     )
-    writer.finish()
-  }))
+
+    allowance = @plan.allowance(quarter, parts.size)
+    (writer.finish(), surveyor.finish(@plan.max_runs / parts.size, allowance))
+  })
+
+  var next = Run {}, next_survey = Survey {}
+  for (run, part) in take found {
+    next.pieces.append(take run.pieces)
+    next_survey.add(part)
+  }
+
+  (next, next_survey)
+}
+
+fn Search.surveyor(self, distance: Size, part: Int) -> Surveyor {
+  Surveyor.new(@table, Pile.new(@folder, "exits-{distance}-{part}", @plan, @table.layout))
 }
 
 fn discard(edit older: List<OldLayers>, frontier: Size, undo_limit: Size?) {
@@ -210,18 +235,22 @@ fn Search.compact(self, edit older: List<OldLayers>, room: Int) {
 }
 
 fn Search.merged(self, label: Str, sources: [Run], parts: [Span], room: Int) -> Run {
-  end_to_end(spans.map(parts, part => {
+  found = spans.map(parts, part => {
     var writer = @writer("{label}-{part}", @plan.allowance(room, parts.size))
     offset_mask = @table.layout.offset_mask
     merge.merge(@folder, sources, parts[part], offset_mask, @plan.buffer_bytes, edit writer)
     writer.finish()
-  }))
+  })
+
+  var whole = Run {}
+  for run in take found { whole.pieces.append(take run.pieces) }
+  whole
 }
 
-// Returns how much of the memory for runs and stretches the layers leave free.
+// Returns how much of the memory for runs and stretches the layers and the survey leave free.
 fn Search.room(self, layers: Layers) -> Size {
   held = layers.frontier.held_bytes() + layers.older.sum(older => older.run.held_bytes())
-  max(@plan.held_bytes - held, 0)
+  max(@plan.held_bytes - held - (@survey?.held_bytes() else 0), 0)
 }
 
 // Divides a job of this many cells, which are spread as the run's are.
@@ -231,10 +260,4 @@ fn Search.split(self, run: Run, cells: Int) -> List<Span> {
 
 fn Search.writer(self, label: Str, max_held_bytes: Size) -> Writer {
   Writer.new(@folder, label, page.width_for(@table.layout.cell_size()), max_held_bytes)
-}
-
-fn end_to_end(take parts: List<Run>) -> Run {
-  var run = Run {}
-  for part in take parts { run.pieces.append(take part.pieces) }
-  run
 }

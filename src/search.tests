@@ -28,7 +28,7 @@ fn expect_the_models_layers(puzzle: Puzzle, plan: Plan, is_due: Bool = false) ->
     most_kept = max(most_kept, kept)
     if not has_more { break }
 
-    if is_due { layers.store(".", plan.small_run_bytes) }
+    if is_due { search.prepare_to_save(edit layers) }
     has_more = search.advance(edit layers, () => is_due, more => counts.extend(more))
     expect counts.size == layers.distance + Int(not has_more)
   }

@@ -1,0 +1,66 @@
+// Counts a layer, and finds its exits, which are the few moves that leave their window. Those are
+// sorted in batches, to be merged into the next layer.
+import ./batches { Pile }
+import ./explorer { Explorer }
+import ./layout { Cell }
+import ./move_table { MoveTable }
+import ./run_cursor { Cursor }
+import ./runs { Run }
+import ./spans { Span }
+
+const buffer_pages = 16
+
+// `positions` is how many the layer stands for.
+pub data Survey { positions: u64 = 0, exits: List<Run> = [] }
+
+pub fn Survey.add(edit self, take part: Survey) {
+  @positions += part.positions
+  @exits.append(take part.exits)
+}
+
+pub fn Survey.held_bytes(self) -> Int { @exits.sum(run => run.held_bytes()) }
+
+pub fn Survey.remove_files(self, folder: Path) {
+  for run in @exits { run.remove_files(folder) }
+}
+
+// Surveys one core's part of a layer.
+pub type Surveyor { table: read MoveTable, explorer: Explorer, pile: Pile, positions: u64 = 0 }
+
+pub fn Surveyor.new(table: MoveTable, take pile: Pile) -> Surveyor {
+  Surveyor { table, explorer: Explorer.new(table), pile }
+}
+
+// Takes all that the layer has of one window.
+pub fn Surveyor.add_window(edit self, cells: [Cell]) {
+  if cells.is_empty() { return }
+  @pile.fill((edit batch) => {
+    @positions += look_at(@table, cells, edit @explorer, edit batch)
+  })
+}
+
+// Adds one window's exits to `out`, and returns how many positions its cells stand for.
+simd fn look_at(
+  table: MoveTable,
+  cells: [Cell],
+  edit explorer: Explorer,
+  edit out: List<Cell>,
+) -> u64 {
+  explorer.add_exits(table, cells, edit out)
+  layout.count_members(cells) * table.copies(cells[0].key)
+}
+
+// Takes a span of a layer that wasn't surveyed as it was written.
+pub fn Surveyor.add_span(edit self, folder: Path, layer: Run, span: Span) {
+  var cursor = Cursor.new(folder, layer, span.first, buffer_pages), cells = @table.layout.room()
+  while cursor.head() is some(head) and head <= span.last {
+    count = cursor.read_through(@table.layout.last_key(head), edit cells)
+    @add_window(cells[..count])
+  }
+}
+
+pub fn Surveyor.finish(take self, max_runs: Size, max_held_bytes: Size) -> Survey {
+  require max_runs >= 1
+
+  Survey { positions: @positions, exits: (take @pile).finish(max_runs, max_held_bytes) }
+}
