@@ -12,6 +12,22 @@ import ./window { Window }
 // Room for the last window's exits, which may go past the batch's size.
 const overshoot = 4096
 
+// Each Pile's lists are kept for the next. They're large and often mostly unused, so if they were
+// allocated anew for every layer, they would spread over far more memory than they take.
+pub type Shelf { lists: List<List<Cell>> = [] }
+
+pub fn Shelf.borrow(edit self, capacity: Size) -> List<Cell> {
+  var list = @lists.pop() else []
+  list.clear()
+  list.reserve_exact(capacity)
+  list
+}
+
+pub fn Shelf.give_back(edit self, take list: List<Cell>) { @lists.push(list) }
+
+pub locked port Lists = Shelf { borrow, give_back }
+default Lists = Shelf {}
+
 // `levels` has the sorted batches so far. Whenever a level is full, it's merged into one run of the
 // next level. So the runs stay few however small the memory is, and no cell is merged more than a
 // few times.
@@ -21,8 +37,8 @@ pub type Pile {
   plan: Plan,
   offset_mask: OffsetMask,
   width: Width,
-  batch: List<Cell> = [],
-  spare: List<Cell> = [],
+  batch: List<Cell>,
+  spare: List<Cell>,
   levels: List<List<Run>> = [],
   written: Size = 0,
 }
@@ -30,12 +46,9 @@ pub type Pile {
 // The labels of its runs start with `label`.
 pub fn Pile.new(folder: Path, take label: Text, plan: Plan, layout: Layout) -> Pile {
   width = page.width_for(layout.cell_size())
-  var pile = Pile { folder, label, plan, offset_mask: layout.offset_mask, width }
-
-  // Every batch is allocated at one size, so that the allocator can reuse the last one's memory.
-  pile.batch.reserve_exact(plan.batch_cells + overshoot)
-  pile.spare.reserve_exact(plan.batch_cells + overshoot)
-  pile
+  batch = Lists.borrow(plan.batch_cells + overshoot)
+  spare = Lists.borrow(plan.batch_cells + overshoot)
+  Pile { folder, label, plan, offset_mask: layout.offset_mask, width, batch, spare }
 }
 
 // Has `fill` add one window's cells to the batch, or fewer.
@@ -52,6 +65,8 @@ pub fn Pile.finish(take self, max_runs: Size, max_held_bytes: Size) -> List<Run>
   require max_runs >= 1
 
   if not @batch.is_empty() { @sort_batch(max_held_bytes) }
+  Lists.give_back(@spare.take())
+  Lists.give_back(@batch.take())
   var smallest_first = @levels.take().flatten()
   while smallest_first.size > max_runs {
     larger = smallest_first.split_off(min(smallest_first.size - max_runs + 1, @plan.max_runs))

@@ -12,7 +12,7 @@ pub type Memory = Int where it >= min_memory
 const process_bytes = 4 << 20
 
 // What each worker needs too, for its thread, its windows, its writers and a page of each old run.
-const worker_bytes = 1 << 20
+const worker_bytes = 2 << 20
 
 // A batch and the radix sort's spare each take 16 bytes for a cell.
 const bytes_per_batch_cell = 32
@@ -74,6 +74,14 @@ pub fn Plan.parts(self, cells: Int) -> Int {
   if @workers == 1 { return 1 }
   (cells / @min_part_cells).clamp(1, min(parts_per_worker * @workers, @max_runs))
 }
+
+// Returns how much memory the runs may hold. Once there may be stretches, the two have separate
+// shares, since the allocator is slow to give one of them what the other has freed.
+pub fn Plan.run_bytes(self, distance: Size) -> Int {
+  if distance < @layers_before_stretch { @held_bytes } else { @held_bytes - @stretch_bytes() }
+}
+
+pub fn Plan.stretch_bytes(self) -> Size { @held_bytes / 8 * 7 }
 
 // Returns how much of a new run each of its parts may hold in memory, when there's `room` for it.
 pub fn Plan.allowance(self, room: Int, parts: Int) -> Size { max(room, @small_run_bytes) / parts }

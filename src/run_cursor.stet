@@ -111,7 +111,6 @@ fn Cursor.go_to(edit self, number: Size) {
     // It reads further ahead each time, until a skip shows that this may be wasted.
     wanted = if number == @buffer_end() { 2 * @buffer.size / page.size } else { 1 }
     pages = min(wanted.clamp(1, @max_buffer_pages), @pieces[0].page_count - number)
-    @buffer.reserve_exact(@max_buffer_pages * page.size - @buffer.size)
     @buffer.truncate(pages * page.size)
     @buffer.grow_to(pages * page.size, 0)
     @pieces[0].open(@folder).read(number, edit @buffer)

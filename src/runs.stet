@@ -21,6 +21,17 @@ pub fn Run.count(self) -> Int { @pieces.sum(piece => piece.count) }
 
 pub fn Run.held_bytes(self) -> Int { @pieces.sum(piece => piece.held?.size else 0) }
 
+// A held piece takes a whole block, unless it has only one page.
+pub fn Run.memory_bytes(self) -> Int {
+  @pieces.sum(piece => if piece.held is none {
+    0
+  } else if piece.page_count == 1 {
+    page.size
+  } else {
+    block_size
+  })
+}
+
 pub fn Run.file_names(self) -> List<Text> {
   @pieces.filter_map(piece => if piece.held is none { piece.name } else { none })
 }

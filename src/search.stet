@@ -76,6 +76,7 @@ pub fn Search.advance<E>(
   distance = layers.distance
   if distance < @next_stretch { return @advance_one(edit layers, report) }
   @drop_survey()
+  if @room(layers) == 0 { @store(edit layers) }
   ending = @advance_many(edit layers, is_due, report)
   if ending is :no_room and layers.distance < distance + min_stretch_layers {
     @next_stretch = layers.distance + @plan.layers_before_stretch
@@ -91,11 +92,8 @@ fn Search.advance_many<E>(
   is_due: fn() -> Bool,
   report: fn([u64]) fails E,
 ) -> Ending {
-  // A stretch has more use for the memory than the old layers do, since it seldom reads them.
-  if @room(layers) < @plan.held_bytes / 2 { @store_older(edit layers) }
   older = layers.older_runs()
-  var stretch = Stretch.start(@folder, @table, @plan, layers.frontier, older, @room(layers))
-    else return :no_room
+  var stretch = Stretch.start(@folder, @table, @plan, layers.frontier, older) else return :no_room
 
   ending = stretch.run(is_due, report)
   if stretch.layers == 0 { return ending }
@@ -133,11 +131,11 @@ fn Search.advance_one<E>(edit self, edit layers: Layers, report: fn([u64]) fails
 // Moves the layers to files, apart from the small ones. A save removes every other run.
 pub fn Search.prepare_to_save(edit self, edit layers: Layers) {
   @drop_survey()
-  layers.frontier.store(@folder, @plan.small_run_bytes)
-  @store_older(edit layers)
+  @store(edit layers)
 }
 
-fn Search.store_older(self, edit layers: Layers) {
+fn Search.store(self, edit layers: Layers) {
+  layers.frontier.store(@folder, @plan.small_run_bytes)
   for edit older in layers.older { older.run.store(@folder, @plan.small_run_bytes) }
 }
 
@@ -150,7 +148,7 @@ fn Search.add_older(self, edit layers: Layers, take run: Run, distance: Size) {
   layers.older.push(OldLayers { run, newest: distance - 1 })
   layers.distance = distance
   discard(edit layers.older, distance, @undo_limit)
-  @compact(edit layers.older, @room(layers) / 4)
+  @compact(edit layers.older)
 }
 
 fn Search.survey_of(self, layers: Layers, parts: [Span]) -> Survey {
@@ -170,7 +168,7 @@ fn Search.survey_of(self, layers: Layers, parts: [Span]) -> Survey {
 fn Search.next_layer(self, layers: Layers, survey: Survey, parts: [Span]) -> (Run, Survey) {
   distance = layers.distance + 1
   older = layers.older_runs()
-  quarter = (@room(layers) - survey.held_bytes()) / 4
+  quarter = (@room(layers) - survey.memory_bytes()) / 4
   found = spans.map(parts, part => {
     var writer = @writer("layer-{distance}-{part}", @plan.allowance(3 * quarter, parts.size))
     var surveyor = @surveyor(distance, part)
@@ -217,7 +215,7 @@ fn discard(edit older: List<OldLayers>, frontier: Size, undo_limit: Size?) {
 
 // Merges the newest runs until each is less than half the size of the one before it. So however
 // many layers have to be kept, each new one is checked against a few dozen runs at most.
-fn Search.compact(self, edit older: List<OldLayers>, room: Int) {
+fn Search.compact(self, edit older: List<OldLayers>) {
   newest = older.last()?.newest else return
   var first = older.size - 1, count = older[first].run.count()
   while first > 0 and older[first - 1].run.count() <= 2 * count {
@@ -229,14 +227,16 @@ fn Search.compact(self, edit older: List<OldLayers>, room: Int) {
   var sources = List<Run>()
   for layers in take older.split_off(first) { sources.push(take layers.run) }
   older.push(OldLayers {
-    run: @merged("older-{newest}", sources, @split(sources[0], count), room),
+    run: @merged("older-{newest}", sources, @split(sources[0], count)),
     newest,
   })
 }
 
-fn Search.merged(self, label: Str, sources: [Run], parts: [Span], room: Int) -> Run {
+// A merged run may live long, and its blocks would keep the allocator from reusing those around
+// them. So it's only held if it's small.
+fn Search.merged(self, label: Str, sources: [Run], parts: [Span]) -> Run {
   found = spans.map(parts, part => {
-    var writer = @writer("{label}-{part}", @plan.allowance(room, parts.size))
+    var writer = @writer("{label}-{part}", @plan.allowance(0, parts.size))
     offset_mask = @table.layout.offset_mask
     merge.merge(@folder, sources, parts[part], offset_mask, @plan.buffer_bytes, edit writer)
     writer.finish()
@@ -247,10 +247,10 @@ fn Search.merged(self, label: Str, sources: [Run], parts: [Span], room: Int) -> 
   whole
 }
 
-// Returns how much of the memory for runs and stretches the layers and the survey leave free.
+// Returns how much of the memory for held runs the layers and the survey leave free.
 fn Search.room(self, layers: Layers) -> Size {
-  held = layers.frontier.held_bytes() + layers.older.sum(older => older.run.held_bytes())
-  max(@plan.held_bytes - held - (@survey?.held_bytes() else 0), 0)
+  held = layers.frontier.memory_bytes() + layers.older.sum(older => older.run.memory_bytes())
+  max(@plan.run_bytes(layers.distance) - held - (@survey?.memory_bytes() else 0), 0)
 }
 
 // Divides a job of this many cells, which are spread as the run's are.

@@ -4,6 +4,9 @@ import ./explorer { Explorer }
 import ./layout { Cell, max_window_cells }
 import ./move_table { MoveTable, Offset }
 
+// A window keeps the room for this many arrivals from one layer to the next.
+pub const kept_arrivals = 128
+
 pub type Bitmap = Box<[u64; max_window_cells]>
 
 // A window whose earlier layers are unpacked, in `seen`. That has the frontier too. Once the
@@ -50,6 +53,9 @@ pub fn Shard.new(table: MoveTable, max_exits: Size) -> Shard {
 }
 
 pub fn Shard.frontier_size(self) -> Size { @frontier.size }
+
+// Returns how many cells its two layers have room for.
+pub fn Shard.listed_cells(self) -> Int { @frontier.cells.size + @previous.cells.size }
 
 pub fn Shard.frontier_cells(self) -> [Cell] { @frontier.cells[..@frontier.size] }
 
@@ -122,7 +128,11 @@ pub simd fn Shard.advance(edit self, table: MoveTable) {
     count = @explorer.keep_legal(table, edit room[..reached])
     if count == 0 {
       resident.is_listed = false
-      if resident.unseen == 0 and resident.seen.take() is some(bitmap) { @spare.push(bitmap) }
+      if resident.unseen == 0 and resident.seen.take() is some(bitmap) {
+        @spare.push(bitmap)
+        resident.arrivals = []
+      }
+
       continue
     }
 
@@ -174,6 +184,7 @@ inline fn Scratch.expand(
     target_count += 1
   }
 
+  if resident.arrivals.size > kept_arrivals { resident.arrivals = [] }
   resident.arrivals.clear()
   table.small_moves.apply(edit nearby, cells.size)
   first = resident.first

@@ -12,11 +12,10 @@ import ./runs { Run, Writer }
 import ./shard { Bitmap, Resident, Shard }
 import ./window { Window }
 
-const bytes_per_bitmap = 8 * max_window_cells
-const bytes_per_window = 512
-
-// A cell takes 16 bytes in each of two layers, and a list may have twice the room that it uses.
-const bytes_per_cell = 64
+// A window's list of arrivals is counted with its bitmap.
+const bytes_per_bitmap = 8 * max_window_cells + bytes_per_cell * shard.kept_arrivals
+const bytes_per_window = 256
+const bytes_per_cell = 16
 
 // Reading the clock takes as long as a few cells do, so it's read once for this many.
 const cells_per_clock_reading = 1024
@@ -40,34 +39,34 @@ pub type Stretch {
 
 pub type Ending = no_room | paused | last_layer
 
-// Returns none if the frontier doesn't fit in `max_bytes`.
+// Returns none if the frontier doesn't fit in the plan's memory.
 pub fn Stretch.start(
   folder: Path,
   table: MoveTable,
   plan: Plan,
   frontier: Run,
   older: [read Run],
-  max_bytes: Size,
 ) -> Stretch? {
   from table, older
 
-  if frontier.count() > max_bytes / bytes_per_cell { return none }
+  // The frontier is listed twice, since it enters as though each of its cells were an exit.
+  most_cells = 2 * frontier.count()
+  if most_cells > plan.stretch_bytes() / bytes_per_cell { return none }
   var stretch = Stretch {
     folder,
     table,
     older,
-    free_bytes: max_bytes,
+    free_bytes: plan.stretch_bytes(),
     plan,
     window_size: u64(table.layout.possible.sum(members => members.count_ones())),
     shards: [Shard.new(table, plan.batch_cells)],
   }
 
-  // The frontier enters as though each of its cells were an exit.
   var cursor = Cursor.new(folder, frontier, 0, 16), cells = table.layout.room()
   while cursor.head() is some(head) {
     count = cursor.read_through(table.layout.last_key(head), edit cells)
     for cell in cells[..count] {
-      if not stretch.send(cell, frontier.count()) { return none }
+      if not stretch.send(cell, most_cells) { return none }
     }
   }
 
@@ -173,7 +172,12 @@ fn Stretch.send_exits(edit self, cells: Int) -> Bool {
   @spare_bytes(most_cells) >= 0
 }
 
-inline fn Stretch.spare_bytes(self, cells: Int) -> Int { @free_bytes - cells * bytes_per_cell }
+// Returns how much memory would be left if this many more cells were listed.
+inline fn Stretch.spare_bytes(self, more_cells: Int) -> Int {
+  var cells = more_cells
+  for shard in @shards { cells += shard.listed_cells() }
+  @free_bytes - cells * bytes_per_cell
+}
 
 // Passes a cell to its window. Returns false if there's no room for that beside `most_cells`.
 fn Stretch.send(edit self, cell: Cell, most_cells: Int) -> Bool {

@@ -18,7 +18,7 @@ pub fn Survey.add(edit self, take part: Survey) {
   @exits.append(take part.exits)
 }
 
-pub fn Survey.held_bytes(self) -> Int { @exits.sum(run => run.held_bytes()) }
+pub fn Survey.memory_bytes(self) -> Int { @exits.sum(run => run.memory_bytes()) }
 
 pub fn Survey.remove_files(self, folder: Path) {
   for run in @exits { run.remove_files(folder) }

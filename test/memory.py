@@ -1,12 +1,16 @@
 #!/usr/bin/env python3
-# Counts a puzzle whose positions would take 460 MB as words. Under each limit, the whole process
-# has to stay within it, and print the same answer.
+# Counts puzzles whose positions would take about 400 MB as words. Under each limit, the whole
+# process has to stay within it, and print the same answer.
 import os
 import subprocess
 import time
 
-with open("puzzle", "w") as puzzle:
-    puzzle.write("pegs A B C D E F\ndisks 10\nlink all\n")
+# The second has no interchangeable pegs, and the third has many layers, which are all kept.
+PUZZLES = [
+    ("pegs A B C D E F\ndisks 10\nlink all\n", 6**10),
+    ("pegs A B C D E F\ndisks 10\nlink all\nstart A 10..5\nstart B 4\nstart C 3\nstart D 2\nstart E 1\n", 6**10),
+    ("pegs A B C D E\ndisks 11\nlink A -> B -> C -> D -> E -> A\n", 5**11),
+]
 
 
 # A child's ru_maxrss starts from its parent's, so this reads the high-water mark as it runs.
@@ -15,7 +19,7 @@ def peak_kilobytes(process):
     while process.poll() is None:
         with open(f"/proc/{process.pid}/status") as status:
             peak = max([peak] + [int(line.split()[1]) for line in status if "VmHWM" in line])
-        time.sleep(0.05)
+        time.sleep(0.005)
     return peak
 
 
@@ -24,14 +28,21 @@ if not os.path.exists("/proc/self/status"):
         reason.write("it measures memory through /proc")
     raise SystemExit
 
-answers = set()
-for megabytes in [8, 32, 256]:
-    command = [os.environ["PROGRAM"], "puzzle", f"work-{megabytes}", "--memory", f"{megabytes}M"]
-    process = subprocess.Popen(command, stdout=subprocess.PIPE, text=True)
-    peak = peak_kilobytes(process)
-    assert process.returncode == 0
-    assert 0 < peak <= megabytes * 1024, f"it used {peak}K under a limit of {megabytes}M"
-    answers.add(process.stdout.read())
+for number, (text, total) in enumerate(PUZZLES):
+    with open("puzzle", "w") as puzzle:
+        puzzle.write(text)
 
-assert len(answers) == 1, answers
-assert ["total", str(6**10)] in [line.split() for line in answers.pop().splitlines()]
+    answers = set()
+    for megabytes in [8, 16, 32, 256]:
+        folder = f"work-{number}-{megabytes}"
+        command = [os.environ["PROGRAM"], "puzzle", folder, "--memory", f"{megabytes}M"]
+        with open("out", "w") as out:
+            process = subprocess.Popen(command, stdout=out)
+        peak = peak_kilobytes(process)
+        assert process.returncode == 0
+        assert 0 < peak <= megabytes * 1024, f"{folder} used {peak}K under a limit of {megabytes}M"
+        with open("out") as out:
+            answers.add(out.read())
+
+    assert len(answers) == 1, answers
+    assert ["total", str(total)] in [line.split() for line in answers.pop().splitlines()]
