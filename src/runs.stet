@@ -36,6 +36,14 @@ pub fn Run.file_names(self) -> List<Text> {
   @pieces.filter_map(piece => if piece.held is none { piece.name } else { none })
 }
 
+// Returns the pieces that have keys up to `last`, and keeps those that have larger ones.
+pub fn Run.take_through(edit self, last: u64) -> Run {
+  later = @pieces.split_off(@pieces.partition_point(piece => piece.last <= last))
+  var taken = replace(edit @pieces, later)
+  if @pieces.first() is some(piece) and piece.first <= last { taken.push(piece) }
+  Run { pieces: taken }
+}
+
 pub fn Run.remove_files(self, folder: Path) {
   for name in @file_names() { remove_file(folder, name) }
 }

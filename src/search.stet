@@ -119,7 +119,7 @@ fn Search.advance_one<E>(edit self, edit layers: Layers, report: fn([u64]) fails
   parts = @split(layers.frontier, layers.frontier.count())
   survey = @survey.take() else @survey_of(layers, parts)
   report([survey.positions])
-  (next, next_survey) = @next_layer(layers, survey, parts)
+  (next, next_survey) = @next_layer(edit layers, survey, parts)
   survey.remove_files(@folder)
   if next.pieces.is_empty() { return false }
   @survey = next_survey
@@ -165,11 +165,22 @@ fn Search.survey_of(self, layers: Layers, parts: [Span]) -> Survey {
 }
 
 // Each window of the new layer is surveyed as it's written, while it's still in the cache.
-fn Search.next_layer(self, layers: Layers, survey: Survey, parts: [Span]) -> (Run, Survey) {
+fn Search.next_layer(self, edit layers: Layers, survey: Survey, parts: [Span]) -> (Run, Survey) {
   distance = layers.distance + 1
-  older = layers.older_runs()
   quarter = (@room(layers) - survey.memory_bytes()) / 4
-  found = spans.map(parts, part => {
+
+  // This is the last use of the runs that are about to be discarded.
+  var expiring = List<Run>()
+  for edit older in layers.older {
+    if undo.may_discard(older.newest, distance, @undo_limit) {
+      expiring.push(replace(edit older.run, Run {}))
+    }
+  }
+
+  discard(edit layers.older, distance, @undo_limit)
+  found = spans.map_using_up(parts, expiring, (part, share) => {
+    var older = layers.older_runs()
+    for run in share { older.push(run) }
     var writer = @writer("layer-{distance}-{part}", @plan.allowance(3 * quarter, parts.size))
     var surveyor = @surveyor(distance, part)
     expand.each_new_window(

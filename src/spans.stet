@@ -46,3 +46,34 @@ pub inline fn map<T: Copy + Owned, E: Copy>(
   if spans.size == 1 { return [work(0)] }
   cores.map(List.filled_by(spans.size, i => i), work)
 }
+
+// The spans from number `next` on, and what's left of some runs for them.
+type Shares { spans: List<Span>, next: Size, runs: List<Run> }
+
+fn Shares.take_next(edit self) -> (Size, List<Run>)? {
+  last = (try @spans.get(@next)).last
+  var share = List<Run>()
+  for edit run in @runs { share.push(run.take_through(last)) }
+  @next += 1
+  (@next - 1, share)
+}
+
+// The same as `map`, but each call also gets the pieces of `runs` that its span needs. They're
+// freed as it ends, so the next can reuse their memory.
+pub inline fn map_using_up<T: Copy + Owned, E: Copy>(
+  spans: [Span],
+  take runs: List<Run>,
+  work: concurrent fn(Int, [Run]) -> T fails E,
+) -> List<T> {
+  if spans.size == 1 { return [work(0, runs)] }
+  (results, _) = cores.fold_stream(
+    Shares { spans, next: 0, runs },
+    (edit shares) => shares.take_next(),
+    :in_order,
+    List<T>(),
+    (take share) => work(share.0, share.1),
+    (edit results, take result) => results.push(result),
+  )
+
+  results
+}
