@@ -110,3 +110,11 @@ test "two commands on one folder take turns" with scenarios {
     check_concurrent("puzzle work", "puzzle work", busy: ["in use by another census"])
   })
 }
+
+// Its moves were once missed, where disk 5 is on disk 2, and so its census never ended.
+test "a large overhang with gaps" with scenarios {
+  with_puzzle("pegs A B C D E\ndisks 6\noverhang 3\nlink all\ngaps 1 3 4 5 6", () => {
+    expect run_command("puzzle work").stdout
+      .contains("      12             75\n   total          36075\n")
+  })
+}

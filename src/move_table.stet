@@ -105,10 +105,14 @@ fn MoveTable.of(rules: Rules, layout: Layout, symmetry: Symmetry) -> MoveTable? 
 // Groups a cell's bits by the small disks that are on a link's two pegs. It leaves out those where
 // one of these disks keeps any larger disk from using the link.
 fn link_groups(rules: Rules, layout: Layout, link: Link) -> List<u64> {
-  var groups = Map<Stacks, u64>()
+  var groups = Map<(Stacks, Bool), u64>()
   for bit in 0..layout.cell_size() {
-    stacks = open_stacks(rules, layout.small_part(bit), link, layout.shape.cell_disks) else continue
-    groups.get_or_insert(stacks, 0) |= u64(1) << bit
+    word = layout.small_part(bit)
+    stacks = open_stacks(rules, word, link, layout.shape.cell_disks) else continue
+
+    // A disk that a middle one may cover can still be too small for the large ones.
+    may_exit = open_stacks(rules, word, link, layout.shape.window_disks) is not none
+    groups.get_or_insert((stacks, may_exit), 0) |= u64(1) << bit
   }
 
   groups.values()
