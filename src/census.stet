@@ -5,10 +5,11 @@ import ./plan { Plan }
 import ./puzzle { Puzzle }
 import ./report { Report }
 import ./rules { Rules }
+import ./runs { Damaged }
 import ./search { Search }
 import ./tally { Mark, Tally }
 import ./upgrade
-import ./workspace { Workspace }
+import ./workspace { Workspace, checkpoint_name }
 
 // It saves after the first layer that ends at least `save_every` after the last save.
 pub fn take_census(puzzle: Puzzle, folder: Path, plan: Plan, save_every: Duration) {
@@ -27,7 +28,8 @@ pub fn take_census(puzzle: Puzzle, folder: Path, plan: Plan, save_every: Duratio
       cells = upgrade.to_cells(folder, search.table, plan, layers)
       checkpoint.stage = :in_cells(search.shape(), cells)
     }
-    :in_cells(_, _) | :finished(_) => {}
+    :in_cells(saved, _) => if saved != search.shape() { fail Damaged { name: checkpoint_name } }
+    :finished(_) => {}
   }
 
   var saved_at = Clock.monotonic()

@@ -5,7 +5,7 @@ import io
 import ./checkpoint { Checkpoint }
 import ./runs { Damaged }
 
-const checkpoint_name = "checkpoint"
+pub const checkpoint_name = "checkpoint"
 
 pub table WrongFolder | reason: Str {
   in_use              | "is in use by another census"

@@ -2,11 +2,16 @@
 # Kills the built program again and again, under changing limits, and damages its files.
 set -e
 
-# Waits for a new checkpoint whose frontier, which it names first, is large enough to be in a file.
+# Whether the checkpoint's frontier, which it names first, is large enough to be in a file.
+frontier_has_file() {
+  grep -aos 'layer-[0-9]*-[0-9]*\.census' work/checkpoint > now || true
+  [ -f "work/$(head -n 1 now)" ]
+}
+
+# Waits for a new checkpoint with such a frontier.
 wait_for_progress() {
   while kill -0 "$pid" 2> /dev/null; do
-    grep -aos 'layer-[0-9]*-[0-9]*\.census' work/checkpoint > now || true
-    if [ -f "work/$(head -n 1 now)" ] && ! cmp -s now seen; then
+    if frontier_has_file && ! cmp -s now seen; then
       mv now seen
       return
     fi
@@ -14,18 +19,19 @@ wait_for_progress() {
   done
 }
 
+# Takes a puzzle, and how often to save.
 check() {
   rm -rf work whole damaged
   printf "$1" > puzzle
   "$PROGRAM" puzzle whole > expected
   : > seen
   for memory in 8M 64M 20M 1G 8M 32M; do
-    "$PROGRAM" puzzle work --memory "$memory" --save-every 0s > /dev/null &
+    "$PROGRAM" puzzle work --memory "$memory" --save-every "$2" > /dev/null &
     pid=$!
     wait_for_progress
     kill -9 "$pid" 2> /dev/null || true
     wait "$pid" 2> /dev/null || true
-    [ -d damaged ] || cp -R work damaged
+    if [ ! -d damaged ] && frontier_has_file; then cp -R work damaged; fi
   done
 
   "$PROGRAM" puzzle work > out
@@ -42,5 +48,6 @@ check() {
   head -n "$(wc -l < out)" expected | cmp - out
 }
 
-check 'pegs A B C D E\ndisks 11\nlink all\n'
-check 'pegs A B C D E F\ndisks 10\nlink A -> B -> C -> D -> E -> F -> A -> C -> E -> A -> D\n'
+check 'pegs A B C D E\ndisks 14\nlink all\n' 0s
+check 'pegs A B C D E F\ndisks 10\nlink A -> B -> C -> D -> E -> F -> A -> C -> E -> A -> D\n' 0s
+check 'pegs A B C D\ndisks 14\nlink A -> B -> C -> D -> A\n' 10ms
