@@ -1,6 +1,5 @@
 // Answers a MoveTable's questions about the large disks, for one window after another. It tries
 // each question on just one of the positions that ask it.
-import hint
 import ./bit_moves
 import ./layout { Cell }
 import ./move_table { MoveTable }
@@ -42,7 +41,6 @@ pub inline fn Explorer.add_exits(edit self, table: MoveTable, cells: [Cell], edi
 }
 
 fn Explorer.ask_about_exits(edit self, table: MoveTable, cell: Cell) {
-  hint.no_inline()
   questions = table.exits.of_cell(table.layout.offset(cell.key))
   if questions.size <= few_questions {
     for question in questions { @ask(question, cell) }

@@ -50,8 +50,8 @@ pub data Plan {
 pub fn Plan.new(memory: Memory, cores: Int) -> Plan {
   require cores >= 1
 
-  tested claim result.workers <= cores
-  tested claim process_bytes + result.held_bytes + result.workers * (
+  claim result.workers <= cores
+  claim process_bytes + result.held_bytes + result.workers * (
     worker_bytes + bytes_per_batch_cell * result.batch_cells + buffer_overhead * result.buffer_bytes
   ) <= memory
 
