@@ -5,7 +5,11 @@
   those beneath it (`overhang`), which differences in size may touch (`gaps`), and which disks a peg
   holds (`holds`). No two disks have the same size.
 - **How finely does it resume?** From the last layer that it saved. Work inside a layer is done again.
-- **Which farthest position?** The one that packs into the smallest word, so it's always the same one.
+- **Which farthest position?** The one that packs into the smallest word by `pack_covers`, so it's always
+  the same one.
+- **Must layers be in files even if they'd fit in memory?** No. They go to sorted files when they outgrow
+  the limit, and at each save. A census that fits, and ends before its first save, writes none. Thin layers
+  are checked against an unpacked copy of the earlier ones, and are only sorted when that's written back.
 
 ## Rules that must always hold
 1. Every position that I can reach is counted once, at its shortest distance, and no other is counted.
@@ -29,4 +33,8 @@
   a hundred pegs or more.
 - A list of `gaps` or `holds` may name sizes up to 64 that the puzzle doesn't have, so that `disks` can be
   changed by itself. An overhang that reaches past the largest disk lets disks stack in any order.
-- More than about 50M for each core isn't used, since larger batches are no faster.
+- Memory beyond about 2G isn't used.
+- While layers are very thin, the clock is read once for a thousand or so cells, so a save can come that
+  much after it's due. With `--save-every 0s`, every layer is still saved.
+- A folder that the first version began is converted when it's resumed. That version can't resume one that
+  this version has saved, until it's finished.

@@ -2,7 +2,7 @@
 
 Counts the positions of a disk-stacking puzzle at each distance from its start, and shows a farthest
 one. The search keeps its layers in sorted files, so the puzzle can be far larger than memory: the
-4,294,967,296 positions of four pegs and 16 disks take about a minute on four cores, in 64 MB.
+274,877,906,944 positions of four pegs and 19 disks take a minute or two on four cores, in 64 MB.
 
     stet build
     tmp/main puzzles/hanoi.txt tmp/hanoi
@@ -58,32 +58,55 @@ A position has to fit in 64 bits. Each disk takes enough bits to number the pegs
 the overhang. So 3 or 4 pegs allow 32 disks, or 21 with an overhang of 1, and 5 to 8 pegs allow 21.
 
 ## How it works
-1. Each core takes a span of the frontier, finds its moves in batches, and radix sorts each batch into
-   a run (src/moves.stet, src/batches.stet, src/radix.stet).
-2. The runs are merged, leaving out duplicates and the positions of earlier layers (src/merge.stet).
-   Runs store the differences between words, in pages with checksums (src/page.stet). One of up to
-   16 KB stays in memory, and is saved inside the checkpoint.
-3. If the rules show that any move can be undone in k moves, no move leads more than k layers back, so
+1. Positions that differ only in their smallest disks share a *cell*, with a bit for each of up to 64.
+   Up to 4,096 cells that have the same large disks make a *window* (src/layout.stet). Tables make each
+   move in all of a cell's positions at once (src/move_table.stet).
+2. If some pegs start empty and have the same rules, windows that differ only by swapping them are
+   searched once, and counted as many times as they occur (src/symmetry.stet).
+3. Each core takes a span of the frontier. The few moves that leave their window are radix sorted in
+   batches (src/survey.stet, src/radix.stet). The rest need only the sort's last step, which is a bitmap.
+   The two are merged, leaving out duplicates and the positions of earlier layers (src/expand.stet).
+4. A layer is a sorted run, which stores the differences between its cells' keys (src/page.stet). It's held
+   in memory while the limit has room. Otherwise, and at each save, it goes to files, in pages with
+   checksums. One of up to 16 KB is saved inside the checkpoint.
+5. After 200 layers, if the frontier's windows fit in memory, their part of the earlier layers is read
+   once and kept unpacked (src/stretch.stet). It's written back as one run when memory fills, or to save.
+6. If the rules show that any move can be undone in k moves, no move leads more than k layers back, so
    older layers are discarded (src/undo.stet). With two-way links k is 1. If the rules show no such k,
    as on a one-way ring under Hanoi's rule, every layer is kept, which takes more disk and time.
+
+These were timed on four cores, with `--memory 64M`:
+
+| Puzzle | Positions | Layers | Time | Memory |
+|-|-|-|-|-|
+| 4 pegs, all links, 15 disks | 1,073,741,824 | 131 | 0.17 s | 24 MB |
+| 5 pegs, all links, 12 disks | 244,140,625 | 48 | 0.06 s | 15 MB |
+| 4 pegs, all links, 12 disks, overhang 1 | 137,056,256 | 51 | 0.12 s | 17 MB |
+| One-way ring of 4 pegs, 13 disks | 67,108,864 | 5,712 | 0.12 s | 6 MB |
+| One-way ring of 3 pegs, 13 disks | 1,594,323 | 508,992 | 0.06 s | 3 MB |
+
+Cells help least with dozens of pegs, where they hold few positions. A long census whose windows don't fit
+in memory, as in step 5, can be 30 times as slow as one whose windows do.
 
 ## What's proved, and what's tested
 Proved:
 - Given k, a move that can be undone in k moves never lands in a layer that's discarded. With no k,
-  nothing is discarded. Working out k from the rules is only tested.
+  nothing is discarded. Working out k from the rules, and which layers each run has, is only tested.
 - A save syncs before it replaces the checkpoint, and clears out old runs only after that. Clearing out
   never removes a file that the last save listed, or one whose name doesn't end in `.census`. That the
   right files are listed and synced is only tested.
-- The sizes planned for all the cores' buffers add up to no more than the limit. What the process really
-  uses is only measured, by test/memory.py.
+- The sizes planned for all the cores' buffers, and for what's held in memory, add up to no more than the
+  limit. What the process really uses is only measured, by test/memory.py.
 
 Tested:
-- Each position is counted once, at its shortest distance, whatever the memory limit. Every layer of
-  random small puzzles is compared with a plain search (src/model.tests), with batches as small as one
-  word. So are the packing and the moves. The sort, the pages and the merge are compared with lists and
-  sets. test/run.sh and slow/sixteen_disks.sh check published results for four pegs.
+- Each position is counted once, at its shortest distance, whatever the memory limit. The layers of
+  random small puzzles are compared with a plain search (src/model.tests), with batches as small as one
+  cell, and windows of every small size. So are the packing, the moves and the swapping of pegs. The sort,
+  the pages and the merge are compared with lists and maps. test/run.sh and slow/nineteen_disks.sh check
+  published results for four pegs.
 - It resumes to the same output after a simulated kill, power cut or disk fault at any file operation
-  (src/census.tests), and after real kills (test/resume.sh).
+  (src/census.tests), after real kills (test/resume.sh), and from the folders of its first version
+  (test/old_folders.sh, src/upgrade.tests).
 
-Checked as it runs: the checksum of every page, checkpoint and list of counts that's read, and any index
-or sum that the compiler hasn't proved safe.
+Checked as it runs: the checksum of every page, checkpoint and list of counts that's read from a file, and
+any index or sum that the compiler hasn't proved safe.
