@@ -1,9 +1,10 @@
+import random
 import ./layout { Shape }
 import ./model
 import ./puzzle { Position, Puzzle }
 import ./puzzle_file
 import ./rules { Rules }
-import ./sample_puzzles { AnyShape, Wide }
+import ./sample_puzzles { AnyShape, Wide, any_position, large_puzzle }
 import ./sample_runs { joined }
 
 fn leading_words(table: MoveTable, positions: [Position]) -> List<u64> {
@@ -68,6 +69,15 @@ test "every position of a small puzzle has the model's moves" (seed: u64, shape:
   layers = model.layers(puzzle)
   expect_the_models_moves(puzzle, shape.limit(), layers)
   expect_each_ones_moves(puzzle, shape.limit(), layers.flatten())
+}
+
+test "so do the positions of a large puzzle, near its start or not" (seed: u64, shape: AnyShape) {
+  puzzle = large_puzzle(seed)
+  expect_the_models_moves(puzzle, shape.limit(), model.first_layers(puzzle, 300))
+
+  var rng = random.new(seed)
+  positions = List.filled_by(300, _ => any_position(puzzle, puzzle.pegs.size, edit rng))
+  expect_each_ones_moves(puzzle, shape.limit(), positions)
 }
 
 test "positions that fill the word have the model's moves" (

@@ -3,7 +3,7 @@
 import random
 import ./puzzle { Link, Peg, Position, Puzzle }
 
-fn is_legal(puzzle: Puzzle, peg: Int, stack: [Int]) -> Bool {
+pub fn is_legal(puzzle: Puzzle, peg: Int, stack: [Int]) -> Bool {
   for height, disk in stack {
     if not puzzle.pegs[peg].holds.has(disk) { return false }
     if stack[..height].any(below => disk > below + puzzle.overhang) { return false }
@@ -26,10 +26,13 @@ pub fn successors(puzzle: Puzzle, position: Position) -> List<Position> {
 }
 
 // Returns the positions at each distance from the start.
-pub fn layers(puzzle: Puzzle) -> List<List<Position>> {
+pub fn layers(puzzle: Puzzle) -> List<List<Position>> { first_layers(puzzle, Int.max_value()) }
+
+// The same, but it leaves out the layer that brings the total above `max_positions`, and the rest.
+pub fn first_layers(puzzle: Puzzle, max_positions: Int) -> List<List<Position>> {
   var seen = Set.of([puzzle.start]), all = List<List<Position>>()
   var layer: List<Position> = [puzzle.start]
-  while not layer.is_empty() {
+  while not layer.is_empty() and seen.size <= max_positions {
     var next = List<Position>()
     for position in layer {
       for successor in successors(puzzle, position) {

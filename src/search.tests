@@ -3,6 +3,7 @@ import ./farthest
 import ./model
 import ./puzzle_file
 import ./sample_plans { TinyPlan }
+import ./sample_puzzles { large_puzzle }
 import ./sample_runs { cells_in, joined }
 
 with Fs, Disk, FileInfo, FileControl = FakeDisk.new()
@@ -44,6 +45,19 @@ test "each layer is the model's, under any plan" (seed: u64, tiny: TinyPlan, is_
 test "so is each layer of a stretch that has plenty of room" (seed: u64, tiny: TinyPlan) {
   roomy = Plan { ..tiny.plan(), held_bytes: 16 << 20, batch_cells: 1 << 16 }
   _ = expect_the_models_layers(model.random_puzzle(seed), roomy)
+}
+
+test "a large puzzle's first counts are the model's" (seed: u64, tiny: TinyPlan) {
+  puzzle = large_puzzle(seed)
+  expected = model.first_layers(puzzle, 600).map(positions => u64(positions.size))
+  plan = tiny.plan()
+  var search = Search.new(puzzle, Rules.new(puzzle), plan.shape, ".", plan)
+  var layers = search.first_layer(), counts = List<u64>()
+  while counts.size < expected.size {
+    if not search.advance(edit layers, () => true, more => counts.extend(more)) { break }
+  }
+
+  expect counts == expected
 }
 
 test "stretches that run out of room go on from each other's runs" (tiny: TinyPlan) {
