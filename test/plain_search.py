@@ -1,0 +1,108 @@
+#!/usr/bin/env python3
+# Compares the built program's counts with a plain search that shares nothing with it, on drawn
+# puzzles of up to 21 disks. So it tries the real sizes of cells and windows, and the vector code.
+# A puzzle that's too large for the plain search is compared as far as that gets.
+#
+# To look further, give it a range of seeds: PROGRAM=tmp/main test/plain_search.py 1000 5000
+import os
+import random
+import subprocess
+import sys
+import tempfile
+from collections import namedtuple
+from contextlib import closing
+from itertools import islice
+
+MAX_POSITIONS = 5000
+
+Puzzle = namedtuple("Puzzle", "disks links overhang gaps holds start")
+
+
+def may_go_on(puzzle, disk, peg, stack):
+    return disk in puzzle.holds[peg] and (
+        not stack or (disk <= min(stack) + puzzle.overhang and abs(disk - stack[-1]) in puzzle.gaps)
+    )
+
+
+# Returns the first counts, and whether those are all of them.
+def plain_counts(puzzle):
+    seen, layer, counts = set(), {puzzle.start}, []
+    while layer and len(seen) < MAX_POSITIONS:
+        counts.append(len(layer))
+        seen |= layer
+        reached = set()
+        for position in layer:
+            for source, target in puzzle.links:
+                if position[source] and may_go_on(puzzle, position[source][-1], target, position[target]):
+                    stacks = list(position)
+                    stacks[source] = position[source][:-1]
+                    stacks[target] = position[target] + position[source][-1:]
+                    reached.add(tuple(stacks))
+        layer = reached - seen
+    return counts, not layer
+
+
+def draw_links(rng, pegs):
+    pairs = [(a, b) for a in range(pegs) for b in range(pegs) if a != b]
+    ring = {(a, (a + 1) % pegs) for a in range(pegs)}
+    some = set(rng.sample(pairs, pegs))
+    star = {pair for pair in pairs if 0 in pair}
+    return sorted(rng.choice([pairs, pairs, ring, ring | some, some | {(b, a) for a, b in some}, star]))
+
+
+def draw_puzzle(rng):
+    pegs = rng.choice([3, 3, 4, 4, 4, 5, 5, 6, 9])
+    overhang = rng.choice([0, 0, 1, 2, 2, 3, 3, 4])
+    most_disks = min(64 // ((pegs - 1).bit_length() + overhang.bit_length()), 21)
+    disks = rng.randint(5, rng.choice([8, most_disks]))
+    sizes = range(1, disks + 1)
+
+    def most_sizes(chance):
+        return set(rng.sample(sizes, disks * 3 // 4) if rng.random() < chance else sizes)
+
+    # The small disks are kept out of the large ones' way. Any rule that the start breaks is loosened.
+    gaps, holds = most_sizes(0.4), [most_sizes(0.15) for _ in range(pegs)]
+    start, used_pegs, small_disks = [()] * pegs, rng.randint(1, pegs), rng.randrange(disks)
+    for disk in sorted(sizes, key=lambda size: -size - rng.random() * (overhang + 1)):
+        peg = 0 if disk <= small_disks else rng.randrange(used_pegs)
+        holds[peg].add(disk)
+        gaps.update(abs(disk - top) for top in start[peg][-1:])
+        start[peg] += (disk,)
+    return Puzzle(disks, draw_links(rng, pegs), overhang, gaps, holds, tuple(start))
+
+
+def describe(puzzle):
+    def words(items):
+        return " ".join(map(str, items))
+
+    lines = [f"pegs {words(range(len(puzzle.start)))}", f"disks {puzzle.disks}"]
+    lines += [f"overhang {puzzle.overhang}", f"gaps {words(puzzle.gaps)}"]
+    lines += [f"link {source} -> {target}" for source, target in puzzle.links]
+    lines += [f"peg {peg} holds {words(sizes)}" for peg, sizes in enumerate(puzzle.holds)]
+    lines += [f"start {peg} {words(stack)}" for peg, stack in enumerate(puzzle.start) if stack]
+    return "\n".join(lines) + "\n"
+
+
+# Yields each count as it's printed, and then "total".
+def program_counts(puzzle, memory):
+    with tempfile.TemporaryDirectory(dir=".") as folder:
+        with open(f"{folder}/puzzle", "w") as file:
+            file.write(describe(puzzle))
+        command = [os.environ["PROGRAM"], f"{folder}/puzzle", f"{folder}/work", "--memory", memory]
+        with subprocess.Popen(command, stdout=subprocess.PIPE, text=True) as process:
+            try:
+                for line in islice(process.stdout, 1, None):
+                    distance, count = line.split()
+                    yield distance if distance == "total" else int(count)
+            finally:
+                process.kill()
+
+
+for seed in range(*map(int, sys.argv[1:] or [100])):
+    rng = random.Random(seed)
+    puzzle, memory = draw_puzzle(rng), rng.choice(["8M", "64M"])
+    counts, is_whole = plain_counts(puzzle)
+    expected = counts + ["total"] * is_whole
+    with closing(program_counts(puzzle, memory)) as printed:
+        found = list(islice(printed, len(expected)))
+    assert found == expected, f"seed {seed}, {memory}:\n{describe(puzzle)}{found}\n{expected}"
