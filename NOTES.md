@@ -38,3 +38,5 @@
   much after it's due. With `--save-every 0s`, every layer is still saved.
 - A folder that the first version began is converted when it's resumed. That version can't resume one that
   this version has saved, until it's finished.
+- A run file from any other census is reported as damaged, even if it has the same puzzle. Files that were
+  written before they had stamps still resume, and are told apart only by their names.

@@ -1,13 +1,15 @@
 // Stops a census in every way that the simulated machine can, and resumes it under another plan.
 import io
+import sim
 import server/scenarios { CommandResult, run_command }
 import ./model
 import ./puzzle_file
 import ./sample_plans { TinyPlan }
 
-// One has layers to discard, and the other has old layers to merge.
+// With two-way links there are layers to discard, and otherwise old layers to merge.
 table Example | text: Str {
   two_way     | "pegs A B C\ndisks 2\nlink all"
+  in_a_line   | "pegs A B C\ndisks 2\nlink A <-> B <-> C"
   one_way     | "pegs A B C\ndisks 2\nlink A -> B -> C -> A\nlink B -> A"
 }
 
@@ -62,14 +64,44 @@ fn expected_output(example: Example) -> Text {
   output + puzzle.describe(farthest).join("\n") + "\n"
 }
 
-fn work_files() -> List<Text> {
-  scenarios.main_host()
-    .edit_disk(disk => disk.files.keys().filter(name => name.starts_with("work/")))
+// The contents of each file, by its path.
+type Files = Map<Text, List<u8>>
+
+fn work_files() -> Files {
+  var files = scenarios.main_host().edit_disk(disk => copy disk.files)
+  files.retain((path, _) => path.starts_with("work/"))
+  files
+}
+
+fn replace_work_files(files: Files) {
+  scenarios.main_host().edit_disk(disk => {
+    disk.files.retain((path, _) => not path.starts_with("work/"))
+    for path, contents in files { disk.files[path] = contents }
+  })
+}
+
+// Returns what a kill would leave soon after the save at distance 2.
+fn unfinished_files(example: Example) -> Files {
+  for operation in 1..10_000 by 20 {
+    replace_work_files(Files())
+    (_, paused) = sim.pause_at_file_operation(
+      operation,
+      1m,
+      () => run_command("{example.name} files"),
+      _ => work_files(),
+    )
+
+    files = paused else break
+    saved = Checkpoint.decode(files.get("work/checkpoint") else continue) else continue
+    if saved.stage is :in_cells(_, layers) and layers.distance == 2 { return files }
+  }
+
+  panic("it saves every layer")
 }
 
 test "whatever stops it, it resumes to the same answer" with scenarios {
   set_time_limit(300s)
-  example = each(Example.all)
+  example = each(Example.two_way, :one_way)
   (first, second) =
     each(("files", "held"), ("held", "files"), ("seldom", "files"), ("stretches", "files"))
   expected = expected_output(example)
@@ -79,6 +111,42 @@ test "whatever stops it, it resumes to the same answer" with scenarios {
     expect stopped.exit_code != 0 or stopped.stdout == expected
 
     expect run_command("{example.name} {second}") == CommandResult { stdout: expected }
-    expect work_files().sorted() == ["work/checkpoint", "work/counts"]
+    expect work_files().keys().sorted() == ["work/checkpoint", "work/counts"]
+  })
+}
+
+type Harm = changed | cut_short | emptied | removed | from_another_puzzle
+
+test "harm to a file of an unfinished census never gives a wrong count" with scenarios {
+  expected = expected_output(:two_way)
+  scenarios.run(program, autostart: false, () => {
+    others = unfinished_files(:in_a_line)
+    whole = unfinished_files(:two_way)
+    for harm in Harm.all {
+      var refusals = 0
+      for path, contents in whole {
+        var files = copy whole
+        match harm {
+          :changed => if not contents.is_empty() { files[path][contents.size / 100] ^= 1 }
+          :cut_short => files[path].truncate(contents.size / 2)
+          :emptied => files[path].clear()
+          :removed => _ = files.swap_remove(path)
+          :from_another_puzzle => files[path] = others.get(path) else continue
+        }
+
+        // It may finish, since some files are left from work that wasn't saved.
+        replace_work_files(files)
+        resumed = run_command("two_way held")
+        if resumed.exit_code == 0 {
+          expect resumed.stdout == expected
+        } else {
+          expect resumed.exit_code == 1 and expected.starts_with(resumed.stdout)
+          refusals += 1
+        }
+      }
+
+      // Those are the checkpoint, the counts, the frontier and the layer before it.
+      expect refusals == 4
+    }
   })
 }

@@ -10,7 +10,15 @@ pub data Run { pieces: List<Piece> = [] }
 
 // A piece is in the file `name`, unless there's room for its pages to be `held` here. Consecutive
 // held pieces may share a name. It has `count` cells, with keys from `first` through `last`.
-pub data Piece { name: Text, count: Size, first: u64, last: u64, page_count: Size, held: List<u8>? }
+pub data Piece {
+  name: Text,
+  count: Size,
+  first: u64,
+  last: u64,
+  page_count: Size,
+  held: List<u8>?,
+  stamp: u32 = 0,  // drawn for each file, since every census gives its files the same names
+}
 
 // A file doesn't have what was written to it.
 pub data Damaged { name: Text }
@@ -53,7 +61,7 @@ pub fn is_run_file(name: Str) -> Bool { name.ends_with(file_suffix) }
 // If a power failure brings the file back, it's removed again when the census resumes.
 pub fn remove_file(folder: Path, name: Str) { io.remove("{folder}/{name}", durable: false) }
 
-fn page_salt(name: Str, number: Int) -> u32 { crc.crc32(0, name) +% u32.wrap(number) }
+fn Piece.page_salt(self, number: Int) -> u32 { crc.crc32(0, @name) +% @stamp +% u32.wrap(number) }
 
 // Reads a piece's pages. Its file is open for as long as this lives.
 pub type PieceReader { piece: read Piece, file: io.File? }
@@ -70,7 +78,7 @@ pub fn PieceReader.read(self, first: Size, edit pages: [u8]) {
   some(file) = @file else return
   if file.read_at(at, edit pages) < pages.size { fail Damaged { name: @piece.name } }
   for i in 0..pages.size / page.size {
-    if not page.is_intact(pages.chunk(i, page.size), page_salt(@piece.name, first + i)) {
+    if not page.is_intact(pages.chunk(i, page.size), @piece.page_salt(first + i)) {
       fail Damaged { name: @piece.name }
     }
   }
@@ -175,12 +183,13 @@ fn write_out(file: io.File, take pieces: List<Piece>) -> Piece {
     last: 0,
     page_count: 0,
     held: none,
+    stamp: if pieces[0].held is none { pieces[0].stamp } else { u32(Random.below(1 << 32)) },
   }
 
   for edit piece in pieces {
     if edit piece.held is some(pages) {
       for i in 0..piece.page_count {
-        page.seal(edit pages.chunk(i, page.size), page_salt(whole.name, whole.page_count + i))
+        page.seal(edit pages.chunk(i, page.size), whole.page_salt(whole.page_count + i))
       }
 
       file.write_at(whole.page_count * page.size, pages)

@@ -68,3 +68,13 @@ test "a file that's cut short, reordered or swapped for another is noticed" {
 
   expect cells_of(run.pieces[0]) fails Damaged { name: "a.census" }
 }
+
+test "so is another census's file of the same name" {
+  cells = far_apart(100)
+  _ = written("a", cells[1..], 0)
+  other = io.read("a.census")
+  io.remove("a.census")
+  run = written("a", cells, 0)
+  io.save("a.census", other)
+  expect cells_of(run.pieces[0]) fails Damaged { name: "a.census" }
+}
