@@ -2,15 +2,24 @@
 import io
 import sim
 import server/scenarios { CommandResult, run_command }
+import ./checkpoint { Stage }
+import ./layout { Layout }
 import ./model
+import ./puzzle { Position }
 import ./puzzle_file
+import ./runs { Run, Writer }
 import ./sample_plans { TinyPlan }
+import ./sample_runs { joined, old_run }
+import ./search { Layers, OldLayers }
+import ./undo
 
-// With two-way links there are layers to discard, and otherwise old layers to merge.
+// With two-way links there are layers to discard, and otherwise old layers to merge. A move of the
+// last takes two to undo, so it has both.
 table Example | text: Str {
   two_way     | "pegs A B C\ndisks 2\nlink all"
   in_a_line   | "pegs A B C\ndisks 2\nlink A <-> B <-> C"
   one_way     | "pegs A B C\ndisks 2\nlink A -> B -> C -> A\nlink B -> A"
+  detour      | "pegs A B C\ndisks 2\nlink A -> B -> C -> A\noverhang 1"
 }
 
 fn Example.puzzle(self) -> Puzzle {
@@ -34,12 +43,72 @@ fn program() -> u8 {
     tiny = TinyPlan { ..tiny, batch_cells: 8, held_kilobytes: 200, shape: :small(1, 0) }
   }
 
+  if style == "parallel" {
+    tiny = TinyPlan { ..tiny, batch_cells: 8, is_parallel: true }
+  }
+
   puzzle = example.puzzle()
-  take_census(puzzle, "work", tiny.plan(), if style == "seldom" { 1h } else { 0s }) catch e {
+  {
+    match style {
+      "leave_words" => leave_census(puzzle, in_words(puzzle))
+      "leave_pieces" => leave_census(puzzle, in_pieces(puzzle, tiny.plan()))
+      else => take_census(puzzle, "work", tiny.plan(), if style == "seldom" { 1h } else { 0s })
+    }
+  } catch e {
     return io.report(1, "{e}")
   }
 
   0
+}
+
+// The distance at which `leave_census` leaves one.
+const halfway = 2
+
+fn leave_census(puzzle: Puzzle, take stage: Stage) {
+  var (workspace, checkpoint) =
+    Workspace.open("work", Checkpoint { puzzle, counts: Mark {}, stage: :starting })
+  var tally = Tally.open("work", Mark {}, _ => {})
+  tally.add(model.layers(puzzle)[..halfway].map(layer => u64(layer.size)))
+  if edit stage is :in_words(layers) | :in_cells(_, layers) {
+    layers.frontier.store("work", 0)
+    for edit older in layers.older { older.run.store("work", 0) }
+  }
+
+  workspace.save(Checkpoint { ..checkpoint, counts: tally.sync(), stage })
+}
+
+// Makes a run of each of the model's layers.
+fn halfway_layers<E>(puzzle: Puzzle, run_of: fn(Str, [Position]) -> Run fails E) -> Layers {
+  positions = model.layers(puzzle)
+  var older = List<OldLayers>()
+  for newest in 0..halfway {
+    older.push(OldLayers { run: run_of("left-{newest}", positions[newest]), newest })
+  }
+
+  Layers { distance: halfway, frontier: run_of("left-{halfway}", positions[halfway]), older }
+}
+
+fn in_words(puzzle: Puzzle) -> Stage {
+  rules = Rules.new(puzzle)
+  :in_words(halfway_layers(puzzle, (label, positions) => old_run(label, rules, positions)))
+}
+
+// A layer is only divided among workers if it has several pages, so each cell gets its own.
+fn in_pieces(puzzle: Puzzle, plan: Plan) -> Stage {
+  rules = Rules.new(puzzle)
+  cell_layout = Layout.new(rules, plan.shape)
+  :in_cells(cell_layout.shape, halfway_layers(puzzle, (label, positions) => {
+    var run = Run {}
+    for cell in joined(
+      positions.map(position => cell_layout.cell_of(rules.packing.pack(position)))
+    ) {
+      var writer = Writer.new("work", "{label}-{cell.key}", 1, 1 << 20)
+      writer.add_all([cell])
+      run.pieces.append(writer.finish().pieces)
+    }
+
+    run
+  }))
 }
 
 // Works out the whole output from the model.
@@ -80,7 +149,7 @@ fn replace_work_files(files: Files) {
   })
 }
 
-// Returns what a kill would leave soon after the save at distance 2.
+// Returns the files of the save that a real run makes halfway.
 fn unfinished_files(example: Example) -> Files {
   for operation in 1..10_000 by 20 {
     replace_work_files(Files())
@@ -91,12 +160,30 @@ fn unfinished_files(example: Example) -> Files {
       _ => work_files(),
     )
 
-    files = paused else break
+    var files = paused else break
     saved = Checkpoint.decode(files.get("work/checkpoint") else continue) else continue
-    if saved.stage is :in_cells(_, layers) and layers.distance == 2 { return files }
+    if saved.stage is :in_cells(_, layers) and layers.distance == halfway {
+      names = layers.file_names()
+      files.retain((path, _) => {
+        path is "work/checkpoint" | "work/counts" or names.has(path.trim_prefix("work/"))
+      })
+
+      return files
+    }
   }
 
   panic("it saves every layer")
+}
+
+// Runs a command in the style `first` while things go wrong, and then one in the style `second`.
+fn expect_to_resume(example: Example, first: Str, second: Str) {
+  expected = expected_output(example)
+  stopped = simulate(() => run_command("{example.name} {first}"))
+  expect expected.starts_with(stopped.stdout)
+  expect stopped.exit_code != 0 or stopped.stdout == expected
+
+  expect run_command("{example.name} {second}") == CommandResult { stdout: expected }
+  expect work_files().keys().sorted() == ["work/checkpoint", "work/counts"]
 }
 
 test "whatever stops it, it resumes to the same answer" with scenarios {
@@ -104,49 +191,55 @@ test "whatever stops it, it resumes to the same answer" with scenarios {
   example = each(Example.two_way, :one_way)
   (first, second) =
     each(("files", "held"), ("held", "files"), ("seldom", "files"), ("stretches", "files"))
-  expected = expected_output(example)
-  scenarios.run(program, autostart: false, () => {
-    stopped = simulate(() => run_command("{example.name} {first}"))
-    expect expected.starts_with(stopped.stdout)
-    expect stopped.exit_code != 0 or stopped.stdout == expected
+  scenarios.run(program, autostart: false, () => expect_to_resume(example, first, second))
+}
 
-    expect run_command("{example.name} {second}") == CommandResult { stdout: expected }
-    expect work_files().keys().sorted() == ["work/checkpoint", "work/counts"]
+test "so does a census that keeps two old layers" with scenarios {
+  set_time_limit(300s)
+  expect undo.undo_limit(Example.detour.puzzle()) == 2
+  (first, second) = each(("files", "stretches"), ("stretches", "held"))
+  scenarios.run(program, autostart: false, () => expect_to_resume(:detour, first, second))
+}
+
+test "so does one whose layers are shared by two workers" with scenarios {
+  set_time_limit(300s)
+  scenarios.run(program, autostart: false, () => {
+    expect run_command("detour leave_pieces") == CommandResult {}
+    expect_to_resume(:detour, "parallel", "held")
+  })
+}
+
+test "so does one that's stopped while the first version's layers are converted" with scenarios {
+  set_time_limit(300s)
+  scenarios.run(program, autostart: false, () => {
+    expect run_command("detour leave_words") == CommandResult {}
+    expect_to_resume(:detour, "files", "held")
   })
 }
 
 type Harm = changed | cut_short | emptied | removed | from_another_puzzle
 
-test "harm to a file of an unfinished census never gives a wrong count" with scenarios {
+test "harm to any file of an unfinished census is refused" with scenarios {
   expected = expected_output(:two_way)
   scenarios.run(program, autostart: false, () => {
     others = unfinished_files(:in_a_line)
     whole = unfinished_files(:two_way)
+    expect whole.size == 4  // The checkpoint, the counts, the frontier and the layer before it.
     for harm in Harm.all {
-      var refusals = 0
       for path, contents in whole {
         var files = copy whole
         match harm {
-          :changed => if not contents.is_empty() { files[path][contents.size / 100] ^= 1 }
+          :changed => files[path][contents.size / 100] ^= 1
           :cut_short => files[path].truncate(contents.size / 2)
           :emptied => files[path].clear()
           :removed => _ = files.swap_remove(path)
-          :from_another_puzzle => files[path] = others.get(path) else continue
+          :from_another_puzzle => files[path] = others[path]
         }
 
-        // It may finish, since some files are left from work that wasn't saved.
         replace_work_files(files)
         resumed = run_command("two_way held")
-        if resumed.exit_code == 0 {
-          expect resumed.stdout == expected
-        } else {
-          expect resumed.exit_code == 1 and expected.starts_with(resumed.stdout)
-          refusals += 1
-        }
+        expect resumed.exit_code == 1 and expected.starts_with(resumed.stdout)
       }
-
-      // Those are the checkpoint, the counts, the frontier and the layer before it.
-      expect refusals == 4
     }
   })
 }
