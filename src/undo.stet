@@ -2,17 +2,37 @@
 //
 // If any move can be undone in k moves, then a move from distance d leads to distance d - k at the
 // least. Otherwise, undoing it would reach its own starting position in fewer than d moves.
+part proofs/undo
+
+import ./distance {
+  Board, fits, gap, is_at, is_in_hand, is_legal, is_within, lifted, moved, placed, stack_on,
+  start_of, top_of,
+}
 import ./puzzle { Link, Puzzle }
 
 // Returns a number of moves that's enough to undo any move, or none if the rules don't show one.
 // It only considers carrying the same disk back, by way of pegs that can never refuse it.
 pub fn undo_limit(puzzle: Puzzle) -> Size? {
+  claim is_undo_limit(puzzle, result)
+
   var limit: Size = 0
-  for disk in 1..=puzzle.disks {
+  for disk in 1..puzzle.disks + 1 {
+    invariant every smaller in 1..disk {
+      every link in puzzle.links { is_undone(puzzle, smaller, link, limit) }
+    }
+
     is_open = List.filled_by(puzzle.pegs.size, peg => always_accepts(puzzle, peg, disk))
     for link in puzzle.links {
+      invariant every smaller in 1..disk {
+        every other in puzzle.links { is_undone(puzzle, smaller, other, limit) }
+      }
+
+      invariant every other in puzzle.links {
+        _rest.has(other) or is_undone(puzzle, disk, other, limit)
+      }
+
       if puzzle.pegs[link.from].holds.has(disk) and puzzle.pegs[link.to].holds.has(disk) {
-        limit = max(limit, try moves_back(puzzle, link, is_open))
+        limit = max(limit, try moves_back(puzzle, link, is_open, proof_only(disk)))
       }
     }
   }
@@ -25,13 +45,26 @@ pub fn may_discard(layer: Size, frontier: Size, limit: Size?) -> Bool {
   limit is some(moves) and layer + moves < frontier
 }
 
-// A disk that has been moved is at distance `walk[0]`, and each move that carries it back adds at
-// most 1 to the distance. Then it didn't land in a layer that may be discarded, now or earlier.
-pub proof fn no_move_lands_in_a_discarded_layer(walk: [Size], earlier: Size, limit: Size) {
-  require 1 <= walk.size <= limit + 1
-  require every i in 1..walk.size { walk[i] <= walk[i - 1] + 1 }
-  require earlier <= walk[walk.size - 1]
-  claim not may_discard(walk[0], earlier, limit)
+// A move from the frontier never lands in a layer that may be discarded by then.
+pub proof fn no_move_lands_in_a_discarded_layer(
+  puzzle: Puzzle,
+  limit: Size?,
+  board: Board,
+  frontier: Size,
+  link: Link,
+  next: Board,
+  layer: Size,
+) {
+  require is_legal(puzzle, start_of(puzzle)), is_undo_limit(puzzle, limit)
+  require is_at(puzzle, board, frontier), moved(puzzle, board, link) == next
+  require is_at(puzzle, next, layer)
+
+  claim not may_discard(layer, frontier, limit)
+
+  if limit is some(moves) {
+    distance.what_is_reached_is_legal(puzzle, board, frontier)
+    a_move_is_undone(puzzle, board, link, next, layer, moves)
+  }
 }
 
 claim every layer: Size {
@@ -39,6 +72,8 @@ claim every layer: Size {
 }
 
 fn always_accepts(puzzle: Puzzle, peg: Int, disk: Int) -> Bool {
+  claim result == never_refuses(puzzle, peg, disk)
+
   holds = puzzle.pegs[peg].holds
   holds.has(disk) and holds.all(other => {
     other == disk
@@ -49,9 +84,17 @@ fn always_accepts(puzzle: Puzzle, peg: Int, disk: Int) -> Bool {
 
 // Returns the fewest links that lead back from `link.to` to `link.from` through open pegs. The last
 // peg needn't be open, since the disk was on it before.
-fn moves_back(puzzle: Puzzle, link: Link, is_open: [Bool]) -> Size? {
+fn moves_back(puzzle: Puzzle, link: Link, is_open: [Bool], disk: ProofOnly<Int>) -> Size? {
+  proved require every peg, open in is_open {
+    if open { never_refuses(puzzle, peg, disk) }
+  }
+
+  claim if result is some(moves) { can_return(puzzle, disk, link, moves) }
+
   var reached = Set.of([link.to])
   for moves in 1..puzzle.pegs.size {
+    invariant every peg in reached { can_carry(puzzle, disk, link.to, peg, moves - 1) }
+
     if reached.any(peg => puzzle.links.has(Link { from: peg, to: link.from })) { return moves }
     onward = puzzle.links.filter(next => reached.has(next.from) and is_open[next.to])
     reached.extend(onward.map(next => next.to))
