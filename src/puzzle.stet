@@ -1,5 +1,6 @@
 // A puzzle's pegs, links and size rules. A disk is known by its size, from 1 up, and a peg by its
 // place in the list of pegs.
+import ./distance
 
 // Every disk takes at least one bit of a 64-bit word.
 pub const max_disks = 64
@@ -33,6 +34,8 @@ pub fn Puzzle.may_touch(self, upper: Int, lower: Int) -> Bool { @gaps.has((upper
 
 // Returns none if the size rules let `disk` go on top of `stack`, which is on `peg`.
 pub fn Puzzle.refusal(self, disk: Int, peg: Int, stack: [Int]) -> Refusal? {
+  claim (result is none) == distance.fits(self, disk, peg, stack)
+
   if not @pegs[peg].holds.has(disk) { return :not_held }
   if stack.min() is some(smallest) and not @may_be_above(disk, smallest) {
     return :too_large(smallest)

@@ -1,4 +1,7 @@
 // Reads the text that describes a puzzle. README.md gives the format.
+part proofs/puzzle_file
+
+import ./distance { Board, fits, has_no_repeats, is_legal, start_of }
 import ./puzzle { DiskCount, Link, Peg, Position, Puzzle, max_disks }
 
 // `line_number` is none if no single line is at fault.
@@ -7,6 +10,8 @@ pub data Mistake { message: Text, line_number: Int? = none }
 type Line { number: Int, keyword: Str, arguments: List<Str> }
 
 pub fn parse(text: Str) -> Puzzle {
+  claim if succeeds { is_legal(result, start_of(result)) }
+
   lines = split_lines(text)
   names = read_peg_names(required_line(lines, "pegs"))
   disks = read_disk_count(required_line(lines, "disks"))
@@ -22,6 +27,8 @@ pub fn parse(text: Str) -> Puzzle {
 
   var subjects = Set<Text>()
   for line in lines {
+    invariant puzzle.disks == disks and starts_in_range(puzzle)
+
     apply(edit puzzle, line)
     subject = line.subject() else continue
     if subjects.has(subject) { fail line.mistake("there's already a line for `{subject}`") }
@@ -81,7 +88,17 @@ fn read_disk_count(line: Line) -> DiskCount {
   DiskCount(line.number_in(word, 1, max_disks))
 }
 
+// Whether the start has a stack for each peg, of disks that the puzzle has.
+spec fn starts_in_range(puzzle: Puzzle) -> Bool {
+  puzzle.start.size == puzzle.pegs.size and every stack in puzzle.start {
+    every disk in stack { 1 <= disk <= puzzle.disks }
+  }
+}
+
 fn apply(edit puzzle: Puzzle, line: Line) {
+  claim puzzle.disks == old puzzle.disks
+  claim if starts_in_range(old puzzle) { starts_in_range(puzzle) }
+
   match line.keyword {
     "pegs" | "disks" => {}  // They were read first, since the other lines depend on them.
     "link" => add_links(edit puzzle, line)
@@ -145,6 +162,10 @@ fn Line.number_in(self, word: Str, low: Int, high: Int) -> Int {
 
 // Reads words such as `3`, `1..5`, `5..1`, `odd` and `even`, and keeps their order.
 fn Line.sizes(self, words: [Str], disks: DiskCount) -> List<Int> {
+  claim if succeeds {
+    every size in result { size >= 1 }
+  }
+
   if words.is_empty() { fail @mistake("expected some sizes") }
   var sizes = List<Int>()
   for word in words {
@@ -167,16 +188,29 @@ fn Line.sizes(self, words: [Str], disks: DiskCount) -> List<Int> {
 
 // The search relies on this: it's why a disk may always go back to where it just came from.
 fn check_start(puzzle: Puzzle) {
-  placed = puzzle.start.flatten()
-  for disk in 1..=puzzle.disks {
-    times = placed.count(other => other == disk)
+  proved require starts_in_range(puzzle)
+  claim if succeeds { is_legal(puzzle, start_of(puzzle)) }
+
+  for disk in 1..puzzle.disks + 1 {
+    invariant every smaller in 1..disk { times_in(puzzle.start, smaller) == 1 }
+
+    times = puzzle.start.sum(stack => stack.count(other => other == disk))
     if times != 1 {
       fail Mistake { message: "the start has disk {disk} {times} times" }
     }
   }
 
+  proof once_each_has_no_repeats(start_of(puzzle))
   for peg, stack in puzzle.start {
+    invariant every earlier in 0..peg {
+      every height, disk in puzzle.start[earlier] {
+        fits(puzzle, disk, earlier, puzzle.start[earlier][..height])
+      }
+    }
+
     for height, disk in stack {
+      invariant every lower in 0..height { fits(puzzle, stack[lower], peg, stack[..lower]) }
+
       refusal = puzzle.refusal(disk, peg, stack[..height]) else continue
       reason = match refusal {
         :not_held => "peg {puzzle.pegs[peg].name} doesn't hold disk {disk}"
