@@ -69,6 +69,26 @@ pub spec fn is_at(puzzle: Puzzle, board: Board, distance: Int) -> Bool {
   is_within(puzzle, board, distance) and not is_within(puzzle, board, distance - 1)
 }
 
+pub spec data Arrival { previous: Board, link: Link }
+
+// Whether a position is one move from some position at this distance.
+pub spec fn follows_layer(puzzle: Puzzle, distance: Int, board: Board) -> Bool {
+  any way: Arrival {
+    is_at(puzzle, way.previous, distance) and moved(puzzle, way.previous, way.link) == board
+  }
+}
+
+// The shortest distance of a position that's within this many moves.
+pub spec fn shortest(puzzle: Puzzle, board: Board, moves: Int) -> Int {
+  claim if is_within(puzzle, board, moves) { 0 <= result <= moves and is_at(puzzle, board, result) }
+
+  if moves > 0 and is_within(puzzle, board, moves - 1) {
+    shortest(puzzle, board, moves - 1)
+  } else {
+    moves
+  }
+}
+
 // Whether every disk is one of the puzzle's, appears once at most, and fits where it is.
 pub spec fn is_legal(puzzle: Puzzle, board: Board) -> Bool {
   board.stacks.size == puzzle.pegs.size
@@ -160,4 +180,63 @@ pub proof fn route_is_within(puzzle: Puzzle, route: Route, board: Board, moves: 
   require route.links.size <= moves, end_of(puzzle, route.links) == board
 
   claim is_within(puzzle, board, moves)
+}
+
+pub proof fn the_first_layer_is_the_start(puzzle: Puzzle, board: Board) {
+  claim is_at(puzzle, board, 0) == (board == start_of(puzzle))
+
+  route_is_within(puzzle, Route { links: [] }, start_of(puzzle), 0)
+}
+
+pub proof fn a_layer_follows_the_last(puzzle: Puzzle, board: Board, distance: Size) {
+  require is_at(puzzle, board, distance + 1)
+
+  claim follows_layer(puzzle, distance, board)
+
+  prove every route: Route {
+    if route.links.size <= distance + 1 and end_of(puzzle, route.links) == board {
+      follows_layer(puzzle, distance, board)
+    }
+  } by {
+    if route.links.last() is some(link)
+        and end_of(puzzle, route.links[..route.links.size - 1]) is some(previous) {
+      route_is_within(
+        puzzle,
+        Route { links: route.links[..route.links.size - 1] },
+        previous,
+        distance,
+      )
+      if is_within(puzzle, previous, distance - 1) {
+        a_move_adds_one(puzzle, previous, link, board, distance - 1)
+      }
+
+      arrival_follows_layer(puzzle, Arrival { previous, link }, board, distance)
+    }
+  }
+}
+
+proof fn arrival_follows_layer(puzzle: Puzzle, way: Arrival, board: Board, distance: Int) {
+  require is_at(puzzle, way.previous, distance), moved(puzzle, way.previous, way.link) == board
+
+  claim follows_layer(puzzle, distance, board)
+}
+
+// So the search may stop at the first layer that's empty.
+pub proof fn nothing_is_beyond_an_empty_layer(
+  puzzle: Puzzle,
+  empty: Size,
+  board: Board,
+  distance: Size,
+) {
+  require every other: Board { not is_at(puzzle, other, empty) }
+  require empty <= distance
+
+  claim not is_at(puzzle, board, distance)
+
+  if empty < distance and is_at(puzzle, board, distance) {
+    a_layer_follows_the_last(puzzle, board, distance - 1)
+    prove every way: Arrival { not is_at(puzzle, way.previous, distance - 1) } by {
+      nothing_is_beyond_an_empty_layer(puzzle, empty, way.previous, distance - 1)
+    }
+  }
 }

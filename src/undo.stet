@@ -5,8 +5,8 @@
 part proofs/undo
 
 import ./distance {
-  Board, fits, gap, is_at, is_in_hand, is_legal, is_within, lifted, moved, placed, stack_on,
-  start_of, top_of,
+  Arrival, follows_layer, Board, fits, gap, is_at, is_in_hand, is_legal, is_within, lifted, moved,
+  placed, stack_on, start_of, top_of,
 }
 import ./puzzle { Link, Puzzle }
 
@@ -64,6 +64,47 @@ pub proof fn no_move_lands_in_a_discarded_layer(
   if limit is some(moves) {
     distance.what_is_reached_is_legal(puzzle, board, frontier)
     a_move_is_undone(puzzle, board, link, next, layer, moves)
+  }
+}
+
+// Whether `seen` has every position of the layers that can't be discarded yet, up to the frontier.
+// It may have older ones too, but no others.
+spec fn is_enough_seen(puzzle: Puzzle, limit: Size?, frontier: Size, seen: [Board]) -> Bool {
+  (every board in seen { is_within(puzzle, board, frontier) }) and every layer in 0..frontier + 1 {
+    every board: Board {
+      if is_at(puzzle, board, layer) and not may_discard(layer, frontier, limit) { seen.has(board) }
+    }
+  }
+}
+
+// The search's method is right: the next layer is exactly what's one move from the frontier, and
+// isn't among what has been seen and kept. That the packed search follows it is only tested.
+pub proof fn the_next_layer_is_what_is_new(
+  puzzle: Puzzle,
+  limit: Size?,
+  frontier: Size,
+  seen: [Board],
+  next: Board,
+) {
+  require is_legal(puzzle, start_of(puzzle)), is_undo_limit(puzzle, limit)
+  require is_enough_seen(puzzle, limit, frontier, seen)
+
+  claim is_at(puzzle, next, frontier + 1)
+    == (follows_layer(puzzle, frontier, next) and not seen.has(next))
+
+  if is_at(puzzle, next, frontier + 1) { distance.a_layer_follows_the_last(puzzle, next, frontier) }
+  prove every way: Arrival {
+    if is_at(puzzle, way.previous, frontier) and moved(puzzle, way.previous, way.link) == next {
+      is_at(puzzle, next, frontier + 1) or seen.has(next)
+    }
+  } by {
+    distance.a_move_adds_one(puzzle, way.previous, way.link, next, frontier)
+    if is_within(puzzle, next, frontier) {
+      spec layer = distance.shortest(puzzle, next, frontier)
+      no_move_lands_in_a_discarded_layer(
+        puzzle, limit, way.previous, frontier, way.link, next, layer,
+      )
+    }
   }
 }
 
