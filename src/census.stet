@@ -32,8 +32,14 @@ pub fn take_census(puzzle: Puzzle, folder: Path, plan: Plan, save_every: Duratio
     :finished(_) => {}
   }
 
+  if checkpoint.stage is :in_cells(_, layers) and not search.accepts(layers) {
+    fail Damaged { name: checkpoint_name }
+  }
+
   var saved_at = Clock.monotonic()
   while edit checkpoint.stage is :in_cells(_, layers) {
+    invariant if checkpoint.stage is :in_cells(_, kept) { kept.is_complete(search.undo_limit) }
+
     files_before = layers.file_names()
     is_last = not search.advance(
       edit layers,

@@ -3,8 +3,8 @@ import io
 import sim
 import server/scenarios { CommandResult, run_command }
 import ./checkpoint { Stage }
-import ./layout { Layout }
 import ./model
+import ./move_table { MoveTable }
 import ./puzzle { Position }
 import ./puzzle_file
 import ./runs { Run, Writer }
@@ -51,6 +51,7 @@ fn program() -> u8 {
   {
     match style {
       "leave_words" => leave_census(puzzle, in_words(puzzle))
+      "leave_gap" => leave_census(puzzle, without_the_first_layer(in_pieces(puzzle, tiny.plan())))
       "leave_pieces" => leave_census(puzzle, in_pieces(puzzle, tiny.plan()))
       else => take_census(puzzle, "work", tiny.plan(), if style == "seldom" { 1h } else { 0s })
     }
@@ -82,7 +83,11 @@ fn halfway_layers<E>(puzzle: Puzzle, run_of: fn(Str, [Position]) -> Run fails E)
   positions = model.layers(puzzle)
   var older = List<OldLayers>()
   for newest in 0..halfway {
-    older.push(OldLayers { run: run_of("left-{newest}", positions[newest]), newest })
+    older.push(OldLayers {
+      run: run_of("left-{newest}", positions[newest]),
+      oldest: newest,
+      newest,
+    })
   }
 
   Layers { distance: halfway, frontier: run_of("left-{halfway}", positions[halfway]), older }
@@ -95,12 +100,12 @@ fn in_words(puzzle: Puzzle) -> Stage {
 
 // A layer is only divided among workers if it has several pages, so each cell gets its own.
 fn in_pieces(puzzle: Puzzle, plan: Plan) -> Stage {
-  rules = Rules.new(puzzle)
-  cell_layout = Layout.new(rules, plan.shape)
-  :in_cells(cell_layout.shape, halfway_layers(puzzle, (label, positions) => {
+  table = MoveTable.new(puzzle, Rules.new(puzzle), plan.shape)
+  :in_cells(table.layout.shape, halfway_layers(puzzle, (label, positions) => {
+    words = positions.map(position => table.rules.packing.pack(position))
     var run = Run {}
     for cell in joined(
-      positions.map(position => cell_layout.cell_of(rules.packing.pack(position)))
+      words.filter(word => table.is_leading(word)).map(word => table.layout.cell_of(word))
     ) {
       var writer = Writer.new("work", "{label}-{cell.key}", 1, 1 << 20)
       writer.add_all([cell])
@@ -109,6 +114,11 @@ fn in_pieces(puzzle: Puzzle, plan: Plan) -> Stage {
 
     run
   }))
+}
+
+fn without_the_first_layer(take stage: Stage) -> Stage {
+  if edit stage is :in_cells(_, layers) { layers.older.remove(0) }
+  stage
 }
 
 // Works out the whole output from the model.
@@ -240,6 +250,20 @@ test "harm to any file of an unfinished census is refused" with scenarios {
         resumed = run_command("two_way held")
         expect resumed.exit_code == 1 and expected.starts_with(resumed.stdout)
       }
+    }
+  })
+}
+
+test "a checkpoint is refused if it lacks a layer that a move may lead back to" with scenarios {
+  scenarios.run(program, autostart: false, () => {
+    (example, is_needed) =
+      each((Example.two_way, false), (Example.detour, true), (Example.one_way, true))
+    expect run_command("{example.name} leave_gap") == CommandResult {}
+    resumed = run_command("{example.name} held")
+    if is_needed {
+      expect resumed.exit_code == 1 and resumed.stderr.contains("Damaged")
+    } else {
+      expect resumed == CommandResult { stdout: expected_output(example) }
     }
   })
 }

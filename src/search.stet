@@ -18,14 +18,55 @@ import ./undo
 // has the earlier ones that a move might lead back to, oldest first.
 pub data Layers { distance: Size, frontier: Run, older: List<OldLayers> }
 
-// Consecutive layers in one run, of which the last is at distance `newest`.
-pub data OldLayers { run: Run, newest: Size }
+// The layers from distance `oldest` through `newest`, in one run. A checkpoint that doesn't say
+// where a run begins has every layer that's still needed.
+pub data OldLayers { run: Run, newest: Size, oldest: Size = 0 }
+
+// Whether the older runs reach back from the frontier, with no gap, as far as a move can lead.
+pub spec fn Layers.is_complete(self, undo_limit: Size?) -> Bool {
+  is_unbroken(@older, @distance)
+    and is_out_of_reach(first_kept(@older, @distance), @distance, undo_limit)
+}
+
+// Whether each run takes up where the one before it ends, and the last ends just before `end`.
+spec fn is_unbroken(older: [OldLayers], end: Int) -> Bool {
+  (older.size == 0 or older[older.size - 1].newest + 1 == end) and every i in 1..older.size {
+    older[i].oldest <= older[i - 1].newest + 1 <= older[i].newest
+  }
+}
+
+spec fn first_kept(older: [OldLayers], end: Int) -> Int { older.first()?.oldest else end }
+
+// Whether every layer before `first` may be discarded.
+spec fn is_out_of_reach(first: Int, frontier: Int, undo_limit: Size?) -> Bool {
+  first == 0 or (undo_limit is some(moves) and first + moves <= frontier)
+}
+
+// Complete layers have a run for each distance that a move can lead back to.
+pub proof fn no_needed_layer_is_missing(layers: Layers, undo_limit: Size?, layer: Size) {
+  require layers.is_complete(undo_limit), layer < layers.distance
+  require not undo.may_discard(layer, layers.distance, undo_limit)
+
+  claim any kept in layers.older { kept.oldest <= layer <= kept.newest }
+
+  some_run_has(layers.older, layers.distance, layer)
+}
+
+proof fn some_run_has(older: [OldLayers], end: Int, layer: Int) {
+  require is_unbroken(older, end), first_kept(older, end) <= layer < end
+
+  claim any kept in older { kept.oldest <= layer <= kept.newest }
+
+  if older[0].newest < layer { some_run_has(older[1..], end, layer) }
+}
 
 pub fn Layers.file_names(self) -> List<Text> {
   @frontier.file_names() + @older.flat_map(layers => layers.run.file_names())
 }
 
 fn Layers.older_runs(self) -> List<read Run> {
+  claim result.size == @older.size and every i, run in result { run == @older[i].run }
+
   var runs = List<read Run>()
   for layers in @older { runs.push(layers.run) }
   runs
@@ -39,12 +80,14 @@ pub type Search {
   folder: Path,
   plan: Plan,
   start: u64,
-  undo_limit: Size?,
+  pub readonly undo_limit: Size?,
   next_stretch: Size,      // the distance from which to try a Stretch
   survey: Survey? = none,  // the frontier's, if it was made as that was written
 }
 
 pub fn Search.new(puzzle: Puzzle, rules: Rules, limit: Shape, folder: Path, plan: Plan) -> Search {
+  claim undo.is_undo_limit(puzzle, result.undo_limit)
+
   Search {
     table: MoveTable.new(puzzle, rules, limit),
     folder,
@@ -64,6 +107,19 @@ pub fn Search.first_layer(self) -> Layers {
   Layers { distance: 0, frontier: writer.finish(), older: [] }
 }
 
+// Whether it can go on from these layers, which may have come from a checkpoint.
+pub fn Search.accepts(self, layers: Layers) -> Bool {
+  claim result == layers.is_complete(@undo_limit)
+
+  older = layers.older
+  first = older.first()?.oldest else layers.distance
+  (first == 0 or undo.may_discard(first - 1, layers.distance, @undo_limit))
+    and (older.is_empty() or older[older.size - 1].newest + 1 == layers.distance)
+    and every i in 1..older.size {
+      older[i].oldest <= older[i - 1].newest + 1 <= older[i].newest
+    }
+}
+
 // Moves on by one layer, or by many if they're thin, until `is_due`. It reports how many positions
 // each layer has that it leaves. If it gets to the last layer, it reports that too and returns
 // false. It leaves the files of the layers that it was given, since a checkpoint may need them.
@@ -73,6 +129,11 @@ pub fn Search.advance<E>(
   is_due: fn() -> Bool,
   report: fn([u64]) fails E,
 ) -> Bool {
+  // Until the last layer is found, no layer is let go while a move can still lead back into it.
+  proved require layers.is_complete(@undo_limit)
+  claim if succeeds and result { layers.is_complete(@undo_limit) }
+  claim @undo_limit == old @undo_limit
+
   distance = layers.distance
   if distance < @next_stretch { return @advance_one(edit layers, report) }
   @drop_survey()
@@ -92,6 +153,9 @@ fn Search.advance_many<E>(
   is_due: fn() -> Bool,
   report: fn([u64]) fails E,
 ) -> Ending {
+  proved require layers.is_complete(@undo_limit)
+  claim if succeeds and result is not :last_layer { layers.is_complete(@undo_limit) }
+
   older = layers.older_runs()
   var stretch = Stretch.start(@folder, @table, @plan, layers.frontier, older) else return :no_room
 
@@ -115,6 +179,10 @@ fn Search.advance_many<E>(
 }
 
 fn Search.advance_one<E>(edit self, edit layers: Layers, report: fn([u64]) fails E) -> Bool {
+  proved require layers.is_complete(@undo_limit)
+  claim if succeeds and result { layers.is_complete(@undo_limit) }
+  claim @undo_limit == old @undo_limit
+
   // The next layer's cells are spread much as the frontier's are, so the same spans suit both.
   parts = @split(layers.frontier, layers.frontier.count())
   survey = @survey.take() else @survey_of(layers, parts)
@@ -130,11 +198,19 @@ fn Search.advance_one<E>(edit self, edit layers: Layers, report: fn([u64]) fails
 
 // Moves the layers to files, apart from the small ones. A save removes every other run.
 pub fn Search.prepare_to_save(edit self, edit layers: Layers) {
+  claim layers.is_complete(@undo_limit) == (old layers).is_complete(@undo_limit)
+  claim @undo_limit == old @undo_limit
+
   @drop_survey()
   @store(edit layers)
 }
 
 fn Search.store(self, edit layers: Layers) {
+  claim layers.distance == old layers.distance and layers.older.size == old layers.older.size
+  claim every i, kept in layers.older {
+    kept.oldest == (old layers.older)[i].oldest and kept.newest == (old layers.older)[i].newest
+  }
+
   layers.frontier.store(@folder, @plan.small_run_bytes)
   for edit older in layers.older { older.run.store(@folder, @plan.small_run_bytes) }
 }
@@ -145,9 +221,14 @@ fn Search.drop_survey(edit self) {
 
 // Takes the run of the layers that the frontier has left on its way to `distance`.
 fn Search.add_older(self, edit layers: Layers, take run: Run, distance: Size) {
-  layers.older.push(OldLayers { run, newest: distance - 1 })
+  proved require layers.distance < distance and is_unbroken(layers.older, layers.distance)
+  proved require is_out_of_reach(first_kept(layers.older, layers.distance), distance, @undo_limit)
+  claim layers.distance == distance
+  claim if succeeds { layers.is_complete(@undo_limit) }
+
+  layers.older.push(OldLayers { run, oldest: layers.distance, newest: distance - 1 })
   layers.distance = distance
-  discard(edit layers.older, distance, @undo_limit)
+  _ = take_expired(edit layers.older, distance, @undo_limit)
   @compact(edit layers.older)
 }
 
@@ -166,18 +247,15 @@ fn Search.survey_of(self, layers: Layers, parts: [Span]) -> Survey {
 
 // Each window of the new layer is surveyed as it's written, while it's still in the cache.
 fn Search.next_layer(self, edit layers: Layers, survey: Survey, parts: [Span]) -> (Run, Survey) {
+  proved require layers.is_complete(@undo_limit)
+  claim layers.distance == old layers.distance and is_unbroken(layers.older, layers.distance)
+  claim is_out_of_reach(first_kept(layers.older, layers.distance), layers.distance + 1, @undo_limit)
+
   distance = layers.distance + 1
   quarter = (@room(layers) - survey.memory_bytes()) / 4
 
   // This is the last use of the runs that are about to be discarded.
-  var expiring = List<Run>()
-  for edit older in layers.older {
-    if undo.may_discard(older.newest, distance, @undo_limit) {
-      expiring.push(replace(edit older.run, Run {}))
-    }
-  }
-
-  discard(edit layers.older, distance, @undo_limit)
+  expiring = take_expired(edit layers.older, distance, @undo_limit)
   found = spans.map_using_up(parts, expiring, (part, share) => {
     var older = layers.older_runs()
     for run in share { older.push(run) }
@@ -214,33 +292,74 @@ fn Search.surveyor(self, distance: Size, part: Int) -> Surveyor {
   Surveyor.new(@table, Pile.new(@folder, "exits-{distance}-{part}", @plan, @table.layout))
 }
 
-fn discard(edit older: List<OldLayers>, frontier: Size, undo_limit: Size?) {
+// Removes the runs that no move from distance `frontier` on can lead back to, and returns them.
+fn take_expired(edit older: List<OldLayers>, frontier: Size, undo_limit: Size?) -> List<Run> {
+  proved require every i in 1..older.size { older[i - 1].newest < older[i].newest }
+
   // Nothing is discarded if a move can't be undone, and otherwise just what's out of its reach.
   claim if undo_limit is none { older == old older }
   claim if undo_limit is some(moves) {
     older == (old older).filter(layers => layers.newest >= frontier - moves)
   }
 
-  older.retain(layers => not undo.may_discard(layers.newest, frontier, undo_limit))
+  // The oldest runs go, and each of them is handed back.
+  claim result.size <= old older.size and older == (old older)[result.size..]
+  claim every i, run in result {
+    run == (old older)[i].run and undo.may_discard((old older)[i].newest, frontier, undo_limit)
+  }
+
+  count = older.find_where(layers => not undo.may_discard(layers.newest, frontier, undo_limit))
+    else older.size
+  kept = older.split_off(count)
+  runs_of(replace(edit older, kept))
+}
+
+fn runs_of(take older: List<OldLayers>) -> List<Run> {
+  claim result == (old older).map(layers => layers.run)
+
+  var runs = List<Run>()
+  for layers in take older { runs.push(take layers.run) }
+  runs
 }
 
 // Merges the newest runs until each is less than half the size of the one before it. So however
 // many layers have to be kept, each new one is checked against a few dozen runs at most.
 fn Search.compact(self, edit older: List<OldLayers>) {
-  newest = older.last()?.newest else return
+  claim every end: Size {
+    if succeeds and is_unbroken(old older, end) {
+      is_unbroken(older, end) and first_kept(older, end) == first_kept(old older, end)
+    }
+  }
+
+  if older.is_empty() { return }
   var first = older.size - 1, count = older[first].run.count()
   while first > 0 and older[first - 1].run.count() <= 2 * count {
     first -= 1
     count += older[first].run.count()
   }
 
-  if first == older.size - 1 { return }
-  var sources = List<Run>()
-  for layers in take older.split_off(first) { sources.push(take layers.run) }
-  older.push(OldLayers {
-    run: @merged("older-{newest}", sources, @split(sources[0], count)),
-    newest,
-  })
+  if first < older.size - 1 { @merge_from(edit older, first) }
+}
+
+// Replaces the runs from number `first` on by one that has all their layers.
+fn Search.merge_from(self, edit older: List<OldLayers>, first: Size) {
+  require first < older.size
+
+  claim before Search.merged(_, _, sources, _) {
+    sources == (old older)[first..].map(layers => layers.run)
+  }
+
+  claim if succeeds {
+    older.size == first + 1
+      and older[..first] == (old older)[..first]
+      and older[first].oldest == (old older)[first].oldest
+      and older[first].newest == (old older)[old older.size - 1].newest
+  }
+
+  (oldest, newest) = (older[first].oldest, older[older.size - 1].newest)
+  sources = runs_of(older.split_off(first))
+  parts = @split(sources[0], sources.sum(run => run.count()))
+  older.push(OldLayers { run: @merged("older-{newest}", sources, parts), oldest, newest })
 }
 
 // A merged run may live long, and its blocks would keep the allocator from reusing those around

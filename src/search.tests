@@ -4,7 +4,7 @@ import ./model
 import ./puzzle_file
 import ./sample_plans { TinyPlan }
 import ./sample_puzzles { large_puzzle }
-import ./sample_runs { cells_in, joined }
+import ./sample_runs { cells_in, difference, joined }
 
 with Fs, Disk, FileInfo, FileControl = FakeDisk.new()
 
@@ -14,12 +14,16 @@ fn expect_the_models_layers(puzzle: Puzzle, plan: Plan, is_due: Bool = false) ->
   rules = Rules.new(puzzle)
   var search = Search.new(puzzle, rules, plan.shape, ".", plan)
   expected = model.layers(puzzle)
+  expected_cells = expected.map(positions => {
+    words = positions.map(position => rules.packing.pack(position))
+    leading = words.filter(word => search.table.is_leading(word))
+    joined(leading.map(word => search.table.layout.cell_of(word)))
+  })
+
   var layers = search.first_layer(), counts = List<u64>(), most_kept = 0, has_more = true
   loop {
     positions = expected[layers.distance]
-    words = positions.map(position => rules.packing.pack(position))
-    leading = words.filter(word => search.table.is_leading(word))
-    cells = joined(leading.map(word => search.table.layout.cell_of(word)))
+    cells = expected_cells[layers.distance]
     expect cells_in(".", layers.frontier) == cells and layers.frontier.count() == cells.size
     expect farthest.choose(".", search.table, layers.frontier)
       == positions.map(position => rules.packing.pack_covers(position)).min()
@@ -28,6 +32,13 @@ fn expect_the_models_layers(puzzle: Puzzle, plan: Plan, is_due: Bool = false) ->
     expect layers.older.size <= u64(kept).bit_width()
     most_kept = max(most_kept, kept)
     if not has_more { break }
+
+    // The claims trust each run to have the layers that it's listed with. Only the last is new.
+    expect search.accepts(layers)
+    if layers.older.last() is some(older) {
+      listed = expected_cells[older.oldest..older.newest + 1].flatten()
+      expect difference(listed, cells_in(".", older.run)) == []
+    }
 
     if is_due { search.prepare_to_save(edit layers) }
     has_more = search.advance(edit layers, () => is_due, more => counts.extend(more))
