@@ -21,6 +21,26 @@ pub data Resident {
   has_news: Bool = false,     // whether it has seen more than the older runs have
 }
 
+// Gives up the bitmap if the window has nothing left to see. Every move into it is then ignored, so
+// this looks at the bitmap itself, and takes `unseen` only as a hint.
+inline fn Resident.finish(edit self, possible: [u64]) -> Bitmap? {
+  claim if result is some(seen) {
+    every offset, members in possible { members & ~seen[offset] == 0 }
+  }
+
+  claim if result is none { @seen == old @seen } else { result == old @seen }
+
+  if @unseen == 0 and @seen is some(seen) and has_all(seen[..], possible) {
+    @seen.take()
+  } else {
+    none
+  }
+}
+
+fn has_all(seen: [u64], possible: [u64]) -> Bool {
+  every offset, members in possible { members & ~seen[offset] == 0 }
+}
+
 // A window, and how many cells it has in a layer. They're in the order of the Visits.
 type Visit { resident: Size, size: Size }
 
@@ -105,6 +125,13 @@ pub fn Shard.receive(edit self, number: Size, cell: Cell) {
 
 // Moves on by one layer, and finds the new frontier's exits.
 pub simd fn Shard.advance(edit self, table: MoveTable) {
+  // Only `finish` lets a window forget what it has seen.
+  claim @residents.size == old @residents.size and every i, resident in @residents {
+    resident.seen is not none
+      or (old @residents)[i].seen is none
+      or is_finished(resident.first, table)
+  }
+
   swap(edit @frontier, edit @previous)
   @frontier.visits.clear()
   @frontier.size = 0
@@ -112,6 +139,12 @@ pub simd fn Shard.advance(edit self, table: MoveTable) {
   @exits.clear()
   var start: Size = 0
   for visit in @previous.visits {
+    invariant @residents.size == old @residents.size and every i, resident in @residents {
+      resident.seen is not none
+        or (old @residents)[i].seen is none
+        or is_finished(resident.first, table)
+    }
+
     edit resident = @residents[visit.resident]
     cells = @previous.cells[start..start + visit.size]
     start += visit.size
@@ -128,7 +161,7 @@ pub simd fn Shard.advance(edit self, table: MoveTable) {
     count = @explorer.keep_legal(table, edit room[..reached])
     if count == 0 {
       resident.is_listed = false
-      if resident.unseen == 0 and resident.seen.take() is some(bitmap) {
+      if resident.finish(table.layout.possible) is some(bitmap) {
         @spare.push(bitmap)
         resident.arrivals = []
       }
@@ -143,6 +176,12 @@ pub simd fn Shard.advance(edit self, table: MoveTable) {
     if @exits.size <= @max_exits { @explorer.add_exits(table, room[..count], edit @exits) }
     @frontier.size += count
     @frontier.visits.push(Visit { resident: visit.resident, size: count })
+  }
+}
+
+spec fn is_finished(first: u64, table: MoveTable) -> Bool {
+  any Resident.finish(resident, possible) returned some(_) {
+    resident.first == first and possible == table.layout.possible
   }
 }
 
@@ -207,6 +246,10 @@ inline fn Scratch.expand(
 }
 
 inline fn take_unseen(edit seen: u64, reached: u64) -> u64 {
+  // Each position that's reached is new just once, and none that was seen is forgotten.
+  claim result & old seen == 0 and result & ~reached == 0
+  claim seen == old seen | result and reached & ~seen == 0
+
   unseen = reached & ~seen
   seen |= reached
   unseen
