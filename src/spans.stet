@@ -12,18 +12,37 @@ pub data Span { first: u64 = 0, last: u64 = u64.max_value() }
 pub fn split(folder: Path, run: Run, parts: Int, offset_mask: u64) -> List<Span> {
   require parts >= 1
 
+  claim if succeeds {
+    1 <= result.size <= parts and result[result.size - 1].last == u64.max_value()
+  }
+
+  claim if succeeds { are_consecutive(result, offset_mask) }
+
   page_count = run.pieces.sum(piece => piece.page_count)
   span_count = min(parts, page_count)
   var spans = List<Span>(), first: u64 = 0
   for part in 1..span_count {
+    invariant spans.size < part and are_consecutive(spans, offset_mask)
+    invariant first & offset_mask == 0
+      and first == if spans.last() is some(span) { span.last + 1 } else { 0 }
+
     next = first_key_of_page(folder, run, part * page_count / span_count) & ~offset_mask
-    if next == first { continue }
+    if next <= first { continue }
     spans.push(Span { first, last: next - 1 })
     first = next
   }
 
   spans.push(Span { first })
   spans
+}
+
+// Whether the spans start from 0, and each begins with a window just after the one before it.
+spec fn are_consecutive(spans: [Span], offset_mask: u64) -> Bool {
+  every i, span in spans {
+    span.first <= span.last
+      and span.first & offset_mask == 0
+      and span.first == if i == 0 { 0 } else { spans[i - 1].last + 1 }
+  }
 }
 
 fn first_key_of_page(folder: Path, run: Run, number: Int) -> u64 {
