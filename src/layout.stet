@@ -18,7 +18,7 @@ pub data Shape { cell_disks: Size, window_disks: Size } where cell_disks <= wind
 pub const any_shape = Shape { cell_disks: 64, window_disks: 64 }
 
 // The bits of a key that number a cell within its window.
-pub type OffsetMask = u64 where it < max_window_cells
+pub type OffsetMask = u64 where it < max_window_cells and it & (it + 1) == 0
 
 pub type Layout {
   pub readonly shape: Shape,
