@@ -12,6 +12,17 @@ pub const max_window_cells = 4096
 // Some of a cell's positions.
 pub data Cell { key: u64, members: u64 }
 
+pub spec fn has_position(cells: [Cell], key: u64, bit: Int) -> Bool {
+  any cell in cells { cell.key == key and has_bit(cell.members, bit) }
+}
+
+// Whether the keys are in order, and none is repeated.
+pub spec fn is_ascending(cells: [Cell]) -> Bool {
+  every j in 0..cells.size {
+    every i in 0..j { cells[i].key < cells[j].key }
+  }
+}
+
 // How many of the smallest disks vary within a cell, and within a window.
 pub data Shape { cell_disks: Size, window_disks: Size } where cell_disks <= window_disks
 

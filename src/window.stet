@@ -16,6 +16,7 @@ pub type Window {
   nearby: List<u64> = [],  // room to move the small disks in
 }
 
+pub spec fn Window.all_members(self) -> [u64] { @cells[..] }
 pub spec fn Window.members_at(self, offset: Int) -> u64 { @cells.get(offset) else 0 }
 
 pub spec fn Window.is_empty(self) -> Bool {
@@ -145,7 +146,7 @@ pub simd fn Window.first_from(self, key: u64) -> u64? {
 pub simd fn Window.drain(edit self, base: u64, edit out: [Cell]) -> Size {
   claim @offset_mask == old @offset_mask and result <= out.size
   claim if (old self).is_tidy() {
-    @is_empty() and out[..result] == listed((old @cells)[..], base, max_window_cells)
+    @is_empty() and out[..result] == listed((old self).all_members(), base, max_window_cells)
   }
 
   spec was_tidy = @is_tidy()
