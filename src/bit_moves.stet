@@ -9,6 +9,14 @@ type Rotation { movers: u64, by: u64 where it < 64 }
 
 pub type BitMoves { rotations: List<Rotation> }
 
+// Where a word's bits go.
+pub spec fn BitMoves.result_of(self, word: u64) -> u64 { rotated(@rotations, word) }
+
+spec fn rotated(rotations: [Rotation], word: u64) -> u64 {
+  last = rotations.last() else return 0
+  rotated(rotations[..rotations.size - 1], word) | (word & last.movers).rotate_left(Int(last.by))
+}
+
 // `targets` returns the bits that one of the first `bit_count` goes to.
 pub fn BitMoves.new(bit_count: Size, targets: fn(Int) -> u64) -> BitMoves {
   var movers = [u64(0); 64]
@@ -28,8 +36,14 @@ pub inline fn make_room(edit words: List<u64>, count: Size) {
 
 // Changes the first `count` words, and maybe some after them. Call it from a `simd fn`.
 pub inline fn BitMoves.apply(self, edit words: [u64], count: Size) {
+  claim count <= words.size and every i in 0..count { words[i] == @result_of((old words)[i]) }
+
   var at = 0
   while count - at > short_row {
+    invariant 0 <= at <= words.size and every i, word in words {
+      word == if i < at { @result_of((old words)[i]) } else { (old words)[i] }
+    }
+
     rotate<long_row>(@rotations, edit words[at..at + long_row])
     at += long_row
   }
@@ -42,9 +56,14 @@ pub inline fn BitMoves.apply(self, edit words: [u64], count: Size) {
 inline fn rotate<n>(rotations: [Rotation], edit words: [u64]) {
   require words.size == n
 
+  claim every k in 0..n { words[k] == rotated(rotations, (old words)[k]) }
+
   var row = [u64(0); n], moved = [u64(0); n]
   for k in 0..n { row[k] = words[k] }
-  for rotation in rotations {
+  for done, rotation in rotations {
+    invariant every k in 0..n { moved[k] == rotated(rotations[..done], row[k]) }
+
+    prove rotations[..done + 1][..done] == rotations[..done]
     for k in 0..n {
       moved[k] |= (row[k] & rotation.movers).rotate_left(Int(rotation.by))
     }

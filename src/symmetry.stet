@@ -19,6 +19,14 @@ pub type Symmetry { pub readonly has_twins: Bool, pegs: List<Twin> }
 pub fn Symmetry.new(puzzle: Puzzle) -> Symmetry {
   var touching = List.filled(puzzle.pegs.size, List<Link>())
   for link in puzzle.links {
+    invariant every other in puzzle.links {
+      _rest.has(other)
+        or (other.from < touching.size
+          and touching[other.from].has(other)
+          and other.to < touching.size
+          and touching[other.to].has(other))
+    }
+
     touching[link.from].push(link)
     touching[link.to].push(link)
   }
@@ -44,15 +52,45 @@ pub fn Symmetry.new(puzzle: Puzzle) -> Symmetry {
   Symmetry { has_twins: families.size < pegs.size, pegs }
 }
 
-// `touching` has each peg's links, both in and out.
+// Whether swapping two pegs leaves the start and all the rules as they are.
+spec fn are_interchangeable(puzzle: Puzzle, a: Size, b: Size) -> Bool {
+  puzzle.start.get(a)?.size == 0
+    and puzzle.start.get(b)?.size == 0
+    and a < puzzle.pegs.size
+    and b < puzzle.pegs.size
+    and puzzle.pegs[a].holds == puzzle.pegs[b].holds
+    and every link in puzzle.links { puzzle.links.has(swapped_link(link, a, b)) }
+}
+
+spec fn swapped_link(link: Link, a: Size, b: Size) -> Link {
+  Link { from: swapped_peg(link.from, a, b), to: swapped_peg(link.to, a, b) }
+}
+
+spec fn swapped_peg(peg: Size, a: Size, b: Size) -> Size {
+  if peg == a { b } else if peg == b { a } else { peg }
+}
+
+// Whether `touching` has each peg's links, both in and out.
+spec fn lists_links(puzzle: Puzzle, touching: [List<Link>]) -> Bool {
+  every link in puzzle.links {
+    link.from < touching.size
+      and touching[link.from].has(link)
+      and link.to < touching.size
+      and touching[link.to].has(link)
+  }
+}
+
 fn are_twins(puzzle: Puzzle, touching: [List<Link>], a: Size, b: Size) -> Bool {
+  proved require lists_links(puzzle, touching)
+  claim if result { are_interchangeable(puzzle, a, b) }
+
   swap = Swap.of(a, b)
   puzzle.start[a].is_empty()
     and puzzle.start[b].is_empty()
     and touching[a].size == touching[b].size
-    and touching[a].all(link => {
+    and [a, b].all(peg => touching[peg].all(link => {
       puzzle.links.has(Link { from: swap.peg(link.from), to: swap.peg(link.to) })
-    })
+    }))
     and puzzle.pegs[a].holds == puzzle.pegs[b].holds
 }
 
