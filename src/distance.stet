@@ -112,6 +112,12 @@ pub spec fn has_no_repeats(board: Board) -> Bool {
   }
 }
 
+pub spec fn has_every_disk(puzzle: Puzzle, board: Board) -> Bool {
+  every disk in 1..puzzle.disks + 1 {
+    any stack in board.stacks { stack.has(disk) }
+  }
+}
+
 // Whether a disk is one of the puzzle's, and isn't on the board.
 pub spec fn is_in_hand(puzzle: Puzzle, board: Board, disk: Int) -> Bool {
   1 <= disk <= puzzle.disks and every stack in board.stacks { not stack.has(disk) }
@@ -156,6 +162,27 @@ pub proof fn what_is_reached_is_legal(puzzle: Puzzle, board: Board, moves: Int) 
     if end_of(puzzle, route.links) == board { is_legal(puzzle, board) }
   } by {
     every_end_is_legal(puzzle, route.links)
+  }
+}
+
+pub proof fn no_disk_is_lost(puzzle: Puzzle, links: [Link]) {
+  require is_legal(puzzle, start_of(puzzle)), has_every_disk(puzzle, start_of(puzzle))
+
+  claim if end_of(puzzle, links) is some(board) { has_every_disk(puzzle, board) }
+
+  if links.last() is some(link)
+      and end_of(puzzle, links[..links.size - 1]) is some(previous)
+      and moved(puzzle, previous, link) is some(board) {
+    no_disk_is_lost(puzzle, links[..links.size - 1])
+    every_end_is_legal(puzzle, links[..links.size - 1])
+    spec rest = lifted(previous, link.from)
+    prove board.stacks[link.to].has(top_of(previous, link.from))
+    prove every peg, stack in previous.stacks {
+      every disk in stack {
+        disk == top_of(previous, link.from)
+          or (rest.stacks[peg].has(disk) and board.stacks[peg].has(disk))
+      }
+    }
   }
 }
 

@@ -8,6 +8,9 @@
 // A move changes only the field of the disk that's moved, and the low fields of a word are a
 // position of the small disks by themselves. Most moves are of small disks, so a position's
 // neighbors are mostly words that are close to it.
+part proofs/packing
+
+import ./distance { Board, has_every_disk, has_no_repeats, is_legal }
 import ./puzzle { DiskCount, Position, Puzzle }
 
 type PegBits = Int where 1 <= it <= 64
@@ -23,7 +26,17 @@ pub type Packing {
 // A position would take this many bits.
 pub data TooWide { bits: Int }
 
+// Whether it has a field for each disk, with room for every peg and every height.
+pub spec fn Packing.suits(self, puzzle: Puzzle) -> Bool {
+  @disks == puzzle.disks
+    and @peg_bits < 64
+    and puzzle.pegs.size <= 1 << @peg_bits
+    and puzzle.overhang < 1 << @order_bits
+}
+
 pub fn Packing.new(puzzle: Puzzle) -> Packing {
+  claim if succeeds { result.suits(puzzle) }
+
   peg_bits = max(u64(puzzle.pegs.size - 1).bit_width(), 1)
   order_bits = u64(puzzle.overhang).bit_width()
   bits = puzzle.disks * (peg_bits + order_bits)
@@ -40,12 +53,57 @@ pub fn Packing.shift(self, disk: Int) -> Int {
 
 // Returns the field of a disk that's on `peg`, at its place in the word. `order` is its height.
 pub fn Packing.field(self, disk: Int, peg: Int, order: Int) -> u64 {
+  claim result == placed_field(self, disk, peg, order)
+
   (u64(peg) | (u64(order) << @peg_bits)) << @shift(disk)
+}
+
+// No two positions share a word.
+pub proof fn a_word_has_one_position(
+  puzzle: Puzzle,
+  packing: Packing,
+  one: Position,
+  other: Position,
+) {
+  require packing.suits(puzzle), is_whole(puzzle, one), is_whole(puzzle, other)
+
+  claim if packing.pack(one) returns word and packing.pack(other) returns same and word == same {
+    one == other
+  }
+
+  it_can_be_packed(puzzle, packing, one)
+  it_can_be_packed(puzzle, packing, other)
+  prove every word: u64 {
+    if has_fields(packing, word, one) and has_fields(packing, word, other) { one == other }
+  } by {
+    same_fields_same_position(puzzle, packing, word, one, other)
+  }
 }
 
 // The position has to obey the size rules.
 pub fn Packing.pack(self, position: Position) -> u64 {
-  @pack_by(position, (stack, at) => stack[..at].count(below => below < stack[at]))
+  // Each disk's field has its peg and its height.
+  claim if can_pack(self, position) { has_fields(self, result, position) }
+
+  var word: u64 = 0
+  for peg, stack in position {
+    invariant if can_pack(self, position) { is_packed_up_to(self, word, position, peg, 0) }
+
+    for at, disk in stack {
+      invariant if can_pack(self, position) { is_packed_up_to(self, word, position, peg, at) }
+
+      field = @field(disk, peg, stack[..at].count(below => below < disk))
+      prove if can_pack(self, position) {
+        is_packed_up_to(self, word | field, position, peg, at + 1)
+      } by {
+        a_disk_is_packed(self, word, field, position, peg, at)
+      }
+
+      word |= field
+    }
+  }
+
+  word
 }
 
 pub fn Packing.unpack(self, word: u64) -> Position {
@@ -63,7 +121,14 @@ pub fn Packing.unpack(self, word: u64) -> Position {
 // Packs each disk's cover in place of its height. That's the number of larger disks above it. The
 // first version searched with these words, and they still decide which farthest position is shown.
 pub fn Packing.pack_covers(self, position: Position) -> u64 {
-  @pack_by(position, (stack, at) => stack[at..].count(above => above > stack[at]))
+  var word: u64 = 0
+  for peg, stack in position {
+    for at, disk in stack {
+      word |= @field(disk, peg, stack[at..].count(above => above > disk))
+    }
+  }
+
+  word
 }
 
 pub fn Packing.unpack_covers(self, word: u64) -> Position {
@@ -76,15 +141,6 @@ pub fn Packing.unpack_covers(self, word: u64) -> Position {
   }
 
   position
-}
-
-fn Packing.pack_by(self, position: Position, order: fn([Int], Int) -> Int) -> u64 {
-  var word: u64 = 0
-  for peg, stack in position {
-    for at, disk in stack { word |= @field(disk, peg, order(stack, at)) }
-  }
-
-  word
 }
 
 // Returns a disk's peg, and its height or cover.

@@ -1,7 +1,7 @@
 // Reads the text that describes a puzzle. README.md gives the format.
 part proofs/puzzle_file
 
-import ./distance { Board, fits, has_no_repeats, is_legal, start_of }
+import ./distance { Board, fits, has_every_disk, has_no_repeats, is_legal, start_of }
 import ./puzzle { DiskCount, Link, Peg, Position, Puzzle, max_disks }
 
 // `line_number` is none if no single line is at fault.
@@ -10,7 +10,9 @@ pub data Mistake { message: Text, line_number: Int? = none }
 type Line { number: Int, keyword: Str, arguments: List<Str> }
 
 pub fn parse(text: Str) -> Puzzle {
-  claim if succeeds { is_legal(result, start_of(result)) }
+  claim if succeeds {
+    is_legal(result, start_of(result)) and has_every_disk(result, start_of(result))
+  }
 
   lines = split_lines(text)
   names = read_peg_names(required_line(lines, "pegs"))
@@ -189,7 +191,9 @@ fn Line.sizes(self, words: [Str], disks: DiskCount) -> List<Int> {
 // The search relies on this: it's why a disk may always go back to where it just came from.
 fn check_start(puzzle: Puzzle) {
   proved require starts_in_range(puzzle)
-  claim if succeeds { is_legal(puzzle, start_of(puzzle)) }
+  claim if succeeds {
+    is_legal(puzzle, start_of(puzzle)) and has_every_disk(puzzle, start_of(puzzle))
+  }
 
   for disk in 1..puzzle.disks + 1 {
     invariant every smaller in 1..disk { times_in(puzzle.start, smaller) == 1 }
