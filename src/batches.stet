@@ -65,9 +65,11 @@ pub fn Pile.finish(take self, max_runs: Size, max_held_bytes: Size) -> List<Run>
   require max_runs >= 1
 
   if not @batch.is_empty() { @sort_batch(max_held_bytes) }
+  @spare.clear()  // Another core's list is copied to the shelf.
   Lists.give_back(@spare.take())
   Lists.give_back(@batch.take())
-  var smallest_first = @levels.take().flatten()
+  var smallest_first = List<Run>()
+  for level in take @levels.take() { smallest_first.append(level) }
   while smallest_first.size > max_runs {
     larger = smallest_first.split_off(min(smallest_first.size - max_runs + 1, @plan.max_runs))
     smallest_first = larger + [@combine(smallest_first)]

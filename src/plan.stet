@@ -14,6 +14,10 @@ const process_bytes = 4 << 20
 // What each worker needs too, for its thread, its windows, its writers and a page of each old run.
 const worker_bytes = 2 << 20
 
+// What each worker after the first adds, since each core keeps a heap of its own. This was measured
+// too. It matters most when a worker has little more than `min_memory`.
+const sharing_bytes = 5 << 19
+
 // A batch and the radix sort's spare each take 16 bytes for a cell.
 const bytes_per_batch_cell = 32
 
@@ -51,12 +55,17 @@ pub fn Plan.new(memory: Memory, cores: Int) -> Plan {
   require cores >= 1
 
   claim result.workers <= cores
-  claim process_bytes + result.held_bytes + result.workers * (
-    worker_bytes + bytes_per_batch_cell * result.batch_cells + buffer_overhead * result.buffer_bytes
-  ) <= memory
+  claim process_bytes
+      + (result.workers - 1) * sharing_bytes
+      + result.held_bytes
+      + result.workers * (
+        worker_bytes + bytes_per_batch_cell * result.batch_cells
+          + buffer_overhead * result.buffer_bytes
+      )
+    <= memory
 
   workers = min(cores, memory / min_memory)
-  available = (memory - process_bytes) / workers - worker_bytes
+  available = (memory - process_bytes - (workers - 1) * sharing_bytes) / workers - worker_bytes
   buffer_bytes = min(available / 32, max_buffer_bytes)
   Plan {
     workers,

@@ -28,21 +28,30 @@ if not os.path.exists("/proc/self/status"):
         reason.write("it measures memory through /proc")
     raise SystemExit
 
-for number, (text, total) in enumerate(PUZZLES):
+
+# Returns what the program printed. It has four cores, whatever the machine has.
+def census(text, folder, megabytes, *options):
     with open("puzzle", "w") as puzzle:
         puzzle.write(text)
 
-    answers = set()
-    for megabytes in [8, 16, 32, 256]:
-        folder = f"work-{number}-{megabytes}"
-        command = [os.environ["PROGRAM"], "puzzle", folder, "--memory", f"{megabytes}M"]
-        with open("out", "w") as out:
-            process = subprocess.Popen(command, stdout=out)
-        peak = peak_kilobytes(process)
-        assert process.returncode == 0
-        assert 0 < peak <= megabytes * 1024, f"{folder} used {peak}K under a limit of {megabytes}M"
-        with open("out") as out:
-            answers.add(out.read())
+    command = [os.environ["PROGRAM"], "puzzle", folder, "--memory", f"{megabytes}M", *options]
+    with open("out", "w") as out:
+        process = subprocess.Popen(command, stdout=out, env={**os.environ, "STET_CORES": "4"})
+    peak = peak_kilobytes(process)
+    assert process.returncode == 0
+    assert 0 < peak <= megabytes * 1024, f"{folder} used {peak}K under a limit of {megabytes}M"
+    with open("out") as out:
+        return out.read()
 
+
+def check_answers(answers, total):
     assert len(answers) == 1, answers
     assert ["total", str(total)] in [line.split() for line in answers.pop().splitlines()]
+
+
+for number, (text, total) in enumerate(PUZZLES):
+    check_answers({census(text, f"work-{number}-{limit}", limit) for limit in [8, 16, 32, 256]}, total)
+
+# This once went over 24M. Its layers outgrow their share, and each worker has the least that it can.
+line = "pegs A B C D E F G H\ndisks 9\nlink A <-> B <-> C <-> D <-> E <-> F <-> G <-> H\n"
+check_answers({census(line, f"line-{limit}", limit, "--save-every", "500ms") for limit in [16, 24, 32]}, 8**9)
