@@ -42,6 +42,10 @@ pub type Pile {
   levels: List<List<Run>> = [],
   written: Size = 0,
 }
+  // They're all in files.
+  claim every level in @levels {
+    every run in level { run.memory() == 0 }
+  }
 
 // The labels of its runs start with `label`.
 pub fn Pile.new(folder: Path, take label: Text, plan: Plan, layout: Layout) -> Pile {
@@ -53,7 +57,7 @@ pub fn Pile.new(folder: Path, take label: Text, plan: Plan, layout: Layout) -> P
 
 // Has `fill` add one window's cells to the batch, or fewer.
 pub inline fn Pile.fill(edit self, fill: fn(edit List<Cell>)) {
-  if @batch.size >= @plan.batch_cells { @sort_batch(0) }
+  if @batch.size >= @plan.batch_cells { @add_run(@sort_batch(0), 0) }
   fill(edit @batch)
 }
 
@@ -64,13 +68,26 @@ pub inline fn Pile.add(edit self, cell: Cell) { @fill((edit batch) => batch.push
 pub fn Pile.finish(take self, max_runs: Size, max_held_bytes: Size) -> List<Run> {
   require max_runs >= 1
 
-  if not @batch.is_empty() { @sort_batch(max_held_bytes) }
+  claim if succeeds {
+    result.sum(run => run.memory()) <= runs.most_memory(max_held_bytes)
+  }
+
+  claim if succeeds { result.size <= max_runs }
+
+  var smallest_first = List<Run>()
+  if not @batch.is_empty() { smallest_first.push(@sort_batch(max_held_bytes)) }
   @spare.clear()  // Another core's list is copied to the shelf.
   Lists.give_back(@spare.take())
   Lists.give_back(@batch.take())
-  var smallest_first = List<Run>()
-  for level in take @levels.take() { smallest_first.append(level) }
+  for level in take @levels.take() {
+    invariant smallest_first.sum(run => run.memory()) <= runs.most_memory(max_held_bytes)
+
+    smallest_first.append(level)
+  }
+
   while smallest_first.size > max_runs {
+    invariant smallest_first.sum(run => run.memory()) <= runs.most_memory(max_held_bytes)
+
     larger = smallest_first.split_off(min(smallest_first.size - max_runs + 1, @plan.max_runs))
     smallest_first = larger + [@combine(smallest_first)]
   }
@@ -79,22 +96,28 @@ pub fn Pile.finish(take self, max_runs: Size, max_held_bytes: Size) -> List<Run>
 }
 
 // Sorts the batch into a run, and empties it.
-fn Pile.sort_batch(edit self, max_held_bytes: Size) {
+fn Pile.sort_batch(edit self, max_held_bytes: Size) -> Run {
+  claim if succeeds { result.memory() <= runs.most_memory(max_held_bytes) }
+
   var bitmap = Window.new(@offset_mask), writer = @next_writer(max_held_bytes)
   @spare.grow_to(@batch.size, Cell { key: 0, members: 0 })
   count = radix.sort_distinct(edit @batch, edit @spare[..@batch.size], edit bitmap)
   writer.add_all(@batch[..count])
   @batch.clear()
-  @add_run(writer.finish(), 0)
+  writer.finish()
 }
 
 fn Pile.add_run(edit self, take run: Run, level: Size) {
+  proved require run.memory() == 0
+
   @levels.grow_to(level + 1, [])
   if @levels[level].size == @plan.max_runs { @add_run(@combine(@levels[level].take()), level + 1) }
   @levels[level].push(run)
 }
 
 fn Pile.combine(edit self, sources: [Run]) -> Run {
+  claim if succeeds { result.memory() == 0 }
+
   var writer = @next_writer(0)
   merge.merge(@folder, sources, Span {}, @offset_mask, @plan.buffer_bytes, edit writer)
   for source in sources { source.remove_files(@folder) }

@@ -59,6 +59,8 @@ pub fn merge(
   buffer_bytes: Size,
   edit writer: Writer,
 ) {
+  claim writer.max_held_bytes == old writer.max_held_bytes
+
   var sources = Sources.new(folder, runs, span, buffer_pages(buffer_bytes, runs.size))
   var bitmap = Window.new(offset_mask), cells = bitmap.room()
   while sources.head() is some(head) {

@@ -87,10 +87,19 @@ pub fn Plan.parts(self, cells: Int) -> Int {
 // Returns how much memory the runs may hold. Once there may be stretches, the two have separate
 // shares, since the allocator is slow to give one of them what the other has freed.
 pub fn Plan.run_bytes(self, distance: Size) -> Int {
+  claim 0 <= result <= @held_bytes
+  claim if distance >= @layers_before_stretch { result + @stretch_bytes() <= @held_bytes }
+
   if distance < @layers_before_stretch { @held_bytes } else { @held_bytes - @stretch_bytes() }
 }
 
 pub fn Plan.stretch_bytes(self) -> Size { @held_bytes / 8 * 7 }
 
 // Returns how much of a new run each of its parts may hold in memory, when there's `room` for it.
-pub fn Plan.allowance(self, room: Int, parts: Int) -> Size { max(room, @small_run_bytes) / parts }
+pub fn Plan.allowance(self, room: Int, parts: Int) -> Size {
+  require parts >= 1
+
+  claim parts * result <= max(room, @small_run_bytes)
+
+  max(room, @small_run_bytes) / parts
+}

@@ -31,13 +31,30 @@ pub fn Run.held_bytes(self) -> Int { @pieces.sum(piece => piece.held?.size else 
 
 // A held piece takes a whole block, unless it has only one page.
 pub fn Run.memory_bytes(self) -> Int {
-  @pieces.sum(piece => if piece.held is none {
-    0
-  } else if piece.page_count == 1 {
-    page.size
-  } else {
-    block_size
-  })
+  claim result == @memory()
+
+  @pieces.sum(piece => piece.memory_bytes())
+}
+
+pub spec fn Run.memory(self) -> Int {
+  claim result >= 0
+
+  @pieces.sum(piece => piece.memory_bytes())
+}
+
+// The most memory that a run takes if it may hold this much. That's none if it may hold none, and
+// otherwise less than a block more.
+pub spec fn most_memory(max_held_bytes: Int) -> Int {
+  (max_held_bytes + block_size - 1) / block_size * block_size
+}
+
+pub fn Piece.memory_bytes(self) -> Size {
+  if @held is none { 0 } else if @page_count == 1 { page.size } else { block_size }
+}
+
+proof fn memory_is_in_blocks(pieces: [Piece]) {
+  claim pieces.sum(piece => piece.memory_bytes())
+    <= block_size * pieces.count(piece => piece.held is not none)
 }
 
 pub fn Run.file_names(self) -> List<Text> {
@@ -86,13 +103,13 @@ pub fn PieceReader.read(self, first: Size, edit pages: [u8]) {
 
 // Pages are held and written in blocks of this size. So a growing run is never copied, and the
 // allocator can reuse one run's memory for the next.
-const block_size = 32 * page.size
+pub const block_size = 32 * page.size
 
 // Writes a run. It doesn't sync, since most runs are gone before the next checkpoint.
 pub type Writer {
   folder: Path,
   width: Width,
-  max_held_bytes: Size,
+  pub readonly max_held_bytes: Size,
   pieces: List<Piece> = [],  // a held piece for each earlier block, or one for the file
   file: io.File? = none,
   name: Text,
@@ -100,15 +117,26 @@ pub type Writer {
   count: Size = 0,  // of the block's cells
   used: Size = 0,   // how many bytes of its last page are taken
 }
+  claim is_within(@pieces, @max_held_bytes)
+
+// Whether the held pieces take no more memory than a limit, apart from the unused end of one block.
+spec fn is_within(pieces: [Piece], max_held_bytes: Int) -> Bool {
+  held = pieces.count(piece => piece.held is not none)
+  held == 0 or (held - 1) * block_size < max_held_bytes
+}
 
 // No other run in the folder may have this label. The run stays in memory if it takes at most
 // `max_held_bytes`, and otherwise goes in one file.
 pub fn Writer.new(folder: Path, label: Str, width: Width, max_held_bytes: Size) -> Writer {
+  claim result.max_held_bytes == max_held_bytes
+
   Writer { folder, name: "{label}{file_suffix}", width, max_held_bytes }
 }
 
 // Each key has to be larger than the one before.
 pub fn Writer.add_all(edit self, cells: [Cell]) {
+  claim @max_held_bytes == old @max_held_bytes
+
   var rest = if @block.is_empty() { cells } else { cells[@extend_page(cells)..] }
   while not rest.is_empty() {
     @begin_page(rest[0])
@@ -117,8 +145,11 @@ pub fn Writer.add_all(edit self, cells: [Cell]) {
 }
 
 pub fn Writer.finish(take self) -> Run {
+  claim if succeeds { result.memory() <= most_memory(old @max_held_bytes) }
+
   if not @block.is_empty() { @end_block() }
   if @file.take() is some(file) { file.close() }
+  proof memory_is_in_blocks(@pieces)
   Run { pieces: @pieces.take() }
 }
 
@@ -140,8 +171,11 @@ fn Writer.extend_page(edit self, cells: [Cell]) -> Size {
 }
 
 fn Writer.end_block(edit self) {
+  require not @block.is_empty()
+
   held_bytes = @pieces.size * block_size + @block.size
-  @pieces.push(Piece {
+  var pieces = @pieces.take()
+  pieces.push(Piece {
     name: @name,
     count: replace(edit @count, 0),
     first: page.start(@block).key,
@@ -150,19 +184,27 @@ fn Writer.end_block(edit self) {
     held: @block.take(),
   })
 
-  if @file is none and held_bytes <= @max_held_bytes { return }
+  if @file is none and held_bytes <= @max_held_bytes {
+    @pieces = pieces
+    return
+  }
+
   file = @file.take() else io.create_new("{@folder}/{@name}", none)
-  @pieces = [write_out(file, @pieces.take())]
+  @pieces = [write_out(file, pieces)]
   @file = file
 }
 
 // Moves the held pieces to files, if they take more than `max_held_bytes`.
 pub fn Run.store(edit self, folder: Path, max_held_bytes: Size) {
+  claim if succeeds { @held_bytes() <= max_held_bytes }
+
   if @held_bytes() <= max_held_bytes { return }
   var rest = @pieces.take()
   while not rest.is_empty() {
+    invariant every piece in @pieces { piece.held is none }
+
     later = rest.split_off(rest.find_where(piece => piece.name != rest[0].name) else rest.size)
-    if rest[0].held is none {
+    if rest.all(piece => piece.held is none) {
       @pieces.append(replace(edit rest, later))
     } else {
       file = io.create_new("{folder}/{rest[0].name}", none)
@@ -175,6 +217,8 @@ pub fn Run.store(edit self, folder: Path, max_held_bytes: Size) {
 // Joins consecutive pieces into one that's in `file`. The first of them may be there already.
 fn write_out(file: io.File, take pieces: List<Piece>) -> Piece {
   require pieces.size > 0
+
+  claim if succeeds { result.held is none }
 
   var whole = Piece {
     name: pieces[0].name,

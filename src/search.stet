@@ -64,6 +64,8 @@ pub fn Layers.file_names(self) -> List<Text> {
   @frontier.file_names() + @older.flat_map(layers => layers.run.file_names())
 }
 
+spec fn Layers.memory(self) -> Int { @frontier.memory() + @older.sum(older => older.run.memory()) }
+
 fn Layers.older_runs(self) -> List<read Run> {
   claim result.size == @older.size and every i, run in result { run == @older[i].run }
 
@@ -233,15 +235,29 @@ fn Search.add_older(self, edit layers: Layers, take run: Run, distance: Size) {
 }
 
 fn Search.survey_of(self, layers: Layers, parts: [Span]) -> Survey {
+  claim if succeeds {
+    result.memory()
+      <= max(@plan.run_bytes(layers.distance) - layers.memory(), 0) + @most_excess(parts.size)
+  }
+
   allowance = @plan.allowance(@room(layers) / 4, parts.size)
-  found = spans.map(parts, part => {
+
+  // No run is used up, but the claim isn't proved through `spans.map`.
+  found = spans.map_using_up(parts, [], (part, _) => {
     var surveyor = @surveyor(layers.distance, part)
     surveyor.add_span(@folder, layers.frontier, parts[part])
     surveyor.finish(@plan.max_runs / parts.size, allowance)
   })
 
+  prove found.size <= parts.size
+    and every survey in found { survey.memory() <= allowance + runs.block_size }
   var whole = Survey {}
-  for survey in take found { whole.add(survey) }
+  for part, survey in take found {
+    invariant whole.memory() <= part * (allowance + runs.block_size)
+
+    whole.add(survey)
+  }
+
   whole
 }
 
@@ -251,15 +267,23 @@ fn Search.next_layer(self, edit layers: Layers, survey: Survey, parts: [Span]) -
   claim layers.distance == old layers.distance and is_unbroken(layers.older, layers.distance)
   claim is_out_of_reach(first_kept(layers.older, layers.distance), layers.distance + 1, @undo_limit)
 
+  // The new layer and its exits keep to what's left of the runs' share of memory.
+  spec left = @plan.run_bytes(old layers.distance) - (old layers).memory() - survey.memory()
+  claim if succeeds {
+    result.0.memory() + result.1.memory() <= max(left, 0) + 2 * @most_excess(parts.size)
+  }
+
   distance = layers.distance + 1
   quarter = (@room(layers) - survey.memory_bytes()) / 4
+  layer_allowance = @plan.allowance(3 * quarter, parts.size)
+  exits_allowance = @plan.allowance(quarter, parts.size)
 
   // This is the last use of the runs that are about to be discarded.
   expiring = take_expired(edit layers.older, distance, @undo_limit)
   found = spans.map_using_up(parts, expiring, (part, share) => {
     var older = layers.older_runs()
     for run in share { older.push(run) }
-    var writer = @writer("layer-{distance}-{part}", @plan.allowance(3 * quarter, parts.size))
+    var writer = @writer("layer-{distance}-{part}", layer_allowance)
     var surveyor = @surveyor(distance, part)
     expand.each_new_window(
       @folder,
@@ -275,12 +299,16 @@ fn Search.next_layer(self, edit layers: Layers, survey: Survey, parts: [Span]) -
       },
     )
 
-    allowance = @plan.allowance(quarter, parts.size)
-    (writer.finish(), surveyor.finish(@plan.max_runs / parts.size, allowance))
+    (writer.finish(), surveyor.finish(@plan.max_runs / parts.size, exits_allowance))
   })
 
+  spec each_part = layer_allowance + exits_allowance + 2 * runs.block_size
+  prove found.size <= parts.size
+    and every part in found { part.0.memory() + part.1.memory() <= each_part }
   var next = Run {}, next_survey = Survey {}
-  for (run, part) in take found {
+  for done, (run, part) in take found {
+    invariant next.memory() + next_survey.memory() <= done * each_part
+
     next.pieces.append(take run.pieces)
     next_survey.add(part)
   }
@@ -365,22 +393,39 @@ fn Search.merge_from(self, edit older: List<OldLayers>, first: Size) {
 // A merged run may live long, and its blocks would keep the allocator from reusing those around
 // them. So it's only held if it's small.
 fn Search.merged(self, label: Str, sources: [Run], parts: [Span]) -> Run {
+  claim if succeeds { result.memory() <= @most_excess(parts.size) }
+
+  allowance = @plan.allowance(0, parts.size)
   found = spans.map(parts, part => {
-    var writer = @writer("{label}-{part}", @plan.allowance(0, parts.size))
+    var writer = @writer("{label}-{part}", allowance)
     offset_mask = @table.layout.offset_mask
     merge.merge(@folder, sources, parts[part], offset_mask, @plan.buffer_bytes, edit writer)
     writer.finish()
   })
 
   var whole = Run {}
-  for run in take found { whole.pieces.append(take run.pieces) }
+  prove found.size == parts.size
+    and every run in found { run.memory() <= allowance + runs.block_size }
+  for part, run in take found {
+    invariant whole.memory() <= part * (allowance + runs.block_size)
+
+    whole.pieces.append(take run.pieces)
+  }
+
   whole
 }
 
 // Returns how much of the memory for held runs the layers and the survey leave free.
 fn Search.room(self, layers: Layers) -> Size {
+  claim result <= max(@plan.run_bytes(layers.distance) - layers.memory(), 0)
+
   held = layers.frontier.memory_bytes() + layers.older.sum(older => older.run.memory_bytes())
   max(@plan.run_bytes(layers.distance) - held - (@survey?.memory_bytes() else 0), 0)
+}
+
+// The most memory that a new run of this many parts may take, beyond the room that it's given.
+spec fn Search.most_excess(self, parts: Int) -> Int {
+  @plan.small_run_bytes + parts * runs.block_size
 }
 
 // Divides a job of this many cells, which are spread as the run's are.

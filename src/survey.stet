@@ -18,7 +18,13 @@ pub fn Survey.add(edit self, take part: Survey) {
   @exits.append(take part.exits)
 }
 
-pub fn Survey.memory_bytes(self) -> Int { @exits.sum(run => run.memory_bytes()) }
+pub fn Survey.memory_bytes(self) -> Int {
+  claim result == @memory()
+
+  @exits.sum(run => run.memory_bytes())
+}
+
+pub spec fn Survey.memory(self) -> Int { @exits.sum(run => run.memory()) }
 
 pub fn Survey.remove_files(self, folder: Path) {
   for run in @exits { run.remove_files(folder) }
@@ -61,6 +67,8 @@ pub fn Surveyor.add_span(edit self, folder: Path, layer: Run, span: Span) {
 
 pub fn Surveyor.finish(take self, max_runs: Size, max_held_bytes: Size) -> Survey {
   require max_runs >= 1
+
+  claim if succeeds { result.memory() <= runs.most_memory(max_held_bytes) }
 
   Survey { positions: @positions, exits: (take @pile).finish(max_runs, max_held_bytes) }
 }
