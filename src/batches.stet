@@ -9,9 +9,6 @@ import ./runs { Run, Writer }
 import ./spans { Span }
 import ./window { Window }
 
-// Room for the last window's exits, which may go past the batch's size.
-const overshoot = 4096
-
 // Each Pile's lists are kept for the next. They're large and often mostly unused, so if they were
 // allocated anew for every layer, they would spread over far more memory than they take.
 pub type Shelf { lists: List<List<Cell>> = [] }
@@ -50,18 +47,19 @@ pub type Pile {
 // The labels of its runs start with `label`.
 pub fn Pile.new(folder: Path, take label: Text, plan: Plan, layout: Layout) -> Pile {
   width = page.width_for(layout.cell_size())
-  batch = Lists.borrow(plan.batch_cells + overshoot)
-  spare = Lists.borrow(plan.batch_cells + overshoot)
+  batch = Lists.borrow(plan.batch_cells + plan.overshoot_cells + 1)
+  spare = Lists.borrow(plan.batch_cells + plan.overshoot_cells + 1)
   Pile { folder, label, plan, offset_mask: layout.offset_mask, width, batch, spare }
 }
 
-// Has `fill` add one window's cells to the batch, or fewer.
-pub inline fn Pile.fill(edit self, fill: fn(edit List<Cell>)) {
+// Has `fill` add cells to the batch. It's told how large the batch may get, which leaves room for
+// one at least.
+pub inline fn Pile.fill(edit self, fill: fn(edit List<Cell>, Size)) {
   if @batch.size >= @plan.batch_cells { @add_run(@sort_batch(0), 0) }
-  fill(edit @batch)
+  fill(edit @batch, @plan.batch_cells + @plan.overshoot_cells)
 }
 
-pub inline fn Pile.add(edit self, cell: Cell) { @fill((edit batch) => batch.push(cell)) }
+pub inline fn Pile.add(edit self, cell: Cell) { @fill((edit batch, _) => batch.push(cell)) }
 
 // Returns at most `max_runs` runs, by merging the smallest. Only the last batch may be held in
 // memory.

@@ -29,15 +29,24 @@ pub fn Explorer.new(table: MoveTable) -> Explorer {
 }
 
 // Adds the positions that the cells of one window lead to when a large disk moves, as they are in
-// leading windows.
-pub inline fn Explorer.add_exits(edit self, table: MoveTable, cells: [Cell], edit out: List<Cell>) {
+// leading windows. There can be hundreds for each cell, so it leaves out the rest once `out` has
+// more than `max_size`.
+pub inline fn Explorer.add_exits(
+  edit self,
+  table: MoveTable,
+  cells: [Cell],
+  edit out: List<Cell>,
+  max_size: Size,
+) {
+  claim out.size <= max(old out.size, max_size + 1)
+
   askers = table.exits.askers[..]
   offset_mask = table.layout.offset_mask
   for cell in cells {
     if cell.members & askers[Int(cell.key & offset_mask)] != 0 { @ask_about_exits(table, cell) }
   }
 
-  while @asked.pop() is some(number) { @follow_exit(table, number, edit out) }
+  while @asked.pop() is some(number) { @follow_exit(table, number, edit out, max_size) }
 }
 
 fn Explorer.ask_about_exits(edit self, table: MoveTable, cell: Cell) {
@@ -64,13 +73,21 @@ inline fn Explorer.ask(edit self, question: Question, cell: Cell) {
   askers.push(Cell { key: cell.key, members })
 }
 
-simd fn Explorer.follow_exit(edit self, table: MoveTable, number: Int, edit out: List<Cell>) {
+simd fn Explorer.follow_exit(
+  edit self,
+  table: MoveTable,
+  number: Int,
+  edit out: List<Cell>,
+  max_size: Size,
+) {
+  claim out.size <= max(old out.size, max_size + 1)
+
   sample = @askers[number][0]
   link = table.exits.subjects[number]
   word = table.layout.word(sample.key, sample.members.trailing_zeros())
   if destination(table, word, link) is some(moved) {
     @swaps.clear()
-    @land(table, number, moved, edit out)
+    @land(table, number, moved, edit out, max_size)
 
     // If the last large disk has left a peg, then in windows that aren't kept, it has left each of
     // that peg's unused twins. Those moves all land here too.
@@ -78,7 +95,7 @@ simd fn Explorer.follow_exit(edit self, table: MoveTable, number: Int, edit out:
       table.symmetry.each_unused_twin(table.rules, moved, link.from, table.layout.large, twin => {
         @swaps.clear()
         @swaps.push(Swap.of(link.from, twin))
-        @land(table, number, moved, edit out)
+        @land(table, number, moved, edit out, max_size)
       })
     }
   }
@@ -102,12 +119,22 @@ fn destination(table: MoveTable, word: u64, link: Link) -> u64? {
 
 // Adds an exit's askers, as they are in the leading window that stands for that of `word`. It makes
 // any `swaps` before those that take them there.
-simd fn Explorer.land(edit self, table: MoveTable, number: Int, word: u64, edit out: List<Cell>) {
+simd fn Explorer.land(
+  edit self,
+  table: MoveTable,
+  number: Int,
+  word: u64,
+  edit out: List<Cell>,
+  max_size: Size,
+) {
+  claim out.size <= max(old out.size, max_size + 1)
+
+  if out.size > max_size { return }
   layout = table.layout
   leading = table.symmetry.put_in_order(table.rules, word, layout.large, swap => @swaps.push(swap))
   window = layout.window_of(leading)
   start = out.size
-  out.extend(@askers[number])
+  out.extend(@askers[number].first_items(max_size + 1 - start))
   edit landed = out[start..]
   for edit cell in landed { cell.key = window | (cell.key & layout.offset_mask) }
   if @swaps.is_empty() or layout.shape.window_disks == 0 { return }

@@ -39,7 +39,7 @@ fn successors(table: MoveTable, edit explorer: Explorer, cells: [Cell]) -> List<
     })
 
   for window in cells.chunks_by(cell => table.layout.first_key(cell.key)) {
-    explorer.add_exits(table, window, edit found)
+    explorer.add_exits(table, window, edit found, Size.max_items())
   }
 
   joined(found)

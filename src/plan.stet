@@ -44,6 +44,7 @@ pub data Plan {
   buffer_bytes: Size,                 // for reading the runs of one merge
   max_runs: Size,                     // how many batches one merge may take
   held_bytes: Size,                   // for runs that have no file, and for a Stretch
+  overshoot_cells: Size = 4096,       // how far the last window's exits may go past a batch's size
   small_run_bytes: Size = 16 << 10,   // a run this small is always held, even in a checkpoint
   min_part_cells: Size = 1 << 11,     // a smaller job isn't worth another core
   min_shard_cells: Size = 200,        // the same in a Stretch, where the cores start sooner

@@ -25,6 +25,7 @@ pub fn TinyPlan.plan(self) -> Plan {
     workers: if @is_parallel { 2 } else { 1 },
     min_part_cells: 1,
     batch_cells: @batch_cells,
+    overshoot_cells: @batch_cells / 2,
     buffer_bytes: 0,
     max_runs: @max_runs,
     held_bytes: @held_kilobytes << 10,

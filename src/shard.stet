@@ -173,7 +173,10 @@ pub simd fn Shard.advance(edit self, table: MoveTable) {
     resident.unseen -= found
     resident.has_news = true
     @positions += found * resident.copies
-    if @exits.size <= @max_exits { @explorer.add_exits(table, room[..count], edit @exits) }
+    if @exits.size <= @max_exits {
+      @explorer.add_exits(table, room[..count], edit @exits, @max_exits)
+    }
+
     @frontier.size += count
     @frontier.visits.push(Visit { resident: visit.resident, size: count })
   }

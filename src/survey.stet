@@ -40,20 +40,40 @@ pub fn Surveyor.new(table: MoveTable, take pile: Pile) -> Surveyor {
 // Takes all that the layer has of one window.
 pub fn Surveyor.add_window(edit self, cells: [Cell]) {
   if cells.is_empty() { return }
-  @pile.fill((edit batch) => {
-    @positions += look_at(@table, cells, edit @explorer, edit batch)
-  })
+  @positions += count_members(cells) * @table.copies(cells[0].key)
+
+  // Nearly always, the batch has room for all their exits at once.
+  var rest = cells, count = cells.size
+  while not rest.is_empty() {
+    part = rest.first_items(count)
+    var fitted = false
+    @pile.fill((edit batch, max_size) => {
+      fitted = add_exits_that_fit(@table, part, edit @explorer, edit batch, max_size)
+    })
+
+    if fitted { rest = rest[part.size..] } else { count = part.size / 2 }
+  }
 }
 
-// Adds one window's exits to `out`, and returns how many positions its cells stand for.
-simd fn look_at(
+simd fn count_members(cells: [Cell]) -> u64 { layout.count_members(cells) }
+
+// Adds all the exits of some of a window's cells, or adds none and returns false. A single cell's
+// are always added.
+simd fn add_exits_that_fit(
   table: MoveTable,
   cells: [Cell],
   edit explorer: Explorer,
   edit out: List<Cell>,
-) -> u64 {
-  explorer.add_exits(table, cells, edit out)
-  layout.count_members(cells) * table.copies(cells[0].key)
+  max_size: Size,
+) -> Bool {
+  claim cells.size == 1 or out.size <= max(old out.size, max_size)
+
+  start = out.size
+  limit = if cells.size == 1 { Size.max_items() } else { max_size }
+  explorer.add_exits(table, cells, edit out, limit)
+  if out.size <= limit { return true }
+  out.truncate(start)
+  false
 }
 
 // Takes a span of a layer that wasn't surveyed as it was written.

@@ -2,6 +2,7 @@
 # Counts puzzles whose positions would take about 400 MB as words. Under each limit, the whole
 # process has to stay within it, and print the same answer.
 import os
+import signal
 import subprocess
 import time
 
@@ -14,11 +15,13 @@ PUZZLES = [
 
 
 # A child's ru_maxrss starts from its parent's, so this reads the high-water mark as it runs.
-def peak_kilobytes(process):
-    peak = 0
+def peak_kilobytes(process, kill_after):
+    peak, start = 0, time.monotonic()
     while process.poll() is None:
         with open(f"/proc/{process.pid}/status") as status:
             peak = max([peak] + [int(line.split()[1]) for line in status if "VmHWM" in line])
+        if kill_after and time.monotonic() - start > kill_after:
+            process.kill()
         time.sleep(0.005)
     return peak
 
@@ -30,15 +33,15 @@ if not os.path.exists("/proc/self/status"):
 
 
 # Returns what the program printed. It has four cores, whatever the machine has.
-def census(text, folder, megabytes, *options):
+def census(text, folder, megabytes, *options, kill_after=None):
     with open("puzzle", "w") as puzzle:
         puzzle.write(text)
 
     command = [os.environ["PROGRAM"], "puzzle", folder, "--memory", f"{megabytes}M", *options]
     with open("out", "w") as out:
         process = subprocess.Popen(command, stdout=out, env={**os.environ, "STET_CORES": "4"})
-    peak = peak_kilobytes(process)
-    assert process.returncode == 0
+    peak = peak_kilobytes(process, kill_after)
+    assert process.returncode == (-signal.SIGKILL if kill_after else 0)
     assert 0 < peak <= megabytes * 1024, f"{folder} used {peak}K under a limit of {megabytes}M"
     with open("out") as out:
         return out.read()
@@ -55,3 +58,8 @@ for number, (text, total) in enumerate(PUZZLES):
 # This once went over 24M. Its layers outgrow their share, and each worker has the least that it can.
 line = "pegs A B C D E F G H\ndisks 9\nlink A <-> B <-> C <-> D <-> E <-> F <-> G <-> H\n"
 check_answers({census(line, f"line-{limit}", limit, "--save-every", "500ms") for limit in [16, 24, 32]}, 8**9)
+
+# This went over 8M within a second. Ten of its pegs are interchangeable, so a window has many times
+# more exits than cells. Its census is too long to finish here.
+star = "pegs A B C D E F G H I J K L\ndisks 12\nstart A 12..9 7\nstart B 8 6..1\n"
+census(star + "".join(f"link A <-> {peg}\n" for peg in "BCDEFGHIJKL"), "star", 8, kill_after=4)
