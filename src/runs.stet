@@ -28,6 +28,7 @@ const file_suffix = ".census"
 pub fn Run.count(self) -> Int { @pieces.sum(piece => piece.count) }
 
 pub fn Run.held_bytes(self) -> Int { @pieces.sum(piece => piece.held?.size else 0) }
+pub spec fn Run.held(self) -> Int { @pieces.sum(piece => piece.held?.size else 0) }
 
 // A held piece takes a whole block, unless it has only one page.
 pub fn Run.memory_bytes(self) -> Int {
@@ -196,7 +197,7 @@ fn Writer.end_block(edit self) {
 
 // Moves the held pieces to files, if they take more than `max_held_bytes`.
 pub fn Run.store(edit self, folder: Path, max_held_bytes: Size) {
-  claim if succeeds { @held_bytes() <= max_held_bytes }
+  claim if succeeds { @held() <= max_held_bytes }
 
   if @held_bytes() <= max_held_bytes { return }
   var rest = @pieces.take()

@@ -66,6 +66,10 @@ pub fn Layers.file_names(self) -> List<Text> {
 
 spec fn Layers.memory(self) -> Int { @frontier.memory() + @older.sum(older => older.run.memory()) }
 
+spec fn Layers.are_small(self, max_bytes: Size) -> Bool {
+  @frontier.held() <= max_bytes and every older in @older { older.run.held() <= max_bytes }
+}
+
 fn Layers.older_runs(self) -> List<read Run> {
   claim result.size == @older.size and every i, run in result { run == @older[i].run }
 
@@ -86,6 +90,7 @@ pub type Search {
   next_stretch: Size,      // the distance from which to try a Stretch
   survey: Survey? = none,  // the frontier's, if it was made as that was written
 }
+  claim @next_stretch >= @plan.layers_before_stretch
 
 pub fn Search.new(puzzle: Puzzle, rules: Rules, limit: Shape, folder: Path, plan: Plan) -> Search {
   claim undo.is_undo_limit(puzzle, result.undo_limit)
@@ -156,6 +161,12 @@ fn Search.advance_many<E>(
   report: fn([u64]) fails E,
 ) -> Ending {
   proved require layers.is_complete(@undo_limit)
+
+  // The runs have left the stretch its share of memory, unless each is small enough to be held
+  // anyway.
+  proved require layers.memory() + @plan.stretch_bytes() <= @plan.held_bytes
+    or layers.are_small(@plan.small_run_bytes)
+
   claim if succeeds and result is not :last_layer { layers.is_complete(@undo_limit) }
 
   older = layers.older_runs()
@@ -208,6 +219,7 @@ pub fn Search.prepare_to_save(edit self, edit layers: Layers) {
 }
 
 fn Search.store(self, edit layers: Layers) {
+  claim if succeeds { layers.are_small(@plan.small_run_bytes) }
   claim layers.distance == old layers.distance and layers.older.size == old layers.older.size
   claim every i, kept in layers.older {
     kept.oldest == (old layers.older)[i].oldest and kept.newest == (old layers.older)[i].newest

@@ -68,7 +68,14 @@ type Scratch {
 
 pub fn empty_bitmap() -> Bitmap { Box.of([u64(0); max_window_cells]) }
 
+// How many bitmaps it has for windows, in use or spare.
+pub spec fn Shard.bitmaps(self) -> Int {
+  @residents.count(resident => resident.seen is not none) + @spare.size
+}
+
 pub fn Shard.new(table: MoveTable, max_exits: Size) -> Shard {
+  claim result.bitmaps() == 0 and result.residents.size == 0
+
   Shard { max_exits, explorer: Explorer.new(table), scratch: Scratch { stepped: empty_bitmap() } }
 }
 
@@ -82,10 +89,18 @@ pub fn Shard.frontier_cells(self) -> [Cell] { @frontier.cells[..@frontier.size] 
 pub fn Shard.has_too_many_exits(self) -> Bool { @exits.size > @max_exits }
 
 // The allocator wouldn't reuse a bitmap that another core had freed.
-pub fn Shard.take_spare(edit self) -> Bitmap? { @spare.pop() }
+pub fn Shard.take_spare(edit self) -> Bitmap? {
+  claim @bitmaps() + Int(result is not none) == (old self).bitmaps()
+    and @residents.size == old @residents.size
+
+  @spare.pop()
+}
 
 // Returns the window's number in this shard.
 pub fn Shard.adopt(edit self, take resident: Resident) -> Size {
+  claim @bitmaps() == (old self).bitmaps() + Int(old resident.seen is not none)
+  claim @residents.size == old @residents.size + 1
+
   @residents.push(resident)
   @residents.size - 1
 }
@@ -93,6 +108,10 @@ pub fn Shard.adopt(edit self, take resident: Resident) -> Size {
 // Hands over the window that does most to even out the two frontiers, if any would help. Returns
 // its first key and its new number.
 pub fn Shard.share_with(edit self, edit other: Shard) -> (u64, Size)? {
+  claim @bitmaps() + other.bitmaps() == (old self).bitmaps() + (old other).bitmaps()
+  claim @residents.size == old @residents.size
+  claim other.residents.size == old other.residents.size + Int(result is not none)
+
   excess = @frontier.size - other.frontier.size
   index = try @frontier.visits.find_min_by(visit => (excess - 2 * visit.size).abs())
   if not 0 < 4 * @frontier.visits[index].size < 3 * excess { return none }
@@ -115,6 +134,8 @@ pub fn Shard.share_with(edit self, edit other: Shard) -> (u64, Size)? {
 
 // Has a cell join the next layer, apart from the positions that its window has seen.
 pub fn Shard.receive(edit self, number: Size, cell: Cell) {
+  claim @bitmaps() == (old self).bitmaps() and @residents.size == old @residents.size
+
   edit resident = @residents[number]
   if resident.seen is none { return }
   resident.arrivals.push(cell)
@@ -125,6 +146,8 @@ pub fn Shard.receive(edit self, number: Size, cell: Cell) {
 
 // Moves on by one layer, and finds the new frontier's exits.
 pub simd fn Shard.advance(edit self, table: MoveTable) {
+  claim @bitmaps() == (old self).bitmaps()
+
   // Only `finish` lets a window forget what it has seen.
   claim @residents.size == old @residents.size and every i, resident in @residents {
     resident.seen is not none
@@ -139,6 +162,7 @@ pub simd fn Shard.advance(edit self, table: MoveTable) {
   @exits.clear()
   var start: Size = 0
   for visit in @previous.visits {
+    invariant @bitmaps() == (old self).bitmaps()
     invariant @residents.size == old @residents.size and every i, resident in @residents {
       resident.seen is not none
         or (old @residents)[i].seen is none

@@ -36,6 +36,14 @@ pub type Stretch {
   shards: List<Shard>,
   addresses: Map<u64, Address> = Map(),  // by a window's first key
 }
+  // The windows and their bitmaps never take more than the stretch's share of memory.
+  claim 0 <= @free_bytes <= @plan.stretch_bytes() - window_bytes(@shards)
+
+spec fn window_bytes(shards: [Shard]) -> Int { shards.sum(shard => bytes_of(shard)) }
+
+spec fn bytes_of(shard: Shard) -> Int {
+  bytes_per_bitmap * shard.bitmaps() + bytes_per_window * shard.residents.size
+}
 
 pub type Ending = no_room | paused | last_layer
 
@@ -144,7 +152,7 @@ fn Stretch.even_out(edit self) {
   while @shards.size < @plan.workers { @shards.push(Shard.new(@table, @plan.batch_cells)) }
   most = @shards.find_max_by(shard => shard.frontier_size()) else return
   least = @least_busy()
-  if most == least { return }
+  if most == least or @free_bytes < bytes_per_window { return }
   (first, number) =
     @shards.edit_two(most, least, (edit busy, edit idle) => busy.share_with(edit idle)) else return
   @free_bytes -= bytes_per_window
@@ -174,13 +182,15 @@ fn Stretch.send_exits(edit self, cells: Int) -> Bool {
 
 // Returns how much memory would be left if this many more cells were listed.
 inline fn Stretch.spare_bytes(self, more_cells: Int) -> Int {
+  claim result <= @free_bytes - more_cells * bytes_per_cell
+
   var cells = more_cells
   for shard in @shards { cells += shard.listed_cells() }
   @free_bytes - cells * bytes_per_cell
 }
 
 // Passes a cell to its window. Returns false if there's no room for that beside `most_cells`.
-fn Stretch.send(edit self, cell: Cell, most_cells: Int) -> Bool {
+fn Stretch.send(edit self, cell: Cell, most_cells: Size) -> Bool {
   first = @table.layout.first_key(cell.key)
   address = @addresses.get(first) else {
     if @spare_bytes(most_cells) < bytes_per_bitmap + bytes_per_window { return false }
@@ -193,6 +203,8 @@ fn Stretch.send(edit self, cell: Cell, most_cells: Int) -> Bool {
 
 // Reads a window from the older runs, and gives it to the shard that has least to do.
 fn Stretch.unpack(edit self, first: u64) -> Address {
+  proved require @free_bytes >= bytes_per_bitmap + bytes_per_window
+
   layout = @table.layout
   var seen = @empty_bitmap(), unseen = @window_size
   for run in @older {
@@ -204,15 +216,22 @@ fn Stretch.unpack(edit self, first: u64) -> Address {
     })
   }
 
-  @free_bytes -= bytes_per_window
   owner = @least_busy()
+  @free_bytes -= bytes_per_window
   number = @shards[owner].adopt(Resident { first, copies: @table.copies(first), seen, unseen })
   @addresses[first] = Address { shard: owner, number }
   Address { shard: owner, number }
 }
 
 fn Stretch.empty_bitmap(edit self) -> Bitmap {
+  proved require @free_bytes >= bytes_per_bitmap
+  claim old @free_bytes - bytes_per_bitmap
+    <= @free_bytes
+    <= @plan.stretch_bytes() - window_bytes(@shards) - bytes_per_bitmap
+
   for edit shard in @shards {
+    invariant window_bytes(@shards) == window_bytes(old @shards)
+
     var bitmap = shard.take_spare() else continue
     bitmap[..].fill(0)
     return bitmap
