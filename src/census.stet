@@ -13,6 +13,11 @@ import ./workspace { Workspace, checkpoint_name }
 
 // It saves after the first layer that ends at least `save_every` after the last save.
 pub fn take_census(puzzle: Puzzle, folder: Path, plan: Plan, save_every: Duration) {
+  // A checkpoint that it makes vouches only for counts that are durable.
+  claim before Workspace.save(_, saved) {
+    Workspace.open never returned _ or last Tally.sync returned saved.counts
+  }
+
   rules = Rules.new(puzzle)
   beginning = Checkpoint { puzzle, counts: Mark {}, stage: :starting }
   var (workspace, checkpoint) = Workspace.open(folder, beginning)

@@ -22,7 +22,13 @@ pub Checkpoint is Bytes { is_saved = true }
 // old files aren't misread.
 const heading = "census checkpoint 1\n"
 
+pub spec fn Stage.is_in(self, names: [Text]) -> Bool {
+  if self is :in_words(layers) | :in_cells(_, layers) { layers.are_in(names) } else { true }
+}
+
 pub fn Stage.file_names(self) -> List<Text> {
+  claim @is_in(result)
+
   match self {
     :in_words(layers) | :in_cells(_, layers) => layers.file_names()
     :starting | :finished(_) => []

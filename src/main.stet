@@ -9,7 +9,30 @@ import ./packing { TooWide }
 import ./plan { Memory, Plan }
 import ./puzzle_file { Mistake }
 import ./runs { Damaged }
+import ./tally
 import ./workspace { WrongFolder }
+
+// It overwrites only the checkpoint and the counts, and removes only runs. Any other file that it
+// writes is one that it has just created. Each of those three functions says which path it uses.
+claim never uses files except [
+  files.read,
+  io.make_folders,
+  io.lock,
+  io.create_new,
+  io.save,
+  io.open_to_write,
+  io.remove,
+  io.sync,
+  io.sync_all,
+  io.File.write_at,
+  io.File.resize,
+  io.File.sync,
+  io.File.close,
+]
+
+claim never uses io.save except [workspace.Workspace.save]
+claim never uses io.open_to_write except [tally.Tally.open]
+claim never uses io.remove except [runs.remove_file]
 
 // Counts the positions of a disk-stacking puzzle at each distance from its start. If it's stopped,
 // run it again with the same folder to resume.

@@ -58,7 +58,13 @@ proof fn memory_is_in_blocks(pieces: [Piece]) {
     <= block_size * pieces.count(piece => piece.held is not none)
 }
 
+pub spec fn Run.is_in(self, names: [Text]) -> Bool {
+  every piece in @pieces { piece.held is not none or names.has(piece.name) }
+}
+
 pub fn Run.file_names(self) -> List<Text> {
+  claim @is_in(result)
+
   @pieces.filter_map(piece => if piece.held is none { piece.name } else { none })
 }
 
@@ -74,10 +80,18 @@ pub fn Run.remove_files(self, folder: Path) {
   for name in @file_names() { remove_file(folder, name) }
 }
 
+pub fn path_in(folder: Path, name: Str) -> Path { "{folder}/{name}" }
+
 pub fn is_run_file(name: Str) -> Bool { name.ends_with(file_suffix) }
 
 // If a power failure brings the file back, it's removed again when the census resumes.
-pub fn remove_file(folder: Path, name: Str) { io.remove("{folder}/{name}", durable: false) }
+pub fn remove_file(folder: Path, name: Str) {
+  require is_run_file(name)
+
+  claim before io.remove(path, _) { path == path_in(folder, name) and name.ends_with(".census") }
+
+  io.remove(path_in(folder, name), durable: false)
+}
 
 fn Piece.page_salt(self, number: Int) -> u32 { crc.crc32(0, @name) +% @stamp +% u32.wrap(number) }
 
@@ -85,12 +99,20 @@ fn Piece.page_salt(self, number: Int) -> u32 { crc.crc32(0, @name) +% @stamp +% 
 pub type PieceReader { piece: read Piece, file: io.File? }
 
 pub fn Piece.open(self, folder: Path) -> PieceReader {
+  claim if succeeds { (result.file is none) == (@held is not none) }
+
   PieceReader { piece: self, file: if @held is none { io.open("{folder}/{@name}") } else { none } }
 }
 
 // Fills `pages`, starting with the page numbered `first`, and checks each one that's from a file.
 // Held pages have no checksums of their own, since they're only saved inside a checkpoint.
 pub fn PieceReader.read(self, first: Size, edit pages: [u8]) {
+  claim if succeeds and @file is not none {
+    every i in 0..pages.size / page.size {
+      page.is_intact(pages.chunk(i, page.size), @piece.page_salt(first + i))
+    }
+  }
+
   at = first * page.size
   if @piece.held is some(held) { pages.copy_from(held[at..at + pages.size]) }
   some(file) = @file else return

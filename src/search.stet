@@ -60,7 +60,14 @@ proof fn some_run_has(older: [OldLayers], end: Int, layer: Int) {
   if older[0].newest < layer { some_run_has(older[1..], end, layer) }
 }
 
+// Whether these names include every file that the layers are in.
+pub spec fn Layers.are_in(self, names: [Text]) -> Bool {
+  @frontier.is_in(names) and every layers in @older { layers.run.is_in(names) }
+}
+
 pub fn Layers.file_names(self) -> List<Text> {
+  claim @are_in(result)
+
   @frontier.file_names() + @older.flat_map(layers => layers.run.file_names())
 }
 

@@ -2,7 +2,7 @@
 // There may be billions of layers, so they're appended to a file and not kept in memory.
 import crc
 import io
-import ./runs { Damaged }
+import ./runs { Damaged, path_in }
 
 const file_name = "counts"
 const max_unwritten_bytes = 16 << 10
@@ -14,7 +14,9 @@ pub type Tally { file: io.File, written: Mark, unwritten: Text = "" }
 
 // Checks the file against the mark, and only then visits each count before the mark.
 pub fn Tally.open(folder: Path, mark: Mark, visit: fn(u64)) -> Tally {
-  file = io.open_to_write("{folder}/{file_name}")
+  claim before io.open_to_write(path) { path == path_in(folder, "counts") }
+
+  file = io.open_to_write(path_in(folder, file_name))
   if file.size() < mark.size { fail Damaged { name: file_name } }
   file.resize(mark.size)
 

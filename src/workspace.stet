@@ -2,8 +2,8 @@
 // file that the checkpoint names.
 import file_trees
 import io
-import ./checkpoint { Checkpoint }
-import ./runs { Damaged }
+import ./checkpoint { Checkpoint, Stage }
+import ./runs { Damaged, path_in }
 
 pub const checkpoint_name = "checkpoint"
 
@@ -18,6 +18,15 @@ pub type Workspace { folder: Path, _lock: io.Lock, saved_files: List<Text> = [] 
 
 // Returns the checkpoint to go on from, which is `beginning` if the folder is empty or missing.
 pub fn Workspace.open(folder: Path, take beginning: Checkpoint) -> (Workspace, Checkpoint) {
+  // It never takes over another puzzle's folder, or one that has other files and no checkpoint.
+  claim if succeeds { result.1.puzzle == old beginning.puzzle }
+  claim before Workspace.save(_, saved) {
+    saved.puzzle == old beginning.puzzle and any io.list_names(listed) returned names {
+      listed == folder
+        and (names.has("checkpoint") or names.all(name => file_trees.is_unfinished(name)))
+    }
+  }
+
   io.make_folders(folder)
   lock = io.lock("{folder}/", 0s) catch io.Error { reason: :busy, .. } { fail WrongFolder.in_use }
   var workspace = Workspace { folder, _lock: lock }, checkpoint = beginning
@@ -43,12 +52,26 @@ pub fn Workspace.save(edit self, checkpoint: Checkpoint) {
   claim before io.save(_, _, _) { io.sync_all returned _ and io.sync returned _ }
   claim before Workspace.release(_, _) { io.save returned _ }
 
+  // Every file that the checkpoint needs is among those that are synced, and those that are kept.
+  claim before io.save(path, _, durable) {
+    durable
+      and path == path_in(old @folder, "checkpoint")
+      and any Stage.file_names(stage) returned names {
+        stage == checkpoint.stage
+          and checkpoint.stage.is_in(names)
+          and any io.sync_all(paths) returned _ {
+            every name in names { paths.has(path_in(old @folder, name)) }
+          }
+      }
+  }
+
+  claim before Workspace.release(workspace, _) { checkpoint.stage.is_in(workspace.saved_files) }
+  claim if succeeds { checkpoint.stage.is_in(@saved_files) }
+
   names = checkpoint.stage.file_names()
-  var paths = List<Path>()
-  for name in names { paths.push("{@folder}/{name}") }
-  io.sync_all(paths)
+  io.sync_all(names.map(name => path_in(@folder, name)))
   io.sync(@folder)
-  io.save("{@folder}/{checkpoint_name}", checkpoint.encode())
+  io.save(path_in(@folder, checkpoint_name), checkpoint.encode())
   @saved_files = names
   @release(io.list_names(@folder))
   io.sync(@folder)  // After the last save, nothing would remove a run that came back.
