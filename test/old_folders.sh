@@ -1,10 +1,11 @@
 #!/bin/sh
-# Resumes folders that the first version of the program left, which stored a word for each position.
-# Each is beside its puzzle, and the whole output of that version.
+# Resumes folders that earlier versions of the program left. `unstamped` is from before files had
+# stamps, and the rest are from the first version, which stored a word for each position. Each is
+# beside its puzzle, and the whole output of that version.
 set -e
 
 samples="$(dirname "$0")/old_folders"
-for name in five_pegs finished overhang ring; do
+for name in five_pegs finished overhang ring unstamped; do
   cp -R "$samples/$name/work" "$name"
   "$PROGRAM" "$samples/$name/puzzle" "$name" | cmp - "$samples/$name/expected"
   [ "$(ls -A "$name" | tr '\n' ' ')" = "checkpoint counts " ]
