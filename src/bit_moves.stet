@@ -40,10 +40,6 @@ pub inline fn BitMoves.apply(self, edit words: [u64], count: Size) {
 
   var at = 0
   while count - at > short_row {
-    invariant 0 <= at <= words.size and every i, word in words {
-      word == if i < at { @result_of((old words)[i]) } else { (old words)[i] }
-    }
-
     rotate<long_row>(@rotations, edit words[at..at + long_row])
     at += long_row
   }
@@ -63,7 +59,6 @@ inline fn rotate<n>(rotations: [Rotation], edit words: [u64]) {
   for done, rotation in rotations {
     invariant every k in 0..n { moved[k] == rotated(rotations[..done], row[k]) }
 
-    prove rotations[..done + 1][..done] == rotations[..done]
     for k in 0..n {
       moved[k] |= (row[k] & rotation.movers).rotate_left(Int(rotation.by))
     }

@@ -148,6 +148,8 @@ proof fn every_end_is_legal(puzzle: Puzzle, links: [Link]) {
       and end_of(puzzle, links[..links.size - 1]) is some(previous)
       and moved(puzzle, previous, link) is not none {
     every_end_is_legal(puzzle, links[..links.size - 1])
+
+    // A move lifts a disk and then places it, and each half keeps to the rules.
     lifting_is_legal(puzzle, previous, link.from)
     placing_is_legal(puzzle, lifted(previous, link.from), link.to, top_of(previous, link.from))
   }
@@ -175,14 +177,6 @@ pub proof fn no_disk_is_lost(puzzle: Puzzle, links: [Link]) {
       and moved(puzzle, previous, link) is some(board) {
     no_disk_is_lost(puzzle, links[..links.size - 1])
     every_end_is_legal(puzzle, links[..links.size - 1])
-    spec rest = lifted(previous, link.from)
-    prove board.stacks[link.to].has(top_of(previous, link.from))
-    prove every peg, stack in previous.stacks {
-      every disk in stack {
-        disk == top_of(previous, link.from)
-          or (rest.stacks[peg].has(disk) and board.stacks[peg].has(disk))
-      }
-    }
   }
 }
 
@@ -227,25 +221,11 @@ pub proof fn a_layer_follows_the_last(puzzle: Puzzle, board: Board, distance: Si
   } by {
     if route.links.last() is some(link)
         and end_of(puzzle, route.links[..route.links.size - 1]) is some(previous) {
-      route_is_within(
-        puzzle,
-        Route { links: route.links[..route.links.size - 1] },
-        previous,
-        distance,
-      )
       if is_within(puzzle, previous, distance - 1) {
         a_move_adds_one(puzzle, previous, link, board, distance - 1)
       }
-
-      arrival_follows_layer(puzzle, Arrival { previous, link }, board, distance)
     }
   }
-}
-
-proof fn arrival_follows_layer(puzzle: Puzzle, way: Arrival, board: Board, distance: Int) {
-  require is_at(puzzle, way.previous, distance), moved(puzzle, way.previous, way.link) == board
-
-  claim follows_layer(puzzle, distance, board)
 }
 
 // So the search may stop at the first layer that's empty.

@@ -72,7 +72,6 @@ pub proof fn a_word_has_one_position(
   }
 
   it_can_be_packed(puzzle, packing, one)
-  it_can_be_packed(puzzle, packing, other)
   prove every word: u64 {
     if has_fields(packing, word, one) and has_fields(packing, word, other) { one == other }
   } by {

@@ -37,8 +37,6 @@ pub proof fn a_page_reads_back(page: [u8], used: Size, cells: [Cell], sealed: [u
 
   claim cells_from(sealed, Int(first_key_of(sealed)), header_size) == cells
 
-  a_seal_changes_nothing(page, used, cells, sealed)
-  prove body(cells[..1], Int(sealed[width_at])).size == sealed[width_at]
   the_rest_reads_back(sealed, used, cells, 0)
 }
 
@@ -53,7 +51,6 @@ pub fn begin(edit page: [u8], width: Width, cell: Cell) -> Size {
   page.store_le64(last_at, cell.key)
   page[width_at] = u8(width)
   page.store_le64(header_size, cell.members)
-  prove page[header_size..header_size + width] == member_bytes(cell.members, width)
   header_size + width
 }
 
@@ -71,7 +68,6 @@ pub simd fn extend(edit page: [u8], edit used: Size, cells: [Cell]) -> Size {
   width = Width(Int(page[width_at]))
   var at = used, key = last_key(page), count: Size = 0
   while count < cells.size and at <= size - max_cell_bytes {
-    invariant count <= cells.size and at >= used
     invariant every earlier: List<Cell> {
       if holds(old page, used, earlier) and may_follow(cells, earlier, width) {
         is_filling(page, at, key, earlier + cells[..count], width)
@@ -92,16 +88,12 @@ pub simd fn extend(edit page: [u8], edit used: Size, cells: [Cell]) -> Size {
       at = end + width
     }
 
-    prove page[..was_at] == was[..was_at] and at - width + 8 <= size
-    prove page[at - width..at] == member_bytes(cell.members, width)
-    prove page[was_at..at - width] == leb128(difference)
     prove every earlier: List<Cell> {
       if holds(old page, used, earlier) and may_follow(cells, earlier, width) {
         is_filling(page, at, cell.key, earlier + cells[..count + 1], width)
       }
     } by {
       a_cell_is_added(was, was_at, key, earlier + cells[..count], width, cell, page, at)
-      prove earlier + cells[..count + 1] == earlier + cells[..count] + [cell]
     }
 
     key = cell.key

@@ -61,20 +61,16 @@ pub fn sort_distinct(edit cells: [Cell], edit spare: [Cell], edit bitmap: Window
   spec grouped = spare
   for bucket, end in ends {
     invariant 0 <= count <= start <= cells.size and start == count_below(input, digit, bucket)
-    invariant bitmap.is_empty() and bitmap.offset_mask == old bitmap.offset_mask
     invariant spare[start..] == grouped[start..]
     invariant is_sorted_from(cells[..count], below(input, digit, bucket))
 
     spec done = cells[..count]
     proof buckets_are_adjacent(input, digit, bucket)
-    prove spare[start..end] == grouped[start..end] == with_digit(input, digit, bucket)
     distinct = sort_distinct(edit spare[start..end], edit cells[start..end], edit bitmap)
     spec more = spare[start..start + distinct]
-    prove more == spare[start..end][..distinct]
     proof a_bucket_follows(input, digit, bucket, done, more)
     cells[count..count + distinct].copy_from(spare[start..start + distinct])
     count += distinct
-    prove cells[..count] == done + more
     start = end
   }
 
@@ -88,19 +84,13 @@ simd fn differing_bits(cells: [Cell]) -> u64 {
 
   first = cells[0].key
   var differences: u64 = 0
-  for at, cell in cells {
-    invariant every earlier in cells[..at] { (earlier.key ^ first) & ~differences == 0 }
-
-    differences |= cell.key ^ first
-  }
-
+  for cell in cells { differences |= cell.key ^ first }
   differences
 }
 
 // Copies the cells to `out`, grouped by one digit, and returns where each group ends.
 fn distribute(cells: [Cell], edit out: [Cell], shift: Int, digit_bits: Int) -> List<Int> {
   require 0 <= shift < 64, 1 <= digit_bits <= max_digit_bits
-
   proved require out.size == cells.size
 
   spec digit = Digit { shift, mask: (u64(1) << digit_bits) - 1 }
@@ -113,10 +103,8 @@ fn distribute(cells: [Cell], edit out: [Cell], shift: Int, digit_bits: Int) -> L
   mask = (u64(1) << digit_bits) - 1
   var places = List.filled(1 << digit_bits, 0)
   for at, cell in cells {
-    invariant places.size == 1 << digit_bits
     invariant every bucket, place in places { place == with_digit(cells[..at], digit, bucket).size }
 
-    prove cells[..at + 1] == cells[..at] + [cell]
     places[Int((cell.key >> shift) & mask)] += 1
   }
 
@@ -134,12 +122,6 @@ fn distribute(cells: [Cell], edit out: [Cell], shift: Int, digit_bits: Int) -> L
 
     proof buckets_are_adjacent(cells, digit, at)
     start += replace(edit places[at], start)
-  }
-
-  prove every bucket in 0..places.size {
-    is_at(out, count_below(cells, digit, bucket), with_digit(cells[..0], digit, bucket))
-  } by {
-    buckets_are_adjacent(cells, digit, bucket)
   }
 
   for at, cell in cells {
@@ -168,16 +150,7 @@ fn window_sort(edit cells: [Cell], edit bitmap: Window) -> Size {
   claim bitmap.is_empty() and bitmap.offset_mask == old bitmap.offset_mask
 
   base = bitmap.first_key(cells[0].key)
-  for at, cell in cells {
-    invariant bitmap.is_tidy() and bitmap.offset_mask == old bitmap.offset_mask
-    invariant every offset in 0..max_window_cells {
-      bitmap.members_at(offset) == members_at(cells[..at], bitmap.offset_mask, offset)
-    }
-
-    prove cells[..at + 1][..at] == cells[..at]
-    bitmap.add(cell)
-  }
-
+  for cell in cells { bitmap.add(cell) }
   proof a_window_sorts(cells, bitmap.all_members(), base, bitmap.offset_mask)
   bitmap.drain(base, edit cells)
 }
@@ -188,44 +161,20 @@ fn insertion_sort(edit cells: [Cell]) -> Size {
   var count: Size = 0
   for i in 0..cells.size {
     invariant count <= i and cells[i..] == (old cells)[i..]
-    invariant is_sorted_from(cells[..count], (old cells)[..i])
 
     cell = cells[i]
     spec sorted = cells[..count]
-    prove (old cells)[..i + 1] == (old cells)[..i] + [cell]
     var at = count
-    while at > 0 and cells[at - 1].key > cell.key {
-      invariant 0 <= at <= count and every k in at..count { sorted[k].key > cell.key }
-
-      at -= 1
-    }
-
+    while at > 0 and cells[at - 1].key > cell.key { at -= 1 }
     if at > 0 and cells[at - 1].key == cell.key {
       cells[at - 1].members |= cell.members
       proof a_cell_is_joined(sorted, (old cells)[..i], cell, at - 1, cells[..count])
       continue
     }
 
-    for k in reverse at..count {
-      invariant every j in 0..cells.size {
-        cells[j]
-          == if j > i {
-            (old cells)[j]
-          } else if k < j <= count {
-            sorted[j - 1]
-          } else if j < count {
-            sorted[j]
-          } else {
-            cells[j]
-          }
-      }
-
-      cells[k + 1] = cells[k]
-    }
-
+    for k in reverse at..count { cells[k + 1] = cells[k] }
     cells[at] = cell
     count += 1
-    prove cells[..count] == sorted[..at] + [cell] + sorted[at..]
     proof a_cell_is_inserted(sorted, (old cells)[..i], cell, at)
   }
 

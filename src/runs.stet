@@ -53,11 +53,6 @@ pub fn Piece.memory_bytes(self) -> Size {
   if @held is none { 0 } else if @page_count == 1 { page.size } else { block_size }
 }
 
-proof fn memory_is_in_blocks(pieces: [Piece]) {
-  claim pieces.sum(piece => piece.memory_bytes())
-    <= block_size * pieces.count(piece => piece.held is not none)
-}
-
 pub spec fn Run.is_in(self, names: [Text]) -> Bool {
   every piece in @pieces { piece.held is not none or names.has(piece.name) }
 }
@@ -172,7 +167,6 @@ pub fn Writer.finish(take self) -> Run {
 
   if not @block.is_empty() { @end_block() }
   if @file.take() is some(file) { file.close() }
-  proof memory_is_in_blocks(@pieces)
   Run { pieces: @pieces.take() }
 }
 
@@ -224,8 +218,6 @@ pub fn Run.store(edit self, folder: Path, max_held_bytes: Size) {
   if @held_bytes() <= max_held_bytes { return }
   var rest = @pieces.take()
   while not rest.is_empty() {
-    invariant every piece in @pieces { piece.held is none }
-
     later = rest.split_off(rest.find_where(piece => piece.name != rest[0].name) else rest.size)
     if rest.all(piece => piece.held is none) {
       @pieces.append(replace(edit rest, later))

@@ -162,13 +162,6 @@ pub simd fn Shard.advance(edit self, table: MoveTable) {
   @exits.clear()
   var start: Size = 0
   for visit in @previous.visits {
-    invariant @bitmaps() == (old self).bitmaps()
-    invariant @residents.size == old @residents.size and every i, resident in @residents {
-      resident.seen is not none
-        or (old @residents)[i].seen is none
-        or is_finished(resident.first, table)
-    }
-
     edit resident = @residents[visit.resident]
     cells = @previous.cells[start..start + visit.size]
     start += visit.size

@@ -22,7 +22,6 @@ pub fn split(folder: Path, run: Run, parts: Int, offset_mask: u64) -> List<Span>
   span_count = min(parts, page_count)
   var spans = List<Span>(), first: u64 = 0
   for part in 1..span_count {
-    invariant spans.size < part and are_consecutive(spans, offset_mask)
     invariant first & offset_mask == 0
       and first == if spans.last() is some(span) { span.last + 1 } else { 0 }
 

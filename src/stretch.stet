@@ -230,8 +230,6 @@ fn Stretch.empty_bitmap(edit self) -> Bitmap {
     <= @plan.stretch_bytes() - window_bytes(@shards) - bytes_per_bitmap
 
   for edit shard in @shards {
-    invariant window_bytes(@shards) == window_bytes(old @shards)
-
     var bitmap = shard.take_spare() else continue
     bitmap[..].fill(0)
     return bitmap

@@ -19,14 +19,6 @@ pub type Symmetry { pub readonly has_twins: Bool, pegs: List<Twin> }
 pub fn Symmetry.new(puzzle: Puzzle) -> Symmetry {
   var touching = List.filled(puzzle.pegs.size, List<Link>())
   for link in puzzle.links {
-    invariant every other in puzzle.links {
-      _rest.has(other)
-        or (other.from < touching.size
-          and touching[other.from].has(other)
-          and other.to < touching.size
-          and touching[other.to].has(other))
-    }
-
     touching[link.from].push(link)
     touching[link.to].push(link)
   }

@@ -102,12 +102,7 @@ pub simd fn Window.first_from(self, key: u64) -> u64? {
 
   offset = Int(key & @offset_mask)
   var groups = @groups & (u64.max_value() <<% (offset / 64))
-  proof bits_from(@groups, offset / 64)
   while groups != 0 {
-    invariant every k in 0..64 {
-      if has_bit(groups, k) { k >= offset / 64 }
-    }
-
     invariant every later in offset..max_window_cells {
       if @is_tidy() and @members_at(later) != 0 { has_bit(groups, later / 64) }
     }
@@ -128,7 +123,6 @@ pub simd fn Window.first_from(self, key: u64) -> u64? {
           first <= later and @first_key(key) | u64(first) <= @first_key(key) | u64(later)
         }
       } by {
-        prove first <= later
         keys_follow_offsets(@first_key(key), @offset_mask, u64(first), u64(later))
       }
 
@@ -155,14 +149,12 @@ pub simd fn Window.drain(edit self, base: u64, edit out: [Cell]) -> Size {
   spec all_groups = groups
   spec var done = 0
   while groups != 0 {
-    invariant 0 <= done <= 64 and count <= out.size and @offset_mask == old @offset_mask
     invariant every k in 0..64 { has_bit(groups, k) == (k >= done and has_bit(all_groups, k)) }
     invariant if was_tidy {
       is_drained(before, @cells[..], base, 64 * done, out[..count])
     }
 
     group = groups.trailing_zeros()
-    proof lowest_bit(groups)
     prove if was_tidy {
       is_drained(before, @cells[..], base, 64 * group, out[..count])
     } by {
@@ -185,11 +177,6 @@ pub simd fn Window.drain(edit self, base: u64, edit out: [Cell]) -> Size {
 
       offset = 64 * group + occupied.trailing_zeros()
       proof lowest_bit(occupied)
-      prove if was_tidy {
-        every o in next..offset { before[o] == 0 }
-      } by {
-        prove every o in next..offset { not has_bit(occupied, o - 64 * group) }
-      }
 
       prove if was_tidy { listed(before, base, offset) == listed(before, base, next) } by {
         nothing_between(before, base, next, offset)
@@ -204,10 +191,6 @@ pub simd fn Window.drain(edit self, base: u64, edit out: [Cell]) -> Size {
     prove if was_tidy {
       is_drained(before, @cells[..], base, 64 * group + 64, out[..count])
     } by {
-      prove every o in next..64 * group + 64 {
-        not has_bit(occupied, o - 64 * group) and before[o] == 0
-      }
-
       nothing_between(before, base, next, 64 * group + 64)
     }
 

@@ -69,26 +69,6 @@ spec fn is_packed_up_to(
   }
 }
 
-proof fn a_shift_moves_bits(value: u64, by: Int) {
-  claim every k in 0..64 {
-    has_bit(shifted(value, by), k) == (0 <= by <= k and has_bit(value, k - by))
-  }
-}
-
-proof fn the_bits_at(word: u64, first: Int, count: Int) {
-  require 0 <= first, 0 <= count < 64
-
-  claim every k in 0..64 {
-    has_bit(bits_at(word, first, count), k) == (k < count and has_bit(word, first + k))
-  }
-}
-
-proof fn bits_are_joined(one: u64, other: u64) {
-  claim every k in 0..64 {
-    has_bit(one | other, k) == (has_bit(one, k) or has_bit(other, k))
-  }
-}
-
 proof fn high_bits_are_clear(value: u64, count: Int) {
   require 0 <= count < 64, value < 1 << count
 
@@ -110,11 +90,6 @@ proof fn a_part_is_set(word: u64, value: u64, at: Int, first: Int, count: Int, p
 
   claim bits_at(word | shifted(value, at), first, count) == bits_at(word, first, count) | part
 
-  a_shift_moves_bits(value, at)
-  the_bits_at(word, first, count)
-  the_bits_at(word | shifted(value, at), first, count)
-  bits_are_joined(word, shifted(value, at))
-  bits_are_joined(bits_at(word, first, count), part)
   same_bits(bits_at(word | shifted(value, at), first, count), bits_at(word, first, count) | part)
 }
 
@@ -137,11 +112,8 @@ proof fn a_field_is_set(
   claim bits_at(word | shifted(value, at), other + peg_bits, order_bits)
     == bits_at(word, other + peg_bits, order_bits) | if other == at { order } else { 0 }
 
-  zero_has_no_bits()
   high_bits_are_clear(peg, peg_bits)
   high_bits_are_clear(order, order_bits)
-  a_shift_moves_bits(order, peg_bits)
-  bits_are_joined(peg, shifted(order, peg_bits))
   a_part_is_set(word, value, at, other, peg_bits, if other == at { peg } else { 0 })
   a_part_is_set(word, value, at, other + peg_bits, order_bits, if other == at { order } else { 0 })
 }
@@ -214,19 +186,10 @@ proof fn few_are_smaller(beneath: [Int], disk: Int, overhang: Int) {
 
   if overhang > 0 {
     few_are_smaller(beneath, disk, overhang - 1)
-    one_is_that_size(beneath, disk - overhang)
     prove beneath.count(below => disk - overhang <= below < disk)
       == beneath.count(below => disk - (overhang - 1) <= below < disk)
         + beneath.count(below => below == disk - overhang)
   }
-}
-
-proof fn one_is_that_size(stack: [Int], disk: Int) {
-  require is_distinct(stack)
-
-  claim stack.count(other => other == disk) <= 1
-
-  if stack.size > 0 { one_is_that_size(stack[..stack.size - 1], disk) }
 }
 
 proof fn it_can_be_packed(puzzle: Puzzle, packing: Packing, position: Position) {
@@ -238,8 +201,6 @@ proof fn it_can_be_packed(puzzle: Puzzle, packing: Packing, position: Position) 
     every at, disk in stack { height_of(stack, at) <= puzzle.overhang }
   } by {
     few_are_smaller(stack[..at], disk, puzzle.overhang)
-    prove every below in stack[..at] { disk - puzzle.overhang <= below }
-    prove height_of(stack, at) == stack[..at].count(below => disk - puzzle.overhang <= below < disk)
   }
 }
 
@@ -267,13 +228,7 @@ proof fn the_next_is_no_larger(one: [Int], other: [Int], at: Int) {
       at <= there and one[at] <= other[at]
     }
   } by {
-    prove at <= there by {
-      prove every i in 0..at { other[i] == one[i] }
-    }
-
-    if at < there {
-      prove other[..there] == other[..at] + [other[at]] + other[at + 1..there]
-    }
+    prove at <= there
   }
 }
 
@@ -288,7 +243,6 @@ proof fn heights_settle_a_stack(one: [Int], other: [Int], at: Int) {
   claim one == other
 
   if at < one.size { the_next_is_no_larger(one, other, at) }
-  if at < other.size { the_next_is_no_larger(other, one, at) }
   if at < one.size { heights_settle_a_stack(one, other, at + 1) }
 }
 
@@ -311,13 +265,6 @@ proof fn same_fields_same_heights(
     }
   } by {
     prove any stack in other { stack.has(disk) }
-    prove every other_peg, stack in other {
-      every there, same in stack {
-        if same == disk {
-          other_peg == peg and height_of(stack, there) == height_of(one[peg], at)
-        }
-      }
-    }
   }
 }
 

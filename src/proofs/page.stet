@@ -87,11 +87,9 @@ proof fn seven_more_bits(difference: u64, byte: u8, shift: Int, rest: Int) {
   claim if shift < 64 and low << shift <= u64.max_value() {
     difference | (u64(low) << shift) == difference + (low << shift)
       and difference + (low << shift) < 1 << (shift + 7)
-  } by {
-    cases shift
   }
 
-  claim (low + 128 * rest) << shift == (low << shift) + (rest << (shift + 7)) by { cases shift }
+  claim (low + 128 * rest) << shift == (low << shift) + (rest << (shift + 7))
 }
 
 proof fn a_cell_is_added(
@@ -112,14 +110,6 @@ proof fn a_cell_is_added(
     page[used - width..used] == member_bytes(cell.members, width)
 
   claim is_filling(page, used, cell.key, cells + [cell], width)
-
-  prove (cells + [cell])[..cells.size] == cells
-  prove page[header_size..was_used] == was[header_size..was_used]
-  prove page[header_size..used]
-    == page[header_size..was_used] + page[was_used..used - width] + page[used - width..used]
-  prove page[first_at..first_at + 8] == was[first_at..first_at + 8]
-
-  loads_same(page, first_at, was, first_at)
 }
 
 proof fn a_page_is_filled(was: [u8], used: Int, last: u64, cells: [Cell], width: Int, page: [u8]) {
@@ -129,24 +119,6 @@ proof fn a_page_is_filled(was: [u8], used: Int, last: u64, cells: [Cell], width:
   require page[..last_at] == was[..last_at], page[width_at..] == was[width_at..]
 
   claim holds(page, used, cells)
-
-  prove page[header_size..used] == was[header_size..used]
-  prove page[first_at..first_at + 8] == was[first_at..first_at + 8]
-
-  loads_same(page, first_at, was, first_at)
-}
-
-proof fn a_seal_changes_nothing(page: [u8], used: Int, cells: [Cell], sealed: [u8]) {
-  require holds(page, used, cells), sealed.size == size, sealed[first_at..] == page[first_at..]
-
-  claim holds(sealed, used, cells)
-
-  prove sealed[header_size..used] == page[header_size..used]
-  prove sealed[first_at..first_at + 8] == page[first_at..first_at + 8]
-  prove sealed[last_at..last_at + 8] == page[last_at..last_at + 8]
-
-  loads_same(sealed, first_at, page, first_at)
-  loads_same(sealed, last_at, page, last_at)
 }
 
 proof fn a_number_reads_back(page: [u8], at: Int, number: Int) {
@@ -158,21 +130,14 @@ proof fn a_number_reads_back(page: [u8], at: Int, number: Int) {
 
   claim number_at(page, at) == number and number_end(page, at) == at + leb128(number).size
 
-  prove page[at] == leb128(number)[0]
-
-  if number >= 128 {
-    prove page[at + 1..at + leb128(number).size] == leb128(number)[1..]
-    a_number_reads_back(page, at + 1, number / 128)
-  }
+  if number >= 128 { a_number_reads_back(page, at + 1, number / 128) }
 }
 
 proof fn members_read_back(page: [u8], at: Int, members: u64, width: Int) {
   require 0 <= at <= page.size - 8, 1 <= width <= 8, fits(members, width)
   require page[at..at + width] == member_bytes(members, width)
 
-  claim page.load_le64(at) & mask_of(width) == members by { cases width }
-
-  prove every k in 0..width { page[at + k] == members.le_bytes()[k] }
+  claim page.load_le64(at) & mask_of(width) == members
 }
 
 proof fn the_body_grows(cells: [Cell], width: Int, count: Int) {
@@ -181,10 +146,7 @@ proof fn the_body_grows(cells: [Cell], width: Int, count: Int) {
 
   claim body(cells[..count], width).is_prefix_of(body(cells, width))
 
-  if count < cells.size {
-    the_body_grows(cells[..cells.size - 1], width, count)
-    prove cells[..cells.size - 1][..count] == cells[..count]
-  }
+  if count < cells.size { the_body_grows(cells[..cells.size - 1], width, count) }
 }
 
 // Where the members of one of the cells are.
@@ -205,16 +167,7 @@ proof fn where_a_cell_is(page: [u8], used: Int, cells: [Cell], index: Int) {
       and page[start..at] == leb128(cells[index].key - cells[index - 1].key)
   }
 
-  spec through = body(cells[..index + 1], width)
   the_body_grows(cells, width, index + 1)
-  prove cells[..index + 1][..index] == cells[..index]
-  prove page[header_size..header_size + through.size] == through
-  prove member_bytes(cells[index].members, width).size == width
-  prove through[through.size - width..] == member_bytes(cells[index].members, width)
-  if index > 0 {
-    prove through[body(cells[..index], width).size..through.size - width]
-      == leb128(cells[index].key - cells[index - 1].key)
-  }
 }
 
 proof fn the_rest_reads_back(page: [u8], used: Int, cells: [Cell], index: Int) {
@@ -231,6 +184,5 @@ proof fn the_rest_reads_back(page: [u8], used: Int, cells: [Cell], index: Int) {
     where_a_cell_is(page, used, cells, index + 1)
     a_number_reads_back(page, at + width, cells[index + 1].key - cells[index].key)
     the_rest_reads_back(page, used, cells, index + 1)
-    prove cells[index..] == [cells[index]] + cells[index + 1..]
   }
 }

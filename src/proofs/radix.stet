@@ -75,7 +75,6 @@ proof fn a_cell_is_distributed(cells: [Cell], at: Int, digit: Digit, places: [In
     out.with_item_at(places[own], cells[at]),
   )
 
-  prove own <= digit.mask
   a_bucket_fills(cells, at, digit, own)
   buckets_are_adjacent(cells, digit, own)
   spec written = out.with_item_at(places[own], cells[at])
@@ -88,24 +87,7 @@ proof fn a_cell_is_distributed(cells: [Cell], at: Int, digit: Digit, places: [In
     if bucket != own {
       buckets_are_apart(cells, digit, min(bucket, own), max(bucket, own))
     }
-
-    a_part_is_kept(
-      out,
-      count_below(cells, digit, bucket),
-      with_digit(cells[..at], digit, bucket),
-      places[own],
-      cells[at],
-    )
   }
-}
-
-proof fn a_part_is_kept(out: [Cell], start: Int, part: [Cell], place: Int, cell: Cell) {
-  require is_at(out, start, part),
-    0 <= place < out.size,
-    place < start or place >= start + part.size
-
-  claim is_at(out.with_item_at(place, cell), start, part)
-  claim if place == start + part.size { is_at(out.with_item_at(place, cell), start, part + [cell]) }
 }
 
 proof fn a_bucket_fills(cells: [Cell], at: Int, digit: Digit, bucket: Int) {
@@ -115,9 +97,6 @@ proof fn a_bucket_fills(cells: [Cell], at: Int, digit: Digit, bucket: Int) {
     == with_digit(cells[..at], digit, bucket)
       + if digit_of_key(cells[at].key, digit) == bucket { [cells[at]] } else { [] }
   claim with_digit(cells[..at + 1], digit, bucket).size <= with_digit(cells, digit, bucket).size
-
-  prove cells[..at + 1] == cells[..at] + [cells[at]]
-  prove cells == cells[..at + 1] + cells[at + 1..]
 }
 
 proof fn share_a_window(key: u64, first: u64, differences: u64, offset_mask: OffsetMask) {
@@ -193,19 +172,6 @@ proof fn a_cell_is_inserted(sorted: [Cell], cells: [Cell], cell: Cell, at: Int) 
 
   spec longer = sorted[..at] + [cell] + sorted[at..]
   claim is_sorted_from(longer, cells + [cell])
-
-  prove is_ascending(longer)
-  prove sorted == sorted[..at] + sorted[at..]
-  prove every key: u64 {
-    every bit in 0..64 {
-      has_position(longer, key, bit) == has_position(cells + [cell], key, bit)
-    }
-  } by {
-    positions_add_up(cells, [cell], key, bit)
-    positions_add_up(sorted[..at], [cell], key, bit)
-    positions_add_up(sorted[..at] + [cell], sorted[at..], key, bit)
-    positions_add_up(sorted[..at], sorted[at..], key, bit)
-  }
 }
 
 proof fn a_cell_is_joined(sorted: [Cell], cells: [Cell], cell: Cell, at: Int, joined: [Cell]) {
@@ -215,17 +181,13 @@ proof fn a_cell_is_joined(sorted: [Cell], cells: [Cell], cell: Cell, at: Int, jo
 
   claim is_sorted_from(joined, cells + [cell])
 
-  prove every i in 0..sorted.size { joined[i].key == sorted[i].key }
-  prove is_ascending(joined)
   prove every key: u64 {
     every bit in 0..64 {
       has_position(joined, key, bit) == has_position(cells + [cell], key, bit)
     }
   } by {
-    positions_add_up(cells, [cell], key, bit)
     prove has_bit(joined[at].members, bit)
       == (has_bit(sorted[at].members, bit) or has_bit(cell.members, bit))
-    prove every i in 0..sorted.size { i == at or joined[i] == sorted[i] }
     prove has_position(joined, key, bit)
       == (has_position(sorted, key, bit) or (cell.key == key and has_bit(cell.members, bit)))
   }
@@ -251,7 +213,6 @@ proof fn members_come_from_cells(cells: [Cell], offset_mask: u64, offset: Int, b
     members_come_from_cells(cells[..cells.size - 1], offset_mask, offset, bit)
     prove has_bit(earlier | last.members, bit)
       == (has_bit(earlier, bit) or has_bit(last.members, bit))
-    prove cells == cells[..cells.size - 1] + [last]
   }
 }
 
@@ -273,20 +234,8 @@ proof fn what_is_listed(members: [u64], base: u64, offset_mask: OffsetMask, end:
 
   if end > 0 {
     what_is_listed(members, base, offset_mask, end - 1)
-    if members[end - 1] != 0 {
-      prove base | u64(end - 1) == base + end - 1 by {
-        a_key_is_a_sum(base, offset_mask, u64(end - 1))
-      }
-
-      prove cells[cells.size - 1].key == base + end - 1
-    }
+    if members[end - 1] != 0 { prove base | u64(end - 1) == base + end - 1 }
   }
-}
-
-proof fn a_key_is_a_sum(base: u64, offset_mask: OffsetMask, offset: u64) {
-  require base & offset_mask == 0, offset <= offset_mask
-
-  claim base | offset == base + offset
 }
 
 proof fn a_window_sorts(cells: [Cell], members: [u64], base: u64, offset_mask: OffsetMask) {
@@ -317,8 +266,6 @@ proof fn a_window_sorts(cells: [Cell], members: [u64], base: u64, offset_mask: O
   } by {
     if base <= key < base + max_window_cells {
       members_come_from_cells(cells, offset_mask, key - base, bit)
-      prove not has_bit(0, bit)
-      prove has_position(sorted, key, bit) == has_bit(members[key - base], bit)
     }
   }
 }

@@ -72,12 +72,6 @@ proof fn more_moves_can_carry(
   }
 }
 
-proof fn it_fits(puzzle: Puzzle, rest: Board, peg: Int, disk: Int) {
-  require is_legal(puzzle, rest), is_in_hand(puzzle, rest, disk), never_refuses(puzzle, peg, disk)
-
-  claim fits(puzzle, disk, peg, stack_on(rest, peg))
-}
-
 proof fn it_moves(puzzle: Puzzle, rest: Board, disk: Int, link: Link, moves: Int) {
   require puzzle.links.has(link), link.from < rest.stacks.size
   require fits(puzzle, disk, link.to, stack_on(rest, link.to))
@@ -86,7 +80,6 @@ proof fn it_moves(puzzle: Puzzle, rest: Board, disk: Int, link: Link, moves: Int
   claim is_within(puzzle, placed(rest, link.to, disk), moves + 1)
 
   spec board = placed(rest, link.from, disk)
-  prove lifted(board, link.from) == rest and top_of(board, link.from) == disk
   distance.a_move_adds_one(puzzle, board, link, placed(rest, link.to, disk), moves)
 }
 
@@ -107,7 +100,6 @@ proof fn it_is_carried(
   claim is_within(puzzle, placed(rest, last, disk), before + moves)
 
   if first != last {
-    it_fits(puzzle, rest, last, disk)
     prove every link in puzzle.links {
       if link.to == last and can_carry(puzzle, disk, first, link.from, moves - 1) {
         is_within(puzzle, placed(rest, last, disk), before + moves)
@@ -134,8 +126,6 @@ proof fn a_move_is_undone(
 
   spec disk = top_of(board, link.from)
   spec rest = lifted(board, link.from)
-  distance.lifting_is_legal(puzzle, board, link.from)
-  prove is_undone(puzzle, disk, link, limit)
   prove every last in puzzle.links {
     if last.to == link.from and can_carry(puzzle, disk, link.to, last.from, limit - 1) {
       is_within(puzzle, board, before + limit)
