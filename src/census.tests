@@ -3,6 +3,7 @@ import io
 import sim
 import server/scenarios { CommandResult, run_command }
 import ./checkpoint { Stage }
+import ./layout
 import ./model
 import ./move_table { MoveTable }
 import ./puzzle { Position }
@@ -52,6 +53,7 @@ fn program() -> u8 {
     match style {
       "leave_words" => leave_census(puzzle, in_words(puzzle))
       "leave_gap" => leave_census(puzzle, without_the_first_layer(in_pieces(puzzle, tiny.plan())))
+      "leave_shape" => leave_census(puzzle, with_any_shape(in_pieces(puzzle, tiny.plan())))
       "leave_pieces" => leave_census(puzzle, in_pieces(puzzle, tiny.plan()))
       else => take_census(puzzle, "work", tiny.plan(), if style == "seldom" { 1h } else { 0s })
     }
@@ -118,6 +120,11 @@ fn in_pieces(puzzle: Puzzle, plan: Plan) -> Stage {
 
 fn without_the_first_layer(take stage: Stage) -> Stage {
   if edit stage is :in_cells(_, layers) { layers.older.remove(0) }
+  stage
+}
+
+fn with_any_shape(take stage: Stage) -> Stage {
+  if edit stage is :in_cells(shape, _) { shape = layout.any_shape }
   stage
 }
 
@@ -265,5 +272,13 @@ test "a checkpoint is refused if it lacks a layer that a move may lead back to" 
     } else {
       expect resumed == CommandResult { stdout: expected_output(example) }
     }
+  })
+}
+
+test "so is one whose cells have a shape that this puzzle's can't" with scenarios {
+  scenarios.run(program, autostart: false, () => {
+    expect run_command("two_way leave_shape") == CommandResult {}
+    resumed = run_command("two_way held")
+    expect resumed.exit_code == 1 and resumed.stderr.contains("Damaged")
   })
 }

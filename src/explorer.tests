@@ -95,10 +95,17 @@ test "a puzzle with many links gets smaller windows" {
   expect_the_models_moves(puzzle, layout.any_shape, [model.successors(puzzle, puzzle.start)])
 }
 
+test "so does one whose links need too many masks" {
+  names = List.filled_by(48, i => "P{i}").join(" ")
+  puzzle = puzzle_file.parse("pegs {names}\ndisks 2\nlink all")
+  expect MoveTable.new(puzzle, Rules.new(puzzle), layout.any_shape).layout.shape.window_disks == 1
+  expect_the_models_moves(puzzle, layout.any_shape, [model.successors(puzzle, puzzle.start)])
+}
+
 // Random puzzles seldom have a large disk that may cover some of a cell's disks, and not others.
 test "every overhang has the model's moves, wherever the cells and windows end" {
   set_time_limit(120s)
-  rules = "overhang {each(1..4)}\n{each("", "gaps 1 3 4")}"
+  rules = "overhang {each(1..=4)}\n{each("", "gaps 1 3 4")}"
   puzzle = puzzle_file.parse("pegs A B C\ndisks 5\nlink all\n{rules}")
   layers = model.layers(puzzle)
   for window_disks in 0..5 {

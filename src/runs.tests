@@ -52,6 +52,15 @@ test "a run of many blocks is held until it's too large, or is stored" {
   expect io.list_names(".") == ["a.census", "b.census"]
 }
 
+test "a piece is taken if it has a key up to the limit, and kept if it has one beyond" {
+  var whole = written("a", with_members([2, 4]), 1 << 20)
+  whole.pieces.append(written("b", with_members([5, 7]), 1 << 20).pieces)
+  last = u64(each(0..9))
+  var kept = copy whole
+  expect kept.take_through(last).pieces == whole.pieces.filter(piece => piece.first <= last)
+  expect kept.pieces == whole.pieces.filter(piece => piece.last > last)
+}
+
 test "an empty run has no file" {
   expect written("a", [], 0) == Run {} and io.list_names(".").is_empty()
 }

@@ -82,6 +82,16 @@ test "stretches that run out of room go on from each other's runs" (tiny: TinyPl
   _ = expect_the_models_layers(puzzle_file.parse("pegs A B C\ndisks 5\nlink {links}"), plan)
 }
 
+test "a window of a stretch may have hundreds of arrivals in one layer" {
+  puzzle = puzzle_file.parse("pegs A B C D\ndisks 5\nlink all\noverhang 4")
+  shape = Shape { cell_disks: 0, window_disks: 4 }
+  _ = expect_the_models_layers(puzzle, Plan {
+    ..Plan.new(64 << 20, 1),
+    shape,
+    layers_before_stretch: 0,
+  })
+}
+
 // Each cell has one position.
 fn most_kept(text: Str) -> Int {
   shape = Shape { cell_disks: 0, window_disks: 2 }
