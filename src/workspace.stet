@@ -21,6 +21,13 @@ pub fn Workspace.open(folder: Path, take beginning: Checkpoint) -> (Workspace, C
   // It never takes over another puzzle's folder, or one that has other files and no checkpoint.
   claim if succeeds { result.1.puzzle == old beginning.puzzle }
   claim before Workspace.save(_, saved) {
+    every io.list_names(_) returned names {
+      not names.has("checkpoint")
+        or any Checkpoint.decode(_) returned some(found) { identical(found, saved) }
+    }
+  }
+
+  claim before Workspace.save(_, saved) {
     saved.puzzle == old beginning.puzzle and any io.list_names(listed) returned names {
       listed == folder
         and (names.has("checkpoint") or names.all(name => file_trees.is_unfinished(name)))
@@ -53,8 +60,9 @@ pub fn Workspace.save(edit self, checkpoint: Checkpoint) {
   claim before Workspace.release(_, _) { io.save returned _ }
 
   // Every file that the checkpoint needs is among those that are synced, and those that are kept.
-  claim before io.save(path, _, durable) {
+  claim before io.save(path, contents, durable) {
     durable
+      and contents == checkpoint.encode()
       and path == path_in(old @folder, "checkpoint")
       and any Stage.file_names(stage) returned names {
         stage == checkpoint.stage
