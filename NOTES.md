@@ -30,13 +30,13 @@
 - Damage isn't repaired. The counts printed before it was found are right, and the census has to be
   started again in an empty folder.
 - The puzzle's own description is held in memory, and isn't counted in the limit. That matters only with
-  a hundred pegs or more.
+  about a hundred pegs or more.
 - A list of `gaps` or `holds` may name sizes up to 64 that the puzzle doesn't have, so that `disks` can be
   changed by itself. An overhang that reaches past the largest disk lets disks stack in any order.
 - Memory beyond about 2G isn't used.
 - While layers are very thin, the clock is read once for a thousand or so cells, so a save can come that
   much after it's due. With `--save-every 0s`, every layer is still saved.
-- A folder that the first version began is converted when it's resumed. That version can't resume one that
+- A folder that the first version began is converted when it's resumed. No earlier version can resume one that
   this version has saved, until it's finished.
 - A run file from any other census is reported as damaged, even if it has the same puzzle. Files that were
   written before they had stamps still resume, and are told apart only by their names.

@@ -85,28 +85,81 @@ These were timed on four cores, with `--memory 64M`:
 | One-way ring of 4 pegs, 13 disks | 67,108,864 | 5,712 | 0.12 s | 6 MB |
 | One-way ring of 3 pegs, 13 disks | 1,594,323 | 508,992 | 0.06 s | 3 MB |
 
+With only 8M for each core, less is held in memory: the first puzzle takes about 0.4 s with `--memory 32M`.
 Cells help least with dozens of pegs, where they hold few positions. A long census whose windows don't fit
 in memory, as in step 5, can be 30 times as slow as one whose windows do.
 
 ## What's proved, and what's tested
-Proved:
-- Given k, a move that can be undone in k moves never lands in a layer that's discarded. With no k,
-  nothing is discarded. Working out k from the rules, and which layers each run has, is only tested.
-- A save syncs before it replaces the checkpoint, and clears out old runs only after that. Clearing out
-  never removes a file that the last save listed, or one whose name doesn't end in `.census`. That the
-  right files are listed and synced is only tested.
-- The sizes planned for all the cores' buffers, and for what's held in memory, add up to no more than the
-  limit. What the process really uses is only measured, by test/memory.py.
+This goes by the rules in NOTES.md. src/distance.stet says what a move and a distance are, for the claims.
+The claims are about calls that return, and trust the compiler and its library.
 
-Tested:
-- Each position is counted once, at its shortest distance, whatever the memory limit. The layers of
-  random small puzzles are compared with a plain search (src/model.tests), with batches as small as one
-  cell, and windows of every small size. So are the packing, the moves and the swapping of pegs. The sort,
-  the pages and the merge are compared with lists and maps. test/run.sh and slow/nineteen_disks.sh check
-  published results for four pegs.
-- It resumes to the same output after a simulated kill, power cut or disk fault at any file operation
-  (src/census.tests), after real kills (test/resume.sh), and from the folders of its first version
-  (test/old_folders.sh, src/upgrade.tests).
+**1 and 3. Each position is counted once, at its shortest distance, under any limit.** The method and some
+of its parts are proved. That the whole program gives the right counts is only tested.
+- Proved of the method: the next layer is exactly what's one move from the frontier and isn't in the layers
+  that are kept, and nothing lies beyond an empty layer. A puzzle that's accepted has a legal start.
+- Proved of the parts:
+  - No two legal positions pack into the same word.
+  - The radix sort returns just the positions that it's given, in order, with no key twice.
+  - Decoding a page finds the cells that were written to it, if their keys ascend and their members fit its
+    width. That the search's cells always do is only tested.
+  - The cores' spans have every key once, and divide no window.
+  - Two pegs pass the test for twins only if swapping them changes neither the start nor a rule.
+  - A window's bitmap gives back, in order, the cells that were added and not removed. Making moves inside
+    the bitmap is only tested.
+  - The vectors apply a table's rotations as a plain loop would.
+- Only tested: reading the rules from the text, the moves of a packed word, the cells' numbering, the tables
+  of moves, grouping and swapping twins, counting their copies, putting pages together into runs, the cursors,
+  the merge, the stretches, the choice of a farthest position, and the printing.
+- The tests compare with a plain search (src/model.tests), with batches as small as one cell and windows of
+  every small size. They take every layer of drawn puzzles with up to five moving disks, and the first layers
+  and scattered positions of those with up to ten. test/plain_search.py compares the built program with another
+  plain search, on the first 5,000 positions of puzzles with up to 21 disks. test/run.sh and
+  slow/nineteen_disks.sh check published results for four pegs.
 
-Checked as it runs: the checksum of every page, checkpoint and list of counts that's read from a file, and
-any index or sum that the compiler hasn't proved safe.
+**2. A layer is thrown away only when no move can lead back into it.**
+- Proved: with the k that's worked out from the rules, no move from the frontier lands in a layer that may be
+  discarded. With no k, none may be.
+- Proved: until the last layer is found, every other old layer is listed with some run, after each layer,
+  stretch and merge. A checkpoint that doesn't list them is refused.
+- Proved: as a stretch advances, a window gives up its bitmap only when that has every position which the
+  window's table calls possible.
+- Only tested: that a run really has the positions of the layers that it's listed with, that each new layer is
+  checked against all the runs, that the table calls every legal position possible, and that k is found when
+  it's easy to see.
+
+**4. It resumes to the same answer.**
+- Proved: a save syncs every run file that the new checkpoint needs, and the counts are synced before a
+  checkpoint takes them in. It clears out old runs only after it has replaced the checkpoint, and clearing out
+  never removes a file that the checkpoint needs. Sorted batches are removed separately, which is only tested.
+- Tested: a simulated kill, power cut or disk fault at the file operations of puzzles with two disks, whose k is
+  1, 2 or unknown (src/census.tests). That includes two workers, stretches, and the conversion of a folder of the
+  first version. Large puzzles get real kills (test/resume.sh), and test/old_folders.sh resumes folders that
+  earlier versions left.
+
+**5. Damaged files, or another puzzle's, are refused.**
+- Proved: a folder is only resumed if its checkpoint has the same puzzle, and reading a run's file only
+  succeeds if each page passes its checksum.
+- Checked as it runs: the checksums of the pages, the checkpoint and the counts. They have 32 bits, so about
+  one random change in four billion would pass.
+- Tested: each file of an unfinished census is changed, cut short, emptied, removed and swapped for another
+  puzzle's.
+
+**6. It stays within the memory limit.** The claims count blocks, bitmaps and cells at their nominal sizes.
+What the process really uses is only measured.
+- Proved: the sizes that are planned add up to no more than the limit.
+- Proved: a new layer and its exits hold no more than what's left of the runs' share, plus 32 KB and another
+  64 KB for each part that the layer is divided into. A merged run holds at most half of that extra amount.
+- Proved: a stretch starts only when the runs leave it its share, or each holds at most 16 KB. Its windows and
+  their bitmaps keep within that share. That its lists of cells do too is only tested.
+- Proved: a window's exits are added to a batch only if they fit, unless they're those of a single cell.
+- Measured, by test/memory.py: the whole process, with its tables, its buffers and what the allocator keeps.
+  In some 180 short runs of other puzzles, none took more than 87% of its limit. But 99 pegs with all 9,702
+  links took 8.02 MB under 8M, since the puzzle's own description isn't counted.
+
+**7. No file of yours is changed or removed.**
+- Proved: it overwrites only `checkpoint` and `counts`, and otherwise only creates new files. It saves no
+  checkpoint in a folder that has other files and no checkpoint, apart from the leftovers of a save.
+- Checked as it runs: each file that it removes has a name that ends in `.census`, and the limits in
+  package.stet keep its writes inside the folder.
+
+Any index or sum that the compiler hasn't proved safe is also checked as it runs.
