@@ -2,7 +2,7 @@
 
 Counts the positions of a disk-stacking puzzle at each distance from its start, and shows a farthest
 one. The search keeps its layers in sorted files, so the puzzle can be far larger than memory: the
-274,877,906,944 positions of four pegs and 19 disks take a minute or two on four cores, in 64 MB.
+274,877,906,944 positions of four pegs and 19 disks take one to three minutes on four cores, in 64 MB.
 
     stet build
     tmp/main puzzles/hanoi.txt tmp/hanoi
