@@ -89,6 +89,17 @@ test "the user's files are left alone" with scenarios {
   })
 }
 
+test "so are a puzzle and an answer that are named after the program" with scenarios {
+  with_puzzle(hanoi, () => {
+    expect run_command("puzzle work").exit_code == 0
+    write_file("work/hanoi.census", hanoi)
+    write_file("work/answer.census", hanoi_census)
+    expect run_command("work/hanoi.census work") == CommandResult { stdout: hanoi_census }
+    expect read_file("work/hanoi.census") == hanoi
+    expect read_file("work/answer.census") == hanoi_census
+  })
+}
+
 test "a damaged file is reported" with scenarios {
   with_puzzle(hanoi, () => {
     name = each("work/checkpoint", "work/counts")
