@@ -1,0 +1,30 @@
+import system { FakeDisk }
+import ./puzzle_file
+import ./tally { Mark }
+
+with Fs, Disk, FileInfo, FileControl = FakeDisk.new()
+
+fn beginning() -> Checkpoint {
+  puzzle = puzzle_file.parse("pegs A B C\ndisks 2") catch _ { panic("it's valid") }
+  Checkpoint { puzzle, counts: Mark {}, stage: :starting }
+}
+
+type Numbers = List<u16> where it.size <= 3
+
+// "batch" is the first version's.
+const words_of_runs: List<Text> = ["layer", "older", "stretch", "exits", "converted", "batch"]
+const other_words: List<Text> = ["answer", "layers", "my-layer", "Layer", ""]
+
+test "a file is cleared out just if it's named as a run is" (numbers: Numbers, choice: u8) {
+  words = words_of_runs + other_words
+  word = words[Int(choice) % words.size]
+  ending = each(".census", "-.census", "-old.census", " copy.census", ".census.bak", ".txt")
+  name = word + numbers.map(number => "-{number}").join("") + ending
+  path: Path = "work/{name}"
+  _ = Workspace.open("work", beginning())
+  io.save(path, "mine")
+  _ = Workspace.open("work", beginning())
+
+  is_run = words_of_runs.has(word) and not numbers.is_empty() and ending == ".census"
+  expect io.exists(path) == not is_run
+}
