@@ -24,8 +24,9 @@
 - A folder resumes only the puzzle that it began with, including its pegs' names and order. Comments and
   the order of lines don't matter.
 - Only one census can use a folder at a time. A second is refused, and doesn't wait.
-- In its folder, the census owns `checkpoint`, `counts` and every name that ends in `.census`. It leaves
-  any other file that's added later.
+- In its folder, the census owns `checkpoint`, `counts` and names such as `layer-7-0.census`, which have
+  `layer`, `older`, `stretch`, `exits`, `converted` or `batch` and then only numbers. It leaves any other
+  file that's added later.
 - A finished census keeps just `checkpoint` and `counts`, and running it again prints the answer at once.
 - Damage isn't repaired. The counts printed before it was found are right, and the census has to be
   started again in an empty folder.

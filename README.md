@@ -159,7 +159,7 @@ What the process really uses is only measured.
 **7. No file of yours is changed or removed.**
 - Proved: it overwrites only `checkpoint` and `counts`, and otherwise only creates new files. It saves no
   checkpoint in a folder that has other files and no checkpoint, apart from the leftovers of a save.
-- Checked as it runs: each file that it removes has a name that ends in `.census`, and the limits in
-  package.stet keep its writes inside the folder.
+- Checked as it runs: each file that it removes is named as a run is, like `layer-7-0.census`, and the limits
+  in package.stet keep its writes inside the folder.
 
 Any index or sum that the compiler hasn't proved safe is also checked as it runs.

@@ -86,13 +86,13 @@ fn halfway_layers<E>(puzzle: Puzzle, run_of: fn(Str, [Position]) -> Run fails E)
   var older = List<OldLayers>()
   for newest in 0..halfway {
     older.push(OldLayers {
-      run: run_of("left-{newest}", positions[newest]),
+      run: run_of("layer-{newest}", positions[newest]),
       oldest: newest,
       newest,
     })
   }
 
-  Layers { distance: halfway, frontier: run_of("left-{halfway}", positions[halfway]), older }
+  Layers { distance: halfway, frontier: run_of("layer-{halfway}", positions[halfway]), older }
 }
 
 fn in_words(puzzle: Puzzle) -> Stage {

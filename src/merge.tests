@@ -8,7 +8,7 @@ type Seeds = List<u64> where it.size <= 4
 type OffsetBits = Int where 0 <= it <= 12
 
 fn runs_of(label: Str, lists: [List<Cell>]) -> List<Run> {
-  List.filled_by(lists.size, i => run_of("{label}{i}", lists[i], 400))
+  List.filled_by(lists.size, i => run_of("{label}-{i}", lists[i], 400))
 }
 
 test "a merge agrees with a Map" (seeds: Seeds, ends: (u64, u64)?, offset_bits: OffsetBits) {
@@ -16,15 +16,15 @@ test "a merge agrees with a Map" (seeds: Seeds, ends: (u64, u64)?, offset_bits: 
   sources = seeds.map(seed => clustered_cells(seed, 1500))
   (a, b) = ends else (0, u64.max_value())
   span = Span { first: min(a, b) & ~mask, last: max(a, b) | mask }
-  var writer = Writer.new(".", "out", 8, 0)
-  merge(".", runs_of("source", sources), span, mask, 8 * page.size, edit writer)
+  var writer = Writer.new(".", "older-0", 8, 0)
+  merge(".", runs_of("exits", sources), span, mask, 8 * page.size, edit writer)
   expect cells_in(".", writer.finish())
     == joined(sources.flatten()).filter(cell => span.first <= cell.key <= span.last)
 }
 
 fn subtracted(sources: [List<Cell>], excluded: [List<Cell>], mask: OffsetMask) -> List<Cell> {
-  source_runs = runs_of("source", sources)
-  excluded_runs = runs_of("excluded", excluded)
+  source_runs = runs_of("exits", sources)
+  excluded_runs = runs_of("layer", excluded)
   var adders = Sources.new(".", source_runs, Span {}, 2)
   var removers = excluded_runs.map(run => Cursor.new(".", run, 0, 2))
   var bitmap = Window.new(mask), room = bitmap.room(), cells = List<Cell>()

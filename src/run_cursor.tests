@@ -11,13 +11,13 @@ fn far_apart(count: Int) -> List<Cell> {
 
 test "it reads a whole run, across its pages and pieces" {
   cells = far_apart(each(0, 1, 3000))
-  expect cells_in(".", run_of("a", cells, each(700, 3000))) == cells
+  expect cells_in(".", run_of("layer", cells, each(700, 3000))) == cells
 }
 
 test "it skips and visits as a list does" (seed: u64, buffer_pages: BufferPages) {
   var rng = random.new(seed)
   cells = far_apart(4000)
-  run = run_of("a", cells, rng.between(200, 4000))
+  run = run_of("layer", cells, rng.between(200, 4000))
   var target = u64(rng.below(1500)) << 50
   var cursor = Cursor.new(".", run, target, buffer_pages)
   var rest = cells.filter(cell => cell.key >= target)
@@ -42,7 +42,7 @@ test "it skips and visits as a list does" (seed: u64, buffer_pages: BufferPages)
 
 test "a long skip reads few pages" {
   cells = with_members(List.filled_by(20_000, i => u64(i) << 48))
-  run = run_of("a", cells, cells.size)
+  run = run_of("layer", cells, cells.size)
   var cursor = Cursor.new(".", run, 0, 4)
   cursor.skip_to(cells[19_500].key)
   expect cursor.head() == cells[19_500].key

@@ -25,6 +25,9 @@ pub data Damaged { name: Text }
 
 const file_suffix = ".census"
 
+// A run's label is one of these and some numbers, as in layer-7-0. "batch" is the first version's.
+const label_words: List<Text> = ["layer", "older", "stretch", "exits", "converted", "batch"]
+
 pub fn Run.count(self) -> Int { @pieces.sum(piece => piece.count) }
 
 pub fn Run.held_bytes(self) -> Int { @pieces.sum(piece => piece.held?.size else 0) }
@@ -77,7 +80,14 @@ pub fn Run.remove_files(self, folder: Path) {
 
 pub fn path_in(folder: Path, name: Str) -> Path { "{folder}/{name}" }
 
-pub fn is_run_file(name: Str) -> Bool { name.ends_with(file_suffix) }
+// Whether a census could have given this name to a run. A file with any other is the user's.
+pub fn is_run_file(name: Str) -> Bool {
+  claim if result { name.ends_with(".census") }
+
+  label = name.strip_suffix(file_suffix) else return false
+  (word, some(numbers)) = label.cut('-') else return false
+  label_words.has(word) and numbers.split('-').all(number => number.parse_digits(10) is not none)
+}
 
 // If a power failure brings the file back, it's removed again when the census resumes.
 pub fn remove_file(folder: Path, name: Str) {
@@ -148,7 +158,12 @@ spec fn is_within(pieces: [Piece], max_held_bytes: Int) -> Bool {
 pub fn Writer.new(folder: Path, label: Str, width: Width, max_held_bytes: Size) -> Writer {
   claim result.max_held_bytes == max_held_bytes
 
-  Writer { folder, name: "{label}{file_suffix}", width, max_held_bytes }
+  name = "{label}{file_suffix}"
+  if not is_run_file(name) {
+    panic("a run that's left behind has to be known by its name")
+  }
+
+  Writer { folder, name, width, max_held_bytes }
 }
 
 // Each key has to be larger than the one before.

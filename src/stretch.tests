@@ -13,7 +13,7 @@ test "a stretch stops before it outgrows its share" (seed: u64, tiny: TinyPlan) 
   puzzle = large_puzzle(seed)
   plan = Plan { ..tiny.plan(), batch_cells: 1 << 16 }
   table = MoveTable.new(puzzle, Rules.new(puzzle), plan.shape)
-  start = run_of("start", [table.layout.cell_of(table.rules.packing.pack(puzzle.start))], 1)
+  start = run_of("layer", [table.layout.cell_of(table.rules.packing.pack(puzzle.start))], 1)
   var stretch = Stretch.start(".", table, plan, start, []) else return
   while stretch.layers < 200 {
     ending = stretch.run(() => true, _ => {})
@@ -26,7 +26,7 @@ test "a stretch stops before it outgrows its share" (seed: u64, tiny: TinyPlan) 
 test "so does one whose frontier grows within a window" {
   puzzle = puzzle_file.parse("pegs A B C D\ndisks 6\nlink all")
   table = MoveTable.new(puzzle, Rules.new(puzzle), Shape { cell_disks: 0, window_disks: 6 })
-  start = run_of("start", [table.layout.cell_of(table.rules.packing.pack(puzzle.start))], 1)
+  start = run_of("layer", [table.layout.cell_of(table.rules.packing.pack(puzzle.start))], 1)
   is_due = each(false, true)
   for kilobytes in 40..100 by 3 {
     tight = Plan { ..Plan.new(plan.min_memory, 1), held_bytes: kilobytes << 10 }
