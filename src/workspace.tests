@@ -28,3 +28,28 @@ test "a file is cleared out just if it's named as a run is" (numbers: Numbers, c
   is_run = words_of_runs.has(word) and not numbers.is_empty() and ending == ".census"
   expect io.exists(path) == not is_run
 }
+
+type Action = save | release
+
+test "nothing is saved or cleared out in a folder that has taken the place of its own" {
+  (action, is_removed) = (each(Action.all), each(false, true))
+  var (workspace, checkpoint) = Workspace.open("work", beginning())
+  if is_removed { io.remove_tree("work") } else { io.rename("work", "moved") }
+  io.make_folders("work")
+  names: List<Text> = ["checkpoint", "layer-1-0.census"]
+  for name in names { io.save("work/{name}", "theirs") }
+
+  var is_refused = false
+  {
+    match action {
+      :save => workspace.save(checkpoint)
+      :release => workspace.release(names)
+    }
+  } catch _ {
+    is_refused = true
+  }
+
+  expect io.list_names("work") == names
+  for name in names { expect io.read_text("work/{name}") == "theirs" }
+  expect is_refused
+}
