@@ -24,6 +24,8 @@
 - A folder resumes only the puzzle that it began with, including its pegs' names and order. Comments and
   the order of lines don't matter.
 - Only one census can use a folder at a time. A second is refused, and doesn't wait.
+- If its folder is moved or replaced while it runs, a census stops by the end of that layer or stretch. It
+  resumes from the moved folder, but may leave that layer's unsaved runs under the old name.
 - In its folder, the census owns `checkpoint`, `counts` and names such as `layer-7-0.census`, which have
   `layer`, `older`, `stretch`, `exits`, `converted` or `batch` and then only numbers. It leaves any other
   file that's added later.

@@ -11,10 +11,11 @@ pub table WrongFolder | reason: Str {
   in_use              | "is in use by another census"
   other_files         | "isn't empty, and has no census in it"
   other_puzzle        | "has the census of a different puzzle"
+  replaced            | "was moved or replaced while in use"
 }
 
 // `saved_files` has the runs that the checkpoint on disk names.
-pub type Workspace { folder: Path, _lock: io.Lock, saved_files: List<Text> = [] }
+pub type Workspace { folder: Path, lock: io.Lock, saved_files: List<Text> = [] }
 
 // Returns the checkpoint to go on from, which is `beginning` if the folder is empty or missing.
 pub fn Workspace.open(folder: Path, take beginning: Checkpoint) -> (Workspace, Checkpoint) {
@@ -36,7 +37,7 @@ pub fn Workspace.open(folder: Path, take beginning: Checkpoint) -> (Workspace, C
 
   io.make_folders(folder)
   lock = io.lock("{folder}/", 0s) catch io.Error { reason: :busy, .. } { fail WrongFolder.in_use }
-  var workspace = Workspace { folder, _lock: lock }, checkpoint = beginning
+  var workspace = Workspace { folder, lock }, checkpoint = beginning
   names = io.list_names(folder)
   if names.has(checkpoint_name) {
     found = Checkpoint.decode(io.read("{folder}/{checkpoint_name}"))
@@ -58,6 +59,7 @@ pub fn Workspace.save(edit self, checkpoint: Checkpoint) {
   // The runs and their names are durable before the checkpoint is, and that's before any removal.
   claim before io.save(_, _, _) { io.sync_all returned _ and io.sync returned _ }
   claim before Workspace.release(_, _) { io.save returned _ }
+  claim before io.save(_, _, _) { Workspace.check_folder returned _ }
 
   // Every file that the checkpoint needs is among those that are synced, and those that are kept.
   claim before io.save(path, contents, durable) {
@@ -79,6 +81,7 @@ pub fn Workspace.save(edit self, checkpoint: Checkpoint) {
   names = checkpoint.stage.file_names()
   io.sync_all(names.map(name => path_in(@folder, name)))
   io.sync(@folder)
+  @check_folder()
   io.save(path_in(@folder, checkpoint_name), checkpoint.encode())
   @saved_files = names
   @release(io.list_names(@folder))
@@ -91,7 +94,21 @@ pub fn Workspace.release(self, names: [Text]) {
     name.ends_with(".census") and not @saved_files.has(name)
   }
 
+  claim before runs.remove_file(_, _) { Workspace.check_folder returned _ }
+
+  @check_folder()
   for name in names {
     if runs.is_run_file(name) and not @saved_files.has(name) { runs.remove_file(@folder, name) }
   }
+}
+
+// Files are reached by the folder's path, which may by now lead to one that isn't locked.
+fn Workspace.check_folder(self) {
+  locked = match Disk.stat_file(@lock.file) {
+    :ok(stat) => stat
+    :failed(reason) => fail io.error(@folder, reason)
+  }
+
+  found = io.stat(@folder) else fail WrongFolder.replaced
+  if not found.is_same_file(locked) { fail WrongFolder.replaced }
 }

@@ -39,17 +39,11 @@ test "nothing is saved or cleared out in a folder that has taken the place of it
   names: List<Text> = ["checkpoint", "layer-1-0.census"]
   for name in names { io.save("work/{name}", "theirs") }
 
-  var is_refused = false
-  {
-    match action {
-      :save => workspace.save(checkpoint)
-      :release => workspace.release(names)
-    }
-  } catch _ {
-    is_refused = true
+  match action {
+    :save => expect workspace.save(checkpoint) fails WrongFolder.replaced
+    :release => expect workspace.release(names) fails WrongFolder.replaced
   }
 
   expect io.list_names("work") == names
   for name in names { expect io.read_text("work/{name}") == "theirs" }
-  expect is_refused
 }
