@@ -109,6 +109,15 @@ test "a damaged file is reported" with scenarios {
   })
 }
 
+test "a file that was copied over the counts is refused whole" with scenarios {
+  with_puzzle(hanoi, () => {
+    expect run_command("puzzle work").exit_code == 0
+    write_file("work/counts", hanoi_census)
+    expect_failure("puzzle work", 1, "work/counts is damaged")
+    expect read_file("work/counts") == hanoi_census
+  })
+}
+
 test "a folder that can't be made is reported" with scenarios {
   with_puzzle(hanoi, () => {
     result = run_command("puzzle puzzle/work")
