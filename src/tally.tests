@@ -30,3 +30,15 @@ test "no count is reported from a file that's changed or cut short" {
   io.save("counts", each("1\n3\n", "1\n", ""))
   expect Tally.open(".", mark, _ => panic("it was visited")) fails Damaged { name: "counts" }
 }
+
+test "a file is cut back if it starts with the counts, and otherwise left alone" (added: List<u8>) {
+  mark = appended(Mark {}, [1, 2])
+  contents = concat([each("1\n2\n", "1\n3\n", ""), added])
+  io.save("counts", contents)
+  if contents.starts_with("1\n2\n") {
+    expect counts_at(mark) == [1, 2] and io.read_text("counts") == "1\n2\n"
+  } else {
+    expect counts_at(mark) fails Damaged { name: "counts" }
+    expect io.read("counts") == contents
+  }
+}
