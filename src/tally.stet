@@ -12,17 +12,18 @@ pub data Mark { size: Size = 0, checksum: u32 = 0 }
 
 pub type Tally { file: io.File, written: Mark, unwritten: Text = "" }
 
-// Checks the file against the mark, and only then visits each count before the mark.
+// Checks the file against the mark, and only then cuts it there and visits each count.
 pub fn Tally.open(folder: Path, mark: Mark, visit: fn(u64)) -> Tally {
   claim before io.open_to_write(path) { path == path_in(folder, "counts") }
 
   file = io.open_to_write(path_in(folder, file_name))
   if file.size() < mark.size { fail Damaged { name: file_name } }
-  file.resize(mark.size)
 
   var checksum: u32 = 0
-  file.read_with(chunk => { checksum = crc.crc32(checksum, chunk) })
+  file.read_with(0, mark.size, chunk => { checksum = crc.crc32(checksum, chunk) })
   if checksum != mark.checksum { fail Damaged { name: file_name } }
+
+  file.resize(mark.size)
   file.each_line(line => visit(line.parse_digits_u64(10) else fail Damaged { name: file_name }))
   Tally { file, written: mark }
 }
