@@ -118,6 +118,16 @@ test "a file that was copied over the counts is refused whole" with scenarios {
   })
 }
 
+test "a full disk doesn't keep it from clearing out its leftovers and answering" with scenarios {
+  with_puzzle(hanoi, () => {
+    expect run_command("puzzle work").exit_code == 0
+    write_file("work/layer-7-0.census", "left over")
+    scenarios.main_host().edit_disk(disk => { disk.free_bytes = 0 })
+    expect run_command("puzzle work") == CommandResult { stdout: hanoi_census }
+    expect read_file("work/layer-7-0.census") is none
+  })
+}
+
 test "a folder that can't be made is reported" with scenarios {
   with_puzzle(hanoi, () => {
     result = run_command("puzzle puzzle/work")
