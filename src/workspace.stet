@@ -28,6 +28,9 @@ pub fn Workspace.open(folder: Path, take beginning: Checkpoint) -> (Workspace, C
     }
   }
 
+  // Resuming takes no space, so the runs that filled a disk can always be cleared out.
+  claim before Workspace.save(_, _) { Checkpoint.decode never called }
+
   claim before Workspace.save(_, saved) {
     saved.puzzle == old beginning.puzzle and any io.list_names(listed) returned names {
       listed == folder
