@@ -22,38 +22,44 @@ pub fn Workspace.open(folder: Path, take beginning: Checkpoint) -> (Workspace, C
   // It never takes over another puzzle's folder, or one that has other files and no checkpoint.
   claim if succeeds { result.1.puzzle == old beginning.puzzle }
   claim before Workspace.save(_, saved) {
-    every io.list_names(_) returned names {
-      not names.has("checkpoint")
-        or any Checkpoint.decode(_) returned some(found) { identical(found, saved) }
+    saved.puzzle == old beginning.puzzle and any io.list_names(listed) returned names {
+      listed == folder and names.all(name => file_trees.is_unfinished(name))
     }
   }
 
   // Resuming takes no space, so the runs that filled a disk can always be cleared out.
   claim before Workspace.save(_, _) { Checkpoint.decode never called }
 
-  claim before Workspace.save(_, saved) {
-    saved.puzzle == old beginning.puzzle and any io.list_names(listed) returned names {
-      listed == folder
-        and (names.has("checkpoint") or names.all(name => file_trees.is_unfinished(name)))
-    }
+  // It goes on from the checkpoint that it read, which is durable by then, and keeps its files.
+  claim if succeeds { result.1.stage.is_in(result.0.saved_files) }
+  claim if succeeds {
+    Workspace.save returned _
+      or any Checkpoint.decode(_) returned some(found) { identical(found, result.1) }
+  }
+
+  claim before Workspace.keep_only(_, names) {
+    io.save returned _
+      or (io.sync(folder) returned _
+        and any Checkpoint.decode(_) returned some(found) { found.stage.is_in(names) })
   }
 
   io.make_folders(folder)
   lock = io.lock("{folder}/", 0s) catch io.Error { reason: :busy, .. } { fail WrongFolder.in_use }
-  var workspace = Workspace { folder, lock }, checkpoint = beginning
+  var workspace = Workspace { folder, lock }
   names = io.list_names(folder)
-  if names.has(checkpoint_name) {
-    found = Checkpoint.decode(io.read("{folder}/{checkpoint_name}"))
-      else fail Damaged { name: checkpoint_name }
-    if found.puzzle != checkpoint.puzzle { fail WrongFolder.other_puzzle }
-    checkpoint = found
-  } else if not names.all(name => file_trees.is_unfinished(name)) {
-    fail WrongFolder.other_files
+  if not names.has(checkpoint_name) {
+    if not names.all(name => file_trees.is_unfinished(name)) { fail WrongFolder.other_files }
+    workspace.save(beginning)
+    return (workspace, beginning)
   }
 
-  // An old checkpoint is saved again too, as its writer may have died before it was durable.
-  workspace.save(checkpoint)
-  (workspace, checkpoint)
+  found = Checkpoint.decode(io.read("{folder}/{checkpoint_name}"))
+    else fail Damaged { name: checkpoint_name }
+  if found.puzzle != beginning.puzzle { fail WrongFolder.other_puzzle }
+
+  io.sync(folder)  // Its writer may have died before its name was durable.
+  workspace.keep_only(found.stage.file_names())
+  (workspace, found)
 }
 
 // Replaces the checkpoint, and removes every run that it doesn't name. Its counts have to be
@@ -86,6 +92,14 @@ pub fn Workspace.save(edit self, checkpoint: Checkpoint) {
   io.sync(@folder)
   @check_folder()
   io.save(path_in(@folder, checkpoint_name), checkpoint.encode())
+  @keep_only(names)
+}
+
+// Takes the runs that the checkpoint on disk names, and removes the rest.
+fn Workspace.keep_only(edit self, take names: List<Text>) {
+  claim before Workspace.release(workspace, _) { workspace.saved_files == old names }
+  claim @saved_files == old names
+
   @saved_files = names
   @release(io.list_names(@folder))
   io.sync(@folder)  // After the last save, nothing would remove a run that came back.
