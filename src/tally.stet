@@ -35,7 +35,8 @@ pub fn Tally.add(edit self, counts: [u64]) {
 
 // Makes every count durable, and returns the mark that covers them.
 pub fn Tally.sync(edit self) -> Mark {
-  claim if succeeds { io.File.sync returned _ }
+  claim if succeeds { io.File.sync returned _ and @unwritten.is_empty() }
+  claim before io.File.write_at(_, _, _) { io.File.sync never called }
 
   @write()
   @file.sync()
