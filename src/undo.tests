@@ -20,6 +20,19 @@ test limit_of {
   "link A <-> B -> C -> A\npeg C holds 1 2" => none
 }
 
+// A disk may jump up to `reach` pegs forward, and step one back.
+test "the limit is the longest way back, and is found in time, however many links there are" {
+  (pegs, reach) = each((2, 1), (9, 4), (200, 10), (200, 199), (1000, 2))
+  var puzzle = puzzle_file.parse("pegs {List.filled_by(pegs, peg => "{peg}").join(" ")}\ndisks 1")
+  for from in 0..pegs {
+    for to in max(from - 1, 0)..min(from + reach + 1, pegs) {
+      if to != from { puzzle.links.add(Link { from, to }) }
+    }
+  }
+
+  expect undo_limit(puzzle) == reach
+}
+
 test "no move of any position leads into a layer that may be discarded" (seed: u64) {
   // Most puzzles have a limit of 1 or none, so look for one of the rest too.
   wants_detour = each(false, true)
