@@ -45,6 +45,32 @@ pub fn Puzzle.refusal(self, disk: Int, peg: Int, stack: [Int]) -> Refusal? {
   none
 }
 
+// Returns each peg's links, both in and out.
+pub fn Puzzle.links_by_peg(self) -> List<List<Link>> {
+  claim @is_listed_by_peg(result)
+
+  var touching = List.filled(@pegs.size, List<Link>())
+  for link in @links {
+    touching[link.from].push(link)
+    touching[link.to].push(link)
+  }
+
+  touching
+}
+
+// Whether each link is listed with both its pegs, and nothing else is listed.
+pub spec fn Puzzle.is_listed_by_peg(self, touching: [List<Link>]) -> Bool {
+  (every links in touching {
+    every link in links { @links.has(link) }
+  })
+    and every link in @links {
+      link.from < touching.size
+        and touching[link.from].has(link)
+        and link.to < touching.size
+        and touching[link.to].has(link)
+    }
+}
+
 // Returns a line for each peg, such as "A: 3 2 1", with its disks from the bottom up.
 pub fn Puzzle.describe(self, position: Position) -> List<Text> {
   List.filled_by(@pegs.size, peg => {

@@ -17,12 +17,7 @@ type Twin { previous: Size? = none, next: Size? = none, remaining: u64 = 1 }
 pub type Symmetry { pub readonly has_twins: Bool, pegs: List<Twin> }
 
 pub fn Symmetry.new(puzzle: Puzzle) -> Symmetry {
-  var touching = List.filled(puzzle.pegs.size, List<Link>())
-  for link in puzzle.links {
-    touching[link.from].push(link)
-    touching[link.to].push(link)
-  }
-
+  touching = puzzle.links_by_peg()
   var families = List<List<Size>>(), pegs = List.filled(puzzle.pegs.size, Twin {})
   for peg in 0..puzzle.pegs.size {
     match families.find_where(family => are_twins(puzzle, touching, family[0], peg)) {
@@ -62,18 +57,8 @@ spec fn swapped_peg(peg: Size, a: Size, b: Size) -> Size {
   if peg == a { b } else if peg == b { a } else { peg }
 }
 
-// Whether `touching` has each peg's links, both in and out.
-spec fn lists_links(puzzle: Puzzle, touching: [List<Link>]) -> Bool {
-  every link in puzzle.links {
-    link.from < touching.size
-      and touching[link.from].has(link)
-      and link.to < touching.size
-      and touching[link.to].has(link)
-  }
-}
-
 fn are_twins(puzzle: Puzzle, touching: [List<Link>], a: Size, b: Size) -> Bool {
-  proved require lists_links(puzzle, touching)
+  proved require puzzle.is_listed_by_peg(touching)
   claim if result { are_interchangeable(puzzle, a, b) }
 
   swap = Swap.of(a, b)

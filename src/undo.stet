@@ -15,24 +15,43 @@ import ./puzzle { Link, Puzzle }
 pub fn undo_limit(puzzle: Puzzle) -> Size? {
   claim is_undo_limit(puzzle, result)
 
+  touching = puzzle.links_by_peg()
   var limit: Size = 0
   for disk in 1..puzzle.disks + 1 {
     invariant every smaller in 1..disk {
       every link in puzzle.links { is_undone(puzzle, smaller, link, limit) }
     }
 
-    is_open = List.filled_by(puzzle.pegs.size, peg => always_accepts(puzzle, peg, disk))
-    for link in puzzle.links {
-      invariant every smaller in 1..disk {
-        every other in puzzle.links { is_undone(puzzle, smaller, other, limit) }
-      }
+    limit = max(limit, try limit_for(puzzle, touching, disk))
+  }
 
+  limit
+}
+
+fn limit_for(puzzle: Puzzle, touching: [List<Link>], disk: Int) -> Size? {
+  proved require puzzle.is_listed_by_peg(touching)
+  claim if result is some(moves) {
+    every link in puzzle.links { is_undone(puzzle, disk, link, moves) }
+  }
+
+  is_held = puzzle.pegs.map(peg => peg.holds.has(disk))
+  is_open = List.filled_by(puzzle.pegs.size, peg => always_accepts(puzzle, peg, disk))
+  var limit: Size = 0
+  for peg, links in touching {
+    invariant every link in puzzle.links { link.to >= peg or is_undone(puzzle, disk, link, limit) }
+
+    moves = moves_back(proof_only(puzzle), touching, peg, is_open, proof_only(disk))
+    for done, link in links {
       invariant every other in puzzle.links {
-        _rest.has(other) or is_undone(puzzle, disk, other, limit)
+        other.to >= peg or is_undone(puzzle, disk, other, limit)
       }
 
-      if puzzle.pegs[link.from].holds.has(disk) and puzzle.pegs[link.to].holds.has(disk) {
-        limit = max(limit, try moves_back(puzzle, link, is_open, proof_only(disk)))
+      invariant every other in links[..done] {
+        other.to != peg or is_undone(puzzle, disk, other, limit)
+      }
+
+      if link.to == peg and is_held[link.from] and is_held[peg] {
+        limit = max(limit, try moves[link.from])
       }
     }
   }
@@ -123,23 +142,47 @@ fn always_accepts(puzzle: Puzzle, peg: Int, disk: Int) -> Bool {
   })
 }
 
-// Returns the fewest links that lead back from `link.to` to `link.from` through open pegs. The last
+// Returns the fewest links that lead from `start` to each other peg, through open pegs. The last
 // peg needn't be open, since the disk was on it before.
-fn moves_back(puzzle: Puzzle, link: Link, is_open: [Bool], disk: ProofOnly<Int>) -> Size? {
+fn moves_back(
+  puzzle: ProofOnly<Puzzle>,
+  touching: [List<Link>],
+  start: Size,
+  is_open: [Bool],
+  disk: ProofOnly<Int>,
+) -> List<Size?> {
+  proved require puzzle.is_listed_by_peg(touching)
   proved require every peg, open in is_open {
     if open { never_refuses(puzzle, peg, disk) }
   }
 
-  claim if result is some(moves) { can_return(puzzle, disk, link, moves) }
+  claim are_ways_back(puzzle, disk, start, result)
 
-  var reached = Set.of([link.to])
-  for moves in 1..puzzle.pegs.size {
-    invariant every peg in reached { can_carry(puzzle, disk, link.to, peg, moves - 1) }
+  var moves = List<Size?>.filled(touching.size, none), unreached = touching.size - 1
+  var layer: List<Size> = [start], count: Size = 0
+  while unreached > 0 and not layer.is_empty() {
+    invariant are_ways_back(puzzle, disk, start, moves)
+    invariant every peg in layer { can_carry(puzzle, disk, start, peg, count) }
 
-    if reached.any(peg => puzzle.links.has(Link { from: peg, to: link.from })) { return moves }
-    onward = puzzle.links.filter(next => reached.has(next.from) and is_open[next.to])
-    reached.extend(onward.map(next => next.to))
+    var next = List<Size>()
+    for peg in layer {
+      invariant are_ways_back(puzzle, disk, start, moves)
+      invariant every other in next { can_carry(puzzle, disk, start, other, count + 1) }
+
+      for link in touching[peg] {
+        invariant are_ways_back(puzzle, disk, start, moves)
+        invariant every other in next { can_carry(puzzle, disk, start, other, count + 1) }
+
+        if link.from != peg or link.to == start or moves[link.to] is not none { continue }
+        moves[link.to] = count + 1
+        unreached -= 1
+        if is_open[link.to] { next.push(link.to) }
+      }
+    }
+
+    layer = next
+    count += 1
   }
 
-  none
+  moves
 }

@@ -45,6 +45,15 @@ spec fn can_return(puzzle: Puzzle, disk: Int, link: Link, moves: Int) -> Bool {
   }
 }
 
+// Whether each peg that's given a number of moves can be returned to from `start` in that many.
+spec fn are_ways_back(puzzle: Puzzle, disk: Int, start: Size, moves: [Size?]) -> Bool {
+  every peg, found in moves {
+    if found is some(count) {
+      can_return(puzzle, disk, Link { from: peg, to: start }, count)
+    }
+  }
+}
+
 proof fn more_moves_can_carry(
   puzzle: Puzzle,
   disk: Int,
