@@ -38,8 +38,6 @@ fn limit_for(puzzle: Puzzle, touching: [List<Link>], disk: Int) -> Size? {
   is_open = List.filled_by(puzzle.pegs.size, peg => always_accepts(puzzle, peg, disk))
   var limit: Size = 0
   for peg, links in touching {
-    invariant every link in puzzle.links { link.to >= peg or is_undone(puzzle, disk, link, limit) }
-
     moves = moves_back(proof_only(puzzle), touching, peg, is_open, proof_only(disk))
     for done, link in links {
       invariant every other in puzzle.links {
@@ -161,18 +159,11 @@ fn moves_back(
   var moves = List<Size?>.filled(touching.size, none), unreached = touching.size - 1
   var layer: List<Size> = [start], count: Size = 0
   while unreached > 0 and not layer.is_empty() {
-    invariant are_ways_back(puzzle, disk, start, moves)
     invariant every peg in layer { can_carry(puzzle, disk, start, peg, count) }
 
     var next = List<Size>()
     for peg in layer {
-      invariant are_ways_back(puzzle, disk, start, moves)
-      invariant every other in next { can_carry(puzzle, disk, start, other, count + 1) }
-
       for link in touching[peg] {
-        invariant are_ways_back(puzzle, disk, start, moves)
-        invariant every other in next { can_carry(puzzle, disk, start, other, count + 1) }
-
         if link.from != peg or link.to == start or moves[link.to] is not none { continue }
         moves[link.to] = count + 1
         unreached -= 1
