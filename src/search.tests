@@ -1,3 +1,4 @@
+import sim
 import system { FakeDisk }
 import ./farthest
 import ./model
@@ -69,6 +70,34 @@ test "a large puzzle's first counts are the model's" (seed: u64, tiny: TinyPlan)
   }
 
   expect counts == expected
+}
+
+// The allocator keeps what's freed for a time, so new bitmaps would be on top of the old.
+test "a stretch allocates no bitmaps where the one before it had enough" {
+  puzzle = puzzle_file.parse("pegs A B C\ndisks 9\nlink all")
+  tiny = TinyPlan { batch_cells: 400, max_runs: 5, holds_runs: true, shape: :small(1, 0) }
+  plan = Plan { ..tiny.plan(), held_bytes: 4 << 20, layers_before_stretch: 125 }
+  var search = Search.new(puzzle, Rules.new(puzzle), plan.shape, ".", plan)
+  var layers = search.first_layer()
+  while layers.distance < 125 {
+    _ = search.advance(edit layers, () => true, _ => {})
+  }
+
+  // Each begins by unpacking the same frontier, which is in 32 windows or more.
+  allocated = List.filled_by(2, _ => {
+    var again = copy layers
+    bytes = sim.bytes_allocated(() => {
+      _ = search.advance(edit again, () => true, _ => {})
+    })
+
+    for name in again.file_names() {
+      if not layers.file_names().has(name) { runs.remove_file(".", name) }
+    }
+
+    bytes
+  })
+
+  expect allocated[1] <= allocated[0] - 32 * 8 * layout.max_window_cells
 }
 
 test "stretches that run out of room go on from each other's runs" (tiny: TinyPlan) {
