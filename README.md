@@ -150,7 +150,8 @@ What the process really uses is only measured.
 - Proved: a new layer and its exits hold no more than what's left of the runs' share, plus 32 KB and another
   64 KB for each part that the layer is divided into. A merged run holds at most half of that extra amount.
 - Proved: a stretch starts only when the runs leave it its share, or each holds at most 16 KB. Its windows and
-  their bitmaps keep within that share. That its lists of cells do too is only tested.
+  their bitmaps keep within that share. That its lists of cells do too, and the spare bitmaps that it has from
+  the stretch before, is only tested.
 - Proved: a window's exits are added to a batch only if they fit, unless they're those of a single cell.
 - Measured, by test/memory.py: the whole process, with its tables, its buffers and what the allocator keeps.
   In some 180 short runs of other puzzles, none took more than 87% of its limit. But 99 pegs with all 9,702

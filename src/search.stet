@@ -9,6 +9,7 @@ import ./plan { Plan }
 import ./puzzle { Puzzle }
 import ./rules { Rules }
 import ./runs { Run, Writer }
+import ./shard { Bitmap }
 import ./spans { Span }
 import ./stretch { Ending, Stretch }
 import ./survey { Survey, Surveyor }
@@ -94,8 +95,9 @@ pub type Search {
   plan: Plan,
   start: u64,
   pub readonly undo_limit: Size?,
-  next_stretch: Size,      // the distance from which to try a Stretch
-  survey: Survey? = none,  // the frontier's, if it was made as that was written
+  next_stretch: Size,          // the distance from which to try a Stretch
+  survey: Survey? = none,      // the frontier's, if it was made as that was written
+  bitmaps: List<Bitmap> = [],  // the last Stretch's, which stay in its share of memory
 }
   claim @next_stretch >= @plan.layers_before_stretch
 
@@ -162,7 +164,7 @@ pub fn Search.advance<E>(
 }
 
 fn Search.advance_many<E>(
-  self,
+  edit self,
   edit layers: Layers,
   is_due: fn() -> Bool,
   report: fn([u64]) fails E,
@@ -175,12 +177,18 @@ fn Search.advance_many<E>(
     or layers.are_small(@plan.small_run_bytes)
 
   claim if succeeds and result is not :last_layer { layers.is_complete(@undo_limit) }
+  claim @undo_limit == old @undo_limit
 
   older = layers.older_runs()
-  var stretch = Stretch.start(@folder, @table, @plan, layers.frontier, older) else return :no_room
+  var stretch = Stretch.start(@folder, @table, @plan, layers.frontier, older, edit @bitmaps)
+    else return :no_room
 
   ending = stretch.run(is_due, report)
-  if stretch.layers == 0 { return ending }
+  if stretch.layers == 0 {
+    @bitmaps = stretch.into_bitmaps()
+    return ending
+  }
+
   distance = layers.distance + stretch.layers
   cells = stretch.frontier()
   var frontier = @writer("layer-{distance}-0", @plan.small_run_bytes)
@@ -193,6 +201,7 @@ fn Search.advance_many<E>(
 
   var earlier = @writer("stretch-{distance - 1}", @plan.small_run_bytes)
   stretch.write_earlier(cells, edit earlier)
+  @bitmaps = stretch.into_bitmaps()
   layers.frontier = frontier.finish()
   @add_older(edit layers, earlier.finish(), distance)
   ending

@@ -96,6 +96,15 @@ pub fn Shard.take_spare(edit self) -> Bitmap? {
   @spare.pop()
 }
 
+pub fn Shard.into_bitmaps(take self) -> List<Bitmap> {
+  var bitmaps = @spare.take()
+  for edit resident in @residents {
+    if take resident.seen.take() is some(bitmap) { bitmaps.push(bitmap) }
+  }
+
+  bitmaps
+}
+
 // Returns the window's number in this shard.
 pub fn Shard.adopt(edit self, take resident: Resident) -> Size {
   claim @bitmaps() == (old self).bitmaps() + Int(old resident.seen is not none)

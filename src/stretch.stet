@@ -35,6 +35,7 @@ pub type Stretch {
   window_size: u64,  // how many positions a window can have
   shards: List<Shard>,
   addresses: Map<u64, Address> = Map(),  // by a window's first key
+  inherited: List<Bitmap>,  // unused bitmaps from earlier stretches, in the room that's free
 }
   // The windows and their bitmaps never take more than the stretch's share of memory.
   claim 0 <= @free_bytes <= @plan.stretch_bytes() - window_bytes(@shards)
@@ -47,13 +48,15 @@ spec fn bytes_of(shard: Shard) -> Int {
 
 pub type Ending = no_room | paused | last_layer
 
-// Returns none if the frontier doesn't fit in the plan's memory.
+// It takes the `bitmaps` that earlier stretches have left. If the frontier doesn't fit in the
+// plan's memory, it leaves its own there and returns none.
 pub fn Stretch.start(
   folder: Path,
   table: MoveTable,
   plan: Plan,
   frontier: Run,
   older: [read Run],
+  edit bitmaps: List<Bitmap>,
 ) -> Stretch? {
   from table, older
 
@@ -68,13 +71,18 @@ pub fn Stretch.start(
     plan,
     window_size: u64(table.layout.possible.sum(members => members.count_ones())),
     shards: [Shard.new(table, plan.batch_cells)],
+    inherited: bitmaps.take(),
   }
 
+  stretch.make_room(most_cells)
   var cursor = Cursor.new(folder, frontier, 0, 16), cells = table.layout.room()
   while cursor.head() is some(head) {
     count = cursor.read_through(table.layout.last_key(head), edit cells)
     for cell in cells[..count] {
-      if not stretch.send(cell, most_cells) { return none }
+      if not stretch.send(cell, most_cells) {
+        bitmaps = stretch.into_bitmaps()
+        return none
+      }
     }
   }
 
@@ -93,6 +101,7 @@ pub fn Stretch.run<E>(edit self, is_due: fn() -> Bool, report: fn([u64]) fails E
     if not @send_exits(cells) { return :no_room }
     counts.clear()
     has_more = @advance_to_an_exit(max_cells, edit counts)
+    @make_room(0)
     report(counts)
     if not has_more { return :last_layer }
     if is_due() { return :paused }
@@ -189,6 +198,11 @@ inline fn Stretch.spare_bytes(self, more_cells: Int) -> Int {
   @free_bytes - cells * bytes_per_cell
 }
 
+// Frees the inherited bitmaps whose room the cells have taken, or this many more would take.
+fn Stretch.make_room(edit self, more_cells: Int) {
+  @inherited.truncate(max(@spare_bytes(more_cells), 0) / bytes_per_bitmap)
+}
+
 // Passes a cell to its window. Returns false if there's no room for that beside `most_cells`.
 fn Stretch.send(edit self, cell: Cell, most_cells: Size) -> Bool {
   first = @table.layout.first_key(cell.key)
@@ -236,7 +250,17 @@ fn Stretch.empty_bitmap(edit self) -> Bitmap {
   }
 
   @free_bytes -= bytes_per_bitmap
-  shard.empty_bitmap()
+  var bitmap = @inherited.pop() else return shard.empty_bitmap()
+  bitmap[..].fill(0)
+  bitmap
+}
+
+// Ends the stretch, and returns its bitmaps for the next. If they were freed, the allocator would
+// keep many of them beside the next one's.
+pub fn Stretch.into_bitmaps(take self) -> List<Bitmap> {
+  var bitmaps = @inherited.take()
+  for shard in take @shards { bitmaps.append(shard.into_bitmaps()) }
+  bitmaps
 }
 
 // Returns the frontier's cells in ascending order.

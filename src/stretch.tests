@@ -8,16 +8,18 @@ import ./sample_runs { run_of }
 
 with Fs, Disk, FileInfo, FileControl = FakeDisk.new()
 
-// A claim covers the windows. This adds the lists of cells, which grow after the check for room.
+// A claim covers the windows. This adds the lists of cells, which grow after the check for room,
+// and the bitmaps that it inherits.
 test "a stretch stops before it outgrows its share" (seed: u64, tiny: TinyPlan) {
   puzzle = large_puzzle(seed)
   plan = Plan { ..tiny.plan(), batch_cells: 1 << 16 }
   table = MoveTable.new(puzzle, Rules.new(puzzle), plan.shape)
   start = run_of("layer", [table.layout.cell_of(table.rules.packing.pack(puzzle.start))], 1)
-  var stretch = Stretch.start(".", table, plan, start, []) else return
+  var bitmaps = List.filled_by(plan.stretch_bytes() / bytes_per_bitmap, _ => shard.empty_bitmap())
+  var stretch = Stretch.start(".", table, plan, start, [], edit bitmaps) else return
   while stretch.layers < 200 {
     ending = stretch.run(() => true, _ => {})
-    expect stretch.spare_bytes(0) >= 0
+    expect stretch.spare_bytes(0) >= stretch.inherited.size * bytes_per_bitmap
     if ending is not :paused { break }
   }
 }
@@ -30,7 +32,9 @@ test "so does one whose frontier grows within a window" {
   is_due = each(false, true)
   for kilobytes in 40..100 by 3 {
     tight = Plan { ..Plan.new(plan.min_memory, 1), held_bytes: kilobytes << 10 }
-    var stretch = Stretch.start(".", table, tight, start, []) else panic("a window fits")
+    var bitmaps = List<Bitmap>()
+    var stretch =
+      Stretch.start(".", table, tight, start, [], edit bitmaps) else panic("a window fits")
     var ending = Ending.paused
     while ending is :paused {
       ending = stretch.run(() => is_due, _ => {})
@@ -38,4 +42,14 @@ test "so does one whose frontier grows within a window" {
 
     expect ending == :no_room and stretch.spare_bytes(0) >= 0
   }
+}
+
+test "one whose frontier doesn't fit leaves its bitmaps for the next" {
+  puzzle = puzzle_file.parse("pegs A B C\ndisks 3\nlink all")
+  table = MoveTable.new(puzzle, Rules.new(puzzle), Shape { cell_disks: 0, window_disks: 0 })
+  frontier = run_of("layer", [Cell { key: 0, members: 1 }, Cell { key: 1, members: 1 }], 2)
+  tight = Plan { ..Plan.new(plan.min_memory, 1), held_bytes: 60 << 10 }
+  var bitmaps = List<Bitmap>()
+  expect Stretch.start(".", table, tight, frontier, [], edit bitmaps) is none
+  expect bitmaps.size == 1
 }
