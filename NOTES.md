@@ -1,6 +1,13 @@
 # Notes
 
 ## Open questions about the spec
+- **Should a puzzle be refused if its description doesn't fit in the limit?** It's run anyway, and breaks
+  rule 6: 256 pegs with all links take 20 MB under 8M. The alternative is to count each link, and exit with 2.
+- **Should unfinished folders from before the stamps still resume?** They do, and their run files are told
+  apart only by name. So a file copied in from another such folder can give wrong counts with no warning, which
+  breaks rule 5. The alternative is to refuse those folders, and lose their progress.
+- **Should it warn when the limit makes it much slower?** It doesn't. A one-way ring of 4 pegs with 15 disks
+  takes 3 s under 256M, and over 100 s under 8M.
 - **Which size rules?** The spec names none. There are three: how much larger a disk may be than
   those beneath it (`overhang`), which differences in size may touch (`gaps`), and which disks a peg
   holds (`holds`). No two disks have the same size.
@@ -30,10 +37,9 @@
   `layer`, `older`, `stretch`, `exits`, `converted` or `batch` and then only numbers. It leaves any other
   file that's added later.
 - A finished census keeps just `checkpoint` and `counts`, and running it again prints the answer at once.
-- Damage isn't repaired. The counts printed before it was found are right, and the census has to be
-  started again in an empty folder.
-- The puzzle's own description is held in memory, and isn't counted in the limit. That matters only with
-  about a hundred pegs or more.
+  The folder still has to be writable, but the disk may be full.
+- Damage isn't repaired, and a damaged file is left as it is. The counts printed before it was found are
+  right, and the census has to be started again in an empty folder.
 - A list of `gaps` or `holds` may name sizes up to 64 that the puzzle doesn't have, so that `disks` can be
   changed by itself. An overhang that reaches past the largest disk lets disks stack in any order.
 - Memory beyond about 2G isn't used.
@@ -41,5 +47,4 @@
   much after it's due. With `--save-every 0s`, every layer is still saved.
 - A folder that the first version began is converted when it's resumed. No earlier version can resume one that
   this version has saved, until it's finished.
-- A run file from any other census is reported as damaged, even if it has the same puzzle. Files that were
-  written before they had stamps still resume, and are told apart only by their names.
+- A run file from any other census is reported as damaged, even if it has the same puzzle.

@@ -31,11 +31,11 @@ disk or a power cut, run the command again. It prints the whole answer, from dis
 
 | Option | Default | |
 |-|-|-|
-| `-m`, `--memory SIZE` | 256M | The limit for the whole process, at least 8M. Each core needs 8M. It may differ when you resume. |
+| `-m`, `--memory SIZE` | 256M | The limit for the whole process, at least 8M. Each core needs 8M. It may differ when you resume. A puzzle with about 10,000 links or more can go over it. |
 | `--save-every TIME` | 10s | Progress is saved after the first layer that ends this long after the last save. |
 
 It exits with 2 if it refuses the command, the puzzle or the folder, and with 1 if a file of the
-search is damaged or can't be read or written.
+search is damaged or can't be read or written. If its output can't be written, it exits with 101.
 
 ## Describing a puzzle
 A move takes the top disk of a peg along one link. Disks have sizes 1, 2, 3 and so on. Only `pegs` and
@@ -131,18 +131,21 @@ of its parts are proved. That the whole program gives the right counts is only t
 - Proved: a save syncs every run file that the new checkpoint needs, and the counts are synced before a
   checkpoint takes them in. It clears out old runs only after it has replaced the checkpoint, and clearing out
   never removes a file that the checkpoint needs. Sorted batches are removed separately, which is only tested.
+- Proved: resuming saves nothing before it clears out the runs of lost work, so that works on a full disk.
 - Tested: a simulated kill, power cut or disk fault at the file operations of puzzles with two disks, whose k is
   1, 2 or unknown (src/census.tests). That includes two workers, stretches, and the conversion of a folder of the
   first version. Large puzzles get real kills (test/resume.sh), and test/old_folders.sh resumes folders that
   earlier versions left.
 
 **5. Damaged files, or another puzzle's, are refused.**
-- Proved: a folder is only resumed if its checkpoint has the same puzzle, and reading a run's file only
-  succeeds if each page passes its checksum.
+- Proved: a folder is only resumed if its checkpoint has the same puzzle, and each page that's read from a
+  run's file has passed its checksum. Pages that the search skips aren't checked.
 - Checked as it runs: the checksums of the pages, the checkpoint and the counts. They have 32 bits, so about
   one random change in four billion would pass.
 - Tested: each file of an unfinished census is changed, cut short, emptied, removed and swapped for another
   puzzle's.
+- Not so for run files from before the stamps. Swapping in another such file of the same name can give wrong
+  counts with no warning.
 
 **6. It stays within the memory limit.** The claims count blocks, bitmaps and cells at their nominal sizes.
 What the process really uses is only measured.
@@ -153,13 +156,16 @@ What the process really uses is only measured.
   their bitmaps keep within that share. That its lists of cells do too, and the spare bitmaps that it has from
   the stretch before, is only tested.
 - Proved: a window's exits are added to a batch only if they fit, unless they're those of a single cell.
-- Measured, by test/memory.py: the whole process, with its tables, its buffers and what the allocator keeps.
-  In some 180 short runs of other puzzles, none took more than 87% of its limit. But 99 pegs with all 9,702
-  links took 8.02 MB under 8M, since the puzzle's own description isn't counted.
+- Measured, by test/memory.py and slow/long_memory.py: the whole process, with its tables, its buffers and what
+  the allocator keeps. That last part can grow over minutes, and few runs that long have been measured.
+- The puzzle's own description isn't counted, and takes about 230 bytes for each link. With all links, 256 pegs
+  take 20 MB under 8M, and 1,000 take 225 MB under 64M.
 
 **7. No file of yours is changed or removed.**
 - Proved: it overwrites only `checkpoint` and `counts`, and otherwise only creates new files. It saves no
   checkpoint in a folder that has other files and no checkpoint, apart from the leftovers of a save.
+- Checked as it runs: just before it replaces the checkpoint or clears out runs, the folder's name still leads
+  to the folder that it locked.
 - Checked as it runs: each file that it removes is named as a run is, like `layer-7-0.census`, and the limits
   in package.stet keep its writes inside the folder.
 
