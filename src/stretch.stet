@@ -98,7 +98,11 @@ pub fn Stretch.run<E>(edit self, is_due: fn() -> Bool, report: fn([u64]) fails E
     cells = @frontier_size()
     round += 1
     if @is_shared(cells) and round % layers_between_moves == 0 { @even_out() }
-    if not @send_exits(cells) { return :no_room }
+    if not @send_exits(cells) {
+      @make_room(0)
+      return :no_room
+    }
+
     counts.clear()
     has_more = @advance_to_an_exit(max_cells, edit counts)
     @make_room(0)
@@ -198,7 +202,7 @@ inline fn Stretch.spare_bytes(self, more_cells: Int) -> Int {
   @free_bytes - cells * bytes_per_cell
 }
 
-// Frees the inherited bitmaps whose room the cells have taken, or this many more would take.
+// Frees the inherited bitmaps whose room has been taken, or would be by this many more cells.
 fn Stretch.make_room(edit self, more_cells: Int) {
   @inherited.truncate(max(@spare_bytes(more_cells), 0) / bytes_per_bitmap)
 }
