@@ -1,10 +1,7 @@
 #!/usr/bin/env python3
 # Counts puzzles whose positions would take about 400 MB as words. Under each limit, the whole
 # process has to stay within it, and print the same answer.
-import os
-import signal
-import subprocess
-import time
+import measure
 
 # The second has no interchangeable pegs, and the third has many layers, which are all kept.
 PUZZLES = [
@@ -14,37 +11,12 @@ PUZZLES = [
 ]
 
 
-# A child's ru_maxrss starts from its parent's, so this reads the high-water mark as it runs.
-def peak_kilobytes(process, kill_after):
-    peak, start = 0, time.monotonic()
-    while process.poll() is None:
-        with open(f"/proc/{process.pid}/status") as status:
-            peak = max([peak] + [int(line.split()[1]) for line in status if "VmHWM" in line])
-        if kill_after and time.monotonic() - start > kill_after:
-            process.kill()
-        time.sleep(0.005)
-    return peak
-
-
-if not os.path.exists("/proc/self/status"):
-    with open(os.environ["SKIP_FILE"], "w") as reason:
-        reason.write("it measures memory through /proc")
-    raise SystemExit
-
-
-# Returns what the program printed. It has four cores, whatever the machine has.
+# Returns what the program printed.
 def census(text, folder, megabytes, *options, kill_after=None):
-    with open("puzzle", "w") as puzzle:
-        puzzle.write(text)
-
-    command = [os.environ["PROGRAM"], "puzzle", folder, "--memory", f"{megabytes}M", *options]
-    with open("out", "w") as out:
-        process = subprocess.Popen(command, stdout=out, env={**os.environ, "STET_CORES": "4"})
-    peak = peak_kilobytes(process, kill_after)
-    assert process.returncode == (-signal.SIGKILL if kill_after else 0)
-    assert 0 < peak <= megabytes * 1024, f"{folder} used {peak}K under a limit of {megabytes}M"
-    with open("out") as out:
-        return out.read()
+    puzzle = measure.write("puzzle", text)
+    result = measure.census(puzzle, folder, megabytes << 10, *options, kill_after=kill_after)
+    assert result.code == (measure.KILLED if kill_after else 0), result.err
+    return result.out
 
 
 def check_answers(answers, total):

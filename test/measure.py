@@ -1,0 +1,52 @@
+# Runs the built program under a memory limit, and checks that the whole process stays within it.
+import collections
+import ctypes
+import os
+import signal
+import subprocess
+import sys
+import time
+
+if sys.platform != "linux":
+    with open(os.environ["SKIP_FILE"], "w") as reason:
+        reason.write("it measures memory as Linux reports it")
+    raise SystemExit
+
+# A child's peak starts from its parent's size, and Python's is over 8M. So a shell starts the
+# program, which waits until that shell has gone and this process has adopted it.
+PR_SET_CHILD_SUBREAPER = 36
+assert ctypes.CDLL(None).prctl(PR_SET_CHILD_SUBREAPER, 1, 0, 0, 0) == 0
+START = 'exec 3<&0; { read -r _ <&3; exec "$@"; } > out 2> err & echo $!'
+
+KILLED = -signal.SIGKILL
+Result = collections.namedtuple("Result", "code out err kilobytes")
+
+
+# It has that many cores, whatever the machine has.
+def census(puzzle, folder, kilobytes, *options, cores=4, kill_after=None):
+    command = [os.environ["PROGRAM"], puzzle, folder, "--memory", f"{kilobytes}K", *options]
+    with subprocess.Popen(
+        ["sh", "-c", START, "sh", *command],
+        stdin=subprocess.PIPE,
+        stdout=subprocess.PIPE,
+        env={**os.environ, "STET_CORES": str(cores)},
+    ) as shell:
+        pid = int(shell.stdout.readline())
+        shell.wait()
+
+    start = time.monotonic()
+    while (ending := os.wait4(pid, os.WNOHANG))[0] == 0:
+        if kill_after and time.monotonic() - start > kill_after:
+            os.kill(pid, signal.SIGKILL)
+        time.sleep(0.002)
+
+    peak = ending[2].ru_maxrss
+    assert 0 < peak <= kilobytes, f"{puzzle} in {folder} used {peak}K under a limit of {kilobytes}K"
+    with open("out") as out, open("err") as err:
+        return Result(os.waitstatus_to_exitcode(ending[1]), out.read(), err.read(), peak)
+
+
+def write(name, text):
+    with open(name, "w") as file:
+        file.write(text)
+    return name
