@@ -1,5 +1,7 @@
 // These tests run the real main on a simulated machine.
-import server/scenarios { CommandResult, check_concurrent, read_file, run_command, write_file }
+import server/scenarios {
+  CommandResult, check_concurrent, read_file, read_file_bytes, run_command, write_file,
+}
 
 const hanoi = "pegs A B C\ndisks 3\nlink all\n"
 
@@ -64,6 +66,22 @@ test "a bad command or puzzle is refused" with scenarios {
     expect_failure("puzzle work", 2, "puzzle: there's no `disks` line")
     write_file("puzzle", "pegs A B C\ndisks 33")
     expect_failure("puzzle work", 2, "a position would take 66 bits, and a word has 64")
+  })
+}
+
+test "a puzzle that needs more memory is refused, and its folder is left as it is" with scenarios {
+  names = List.filled_by(100, i => "P{i}").join(" ")
+  with_puzzle(each("pegs {names}\ndisks 1\nlink all", hanoi + "#".repeat(2 << 20)), () => {
+    refusal = run_command("puzzle work -m 8M")
+    expect refusal.exit_code == 2 and refusal.stdout == ""
+    expect refusal.stderr.contains("puzzle needs a larger --memory")
+    expect read_file_bytes("work/checkpoint") is none
+
+    answer = run_command("puzzle work -m 16M")
+    write_file("work/layer-7-0.census", "left over")
+    expect run_command("puzzle work -m 8M") == refusal
+    expect read_file("work/layer-7-0.census") == "left over"
+    expect answer.exit_code == 0 and run_command("puzzle work -m 1G") == answer
   })
 }
 
