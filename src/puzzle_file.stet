@@ -1,4 +1,6 @@
 // Reads the text that describes a puzzle. README.md gives the format.
+//
+// It makes no list of the lines or of their words, which would take many times the text's memory.
 part proofs/puzzle_file
 
 import ./distance { Board, fits, has_every_disk, has_no_repeats, is_legal, start_of }
@@ -7,16 +9,48 @@ import ./puzzle { DiskCount, Link, Peg, Position, Puzzle, max_disks }
 // `line_number` is none if no single line is at fault.
 pub data Mistake { message: Text, line_number: Int? = none }
 
-type Line { number: Int, keyword: Str, arguments: List<Str> }
+type Line { number: Int, keyword: Str, arguments: Str }
+
+// Leaves out comments and blank lines.
+type Lines { rest: Str?, number: Int = 0 }
+
+// Some editors add a byte-order mark to a file that has one already.
+fn Lines.new(text: Str) -> Lines {
+  Lines { rest: text.trim_prefix("\u{feff}").trim_prefix("\u{feff}") }
+}
+
+Lines is Iterator {
+  fn next(edit self) -> Line? {
+    loop {
+      (line, rest) = (try @rest).cut('\n')
+      @rest = rest
+      @number += 1
+      (keyword, arguments) = first_word(line.cut('#').0) else continue
+      return Line { number: @number, keyword, arguments }
+    }
+  }
+}
+
+// Also returns what follows it.
+fn first_word(text: Str) -> (Str, Str)? {
+  word = try text.words().first()
+  (word, text.trim_start()[word.size..])
+}
+
+// Enough of a wrong word to find it by. It may be as long as the file.
+const max_quoted_bytes = 200
+
+fn quoted(word: Str) -> Text {
+  "`{word.first_bytes(max_quoted_bytes)}{if word.size > max_quoted_bytes { "..." } else { "" }}`"
+}
 
 pub fn parse(text: Str) -> Puzzle {
   claim if succeeds {
     is_legal(result, start_of(result)) and has_every_disk(result, start_of(result))
   }
 
-  lines = split_lines(text)
-  names = read_peg_names(required_line(lines, "pegs"))
-  disks = read_disk_count(required_line(lines, "disks"))
+  names = read_peg_names(required_line(text, "pegs"))
+  disks = DiskCount(required_line(text, "disks").only_number(1, max_disks))
   sizes = List.filled_by(disks, i => disks - i)
   var puzzle = Puzzle {
     pegs: names.map(name => Peg { name, holds: Set.of(sizes) }),
@@ -28,7 +62,7 @@ pub fn parse(text: Str) -> Puzzle {
   }
 
   var subjects = Set<Text>()
-  for line in lines {
+  for line in Lines.new(text) {
     invariant puzzle.disks == disks and starts_in_range(puzzle)
 
     apply(edit puzzle, line)
@@ -37,25 +71,15 @@ pub fn parse(text: Str) -> Puzzle {
     subjects.add(subject)
   }
 
-  if not lines.any(line => line.keyword == "start") { puzzle.start[0] = sizes }
+  if not Lines.new(text).any(line => line.keyword == "start") { puzzle.start[0] = sizes }
   check_start(puzzle)
   puzzle
 }
 
-// Leaves out comments and blank lines.
-fn split_lines(text: Str) -> List<Line> {
-  var lines = List<Line>()
-  for index, line in text.trim_prefix("\u{feff}").lines() {
-    words = line.cut('#').0.words().list()
-    keyword = words.first() else continue
-    lines.push(Line { number: index + 1, keyword, arguments: copy words[1..] })
-  }
+fn required_line(text: Str, keyword: Str) -> Line {
+  from text
 
-  lines
-}
-
-fn required_line(lines: [Line], keyword: Str) -> read Line {
-  lines.first_where(line => line.keyword == keyword)
+  Lines.new(text).first_where(line => line.keyword == keyword)
     else fail Mistake { message: "there's no `{keyword}` line" }
 }
 
@@ -65,15 +89,16 @@ fn Line.mistake(self, message: Str) -> Mistake { Mistake { message, line_number:
 fn Line.subject(self) -> Text? {
   match @keyword {
     "link" => none
-    "peg" | "start" => "{@keyword} {try @arguments.first()}"
+    "peg" | "start" => "{@keyword} {try @arguments.words().first()}"
     else => @keyword
   }
 }
 
 fn read_peg_names(line: Line) -> List<Str> {
-  if line.arguments.is_empty() { fail line.mistake("expected the names of the pegs") }
+  names = line.arguments.words().list()
+  if names.is_empty() { fail line.mistake("expected the names of the pegs") }
   var seen = Set<Text>()
-  for name in line.arguments {
+  for name in names {
     if name is "->" | "<->" or name.chars.any(c => c.is_unsafe_to_print()) {
       fail line.mistake("a peg can't be called `{name}`")
     }
@@ -82,12 +107,7 @@ fn read_peg_names(line: Line) -> List<Str> {
     seen.add(name)
   }
 
-  line.arguments
-}
-
-fn read_disk_count(line: Line) -> DiskCount {
-  [word] = line.arguments else fail line.mistake("expected one number")
-  DiskCount(line.number_in(word, 1, max_disks))
+  names
 }
 
 // Whether the start has a stack for each peg, of disks that the puzzle has.
@@ -104,34 +124,28 @@ fn apply(edit puzzle: Puzzle, line: Line) {
   match line.keyword {
     "pegs" | "disks" => {}  // They were read first, since the other lines depend on them.
     "link" => add_links(edit puzzle, line)
-    "overhang" => {
-      [word] = line.arguments else fail line.mistake("expected one number")
-      puzzle.overhang = min(line.number_in(word, 0, max_disks), puzzle.disks - 1)
-    }
-    "gaps" => puzzle.gaps = Set.of(line.sizes(line.arguments, puzzle.disks))
+    "overhang" => puzzle.overhang = min(line.only_number(0, max_disks), puzzle.disks - 1)
+    "gaps" => puzzle.gaps = line.size_set(line.arguments, puzzle.disks)
     "peg" => {
-      [name, "holds", ..] = line.arguments else fail line.mistake("expected `peg NAME holds SIZES`")
+      malformed = line.mistake("expected `peg NAME holds SIZES`")
+      (name, rest) = first_word(line.arguments) else fail malformed
+      ("holds", sizes) = first_word(rest) else fail malformed
       peg = line.peg_named(name, puzzle)
-      puzzle.pegs[peg].holds = Set.of(line.sizes(line.arguments[2..], puzzle.disks))
+      puzzle.pegs[peg].holds = line.size_set(sizes, puzzle.disks)
     }
     "start" => {
-      name = line.arguments.first() else fail line.mistake("expected `start NAME SIZES`")
+      (name, sizes) =
+        first_word(line.arguments) else fail line.mistake("expected `start NAME SIZES`")
       peg = line.peg_named(name, puzzle)
-      stack = line.sizes(line.arguments[1..], puzzle.disks)
-      if stack.any(disk => disk > puzzle.disks) {
-        fail line.mistake("there are only {puzzle.disks} disks")
-      }
-
-      puzzle.start[peg] = stack
+      puzzle.start[peg] = line.stack(sizes, puzzle.disks)
     }
-    else => fail line.mistake("unknown keyword `{line.keyword}`")
+    else => fail line.mistake("unknown keyword {quoted(line.keyword)}")
   }
 }
 
 // Reads `link all`, or a chain such as `link A -> B <-> C`.
 fn add_links(edit puzzle: Puzzle, line: Line) {
-  words = line.arguments
-  if words is ["all"] {
+  if line.links_all() {
     for from in 0..puzzle.pegs.size {
       for to in 0..puzzle.pegs.size {
         if from != to { puzzle.links.add(Link { from, to }) }
@@ -142,49 +156,83 @@ fn add_links(edit puzzle: Puzzle, line: Line) {
   }
 
   malformed = line.mistake("expected `link all`, or pegs with ` -> ` or ` <-> ` between them")
-  if words.size < 3 or words.size % 2 == 0 { fail malformed }
-  for at in 1..words.size by 2 {
-    if words[at] is not "->" | "<->" { fail malformed }
-    from = line.peg_named(words[at - 1], puzzle)
-    to = line.peg_named(words[at + 1], puzzle)
+  word_count = line.arguments.words().count()
+  if word_count < 3 or word_count % 2 == 0 { fail malformed }
+  var words = line.arguments.words()
+  var from_name = words.next() else fail malformed
+  while words.next() is some(arrow) and words.next() is some(to_name) {
+    if arrow is not "->" | "<->" { fail malformed }
+    from = line.peg_named(from_name, puzzle)
+    to = line.peg_named(to_name, puzzle)
     if from == to { fail line.mistake("a link has to join two different pegs") }
     puzzle.links.add(Link { from, to })
-    if words[at] == "<->" { puzzle.links.add(Link { from: to, to: from }) }
+    if arrow == "<->" { puzzle.links.add(Link { from: to, to: from }) }
+    from_name = to_name
   }
 }
 
+fn Line.links_all(self) -> Bool { @arguments.trim() == "all" }
+
 fn Line.peg_named(self, name: Str, puzzle: Puzzle) -> Size {
-  puzzle.pegs.find_where(peg => peg.name == name) else fail @mistake("no peg is called `{name}`")
+  puzzle.pegs.find_where(peg => peg.name == name)
+    else fail @mistake("no peg is called {quoted(name)}")
+}
+
+fn Line.only_number(self, low: Int, high: Int) -> Int {
+  if @arguments.words().count() != 1 { fail @mistake("expected one number") }
+  @number_in(@arguments.trim(), low, high)
 }
 
 fn Line.number_in(self, word: Str, low: Int, high: Int) -> Int {
   if word.parse_digits(10) is some(number) and low <= number <= high { return number }
-  fail @mistake("expected a number from {low} to {high}, and not `{word}`")
+  fail @mistake("expected a number from {low} to {high}, and not {quoted(word)}")
 }
 
-// Reads words such as `3`, `1..5`, `5..1`, `odd` and `even`, and keeps their order.
-fn Line.sizes(self, words: [Str], disks: DiskCount) -> List<Int> {
+fn Line.size_set(self, words: Str, disks: DiskCount) -> Set<Int> {
+  if words.is_blank() { fail @mistake("expected some sizes") }
+  var sizes = Set<Int>()
+  for word in words.words() { sizes.extend(@sizes(word, disks)) }
+  sizes
+}
+
+fn Line.stack(self, words: Str, disks: DiskCount) -> List<Int> {
+  claim if succeeds {
+    every disk in result { 1 <= disk <= disks }
+  }
+
+  if words.is_blank() { fail @mistake("expected some sizes") }
+  var stack = List<Int>()
+  for word in words.words() {
+    stack.append(@sizes(word, disks))
+    if stack.size > max_disks { break }
+  }
+
+  if stack.size > max_disks or stack.any(disk => disk > disks) {
+    fail @mistake("there are only {disks} disks")
+  }
+
+  stack
+}
+
+// Reads a word such as `3`, `1..5`, `5..1`, `odd` or `even`, and keeps its order.
+fn Line.sizes(self, word: Str, disks: DiskCount) -> List<Int> {
   claim if succeeds {
     every size in result { size >= 1 }
   }
 
-  if words.is_empty() { fail @mistake("expected some sizes") }
   var sizes = List<Int>()
-  for word in words {
-    if word is "odd" | "even" {
-      for size in reverse 1..disks + 1 {
-        if (size % 2 == 1) == (word == "odd") { sizes.push(size) }
-      }
-
-      continue
+  if word is "odd" | "even" {
+    for size in reverse 1..disks + 1 {
+      if (size % 2 == 1) == (word == "odd") { sizes.push(size) }
     }
 
-    (before, after) = word.cut_text("..")
-    first = @number_in(before, 1, max_disks)
-    last = @number_in(after else before, 1, max_disks)
-    for step in 0..=(last - first).abs() { sizes.push(first + step * (last - first).sign()) }
+    return sizes
   }
 
+  (before, after) = word.cut_text("..")
+  first = @number_in(before, 1, max_disks)
+  last = @number_in(after else before, 1, max_disks)
+  for step in 0..=(last - first).abs() { sizes.push(first + step * (last - first).sign()) }
   sizes
 }
 

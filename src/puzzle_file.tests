@@ -1,3 +1,5 @@
+import sim
+
 fn links_of(lines: Str) -> List<(Int, Int)> {
   parse("pegs A B C\ndisks 1\n{lines}").links.map(link => (Int(link.from), Int(link.to))).sorted()
 }
@@ -49,22 +51,42 @@ test "the pegs and the disks have to be given" {
 }
 
 test mistake_in {
-  "ring A"               => "3: unknown keyword `ring`"
-  "disks 3"              => "3: there's already a line for `disks`"
-  "start A 3\nstart A 2" => "4: there's already a line for `start A`"
-  "link A -> D"          => "3: no peg is called `D`"
-  "link A -> A"          => "3: a link has to join two different pegs"
-  "link A->B"            => "3: expected `link all`, or pegs with ` -> ` or ` <-> ` between them"
-  "link A B C"           => "3: expected `link all`, or pegs with ` -> ` or ` <-> ` between them"
-  "overhang"             => "3: expected one number"
-  "gaps"                 => "3: expected some sizes"
-  "gaps 0..2"            => "3: expected a number from 1 to 64, and not `0`"
-  "peg A 1"              => "3: expected `peg NAME holds SIZES`"
-  "start"                => "3: expected `start NAME SIZES`"
-  "start A 4..1"         => "3: there are only 3 disks"
-  "start A 3 2"          => "0: the start has disk 1 0 times"
-  "start A 3 2 2 1"      => "0: the start has disk 2 2 times"
-  "start A 3 1 2"        => "0: the start breaks the rules: disk 2 is too large to be above disk 1"
-  "gaps 2"               => "0: the start breaks the rules: disk 2 may not touch disk 3"
-  "peg A holds odd"      => "0: the start breaks the rules: peg A doesn't hold disk 2"
+  "ring A"                => "3: unknown keyword `ring`"
+  "disks 3"               => "3: there's already a line for `disks`"
+  "start A 3\nstart A 2"  => "4: there's already a line for `start A`"
+  "link A -> D"           => "3: no peg is called `D`"
+  "link A -> A"           => "3: a link has to join two different pegs"
+  "link A->B"             => "3: expected `link all`, or pegs with ` -> ` or ` <-> ` between them"
+  "link A B C"            => "3: expected `link all`, or pegs with ` -> ` or ` <-> ` between them"
+  "link all A"            => "3: expected `link all`, or pegs with ` -> ` or ` <-> ` between them"
+  "\n# 4\n\toverhang 1 2" => "5: expected one number"
+  "overhang"              => "3: expected one number"
+  "gaps"                  => "3: expected some sizes"
+  "gaps 0..2"             => "3: expected a number from 1 to 64, and not `0`"
+  "peg A 1"               => "3: expected `peg NAME holds SIZES`"
+  "start"                 => "3: expected `start NAME SIZES`"
+  "start A 4..1"          => "3: there are only 3 disks"
+  "start A odd odd"       => "0: the start has disk 1 2 times"
+  "start A 3 2"           => "0: the start has disk 1 0 times"
+  "start A 3 2 2 1"       => "0: the start has disk 2 2 times"
+  "start A 3 1 2"         => "0: the start breaks the rules: disk 2 is too large to be above disk 1"
+  "gaps 2"                => "0: the start breaks the rules: disk 2 may not touch disk 3"
+  "peg A holds odd"       => "0: the start breaks the rules: peg A doesn't hold disk 2"
+}
+
+test "a stack is refused once it's taller than any puzzle's" {
+  expect mistake_in("start A" + " 3..1".repeat(22)) == "3: there are only 3 disks"
+}
+
+test "a message has only the start of a very long word" {
+  (start, long) = ("x".repeat(200), "x".repeat(201))
+  expect mistake_in(start) == "3: unknown keyword `{start}`"
+  expect mistake_in(each("", "link A -> ", "gaps ") + long).ends_with("`{start}...`")
+}
+
+test "comments and blank lines take no memory beyond their text" {
+  short = "pegs A B C\ndisks 3\n"
+  long = short + "\n# a comment\n".repeat(1000)
+  expect sim.bytes_allocated(() => { _ = parse(long) })
+    == sim.bytes_allocated(() => { _ = parse(short) })
 }
