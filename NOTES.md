@@ -1,8 +1,6 @@
 # Notes
 
 ## Open questions about the spec
-- **Should a puzzle be refused if its description doesn't fit in the limit?** It's run anyway, and breaks
-  rule 6: 256 pegs with all links take 20 MB under 8M. The alternative is to count each link, and exit with 2.
 - **Should unfinished folders from before the stamps still resume?** They do, and their run files are told
   apart only by name. So a file copied in from another such folder can give wrong counts with no warning, which
   breaks rule 5. The alternative is to refuse those folders, and lose their progress.
@@ -21,10 +19,11 @@
 ## Rules that must always hold
 1. Every position that I can reach is counted once, at its shortest distance, and no other is counted.
 2. A layer is thrown away only when no move can ever lead back into it.
-3. I get the same counts and the same farthest position whatever memory limit I give.
+3. I get the same counts and the same farthest position under every limit that accepts my puzzle.
 4. If the run is killed or the power fails, the same command carries on and prints the same answer.
 5. Damaged files, or another puzzle's, are refused. They never turn into a wrong count.
-6. The search stays within the memory that I gave it, however many positions there are.
+6. The process stays within the memory that I gave it, whatever the puzzle file and however many positions
+   there are. A puzzle that doesn't fit is refused, and one that fits also fits every larger limit.
 7. No file of mine is changed or removed.
 
 ## Other rules
@@ -42,7 +41,9 @@
   right, and the census has to be started again in an empty folder.
 - A list of `gaps` or `holds` may name sizes up to 64 that the puzzle doesn't have, so that `disks` can be
   changed by itself. An overhang that reaches past the largest disk lets disks stack in any order.
-- Memory beyond about 2G isn't used.
+- The search doesn't use memory beyond about 2G, apart from what the puzzle needs.
+- A puzzle's size is judged first. One that's too large is refused for that, even if it has a mistake or its
+  census is finished.
 - While layers are very thin, the clock is read once for a thousand or so cells, so a save can come that
   much after it's due. With `--save-every 0s`, every layer is still saved.
 - A folder that the first version began is converted when it's resumed. No earlier version can resume one that

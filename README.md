@@ -31,7 +31,7 @@ disk or a power cut, run the command again. It prints the whole answer, from dis
 
 | Option | Default | |
 |-|-|-|
-| `-m`, `--memory SIZE` | 256M | The limit for the whole process, at least 8M. Each core needs 8M. It may differ when you resume. A puzzle with about 10,000 links or more can go over it. |
+| `-m`, `--memory SIZE` | 256M | The limit for the whole process, at least 8M. A large puzzle needs more (see below). It may differ when you resume. |
 | `--save-every TIME` | 10s | Progress is saved after the first layer that ends this long after the last save. |
 
 It exits with 2 if it refuses the command, the puzzle or the folder, and with 1 if a file of the
@@ -56,6 +56,27 @@ A list of sizes can have numbers, ranges, `odd` and `even`.
 
 A position has to fit in 64 bits. Each disk takes enough bits to number the pegs, plus enough to hold
 the overhang. So 3 or 4 pegs allow 32 disks, or 21 with an overhang of 1, and 5 to 8 pegs allow 21.
+
+## How much memory a puzzle needs
+The limit has to be at least 8M, and at least the sum of these:
+
+| For | Add |
+|-|-|
+| The program | 4M |
+| Each byte of the puzzle's file, comments included | 4 bytes, but at least 1M in all |
+| Each peg | 8K, and 32 bytes for each byte of its name |
+| Each link | 512 bytes |
+
+`->` is one link and `<->` is two, each time that they're written. But n pegs never count as having more
+than n × (n − 1), which is what `link all` gives them.
+
+So 64 pegs run under 8M, with all their links, a file of up to 256K and names of up to 256 bytes. With all
+links, 256 pegs need 39M and 1,000 need 501M. A two-way ring of 10,000 pegs needs 95M, and 50M of comments
+need 205M.
+
+Under a smaller limit the puzzle is refused, and the folder isn't created or changed. The message gives the
+limit that it needs, unless the file was too long to read. The number of cores makes no difference to that, but
+the census uses only one core for each time that the puzzle's need fits in the limit.
 
 ## How it works
 1. Positions that differ only in their smallest disks share a *cell*, with a bit for each of up to 64.
@@ -149,7 +170,11 @@ of its parts are proved. That the whole program gives the right counts is only t
 
 **6. It stays within the memory limit.** The claims count blocks, bitmaps and cells at their nominal sizes.
 What the process really uses is only measured.
-- Proved: the sizes that are planned add up to no more than the limit.
+- Proved: a puzzle is only built, and the folder only opened, if the sizes that were counted in its text fit the
+  limit by the rule above. No more of the file is read than fits, and counting allocates nothing. That the counts
+  cover what's built is only tested.
+- Proved: the sizes that are planned add up to no more than the limit, with what the puzzle needs beyond 8M set
+  aside for each core.
 - Proved: a new layer and its exits hold no more than what's left of the runs' share, plus 32 KB and another
   64 KB for each part that the layer is divided into. A merged run holds at most half of that extra amount.
 - Proved: a stretch starts only when the runs leave it its share, or each holds at most 16 KB. Its windows and
@@ -158,8 +183,8 @@ What the process really uses is only measured.
 - Proved: a window's exits are added to a batch only if they fit, unless they're those of a single cell.
 - Measured, by test/memory.py and slow/long_memory.py: the whole process, with its tables, its buffers and what
   the allocator keeps. That last part can grow over minutes, and few runs that long have been measured.
-- The puzzle's own description isn't counted, and takes about 230 bytes for each link. With all links, 256 pegs
-  take 20 MB under 8M, and 1,000 take 225 MB under 64M.
+- Measured, by test/large_puzzles.py and test/drawn_puzzles.py: that the rule's rates are enough, when a puzzle
+  is refused, counted or resumed.
 
 **7. No file of yours is changed or removed.**
 - Proved: it overwrites only `checkpoint` and `counts`, and otherwise only creates new files. It saves no

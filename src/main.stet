@@ -5,8 +5,10 @@ import io
 import settings
 import system
 import ./census
+import ./footprint
 import ./packing { TooWide }
 import ./plan { Memory, Plan }
+import ./puzzle { Puzzle }
 import ./puzzle_file { Mistake }
 import ./runs { Damaged }
 import ./tally
@@ -59,19 +61,59 @@ fn stop(exit_code: u8, message: Str) -> u8 {
   io.report(exit_code, "census: {system.unquoted_line(message)}")
 }
 
+// The puzzle doesn't fit in the limit. What it needs isn't known if its file was too long to read.
+type TooLarge { megabytes: i128? = none }
+
+// Also returns the least limit for the puzzle. Its text is freed by then, to make room for the
+// search.
+fn read_puzzle(path: Path, memory: Memory) -> (Puzzle, Memory) {
+  // It reads no more than fits, and builds the puzzle only if that fits too.
+  claim before io.read_text(_, max_bytes) { footprint.max_file_bytes(memory) returned max_bytes }
+  claim before puzzle_file.parse(text) {
+    any puzzle_file.measure(measured) returned size { measured == text and size.need() <= memory }
+  }
+
+  claim if succeeds {
+    result.1 <= memory and any puzzle_file.measure(_) returned size { size.need() == result.1 }
+  }
+
+  text = io.read_text(
+    path,
+    footprint.max_file_bytes(memory),
+  ) catch io.Error { reason: :too_large, .. } {
+    fail TooLarge {}
+  }
+
+  need = puzzle_file.measure(text).need()
+  if need > memory { fail TooLarge { megabytes: (need - 1) / (1 << 20) + 1 } }
+  (puzzle_file.parse(text), Memory(Int(need)))
+}
+
 fn main() -> u8 {
+  // Nothing happens to the folder unless the puzzle fits.
+  claim before census.take_census(_, _, _, _) { read_puzzle returned _ }
+
   options = cli.read<Options>("census") catch e { return cli.report(e) }
   memory = parse_memory(options.memory)
     else return stop(refused, "--memory takes a size of at least 8M, such as 64M or 2G")
 
-  text = io.read_text(options.puzzle.path()) catch e { return stop(refused, e.unquoted()) }
-  puzzle = puzzle_file.parse(text) catch Mistake { message, line_number } {
-    line = if line_number is some(number) { ":{number}" } else { "" }
-    return stop(refused, "{options.puzzle.text()}{line}: {message}")
+  name = options.puzzle.text()
+  (puzzle, need) = read_puzzle(options.puzzle.path(), memory) catch failure {
+    return stop(refused, match failure {
+      io.Error(e) => e.unquoted()
+      TooLarge(large) => {
+        least = if large.megabytes is some(size) { ", of at least {size}M" } else { "" }
+        "{name}: the puzzle needs a larger --memory{least}"
+      }
+      Mistake(mistake) => {
+        line = if mistake.line_number is some(number) { ":{number}" } else { "" }
+        "{name}{line}: {mistake.message}"
+      }
+    })
   }
 
   folder = options.folder.text()
-  plan = Plan.new(memory, cores.count())
+  plan = Plan.new(memory, need, cores.count())
   cores.at_most(plan.workers)
   census.take_census(puzzle, options.folder.path(), plan, options.save_every) catch failure {
     return match failure {

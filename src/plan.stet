@@ -2,14 +2,14 @@
 // never the counts.
 import ./layout { Shape }
 
-// What one worker needs.
+// What one worker needs, for a puzzle of ordinary size.
 pub const min_memory = 8 << 20
 
 pub type Memory = Int where it >= min_memory
 
 // What the process needs whatever the plan. The table of moves takes up to a megabyte. The rest was
 // measured: the program, and what the allocator holds on to.
-const process_bytes = 4 << 20
+pub const process_bytes = 4 << 20
 
 // What each worker needs too, for its thread, its windows, its writers and a page of each old run.
 const worker_bytes = 2 << 20
@@ -52,21 +52,25 @@ pub data Plan {
   shape: Shape = layout.any_shape,    // the most disks for a new census to put in a window
 } where workers >= 1, batch_cells >= 1, max_runs >= 2, min_part_cells >= 1
 
-pub fn Plan.new(memory: Memory, cores: Int) -> Plan {
-  require cores >= 1
+// `need` is the least limit for the puzzle. What that has above `min_memory` is set aside for each
+// worker, since each has its own lists for every link.
+pub fn Plan.new(memory: Memory, need: Memory, cores: Int) -> Plan {
+  require need <= memory, cores >= 1
 
   claim result.workers <= cores
   claim process_bytes
       + (result.workers - 1) * sharing_bytes
       + result.held_bytes
       + result.workers * (
-        worker_bytes + bytes_per_batch_cell * result.batch_cells
+        need - min_memory + worker_bytes + bytes_per_batch_cell * result.batch_cells
           + buffer_overhead * result.buffer_bytes
       )
     <= memory
 
-  workers = min(cores, memory / min_memory)
-  available = (memory - process_bytes - (workers - 1) * sharing_bytes) / workers - worker_bytes
+  workers = min(cores, memory / need)
+  available = (memory - process_bytes - (workers - 1) * sharing_bytes) / workers
+    - worker_bytes
+    - (need - min_memory)
   buffer_bytes = min(available / 32, max_buffer_bytes)
   Plan {
     workers,

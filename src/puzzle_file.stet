@@ -4,6 +4,7 @@
 part proofs/puzzle_file
 
 import ./distance { Board, fits, has_every_disk, has_no_repeats, is_legal, start_of }
+import ./footprint { Footprint }
 import ./puzzle { DiskCount, Link, Peg, Position, Puzzle, max_disks }
 
 // `line_number` is none if no single line is at fault.
@@ -42,6 +43,35 @@ const max_quoted_bytes = 200
 
 fn quoted(word: Str) -> Text {
   "`{word.first_bytes(max_quoted_bytes)}{if word.size > max_quoted_bytes { "..." } else { "" }}`"
+}
+
+// Sizes up the puzzle that `parse` would build, even from a text with mistakes. A link counts each
+// time that it's written, up to as many as the pegs can have.
+pub fn measure(text: Str) -> Footprint {
+  claim never allocates
+  claim result.file_bytes == text.size
+
+  var pegs: Size = 0, name_bytes: Size = 0, links: Size = 0, links_all = false
+  for line in Lines.new(text) {
+    for word in line.arguments.words() {
+      if line.keyword == "pegs" {
+        pegs += 1
+        name_bytes += word.size
+      } else if line.keyword == "link" {
+        links += if word == "<->" { 2 } else { Int(word == "->") }
+      }
+    }
+
+    if line.keyword == "link" and line.links_all() { links_all = true }
+  }
+
+  pairs = i128(pegs) * (pegs - 1)
+  Footprint {
+    file_bytes: text.size,
+    pegs,
+    name_bytes,
+    links: if links_all { pairs } else { min(i128(links), pairs) },
+  }
 }
 
 pub fn parse(text: Str) -> Puzzle {

@@ -90,3 +90,33 @@ test "comments and blank lines take no memory beyond their text" {
   expect sim.bytes_allocated(() => { _ = parse(long) })
     == sim.bytes_allocated(() => { _ = parse(short) })
 }
+
+type PegNumber = Int where 0 <= it < 4
+type LinkLine = all | comment | one_way(PegNumber, PegNumber) | both_ways(PegNumber, PegNumber)
+
+test "a puzzle is no larger than it was measured to be" (lines: List<LinkLine>) {
+  names: List<Text> = ["A", "all", "pegs", "é"]
+  var text = "disks 1\n"
+  for line in lines {
+    text.add(match line {
+      :one_way(a, b) if a != b => "link {names[a]} -> {names[b]}\r\n"
+      :both_ways(a, b) if a != b => "link {names[a]} <-> {names[b]} -> {names[a]}\n"
+      :all => " link\tall# of them\n"
+      else => "# pegs B C\n"
+    })
+  }
+
+  text.add("pegs {names.join(" ")}")
+  (size, puzzle) = (measure(text), parse(text))
+  expect size.pegs == 4 and size.name_bytes == 10 and puzzle.links.size <= size.links <= 12
+}
+
+fn links_counted(lines: Str) -> i128 { measure("pegs A B C\n{lines}").links }
+
+test links_counted {
+  "link all\nlink all"             => 6
+  "link A -> B <-> C # -> A"       => 3
+  "link A -> B\nlink A -> B"       => 2
+  "link A <-> B <-> C <-> A <-> B" => 6
+  "start all"                      => 0
+}

@@ -115,7 +115,7 @@ test "a window of a stretch may have hundreds of arrivals in one layer" {
   puzzle = puzzle_file.parse("pegs A B C D\ndisks 5\nlink all\noverhang 4")
   shape = Shape { cell_disks: 0, window_disks: 4 }
   _ = expect_the_models_layers(puzzle, Plan {
-    ..Plan.new(64 << 20, 1),
+    ..Plan.new(64 << 20, plan.min_memory, 1),
     shape,
     layers_before_stretch: 0,
   })
@@ -124,7 +124,10 @@ test "a window of a stretch may have hundreds of arrivals in one layer" {
 // Each cell has one position.
 fn most_kept(text: Str) -> Int {
   shape = Shape { cell_disks: 0, window_disks: 2 }
-  expect_the_models_layers(puzzle_file.parse(text), Plan { ..Plan.new(plan.min_memory, 1), shape })
+  expect_the_models_layers(puzzle_file.parse(text), Plan {
+    ..Plan.new(plan.min_memory, plan.min_memory, 1),
+    shape,
+  })
 }
 
 test "two-way links keep one old layer, and a one-way ring keeps them all" {

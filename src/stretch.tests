@@ -31,7 +31,7 @@ test "so does one whose frontier grows within a window" {
   start = run_of("layer", [table.layout.cell_of(table.rules.packing.pack(puzzle.start))], 1)
   is_due = each(false, true)
   for kilobytes in 40..100 by 3 {
-    tight = Plan { ..Plan.new(plan.min_memory, 1), held_bytes: kilobytes << 10 }
+    tight = Plan { ..Plan.new(plan.min_memory, plan.min_memory, 1), held_bytes: kilobytes << 10 }
     var bitmaps = List<Bitmap>()
     var stretch =
       Stretch.start(".", table, tight, start, [], edit bitmaps) else panic("a window fits")
@@ -48,7 +48,7 @@ test "one whose frontier doesn't fit leaves its bitmaps for the next" {
   puzzle = puzzle_file.parse("pegs A B C\ndisks 3\nlink all")
   table = MoveTable.new(puzzle, Rules.new(puzzle), Shape { cell_disks: 0, window_disks: 0 })
   frontier = run_of("layer", [Cell { key: 0, members: 1 }, Cell { key: 1, members: 1 }], 2)
-  tight = Plan { ..Plan.new(plan.min_memory, 1), held_bytes: 60 << 10 }
+  tight = Plan { ..Plan.new(plan.min_memory, plan.min_memory, 1), held_bytes: 60 << 10 }
   var bitmaps = List<Bitmap>()
   expect Stretch.start(".", table, tight, frontier, [], edit bitmaps) is none
   expect bitmaps.size == 1

@@ -10,7 +10,7 @@ import sys
 
 from measure import KILLED, census, write
 
-LEAST, MOST = 8 << 10, 1 << 20
+LEAST, MOST = 8 << 10, 64 << 20
 MAX_LINKS = 70_000
 
 
