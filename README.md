@@ -58,21 +58,17 @@ A position has to fit in 64 bits. Each disk takes enough bits to number the pegs
 the overhang. So 3 or 4 pegs allow 32 disks, or 21 with an overhang of 1, and 5 to 8 pegs allow 21.
 
 ## How much memory a puzzle needs
-The limit has to be at least 8M, and at least the sum of these:
-
-| For | Add |
-|-|-|
-| The program | 4M |
-| Each byte of the puzzle's file, comments included | 4 bytes, but at least 1M in all |
-| Each peg | 8K, and 32 bytes for each byte of its name |
-| Each link | 512 bytes |
+The limit has to be at least 8M, which covers an ordinary puzzle. Add to that:
+- **For the file:** 4 bytes for each of its bytes after the first 256K, comments included.
+- **For the pegs and links:** whatever they take beyond 3M. A peg takes 8K, and 32 bytes for each byte of its
+  name. A link takes 512 bytes.
 
 `->` is one link and `<->` is two, each time that they're written. But n pegs never count as having more
 than n × (n − 1), which is what `link all` gives them.
 
 So 64 pegs run under 8M, with all their links, a file of up to 256K and names of up to 256 bytes. With all
 links, 256 pegs need 39M and 1,000 need 501M. A two-way ring of 10,000 pegs needs 95M, and 50M of comments
-need 205M.
+need 208M.
 
 Under a smaller limit the puzzle is refused, and the folder isn't created or changed. The message gives the
 limit that it needs, unless the file was too long to read. The number of cores makes no difference to that, but

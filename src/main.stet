@@ -64,8 +64,7 @@ fn stop(exit_code: u8, message: Str) -> u8 {
 // The puzzle doesn't fit in the limit. What it needs isn't known if its file was too long to read.
 type TooLarge { megabytes: i128? = none }
 
-// Also returns the least limit for the puzzle. Its text is freed by then, to make room for the
-// search.
+// Also returns the least limit for the puzzle.
 fn read_puzzle(path: Path, memory: Memory) -> (Puzzle, Memory) {
   // It reads no more than fits, and builds the puzzle only if that fits too.
   claim before io.read_text(_, max_bytes) { footprint.max_file_bytes(memory) returned max_bytes }

@@ -88,7 +88,8 @@ test "a puzzle that needs more memory is refused, and its folder is left as it i
 test "the least limit is the one that the README's rule gives" with scenarios {
   names = List.filled_by(100, i => "P{i.zero_pad(2)}").join(" ")
   text = "pegs {names}\ndisks 1\nlink all\n" + "#".repeat(each(0, 300_000))
-  least = (4 << 20) + 4 * max(text.size, 256 << 10) + 100 * 8192 + 300 * 32 + 9900 * 512
+  rules = 100 * 8192 + 300 * 32 + 9900 * 512
+  least = (8 << 20) + rules - (3 << 20) + 4 * max(text.size - (256 << 10), 0)
   with_puzzle(text, () => {
     expect_failure(
       "puzzle work -m {least - 1}",

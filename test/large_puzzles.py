@@ -2,7 +2,7 @@
 # A puzzle that doesn't fit in the memory limit is refused, within that limit.
 import os
 
-from measure import census, write
+from measure import KILLED, census, write
 
 M = 1024
 
@@ -54,3 +54,8 @@ listed = "".join(f"link P{a} -> P{b}  # a disk may go from peg {a} to peg {b}\n"
 for number, links in enumerate(["link all\n", listed]):
     puzzle = write("sixty-four", pegs(64) + "disks 2\n" + links)
     assert expect_total(puzzle, f"work-{number}", 8 * M, 4096) == answer
+
+# A search that takes much of 8M leaves no room for a megabyte of text, even once that's freed.
+busy = "pegs A B C\ndisks 12\noverhang 5\nlink all\n"
+expect_refusal(write("busy", busy.ljust(1 << 20, "#")), "busy-work", 8 * M)
+assert census(write("busy", busy.ljust(256 << 10, "#")), "busy-work", 8 * M, kill_after=3).code == KILLED
