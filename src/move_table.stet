@@ -70,6 +70,9 @@ fn MoveTable.of(rules: Rules, layout: Layout, symmetry: Symmetry) -> MoveTable? 
     start = steps.size
     for i, link in rules.links {
       add_link(rules, layout, offset, link, groups[i], edit steps, edit masks, edit exits)
+
+      // With thousands of links, a single cell's exits can take several times the table's size.
+      if exits.bytes() > max_bytes and window_disks > 0 { return none }
     }
 
     for peg, alike in footings { add_checks(rules, layout, offset, peg, alike, edit checks) }
