@@ -44,6 +44,14 @@ assert expect_total(wide, "wide-work", 1024 * M, 1000) == answer
 expect_refusal(wide, "wide-work", 8 * M)
 assert expect_total(wide, "wide-work", 1024 * M, 1000) == answer
 
+# The checkpoint has its own puzzle in it, which doesn't fit either.
+result = census(small, "wide-work", 8 * M)
+assert (result.code, result.out) == (2, "") and "a different puzzle" in result.err, result
+with open("work/checkpoint", "a") as checkpoint:
+    checkpoint.write("x" * (20 << 20))
+result = census(small, "work", 8 * M)
+assert (result.code, result.out) == (1, "") and "checkpoint is damaged" in result.err, result
+
 # 64 pegs fit in the least limit, even if each link has a line and a comment of its own.
 answer = "distance      positions\n       0              1\n       1             63\n"
 answer += "       2           3906\n       3            126\n   total           4096\n\n"
