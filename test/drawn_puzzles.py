@@ -1,6 +1,7 @@
 #!/usr/bin/env python3
 # Draws puzzle files that are large in any way, right or wrong, and finds the least limit under which
-# each isn't refused for its size. Every run has to stay within its limit, as `census` checks.
+# each isn't refused for its size. Each also gets the folders of the earlier ones. Every run has to
+# stay within its limit, as `census` checks.
 # Usage: drawn_puzzles.py [FIRST_SEED COUNT]
 import os
 import random
@@ -11,7 +12,6 @@ import sys
 from measure import KILLED, census, write
 
 LEAST, MOST = 8 << 10, 64 << 20
-MAX_LINKS = 70_000
 
 
 def spread(rng, low, high):
@@ -21,11 +21,11 @@ def spread(rng, low, high):
 def draw_links(rng, names):
     count = len(names)
     kind = rng.choice(["none", "ring", "one way", "star", "drawn"] + 3 * ["all", "most"])
-    if kind in ["all", "most"]:
-        del names[int(MAX_LINKS**0.5):]
     if kind == "all":
+        del names[600:]
         return ["link all"]
     if kind == "most":
+        del names[264:]
         return [f"link {a} -> {b}" for a in names for b in names if a != b and rng.random() < 0.95]
     if kind == "star":
         return [f"link {names[0]} <-> {name}" for name in names[1:]]
@@ -35,9 +35,9 @@ def draw_links(rng, names):
     return [] if kind == "none" else ["link " + arrow.join(names + names[:1])]
 
 
-def draw_rules(rng):
+def draw_rules(rng, seed):
     count = rng.choice([64, spread(rng, 40, 300), spread(rng, 2, 5000)])
-    names = [f"P{peg}" for peg in range(count)]
+    names = [f"P{seed}.{peg}" for peg in range(count)]
     links = draw_links(rng, names)
     if rng.random() < 0.2:
         names.append("x" * spread(rng, 10_000, 1_000_000))
@@ -76,7 +76,7 @@ def padding(seed, size, names):
 
 def draw(seed):
     rng = random.Random(seed)
-    names, lines = draw_rules(rng)
+    names, lines = draw_rules(rng, seed)
     extra = padding(seed, spread(rng, 300_000, 5_000_000), names) if seed % 2 else ""
     return write(f"puzzle-{seed}", "\n".join(lines + [extra]))
 
@@ -105,7 +105,7 @@ def least_limit(puzzle):
     return low
 
 
-def check(puzzle):
+def check(puzzle, earlier_folders):
     least = least_limit(puzzle)
     assert fits(puzzle, least, cores=1) and fits_from_pipe(puzzle, least)
     if least > LEAST:
@@ -121,6 +121,12 @@ def check(puzzle):
     for result in results:
         assert result.code in [0, 2, KILLED] and not is_refused(result), result
         assert result.out == longest if result.code == 0 else longest.startswith(result.out)
+
+    for folder in earlier_folders:
+        assert census(puzzle, folder, least).code == 2
+    if os.path.exists("work/checkpoint"):
+        earlier_folders.append(shutil.move("work", f"work-of-{puzzle}"))
+        assert census(write("small", "pegs A B\ndisks 1"), earlier_folders[-1], LEAST).code == 2
     for folder in ["work", "other"]:
         shutil.rmtree(folder, ignore_errors=True)
     print(puzzle, f"{least}K", [(result.code, result.kilobytes) for result in results], flush=True)
@@ -128,9 +134,10 @@ def check(puzzle):
 
 os.mkfifo("pipe")
 first, count = map(int, sys.argv[1:]) if sys.argv[1:] else (0, 22)
+earlier_folders = []
 for seed in range(first, first + count):
     puzzle = draw(seed)
-    check(puzzle)
+    check(puzzle, earlier_folders)
     os.remove(puzzle)
 
 assert not fits("/dev/zero", LEAST)
