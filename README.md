@@ -180,7 +180,7 @@ What the process really uses is only measured.
 - Measured, by test/memory.py and slow/long_memory.py: the whole process, with its tables, its buffers and what
   the allocator keeps. That last part can grow over minutes, and few runs that long have been measured.
 - Measured, by test/large_puzzles.py and test/drawn_puzzles.py: that the rule's rates are enough, when a puzzle
-  is refused, counted or resumed.
+  is refused, counted or resumed, or is given a larger puzzle's folder.
 
 **7. No file of yours is changed or removed.**
 - Proved: it overwrites only `checkpoint` and `counts`, and otherwise only creates new files. It saves no

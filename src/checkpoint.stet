@@ -1,6 +1,7 @@
 // What a census saves so that it can be resumed. Nothing in it depends on the memory limit.
 import bytes { Bytes }
 import crc
+import io
 import ./layout { Shape }
 import ./puzzle { Puzzle }
 import ./search { Layers }
@@ -21,6 +22,9 @@ pub Checkpoint is Bytes { is_saved = true }
 // Change this if the packing, the layout or the pages change and the Stage doesn't say so, so that
 // old files aren't misread.
 const heading = "census checkpoint 1\n"
+
+// A checksum comes between the heading and the body.
+const body_at = heading.size + 4
 
 pub spec fn Stage.is_in(self, names: [Text]) -> Bool {
   if self is :in_words(layers) | :in_cells(_, layers) { layers.are_in(names) } else { true }
@@ -46,4 +50,27 @@ pub fn Checkpoint.decode(saved: [u8]) -> Checkpoint? {
   checksum = try rest.le32(0)
   if checksum != crc.crc32(0, rest[4..]) { return none }
   bytes.try_decode<Checkpoint>(rest[4..])
+}
+
+// Returns how many bytes a saved checkpoint has for its puzzle and its counts, or none if it's
+// damaged. It holds little more than the stage, so it's safe on a puzzle of any size.
+pub fn size_after_stage(file: io.File) -> Int? {
+  var start = try file.read_exact(0, body_at), checksum: u32 = 0
+  file.read_with(body_at, f: chunk => { checksum = crc.crc32(checksum, chunk) })
+  if start != concat([heading, checksum.le_bytes()]) { return none }
+
+  while file.read_more(start.size, edit start) {
+    if end_of_stage(start) is some(end) { return file.size() - end }
+  }
+
+  none
+}
+
+// The format orders a record's fields by a hash of their names, which puts the stage first.
+fn end_of_stage(start: [u8]) -> Int? {
+  var body = try bytes.In.of(start, body_at), at = body_at
+  _ = try body.names()
+  body.moved(edit at)
+  _ = try bytes.try_decode_at<Stage>(start, edit at)
+  at
 }

@@ -53,8 +53,12 @@ pub fn Workspace.open(folder: Path, take beginning: Checkpoint) -> (Workspace, C
     return (workspace, beginning)
   }
 
-  found = Checkpoint.decode(io.read("{folder}/{checkpoint_name}"))
-    else fail Damaged { name: checkpoint_name }
+  // A larger puzzle than this one mightn't fit in memory, so it's refused without being decoded.
+  file = io.open(path_in(folder, checkpoint_name))
+  size = checkpoint.size_after_stage(file) else fail Damaged { name: checkpoint_name }
+  if size > beginning.encode().size { fail WrongFolder.other_puzzle }
+
+  found = Checkpoint.decode(file.read_all()) else fail Damaged { name: checkpoint_name }
   if found.puzzle != beginning.puzzle { fail WrongFolder.other_puzzle }
 
   io.sync(folder)  // Its writer may have died before its name was durable.
