@@ -17,3 +17,10 @@ code=0
 "$PROGRAM" "$samples/overhang/puzzle" damaged > out 2> err || code=$?
 [ "$code" = 1 ]
 grep -q 'layer-14-0.census is damaged' err
+
+# That file is from the same version, for the same puzzle with its ring reversed.
+cp -R "$samples/unstamped/work" swapped
+cp "$samples/unstamped/reversed-ring.census" swapped/layer-13-0.census
+code=0
+"$PROGRAM" "$samples/unstamped/puzzle" swapped > out 2> err || code=$?
+[ "$code" = 2 ] || { grep total out; exit 1; }
