@@ -1,4 +1,5 @@
 // Stops a census in every way that the simulated machine can, and resumes it under another plan.
+import crc
 import io
 import sim
 import server/scenarios { CommandResult, run_command }
@@ -6,6 +7,7 @@ import ./checkpoint { Stage }
 import ./layout
 import ./model
 import ./move_table { MoveTable }
+import ./page
 import ./puzzle { Position }
 import ./puzzle_file
 import ./runs { Run, Writer }
@@ -256,6 +258,60 @@ test "harm to any file of an unfinished census is refused" with scenarios {
         replace_work_files(files)
         resumed = run_command("two_way held")
         expect resumed.exit_code == 1 and expected.starts_with(resumed.stdout)
+      }
+    }
+  })
+}
+
+// Makes these files of a census what a version from before the stamps would have written.
+fn without_stamps(take files: Files, names: [Text]) -> Files {
+  var saved = Checkpoint.decode(files["work/checkpoint"]) else panic("it isn't damaged")
+  if edit saved.stage is :in_cells(_, layers) {
+    remove_stamps(edit layers.frontier, names)
+    for edit older in layers.older { remove_stamps(edit older.run, names) }
+  }
+
+  files["work/checkpoint"] = saved.encode()
+  for name in names {
+    edit pages = files["work/{name}"]
+    for i in 0..pages.size / page.size {
+      page.seal(edit pages.chunk(i, page.size), crc.crc32(0, name) +% u32(i))
+    }
+  }
+
+  files
+}
+
+fn remove_stamps(edit run: Run, names: [Text]) {
+  for edit piece in run.pieces {
+    if names.has(piece.name) { piece.stamp = 0 }
+  }
+}
+
+fn subsets(names: [Text]) -> List<List<Text>> {
+  first = names.first() else return [[]]
+  subsets(names[1..]).flat_map(rest => [rest, rest + [first]])
+}
+
+test "no mix of run files, with stamps or without, gives a wrong count" with scenarios {
+  expected = expected_output(:two_way)
+  scenarios.run(program, autostart: false, () => {
+    others = unfinished_files(:in_a_line)
+    whole = unfinished_files(:two_way)
+    names: List<Text> = whole.keys()
+      .filter(path => path.ends_with(".census"))
+      .map(path => copy path.trim_prefix("work/"))
+    for unstamped in subsets(names) {
+      for foreign in [others, without_stamps(others, names)] {
+        for swapped in subsets(names) {
+          var files = without_stamps(whole, unstamped)
+          for name in swapped { files["work/{name}"] = foreign["work/{name}"] }
+          replace_work_files(files)
+          resumed = run_command("two_way held")
+          expect expected.starts_with(resumed.stdout)
+          expect resumed.exit_code != 0 or resumed.stdout == expected
+          expect resumed.exit_code == 0 or not (unstamped + swapped).is_empty()
+        }
       }
     }
   })
