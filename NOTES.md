@@ -1,9 +1,6 @@
 # Notes
 
 ## Open questions about the spec
-- **Should unfinished folders from before the stamps still resume?** They do, and their run files are told
-  apart only by name. So a file copied in from another such folder can give wrong counts with no warning, which
-  breaks rule 5. The alternative is to refuse those folders, and lose their progress.
 - **Should it warn when the limit makes it much slower?** It doesn't. A one-way ring of 4 pegs with 15 disks
   takes 3 s under 256M, and over 100 s under 8M.
 - **Which size rules?** The spec names none. There are three: how much larger a disk may be than
@@ -21,7 +18,8 @@
 2. A layer is thrown away only when no move can ever lead back into it.
 3. I get the same counts and the same farthest position under every limit that accepts my puzzle.
 4. If the run is killed or the power fails, the same command carries on and prints the same answer.
-5. Damaged files, or another puzzle's, are refused. They never turn into a wrong count.
+5. Damaged files, or another census's, are refused, whichever version wrote them. They never turn into a
+   wrong count.
 6. The process stays within the memory that I gave it, whatever the puzzle file and however many positions
    there are. A puzzle that doesn't fit is refused, and one that fits also fits every larger limit.
 7. No file of mine is changed or removed.
@@ -46,6 +44,7 @@
   census is finished.
 - While layers are very thin, the clock is read once for a thousand or so cells, so a save can come that
   much after it's due. With `--save-every 0s`, every layer is still saved.
-- A folder that the first version began is converted when it's resumed. No earlier version can resume one that
-  this version has saved, until it's finished.
+- An unfinished folder is refused, and left as it is, if the first version saved it or if it needs a run file
+  from before files had stamps. A finished folder of any version prints its answer.
+- The versions from before the stamps can't resume a folder that this version has saved, until it's finished.
 - A run file from any other census is reported as damaged, even if it has the same puzzle.

@@ -27,7 +27,8 @@ The first prints:
     C:
 
 The second argument is a new or empty folder to work in. **To resume** after Ctrl-C, a kill, a full
-disk or a power cut, run the command again. It prints the whole answer, from distance 0.
+disk or a power cut, run the command again. It prints the whole answer, from distance 0. An unfinished
+folder from an early version may be refused as too old, and then has to be started again in an empty one.
 
 | Option | Default | |
 |-|-|-|
@@ -150,19 +151,19 @@ of its parts are proved. That the whole program gives the right counts is only t
   never removes a file that the checkpoint needs. Sorted batches are removed separately, which is only tested.
 - Proved: resuming saves nothing before it clears out the runs of lost work, so that works on a full disk.
 - Tested: a simulated kill, power cut or disk fault at the file operations of puzzles with two disks, whose k is
-  1, 2 or unknown (src/census.tests). That includes two workers, stretches, and the conversion of a folder of the
-  first version. Large puzzles get real kills (test/resume.sh), and test/old_folders.sh resumes folders that
-  earlier versions left.
+  1, 2 or unknown (src/census.tests). That includes two workers and stretches. Large puzzles get real kills
+  (test/resume.sh), and test/old_folders.sh resumes folders that earlier versions left.
 
-**5. Damaged files, or another puzzle's, are refused.**
+**5. Damaged files, or another census's, are refused.**
 - Proved: a folder is only resumed if its checkpoint has the same puzzle, and each page that's read from a
   run's file has passed its checksum. Pages that the search skips aren't checked.
-- Checked as it runs: the checksums of the pages, the checkpoint and the counts. They have 32 bits, so about
-  one random change in four billion would pass.
+- Proved: an unfinished folder isn't resumed or cleared out if it's the first version's, or if it needs a run file
+  with no stamp. A stamp is a number that's drawn for each file, and goes into its pages' checksums.
+- Checked as it runs: no run file is opened without a stamp, and the checksums of the pages, the checkpoint and
+  the counts are right. Stamps and checksums have 32 bits, so about one random change or foreign file in four
+  billion would pass.
 - Tested: each file of an unfinished census is changed, cut short, emptied, removed and swapped for another
-  puzzle's.
-- Not so for run files from before the stamps. Swapping in another such file of the same name can give wrong
-  counts with no warning.
+  puzzle's, with and without stamps.
 
 **6. It stays within the memory limit.** The claims count blocks, bitmaps and cells at their nominal sizes.
 What the process really uses is only measured.

@@ -59,8 +59,6 @@ pub inline fn Pile.fill(edit self, fill: fn(edit List<Cell>, Size)) {
   fill(edit @batch, @plan.batch_cells + @plan.overshoot_cells)
 }
 
-pub inline fn Pile.add(edit self, cell: Cell) { @fill((edit batch, _) => batch.push(cell)) }
-
 // Returns at most `max_runs` runs, by merging the smallest. Only the last batch may be held in
 // memory.
 pub fn Pile.finish(take self, max_runs: Size, max_held_bytes: Size) -> List<Run> {

@@ -19,7 +19,7 @@ test "a few runs have all the successors, and no other file is left" (seed: u64,
     .map(position => layout.cell_of(rules.packing.pack(position)))
 
   var pile = Pile.new(".", "batch", plan, layout)
-  for cell in cells { pile.add(cell) }
+  for cell in cells { pile.fill((edit batch, _) => batch.push(cell)) }
   max_runs = 1 + random.new(seed).below(tiny.max_runs)
   batches = pile.finish(max_runs, plan.small_run_bytes)
   expect joined(batches.flat_map(run => cells_in(".", run))) == joined(cells)

@@ -8,7 +8,6 @@ import ./rules { Rules }
 import ./runs { Damaged }
 import ./search { Search }
 import ./tally { Mark, Tally }
-import ./upgrade
 import ./workspace { Workspace, checkpoint_name }
 
 // It saves after the first layer that ends at least `save_every` after the last save.
@@ -29,10 +28,7 @@ pub fn take_census(puzzle: Puzzle, folder: Path, plan: Plan, save_every: Duratio
   var search = Search.new(puzzle, rules, shape, folder, plan)
   match checkpoint.stage {
     :starting => checkpoint.stage = :in_cells(search.shape(), search.first_layer())
-    :in_words(layers) => {
-      cells = upgrade.to_cells(folder, search.table, plan, layers)
-      checkpoint.stage = :in_cells(search.shape(), cells)
-    }
+    :in_words(_) => panic("the first version's folders are refused as they're opened")
     :in_cells(saved, _) => if saved != search.shape() { fail Damaged { name: checkpoint_name } }
     :finished(_) => {}
   }

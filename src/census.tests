@@ -12,7 +12,7 @@ import ./puzzle { Position }
 import ./puzzle_file
 import ./runs { Run, Writer }
 import ./sample_plans { TinyPlan }
-import ./sample_runs { joined, old_run }
+import ./sample_runs { joined }
 import ./search { Layers, OldLayers }
 import ./undo
 
@@ -53,7 +53,6 @@ fn program() -> u8 {
   puzzle = example.puzzle()
   {
     match style {
-      "leave_words" => leave_census(puzzle, in_words(puzzle))
       "leave_gap" => leave_census(puzzle, without_the_first_layer(in_pieces(puzzle, tiny.plan())))
       "leave_shape" => leave_census(puzzle, with_any_shape(in_pieces(puzzle, tiny.plan())))
       "leave_pieces" => leave_census(puzzle, in_pieces(puzzle, tiny.plan()))
@@ -74,7 +73,7 @@ fn leave_census(puzzle: Puzzle, take stage: Stage) {
     Workspace.open("work", Checkpoint { puzzle, counts: Mark {}, stage: :starting })
   var tally = Tally.open("work", Mark {}, _ => {})
   tally.add(model.layers(puzzle)[..halfway].map(layer => u64(layer.size)))
-  if edit stage is :in_words(layers) | :in_cells(_, layers) {
+  if edit stage is :in_cells(_, layers) {
     layers.frontier.store("work", 0)
     for edit older in layers.older { older.run.store("work", 0) }
   }
@@ -95,11 +94,6 @@ fn halfway_layers<E>(puzzle: Puzzle, run_of: fn(Str, [Position]) -> Run fails E)
   }
 
   Layers { distance: halfway, frontier: run_of("layer-{halfway}", positions[halfway]), older }
-}
-
-fn in_words(puzzle: Puzzle) -> Stage {
-  rules = Rules.new(puzzle)
-  :in_words(halfway_layers(puzzle, (label, positions) => old_run(label, rules, positions)))
 }
 
 // A layer is only divided among workers if it has several pages, so each cell gets its own.
@@ -228,14 +222,6 @@ test "so does one whose layers are shared by two workers" with scenarios {
   })
 }
 
-test "so does one that's stopped while the first version's layers are converted" with scenarios {
-  set_time_limit(300s)
-  scenarios.run(program, autostart: false, () => {
-    expect run_command("detour leave_words") == CommandResult {}
-    expect_to_resume(:detour, "files", "held")
-  })
-}
-
 type Harm = changed | cut_short | emptied | removed | from_another_puzzle
 
 test "harm to any file of an unfinished census is refused" with scenarios {
@@ -306,11 +292,15 @@ test "no mix of run files, with stamps or without, gives a wrong count" with sce
         for swapped in subsets(names) {
           var files = without_stamps(whole, unstamped)
           for name in swapped { files["work/{name}"] = foreign["work/{name}"] }
+          files["work/layer-9-0.census"] = copy "left over".bytes
+          files["work/counts"].extend("9\n")
           replace_work_files(files)
           resumed = run_command("two_way held")
           expect expected.starts_with(resumed.stdout)
           expect resumed.exit_code != 0 or resumed.stdout == expected
-          expect resumed.exit_code == 0 or not (unstamped + swapped).is_empty()
+          expect (resumed.exit_code == 0) == (unstamped + swapped).is_empty()
+          expect resumed.stderr.contains("too_old") == not unstamped.is_empty()
+          expect unstamped.is_empty() or (resumed.stdout == "" and work_files() == files)
         }
       }
     }

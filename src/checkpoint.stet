@@ -12,7 +12,7 @@ pub data Checkpoint { puzzle: Puzzle, counts: Mark, stage: Stage }
 
 pub type Stage =
   | starting
-  | in_words(Layers)  // the first version's search, with a word for each position
+  | in_words(Layers)  // the first version's search, which is only read in order to refuse it
   | in_cells(Shape, Layers)
   | finished(farthest: u64)  // packed by covers
 
@@ -36,6 +36,15 @@ pub fn Stage.file_names(self) -> List<Text> {
   match self {
     :in_words(layers) | :in_cells(_, layers) => layers.file_names()
     :starting | :finished(_) => []
+  }
+}
+
+// Whether an earlier version left it in a state that can't safely be resumed.
+pub fn Stage.is_too_old(self) -> Bool {
+  match self {
+    :in_words(_) => true
+    :in_cells(_, layers) => layers.has_unstamped_file()
+    :starting | :finished(_) => false
   }
 }
 

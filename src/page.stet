@@ -222,17 +222,6 @@ inline fn decode(page: [u8], place: Place, limit: u64, visit: fn(Cell)) -> Place
 // A claim can count the calls of a function, but not those of a closure.
 inline fn visit_cell(cell: Cell, visit: fn(Cell)) { visit(cell) }
 
-// Visits the words of a page that the first version wrote. It has no width and no members, and each
-// key is a whole position.
-pub fn each_old_word<E>(page: [u8], visit: fn(u64) fails E) {
-  var word = page.load_le64(first_at), at: Size = width_at
-  visit(word)
-  while word != last_key(page) {
-    word += read_difference(page, edit at)
-    visit(word)
-  }
-}
-
 inline fn read_difference(page: [u8], edit at: Size) -> u64 {
   claim result == number_at(page, old at) and at == number_end(page, old at)
 

@@ -52,10 +52,3 @@ test "a page is refused if it's changed, cut short or out of place" (at: u16, fl
   page[Int(at) % size] ^= flips
   expect is_intact(page, 7) == (flips == 0)
 }
-
-test "a page of the first version has only differences" {
-  page = concat([[u8(0); 4], u64(5).le_bytes(), u64(306).le_bytes(), [u8(1), 0xac, 2, 0, 0]])
-  var seen = List<u64>()
-  each_old_word(page, word => seen.push(word))
-  expect seen == [5, 6, 306]
-}

@@ -20,12 +20,16 @@ pub data Piece {
   stamp: u32 = 0,  // drawn for each file, since every census gives its files the same names
 }
 
+// Early versions drew no stamps, so nothing tells one of their files from another census's.
+pub fn Piece.is_unstamped_file(self) -> Bool { @held is none and @stamp == 0 }
+
 // A file doesn't have what was written to it.
 pub data Damaged { name: Text }
 
 const file_suffix = ".census"
 
-// A run's label is one of these and some numbers, as in layer-7-0. "batch" is the first version's.
+// A run's label is one of these and some numbers, as in layer-7-0. Only earlier versions wrote
+// the last two.
 const label_words: List<Text> = ["layer", "older", "stretch", "exits", "converted", "batch"]
 
 pub fn Run.count(self) -> Int { @pieces.sum(piece => piece.count) }
@@ -104,6 +108,8 @@ fn Piece.page_salt(self, number: Int) -> u32 { crc.crc32(0, @name) +% @stamp +% 
 pub type PieceReader { piece: read Piece, file: io.File? }
 
 pub fn Piece.open(self, folder: Path) -> PieceReader {
+  require not @is_unstamped_file()
+
   claim if succeeds { (result.file is none) == (@held is not none) }
 
   PieceReader { piece: self, file: if @held is none { io.open("{folder}/{@name}") } else { none } }
@@ -249,6 +255,7 @@ fn write_out(file: io.File, take pieces: List<Piece>) -> Piece {
   require pieces.size > 0
 
   claim if succeeds { result.held is none }
+  claim if succeeds and not (old pieces)[0].is_unstamped_file() { not result.is_unstamped_file() }
 
   var whole = Piece {
     name: pieces[0].name,
@@ -257,7 +264,11 @@ fn write_out(file: io.File, take pieces: List<Piece>) -> Piece {
     last: 0,
     page_count: 0,
     held: none,
-    stamp: if pieces[0].held is none { pieces[0].stamp } else { u32(Random.below(1 << 32)) },
+    stamp: if pieces[0].held is none {
+      pieces[0].stamp
+    } else {
+      1 + u32(Random.below((1 << 32) - 1))
+    },
   }
 
   for edit piece in pieces {

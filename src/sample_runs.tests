@@ -1,11 +1,8 @@
 // Helpers for the tests that read runs.
 import random
 import ./layout { Cell }
-import ./page
-import ./puzzle { Position }
-import ./rules { Rules }
 import ./run_cursor { Cursor }
-import ./runs { Piece, Run, Writer }
+import ./runs { Run, Writer }
 
 // Returns ascending cells in clusters, with differences of every size.
 pub fn clustered_cells(seed: u64, max_count: Int) -> List<Cell> {
@@ -50,30 +47,4 @@ pub fn cells_in(folder: Path, run: Run) -> List<Cell> {
   var cursor = Cursor.new(folder, run, 0, 2), cells = List<Cell>()
   cursor.visit_through(u64.max_value(), cell => cells.push(cell))
   cells
-}
-
-// Writes positions as the first version did, but with only two words to a page.
-pub fn old_run(label: Str, rules: Rules, positions: [Position]) -> Run {
-  words = positions.map(position => rules.packing.pack_covers(position)).sorted()
-  var pages = List<u8>()
-  for pair in words.chunks(2) {
-    pages.put_le32(0)
-    pages.put_le64(pair[0])
-    pages.put_le64(pair[pair.size - 1])
-    var difference = pair[pair.size - 1] - pair[0]
-    while difference > 0 {
-      pages.push(u8(difference % 128) | if difference >= 128 { 0x80 } else { 0 })
-      difference /= 128
-    }
-
-    pages.grow_to(pages.size.round_up(page.size), 0)
-  }
-
-  (first, last) = (words[0], words[words.size - 1])
-  page_count = pages.size / page.size
-  Run {
-    pieces: [
-      Piece { name: "{label}.census", count: words.size, first, last, page_count, held: pages },
-    ],
-  }
 }

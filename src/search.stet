@@ -72,6 +72,11 @@ pub fn Layers.file_names(self) -> List<Text> {
   @frontier.file_names() + @older.flat_map(layers => layers.run.file_names())
 }
 
+pub fn Layers.has_unstamped_file(self) -> Bool {
+  @frontier.pieces.any(piece => piece.is_unstamped_file())
+    or @older.any(layers => layers.run.pieces.any(piece => piece.is_unstamped_file()))
+}
+
 spec fn Layers.memory(self) -> Int { @frontier.memory() + @older.sum(older => older.run.memory()) }
 
 spec fn Layers.are_small(self, max_bytes: Size) -> Bool {

@@ -11,6 +11,7 @@ pub table WrongFolder | reason: Str {
   in_use              | "is in use by another census"
   other_files         | "isn't empty, and has no census in it"
   other_puzzle        | "has the census of a different puzzle"
+  too_old             | "has a census that's too old to resume, so start again in an empty folder"
   replaced            | "was moved or replaced while in use"
 }
 
@@ -43,6 +44,13 @@ pub fn Workspace.open(folder: Path, take beginning: Checkpoint) -> (Workspace, C
         and any Checkpoint.decode(_) returned some(found) { found.stage.is_in(names) })
   }
 
+  // A census that's too old isn't resumed, and nothing is cleared out of its folder.
+  claim if succeeds { Workspace.save returned _ or not result.1.stage.is_too_old() }
+  claim before Workspace.keep_only(_, _) {
+    io.save returned _
+      or any Checkpoint.decode(_) returned some(found) { not found.stage.is_too_old() }
+  }
+
   io.make_folders(folder)
   lock = io.lock("{folder}/", 0s) catch io.Error { reason: :busy, .. } { fail WrongFolder.in_use }
   var workspace = Workspace { folder, lock }
@@ -60,6 +68,7 @@ pub fn Workspace.open(folder: Path, take beginning: Checkpoint) -> (Workspace, C
 
   found = Checkpoint.decode(file.read_all()) else fail Damaged { name: checkpoint_name }
   if found.puzzle != beginning.puzzle { fail WrongFolder.other_puzzle }
+  if found.stage.is_too_old() { fail WrongFolder.too_old }
 
   io.sync(folder)  // Its writer may have died before its name was durable.
   workspace.keep_only(found.stage.file_names())

@@ -11,7 +11,7 @@ fn beginning() -> Checkpoint {
 
 type Numbers = List<u16> where it.size <= 3
 
-// "batch" is the first version's.
+// Only earlier versions wrote the last two.
 const words_of_runs: List<Text> = ["layer", "older", "stretch", "exits", "converted", "batch"]
 const other_words: List<Text> = ["answer", "layers", "my-layer", "Layer", ""]
 

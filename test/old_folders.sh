@@ -1,26 +1,45 @@
 #!/bin/sh
-# Resumes folders that earlier versions of the program left. `unstamped` is from before files had
-# stamps, and the rest are from the first version, which stored a word for each position. Each is
-# beside its puzzle, and the whole output of that version.
+# Opens folders that earlier versions of the program left. Each is beside its puzzle, and those that
+# go on have that version's whole output. `stamped` is from after run files had stamps, `unstamped`
+# and `no_files` are from just before, and the rest are from the first version.
 set -e
 
 samples="$(dirname "$0")/old_folders"
-for name in five_pegs finished overhang ring unstamped; do
+for name in finished no_files stamped; do
   cp -R "$samples/$name/work" "$name"
   "$PROGRAM" "$samples/$name/puzzle" "$name" | cmp - "$samples/$name/expected"
   [ "$(ls -A "$name" | tr '\n' ' ')" = "checkpoint counts " ]
 done
 
-cp -R "$samples/overhang/work" damaged
-printf 'damage' | dd of=damaged/layer-14-0.census bs=1 seek=5000 conv=notrunc 2> /dev/null
-code=0
-"$PROGRAM" "$samples/overhang/puzzle" damaged > out 2> err || code=$?
-[ "$code" = 1 ]
-grep -q 'layer-14-0.census is damaged' err
+# Takes a sample's name, and any file to put in place of its run.
+copy_sample() {
+  rm -rf work
+  cp -R "$samples/$1/work" work
+  if [ -n "$2" ]; then cp "$2" work/layer-13-0.census; fi
+}
 
-# That file is from the same version, for the same puzzle with its ring reversed.
-cp -R "$samples/unstamped/work" swapped
-cp "$samples/unstamped/reversed-ring.census" swapped/layer-13-0.census
+expect_too_old() {
+  copy_sample "$@"
+  echo 'left over' | tee work/layer-99-0.census >> work/counts
+  rm -rf before
+  cp -R work before
+  code=0
+  "$PROGRAM" "$samples/$1/puzzle" work > out 2> err || code=$?
+  [ "$code" = 2 ]
+  [ ! -s out ]
+  grep -q 'start again in an empty folder' err
+  diff -r before work
+}
+
+for name in five_pegs overhang ring unstamped; do expect_too_old "$name"; done
+
+# This has no stamp, and is from the same puzzle with its ring reversed.
+reversed="$samples/unstamped/reversed-ring.census"
+expect_too_old unstamped "$reversed"
+
+copy_sample stamped "$reversed"
 code=0
-"$PROGRAM" "$samples/unstamped/puzzle" swapped > out 2> err || code=$?
-[ "$code" = 2 ] || { grep total out; exit 1; }
+"$PROGRAM" "$samples/stamped/puzzle" work > out 2> err || code=$?
+[ "$code" = 1 ]
+grep -q 'layer-13-0.census is damaged' err
+head -n "$(wc -l < out)" "$samples/stamped/expected" | cmp - out
