@@ -162,6 +162,14 @@ test "a full disk doesn't keep it from clearing out its leftovers and answering"
   })
 }
 
+test "a plain file is refused as a folder, and left as it is" with scenarios {
+  with_puzzle(hanoi, () => {
+    write_file("notes", "my notes\n")
+    expect_failure("puzzle notes", 2, "notes isn't a folder")
+    expect read_file("notes") == "my notes\n"
+  })
+}
+
 test "a folder that can't be made is reported" with scenarios {
   with_puzzle(hanoi, () => {
     result = run_command("puzzle puzzle/work")
