@@ -27,6 +27,8 @@
 ## Other rules
 - A folder resumes only the puzzle that it began with, including its pegs' names and order. Comments and
   the order of lines don't matter.
+- A FOLDER that exists and isn't a folder is refused, with exit 2. One that can't be made, such as a path below
+  a plain file, exits with 1.
 - Only one census can use a folder at a time. A second is refused, and doesn't wait.
 - If its folder is moved or replaced while it runs, a census stops by the end of that layer or stretch. It
   resumes from the moved folder, but may leave that layer's unsaved runs under the old name.

@@ -8,6 +8,7 @@ import ./runs { Damaged, path_in }
 pub const checkpoint_name = "checkpoint"
 
 pub table WrongFolder | reason: Str {
+  not_folder          | "isn't a folder"
   in_use              | "is in use by another census"
   other_files         | "isn't empty, and has no census in it"
   other_puzzle        | "has the census of a different puzzle"
@@ -51,7 +52,7 @@ pub fn Workspace.open(folder: Path, take beginning: Checkpoint) -> (Workspace, C
       or any Checkpoint.decode(_) returned some(found) { not found.stage.is_too_old() }
   }
 
-  io.make_folders(folder)
+  make_folder(folder)
   lock = io.lock("{folder}/", 0s) catch io.Error { reason: :busy, .. } { fail WrongFolder.in_use }
   var workspace = Workspace { folder, lock }
   names = io.list_names(folder)
@@ -73,6 +74,19 @@ pub fn Workspace.open(folder: Path, take beginning: Checkpoint) -> (Workspace, C
   io.sync(folder)  // Its writer may have died before its name was durable.
   workspace.keep_only(found.stage.file_names())
   (workspace, found)
+}
+
+// `notes` and `notes/.` are refused if that's a plain file. `notes/work` fails in the same way, but
+// it's only a folder that can't be made.
+fn make_folder(folder: Path) {
+  io.make_folders(folder) catch e {
+    ends_with_dot = folder.name() is none
+    if e.reason is :not_folder and (ends_with_dot or io.exists(folder)) {
+      fail WrongFolder.not_folder
+    }
+
+    fail e
+  }
 }
 
 // Replaces the checkpoint, and removes every run that it doesn't name. Its counts have to be

@@ -24,4 +24,4 @@ ls -l --full-time puzzle things | cmp - before
 
 mkdir work
 ln -s work link
-for folder in link link/ work/.; do "$PROGRAM" puzzle "$folder" > out; done
+for folder in link link/ work/; do "$PROGRAM" puzzle "$folder" > out; done
