@@ -1,17 +1,7 @@
 # Notes
 
 ## Open questions about the spec
-- **Should it warn when the limit makes it much slower?** It doesn't. A one-way ring of 4 pegs with 15 disks
-  takes 3 s under 256M, and over 100 s under 8M.
-- **Which size rules?** The spec names none. There are three: how much larger a disk may be than
-  those beneath it (`overhang`), which differences in size may touch (`gaps`), and which disks a peg
-  holds (`holds`). No two disks have the same size.
-- **How finely does it resume?** From the last layer that it saved. Work inside a layer is done again.
-- **Which farthest position?** The one that packs into the smallest word by `pack_covers`, so it's always
-  the same one.
-- **Must layers be in files even if they'd fit in memory?** No. They go to sorted files when they outgrow
-  the limit, and at each save. A census that fits, and ends before its first save, writes none. Thin layers
-  are checked against an unpacked copy of the earlier ones, and are only sorted when that's written back.
+None.
 
 ## Rules that must always hold
 1. Every position that I can reach is counted once, at its shortest distance, and no other is counted.
@@ -25,6 +15,11 @@
 7. No file of mine is changed or removed.
 
 ## Other rules
+- There are just three size rules: `overhang`, `gaps` and `holds`. No two disks have the same size.
+- It gives no warning when a tight limit makes it slow.
+- It resumes from the last layer that it saved. Work inside a layer is done again.
+- Layers are held in memory while they fit. They go to sorted files when they outgrow the limit, and at each
+  save. A census that fits, and ends before its first save, writes none.
 - A folder resumes only the puzzle that it began with, including its pegs' names and order. Comments and
   the order of lines don't matter.
 - A FOLDER that exists and isn't a folder is refused, with exit 2. One that can't be made, such as a path below

@@ -26,6 +26,10 @@ The first prints:
     B: 3
     C:
 
+If several positions are farthest, it compares them disk by disk, from the largest. At the first disk where they
+differ, it prefers the position with fewer larger disks above that disk, and then the one where that disk's peg
+comes earlier in the `pegs` line.
+
 The second argument is a new or empty folder to work in. **To resume** after Ctrl-C, a kill, a full
 disk or a power cut, run the command again. It prints the whole answer, from distance 0. An unfinished
 folder from an early version may be refused as too old, and then has to be started again in an empty one.

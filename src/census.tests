@@ -133,14 +133,7 @@ fn expected_output(example: Example) -> Text {
     output.add("{"{distance}".pad_start(8)}{"{layer.size}".pad_start(15)}\n")
   }
 
-  // Of the farthest, it's the one whose largest disks are on the earliest pegs.
-  farthest = layers[layers.size - 1].min_by(position => {
-    List.filled_by(
-      puzzle.disks,
-      i => position.find_where(stack => stack.has(puzzle.disks - i)) else 0,
-    )
-  }) else panic("no layer is empty")
-
+  farthest = model.preferred(puzzle, layers[layers.size - 1])
   output.add("   total{"{layers.flatten().size}".pad_start(15)}\n\n")
   output.add("A farthest position, at distance {layers.size - 1}, from the bottom up:\n")
   output + puzzle.describe(farthest).join("\n") + "\n"

@@ -39,6 +39,33 @@ test "the Tower of Hanoi" with scenarios {
   })
 }
 
+test "the farthest position goes by the larger disks above a disk, then by its peg" with scenarios {
+  with_puzzle(
+    "pegs A B C\ndisks 3\noverhang 2\nlink A -> B -> C -> A\nstart B 3\nstart C 2 1\n",
+    () => {
+      expect run_command("puzzle work").stdout == """
+        distance      positions
+               0              1
+               1              2
+               2              4
+               3              6
+               4              9
+               5              9
+               6             11
+               7             13
+               8              5
+           total             60
+
+        A farthest position, at distance 8, from the bottom up:
+        A: 3
+        B:
+        C: 1 2
+
+        """
+    },
+  )
+}
+
 test "a puzzle with no moves has one position" with scenarios {
   with_puzzle(each("pegs A\ndisks 2", "pegs A B\ndisks 2\nlink B -> A"), () => {
     expect run_command("puzzle work").stdout.contains(

@@ -48,6 +48,16 @@ pub fn first_layers(puzzle: Puzzle, max_positions: Int) -> List<List<Position>> 
   all
 }
 
+// Chooses among the positions of the last layer, as README.md says.
+pub fn preferred(puzzle: Puzzle, positions: [Position]) -> Position {
+  positions.min_by(position => List.filled_by(puzzle.disks, i => {
+    disk = puzzle.disks - i
+    peg = position.find_where(stack => stack.has(disk)) else panic("every disk is on a peg")
+    height = position[peg].find(disk) else panic("it was just found")
+    (position[peg][height..].count(above => above > disk), peg)
+  })) else panic("no layer is empty")
+}
+
 // Makes a puzzle of up to a few thousand positions, with any mix of rules and any legal start.
 pub fn random_puzzle(seed: u64) -> Puzzle {
   var rng = random.new(seed)

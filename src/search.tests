@@ -26,8 +26,9 @@ fn expect_the_models_layers(puzzle: Puzzle, plan: Plan, is_due: Bool = false) ->
     positions = expected[layers.distance]
     cells = expected_cells[layers.distance]
     expect cells_in(".", layers.frontier) == cells and layers.frontier.count() == cells.size
-    expect farthest.choose(".", search.table, layers.frontier)
-      == positions.map(position => rules.packing.pack_covers(position)).min()
+    chosen = farthest.choose(".", search.table, layers.frontier)
+    expect chosen == positions.map(position => rules.packing.pack_covers(position)).min()
+    expect rules.packing.unpack_covers(chosen) == model.preferred(puzzle, positions)
 
     kept = layers.older.sum(older => older.run.count())
     expect layers.older.size <= u64(kept).bit_width()
