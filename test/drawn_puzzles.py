@@ -11,7 +11,7 @@ import sys
 
 from measure import KILLED, census, write
 
-LEAST, MOST = 8 << 10, 64 << 20
+LEAST, MOST = 8 << 10, 1 << 50
 
 
 def spread(rng, low, high):
