@@ -219,7 +219,7 @@ fn Line.number_in(self, word: Str, low: Int, high: Int) -> Int {
 }
 
 fn Line.size_set(self, words: Str, disks: DiskCount) -> Set<Int> {
-  if words.is_blank() { fail @mistake("expected some sizes") }
+  if first_word(words) is none { fail @mistake("expected some sizes") }
   var sizes = Set<Int>()
   for word in words.words() { sizes.extend(@sizes(word, disks)) }
   sizes
@@ -230,7 +230,7 @@ fn Line.stack(self, words: Str, disks: DiskCount) -> List<Int> {
     every disk in result { 1 <= disk <= disks }
   }
 
-  if words.is_blank() { fail @mistake("expected some sizes") }
+  if first_word(words) is none { fail @mistake("expected some sizes") }
   var stack = List<Int>()
   for word in words.words() {
     stack.append(@sizes(word, disks))

@@ -11,7 +11,8 @@ fn mistake_in(line: Str) -> Text {
 }
 
 test "by default the disks start on the first peg, and follow the classic rule" {
-  puzzle = parse("\u{feff}# Hanoi\r\ndisks 3\r\n\r\n  pegs A B  # two of them\r\n")
+  puzzle =
+    parse("\u{feff}".repeat(each(1, 2)) + "# Hanoi\r\ndisks 3\r\n\r\n  pegs A B  # two of them\r\n")
   expect puzzle.start == [[3, 2, 1], []]
   expect puzzle.refusal(1, 1, [3]) is none
   expect puzzle.refusal(2, 1, [1]) == :too_large(1)
@@ -72,6 +73,10 @@ test mistake_in {
   "start A 3 1 2"         => "0: the start breaks the rules: disk 2 is too large to be above disk 1"
   "gaps 2"                => "0: the start breaks the rules: disk 2 may not touch disk 3"
   "peg A holds odd"       => "0: the start breaks the rules: peg A doesn't hold disk 2"
+}
+
+test "only ASCII spaces separate words" {
+  expect mistake_in(each("gaps ", "start A ") + "\u{a0}").contains("expected a number")
 }
 
 test "a stack is refused once it's taller than any puzzle's" {
