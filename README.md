@@ -76,8 +76,8 @@ links, 256 pegs need 39M and 1,000 need 501M. A two-way ring of 10,000 pegs need
 need 208M.
 
 Under a smaller limit the puzzle is refused, and the folder isn't created or changed. The message gives the
-limit that it needs, unless the file was too long to read. The number of cores makes no difference to that, but
-the census uses only one core for each time that the puzzle's need fits in the limit.
+limit that it needs, unless the file was too long to read. That's the same on any number of cores. To use four
+cores, give it four times as much.
 
 ## How it works
 1. Positions that differ only in their smallest disks share a *cell*, with a bit for each of up to 64.
@@ -162,7 +162,8 @@ of its parts are proved. That the whole program gives the right counts is only t
 - Proved: a folder is only resumed if its checkpoint has the same puzzle, and each page that's read from a
   run's file has passed its checksum. Pages that the search skips aren't checked.
 - Proved: an unfinished folder isn't resumed or cleared out if it's the first version's, or if it needs a run file
-  with no stamp. A stamp is a number that's drawn for each file, and goes into its pages' checksums.
+  with no stamp. Finding those files in its checkpoint is only tested. A stamp is a number that's drawn for each
+  file, and goes into its pages' checksums.
 - Checked as it runs: no run file is opened without a stamp, and the checksums of the pages, the checkpoint and
   the counts are right. Stamps and checksums have 32 bits, so about one random change or foreign file in four
   billion would pass.
@@ -172,8 +173,8 @@ of its parts are proved. That the whole program gives the right counts is only t
 **6. It stays within the memory limit.** The claims count blocks, bitmaps and cells at their nominal sizes.
 What the process really uses is only measured.
 - Proved: a puzzle is only built, and the folder only opened, if the sizes that were counted in its text fit the
-  limit by the rule above. No more of the file is read than fits, and counting allocates nothing. That the counts
-  cover what's built is only tested.
+  limit by the rule above. The file is read only as far as could fit, and counting allocates nothing. That
+  the counts cover what's built is only tested.
 - Proved: the sizes that are planned add up to no more than the limit, with what the puzzle needs beyond 8M set
   aside for each core.
 - Proved: a new layer and its exits hold no more than what's left of the runs' share, plus 32 KB and another

@@ -76,21 +76,22 @@ fn read_puzzle(path: Path, memory: Memory) -> (Puzzle, Memory) {
     result.1 <= memory and any puzzle_file.measure(_) returned size { size.need() == result.1 }
   }
 
-  text = io.read_text(
-    path,
-    footprint.max_file_bytes(memory),
-  ) catch io.Error { reason: :too_large, .. } {
-    fail TooLarge {}
-  }
-
+  longest = footprint.max_file_bytes(memory)
+  text = io.read_text(path, longest) catch io.Error { reason: :too_large, .. } { fail TooLarge {} }
   need = puzzle_file.measure(text).need()
   if need > memory { fail TooLarge { megabytes: (need - 1) / (1 << 20) + 1 } }
   (puzzle_file.parse(text), Memory(Int(need)))
 }
 
 fn main() -> u8 {
-  // Nothing happens to the folder unless the puzzle fits.
-  claim before census.take_census(_, _, _, _) { read_puzzle returned _ }
+  // Nothing happens to the folder unless the puzzle fits, and the plan leaves room for it.
+  claim before census.take_census(_, _, planned, _) {
+    any parse_memory(_) returned some(limit) {
+      any read_puzzle(_, given) returned found {
+        given == limit and Plan.new(limit, found.1, _) returned planned
+      }
+    }
+  }
 
   options = cli.read<Options>("census") catch e { return cli.report(e) }
   memory = parse_memory(options.memory)
