@@ -6,13 +6,18 @@ None.
 ## Rules that must always hold
 1. Every position that I can reach is counted once, at its shortest distance, and no other is counted.
 2. A layer is thrown away only when no move can ever lead back into it.
-3. I get the same counts and the same farthest position under every limit that accepts my puzzle.
-4. If the run is killed or the power fails, the same command carries on and prints the same answer.
+3. I get the same counts, farthest position, goal's distance and route under every limit that accepts my puzzle,
+   on any number of cores. Neither a goal nor `--route` changes a count or the farthest position.
+4. If the run is killed or the power fails, even while it works out or prints the route, the same command carries
+   on and prints the same answer.
 5. Damaged files, or another census's, are refused, whichever version wrote them. They never turn into a
-   wrong count.
-6. The process stays within the memory that I gave it, whatever the puzzle file and however many positions
-   there are. A puzzle that doesn't fit is refused, and one that fits also fits every larger limit.
+   wrong count, distance or move.
+6. The process stays within the memory that I gave it, whatever the puzzle file, however many positions there are
+   and however long the route is. A puzzle that doesn't fit is refused, and one that fits also fits every larger
+   limit.
 7. No file of mine is changed or removed.
+8. Played from my start, every move of a route obeys my links and size rules, and it ends on exactly the position
+   that it names. No shorter route exists, and the goal's distance is that route's length.
 
 ## Other rules
 - There are just three size rules: `overhang`, `gaps` and `holds`. No two disks have the same size.
@@ -20,8 +25,15 @@ None.
 - It resumes from the last layer that it saved. Work inside a layer is done again.
 - Layers are held in memory while they fit. They go to sorted files when they outgrow the limit, and at each
   save. A census that fits, and ends before its first save, writes none.
-- A folder resumes only the puzzle that it began with, including its pegs' names and order. Comments and
-  the order of lines don't matter.
+- A folder resumes only the puzzle that it began with, including its pegs' names and order, and its goal or lack
+  of one. Comments, the order of lines and whether a list is written as `all` don't matter.
+- `all` has to be the only word of its list, and only `start` and `goal` take it. Every mistake in a `goal` line
+  says `goal`.
+- A folder begun without `--route` refuses it, even if the goal can't be reached. If the puzzle is a different one
+  too, the message says that instead.
+- A folder begun with `--route` takes the route's disk and time even when it's run without it.
+- The census and the goal's distance are printed before the route is worked out. That work is saved as the
+  search's is.
 - A FOLDER that exists and isn't a folder is refused, with exit 2. One that can't be made, such as a path below
   a plain file, exits with 1.
 - Only one census can use a folder at a time. A second is refused, and doesn't wait.
@@ -30,10 +42,12 @@ None.
 - In its folder, the census owns `checkpoint`, `counts` and names such as `layer-7-0.census`, which have
   `layer`, `older`, `stretch`, `exits`, `converted` or `batch` and then only numbers. It leaves any other
   file that's added later.
-- A finished census keeps just `checkpoint` and `counts`, and running it again prints the answer at once.
-  The folder still has to be writable, but the disk may be full.
+- A finished census keeps just `checkpoint` and `counts`, and running it again prints the answer at once. A route's
+  moves are in `counts`, after the counts, so that no name of mine is taken. The folder still has to be writable,
+  but the disk may be full.
 - Damage isn't repaired, and a damaged file is left as it is. The counts printed before it was found are
-  right, and the census has to be started again in an empty folder.
+  right, and the census has to be started again in an empty folder. Damage to the layers that are kept for a route
+  may only be found once the census has been printed, and not at all if the goal can't be reached.
 - A list of `gaps` or `holds` may name sizes up to 64 that the puzzle doesn't have, so that `disks` can be
   changed by itself. An overhang that reaches past the largest disk lets disks stack in any order.
 - The search doesn't use memory beyond about 2G, apart from what the puzzle needs.
