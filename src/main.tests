@@ -91,6 +91,12 @@ test "a bad command or puzzle is refused" with scenarios {
     expect_failure("puzzle work", 2, "puzzle:3: no peg is called `C`")
     write_file("puzzle", "pegs A B")
     expect_failure("puzzle work", 2, "puzzle: there's no `disks` line")
+    write_file("puzzle", hanoi + "goal C 2 3 1\n")
+    expect_failure(
+      "puzzle work",
+      2,
+      "puzzle: the goal breaks the rules: disk 3 is too large to be above disk 2",
+    )
     write_file("puzzle", "pegs A B C\ndisks 33")
     expect_failure("puzzle work", 2, "a position would take 66 bits, and a word has 64")
   })
@@ -135,6 +141,17 @@ test "a finished census is printed again, but only for the same puzzle" with sce
     expect_failure("puzzle work", 2, "work has the census of a different puzzle")
     write_file("puzzle", "# The same rules\npegs A B C\ndisks 3\nlink C <-> B <-> A <-> C")
     expect run_command("puzzle work") == CommandResult { stdout: hanoi_census }
+  })
+}
+
+test "a folder with another goal, or none, is a different puzzle's" with scenarios {
+  (first, second) = each(("", "goal C all"), ("goal C all", ""), ("goal C all", "goal B all"))
+  with_puzzle(hanoi + first, () => {
+    answer = run_command("puzzle work")
+    write_file("puzzle", hanoi + second)
+    expect_failure("puzzle work", 2, "work has the census of a different puzzle")
+    write_file("puzzle", hanoi + first.replace("all", "3 2 1"))
+    expect answer.exit_code == 0 and run_command("puzzle work") == answer
   })
 }
 

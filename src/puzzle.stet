@@ -23,6 +23,7 @@ pub data Puzzle {
   overhang: Size,  // how many sizes larger a disk may be than any disk beneath it
   gaps: Set<Int>,  // the differences in size that two disks may have if they touch
   start: Position,
+  goal: Position? = none,
 } where overhang < disks
 
 // Why a disk can't go on a peg. `below` is the disk that's in the way.

@@ -79,6 +79,10 @@ pub fn parse(text: Str) -> Puzzle {
     is_legal(result, start_of(result)) and has_every_disk(result, start_of(result))
   }
 
+  claim if succeeds and result.goal is some(goal) {
+    is_legal(result, Board { stacks: goal }) and has_every_disk(result, Board { stacks: goal })
+  }
+
   names = read_peg_names(required_line(text, "pegs"))
   disks = DiskCount(required_line(text, "disks").only_number(1, max_disks))
   sizes = List.filled_by(disks, i => disks - i)
@@ -93,7 +97,7 @@ pub fn parse(text: Str) -> Puzzle {
 
   var subjects = Set<Text>()
   for line in Lines.new(text) {
-    invariant puzzle.disks == disks and starts_in_range(puzzle)
+    invariant puzzle.disks == disks and positions_in_range(puzzle)
 
     apply(edit puzzle, line)
     subject = line.subject() else continue
@@ -102,7 +106,8 @@ pub fn parse(text: Str) -> Puzzle {
   }
 
   if not Lines.new(text).any(line => line.keyword == "start") { puzzle.start[0] = sizes }
-  check_start(puzzle)
+  check_position(puzzle, puzzle.start, "start")
+  if puzzle.goal is some(goal) { check_position(puzzle, goal, "goal") }
   puzzle
 }
 
@@ -113,13 +118,16 @@ fn required_line(text: Str, keyword: Str) -> Line {
     else fail Mistake { message: "there's no `{keyword}` line" }
 }
 
-fn Line.mistake(self, message: Str) -> Mistake { Mistake { message, line_number: @number } }
+fn Line.mistake(self, message: Str) -> Mistake {
+  prefix = if @keyword == "goal" { "in the goal, " } else { "" }
+  Mistake { message: prefix + message, line_number: @number }
+}
 
 // Returns what this line settles, or none if any number of such lines add up.
 fn Line.subject(self) -> Text? {
   match @keyword {
     "link" => none
-    "peg" | "start" => "{@keyword} {try @arguments.words().first()}"
+    "peg" | "start" | "goal" => "{@keyword} {try @arguments.words().first()}"
     else => @keyword
   }
 }
@@ -140,16 +148,20 @@ fn read_peg_names(line: Line) -> List<Str> {
   names
 }
 
-// Whether the start has a stack for each peg, of disks that the puzzle has.
-spec fn starts_in_range(puzzle: Puzzle) -> Bool {
-  puzzle.start.size == puzzle.pegs.size and every stack in puzzle.start {
+// Whether a position has a stack for each peg, of disks that the puzzle has.
+spec fn is_in_range(puzzle: Puzzle, position: Position) -> Bool {
+  position.size == puzzle.pegs.size and every stack in position {
     every disk in stack { 1 <= disk <= puzzle.disks }
   }
 }
 
+spec fn positions_in_range(puzzle: Puzzle) -> Bool {
+  is_in_range(puzzle, puzzle.start) and if puzzle.goal is some(goal) { is_in_range(puzzle, goal) }
+}
+
 fn apply(edit puzzle: Puzzle, line: Line) {
   claim puzzle.disks == old puzzle.disks
-  claim if starts_in_range(old puzzle) { starts_in_range(puzzle) }
+  claim if positions_in_range(old puzzle) { positions_in_range(puzzle) }
 
   match line.keyword {
     "pegs" | "disks" => {}  // They were read first, since the other lines depend on them.
@@ -164,10 +176,14 @@ fn apply(edit puzzle: Puzzle, line: Line) {
       puzzle.pegs[peg].holds = line.size_set(sizes, puzzle.disks)
     }
     "start" => {
-      (name, sizes) =
-        first_word(line.arguments) else fail line.mistake("expected `start NAME SIZES`")
-      peg = line.peg_named(name, puzzle)
-      puzzle.start[peg] = line.stack(sizes, puzzle.disks)
+      (peg, stack) = line.peg_and_stack(puzzle)
+      puzzle.start[peg] = stack
+    }
+    "goal" => {
+      (peg, stack) = line.peg_and_stack(puzzle)
+      var goal = puzzle.goal.take() else List.filled(puzzle.pegs.size, List<Int>())
+      goal[peg] = stack
+      puzzle.goal = goal
     }
     else => fail line.mistake("unknown keyword {quoted(line.keyword)}")
   }
@@ -225,12 +241,18 @@ fn Line.size_set(self, words: Str, disks: DiskCount) -> Set<Int> {
   sizes
 }
 
+fn Line.peg_and_stack(self, puzzle: Puzzle) -> (Size, List<Int>) {
+  (name, sizes) = first_word(@arguments) else fail @mistake("expected `{@keyword} NAME SIZES`")
+  (@peg_named(name, puzzle), @stack(sizes, puzzle.disks))
+}
+
 fn Line.stack(self, words: Str, disks: DiskCount) -> List<Int> {
   claim if succeeds {
     every disk in result { 1 <= disk <= disks }
   }
 
   if first_word(words) is none { fail @mistake("expected some sizes") }
+  if words.trim() == "all" { return List.filled_by(disks, i => disks - i) }
   var stack = List<Int>()
   for word in words.words() {
     stack.append(@sizes(word, disks))
@@ -266,27 +288,29 @@ fn Line.sizes(self, word: Str, disks: DiskCount) -> List<Int> {
   sizes
 }
 
-// The search relies on this: it's why a disk may always go back to where it just came from.
-fn check_start(puzzle: Puzzle) {
-  proved require starts_in_range(puzzle)
+// The search relies on a legal start: it's why a disk may always go back to where it just came
+// from.
+fn check_position(puzzle: Puzzle, position: Position, name: Str) {
+  proved require is_in_range(puzzle, position)
   claim if succeeds {
-    is_legal(puzzle, start_of(puzzle)) and has_every_disk(puzzle, start_of(puzzle))
+    is_legal(puzzle, Board { stacks: position })
+      and has_every_disk(puzzle, Board { stacks: position })
   }
 
   for disk in 1..puzzle.disks + 1 {
-    invariant every smaller in 1..disk { times_in(puzzle.start, smaller) == 1 }
+    invariant every smaller in 1..disk { times_in(position, smaller) == 1 }
 
-    times = puzzle.start.sum(stack => stack.count(other => other == disk))
+    times = position.sum(stack => stack.count(other => other == disk))
     if times != 1 {
-      fail Mistake { message: "the start has disk {disk} {times} times" }
+      fail Mistake { message: "the {name} has disk {disk} {times} times" }
     }
   }
 
-  proof once_each_has_no_repeats(start_of(puzzle))
-  for peg, stack in puzzle.start {
+  proof once_each_has_no_repeats(Board { stacks: position })
+  for peg, stack in position {
     invariant every earlier in 0..peg {
-      every height, disk in puzzle.start[earlier] {
-        fits(puzzle, disk, earlier, puzzle.start[earlier][..height])
+      every height, disk in position[earlier] {
+        fits(puzzle, disk, earlier, position[earlier][..height])
       }
     }
 
@@ -300,7 +324,7 @@ fn check_start(puzzle: Puzzle) {
         :wrong_gap(below) => "disk {disk} may not touch disk {below}"
       }
 
-      fail Mistake { message: "the start breaks the rules: {reason}" }
+      fail Mistake { message: "the {name} breaks the rules: {reason}" }
     }
   }
 }

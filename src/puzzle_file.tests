@@ -40,6 +40,37 @@ test "every kind of line" {
   expect puzzle.start == [[5, 4, 3], [6, 2, 1]]
 }
 
+test "a goal is written as a start is, and `all` is every disk" {
+  pegs = "pegs A B all\ndisks 3\n"
+  expect parse(pegs).goal is none
+  expect parse(pegs + "goal all 3 1\ngoal A even").goal == [[2], [], [3, 1]]
+  puzzle = parse(pegs + "start B all # of them\ngoal all all\r\n")
+  expect puzzle.start == [[], [3, 2, 1], []] and puzzle.goal == [[], [], [3, 2, 1]]
+  expect parse(pegs + "start A all") == parse(pegs)
+}
+
+test "a goal is checked by the rules of later lines" {
+  expect mistake_in("goal C 2 3 1\noverhang 1") == "no mistake"
+  expect mistake_in("goal C all\npeg C holds odd")
+    == "0: the goal breaks the rules: peg C doesn't hold disk 2"
+}
+
+const stack_words: List<Text> = ["A", "B", "C", "D", "all", "odd", "1", "2", "3", "3..2", "4", "0"]
+
+type Word = Int where 0 <= it < 12
+type Words = List<Word> where it.size <= 4
+type StackLines = List<Words> where 1 <= it.size <= 3
+
+test "a goal is refused just when that start would be, and the message says so" (
+  lines: StackLines,
+) {
+  texts = lines.map(words => words.map(word => stack_words[word]).join(" "))
+  as_start = mistake_in(texts.map(text => "start {text}").join("\n"))
+  as_goal = mistake_in(texts.map(text => "goal {text}").join("\n"))
+  expect as_goal.replace("in the goal, ", "") == as_start.replace("start", "goal")
+  expect as_goal == "no mistake" or as_goal.contains("goal")
+}
+
 test "the pegs and the disks have to be given" {
   expect parse("") fails Mistake { message: "there's no `pegs` line", .. }
   expect parse("pegs A") fails Mistake { message: "there's no `disks` line", .. }
@@ -73,6 +104,15 @@ test mistake_in {
   "start A 3 1 2"         => "0: the start breaks the rules: disk 2 is too large to be above disk 1"
   "gaps 2"                => "0: the start breaks the rules: disk 2 may not touch disk 3"
   "peg A holds odd"       => "0: the start breaks the rules: peg A doesn't hold disk 2"
+  "start A all 1"         => "3: expected a number from 1 to 64, and not `all`"
+  "gaps all"              => "3: expected a number from 1 to 64, and not `all`"
+  "goal"                  => "3: in the goal, expected `goal NAME SIZES`"
+  "goal D all"            => "3: in the goal, no peg is called `D`"
+  "goal C 4..1"           => "3: in the goal, there are only 3 disks"
+  "goal C 3\ngoal C 2 1"  => "4: in the goal, there's already a line for `goal C`"
+  "goal C 3 2"            => "0: the goal has disk 1 0 times"
+  "goal B all\ngoal C 2"  => "0: the goal has disk 2 2 times"
+  "goal C 2 3 1"          => "0: the goal breaks the rules: disk 3 is too large to be above disk 2"
 }
 
 test "only ASCII spaces separate words" {

@@ -1,4 +1,4 @@
-// Why a start that has each disk once has no disk in two places.
+// Why a position that has each disk once has no disk in two places.
 part of puzzle_file
 
 spec fn times_in(stacks: [List<Int>], disk: Int) -> Int {
