@@ -1,9 +1,10 @@
 // Takes a census to its end, from wherever its folder says that it has got to.
 import ./checkpoint { Checkpoint }
 import ./farthest
+import ./lookout { Lookout }
 import ./plan { Plan }
 import ./puzzle { Puzzle }
-import ./report { Report }
+import ./report { Report, print_goal }
 import ./rules { Rules }
 import ./runs { Damaged }
 import ./search { Search }
@@ -37,6 +38,7 @@ pub fn take_census(puzzle: Puzzle, folder: Path, plan: Plan, save_every: Duratio
     fail Damaged { name: checkpoint_name }
   }
 
+  var lookout = Lookout.new(search.table, puzzle.goal, checkpoint.goal_distance)
   var saved_at = Clock.monotonic()
   while edit checkpoint.stage is :in_cells(_, layers) {
     invariant if checkpoint.stage is :in_cells(_, kept) { kept.is_complete(search.undo_limit) }
@@ -44,6 +46,7 @@ pub fn take_census(puzzle: Puzzle, folder: Path, plan: Plan, save_every: Duratio
     files_before = layers.file_names()
     is_last = not search.advance(
       edit layers,
+      edit lookout,
       () => Clock.monotonic() - saved_at >= save_every,
       counts => {
         report.add_layers(counts)
@@ -62,6 +65,7 @@ pub fn take_census(puzzle: Puzzle, folder: Path, plan: Plan, save_every: Duratio
       continue
     }
 
+    checkpoint.goal_distance = lookout.goal_distance
     checkpoint.counts = tally.sync()
     workspace.save(checkpoint)
     saved_at = Clock.monotonic()
@@ -69,4 +73,5 @@ pub fn take_census(puzzle: Puzzle, folder: Path, plan: Plan, save_every: Duratio
 
   :finished(word) = checkpoint.stage else panic("the loop runs until the census is finished")
   report.finish(puzzle, rules.packing.unpack_covers(word))
+  if puzzle.goal is not none { print_goal(checkpoint.goal_distance) }
 }

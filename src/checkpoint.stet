@@ -8,7 +8,12 @@ import ./search { Layers }
 import ./tally { Mark }
 
 // `counts` covers the layers before the frontier, or all of them once the census is finished.
-pub data Checkpoint { puzzle: Puzzle, counts: Mark, stage: Stage }
+pub data Checkpoint {
+  puzzle: Puzzle,
+  counts: Mark,
+  stage: Stage,
+  goal_distance: Size? = none,  // once one of those layers has had the goal
+}
 
 pub type Stage =
   | starting
@@ -61,7 +66,7 @@ pub fn Checkpoint.decode(saved: [u8]) -> Checkpoint? {
   bytes.try_decode<Checkpoint>(rest[4..])
 }
 
-// Returns how many bytes a saved checkpoint has for its puzzle and its counts, or none if it's
+// Returns how many bytes a saved checkpoint has for its puzzle and a few numbers, or none if it's
 // damaged. It holds little more than the stage, so it's safe on a puzzle of any size.
 pub fn size_after_stage(file: io.File) -> Int? {
   var start = try file.read_exact(0, body_at), checksum: u32 = 0

@@ -74,6 +74,37 @@ test "a puzzle with no moves has one position" with scenarios {
   })
 }
 
+test "a goal's distance follows the census, and a finished folder prints it again" with scenarios {
+  (goal, distance) = each(("goal A all", 0), ("goal A 3 2\ngoal C 1", 1), ("goal C all", 7))
+  with_puzzle(hanoi + goal, () => {
+    answer = CommandResult { stdout: "{hanoi_census}\nThe goal is at distance {distance}.\n" }
+    for _ in 0..2 { expect run_command("puzzle work") == answer }
+  })
+}
+
+test "a goal may be out of reach" with scenarios {
+  with_puzzle("pegs A B C\ndisks 2\nlink A -> B -> C\ngoal B all\n", () => {
+    expect run_command("puzzle work") == CommandResult {
+      stdout: """
+        distance      positions
+               0              1
+               1              1
+               2              1
+               3              1
+           total              4
+
+        A farthest position, at distance 3, from the bottom up:
+        A:
+        B: 2
+        C: 1
+
+        The goal can't be reached.
+
+        """,
+    }
+  })
+}
+
 test "a bad command or puzzle is refused" with scenarios {
   with_puzzle(hanoi, () => {
     expect run_command("--help").stdout.contains("usage")

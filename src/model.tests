@@ -48,6 +48,12 @@ pub fn first_layers(puzzle: Puzzle, max_positions: Int) -> List<List<Position>> 
   all
 }
 
+// Returns none if there's no goal, or it's in none of these layers.
+pub fn goal_distance(puzzle: Puzzle, found: [List<Position>]) -> Size? {
+  goal = try puzzle.goal
+  found.find_where(layer => layer.has(goal))
+}
+
 // Chooses among the positions of the last layer, as README.md says.
 pub fn preferred(puzzle: Puzzle, positions: [Position]) -> Position {
   positions.min_by(position => List.filled_by(puzzle.disks, i => {

@@ -252,6 +252,11 @@ pub fn MoveTable.is_leading(self, word: u64) -> Bool {
   @symmetry.put_in_order(@rules, word, @layout.large, _ => {}) == word
 }
 
+// Returns the bit of a leading window that stands for a legal position, and so has its distance.
+pub fn MoveTable.cell_for(self, word: u64) -> Cell {
+  @layout.cell_of(@symmetry.put_in_order(@rules, word, @layout.large, _ => {}))
+}
+
 // Calls `begin` with each cell's index, offset and members. Then it visits the cells that a middle
 // disk's move may lead to from there, each with the members that arrive. Often there are none.
 pub inline fn MoveTable.each_step(

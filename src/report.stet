@@ -53,6 +53,14 @@ pub fn Report.finish(edit self, puzzle: Puzzle, farthest: Position) {
   for line in puzzle.describe(farthest) { Console.print(line) }
 }
 
+pub fn print_goal(distance: Size?) {
+  Console.print("")
+  Console.print(match distance {
+    some(moves) => "The goal is at distance {moves}."
+    none => "The goal can't be reached."
+  })
+}
+
 fn print_row(left: Str, right: Str) { Console.print("{left.pad_start(8)} {right.pad_start(14)}") }
 
 // Returns a number's digits with spaces before them, with the leftmost in the lowest byte. Each

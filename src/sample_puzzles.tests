@@ -77,6 +77,25 @@ pub fn any_position(puzzle: Puzzle, peg_count: Int, edit rng: random.Rng) -> Pos
   puzzle.start
 }
 
+// Usually gives a puzzle a goal: one of these positions, or any legal one.
+pub fn with_any_goal(puzzle: Puzzle, reachable: [Position], seed: u64) -> Puzzle {
+  var rng = random.new(~seed)
+  Puzzle {
+    ..puzzle,
+    goal: match rng.below(4) {
+      0 => none
+      1 => any_position(puzzle, puzzle.pegs.size, edit rng)
+      else => reachable[rng.below(reachable.size)]
+    },
+  }
+}
+
+// Makes a puzzle that's small enough to list, and that usually has a goal.
+pub fn small_puzzle(seed: u64) -> Puzzle {
+  puzzle = model.random_puzzle(seed)
+  with_any_goal(puzzle, model.layers(puzzle).flatten(), seed)
+}
+
 fn deal(puzzle: Puzzle, peg_count: Int, edit rng: random.Rng) -> Position? {
   crowded = [rng.below(peg_count), rng.below(peg_count)]
   small_disks = rng.below(puzzle.disks)

@@ -2,6 +2,7 @@
 import ./batches { Pile }
 import ./expand
 import ./layout { Shape }
+import ./lookout { Lookout }
 import ./merge
 import ./move_table { MoveTable }
 import ./page
@@ -143,10 +144,12 @@ pub fn Search.accepts(self, layers: Layers) -> Bool {
 
 // Moves on by one layer, or by many if they're thin, until `is_due`. It reports how many positions
 // each layer has that it leaves. If it gets to the last layer, it reports that too and returns
-// false. It leaves the files of the layers that it was given, since a checkpoint may need them.
+// false. The lookout sees each layer that's reported. It leaves the files of the layers that it was
+// given, since a checkpoint may need them.
 pub fn Search.advance<E>(
   edit self,
   edit layers: Layers,
+  edit lookout: Lookout,
   is_due: fn() -> Bool,
   report: fn([u64]) fails E,
 ) -> Bool {
@@ -156,21 +159,25 @@ pub fn Search.advance<E>(
   claim @undo_limit == old @undo_limit
 
   distance = layers.distance
-  if distance < @next_stretch { return @advance_one(edit layers, report) }
+  if distance < @next_stretch { return @advance_one(edit layers, edit lookout, report) }
   @drop_survey()
   if @room(layers) == 0 { @store(edit layers) }
-  ending = @advance_many(edit layers, is_due, report)
+  ending = @advance_many(edit layers, edit lookout, is_due, report)
   if ending is :no_room and layers.distance < distance + min_stretch_layers {
     @next_stretch = layers.distance + @plan.layers_before_stretch
   }
 
-  if ending is :no_room and layers.distance == distance { return @advance_one(edit layers, report) }
+  if ending is :no_room and layers.distance == distance {
+    return @advance_one(edit layers, edit lookout, report)
+  }
+
   ending is not :last_layer
 }
 
 fn Search.advance_many<E>(
   edit self,
   edit layers: Layers,
+  edit lookout: Lookout,
   is_due: fn() -> Bool,
   report: fn([u64]) fails E,
 ) -> Ending {
@@ -188,7 +195,7 @@ fn Search.advance_many<E>(
   var stretch = Stretch.start(@folder, @table, @plan, layers.frontier, older, edit @bitmaps)
     else return :no_room
 
-  ending = stretch.run(is_due, report)
+  ending = stretch.run(layers.distance, edit lookout, is_due, report)
   if stretch.layers == 0 {
     @bitmaps = stretch.into_bitmaps()
     return ending
@@ -212,7 +219,12 @@ fn Search.advance_many<E>(
   ending
 }
 
-fn Search.advance_one<E>(edit self, edit layers: Layers, report: fn([u64]) fails E) -> Bool {
+fn Search.advance_one<E>(
+  edit self,
+  edit layers: Layers,
+  edit lookout: Lookout,
+  report: fn([u64]) fails E,
+) -> Bool {
   proved require layers.is_complete(@undo_limit)
   claim if succeeds and result { layers.is_complete(@undo_limit) }
   claim @undo_limit == old @undo_limit
@@ -221,6 +233,7 @@ fn Search.advance_one<E>(edit self, edit layers: Layers, report: fn([u64]) fails
   parts = @split(layers.frontier, layers.frontier.count())
   survey = @survey.take() else @survey_of(layers, parts)
   report([survey.positions])
+  lookout.look_in(@folder, layers.frontier, layers.distance)
   (next, next_survey) = @next_layer(edit layers, survey, parts)
   survey.remove_files(@folder)
   if next.pieces.is_empty() { return false }

@@ -4,7 +4,7 @@ import ./farthest
 import ./model
 import ./puzzle_file
 import ./sample_plans { TinyPlan }
-import ./sample_puzzles { large_puzzle }
+import ./sample_puzzles { large_puzzle, small_puzzle, with_any_goal }
 import ./sample_runs { cells_in, difference, joined }
 
 with Fs, Disk, FileInfo, FileControl = FakeDisk.new()
@@ -21,6 +21,7 @@ fn expect_the_models_layers(puzzle: Puzzle, plan: Plan, is_due: Bool = false) ->
     joined(leading.map(word => search.table.layout.cell_of(word)))
   })
 
+  var lookout = Lookout.new(search.table, puzzle.goal, none)
   var layers = search.first_layer(), counts = List<u64>(), most_kept = 0, has_more = true
   loop {
     positions = expected[layers.distance]
@@ -43,8 +44,9 @@ fn expect_the_models_layers(puzzle: Puzzle, plan: Plan, is_due: Bool = false) ->
     }
 
     if is_due { search.prepare_to_save(edit layers) }
-    has_more = search.advance(edit layers, () => is_due, more => counts.extend(more))
+    has_more = search.advance(edit layers, edit lookout, () => is_due, more => counts.extend(more))
     expect counts.size == layers.distance + Int(not has_more)
+    expect lookout.goal_distance == model.goal_distance(puzzle, expected[..counts.size])
   }
 
   expect counts == expected.map(positions => u64(positions.size))
@@ -52,25 +54,41 @@ fn expect_the_models_layers(puzzle: Puzzle, plan: Plan, is_due: Bool = false) ->
 }
 
 test "each layer is the model's, under any plan" (seed: u64, tiny: TinyPlan, is_due: Bool) {
-  _ = expect_the_models_layers(model.random_puzzle(seed), tiny.plan(), is_due)
+  _ = expect_the_models_layers(small_puzzle(seed), tiny.plan(), is_due)
 }
 
 test "so is each layer of a stretch that has plenty of room" (seed: u64, tiny: TinyPlan) {
   roomy = Plan { ..tiny.plan(), held_bytes: 16 << 20, batch_cells: 1 << 16 }
-  _ = expect_the_models_layers(model.random_puzzle(seed), roomy)
+  _ = expect_the_models_layers(small_puzzle(seed), roomy)
 }
 
-test "a large puzzle's first counts are the model's" (seed: u64, tiny: TinyPlan) {
-  puzzle = large_puzzle(seed)
-  expected = model.first_layers(puzzle, 600).map(positions => u64(positions.size))
+test "a large puzzle's first counts are the model's, and so is its goal's distance" (
+  seed: u64,
+  tiny: TinyPlan,
+) {
+  first_layers = model.first_layers(large_puzzle(seed), 600)
+  puzzle = with_any_goal(large_puzzle(seed), first_layers.flatten(), seed)
+  expected = first_layers.map(positions => u64(positions.size))
   plan = tiny.plan()
   var search = Search.new(puzzle, Rules.new(puzzle), plan.shape, ".", plan)
+  var lookout = Lookout.new(search.table, puzzle.goal, none)
   var layers = search.first_layer(), counts = List<u64>()
   while counts.size < expected.size {
-    if not search.advance(edit layers, () => true, more => counts.extend(more)) { break }
+    if not search.advance(edit layers, edit lookout, () => true, more => counts.extend(more)) {
+      break
+    }
   }
 
   expect counts == expected
+  expect lookout.goal_distance == model.goal_distance(puzzle, first_layers)
+}
+
+test "a stretch finds a goal in any layer" {
+  puzzle = puzzle_file.parse("pegs A B C\ndisks 3\nlink A <-> B <-> C")
+  shape = Shape { cell_disks: 1, window_disks: each(1, 2, 3) }
+  roomy = Plan { ..Plan.new(64 << 20, plan.min_memory, 1), shape, layers_before_stretch: 0 }
+  goal = model.layers(puzzle)[each(0..27)][0]
+  _ = expect_the_models_layers(Puzzle { ..puzzle, goal }, roomy)
 }
 
 // The allocator keeps what's freed for a time, so new bitmaps would be on top of the old.
@@ -79,16 +97,16 @@ test "a stretch allocates no bitmaps where the one before it had enough" {
   tiny = TinyPlan { batch_cells: 400, max_runs: 5, holds_runs: true, shape: :small(1, 0) }
   plan = Plan { ..tiny.plan(), held_bytes: 4 << 20, layers_before_stretch: 125 }
   var search = Search.new(puzzle, Rules.new(puzzle), plan.shape, ".", plan)
-  var layers = search.first_layer()
+  var lookout = Lookout.new(search.table, none, none), layers = search.first_layer()
   while layers.distance < 125 {
-    _ = search.advance(edit layers, () => true, _ => {})
+    _ = search.advance(edit layers, edit lookout, () => true, _ => {})
   }
 
   // Each begins by unpacking the same frontier, which is in 32 windows or more.
   allocated = List.filled_by(2, _ => {
     var again = copy layers
     bytes = sim.bytes_allocated(() => {
-      _ = search.advance(edit again, () => true, _ => {})
+      _ = search.advance(edit again, edit lookout, () => true, _ => {})
     })
 
     for name in again.file_names() {

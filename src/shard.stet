@@ -88,6 +88,11 @@ pub fn Shard.frontier_cells(self) -> [Cell] { @frontier.cells[..@frontier.size] 
 
 pub fn Shard.has_too_many_exits(self) -> Bool { @exits.size > @max_exits }
 
+// Whether a window has seen a position, in the frontier or before it.
+pub inline fn Shard.has_seen(self, number: Size, offset: Int, member: u64) -> Bool {
+  if @residents[number].seen is some(seen) { seen[offset] & member != 0 } else { true }
+}
+
 // The allocator wouldn't reuse a bitmap that another core had freed.
 pub fn Shard.take_spare(edit self) -> Bitmap? {
   claim @bitmaps() + Int(result is not none) == (old self).bitmaps()

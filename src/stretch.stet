@@ -4,6 +4,7 @@
 // window's part of the earlier layers is read once, and kept unpacked. The stretch ends when memory
 // is full or it's time to save, and what it has seen is then written as one run.
 import ./layout { Cell, max_window_cells }
+import ./lookout { Lookout }
 import ./move_table { MoveTable }
 import ./plan { Plan }
 import ./radix
@@ -24,6 +25,9 @@ const cells_per_clock_reading = 1024
 const layers_between_moves = 4
 
 type Address { shard: Size, number: Size }
+
+// Where a position is, in a window that's unpacked.
+type Spot { address: Address, offset: Int, member: u64 }
 
 pub type Stretch {
   pub readonly layers: Size = 0,  // how many it has moved on by
@@ -91,8 +95,14 @@ pub fn Stretch.start(
 }
 
 // Moves on by as many layers as it can, and reports the count of each one that it leaves or ends
-// at.
-pub fn Stretch.run<E>(edit self, is_due: fn() -> Bool, report: fn([u64]) fails E) -> Ending {
+// at. `first_distance` is that of the frontier that it started from.
+pub fn Stretch.run<E>(
+  edit self,
+  first_distance: Size,
+  edit lookout: Lookout,
+  is_due: fn() -> Bool,
+  report: fn([u64]) fails E,
+) -> Ending {
   var counts = List<u64>(), max_cells = 0, round = 0
   loop {
     cells = @frontier_size()
@@ -103,8 +113,15 @@ pub fn Stretch.run<E>(edit self, is_due: fn() -> Bool, report: fn([u64]) fails E
       return :no_room
     }
 
+    // No earlier layer has the goal, so if it has been seen, it's in the frontier.
+    var goal = @spot_of(lookout.sought)
+    if @has_seen(goal) {
+      lookout.find_goal_at(first_distance + @layers)
+      goal = none
+    }
+
     counts.clear()
-    has_more = @advance_to_an_exit(max_cells, edit counts)
+    has_more = @advance_to_an_exit(max_cells, goal, edit counts)
     @make_room(0)
     report(counts)
     if not has_more { return :last_layer }
@@ -113,10 +130,15 @@ pub fn Stretch.run<E>(edit self, is_due: fn() -> Bool, report: fn([u64]) fails E
   }
 }
 
-// Moves on by one layer, and then by more while they have no exits, up to about `max_cells` in all.
-// Adds the count of each that it leaves. If it gets to the last layer, it adds that too and returns
-// false.
-simd fn Stretch.advance_to_an_exit(edit self, max_cells: Int, edit counts: List<u64>) -> Bool {
+// Moves on by one layer, and then by more while they have no exits and don't have the goal, up to
+// about `max_cells` in all. Adds the count of each that it leaves. If it gets to the last layer, it
+// adds that too and returns false.
+simd fn Stretch.advance_to_an_exit(
+  edit self,
+  max_cells: Int,
+  goal: Spot?,
+  edit counts: List<u64>,
+) -> Bool {
   var cells = @frontier_size(), total = 0
   loop {
     var positions: u64 = 0
@@ -133,10 +155,23 @@ simd fn Stretch.advance_to_an_exit(edit self, max_cells: Int, edit counts: List<
     total += cells
     if total > max_cells
         or @shards.any(shard => not shard.exits.is_empty())
+        or @has_seen(goal)
         or @spare_bytes(@most_successors(cells)) < 0 {
       return true
     }
   }
+}
+
+// Returns none unless the position's window is unpacked.
+fn Stretch.spot_of(self, position: Cell?) -> Spot? {
+  cell = try position
+  address = try @addresses.get(@table.layout.first_key(cell.key))
+  Spot { address, offset: @table.layout.offset(cell.key), member: cell.members }
+}
+
+inline fn Stretch.has_seen(self, position: Spot?) -> Bool {
+  position is some(spot)
+    and @shards[spot.address.shard].has_seen(spot.address.number, spot.offset, spot.member)
 }
 
 // Returns how many cells this many can lead to, apart from their exits.

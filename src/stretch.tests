@@ -17,8 +17,9 @@ test "a stretch stops before it outgrows its share" (seed: u64, tiny: TinyPlan) 
   start = run_of("layer", [table.layout.cell_of(table.rules.packing.pack(puzzle.start))], 1)
   var bitmaps = List.filled_by(plan.stretch_bytes() / bytes_per_bitmap, _ => shard.empty_bitmap())
   var stretch = Stretch.start(".", table, plan, start, [], edit bitmaps) else return
+  var lookout = Lookout.new(table, none, none)
   while stretch.layers < 200 {
-    ending = stretch.run(() => true, _ => {})
+    ending = stretch.run(0, edit lookout, () => true, _ => {})
     expect stretch.spare_bytes(0) >= stretch.inherited.size * bytes_per_bitmap
     if ending is not :paused { break }
   }
@@ -35,9 +36,9 @@ test "so does one whose frontier grows within a window" {
     var bitmaps = List<Bitmap>()
     var stretch =
       Stretch.start(".", table, tight, start, [], edit bitmaps) else panic("a window fits")
-    var ending = Ending.paused
+    var lookout = Lookout.new(table, none, none), ending = Ending.paused
     while ending is :paused {
-      ending = stretch.run(() => is_due, _ => {})
+      ending = stretch.run(0, edit lookout, () => is_due, _ => {})
     }
 
     expect ending == :no_room and stretch.spare_bytes(0) >= 0
