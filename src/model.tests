@@ -14,15 +14,14 @@ pub fn is_legal(puzzle: Puzzle, peg: Int, stack: [Int]) -> Bool {
 }
 
 pub fn successors(puzzle: Puzzle, position: Position) -> List<Position> {
-  var found = List<Position>()
-  for link in puzzle.links {
-    var next = position
-    disk = next[link.from].pop() else continue
-    next[link.to].push(disk)
-    if is_legal(puzzle, link.to, next[link.to]) { found.push(next) }
-  }
+  puzzle.links.filter_map(link => moved(puzzle, position, link))
+}
 
-  found
+pub fn moved(puzzle: Puzzle, position: Position, link: Link) -> Position? {
+  var next = position
+  disk = try next[link.from].pop()
+  next[link.to].push(disk)
+  if is_legal(puzzle, link.to, next[link.to]) { next } else { none }
 }
 
 // Returns the positions at each distance from the start.
@@ -62,6 +61,40 @@ pub fn preferred(puzzle: Puzzle, positions: [Position]) -> Position {
     height = position[peg].find(disk) else panic("it was just found")
     (position[peg][height..].count(above => above > disk), peg)
   })) else panic("no layer is empty")
+}
+
+// Returns the goal, or the farthest position if there's none, or none if the goal can't be reached.
+pub fn end_of_route(puzzle: Puzzle, all: [List<Position>]) -> Position? {
+  goal = puzzle.goal else return preferred(puzzle, all[all.size - 1])
+  if goal_distance(puzzle, all) is none { none } else { goal }
+}
+
+// Returns the shortest route that README.md prefers, to a position in one of these layers. It goes
+// forward, and compares whole routes.
+pub fn route(puzzle: Puzzle, found: [List<Position>], end: Position) -> List<Link> {
+  var routes = Map.of_pairs([(puzzle.start, List<Link>())])
+  for layer in found[1..] {
+    if routes.has(end) { break }
+    wanted = Set.of(layer)
+    var longer = Map<Position, List<Link>>()
+    for position, earlier in routes {
+      for link in puzzle.links {
+        next = moved(puzzle, position, link) else continue
+        if not wanted.has(next) { continue }
+        moves = earlier + [link]
+        edit best = longer.get_or_insert(next, moves)
+        if backward(moves) < backward(best) { best = moves }
+      }
+    }
+
+    routes = longer
+  }
+
+  routes[end]
+}
+
+fn backward(moves: [Link]) -> List<(Size, Size)> {
+  moves.reversed().map(link => (link.from, link.to))
 }
 
 // Makes a puzzle of up to a few thousand positions, with any mix of rules and any legal start.

@@ -237,6 +237,7 @@ fn Search.advance_one<E>(
   (next, next_survey) = @next_layer(edit layers, survey, parts)
   survey.remove_files(@folder)
   if next.pieces.is_empty() { return false }
+  lookout.leave((edit trail) => trail.add_run(layers.frontier, @table.layout))
   @survey = next_survey
   left = replace(edit layers.frontier, next)
   @add_older(edit layers, left, layers.distance + 1)

@@ -86,6 +86,8 @@ pub fn Shard.listed_cells(self) -> Int { @frontier.cells.size + @previous.cells.
 
 pub fn Shard.frontier_cells(self) -> [Cell] { @frontier.cells[..@frontier.size] }
 
+pub fn Shard.previous_cells(self) -> [Cell] { @previous.cells[..@previous.size] }
+
 pub fn Shard.has_too_many_exits(self) -> Bool { @exits.size > @max_exits }
 
 // Whether a window has seen a position, in the frontier or before it.

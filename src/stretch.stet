@@ -125,8 +125,15 @@ pub fn Stretch.run<E>(
     @make_room(0)
     report(counts)
     if not has_more { return :last_layer }
+    lookout.leave((edit trail) => {
+      for shard in @shards { trail.add_all(shard.previous_cells()) }
+    })
+
     if is_due() { return :paused }
-    max_cells = cells_per_clock_reading
+
+    // The shards have only the layer that they've just left, so to keep each, it takes one at a
+    // time.
+    max_cells = if lookout.keeps_layers() { 0 } else { cells_per_clock_reading }
   }
 }
 

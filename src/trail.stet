@@ -8,13 +8,15 @@ import leb128
 import ./blocks
 import ./layout { Cell, Layout }
 import ./page { Width }
-import ./runs { Damaged, path_in }
+import ./run_cursor { Cursor }
+import ./runs { Damaged, Run, path_in }
 import ./tally { Mark }
 
 // It's named as a run is, so it's cleared out as they are. A merged run's name has two numbers.
 pub const file_name = "older-0.census"
 
 const block_size = 16 << 10
+const buffer_pages = 16
 
 // There's no file until something is written.
 pub type Trail {
@@ -51,6 +53,14 @@ pub fn Trail.add_all(edit self, cells: [Cell]) {
   }
 }
 
+pub fn Trail.add_run(edit self, run: Run, layout: Layout) {
+  var cursor = Cursor.new(@folder, run, 0, buffer_pages), cells = layout.room()
+  while cursor.head() is some(head) {
+    count = cursor.read_through(layout.last_key(head), edit cells)
+    @add_all(cells[..count])
+  }
+}
+
 // Writes all that has been added, and returns the mark that covers it. A save syncs the file.
 pub fn Trail.flush(edit self) -> Mark {
   if not @block.is_empty() { @end_block() }
@@ -76,18 +86,19 @@ fn Trail.end_block(edit self) {
   @last_key = 0
 }
 
-// Reads the cells of the block that ends at `mark`, and moves that to its start.
-pub fn read_back(file: io.File, layout: Layout, edit mark: Mark, edit cells: List<Cell>) {
+// Returns the cells of the block that ends at `mark`, and moves that to its start.
+pub fn read_back(file: io.File, layout: Layout, edit mark: Mark) -> List<Cell> {
   var block = blocks.read_back(file, file_name, edit mark)
   end = block.size
   block.put_le64(0)  // Members are always loaded as 8 bytes.
   width = page.width_for(layout.cell_size())
   mask = u64.max_value() >> (64 - 8 * width)
-  var at = 0, key: u64 = 0
-  cells.clear()
+  var cells = List<Cell>(), at = 0, key: u64 = 0
   while at < end {
     key ^= leb128.read(block, edit at) else fail Damaged { name: file_name }
     cells.push(Cell { key, members: block.load_le64(at) & mask })
     at += width
   }
+
+  cells
 }

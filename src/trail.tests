@@ -23,10 +23,9 @@ fn extended(layout: Layout, mark: Mark, layers: [List<Cell>]) -> Mark {
 }
 
 fn layers_at(layout: Layout, end: Mark) -> List<List<Cell>> {
-  var mark = end, all = List<Cell>(), cells = List<Cell>()
+  var mark = end, all = List<Cell>()
   while mark.size > 0 {
-    read_back(io.open(path_in(".", file_name)), layout, edit mark, edit cells)
-    all = cells + all
+    all = read_back(io.open(path_in(".", file_name)), layout, edit mark) + all
   }
 
   all.split_where(cell => cell.members == 0).map(layer => copy layer).split_off(1)
