@@ -1,7 +1,13 @@
 // The count at each distance so far, one to a line, so that a resumed census can print them again.
 // There may be billions of layers, so they're appended to a file and not kept in memory.
+//
+// If there's a route, an empty line follows, and then its moves in blocks. They're found from the
+// last back, so the block that it begins with comes at the end of the file.
 import crc
 import io
+import leb128
+import ./blocks
+import ./puzzle { Link }
 import ./runs { Damaged, path_in }
 
 const file_name = "counts"
@@ -11,6 +17,8 @@ const max_unwritten_bytes = 16 << 10
 pub data Mark { size: Size = 0, checksum: u32 = 0 }
 
 pub type Tally { file: io.File, written: Mark, unwritten: Text = "" }
+
+type EndOfCounts {}
 
 // Checks the file against the mark, and only then cuts it there and visits each count.
 pub fn Tally.open(folder: Path, mark: Mark, visit: fn(u64)) -> Tally {
@@ -24,7 +32,11 @@ pub fn Tally.open(folder: Path, mark: Mark, visit: fn(u64)) -> Tally {
   if checksum != mark.checksum { fail Damaged { name: file_name } }
 
   file.resize(mark.size)
-  file.each_line(line => visit(line.parse_digits_u64(10) else fail Damaged { name: file_name }))
+  file.each_line(line => {
+    if line.is_empty() { fail EndOfCounts {} }
+    visit(line.parse_digits_u64(10) else fail Damaged { name: file_name })
+  }) catch EndOfCounts {} {}
+
   Tally { file, written: mark }
 }
 
@@ -33,7 +45,37 @@ pub fn Tally.add(edit self, counts: [u64]) {
   if @unwritten.size >= max_unwritten_bytes { @write() }
 }
 
-// Makes every count durable, and returns the mark that covers them.
+// Call this once, before any moves are added.
+pub fn Tally.end_counts(edit self) {
+  @unwritten.add("\n")
+  @write()
+}
+
+// Takes the moves that come before those that it has, from the last of them back.
+pub fn Tally.add_earlier_moves(edit self, moves: [Link]) {
+  var block = List<u8>()
+  for link in reverse moves {
+    leb128.put(edit block, u64(link.from))
+    leb128.put(edit block, u64(link.to))
+  }
+
+  blocks.append(@file, edit @written, edit block)
+}
+
+// Visits the moves of a whole route, which has this many, from the first on.
+pub fn Tally.each_move(self, count: Size, visit: fn(Link)) {
+  var unread = @written, visited = 0
+  while visited < count {
+    block = blocks.read_back(@file, file_name, edit unread)
+    var at = 0
+    while leb128.read(block, edit at) is some(from) and leb128.read(block, edit at) is some(to) {
+      visit(Link { from: Size(from), to: Size(to) })
+      visited += 1
+    }
+  }
+}
+
+// Makes every count and move durable, and returns the mark that covers them.
 pub fn Tally.sync(edit self) -> Mark {
   claim if succeeds { io.File.sync returned _ and @unwritten.is_empty() }
   claim before io.File.write_at(_, _, _) { io.File.sync never called }

@@ -42,3 +42,30 @@ test "a file is cut back if it starts with the counts, and otherwise left alone"
     expect io.read("counts") == contents
   }
 }
+
+fn moves_of(tally: Tally, count: Size) -> List<Link> {
+  var moves = List<Link>()
+  tally.each_move(count, link => moves.push(link))
+  moves
+}
+
+test "a route's moves read back from the first, and aren't taken for counts" (route: List<Link>) {
+  var tally = Tally.open(".", appended(Mark {}, [1, 2]), _ => {})
+  tally.end_counts()
+  for moves in route.reversed().chunks(3) {
+    tally.add_earlier_moves(moves)
+    mark = tally.sync()
+    tally.add_earlier_moves([Link { from: 9, to: 9 }])  // This is lost work.
+    tally = Tally.open(".", mark, _ => {})
+  }
+
+  expect moves_of(tally, route.size) == route and counts_at(tally.sync()) == [1, 2]
+}
+
+test "a move that's changed after the file was opened isn't visited" {
+  var tally = Tally.open(".", Mark {}, _ => {})
+  tally.end_counts()
+  tally.add_earlier_moves([Link { from: 0, to: 1 }])
+  io.open_to_write("counts").write_at(2, [2])
+  expect tally.each_move(1, _ => panic("it was visited")) fails Damaged { name: "counts" }
+}
