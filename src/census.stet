@@ -2,35 +2,58 @@
 import ./checkpoint { Checkpoint }
 import ./farthest
 import ./lookout { Lookout }
+import ./move_table { MoveTable }
 import ./plan { Plan }
 import ./puzzle { Puzzle }
 import ./report { Report, print_goal }
+import ./route { print_route }
 import ./rules { Rules }
 import ./runs { Damaged }
 import ./search { Search }
 import ./tally { Mark, Tally }
+import ./trace { Trace, Tracer }
+import ./trail { Trail }
 import ./workspace { Workspace, checkpoint_name }
 
 // It saves after the first layer that ends at least `save_every` after the last save.
-pub fn take_census(puzzle: Puzzle, folder: Path, plan: Plan, save_every: Duration) {
+pub fn take_census(
+  puzzle: Puzzle,
+  folder: Path,
+  plan: Plan,
+  save_every: Duration,
+  wants_route: Bool,
+) {
   // A checkpoint that it makes vouches only for counts that are durable.
   claim before Workspace.save(_, saved) {
     Workspace.open never returned _ or last Tally.sync returned saved.counts
   }
 
   rules = Rules.new(puzzle)
-  beginning = Checkpoint { puzzle, counts: Mark {}, stage: :starting }
+  beginning = Checkpoint {
+    puzzle,
+    counts: Mark {},
+    stage: :starting,
+    trail: if wants_route { Mark {} } else { none },
+  }
+
   var (workspace, checkpoint) = Workspace.open(folder, beginning)
   var report = Report.new()
   var tally = Tally.open(folder, checkpoint.counts, count => report.add_layers([count]))
   report.flush()
 
-  shape = if checkpoint.stage is :in_cells(saved, _) { saved } else { plan.shape }
+  shape = if checkpoint.stage is :in_cells(saved, _) | :tracing(saved, _, _) {
+    saved
+  } else {
+    plan.shape
+  }
+
   var search = Search.new(puzzle, rules, shape, folder, plan)
   match checkpoint.stage {
     :starting => checkpoint.stage = :in_cells(search.shape(), search.first_layer())
     :in_words(_) => panic("the first version's folders are refused as they're opened")
-    :in_cells(saved, _) => if saved != search.shape() { fail Damaged { name: checkpoint_name } }
+    :in_cells(saved, _) | :tracing(saved, _, _) => if saved != search.shape() {
+      fail Damaged { name: checkpoint_name }
+    }
     :finished(_) => {}
   }
 
@@ -38,7 +61,8 @@ pub fn take_census(puzzle: Puzzle, folder: Path, plan: Plan, save_every: Duratio
     fail Damaged { name: checkpoint_name }
   }
 
-  var lookout = Lookout.new(search.table, puzzle.goal, checkpoint.goal_distance)
+  trail = checkpoint.trail.map(mark => Trail.open(folder, search.table.layout, mark))
+  var lookout = Lookout.new(search.table, puzzle.goal, checkpoint.goal_distance, trail)
   var saved_at = Clock.monotonic()
   while edit checkpoint.stage is :in_cells(_, layers) {
     invariant if checkpoint.stage is :in_cells(_, kept) { kept.is_complete(search.undo_limit) }
@@ -57,21 +81,86 @@ pub fn take_census(puzzle: Puzzle, folder: Path, plan: Plan, save_every: Duratio
     report.flush()
     files_after = layers.file_names()
     workspace.release(files_before.filter(name => not files_after.has(name)))
-    if is_last {
-      checkpoint.stage = :finished(farthest.choose(folder, search.table, layers.frontier))
-    } else if Clock.monotonic() - saved_at >= save_every {
-      search.prepare_to_save(edit layers)
-    } else {
-      continue
-    }
+    if not is_last and Clock.monotonic() - saved_at < save_every { continue }
 
     checkpoint.goal_distance = lookout.goal_distance
+    checkpoint.trail = lookout.flush()
+    if is_last {
+      word = farthest.choose(folder, search.table, layers.frontier)
+      end_search(edit checkpoint, edit tally, search.table, word)
+    } else {
+      search.prepare_to_save(edit layers)
+    }
+
     checkpoint.counts = tally.sync()
     workspace.save(checkpoint)
     saved_at = Clock.monotonic()
   }
 
-  :finished(word) = checkpoint.stage else panic("the loop runs until the census is finished")
-  report.finish(puzzle, rules.packing.unpack_covers(word))
+  _ = take lookout  // The trail's disk isn't freed while its file is open.
+  :tracing(_, word, _) | :finished(word) =
+    checkpoint.stage else panic("the loop runs until the search has ended")
+  farthest_position = rules.packing.unpack_covers(word)
+  report.finish(puzzle, farthest_position)
   if puzzle.goal is not none { print_goal(checkpoint.goal_distance) }
+
+  trace_route(edit workspace, edit checkpoint, edit tally, folder, search.table, save_every)
+  if not wants_route { return }
+  match puzzle.goal {
+    some(goal) => if checkpoint.goal_distance is some(length) {
+      print_route(puzzle, tally, goal, length)
+    }
+    none => print_route(puzzle, tally, farthest_position, report.layers - 1)
+  }
+}
+
+// The census is then finished, unless it has a route's moves to work out.
+fn end_search(
+  edit checkpoint: Checkpoint,
+  edit tally: Tally,
+  table: MoveTable,
+  farthest_word: u64,
+) {
+  is_out_of_reach = checkpoint.puzzle.goal is not none and checkpoint.goal_distance is none
+  if checkpoint.trail is some(mark) and mark.size > 0 and not is_out_of_reach {
+    packing = table.rules.packing
+    end = checkpoint.puzzle.goal else packing.unpack_covers(farthest_word)
+    checkpoint.stage =
+      :tracing(table.layout.shape, farthest_word, Trace { word: packing.pack(end) })
+    tally.end_counts()
+  } else {
+    checkpoint.stage = :finished(farthest_word)
+    checkpoint.trail = checkpoint.trail.map(_ => Mark {})
+  }
+}
+
+// Works out any moves that are still unknown. It saves as the search does, between layers.
+fn trace_route(
+  edit workspace: Workspace,
+  edit checkpoint: Checkpoint,
+  edit tally: Tally,
+  folder: Path,
+  table: MoveTable,
+  save_every: Duration,
+) {
+  :tracing(shape, farthest_word, trace) = checkpoint.stage else return
+  unread = checkpoint.trail else panic("a route is only traced if it has a trail")
+  var tracer = Tracer.new(folder, table, trace, unread), saved_at = Clock.monotonic()
+  while checkpoint.stage is not :finished(_) {
+    moves = tracer.go_back()
+    if moves.is_empty() { continue }
+    tally.add_earlier_moves(moves)
+    if tracer.unread.size == 0 {
+      checkpoint.stage = :finished(farthest_word)
+    } else if Clock.monotonic() - saved_at >= save_every {
+      checkpoint.stage = :tracing(shape, farthest_word, tracer.trace)
+    } else {
+      continue
+    }
+
+    checkpoint.trail = tracer.unread
+    checkpoint.counts = tally.sync()
+    workspace.save(checkpoint)
+    saved_at = Clock.monotonic()
+  }
 }

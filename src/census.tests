@@ -56,7 +56,8 @@ fn program() -> u8 {
       "leave_gap" => leave_census(puzzle, without_the_first_layer(in_pieces(puzzle, tiny.plan())))
       "leave_shape" => leave_census(puzzle, with_any_shape(in_pieces(puzzle, tiny.plan())))
       "leave_pieces" => leave_census(puzzle, in_pieces(puzzle, tiny.plan()))
-      else => take_census(puzzle, "work", tiny.plan(), if style == "seldom" { 1h } else { 0s })
+      else =>
+        take_census(puzzle, "work", tiny.plan(), if style == "seldom" { 1h } else { 0s }, false)
     }
   } catch e {
     return io.report(1, "{e}")

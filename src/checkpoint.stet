@@ -6,20 +6,26 @@ import ./layout { Shape }
 import ./puzzle { Puzzle }
 import ./search { Layers }
 import ./tally { Mark }
+import ./trace { Trace }
+import ./trail
 
-// `counts` covers the layers before the frontier, or all of them once the census is finished.
+// `counts` covers the layers before the frontier, or all of them and the route's known moves once
+// the search has ended. `trail` is none unless the census was begun with a route, and is empty once
+// it's finished.
 pub data Checkpoint {
   puzzle: Puzzle,
   counts: Mark,
   stage: Stage,
   goal_distance: Size? = none,  // once one of those layers has had the goal
+  trail: Mark? = none,
 }
 
 pub type Stage =
   | starting
   | in_words(Layers)  // the first version's search, which is only read in order to refuse it
   | in_cells(Shape, Layers)
-  | finished(farthest: u64)  // packed by covers
+  | tracing(Shape, farthest: u64, Trace)  // the search has ended, but the route isn't whole yet
+  | finished(farthest: u64)               // packed by covers
 
 pub Stage is Bytes { in_words as "searching" }
 pub Checkpoint is Bytes { is_saved = true }
@@ -31,17 +37,30 @@ const heading = "census checkpoint 1\n"
 // A checksum comes between the heading and the body.
 const body_at = heading.size + 4
 
-pub spec fn Stage.is_in(self, names: [Text]) -> Bool {
+spec fn Stage.is_in(self, names: [Text]) -> Bool {
   if self is :in_words(layers) | :in_cells(_, layers) { layers.are_in(names) } else { true }
 }
 
-pub fn Stage.file_names(self) -> List<Text> {
+fn Stage.file_names(self) -> List<Text> {
   claim @is_in(result)
 
   match self {
     :in_words(layers) | :in_cells(_, layers) => layers.file_names()
-    :starting | :finished(_) => []
+    :starting | :tracing(_, _, _) | :finished(_) => []
   }
+}
+
+// Whether these names include every file of layers that it needs.
+pub spec fn Checkpoint.is_in(self, names: [Text]) -> Bool {
+  @stage.is_in(names) and if @trail is some(mark) and mark.size > 0 { names.has(trail.file_name) }
+}
+
+pub fn Checkpoint.file_names(self) -> List<Text> {
+  claim @is_in(result)
+
+  var names = @stage.file_names()
+  if @trail is some(mark) and mark.size > 0 { names.push(trail.file_name) }
+  names
 }
 
 // Whether an earlier version left it in a state that can't safely be resumed.
@@ -49,7 +68,7 @@ pub fn Stage.is_too_old(self) -> Bool {
   match self {
     :in_words(_) => true
     :in_cells(_, layers) => layers.has_unstamped_file()
-    :starting | :finished(_) => false
+    :starting | :tracing(_, _, _) | :finished(_) => false
   }
 }
 

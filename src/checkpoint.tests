@@ -35,6 +35,13 @@ test "what follows the stage is the same for any stage, and less than a new chec
   expect beginning.encode().size - 64 <= size <= beginning.encode().size
 }
 
+test "that holds for the largest numbers, and a new checkpoint with no route" (puzzle: Puzzle) {
+  largest = Mark { size: 1 << 56, checksum: u32.max_value() }
+  beginning = Checkpoint { puzzle, counts: Mark {}, stage: :starting }
+  saved = Checkpoint { ..beginning, counts: largest, goal_distance: 1 << 56, trail: largest }
+  expect size_in(saved.encode()) is some(size) and size <= beginning.encode().size
+}
+
 test "a checkpoint that's changed or cut short has no size" (
   checkpoint: Checkpoint,
   position: u16,

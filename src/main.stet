@@ -1,4 +1,4 @@
-// census PUZZLE FOLDER [--memory SIZE] [--save-every TIME]
+// census PUZZLE FOLDER [--memory SIZE] [--save-every TIME] [--route]
 import cli
 import cores
 import io
@@ -12,10 +12,12 @@ import ./puzzle { Puzzle }
 import ./puzzle_file { Mistake }
 import ./runs { Damaged }
 import ./tally
+import ./trail
 import ./workspace { WrongFolder }
 
-// It overwrites only the checkpoint and the counts, and removes only runs. Any other file that it
-// writes is one that it has just created. Each of those three functions says which path it uses.
+// It overwrites only the checkpoint, the counts and the trail, and removes only runs and the trail.
+// Any other file that it writes is one that it has just created. Each of those four functions says
+// which path it uses.
 claim never uses files except [
   files.read,
   io.make_folders,
@@ -33,7 +35,7 @@ claim never uses files except [
 ]
 
 claim never uses io.save except [workspace.Workspace.save]
-claim never uses io.open_to_write except [tally.Tally.open]
+claim never uses io.open_to_write except [tally.Tally.open, trail.Trail.open]
 claim never uses io.remove except [runs.remove_file]
 
 // Counts the positions of a disk-stacking puzzle at each distance from its start. If it's stopped,
@@ -43,6 +45,7 @@ data Options {
   folder: cli.File,            // where to keep the search's files
   memory: Text = "256M",       // how much memory to use, at least 8M
   save_every: Duration = 10s,  // how often to save progress
+  route: Bool,                 // print a shortest route to the goal, or to the farthest position
 }
 
 Options is cli.Cli {
@@ -85,7 +88,7 @@ fn read_puzzle(path: Path, memory: Memory) -> (Puzzle, Memory) {
 
 fn main() -> u8 {
   // Nothing happens to the folder unless the puzzle fits, and the plan leaves room for it.
-  claim before census.take_census(_, _, planned, _) {
+  claim before census.take_census(_, _, planned, _, _) {
     any parse_memory(_) returned some(limit) {
       any read_puzzle(_, given) returned found {
         given == limit and Plan.new(limit, found.1, _) returned planned
@@ -115,7 +118,13 @@ fn main() -> u8 {
   folder = options.folder.text()
   plan = Plan.new(memory, need, cores.count())
   cores.at_most(plan.workers)
-  census.take_census(puzzle, options.folder.path(), plan, options.save_every) catch failure {
+  census.take_census(
+    puzzle,
+    options.folder.path(),
+    plan,
+    options.save_every,
+    options.route,
+  ) catch failure {
     return match failure {
       TooWide(wide) => stop(refused, "a position would take {wide.bits} bits, and a word has 64")
       WrongFolder(wrong) => stop(refused, "{folder} {wrong.reason}")

@@ -265,3 +265,177 @@ test "a large overhang with gaps" with scenarios {
       .contains("      12             75\n   total          36075\n")
   })
 }
+
+const five_pegs = "pegs A B C D E\ndisks 5\nlink all\nstart B all\ngoal E 5 2\ngoal C 4 3 1\n"
+
+const five_pegs_census = """
+  distance      positions
+         0              1
+         1              4
+         2             12
+         3             32
+         4             84
+         5            232
+         6            372
+         7            920
+         8            972
+         9            408
+        10             80
+        11              8
+     total           3125
+
+  A farthest position, at distance 11, from the bottom up:
+  A: 5 4 3 2 1
+  B:
+  C:
+  D:
+  E:
+
+  The goal is at distance 8.
+
+  """
+
+const five_pegs_route = """
+  A shortest route to the goal:
+  1. disk 1: B -> A
+  2. disk 2: B -> D
+  3. disk 3: B -> E
+  4. disk 4: B -> C
+  5. disk 3: E -> C
+  6. disk 5: B -> E
+  7. disk 2: D -> E
+  8. disk 1: A -> C
+
+  """
+
+test "a route follows the goal, in just the runs that ask for it" with scenarios {
+  with_puzzle(five_pegs, () => {
+    for _ in 0..2 {
+      expect run_command("puzzle work --route")
+        == CommandResult { stdout: "{five_pegs_census}\n{five_pegs_route}" }
+      expect run_command("puzzle work") == CommandResult { stdout: five_pegs_census }
+    }
+  })
+}
+
+test "with no goal, it leads to the farthest position" with scenarios {
+  with_puzzle("pegs A B C D\ndisks 3\nlink A -> B -> C -> D -> A\n", () => {
+    result = run_command("puzzle work --route --memory 8M --save-every 0s")
+    expect result.exit_code == 0 and result.stdout.ends_with("""
+      A farthest position, at distance 21, from the bottom up:
+      A:
+      B:
+      C:
+      D: 3 2 1
+
+      A shortest route to that position:
+      1. disk 1: A -> B
+      2. disk 1: B -> C
+      3. disk 1: C -> D
+      4. disk 2: A -> B
+      5. disk 2: B -> C
+      6. disk 3: A -> B
+      7. disk 1: D -> A
+      8. disk 2: C -> D
+      9. disk 1: A -> B
+      10. disk 2: D -> A
+      11. disk 1: B -> C
+      12. disk 1: C -> D
+      13. disk 3: B -> C
+      14. disk 2: A -> B
+      15. disk 1: D -> A
+      16. disk 3: C -> D
+      17. disk 2: B -> C
+      18. disk 2: C -> D
+      19. disk 1: A -> B
+      20. disk 1: B -> C
+      21. disk 1: C -> D
+
+      """)
+  })
+}
+
+test "a route obeys every kind of rule" with scenarios {
+  puzzle = """
+    pegs A B C siding
+    disks 4
+    link A -> B -> C -> A
+    link C <-> siding
+    overhang 1
+    gaps 1..2
+    peg siding holds 1..2
+    goal B 3 4 2
+    goal siding 1
+    """
+  with_puzzle(puzzle, () => {
+    result = run_command("puzzle work --route")
+    expect result.exit_code == 0 and result.stdout.ends_with("""
+      A farthest position, at distance 16, from the bottom up:
+      A: 3 4 2 1
+      B:
+      C:
+      siding:
+
+      The goal is at distance 9.
+
+      A shortest route to the goal:
+      1. disk 1: A -> B
+      2. disk 1: B -> C
+      3. disk 1: C -> siding
+      4. disk 2: A -> B
+      5. disk 2: B -> C
+      6. disk 3: A -> B
+      7. disk 4: A -> B
+      8. disk 2: C -> A
+      9. disk 2: A -> B
+
+      """)
+  })
+}
+
+test "a route of no moves is its heading, and a goal that's out of reach has none" with scenarios {
+  (lines, added) = each(
+    ("link all\ngoal A all", "\nA shortest route to the goal:\n"),
+    ("link B -> A", "\nA shortest route to that position:\n"),
+    ("link A -> B -> C\ngoal B all", ""),
+  )
+
+  with_puzzle("pegs A B C\ndisks 2\n{lines}", () => {
+    answer = CommandResult { stdout: run_command("puzzle plain").stdout + added }
+    for _ in 0..2 { expect run_command("puzzle work --route") == answer }
+    expect read_file_bytes("work/older-0.census") is none
+  })
+}
+
+test "a folder begun without a route refuses one, and is left as it is" with scenarios {
+  with_puzzle(hanoi + each("", "goal A all"), () => {
+    answer = run_command("puzzle work")
+    write_file("work/layer-7-0.census", "left over")
+    expect_failure(
+      "puzzle work --route",
+      2,
+      "work was begun without --route, so start again with --route in an empty folder",
+    )
+
+    expect read_file("work/layer-7-0.census") == "left over"
+    expect answer.exit_code == 0 and run_command("puzzle work") == answer
+  })
+}
+
+test "a route takes no name of the user's, and is printed again on a full disk" with scenarios {
+  with_puzzle(hanoi, () => {
+    answer = run_command("puzzle work --route")
+    for name in ["route", "trail", "moves"] { write_file("work/{name}", "mine") }
+    scenarios.main_host().edit_disk(disk => { disk.free_bytes = 0 })
+    expect answer.exit_code == 0 and run_command("puzzle work --route") == answer
+    for name in ["route", "trail", "moves"] { expect read_file("work/{name}") == "mine" }
+  })
+}
+
+test "two commands that want a route take turns too" with scenarios {
+  with_puzzle("pegs A B C\ndisks 1\nlink all", () => {
+    check_concurrent("puzzle work --route", "puzzle work --route", busy: [
+      "in use by another census",
+    ])
+  })
+}

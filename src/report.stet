@@ -12,7 +12,7 @@ const spaces: u64 = 0x2020_2020_2020_2020
 
 // 2^64 positions don't fit in an Int. There may be millions of rows a second, so they're gathered
 // in the first `used` bytes of `buffer`.
-pub type Report { layers: Size = 0, total: i128 = 0, buffer: List<u8>, used: Size = 0 }
+pub type Report { pub readonly layers: Size = 0, total: i128 = 0, buffer: List<u8>, used: Size = 0 }
 
 pub fn Report.new() -> Report { Report { buffer: List.filled(buffer_size, u8(0)) } }
 

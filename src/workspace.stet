@@ -2,7 +2,7 @@
 // file that the checkpoint names.
 import file_trees
 import io
-import ./checkpoint { Checkpoint, Stage }
+import ./checkpoint { Checkpoint }
 import ./runs { Damaged, path_in }
 
 pub const checkpoint_name = "checkpoint"
@@ -12,6 +12,7 @@ pub table WrongFolder | reason: Str {
   in_use              | "is in use by another census"
   other_files         | "isn't empty, and has no census in it"
   other_puzzle        | "has the census of a different puzzle"
+  no_route            | "was begun without --route, so start again with --route in an empty folder"
   too_old             | "has a census that's too old to resume, so start again in an empty folder"
   replaced            | "was moved or replaced while in use"
 }
@@ -33,7 +34,7 @@ pub fn Workspace.open(folder: Path, take beginning: Checkpoint) -> (Workspace, C
   claim before Workspace.save(_, _) { Checkpoint.decode never called }
 
   // It goes on from the checkpoint that it read, which is durable by then, and keeps its files.
-  claim if succeeds { result.1.stage.is_in(result.0.saved_files) }
+  claim if succeeds { result.1.is_in(result.0.saved_files) }
   claim if succeeds {
     Workspace.save returned _
       or any Checkpoint.decode(_) returned some(found) { identical(found, result.1) }
@@ -42,7 +43,7 @@ pub fn Workspace.open(folder: Path, take beginning: Checkpoint) -> (Workspace, C
   claim before Workspace.keep_only(_, names) {
     io.save returned _
       or (io.sync(folder) returned _
-        and any Checkpoint.decode(_) returned some(found) { found.stage.is_in(names) })
+        and any Checkpoint.decode(_) returned some(found) { found.is_in(names) })
   }
 
   // A census that's too old isn't resumed, and nothing is cleared out of its folder.
@@ -50,6 +51,14 @@ pub fn Workspace.open(folder: Path, take beginning: Checkpoint) -> (Workspace, C
   claim before Workspace.keep_only(_, _) {
     io.save returned _
       or any Checkpoint.decode(_) returned some(found) { not found.stage.is_too_old() }
+  }
+
+  // Nor is one that was begun without a route, if one is wanted.
+  claim if succeeds and (old beginning).trail is not none { result.1.trail is not none }
+  claim before Workspace.keep_only(_, _) {
+    io.save returned _
+      or (old beginning).trail is none
+      or any Checkpoint.decode(_) returned some(found) { found.trail is not none }
   }
 
   make_folder(folder)
@@ -69,10 +78,11 @@ pub fn Workspace.open(folder: Path, take beginning: Checkpoint) -> (Workspace, C
 
   found = Checkpoint.decode(file.read_all()) else fail Damaged { name: checkpoint_name }
   if found.puzzle != beginning.puzzle { fail WrongFolder.other_puzzle }
+  if beginning.trail is not none and found.trail is none { fail WrongFolder.no_route }
   if found.stage.is_too_old() { fail WrongFolder.too_old }
 
   io.sync(folder)  // Its writer may have died before its name was durable.
-  workspace.keep_only(found.stage.file_names())
+  workspace.keep_only(found.file_names())
   (workspace, found)
 }
 
@@ -102,19 +112,17 @@ pub fn Workspace.save(edit self, checkpoint: Checkpoint) {
     durable
       and contents == checkpoint.encode()
       and path == path_in(old @folder, "checkpoint")
-      and any Stage.file_names(stage) returned names {
-        stage == checkpoint.stage
-          and checkpoint.stage.is_in(names)
-          and any io.sync_all(paths) returned _ {
-            every name in names { paths.has(path_in(old @folder, name)) }
-          }
+      and any Checkpoint.file_names(listed) returned names {
+        listed == checkpoint and checkpoint.is_in(names) and any io.sync_all(paths) returned _ {
+          every name in names { paths.has(path_in(old @folder, name)) }
+        }
       }
   }
 
-  claim before Workspace.release(workspace, _) { checkpoint.stage.is_in(workspace.saved_files) }
-  claim if succeeds { checkpoint.stage.is_in(@saved_files) }
+  claim before Workspace.release(workspace, _) { checkpoint.is_in(workspace.saved_files) }
+  claim if succeeds { checkpoint.is_in(@saved_files) }
 
-  names = checkpoint.stage.file_names()
+  names = checkpoint.file_names()
   io.sync_all(names.map(name => path_in(@folder, name)))
   io.sync(@folder)
   @check_folder()
