@@ -17,21 +17,25 @@ import ./search { Layers, OldLayers }
 import ./undo
 
 // With two-way links there are layers to discard, and otherwise old layers to merge. A move of the
-// last takes two to undo, so it has both.
+// fourth takes two to undo, so it has both. Two more have goals.
 table Example | text: Str {
   two_way     | "pegs A B C\ndisks 2\nlink all"
   in_a_line   | "pegs A B C\ndisks 2\nlink A <-> B <-> C"
   one_way     | "pegs A B C\ndisks 2\nlink A -> B -> C -> A\nlink B -> A"
   detour      | "pegs A B C\ndisks 2\nlink A -> B -> C -> A\noverhang 1"
+  with_goal   | "pegs A B C\ndisks 2\nlink all\ngoal C 2\ngoal B 1"
+  no_way      | "pegs A B C\ndisks 2\nlink A -> B -> C\ngoal B all"
 }
 
 fn Example.puzzle(self) -> Puzzle {
   puzzle_file.parse(@text) catch _ { panic("the examples are valid") }
 }
 
-// Stands in for main, with the arguments EXAMPLE STYLE.
+// Stands in for main, with the arguments EXAMPLE STYLE [route].
 fn program() -> u8 {
-  [name, style] = Env.args() else panic("expected two arguments")
+  [name, style, ..] = Env.args() else panic("expected two arguments")
+  wants_route = Env.args().size > 2
+  save_every = if style == "seldom" { 1h } else { 0s }
   example = Example.from_name(name) else panic("no such example")
 
   // With no disks in a window, every move leaves its own, so batches are sorted and merged too.
@@ -56,8 +60,7 @@ fn program() -> u8 {
       "leave_gap" => leave_census(puzzle, without_the_first_layer(in_pieces(puzzle, tiny.plan())))
       "leave_shape" => leave_census(puzzle, with_any_shape(in_pieces(puzzle, tiny.plan())))
       "leave_pieces" => leave_census(puzzle, in_pieces(puzzle, tiny.plan()))
-      else =>
-        take_census(puzzle, "work", tiny.plan(), if style == "seldom" { 1h } else { 0s }, false)
+      else => take_census(puzzle, "work", tiny.plan(), save_every, wants_route)
     }
   } catch e {
     return io.report(1, "{e}")
@@ -126,7 +129,7 @@ fn with_any_shape(take stage: Stage) -> Stage {
 }
 
 // Works out the whole output from the model.
-fn expected_output(example: Example) -> Text {
+fn expected_output(example: Example, wants_route: Bool = false) -> Text {
   puzzle = example.puzzle()
   layers = model.layers(puzzle)
   var output = "distance      positions\n"
@@ -137,7 +140,27 @@ fn expected_output(example: Example) -> Text {
   farthest = model.preferred(puzzle, layers[layers.size - 1])
   output.add("   total{"{layers.flatten().size}".pad_start(15)}\n\n")
   output.add("A farthest position, at distance {layers.size - 1}, from the bottom up:\n")
-  output + puzzle.describe(farthest).join("\n") + "\n"
+  output.add(puzzle.describe(farthest).join("\n") + "\n")
+  if puzzle.goal is not none {
+    output.add(match model.goal_distance(puzzle, layers) {
+      some(distance) => "\nThe goal is at distance {distance}.\n"
+      none => "\nThe goal can't be reached.\n"
+    })
+  }
+
+  if wants_route and model.end_of_route(puzzle, layers) is some(end) {
+    name = if puzzle.goal is none { "that position" } else { "the goal" }
+    output.add("\nA shortest route to {name}:\n")
+    var position = copy puzzle.start
+    for i, link in model.route(puzzle, layers, end) {
+      disk = position[link.from].pop() else panic("the model's moves are legal")
+      position[link.to].push(disk)
+      (from, to) = (puzzle.pegs[link.from].name, puzzle.pegs[link.to].name)
+      output.add("{i + 1}. disk {disk}: {from} -> {to}\n")
+    }
+  }
+
+  output
 }
 
 // The contents of each file, by its path.
@@ -184,7 +207,7 @@ fn unfinished_files(example: Example) -> Files {
 
 // Runs a command in the style `first` while things go wrong, and then one in the style `second`.
 fn expect_to_resume(example: Example, first: Str, second: Str) {
-  expected = expected_output(example)
+  expected = expected_output(example, second.ends_with(" route"))
   stopped = simulate(() => run_command("{example.name} {first}"))
   expect expected.starts_with(stopped.stdout)
   expect stopped.exit_code != 0 or stopped.stdout == expected
@@ -216,7 +239,105 @@ test "so does one whose layers are shared by two workers" with scenarios {
   })
 }
 
+test "so does one that has a goal, or is asked for a route" with scenarios {
+  set_time_limit(300s)
+  (example, first, second) = each(
+    (Example.with_goal, "stretches", "held"),
+    (Example.with_goal, "held route", "stretches route"),
+    (Example.two_way, "stretches route", "files route"),
+    (Example.one_way, "seldom route", "held route"),
+    (Example.no_way, "held route", "held route"),
+  )
+
+  scenarios.run(program, autostart: false, () => expect_to_resume(example, first, second))
+}
+
+// Returns the folder as a run leaves it just before each new checkpoint replaces the last, and at
+// its end. So each has lost work in it, apart from the last.
+fn folders_of(arguments: Str) -> List<Files> {
+  var folders = List<Files>()
+  for operation in 1..10_000 {
+    replace_work_files(Files())
+    (_, paused) =
+      sim.pause_at_file_operation(operation, 1m, () => run_command(arguments), _ => work_files())
+    files = paused else break
+    saved = files.get("work/checkpoint") else continue
+    if folders.last() is some(last) and last["work/checkpoint"] == saved { folders.pop() }
+    folders.push(files)
+  }
+
+  folders
+}
+
+fn stage_of(files: Files) -> Stage {
+  saved = Checkpoint.decode(files["work/checkpoint"]) else panic("it isn't damaged")
+  saved.stage
+}
+
+test "a route survives a run without it, from any save" with scenarios {
+  set_time_limit(120s)
+  example = each(Example.two_way, :with_goal, :no_way)
+  scenarios.run(program, autostart: false, () => {
+    folders = folders_of("{example.name} held route")
+    tracing = folders.count(files => stage_of(files) is :tracing(_, _, _))
+    expect tracing == match example {
+      :two_way => 3
+      :with_goal => 2
+      else => 0
+    }
+
+    for files in folders {
+      replace_work_files(files)
+      expect run_command("{example.name} stretches")
+        == CommandResult { stdout: expected_output(example) }
+      expect work_files().keys().sorted() == ["work/checkpoint", "work/counts"]
+      expect run_command("{example.name} held route")
+        == CommandResult { stdout: expected_output(example, true) }
+    }
+  })
+}
+
+test "a folder begun without a route refuses one at any save, and is unchanged" with scenarios {
+  set_time_limit(120s)
+  scenarios.run(program, autostart: false, () => {
+    for files in folders_of("with_goal held") {
+      replace_work_files(files)
+      refusal = run_command("with_goal held route")
+      expect refusal.stderr.contains("no_route") and refusal.stdout == "" and work_files() == files
+    }
+  })
+}
+
 type Harm = changed | cut_short | emptied | removed | from_another_puzzle
+
+test "harm to the part of a trail or a route that a save needs is refused" with scenarios {
+  set_time_limit(120s)
+  expected = expected_output(:two_way, true)
+  scenarios.run(program, autostart: false, () => {
+    others = folders_of("in_a_line held route")
+    for save, whole in folders_of("two_way held route") {
+      saved = Checkpoint.decode(whole["work/checkpoint"]) else panic("it isn't damaged")
+      trail_size = saved.trail?.size else panic("it was begun with a route")
+      for (path, size) in [
+        ("work/counts", saved.counts.size),
+        ("work/older-0.census", trail_size),
+      ] {
+        if size == 0 { continue }
+        var harmed = List.filled(size + 3, whole)
+        for at in 0..size { harmed[at][path][at] ^= 1 }
+        harmed[size][path].truncate(size - 1)
+        _ = harmed[size + 1].swap_remove(path)
+        harmed[size + 2][path] = others[max(save, 2)][path]
+        for files in harmed {
+          if files.get(path)?.first_items(size) == whole[path][..size] { continue }
+          replace_work_files(files)
+          resumed = run_command("two_way held route")
+          expect resumed.exit_code == 1 and expected.starts_with(resumed.stdout)
+        }
+      }
+    }
+  })
+}
 
 test "harm to any file of an unfinished census is refused" with scenarios {
   expected = expected_output(:two_way)
