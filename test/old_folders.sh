@@ -7,6 +7,13 @@ set -e
 samples="$(dirname "$0")/old_folders"
 for name in finished no_files stamped; do
   cp -R "$samples/$name/work" "$name"
+  code=0
+  "$PROGRAM" "$samples/$name/puzzle" "$name" --route > out 2> err || code=$?
+  [ "$code" = 2 ]
+  [ ! -s out ]
+  grep -q 'start again with --route in an empty folder' err
+  diff -r "$samples/$name/work" "$name"
+
   "$PROGRAM" "$samples/$name/puzzle" "$name" | cmp - "$samples/$name/expected"
   [ "$(ls -A "$name" | tr '\n' ' ')" = "checkpoint counts " ]
 done

@@ -1,7 +1,8 @@
 #!/usr/bin/env python3
 # Compares the built program's counts with a plain search that shares nothing with it, on drawn
 # puzzles of up to 21 disks. So it tries the real sizes of cells and windows, and the vector code.
-# A puzzle that's too large for the plain search is compared as far as that gets.
+# A puzzle that's too large for the plain search is compared as far as that gets. If the program
+# can finish it quickly, its route to a goal among those positions is compared too.
 #
 # To look further, give it a range of seeds: PROGRAM=tmp/main test/plain_search.py 1000 5000
 import os
@@ -14,6 +15,7 @@ from contextlib import closing
 from itertools import islice
 
 MAX_POSITIONS = 5000
+MAX_POSITIONS_FOR_A_ROUTE = 10**8
 
 Puzzle = namedtuple("Puzzle", "disks links overhang gaps holds start")
 
@@ -24,22 +26,25 @@ def may_go_on(puzzle, disk, peg, stack):
     )
 
 
-# Returns the first counts, and whether those are all of them.
-def plain_counts(puzzle):
-    seen, layer, counts = set(), {puzzle.start}, []
+# Returns the first layers, and whether those are all of them. A layer has each position's preferred
+# route, as (source, target, disk) from the last move back.
+def plain_layers(puzzle):
+    seen, layer, layers = set(), {puzzle.start: ()}, []
     while layer and len(seen) < MAX_POSITIONS:
-        counts.append(len(layer))
-        seen |= layer
-        reached = set()
-        for position in layer:
+        layers.append(layer)
+        seen.update(layer)
+        reached = {}
+        for position, route in layer.items():
             for source, target in puzzle.links:
                 if position[source] and may_go_on(puzzle, position[source][-1], target, position[target]):
                     stacks = list(position)
                     stacks[source] = position[source][:-1]
                     stacks[target] = position[target] + position[source][-1:]
-                    reached.add(tuple(stacks))
-        layer = reached - seen
-    return counts, not layer
+                    if tuple(stacks) not in seen:
+                        longer = ((source, target, position[source][-1]),) + route
+                        reached[tuple(stacks)] = min(longer, reached.get(tuple(stacks), longer))
+        layer = reached
+    return layers, not layer
 
 
 def draw_links(rng, pegs):
@@ -71,7 +76,7 @@ def draw_puzzle(rng):
     return Puzzle(disks, draw_links(rng, pegs), overhang, gaps, holds, tuple(start))
 
 
-def describe(puzzle):
+def describe(puzzle, goal=()):
     def words(items):
         return " ".join(map(str, items))
 
@@ -80,6 +85,7 @@ def describe(puzzle):
     lines += [f"link {source} -> {target}" for source, target in puzzle.links]
     lines += [f"peg {peg} holds {words(sizes)}" for peg, sizes in enumerate(puzzle.holds)]
     lines += [f"start {peg} {words(stack)}" for peg, stack in enumerate(puzzle.start) if stack]
+    lines += [f"goal {peg} {words(stack)}" for peg, stack in enumerate(goal) if stack]
     return "\n".join(lines) + "\n"
 
 
@@ -98,11 +104,24 @@ def program_counts(puzzle, memory):
                 process.kill()
 
 
+def check_route(seed, puzzle, memory, goal, route):
+    with tempfile.TemporaryDirectory(dir=".") as folder:
+        command = [os.environ["PROGRAM"], "/dev/stdin", f"{folder}/work", "--memory", memory, "--route"]
+        text = describe(puzzle, goal)
+        found = subprocess.run(command, input=text, stdout=subprocess.PIPE, text=True, check=True).stdout
+    expected = f"\nThe goal is at distance {len(route)}.\n\nA shortest route to the goal:\n"
+    for number, (source, target, disk) in enumerate(reversed(route), 1):
+        expected += f"{number}. disk {disk}: {source} -> {target}\n"
+    assert found.endswith(expected), f"seed {seed}, {memory}:\n{text}{found}\n{expected}"
+
+
 for seed in range(*map(int, sys.argv[1:] or [100])):
     rng = random.Random(seed)
     puzzle, memory = draw_puzzle(rng), rng.choice(["8M", "64M"])
-    counts, is_whole = plain_counts(puzzle)
-    expected = counts + ["total"] * is_whole
+    layers, is_whole = plain_layers(puzzle)
+    expected = [len(layer) for layer in layers] + ["total"] * is_whole
     with closing(program_counts(puzzle, memory)) as printed:
         found = list(islice(printed, len(expected)))
     assert found == expected, f"seed {seed}, {memory}:\n{describe(puzzle)}{found}\n{expected}"
+    if is_whole or (len(puzzle.start) * (puzzle.overhang + 1)) ** puzzle.disks <= MAX_POSITIONS_FOR_A_ROUTE:
+        check_route(seed, puzzle, memory, *rng.choice(list(layers[-1].items())))
