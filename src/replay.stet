@@ -3,11 +3,15 @@
 import ./distance { Board, is_within, moved, top_of }
 import ./puzzle { Link, Position, Puzzle }
 
-pub type Replay { puzzle: read Puzzle, pub readonly position: Position, pub readonly moves: Size }
+pub type Replay {
+  pub readonly puzzle: read Puzzle,
+  pub readonly position: Position,
+  pub readonly moves: Size,
+}
   claim is_within(@puzzle, Board { stacks: @position }, @moves)
 
 pub fn Replay.new(puzzle: Puzzle) -> Replay {
-  claim result.position == puzzle.start and result.moves == 0
+  claim identical(result.puzzle, puzzle) and result.position == puzzle.start and result.moves == 0
 
   proof distance.the_first_layer_is_the_start(puzzle, distance.start_of(puzzle))
   Replay { puzzle, position: puzzle.start, moves: 0 }
@@ -15,6 +19,7 @@ pub fn Replay.new(puzzle: Puzzle) -> Replay {
 
 // Makes a move and returns its disk, or returns none if the links or the size rules don't allow it.
 pub fn Replay.play(edit self, link: Link) -> Int? {
+  claim identical(@puzzle, old @puzzle)
   spec before = Board { stacks: old @position }
   claim match moved(@puzzle, before, link) {
     some(after) =>
@@ -30,6 +35,7 @@ pub fn Replay.play(edit self, link: Link) -> Int? {
   }
 
   @position[link.to].push(disk)
+  proof distance.a_move_adds_one(@puzzle, before, link, Board { stacks: @position }, @moves)
   @moves += 1
   disk
 }

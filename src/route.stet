@@ -1,4 +1,5 @@
 // Prints a route. Each move is played first, which also says what disk it takes.
+import ./distance { Board, is_within }
 import ./puzzle { Link, Position, Puzzle }
 import ./replay { Replay }
 import ./tally { Tally }
@@ -7,6 +8,12 @@ const buffer_size = 32 << 10
 
 // The tally has the route's `length` moves.
 pub fn print_route(puzzle: Puzzle, tally: Tally, end: Position, length: Size) {
+  // A line is only written for the move that has just been played, and has that move's disk.
+  claim before add_line(_, _, disk, link, _) { last Replay.play(_, link) returned some(disk) }
+
+  // It doesn't return unless legal moves lead from the start to exactly that position.
+  claim if succeeds { is_within(puzzle, Board { stacks: end }, length) }
+
   Console.print("")
   Console.print(
     "A shortest route to {if puzzle.goal is none { "that position" } else { "the goal" }}:"
@@ -14,6 +21,8 @@ pub fn print_route(puzzle: Puzzle, tally: Tally, end: Position, length: Size) {
 
   var replay = Replay.new(puzzle), lines = ""
   tally.each_move(length, link => {
+    invariant identical(replay.puzzle, puzzle)
+
     disk = replay.play(link) else panic("each move of a route is legal")
     add_line(puzzle, replay.moves, disk, link, edit lines)
     if lines.size >= buffer_size {
