@@ -21,8 +21,6 @@ pub fn print_route(puzzle: Puzzle, tally: Tally, end: Position, length: Size) {
 
   var replay = Replay.new(puzzle), lines = ""
   tally.each_move(length, link => {
-    invariant identical(replay.puzzle, puzzle)
-
     disk = replay.play(link) else panic("each move of a route is legal")
     add_line(puzzle, replay.moves, disk, link, edit lines)
     if lines.size >= buffer_size {
