@@ -54,8 +54,9 @@ None.
 - A puzzle's size is judged first. One that's too large is refused for that, even if it has a mistake or its
   census is finished.
 - While layers are very thin, the clock is read once for a thousand or so cells, so a save can come that
-  much after it's due. With `--save-every 0s`, every layer is still saved.
+  much after it's due. With `--save-every 0s`, every layer is still saved. A route is saved at most once for each
+  16 KB of layers that it goes back through.
 - An unfinished folder is refused, and left as it is, if the first version saved it or if it needs a run file
   from before files had stamps. A finished folder of any version prints its answer.
-- The versions from before the stamps can't resume a folder that this version has saved, until it's finished.
+- The versions from before goals can't read a folder that this version has saved, and call its checkpoint damaged.
 - A run file from any other census is reported as damaged, even if it has the same puzzle.

@@ -1,8 +1,9 @@
 # census
 
 Counts the positions of a disk-stacking puzzle at each distance from its start, and shows a farthest
-one. The search keeps its layers in sorted files, so the puzzle can be far larger than memory: the
-274,877,906,944 positions of four pegs and 19 disks take one to three minutes on four cores, in 64 MB.
+one. It can also say how far away a goal is, and show the moves. The search keeps its layers in sorted
+files, so the puzzle can be far larger than memory: the 274,877,906,944 positions of four pegs and 19 disks
+take one to three minutes on four cores, in 64 MB.
 
     stet build
     tmp/main puzzles/hanoi.txt tmp/hanoi
@@ -38,6 +39,7 @@ folder from an early version may be refused as too old, and then has to be start
 |-|-|-|
 | `-m`, `--memory SIZE` | 256M | The limit for the whole process, at least 8M. A large puzzle needs more (see below). It may differ when you resume. |
 | `--save-every TIME` | 10s | Progress is saved after the first layer that ends this long after the last save. |
+| `--route` | | Also prints a shortest route to the goal, or to the farthest position (see below). |
 
 It exits with 2 if it refuses the command, the puzzle or the folder, and with 1 if a file of the
 search is damaged or can't be read or written. If its output can't be written, it exits with 101.
@@ -45,7 +47,7 @@ search is damaged or can't be read or written. If its output can't be written, i
 ## Describing a puzzle
 A move takes the top disk of a peg along one link. Disks have sizes 1, 2, 3 and so on. Only `pegs` and
 `disks` are required, lines may come in any order, and `#` starts a comment. puzzles/roundabout.txt
-uses every rule.
+uses every size rule.
 
 | Line | Meaning | Default |
 |-|-|-|
@@ -56,11 +58,47 @@ uses every rule.
 | `gaps 1..3 5` | The sizes of two disks that touch have to differ by one of these | any |
 | `peg C holds 1..4` | Only these disks may be on that peg | all |
 | `start A 9..5 2` | A peg's disks at the start, from the bottom up. The start has to obey the rules. | a tower on the first peg |
+| `goal C 9..5 2` | A peg's disks in the goal, written and checked as the start is | no goal |
 
-A list of sizes can have numbers, ranges, `odd` and `even`.
+A list of sizes can have numbers, ranges, `odd` and `even`. In `start` and `goal`, the whole list may be `all`,
+which is every disk, largest first.
 
 A position has to fit in 64 bits. Each disk takes enough bits to number the pegs, plus enough to hold
 the overhang. So 3 or 4 pegs allow 32 disks, or 21 with an overhang of 1, and 5 to 8 pegs allow 21.
+
+## Goals and routes
+If the puzzle has a goal, the census still runs to its end. Then it says `The goal is at distance 7.` or
+`The goal can't be reached.`, and exits with 0 either way. The goal is that exact position, and not the same
+stacks on other pegs. It takes no more disk, and no time that could be measured.
+
+With `--route`, the output ends with the moves. For `goal C all` with three pegs and two disks:
+
+    The goal is at distance 3.
+
+    A shortest route to the goal:
+    1. disk 1: A -> B
+    2. disk 2: A -> C
+    3. disk 1: B -> C
+
+With no goal, the route leads to the farthest position that's shown. A goal that can't be reached has none.
+If several routes are shortest, it compares them from the last move backward. At the first move where they differ,
+it prefers the one whose source peg comes earlier in the `pegs` line, and then the one whose destination does.
+
+The goal is part of the puzzle, so another goal needs another folder. A folder that was begun without `--route`
+refuses it. One that was begun with it may be run without it, and can still print the route later.
+
+**A route takes disk and time,** but no larger memory limit. Every layer before its end is kept until the moves
+are known, which is all of them if the goal can't be reached. That's 2 to 10 bytes for each cell of each layer
+(see "How it works"), or up to 18 if the cells are far apart, and one cell more for each layer. Expect
+a run to take up to about five times as long, or longer on a slow disk. A finished folder keeps only the counts
+and the moves, at 2 bytes a move with up to 128 pegs. These were timed on four cores:
+
+| Puzzle, from a tower to a tower | Moves | `--memory` | Without `--route` | With it | Disk for the layers |
+|-|-|-|-|-|-|
+| 4 pegs, all links, 15 disks | 129 | 8M | 0.3 s | 0.6 s | 141 MB |
+| 4 pegs, all links, 18 disks | 225 | 64M | 11 s | 47 s | 8.7 GB |
+| Two-way line of 3 pegs, 13 disks | 1,594,322 | 8M | 0.1 s | 0.3 s | 16 MB |
+| Two-way line of 3 pegs, 16 disks | 43,046,720 | 8M | 2.3 s | 11 s | 431 MB |
 
 ## How much memory a puzzle needs
 The limit has to be at least 8M, which covers an ordinary puzzle. Add to that:
@@ -96,6 +134,9 @@ cores, give it four times as much.
 6. If the rules show that any move can be undone in k moves, no move leads more than k layers back, so
    older layers are discarded (src/undo.stet). With two-way links k is 1. If the rules show no such k,
    as on a one-way ring under Hanoi's rule, every layer is kept, which takes more disk and time.
+7. Each layer is checked for the goal (src/lookout.stet). For a route, it's also added to one file, the *trail*
+   (src/trail.stet). That's read backward once the search has ended, and each layer gives one move, from the
+   last to the first (src/trace.stet).
 
 These were timed on four cores, with `--memory 64M`:
 
@@ -150,17 +191,20 @@ of its parts are proved. That the whole program gives the right counts is only t
   it's easy to see.
 
 **4. It resumes to the same answer.**
-- Proved: a save syncs every run file that the new checkpoint needs, and the counts are synced before a
-  checkpoint takes them in. It clears out old runs only after it has replaced the checkpoint, and clearing out
-  never removes a file that the checkpoint needs. Sorted batches are removed separately, which is only tested.
+- Proved: a save syncs every run file that the new checkpoint needs, and the trail. The counts and moves are
+  synced before a checkpoint takes them in. It clears out old runs only after it has replaced the checkpoint,
+  and clearing out never removes a file that the checkpoint needs. Sorted batches are removed separately, which
+  is only tested.
 - Proved: resuming saves nothing before it clears out the runs of lost work, so that works on a full disk.
 - Tested: a simulated kill, power cut or disk fault at the file operations of puzzles with two disks, whose k is
-  1, 2 or unknown (src/census.tests). That includes two workers and stretches. Large puzzles get real kills
-  (test/resume.sh), and test/old_folders.sh resumes folders that earlier versions left.
+  1, 2 or unknown (src/census.tests). That includes two workers, stretches, goals and routes. Large puzzles get
+  real kills (test/resume.sh, test/routes.py), and test/old_folders.sh resumes folders that earlier versions left.
 
 **5. Damaged files, or another census's, are refused.**
 - Proved: a folder is only resumed if its checkpoint has the same puzzle, and each page that's read from a
   run's file has passed its checksum. Pages that the search skips aren't checked.
+- Proved: each block that's read from the trail or from a route's moves has passed its checksum. A folder that was
+  begun without `--route` isn't resumed or cleared out by a run that has it.
 - Proved: an unfinished folder isn't resumed or cleared out if it's the first version's, or if it needs a run file
   with no stamp. Finding those files in its checkpoint is only tested. A stamp is a number that's drawn for each
   file, and goes into its pages' checksums.
@@ -168,7 +212,8 @@ of its parts are proved. That the whole program gives the right counts is only t
   the counts are right. Stamps and checksums have 32 bits, so about one random change or foreign file in four
   billion would pass.
 - Tested: each file of an unfinished census is changed, cut short, emptied, removed and swapped for another
-  puzzle's, with and without stamps.
+  puzzle's, with and without stamps. At each save of a census with a route, the trail and the moves are cut
+  short, removed and swapped, and each of their bytes is changed in turn.
 
 **6. It stays within the memory limit.** The claims count blocks, bitmaps and cells at their nominal sizes.
 What the process really uses is only measured.
@@ -187,13 +232,26 @@ What the process really uses is only measured.
   the allocator keeps. That last part can grow over minutes, and few runs that long have been measured.
 - Measured, by test/large_puzzles.py and test/drawn_puzzles.py: that the rule's rates are enough, when a puzzle
   is refused, counted or resumed, or is given a larger puzzle's folder.
+- Measured, by test/routes.py: the whole process, while it keeps the trail and traces and prints a route.
 
 **7. No file of yours is changed or removed.**
-- Proved: it overwrites only `checkpoint` and `counts`, and otherwise only creates new files. It saves no
-  checkpoint in a folder that has other files and no checkpoint, apart from the leftovers of a save.
+- Proved: it overwrites only `checkpoint`, `counts` and the trail, `older-0.census`, and otherwise only creates
+  new files. It saves no checkpoint in a folder that has other files and no checkpoint, apart from the leftovers
+  of a save.
 - Checked as it runs: just before it replaces the checkpoint or clears out runs, the folder's name still leads
   to the folder that it locked.
 - Checked as it runs: each file that it removes is named as a run is, like `layer-7-0.census`, and the limits
   in package.stet keep its writes inside the folder.
+
+**8. A route is legal, ends where it says, and is shortest.** The first two are checked on every run. That it's
+shortest is only tested.
+- Proved: a goal that's accepted has every disk once, and obeys the size rules.
+- Checked as it runs: each move is played from the start, on plain stacks, before it's printed. It panics if one
+  isn't allowed, or if the route doesn't end on the position that it names after as many moves as its distance.
+  It's proved that this check allows just the legal moves, and gives each line the disk that was moved.
+- Only tested: the goal's distance, that a goal can't be reached, that no route is shorter, the choice among
+  shortest routes, and the text of the lines. Drawn puzzles are compared with the plain search under drawn plans
+  (src/search.tests, src/trace.tests), and by test/plain_search.py. test/routes.py plays three long routes of known
+  length, and compares each under several limits and numbers of cores.
 
 Any index or sum that the compiler hasn't proved safe is also checked as it runs.
