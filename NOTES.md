@@ -18,6 +18,7 @@ None.
 7. No file of mine is changed or removed.
 8. Played from my start, every move of a route obeys my links and size rules, and it ends on exactly the position
    that it names. No shorter route exists, and the goal's distance is that route's length.
+9. No disk goes along a link that doesn't carry it, in the census or in a route.
 
 ## Other rules
 - There are just three size rules: `overhang`, `gaps` and `holds`. No two disks have the same size.
@@ -27,6 +28,11 @@ None.
   save. A census that fits, and ends before its first save, writes none.
 - A folder resumes only the puzzle that it began with, including its pegs' names and order, and its goal or lack
   of one. Comments, the order of lines and whether a list is written as `all` don't matter.
+- Links are compared by which of the puzzle's disks they carry. So one that carries them all is the same as one
+  with no `for`, and one that carries none is the same as no link. A disk counts as carried even if a size rule
+  keeps it from ever using the link.
+- On a `link` line, `for` begins a list only where an arrow could have come, or after `link all`. Anywhere else,
+  it's a peg's name.
 - `all` has to be the only word of its list, and only `start` and `goal` take it. Every mistake in a `goal` line
   says `goal`.
 - A folder begun without `--route` refuses it, even if the goal can't be reached. If the puzzle is a different one
@@ -48,8 +54,8 @@ None.
 - Damage isn't repaired, and a damaged file is left as it is. The counts printed before it was found are
   right, and the census has to be started again in an empty folder. Damage to the layers that are kept for a route
   may only be found once the census has been printed, and not at all if the goal can't be reached.
-- A list of `gaps` or `holds` may name sizes up to 64 that the puzzle doesn't have, so that `disks` can be
-  changed by itself. An overhang that reaches past the largest disk lets disks stack in any order.
+- A list after `gaps`, `holds` or `for` may name sizes up to 64 that the puzzle doesn't have, so that `disks` can
+  be changed by itself. An overhang that reaches past the largest disk lets disks stack in any order.
 - The search doesn't use memory beyond about 2G, apart from what the puzzle needs.
 - A puzzle's size is judged first. One that's too large is refused for that, even if it has a mistake or its
   census is finished.
@@ -58,5 +64,5 @@ None.
   16 KB of layers that it goes back through.
 - An unfinished folder is refused, and left as it is, if the first version saved it or if it needs a run file
   from before files had stamps. A finished folder of any version prints its answer.
-- The versions from before goals can't read a folder that this version has saved, and call its checkpoint damaged.
+- The versions from before `for` can't read a folder that this version has saved, and call its checkpoint damaged.
 - A run file from any other census is reported as damaged, even if it has the same puzzle.
