@@ -1,7 +1,8 @@
 #!/bin/sh
 # Opens folders that earlier versions of the program left. Each is beside its puzzle, and those that
-# go on have that version's whole output. `stamped` is from after run files had stamps, `unstamped`
-# and `no_files` are from just before, and the rest are from the first version.
+# go on have that version's whole output. `with_route` is from just before links took `for`, `stamped`
+# from after run files had stamps, `unstamped` and `no_files` from just before that, and the rest
+# from the first version.
 set -e
 
 samples="$(dirname "$0")/old_folders"
@@ -17,6 +18,9 @@ for name in finished no_files stamped; do
   "$PROGRAM" "$samples/$name/puzzle" "$name" | cmp - "$samples/$name/expected"
   [ "$(ls -A "$name" | tr '\n' ' ')" = "checkpoint counts " ]
 done
+
+cp -R "$samples/with_route/work" with_route
+"$PROGRAM" "$samples/with_route/puzzle" with_route --route | cmp - "$samples/with_route/expected"
 
 # Takes a sample's name, and any file to put in place of its run.
 copy_sample() {
