@@ -15,6 +15,12 @@ pub spec fn fits(puzzle: Puzzle, disk: Int, peg: Int, stack: [Int]) -> Bool {
     and (stack.size == 0 or puzzle.gaps.has(gap(disk, stack[stack.size - 1])))
 }
 
+// Whether the puzzle has this link, and it's for this disk.
+pub spec fn carries(puzzle: Puzzle, link: Link, disk: Int) -> Bool {
+  puzzle.links.has(link)
+    and if puzzle.restricted.get(link) is some(sizes) { has_bit(sizes, disk - 1) }
+}
+
 pub spec fn gap(one: Int, other: Int) -> Int {
   if one < other { other - one } else { one - other }
 }
@@ -38,8 +44,8 @@ pub spec fn placed(board: Board, peg: Int, disk: Int) -> Board {
 
 // The position after moving the top disk along a link, or none if that isn't allowed.
 pub spec fn moved(puzzle: Puzzle, board: Board, link: Link) -> Board? {
-  if not puzzle.links.has(link) or stack_on(board, link.from).size == 0 { return none }
   disk = top_of(board, link.from)
+  if stack_on(board, link.from).size == 0 or not carries(puzzle, link, disk) { return none }
   rest = lifted(board, link.from)
   if fits(puzzle, disk, link.to, stack_on(rest, link.to)) {
     placed(rest, link.to, disk)

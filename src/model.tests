@@ -21,7 +21,12 @@ pub fn moved(puzzle: Puzzle, position: Position, link: Link) -> Position? {
   var next = position
   disk = try next[link.from].pop()
   next[link.to].push(disk)
-  if is_legal(puzzle, link.to, next[link.to]) { next } else { none }
+  if carries(puzzle, link, disk) and is_legal(puzzle, link.to, next[link.to]) { next } else { none }
+}
+
+pub fn carries(puzzle: Puzzle, link: Link, disk: Int) -> Bool {
+  sizes = puzzle.restricted.get(link) else return puzzle.links.has(link)
+  sizes & (u64(1) << (disk - 1)) != 0
 }
 
 // Returns the positions at each distance from the start.
@@ -143,6 +148,18 @@ pub fn random_puzzle(seed: u64) -> Puzzle {
   }
 
   if rng.below(2) == 0 { puzzle } else { with_parked_disks(puzzle, 1 + rng.below(5)) }
+}
+
+// Keeps some disks off some of the links. The way back is often for the same disks.
+pub fn restrict_links(edit puzzle: Puzzle, edit rng: random.Rng) {
+  if puzzle.disks == 1 { return }
+  for _ in 0..=rng.below(puzzle.links.size) {
+    link = puzzle.links.keys()[rng.below(puzzle.links.size)]
+    sizes = u64(1 + rng.below((1 << puzzle.disks) - 2))
+    puzzle.restricted[link] = sizes
+    back = Link { from: link.to, to: link.from }
+    if puzzle.links.has(back) and rng.below(3) > 0 { puzzle.restricted[back] = sizes }
+  }
 }
 
 // Adds an empty peg with the rules of another. They're interchangeable if that one is empty too.

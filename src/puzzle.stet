@@ -13,6 +13,10 @@ pub data Peg { name: Text, holds: Set<Int> }
 // A disk may be moved along a link in this direction only.
 pub data Link { from: Size, to: Size }
 
+// A set of disks, in which disk 1 is the lowest bit. It's one word, since each link may have its
+// own.
+pub type SizeBits = u64
+
 // The disks on each peg, from the bottom up.
 pub type Position = List<List<Int>>
 
@@ -24,6 +28,7 @@ pub data Puzzle {
   gaps: Set<Int>,  // the differences in size that two disks may have if they touch
   start: Position,
   goal: Position? = none,
+  restricted: Map<Link, SizeBits> = Map(),  // the links that carry some of the disks, but not all
 } where overhang < disks
 
 // Why a disk can't go on a peg. `below` is the disk that's in the way.
@@ -44,6 +49,25 @@ pub fn Puzzle.refusal(self, disk: Int, peg: Int, stack: [Int]) -> Refusal? {
 
   if stack.last() is some(top) and not @may_touch(disk, top) { return :wrong_gap(top) }
   none
+}
+
+// Whether one of the puzzle's links is only for other disks.
+pub fn Puzzle.bars(self, link: Link, disk: Int) -> Bool {
+  claim if @links.has(link) { result == not distance.carries(self, link, disk) }
+
+  sizes = @restricted.get(link) else return false
+  not 1 <= disk <= max_disks or (sizes >> (disk - 1)) & 1 == 0
+}
+
+// Lets a link carry these sizes too. What's kept depends only on which of the puzzle's disks it
+// then carries, so that puzzles are equal however their links were written.
+pub fn Puzzle.add_link(edit self, link: Link, sizes: SizeBits) {
+  all = u64.max_value() >> (max_disks - @disks)
+  before = if @links.has(link) { @restricted.get(link) else all } else { 0 }
+  carried = before | (sizes & all)
+  if carried == 0 { return }
+  @links.add(link)
+  if carried == all { @restricted.swap_remove(link) } else { @restricted[link] = carried }
 }
 
 // Returns each peg's links, both in and out.

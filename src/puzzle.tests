@@ -24,3 +24,24 @@ test "the gap is measured from the top disk alone" {
 
 expect example.describe([[3, 4, 2], [1]]) == ["A: 3 4 2", "B: 1"]
 expect example.describe(example.start) == ["A: 4 3 2 1", "B:"]
+
+const forward = Link { from: 0, to: 1 }
+
+fn with_link(lists: [SizeBits]) -> Puzzle {
+  var puzzle = example
+  for sizes in lists { puzzle.add_link(forward, sizes) }
+  puzzle
+}
+
+test "a link carries each disk that it was ever given, and only one way" {
+  puzzle = with_link([0b0001, 0b0100, 0])
+  expect [1, 2, 3, 4].filter(disk => puzzle.bars(forward, disk)) == [2, 4]
+  expect puzzle.links == Set.of([forward])
+}
+
+test "a link for every disk is a plain link, and one for none is no link" {
+  plain = Puzzle { ..example, links: Set.of([forward]) }
+  expect with_link([0b1111]) == plain and with_link([0b0011, 0b11100]) == plain
+  expect with_link([u64.max_value(), 0b0001]) == plain
+  expect with_link([0b110000]) == example
+}

@@ -29,7 +29,7 @@ pub fn Replay.play(edit self, link: Link) -> Int? {
 
   if not @puzzle.links.has(link) { return none }
   disk = try @position[link.from].pop()
-  if @puzzle.refusal(disk, link.to, @position[link.to]) is not none {
+  if @puzzle.bars(link, disk) or @puzzle.refusal(disk, link.to, @position[link.to]) is not none {
     @position[link.from].push(disk)
     return none
   }

@@ -2,8 +2,9 @@ import random
 import ./model
 
 test "a move is made just when the model allows it" (seed: u64) {
-  puzzle = model.random_puzzle(seed)
-  var replay = Replay.new(puzzle), rng = random.new(seed)
+  var puzzle = model.random_puzzle(seed), rng = random.new(seed)
+  if each(false, true) { model.restrict_links(edit puzzle, edit rng) }
+  var replay = Replay.new(puzzle)
   for _ in 0..50 {
     link = Link { from: rng.below(puzzle.pegs.size), to: rng.below(puzzle.pegs.size) }
     (before, moves) = (copy replay.position, replay.moves)
