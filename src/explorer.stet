@@ -3,8 +3,8 @@
 import ./bit_moves
 import ./layout { Cell }
 import ./move_table { MoveTable }
-import ./puzzle { Link }
 import ./questions { Question }
+import ./rules { Lane }
 import ./symmetry { Swap }
 
 // With more exits than this in a cell, it pays to look up just those from the large disks' pegs.
@@ -103,7 +103,7 @@ simd fn Explorer.follow_exit(
   @askers[number].clear()
 }
 
-fn destination(table: MoveTable, word: u64, link: Link) -> u64? {
+fn destination(table: MoveTable, word: u64, link: Lane) -> u64? {
   rules = table.rules
 
   // The window also has this position with the two twins swapped, and its move has the same result.

@@ -141,10 +141,14 @@ pub fn random_puzzle(seed: u64) -> Puzzle {
     puzzle.start[peg].push(disk)
   }
 
+  if rng.below(3) == 0 { restrict_links(edit puzzle, edit rng) }
   if disks <= 4 and rng.below(2) == 0 {
     for _ in peg_count..5 {
       add_twin(edit puzzle, rng.below(puzzle.pegs.size), rng.below(2) == 0)
     }
+
+    // Then some pegs may differ only in what their links carry.
+    if rng.below(4) == 0 { restrict_links(edit puzzle, edit rng) }
   }
 
   if rng.below(2) == 0 { puzzle } else { with_parked_disks(puzzle, 1 + rng.below(5)) }
@@ -168,8 +172,10 @@ fn add_twin(edit puzzle: Puzzle, peg: Size, are_linked: Bool) {
   puzzle.pegs.push(Peg { ..puzzle.pegs[peg], name: "P{twin}" })
   puzzle.start.push([])
   for link in puzzle.links.keys() {
-    if link.from == peg { puzzle.links.add(Link { from: twin, to: link.to }) }
-    if link.to == peg { puzzle.links.add(Link { from: link.from, to: twin }) }
+    if link.from != peg and link.to != peg { continue }
+    added = if link.from == peg { Link { ..link, from: twin } } else { Link { ..link, to: twin } }
+    puzzle.links.add(added)
+    if puzzle.restricted.get(link) is some(sizes) { puzzle.restricted[added] = sizes }
   }
 
   if are_linked {
@@ -188,5 +194,6 @@ pub fn with_parked_disks(puzzle: Puzzle, count: Int) -> Puzzle {
     disks: puzzle.disks + count,
     gaps: if count > 1 { puzzle.gaps.union(Set.of([1])) } else { puzzle.gaps },
     start: puzzle.start.map(stack => stack.map(disk => disk + count)) + [parked],
+    restricted: Map.of_pairs(puzzle.restricted.map((link, sizes) => (link, sizes << count))),
   }
 }

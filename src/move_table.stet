@@ -6,9 +6,9 @@
 // bit of another window. explorer.stet works out the checks and the exits for each window.
 import ./bit_moves { BitMoves }
 import ./layout { Cell, Layout, Shape, each_sample, max_window_cells }
-import ./puzzle { Link, Puzzle }
+import ./puzzle { Puzzle }
 import ./questions { Asking, Questions, Stacks }
-import ./rules { Disks, Rules }
+import ./rules { Disks, Lane, Rules }
 import ./symmetry { Swap, Symmetry }
 
 // With many links, windows are made smaller until the table is within this size.
@@ -29,7 +29,7 @@ pub type MoveTable {
   pub readonly rules: Rules,
   pub readonly layout: Layout,
   pub readonly symmetry: Symmetry,
-  pub readonly exits: Questions<Link>,
+  pub readonly exits: Questions<Lane>,
   pub readonly checks: Questions<Int>,
   pub readonly steps_per_cell: Size,
   pub readonly groups_reached: List<u64>,  // for each cell, a bit for each 64 that it may lead to
@@ -63,7 +63,7 @@ fn MoveTable.of(rules: Rules, layout: Layout, symmetry: Symmetry) -> MoveTable? 
 
   footings = layout.footings(rules)
   groups = rules.links.map(link => link_groups(rules, layout, link))
-  var exits = Asking<Link>.new(), checks = Asking<Int>.new()
+  var exits = Asking<Lane>.new(), checks = Asking<Int>.new()
   var masks = Set.of([u64(0)]), steps = List<Step>(), ends = List<Int>(), steps_per_cell = 0
   var groups_reached = List<u64>()
   for offset in 0..layout.possible.size {
@@ -107,7 +107,7 @@ fn MoveTable.of(rules: Rules, layout: Layout, symmetry: Symmetry) -> MoveTable? 
 
 // Groups a cell's bits by the small disks that are on a link's two pegs. It leaves out those where
 // one of these disks keeps any larger disk from using the link.
-fn link_groups(rules: Rules, layout: Layout, link: Link) -> List<u64> {
+fn link_groups(rules: Rules, layout: Layout, link: Lane) -> List<u64> {
   var groups = Map<(Stacks, Bool), u64>()
   for bit in 0..layout.cell_size() {
     word = layout.small_part(bit)
@@ -122,7 +122,7 @@ fn link_groups(rules: Rules, layout: Layout, link: Link) -> List<u64> {
 }
 
 // Describes the smallest `disks` on a link's two pegs, if larger ones may cover them all.
-inline fn open_stacks(rules: Rules, word: u64, link: Link, disks: Size) -> Stacks? {
+inline fn open_stacks(rules: Rules, word: u64, link: Lane, disks: Size) -> Stacks? {
   source = rules.stack(word, link.from, rules.smallest_disks(disks))
   target = rules.stack(word, link.to, rules.smallest_disks(disks))
   if (source | target) & rules.uncoverable(disks) != 0 { return none }
@@ -141,11 +141,11 @@ fn add_link(
   rules: Rules,
   layout: Layout,
   offset: Int,
-  link: Link,
+  link: Lane,
   groups: [u64],
   edit steps: List<Step>,
   edit masks: Set<u64>,
-  edit exits: Asking<Link>,
+  edit exits: Asking<Lane>,
 ) {
   each_sample(groups, layout.possible[offset], (group, bit) => {
     word = layout.word(u64(offset), bit)

@@ -70,12 +70,13 @@ pub fn Puzzle.add_link(edit self, link: Link, sizes: SizeBits) {
   if carried == all { @restricted.swap_remove(link) } else { @restricted[link] = carried }
 }
 
-// Returns each peg's links, both in and out.
-pub fn Puzzle.links_by_peg(self) -> List<List<Link>> {
-  claim @is_listed_by_peg(result)
+// Returns each peg's links, both in and out. Given a disk, it has just those that carry it.
+pub fn Puzzle.links_by_peg(self, only_for: Int? = none) -> List<List<Link>> {
+  claim @is_listed_by_peg(result, only_for)
 
   var touching = List.filled(@pegs.size, List<Link>())
   for link in @links {
+    if only_for is some(disk) and @bars(link, disk) { continue }
     touching[link.from].push(link)
     touching[link.to].push(link)
   }
@@ -83,17 +84,23 @@ pub fn Puzzle.links_by_peg(self) -> List<List<Link>> {
   touching
 }
 
-// Whether each link is listed with both its pegs, and nothing else is listed.
-pub spec fn Puzzle.is_listed_by_peg(self, touching: [List<Link>]) -> Bool {
+// Whether each wanted link is listed with both its pegs, and nothing else is listed.
+pub spec fn Puzzle.is_listed_by_peg(self, touching: [List<Link>], only_for: Int?) -> Bool {
   (every links in touching {
-    every link in links { @links.has(link) }
+    every link in links { @is_wanted(link, only_for) }
   })
     and every link in @links {
-      link.from < touching.size
-        and touching[link.from].has(link)
-        and link.to < touching.size
-        and touching[link.to].has(link)
+      if @is_wanted(link, only_for) {
+        link.from < touching.size
+          and touching[link.from].has(link)
+          and link.to < touching.size
+          and touching[link.to].has(link)
+      }
     }
+}
+
+spec fn Puzzle.is_wanted(self, link: Link, only_for: Int?) -> Bool {
+  if only_for is some(disk) { distance.carries(self, link, disk) } else { @links.has(link) }
 }
 
 // Returns a line for each peg, such as "A: 3 2 1", with its disks from the bottom up.

@@ -1,4 +1,4 @@
-// Applies the size rules to one packed position, without unpacking it.
+// Applies the links and the size rules to one packed position, without unpacking it.
 //
 // A set of disks is a word that has the lowest bit of each one's field set. Most functions look
 // only at the disks in `among`, which are the smallest few, or all of them.
@@ -12,9 +12,14 @@ type Shift = Int where 0 <= it < 64
 // empty.
 type ByDisk = [Disks; 65]
 
+// A link, with the disks that it carries.
+pub data Lane { from: Size, to: Size, carried: Disks }
+
+pub fn Lane.link(self) -> Link { Link { from: @from, to: @to } }
+
 pub type Rules {
   pub readonly packing: Packing,
-  pub readonly links: List<Link>,  // in the order of the pegs that they start from
+  pub readonly links: List<Lane>,  // in the order of the pegs that they start from
   pub readonly overhang: Size,
   pub readonly all: Disks,
   pub readonly has_gaps: Bool,  // whether some two disks may not touch
@@ -37,7 +42,15 @@ pub fn Rules.new(puzzle: Puzzle) -> Rules {
 
   Rules {
     packing,
-    links: puzzle.links.keys().sorted_by(link => link.from),
+    links: puzzle.links.keys().sorted_by(link => link.from).map(link => Lane {
+      from: link.from,
+      to: link.to,
+      carried: if puzzle.restricted.has(link) {
+        disks_where(packing, disk => not puzzle.bars(link, disk))
+      } else {
+        all
+      },
+    }),
     overhang: puzzle.overhang,
     all,
     has_gaps: may_touch != [all; 65],
@@ -102,14 +115,14 @@ pub inline fn Rules.heights(self, word: u64, disks: Disks) -> u64 {
   word & (((disks <<% @packing.order_bits) -% disks) <<% @packing.peg_bits)
 }
 
-// Moves a peg's top disk along a link, if the other peg holds it and the overhang allows it. It
-// doesn't look at the gaps.
-pub fn Rules.follow(self, word: u64, link: Link, among: Disks) -> Move? {
+// Moves a peg's top disk along a link, if the link carries it, the other peg holds it and the
+// overhang allows it. It doesn't look at the gaps.
+pub fn Rules.follow(self, word: u64, link: Lane, among: Disks) -> Move? {
   source = @stack(word, link.from, among)
   if source == 0 { return none }
   disk = @top(word, source)
   target = @stack(word, link.to, among)
-  if disk & @held[link.to] & @may_be_above(target) == 0 { return none }
+  if disk & link.carried & @held[link.to] & @may_be_above(target) == 0 { return none }
 
   height = u64((target & (disk - 1)).count_ones())
   lifted = word - disk * u64(link.from) - @heights(word, disk)

@@ -30,7 +30,8 @@ fn rules_of(text: Str) -> Rules { Rules.new(puzzle_file.parse("pegs A B\nlink al
 test "moving a disk that a larger one covers leaves a stack that can't stand" {
   rules = rules_of("disks 2\noverhang 1")
   covered = rules.packing.pack([[1, 2], []])
-  move = try rules.follow(covered, Link { from: 0, to: 1 }, rules.smallest_disks(1))
+  move =
+    try rules.follow(covered, Lane { from: 0, to: 1, carried: rules.all }, rules.smallest_disks(1))
   expect rules.is_legal(covered, 0) and not rules.is_legal(move.word, 0)
 }
 

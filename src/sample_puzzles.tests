@@ -64,6 +64,7 @@ pub fn large_puzzle(seed: u64) -> Puzzle {
 
   puzzle.start[0] = sizes.reversed()
   puzzle.start = any_position(puzzle, 1 + rng.below(peg_count), edit rng)
+  if rng.below(3) == 0 { model.restrict_links(edit puzzle, edit rng) }
   puzzle
 }
 

@@ -4,6 +4,7 @@
 // position then doesn't change its distance. So the search keeps only the *leading* windows, whose
 // large disks, from the largest down, take each family of twins into use in order. It keeps all of
 // such a window's positions, and counts them once for each window that it stands for.
+import ./distance { carries }
 import ./puzzle { Link, Puzzle }
 import ./rules { Disks, Rules }
 
@@ -46,7 +47,11 @@ spec fn are_interchangeable(puzzle: Puzzle, a: Size, b: Size) -> Bool {
     and a < puzzle.pegs.size
     and b < puzzle.pegs.size
     and puzzle.pegs[a].holds == puzzle.pegs[b].holds
-    and every link in puzzle.links { puzzle.links.has(swapped_link(link, a, b)) }
+    and every link in puzzle.links {
+      puzzle.links.has(swapped_link(link, a, b)) and every disk in 1..puzzle.disks + 1 {
+        carries(puzzle, swapped_link(link, a, b), disk) == carries(puzzle, link, disk)
+      }
+    }
 }
 
 spec fn swapped_link(link: Link, a: Size, b: Size) -> Link {
@@ -58,7 +63,7 @@ spec fn swapped_peg(peg: Size, a: Size, b: Size) -> Size {
 }
 
 fn are_twins(puzzle: Puzzle, touching: [List<Link>], a: Size, b: Size) -> Bool {
-  proved require puzzle.is_listed_by_peg(touching)
+  proved require puzzle.is_listed_by_peg(touching, none)
   claim if result { are_interchangeable(puzzle, a, b) }
 
   swap = Swap.of(a, b)
@@ -66,7 +71,8 @@ fn are_twins(puzzle: Puzzle, touching: [List<Link>], a: Size, b: Size) -> Bool {
     and puzzle.start[b].is_empty()
     and touching[a].size == touching[b].size
     and [a, b].all(peg => touching[peg].all(link => {
-      puzzle.links.has(Link { from: swap.peg(link.from), to: swap.peg(link.to) })
+      other = Link { from: swap.peg(link.from), to: swap.peg(link.to) }
+      puzzle.links.has(other) and puzzle.restricted.get(other) == puzzle.restricted.get(link)
     }))
     and puzzle.pegs[a].holds == puzzle.pegs[b].holds
 }

@@ -6,6 +6,7 @@ import io
 import ./layout { Cell }
 import ./move_table { MoveTable }
 import ./puzzle { Link }
+import ./rules { Lane }
 import ./runs { path_in }
 import ./tally { Mark }
 import ./trail
@@ -14,8 +15,8 @@ import ./trail
 // may end partway through one. `best` is the preferred move from what's been read of that one.
 pub data Trace { word: u64, best: Link? = none }
 
-// A move that leads to the trace's position, and what stands for the position that it leaves.
-type Way { link: Link, origin: Cell }
+// A move that leads to the trace's position, the position that it leaves, and what stands for that.
+type Way { link: Link, word: u64, origin: Cell }
 
 pub type Tracer {
   pub readonly trace: Trace,
@@ -58,7 +59,8 @@ fn preferred(one: Link, other: Link) -> Link {
 
 fn Tracer.take_back_best(edit self) -> Link {
   link = @trace.best else panic("each position is one move from the layer before it")
-  @trace = Trace { word: origin(@table, @trace.word, link) else panic("it was one of the ways") }
+  taken = @ways.first_where(way => way.link == link) else panic("it was one of the ways")
+  @trace = Trace { word: taken.word }
   @find_ways()
   link
 }
@@ -67,7 +69,7 @@ fn Tracer.find_ways(edit self) {
   @ways.clear()
   for link in @table.rules.links {
     word = origin(@table, @trace.word, link) else continue
-    @ways.push(Way { link, origin: @table.cell_for(word) })
+    @ways.push(Way { link: link.link(), word, origin: @table.cell_for(word) })
   }
 
   @ways.sort_by(way => way.origin.key)
@@ -75,9 +77,9 @@ fn Tracer.find_ways(edit self) {
 
 // Returns the legal position from which a move along the link leads to `word`, if there is one.
 // Only the link has a direction, since the size rules are about positions.
-fn origin(table: MoveTable, word: u64, link: Link) -> u64? {
+fn origin(table: MoveTable, word: u64, link: Lane) -> u64? {
   rules = table.rules
-  move = try rules.follow(word, Link { from: link.to, to: link.from }, rules.all)
+  move = try rules.follow(word, Lane { ..link, from: link.to, to: link.from }, rules.all)
   if rules.has_gaps and not rules.is_legal(move.word, link.from) { return none }
   move.word
 }

@@ -5,31 +5,31 @@
 part proofs/undo
 
 import ./distance {
-  Arrival, follows_layer, Board, fits, gap, is_at, is_in_hand, is_legal, is_within, lifted, moved,
-  placed, stack_on, start_of, top_of,
+  Arrival, follows_layer, Board, carries, fits, gap, is_at, is_in_hand, is_legal, is_within, lifted,
+  moved, placed, stack_on, start_of, top_of,
 }
 import ./puzzle { Link, Puzzle }
 
 // Returns a number of moves that's enough to undo any move, or none if the rules don't show one.
-// It only considers carrying the same disk back, by way of pegs that can never refuse it.
+// It only considers taking the same disk back, along links that carry it and by way of pegs that
+// can never refuse it.
 pub fn undo_limit(puzzle: Puzzle) -> Size? {
   claim is_undo_limit(puzzle, result)
 
-  touching = puzzle.links_by_peg()
   var limit: Size = 0
   for disk in 1..puzzle.disks + 1 {
     invariant every smaller in 1..disk {
       every link in puzzle.links { is_undone(puzzle, smaller, link, limit) }
     }
 
-    limit = max(limit, try limit_for(puzzle, touching, disk))
+    limit = max(limit, try limit_for(puzzle, puzzle.links_by_peg(disk), disk))
   }
 
   limit
 }
 
 fn limit_for(puzzle: Puzzle, touching: [List<Link>], disk: Int) -> Size? {
-  proved require puzzle.is_listed_by_peg(touching)
+  proved require puzzle.is_listed_by_peg(touching, disk)
   claim if result is some(moves) {
     every link in puzzle.links { is_undone(puzzle, disk, link, moves) }
   }
@@ -149,7 +149,7 @@ fn moves_back(
   is_open: [Bool],
   disk: ProofOnly<Int>,
 ) -> List<Size?> {
-  proved require puzzle.is_listed_by_peg(touching)
+  proved require puzzle.is_listed_by_peg(touching, disk)
   proved require every peg, open in is_open {
     if open { never_refuses(puzzle, peg, disk) }
   }

@@ -1,5 +1,5 @@
-// Why a move can be undone within `undo_limit`: its disk is carried back over pegs that can't
-// refuse it, while the other disks stay where they are.
+// Why a move can be undone within `undo_limit`: its disk is carried back along links that are for
+// it and over pegs that can't refuse it, while the other disks stay where they are.
 part of undo
 
 // Whether every disk that can use a link can be carried back within the limit, if there is one.
@@ -11,7 +11,8 @@ pub spec fn is_undo_limit(puzzle: Puzzle, limit: Size?) -> Bool {
 }
 
 spec fn is_undone(puzzle: Puzzle, disk: Int, link: Link, moves: Int) -> Bool {
-  not holds(puzzle, link.from, disk)
+  not carries(puzzle, link, disk)
+    or not holds(puzzle, link.from, disk)
     or not holds(puzzle, link.to, disk)
     or can_return(puzzle, disk, link, moves)
 }
@@ -28,20 +29,24 @@ spec fn never_refuses(puzzle: Puzzle, peg: Int, disk: Int) -> Bool {
   }
 }
 
-// Whether this many links, or fewer, lead from `first` to `last` by pegs that never refuse the
-// disk.
+// Whether this many links, or fewer, carry the disk from `first` to `last` by pegs that never
+// refuse it.
 spec fn can_carry(puzzle: Puzzle, disk: Int, first: Int, last: Int, moves: Int) -> Bool {
   if moves < 0 { return false }
   first == last
     or (never_refuses(puzzle, last, disk) and any link in puzzle.links {
-      link.to == last and can_carry(puzzle, disk, first, link.from, moves - 1)
+      link.to == last
+        and carries(puzzle, link, disk)
+        and can_carry(puzzle, disk, first, link.from, moves - 1)
     })
 }
 
 // The last peg needn't accept everything, since the disk was on it before.
 spec fn can_return(puzzle: Puzzle, disk: Int, link: Link, moves: Int) -> Bool {
   any last in puzzle.links {
-    last.to == link.from and can_carry(puzzle, disk, link.to, last.from, moves - 1)
+    last.to == link.from
+      and carries(puzzle, last, disk)
+      and can_carry(puzzle, disk, link.to, last.from, moves - 1)
   }
 }
 
@@ -82,7 +87,7 @@ proof fn more_moves_can_carry(
 }
 
 proof fn it_moves(puzzle: Puzzle, rest: Board, disk: Int, link: Link, moves: Int) {
-  require puzzle.links.has(link), link.from < rest.stacks.size
+  require carries(puzzle, link, disk), link.from < rest.stacks.size
   require fits(puzzle, disk, link.to, stack_on(rest, link.to))
   require is_within(puzzle, placed(rest, link.from, disk), moves)
 
@@ -110,7 +115,9 @@ proof fn it_is_carried(
 
   if first != last {
     prove every link in puzzle.links {
-      if link.to == last and can_carry(puzzle, disk, first, link.from, moves - 1) {
+      if link.to == last
+          and carries(puzzle, link, disk)
+          and can_carry(puzzle, disk, first, link.from, moves - 1) {
         is_within(puzzle, placed(rest, last, disk), before + moves)
       }
     } by {
@@ -136,7 +143,9 @@ proof fn a_move_is_undone(
   spec disk = top_of(board, link.from)
   spec rest = lifted(board, link.from)
   prove every last in puzzle.links {
-    if last.to == link.from and can_carry(puzzle, disk, link.to, last.from, limit - 1) {
+    if last.to == link.from
+        and carries(puzzle, last, disk)
+        and can_carry(puzzle, disk, link.to, last.from, limit - 1) {
       is_within(puzzle, board, before + limit)
     }
   } by {
