@@ -5,7 +5,7 @@ part proofs/puzzle_file
 
 import ./distance { Board, fits, has_every_disk, has_no_repeats, is_legal, start_of }
 import ./footprint { Footprint }
-import ./puzzle { DiskCount, Link, Peg, Position, Puzzle, max_disks }
+import ./puzzle { DiskCount, Link, Peg, Position, Puzzle, SizeBits, max_disks }
 
 // `line_number` is none if no single line is at fault.
 pub data Mistake { message: Text, line_number: Int? = none }
@@ -189,12 +189,14 @@ fn apply(edit puzzle: Puzzle, line: Line) {
   }
 }
 
-// Reads `link all`, or a chain such as `link A -> B <-> C`.
+// Reads `link all`, or a chain such as `link A -> B <-> C`. Either may end as in `for 1..2`.
 fn add_links(edit puzzle: Puzzle, line: Line) {
+  (chain, list) = line.cut_at_for()
   if line.links_all() {
+    sizes = line.carried(list, puzzle.disks)
     for from in 0..puzzle.pegs.size {
       for to in 0..puzzle.pegs.size {
-        if from != to { puzzle.links.add(Link { from, to }) }
+        if from != to { puzzle.add_link(Link { from, to }, sizes) }
       }
     }
 
@@ -202,22 +204,46 @@ fn add_links(edit puzzle: Puzzle, line: Line) {
   }
 
   malformed = line.mistake("expected `link all`, or pegs with ` -> ` or ` <-> ` between them")
-  word_count = line.arguments.words().count()
+  word_count = chain.words().count()
   if word_count < 3 or word_count % 2 == 0 { fail malformed }
-  var words = line.arguments.words()
+  sizes = line.carried(list, puzzle.disks)
+  var words = chain.words()
   var from_name = words.next() else fail malformed
   while words.next() is some(arrow) and words.next() is some(to_name) {
     if arrow is not "->" | "<->" { fail malformed }
     from = line.peg_named(from_name, puzzle)
     to = line.peg_named(to_name, puzzle)
     if from == to { fail line.mistake("a link has to join two different pegs") }
-    puzzle.links.add(Link { from, to })
-    if arrow == "<->" { puzzle.links.add(Link { from: to, to: from }) }
+    puzzle.add_link(Link { from, to }, sizes)
+    if arrow == "<->" { puzzle.add_link(Link { from: to, to: from }, sizes) }
     from_name = to_name
   }
 }
 
-fn Line.links_all(self) -> Bool { @arguments.trim() == "all" }
+fn Line.links_all(self) -> Bool { @cut_at_for().0.trim() == "all" }
+
+// Returns the parts of a `link` line before and after its `for`. That word only counts in an
+// arrow's place, since a peg may be called `for` too.
+fn Line.cut_at_for(self) -> (Str, Str?) {
+  var rest = @arguments
+  while first_word(rest) is some((_, after_peg)) and first_word(after_peg) is some((word, after)) {
+    if word == "for" {
+      return (@arguments[..@arguments.size - after_peg.size], after)
+    }
+
+    rest = after
+  }
+
+  (@arguments, none)
+}
+
+// With no list, a link carries every disk.
+fn Line.carried(self, list: Str?, disks: DiskCount) -> SizeBits {
+  words = list else return u64.max_value()
+  var sizes: SizeBits = 0
+  for size in @size_set(words, disks) { sizes |= u64(1) << (size - 1) }
+  sizes
+}
 
 fn Line.peg_named(self, name: Str, puzzle: Puzzle) -> Size {
   puzzle.pegs.find_where(peg => peg.name == name)

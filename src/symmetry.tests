@@ -15,6 +15,11 @@ test copies_of {
   "link B <-> A <-> C\nlink D <-> A <-> E"       => 24
   "link A -> B -> D -> A -> C -> D\nlink D -> E" => 2
   "link A -> B -> C -> D -> E -> A"              => 1
+  "link all for odd"                             => 24
+  "link all for 1\nlink A -> B"                  => 6
+  "link all for 1\nlink B <-> C for 2"           => 4
+  "link all for 1\nlink B -> C for 2"            => 2
+  "link A -> B for 1\nlink A -> C for 2"         => 2
   "link A -> B -> C\nlink A -> C"                => 2
   "link A -> B\nlink C -> A -> D -> A -> E -> B" => 1
 }

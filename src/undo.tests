@@ -18,6 +18,13 @@ test limit_of {
   "link A -> B -> C -> D -> A\noverhang 2"  => 3
   "link A <-> B -> C -> A\npeg C holds 1"   => 2
   "link A <-> B -> C -> A\npeg C holds 1 2" => none
+  "link all for 1..2"                       => 1
+  "link A <-> B <-> C\nlink A <-> C for 2"  => 1
+  "link A <-> B <-> C\nlink A -> C for 1"   => 2
+  "link A <-> B <-> C\nlink A -> C for 2"   => none
+  "link A -> B\nlink B -> A for 1..2"       => none
+  "link A -> B -> C -> A\nlink A -> C -> B -> A for 2..3" => 2
+  "link A -> B -> C for 1\nlink C -> A for 2" => none
 }
 
 // A disk may jump up to `reach` pegs forward, and step one back.
