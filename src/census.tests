@@ -17,7 +17,8 @@ import ./search { Layers, OldLayers }
 import ./undo
 
 // With two-way links there are layers to discard, and otherwise old layers to merge. A move of the
-// fourth takes two to undo, so it has both. Two more have goals.
+// fourth takes two to undo, so it has both. Two more have goals. The last has links both ways, but
+// the larger disk can't go back.
 table Example | text: Str {
   two_way     | "pegs A B C\ndisks 2\nlink all"
   in_a_line   | "pegs A B C\ndisks 2\nlink A <-> B <-> C"
@@ -25,6 +26,7 @@ table Example | text: Str {
   detour      | "pegs A B C\ndisks 2\nlink A -> B -> C -> A\noverhang 1"
   with_goal   | "pegs A B C\ndisks 2\nlink all\ngoal C 2\ngoal B 1"
   no_way      | "pegs A B C\ndisks 2\nlink A -> B -> C\ngoal B all"
+  restricted  | "pegs A B C\ndisks 2\nlink A -> B -> C -> A\nlink all for 1"
 }
 
 fn Example.puzzle(self) -> Puzzle {
@@ -247,6 +249,7 @@ test "so does one that has a goal, or is asked for a route" with scenarios {
     (Example.two_way, "stretches route", "files route"),
     (Example.one_way, "seldom route", "held route"),
     (Example.no_way, "held route", "held route"),
+    (Example.restricted, "stretches route", "files route"),
   )
 
   scenarios.run(program, autostart: false, () => expect_to_resume(example, first, second))

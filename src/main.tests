@@ -439,3 +439,195 @@ test "two commands that want a route take turns too" with scenarios {
     ])
   })
 }
+
+// `rest` is what follows the table of counts.
+fn answer_of(counts: [Int], rest: Str) -> CommandResult {
+  var stdout = "distance      positions\n"
+  for distance, count in counts {
+    stdout.add("{"{distance}".pad_start(8)}{"{count}".pad_start(15)}\n")
+  }
+
+  CommandResult { stdout: "{stdout}   total{"{counts.sum()}".pad_start(15)}\n\n{rest}" }
+}
+
+test "a shortcut for one disk is the same puzzle however it's written, but not for two"
+    with scenarios {
+  counts = [1, 2, 2, 4, 2, 4, 2, 4, 2, 4]
+  census = """
+    A farthest position, at distance 9, from the bottom up:
+    A: 3 2 1
+    B:
+    C:
+
+    The goal is at distance 9.
+
+    """
+
+  route = """
+    A shortest route to the goal:
+    1. disk 1: B -> C
+    2. disk 2: B -> A
+    3. disk 1: C -> A
+    4. disk 3: B -> C
+    5. disk 1: A -> C
+    6. disk 2: A -> B
+    7. disk 1: C -> A
+    8. disk 2: B -> C
+    9. disk 1: A -> C
+
+    """
+
+  with_puzzle(
+    "pegs A B C\ndisks 3\nlink A <-> B <-> C\nlink A <-> C for 1\nstart B all\ngoal C all\n",
+    () => {
+      expect run_command("puzzle work --route") == answer_of(counts, "{census}\n{route}")
+      write_file(
+        "puzzle",
+        "pegs A B C\ndisks 3\nlink all for 1 7..9\nlink C <-> B <-> A for 3..2\nstart B all\ngoal C all\n",
+      )
+      expect run_command("puzzle work") == answer_of(counts, census)
+      write_file(
+        "puzzle",
+        "pegs A B C\ndisks 3\nlink A <-> B <-> C\nlink A <-> C for 1..2\nstart B all\ngoal C all\n",
+      )
+      expect_failure("puzzle work", 2, "work has the census of a different puzzle")
+    },
+  )
+}
+
+test "a list of every disk is the same puzzle as no list, and a shorter one isn't" with scenarios {
+  with_puzzle(hanoi, () => {
+    expect run_command("puzzle work").stdout == hanoi_census
+    write_file("puzzle", hanoi.replace("all", "all for 1..2"))
+    expect_failure("puzzle work", 2, "work has the census of a different puzzle")
+    write_file("puzzle", hanoi.replace("all", "all for 1..64"))
+    expect run_command("puzzle work") == CommandResult { stdout: hanoi_census }
+  })
+}
+
+test "a disk that no link carries stays where it is" with scenarios {
+  counts = [1, 2, 2, 4]
+  rest = """
+    A farthest position, at distance 3, from the bottom up:
+    A: 3 1
+    B: 2
+    C:
+
+    The goal can't be reached.
+
+    """
+
+  with_puzzle("pegs A B C\ndisks 3\nlink all for 1..2\ngoal C all\n", () => {
+    expect run_command("puzzle work --route") == answer_of(counts, rest)
+  })
+}
+
+test "a link's lists add up, and the size rules still apply" with scenarios {
+  counts = [1, 2, 5, 10, 12, 19, 30, 36, 46, 45, 54, 20, 10, 1]
+  rest = """
+    A farthest position, at distance 13, from the bottom up:
+    A: 2 3
+    B: 1
+    C: 4
+    D:
+
+    A shortest route to that position:
+    1. disk 1: A -> C
+    2. disk 1: C -> D
+    3. disk 2: A -> C
+    4. disk 3: A -> B
+    5. disk 3: B -> C
+    6. disk 4: A -> B
+    7. disk 3: C -> B
+    8. disk 2: C -> A
+    9. disk 1: D -> C
+    10. disk 3: B -> A
+    11. disk 1: C -> A
+    12. disk 4: B -> C
+    13. disk 1: A -> B
+
+    """
+
+  puzzle = """
+    pegs A B C D
+    disks 4
+    overhang 1
+    gaps 1..2
+    peg D holds 1..3
+    link A <-> B <-> C <-> D
+    link A <-> C for even
+    link C <-> A for 1  # and the smallest
+    """
+  with_puzzle(puzzle, () => {
+    expect run_command("puzzle work --route --save-every 0s") == answer_of(counts, rest)
+  })
+}
+
+test "a peg may be called `for`" with scenarios {
+  counts = [1, 1, 1, 1, 1, 2, 1, 1, 1, 1, 2, 2, 2, 1, 1, 1, 1, 1, 1, 2, 1, 1]
+  rest = """
+    A farthest position, at distance 21, from the bottom up:
+    A:
+    for:
+    C: 3 2 1
+
+    The goal is at distance 11.
+
+    A shortest route to the goal:
+    1. disk 1: A -> for
+    2. disk 1: for -> C
+    3. disk 2: A -> for
+    4. disk 1: C -> A
+    5. disk 2: for -> C
+    6. disk 1: A -> for
+    7. disk 1: for -> C
+    8. disk 3: A -> for
+    9. disk 1: C -> A
+    10. disk 2: C -> for
+    11. disk 1: A -> for
+
+    """
+
+  with_puzzle(
+    "pegs A for C\ndisks 3\nlink A -> for -> C -> A\nlink C <-> for for 2\ngoal for all\n",
+    () => {
+      expect run_command("puzzle work --route") == answer_of(counts, rest)
+    },
+  )
+}
+
+test "a shortcut may be for small disks and a large one" with scenarios {
+  counts = [
+    1, 2, 3, 7, 7, 14, 18, 21, 33, 46, 48, 35, 44, 48, 53, 62, 77, 72, 61, 78, 94, 108, 108, 132,
+    158, 164, 162, 181, 200, 191, 197, 225, 249, 287, 306, 311, 345, 391, 464, 535, 619, 751, 872,
+    1007, 1175, 1319, 1428, 1561, 1656, 1783, 1915, 2076, 2298, 2502, 2594, 2711, 2909, 3098, 3335,
+    3577, 3788, 3959, 4232, 4384, 4480, 4499, 4666, 4773, 4902, 4978, 5106, 5077, 5133, 5262, 5395,
+    5583, 5900, 6092, 6004, 6037, 5901, 5645, 5416, 5235, 5066, 4995, 4991, 4946, 4763, 4623, 4322,
+    3904, 3554, 3235, 3012, 3035, 2945, 2865, 2890, 2849, 2775, 2694, 2529, 2380, 2367, 2300, 2257,
+    2080, 1907, 1780, 1639, 1479, 1337, 1217, 1038, 781, 574, 442, 323, 223, 182, 170, 153, 99, 71,
+    53, 45, 31, 19, 14, 10, 6, 2, 1,
+  ]
+  rest = """
+    A farthest position, at distance 133, from the bottom up:
+    A:
+    B:
+    C:
+    D: 9 8 7 6 5 4 3 2 1
+
+    The goal is at distance 133.
+
+    """
+
+  with_puzzle(
+    "pegs A B C D\ndisks 9\nlink A <-> B <-> C <-> D\nlink A <-> C for 1..4 8\ngoal D all\n",
+    () => {
+      expect run_command("puzzle work --memory 8M") == answer_of(counts, rest)
+    },
+  )
+}
+
+test "a `for` with no sizes is refused, with its line's number" with scenarios {
+  with_puzzle("pegs A B C\ndisks 3\nlink A <-> B\nlink B <-> C for\n", () => {
+    expect_failure("puzzle work", 2, "puzzle:4: expected some sizes")
+  })
+}
