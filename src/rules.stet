@@ -12,8 +12,8 @@ type Shift = Int where 0 <= it < 64
 // empty.
 type ByDisk = [Disks; 65]
 
-// A link, with the disks that it carries.
-pub data Lane { from: Size, to: Size, carried: Disks }
+// A link, with the disks that it carries. It's no larger than a Link, since there can be millions.
+pub data Lane { from: u32, to: u32, carried: Disks }
 
 pub fn Lane.link(self) -> Link { Link { from: @from, to: @to } }
 
@@ -43,8 +43,8 @@ pub fn Rules.new(puzzle: Puzzle) -> Rules {
   Rules {
     packing,
     links: puzzle.links.keys().sorted_by(link => link.from).map(link => Lane {
-      from: link.from,
-      to: link.to,
+      from: u32(link.from),
+      to: u32(link.to),
       carried: if puzzle.restricted.has(link) {
         disks_where(packing, disk => not puzzle.bars(link, disk))
       } else {
