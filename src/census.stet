@@ -15,9 +15,11 @@ import ./trace { Trace, Tracer }
 import ./trail { Trail }
 import ./workspace { Workspace, checkpoint_name }
 
-// It saves after the first layer that ends at least `save_every` after the last save.
+// It saves after the first layer that ends at least `save_every` after the last save. The
+// checkpoint has the only copy of the puzzle, since thousands of links would take much of a small
+// limit twice.
 pub fn take_census(
-  puzzle: Puzzle,
+  take puzzle: Puzzle,
   folder: Path,
   plan: Plan,
   save_every: Duration,
@@ -47,7 +49,7 @@ pub fn take_census(
     plan.shape
   }
 
-  var search = Search.new(puzzle, rules, shape, folder, plan)
+  var search = Search.new(checkpoint.puzzle, rules, shape, folder, plan)
   match checkpoint.stage {
     :starting => checkpoint.stage = :in_cells(search.shape(), search.first_layer())
     :in_words(_) => panic("the first version's folders are refused as they're opened")
@@ -62,7 +64,7 @@ pub fn take_census(
   }
 
   trail = checkpoint.trail.map(mark => Trail.open(folder, search.table.layout, mark))
-  var lookout = Lookout.new(search.table, puzzle.goal, checkpoint.goal_distance, trail)
+  var lookout = Lookout.new(search.table, checkpoint.puzzle.goal, checkpoint.goal_distance, trail)
   var saved_at = Clock.monotonic()
   while edit checkpoint.stage is :in_cells(_, layers) {
     invariant if checkpoint.stage is :in_cells(_, kept) { kept.is_complete(search.undo_limit) }
@@ -101,16 +103,16 @@ pub fn take_census(
   :tracing(_, word, _) | :finished(word) =
     checkpoint.stage else panic("the loop runs until the search has ended")
   farthest_position = rules.packing.unpack_covers(word)
-  report.finish(puzzle, farthest_position)
-  if puzzle.goal is not none { print_goal(checkpoint.goal_distance) }
+  report.finish(checkpoint.puzzle, farthest_position)
+  if checkpoint.puzzle.goal is not none { print_goal(checkpoint.goal_distance) }
 
   trace_route(edit workspace, edit checkpoint, edit tally, folder, search.table, save_every)
   if not wants_route { return }
-  match puzzle.goal {
+  match checkpoint.puzzle.goal {
     some(goal) => if checkpoint.goal_distance is some(length) {
-      print_route(puzzle, tally, goal, length)
+      print_route(checkpoint.puzzle, tally, goal, length)
     }
-    none => print_route(puzzle, tally, farthest_position, report.layers - 1)
+    none => print_route(checkpoint.puzzle, tally, farthest_position, report.layers - 1)
   }
 }
 
