@@ -63,6 +63,20 @@ for number, links in enumerate(["link all\n", listed]):
     puzzle = write("sixty-four", pegs(64) + "disks 2\n" + links)
     assert expect_total(puzzle, f"work-{number}", 8 * M, 4096) == answer
 
+# Lists need no more memory, even on every link. 92 pegs have just over 8,192 links, so their tables
+# have just doubled, and with a ring no two pegs are twins.
+for count, disks, megabytes in [(64, 10, 8), (92, 9, 10), (256, 8, 39)]:
+    ring_of_pegs = " -> ".join(f"P{peg % count + 1}" for peg in range(count + 1))
+    puzzle = write("lists", pegs(count) + f"disks {disks}\nlink all for 1..{disks - 1}\nlink {ring_of_pegs}\n")
+    for _ in range(2):
+        result = census(puzzle, f"lists-{count}", megabytes * M, "--save-every", "100ms", kill_after=1)
+        assert result.code == KILLED, result
+    result = census(small, f"lists-{count}", 8 * M)
+    assert (result.code, result.out) == (2, "") and "a different puzzle" in result.err, result
+
+huge_list = write("huge-list", pegs(3000) + "disks 2\nlink all for 1\n")
+expect_refusal(huge_list, "huge-list-work", 8 * M)
+
 # A search that takes much of 8M leaves no room for a megabyte of text, even once that's freed.
 busy = "pegs A B C\ndisks 12\noverhang 5\nlink all\n"
 expect_refusal(write("busy", busy.ljust(1 << 20, "#")), "busy-work", 8 * M)

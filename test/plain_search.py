@@ -3,6 +3,7 @@
 # puzzles of up to 21 disks. So it tries the real sizes of cells and windows, and the vector code.
 # A puzzle that's too large for the plain search is compared as far as that gets. If the program
 # can finish it quickly, its route to a goal among those positions is compared too.
+# Every third puzzle is tried again with lists of sizes on some links.
 #
 # To look further, give it a range of seeds: PROGRAM=tmp/main test/plain_search.py 1000 5000
 import os
@@ -17,7 +18,12 @@ from itertools import islice
 MAX_POSITIONS = 5000
 MAX_POSITIONS_FOR_A_ROUTE = 10**8
 
-Puzzle = namedtuple("Puzzle", "disks links overhang gaps holds start")
+# `only_for` has the sizes of each link that has a list.
+Puzzle = namedtuple("Puzzle", "disks links overhang gaps holds start only_for", defaults=[{}])
+
+
+def carries(puzzle, link, disk):
+    return link not in puzzle.only_for or disk in puzzle.only_for[link]
 
 
 def may_go_on(puzzle, disk, peg, stack):
@@ -36,7 +42,9 @@ def plain_layers(puzzle):
         reached = {}
         for position, route in layer.items():
             for source, target in puzzle.links:
-                if position[source] and may_go_on(puzzle, position[source][-1], target, position[target]):
+                if not position[source] or not carries(puzzle, (source, target), position[source][-1]):
+                    continue
+                if may_go_on(puzzle, position[source][-1], target, position[target]):
                     stacks = list(position)
                     stacks[source] = position[source][:-1]
                     stacks[target] = position[target] + position[source][-1:]
@@ -76,13 +84,31 @@ def draw_puzzle(rng):
     return Puzzle(disks, draw_links(rng, pegs), overhang, gaps, holds, tuple(start))
 
 
+# Gives lists to a few links, or to all those of one peg, which leaves the other pegs alike.
+def with_lists(rng, puzzle):
+    def sizes():
+        small = range(1, rng.randint(1, puzzle.disks) + 1)
+        return rng.choice([small, range(rng.randint(1, 2), 65, 2), rng.sample(range(1, 24), 16)])
+
+    if rng.random() < 0.3:
+        peg, shared = rng.randrange(len(puzzle.start)), sizes()
+        return puzzle._replace(only_for={link: shared for link in puzzle.links if peg in link})
+    only_for = {}
+    for source, target in rng.sample(puzzle.links, rng.randint(1, 3)):
+        only_for[source, target] = sizes()
+        if rng.random() < 0.6:
+            only_for[target, source] = only_for[source, target]
+    return puzzle._replace(only_for=only_for)
+
+
 def describe(puzzle, goal=()):
     def words(items):
         return " ".join(map(str, items))
 
     lines = [f"pegs {words(range(len(puzzle.start)))}", f"disks {puzzle.disks}"]
     lines += [f"overhang {puzzle.overhang}", f"gaps {words(puzzle.gaps)}"]
-    lines += [f"link {source} -> {target}" for source, target in puzzle.links]
+    lists = {link: f" for {words(sizes)}" for link, sizes in puzzle.only_for.items()}
+    lines += [f"link {source} -> {target}{lists.get((source, target), '')}" for source, target in puzzle.links]
     lines += [f"peg {peg} holds {words(sizes)}" for peg, sizes in enumerate(puzzle.holds)]
     lines += [f"start {peg} {words(stack)}" for peg, stack in enumerate(puzzle.start) if stack]
     lines += [f"goal {peg} {words(stack)}" for peg, stack in enumerate(goal) if stack]
@@ -115,9 +141,7 @@ def check_route(seed, puzzle, memory, goal, route):
     assert found.endswith(expected), f"seed {seed}, {memory}:\n{text}{found}\n{expected}"
 
 
-for seed in range(*map(int, sys.argv[1:] or [100])):
-    rng = random.Random(seed)
-    puzzle, memory = draw_puzzle(rng), rng.choice(["8M", "64M"])
+def check(seed, rng, puzzle, memory):
     layers, is_whole = plain_layers(puzzle)
     expected = [len(layer) for layer in layers] + ["total"] * is_whole
     with closing(program_counts(puzzle, memory)) as printed:
@@ -125,3 +149,11 @@ for seed in range(*map(int, sys.argv[1:] or [100])):
     assert found == expected, f"seed {seed}, {memory}:\n{describe(puzzle)}{found}\n{expected}"
     if is_whole or (len(puzzle.start) * (puzzle.overhang + 1)) ** puzzle.disks <= MAX_POSITIONS_FOR_A_ROUTE:
         check_route(seed, puzzle, memory, *rng.choice(list(layers[-1].items())))
+
+
+for seed in range(*map(int, sys.argv[1:] or [100])):
+    rng = random.Random(seed)
+    puzzle, memory = draw_puzzle(rng), rng.choice(["8M", "64M"])
+    check(seed, rng, puzzle, memory)
+    if seed % 3 == 0:
+        check(seed, rng, with_lists(rng, puzzle), memory)
