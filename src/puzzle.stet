@@ -62,6 +62,16 @@ pub fn Puzzle.bars(self, link: Link, disk: Int) -> Bool {
 // Lets a link carry these sizes too. What's kept depends only on which of the puzzle's disks it
 // then carries, so that puzzles are equal however their links were written.
 pub fn Puzzle.add_link(edit self, link: Link, sizes: SizeBits) {
+  claim identical(self, Puzzle { ..old self, links: @links, restricted: @restricted })
+
+  // No link loses a disk, and this one alone gains any.
+  claim every other: Link {
+    every disk in 1..@disks + 1 {
+      distance.carries(self, other, disk)
+        == (distance.carries(old self, other, disk) or (other == link and has_bit(sizes, disk - 1)))
+    }
+  }
+
   all = u64.max_value() >> (max_disks - @disks)
   before = if @links.has(link) { @restricted.get(link) else all } else { 0 }
   carried = before | (sizes & all)

@@ -1,6 +1,6 @@
 // Plays a route from the start, on plain stacks of disks. It shares nothing with the packed search
 // that found the route, so it's a check on that.
-import ./distance { Board, is_within, moved, top_of }
+import ./distance { Board, carries, is_within, moved, top_of }
 import ./puzzle { Link, Position, Puzzle }
 
 pub type Replay {
@@ -26,6 +26,9 @@ pub fn Replay.play(edit self, link: Link) -> Int? {
       result == top_of(before, link.from) and @position == after.stacks and @moves == old @moves + 1
     none => result is none and @position == old @position and @moves == old @moves
   }
+
+  // No disk goes along a link that doesn't carry it.
+  claim if result is some(disk) { carries(@puzzle, link, disk) }
 
   if not @puzzle.links.has(link) { return none }
   disk = try @position[link.from].pop()

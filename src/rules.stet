@@ -2,6 +2,7 @@
 //
 // A set of disks is a word that has the lowest bit of each one's field set. Most functions look
 // only at the disks in `among`, which are the smallest few, or all of them.
+import ./distance { carries }
 import ./packing { Packing }
 import ./puzzle { Link, Puzzle }
 
@@ -32,6 +33,15 @@ pub type Rules {
 pub data Move { disk: Disks, word: u64 }
 
 pub fn Rules.new(puzzle: Puzzle) -> Rules {
+  // A lane has just the disks that its link carries.
+  claim if succeeds {
+    every lane in result.links {
+      every disk in 1..puzzle.disks + 1 {
+        has_bit(lane.carried, result.packing.shift(disk)) == carries(puzzle, lane.link(), disk)
+      }
+    }
+  }
+
   packing = Packing.new(puzzle)
   all = disks_where(packing, _ => true)
   var may_touch = [all; 65]
@@ -61,8 +71,16 @@ pub fn Rules.new(puzzle: Puzzle) -> Rules {
 }
 
 fn disks_where(packing: Packing, is_member: fn(Int) -> Bool) -> Disks {
+  claim every disk in 1..packing.disks + 1 {
+    has_bit(result, packing.shift(disk)) == is_member(disk)
+  }
+
   var disks: Disks = 0
-  for disk in 1..=packing.disks {
+  for disk in 1..packing.disks + 1 {
+    invariant every other in 1..packing.disks + 1 {
+      has_bit(disks, packing.shift(other)) == (other < disk and is_member(other))
+    }
+
     if is_member(disk) { disks |= u64(1) << packing.shift(disk) }
   }
 
@@ -118,6 +136,8 @@ pub inline fn Rules.heights(self, word: u64, disks: Disks) -> u64 {
 // Moves a peg's top disk along a link, if the link carries it, the other peg holds it and the
 // overhang allows it. It doesn't look at the gaps.
 pub fn Rules.follow(self, word: u64, link: Lane, among: Disks) -> Move? {
+  claim if result is some(move) { move.disk & link.carried != 0 }
+
   source = @stack(word, link.from, among)
   if source == 0 { return none }
   disk = @top(word, source)
