@@ -155,8 +155,10 @@ proof fn every_end_is_legal(puzzle: Puzzle, links: [Link]) {
       and moved(puzzle, previous, link) is not none {
     every_end_is_legal(puzzle, links[..links.size - 1])
 
-    // A move lifts a disk and then places it, and each half keeps to the rules.
+    // A move lifts a disk, which keeps to the rules.
     lifting_is_legal(puzzle, previous, link.from)
+
+    // So does placing it.
     placing_is_legal(puzzle, lifted(previous, link.from), link.to, top_of(previous, link.from))
   }
 }

@@ -334,6 +334,7 @@ fn check_position(puzzle: Puzzle, position: Position, name: Str) {
 
   proof once_each_has_no_repeats(Board { stacks: position })
   for peg, stack in position {
+    // The earlier pegs' stacks obey the rules.
     invariant every earlier in 0..peg {
       every height, disk in position[earlier] {
         fits(puzzle, disk, earlier, position[earlier][..height])

@@ -125,6 +125,7 @@ fn distribute(cells: [Cell], edit out: [Cell], shift: Int, digit_bits: Int) -> L
   }
 
   for at, cell in cells {
+    // The cells so far are in their digits' parts of `out`.
     invariant places.size == 1 << digit_bits and is_distributed(cells, at, digit, places, out)
 
     proof a_cell_is_distributed(cells, at, digit, places, out)

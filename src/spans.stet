@@ -22,6 +22,7 @@ pub fn split(folder: Path, run: Run, parts: Int, offset_mask: u64) -> List<Span>
   span_count = min(parts, page_count)
   var spans = List<Span>(), first: u64 = 0
   for part in 1..span_count {
+    // The next span begins a window, just after the last span.
     invariant first & offset_mask == 0
       and first == if spans.last() is some(span) { span.last + 1 } else { 0 }
 

@@ -110,7 +110,6 @@ pub simd fn Window.first_from(self, key: u64) -> u64? {
     group = groups.trailing_zeros()
     proof lowest_bit(groups)
     occupied = @occupied(group) & (u64.max_value() <<% max(offset - 64 * group, 0))
-    proof bits_from(@occupied(group), max(offset - 64 * group, 0))
     prove every later in offset..max_window_cells {
       if @members_at(later) != 0 and later / 64 == group { has_bit(occupied, later - 64 * group) }
     }

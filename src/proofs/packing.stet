@@ -186,6 +186,8 @@ proof fn few_are_smaller(beneath: [Int], disk: Int, overhang: Int) {
 
   if overhang > 0 {
     few_are_smaller(beneath, disk, overhang - 1)
+
+    // One more size is in range, and at most one disk has it.
     prove beneath.count(below => disk - overhang <= below < disk)
       == beneath.count(below => disk - (overhang - 1) <= below < disk)
         + beneath.count(below => below == disk - overhang)

@@ -188,8 +188,6 @@ proof fn a_cell_is_joined(sorted: [Cell], cells: [Cell], cell: Cell, at: Int, jo
   } by {
     prove has_bit(joined[at].members, bit)
       == (has_bit(sorted[at].members, bit) or has_bit(cell.members, bit))
-    prove has_position(joined, key, bit)
-      == (has_position(sorted, key, bit) or (cell.key == key and has_bit(cell.members, bit)))
   }
 }
 

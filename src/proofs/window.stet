@@ -25,14 +25,6 @@ proof fn lowest_bit(bits: u64) {
   }
 }
 
-proof fn bits_from(bits: u64, first: Int) {
-  require 0 <= first < 64
-
-  claim every k in 0..64 {
-    has_bit(bits & (u64.max_value() <<% first), k) == (k >= first and has_bit(bits, k))
-  }
-}
-
 pub proof fn keys_follow_offsets(base: u64, offset_mask: OffsetMask, lower: u64, higher: u64) {
   require base & offset_mask == 0, lower <= higher, higher & ~offset_mask == 0
 
