@@ -54,6 +54,7 @@ uses every size rule.
 | `pegs A B C` | The pegs' names | |
 | `disks 9` | The number of disks | |
 | `link A -> B <-> C` | Links that go one way, or both. `link all` joins every pair both ways. | none |
+| `link A <-> C for 1..2` | The links of this line carry only these disks. Any `link` line may end this way. | every disk |
 | `overhang 1` | A disk may be this many sizes larger than the smallest disk beneath it | 0, as in Hanoi |
 | `gaps 1..3 5` | The sizes of two disks that touch have to differ by one of these | any |
 | `peg C holds 1..4` | Only these disks may be on that peg | all |
@@ -62,6 +63,14 @@ uses every size rule.
 
 A list of sizes can have numbers, ranges, `odd` and `even`. In `start` and `goal`, the whole list may be `all`,
 which is every disk, largest first.
+
+A link that's written more than once carries every disk that any of its lines allows, and the size rules still
+apply to each move. So this is a line of three pegs, with a shortcut for the two smallest disks:
+
+    link A <-> B <-> C
+    link A <-> C for 1..2
+
+Files that let the same disks along the same links are the same puzzle, so either resumes the other's folder.
 
 A position has to fit in 64 bits. Each disk takes enough bits to number the pegs, plus enough to hold
 the overhang. So 3 or 4 pegs allow 32 disks, or 21 with an overhang of 1, and 5 to 8 pegs allow 21.
@@ -104,7 +113,7 @@ and the moves, at 2 bytes a move with up to 128 pegs. These were timed on four c
 The limit has to be at least 8M, which covers an ordinary puzzle. Add to that:
 - **For the file:** 4 bytes for each of its bytes after the first 256K, comments included.
 - **For the pegs and links:** whatever they take beyond 3M. A peg takes 8K, and 32 bytes for each byte of its
-  name. A link takes 512 bytes.
+  name. A link takes 512 bytes, with or without `for`.
 
 `->` is one link and `<->` is two, each time that they're written. But n pegs never count as having more
 than n × (n − 1), which is what `link all` gives them.
@@ -132,8 +141,8 @@ cores, give it four times as much.
 5. After 200 layers, if the frontier's windows fit in memory, their part of the earlier layers is read
    once and kept unpacked (src/stretch.stet). It's written back as one run when memory fills, or to save.
 6. If the rules show that any move can be undone in k moves, no move leads more than k layers back, so
-   older layers are discarded (src/undo.stet). With two-way links k is 1. If the rules show no such k,
-   as on a one-way ring under Hanoi's rule, every layer is kept, which takes more disk and time.
+   older layers are discarded (src/undo.stet). If each link carries the same disks both ways, k is 1. If the
+   rules show no such k, as on a one-way ring under Hanoi's rule, every layer is kept, which takes more disk and time.
 7. Each layer is checked for the goal (src/lookout.stet). For a route, it's also added to one file, the *trail*
    (src/trail.stet). That's read backward once the search has ended, and each layer gives one move, from the
    last to the first (src/trace.stet).
@@ -253,5 +262,18 @@ shortest is only tested.
   shortest routes, and the text of the lines. Drawn puzzles are compared with the plain search under drawn plans
   (src/search.tests, src/trace.tests), and by test/plain_search.py. test/routes.py plays three long routes of known
   length, and compares each under several limits and numbers of cores.
+
+**9. No disk goes along a link that doesn't carry it.** A route is checked for that on every run. For the census,
+some parts are proved, and the whole is only tested.
+- Proved: adding a link for some sizes lets just those disks along it, besides any that it carried already, and
+  changes no other link.
+- Proved: the search's copy of a link has just the disks that the puzzle's link carries, and the function that moves
+  a packed word refuses unless the disk that it picks is one of them. That it picks the top disk, and changes no
+  other, is only tested.
+- Proved: what's said above of a move, of k and of twins takes account of the disks that each link carries.
+- Checked as it runs: a route's move isn't printed unless its link carries its disk, by the check under rule 8.
+- Only tested: reading the list after `for`, that the tables of moves keep to it, and that two files are the same
+  puzzle just when they let the same disks along the same links. Some of the puzzles that are drawn for rules 1
+  and 8 have lists, and so does one of those that are stopped and resumed for rule 4.
 
 Any index or sum that the compiler hasn't proved safe is also checked as it runs.
