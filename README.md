@@ -163,7 +163,10 @@ in memory, as in step 5, can be 30 times as slow as one whose windows do.
 
 ## What's proved, and what's tested
 This goes by the rules in NOTES.md. src/distance.stet says what a move and a distance are, for the claims.
-The claims are about calls that return, and trust the compiler and its library.
+The proofs trust the compiler and its library, and don't rule out a panic or a run that never ends.
+
+It uses the words of "How it works". *Twins* are the pegs that step 2 swaps, *exits* are the moves that leave a
+window in step 3, a *stretch* is a series of layers that's searched as in step 5, and *k* is step 6's number of moves.
 
 **1 and 3. Each position is counted once, at its shortest distance, under any limit.** The method and some
 of its parts are proved. That the whole program gives the right counts is only tested.
@@ -191,32 +194,35 @@ of its parts are proved. That the whole program gives the right counts is only t
 **2. A layer is thrown away only when no move can lead back into it.**
 - Proved: with the k that's worked out from the rules, no move from the frontier lands in a layer that may be
   discarded. With no k, none may be.
-- Proved: until the last layer is found, every other old layer is listed with some run, after each layer,
-  stretch and merge. A checkpoint that doesn't list them is refused.
+- Proved: until the search ends, its list of runs names each old layer that may not be discarded yet. A checkpoint
+  whose list leaves one out is refused.
 - Proved: as a stretch advances, a window gives up its bitmap only when that has every position which the
   window's table calls possible.
 - Only tested: that a run really has the positions of the layers that it's listed with, that each new layer is
   checked against all the runs, that the table calls every legal position possible, and that k is found when
   it's easy to see.
 
-**4. It resumes to the same answer.**
+**4. It resumes to the same answer.** The order of a save's steps is proved. That the answer is the same is
+only tested.
 - Proved: a save syncs every run file that the new checkpoint needs, and the trail. The counts and moves are
-  synced before a checkpoint takes them in. It clears out old runs only after it has replaced the checkpoint,
+  synced before a checkpoint takes them in. A save clears out old runs only after it has replaced the checkpoint,
   and clearing out never removes a file that the checkpoint needs. Sorted batches are removed separately, which
   is only tested.
-- Proved: resuming saves nothing before it clears out the runs of lost work, so that works on a full disk.
+- Proved: opening a folder to resume it saves no checkpoint. That it clears out the runs of lost work, even on a
+  full disk, is only tested.
 - Tested: a simulated kill, power cut or disk fault at the file operations of puzzles with two disks, whose k is
   1, 2 or unknown (src/census.tests). That includes two workers, stretches, goals and routes. Large puzzles get
   real kills (test/resume.sh, test/routes.py), and test/old_folders.sh resumes folders that earlier versions left.
 
-**5. Damaged files, or another census's, are refused.**
+**5. Damaged files, or another census's, are refused.** It's proved that the checks below are made. That they catch
+a damaged or foreign file is only tested. To tell run files apart, each has a *stamp*: a number that's drawn for it,
+and goes into its pages' checksums.
 - Proved: a folder is only resumed if its checkpoint has the same puzzle, and each page that's read from a
   run's file has passed its checksum. Pages that the search skips aren't checked.
 - Proved: each block that's read from the trail or from a route's moves has passed its checksum. A folder that was
   begun without `--route` isn't resumed or cleared out by a run that has it.
-- Proved: an unfinished folder isn't resumed or cleared out if it's the first version's, or if it needs a run file
-  with no stamp. Finding those files in its checkpoint is only tested. A stamp is a number that's drawn for each
-  file, and goes into its pages' checksums.
+- Proved: a folder that's found to be too old isn't resumed or cleared out. Finding that is only tested. It's too
+  old if it's unfinished, and is the first version's or needs a run file with no stamp.
 - Checked as it runs: no run file is opened without a stamp, and the checksums of the pages, the checkpoint and
   the counts are right. Stamps and checksums have 32 bits, so about one random change or foreign file in four
   billion would pass.
@@ -226,9 +232,9 @@ of its parts are proved. That the whole program gives the right counts is only t
 
 **6. It stays within the memory limit.** The claims count blocks, bitmaps and cells at their nominal sizes.
 What the process really uses is only measured.
-- Proved: a puzzle is only built, and the folder only opened, if the sizes that were counted in its text fit the
-  limit by the rule above. The file is read only as far as could fit, and counting allocates nothing. That
-  the counts cover what's built is only tested.
+- Proved: a puzzle is only built, and the folder only opened, if the memory that it's reckoned to need fits the
+  limit. The file is read only as far as could fit, and counting its pegs and links allocates nothing. That they're
+  all counted, and that the reckoning follows "How much memory a puzzle needs", is only tested.
 - Proved: the sizes that are planned add up to no more than the limit, with what the puzzle needs beyond 8M set
   aside for each core.
 - Proved: a new layer and its exits hold no more than what's left of the runs' share, plus 32 KB and another
@@ -243,7 +249,9 @@ What the process really uses is only measured.
   is refused, counted or resumed, or is given a larger puzzle's folder.
 - Measured, by test/routes.py: the whole process, while it keeps the trail and traces and prints a route.
 
-**7. No file of yours is changed or removed.**
+**7. No file of yours is changed or removed.** What's proved and checked goes by a file's name, and not by who made
+it. So if you add a file to the folder under a name like those below, it can be lost. And a copy of the folder that's
+made of hard links shares `counts` and the trail with it, so running either can damage the other.
 - Proved: it overwrites only `checkpoint`, `counts` and the trail, `older-0.census`, and otherwise only creates
   new files. It saves no checkpoint in a folder that has other files and no checkpoint, apart from the leftovers
   of a save.
