@@ -1,5 +1,6 @@
 // Stops a census in every way that the simulated machine can, and resumes it under another plan.
 import crc
+import file_details
 import io
 import sim
 import server/scenarios { CommandResult, run_command }
@@ -307,6 +308,93 @@ test "a folder begun without a route refuses one at any save, and is unchanged" 
       replace_work_files(files)
       refusal = run_command("with_goal held route")
       expect refusal.stderr.contains("no_route") and refusal.stdout == "" and work_files() == files
+    }
+  })
+}
+
+// Reads each name in a folder, since `work_files` has a file under only one of its names.
+fn files_in(folder: Path) -> Files {
+  scenarios.main_host().run_function(() => {
+    Map.of(io.list_names(folder), name => (name, io.read("{folder}/{name}"))) catch e {
+      panic("{e}")
+    }
+  })
+}
+
+// Does what `cp -al work other` does, and returns the files.
+fn link_to_other() -> Files {
+  scenarios.main_host().run_function(() => {
+    {
+      io.make_folders("other")
+      for name in io.list_names("work") {
+        file_details.make_hard_link("work/{name}", "other/{name}")
+      }
+
+      io.sync_tree("other")
+    } catch e {
+      panic("{e}")
+    }
+  })
+
+  files_in("other")
+}
+
+fn change_places() {
+  scenarios.main_host().run_function(() => {
+    _ = io.swap("work", "other") catch e { panic("{e}") }
+  })
+}
+
+fn remove_other() {
+  scenarios.main_host().run_function(() => io.remove_tree("other") catch e { panic("{e}") })
+}
+
+test "whatever stops it, a folder leaves its hard-linked copy as it was" with scenarios {
+  set_time_limit(300s)
+  route = each("", " route")
+  expected = CommandResult { stdout: expected_output(:two_way, route != "") }
+  scenarios.run(program, autostart: false, () => {
+    for files in folders_of("two_way files{route}") {
+      replace_work_files(files)
+      linked = link_to_other()
+      _ = simulate(() => run_command("two_way held{route}"))
+      expect files_in("other") == linked
+      expect run_command("two_way held{route}") == expected and files_in("other") == linked
+      expect files_in("work").keys() == ["checkpoint", "counts"]
+
+      finished = files_in("work")
+      change_places()
+      expect run_command("two_way files{route}") == expected and files_in("other") == finished
+      remove_other()
+    }
+  })
+}
+
+// The one file that's being written at that moment may still grow in the copy.
+test "so does one that's copied while it runs, and both have the answer" with scenarios {
+  set_time_limit(300s)
+  expected = CommandResult { stdout: expected_output(:two_way, true) }
+  scenarios.run(program, autostart: false, () => {
+    for operation in 1..10_000 {
+      replace_work_files(Files())
+      (result, paused) = sim.pause_at_file_operation(
+        operation,
+        1m,
+        () => run_command("two_way held route"),
+        _ => {
+          if work_files().has("work/checkpoint") { link_to_other() } else { Files() }
+        },
+      )
+
+      linked = paused else break
+      expect result == expected
+      if linked.is_empty() { continue }
+      expect files_in("other").count((name, contents) => contents != linked[name]) <= 1
+
+      finished = files_in("work")
+      change_places()
+      expect run_command("two_way held route") == expected and files_in("other") == finished
+      remove_other()
     }
   })
 }
