@@ -19,6 +19,7 @@ None.
 8. Played from my start, every move of a route obeys my links and size rules, and it ends on exactly the position
    that it names. No shorter route exists, and the goal's distance is that route's length.
 9. No disk goes along a link that doesn't carry it, in the census or in a route.
+10. A run in one folder never spoils a copy of it, or its original, even if it's killed or they share hard links.
 
 ## Other rules
 - There are just three size rules: `overhang`, `gaps` and `holds`. No two disks have the same size.

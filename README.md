@@ -35,6 +35,10 @@ The second argument is a new or empty folder to work in. **To resume** after Ctr
 disk or a power cut, run the command again. It prints the whole answer, from distance 0. An unfinished
 folder from an early version may be refused as too old, and then has to be started again in an empty one.
 
+**To back up** a folder, copy it with `cp -r`, or with hard links, as `cp -al` does. Either folder can then be
+resumed, and leaves the other as it is. One that's linked copies `counts` and any layers that it keeps for a route
+before it adds to them, so it may come to take as much disk as a plain copy.
+
 | Option | Default | |
 |-|-|-|
 | `-m`, `--memory SIZE` | 256M | The limit for the whole process, at least 8M. A large puzzle needs more (see below). It may differ when you resume. |
@@ -249,12 +253,17 @@ What the process really uses is only measured.
   is refused, counted or resumed, or is given a larger puzzle's folder.
 - Measured, by test/routes.py: the whole process, while it keeps the trail and traces and prints a route.
 
-**7. No file of yours is changed or removed.** What's proved and checked goes by a file's name, and not by who made
-it. So if you add a file to the folder under a name like those below, it can be lost. And a copy of the folder that's
-made of hard links shares `counts` and the trail with it, so running either can damage the other.
+**7 and 10. No file of yours is changed or removed, and no copy is spoiled.** What's proved and checked goes by a
+file's name, and not by who made it. So if you add a file to the folder under a name like those below, it can
+be lost.
 - Proved: it overwrites only `checkpoint`, `counts` and the trail, `older-0.census`, and otherwise only creates
   new files. It saves no checkpoint in a folder that has other files and no checkpoint, apart from the leftovers
   of a save.
+- Proved: it cuts or adds to `counts` or the trail only if it has just found that the file has no other hard link,
+  or has just made the file itself. The only other code that writes into a file is that of the runs. That it
+  writes only files that it has just created is only tested.
+- Tested: a hard-linked copy is left as it was, from each save of a small census and under simulated faults, and
+  both folders then resume. If it's linked while the census runs, the one file that's being written may grow.
 - Checked as it runs: just before it replaces the checkpoint or clears out runs, the folder's name still leads
   to the folder that it locked.
 - Checked as it runs: each file that it removes is named as a run is, like `layer-7-0.census`, and the limits

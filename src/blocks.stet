@@ -6,6 +6,7 @@
 // block is checked as it's read, and none can stand in for another.
 import crc
 import io
+import ./journal { Journal }
 import ./runs { Damaged }
 import ./tally { Mark }
 
@@ -15,12 +16,12 @@ pub const max_size = 64 << 10
 const trailer_size = 12
 
 // Moves `block` to the end of the file, which is at `mark`.
-pub fn append(file: io.File, edit mark: Mark, edit block: List<u8>) {
+pub fn append(edit journal: Journal, edit mark: Mark, edit block: List<u8>) {
   require block.size <= max_size
 
   block.put_le64(u64(mark.size))
   block.put_le32(mark.checksum)
-  file.write_at(mark.size, block)
+  journal.add_after(mark.size, block)
   mark = mark_after(mark, block)
   block.clear()
 }

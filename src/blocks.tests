@@ -4,11 +4,10 @@ with Fs, Disk, FileInfo, FileControl = FakeDisk.new()
 
 fn written(blocks: [List<u8>]) -> Mark {
   io.save("file", "")
-  file = io.open_to_write("file")
-  var mark = Mark {}
+  var journal = Journal.open(".", "file", create: false), mark = Mark {}
   for block in blocks {
     var bytes = copy block
-    append(file, edit mark, edit bytes)
+    append(edit journal, edit mark, edit bytes)
   }
 
   mark

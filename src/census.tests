@@ -183,20 +183,20 @@ fn replace_work_files(files: Files) {
 }
 
 // Returns the files of the save that a real run makes halfway.
-fn unfinished_files(example: Example) -> Files {
+fn unfinished_files(example: Example, route: Str = "") -> Files {
   for operation in 1..10_000 by 20 {
     replace_work_files(Files())
     (_, paused) = sim.pause_at_file_operation(
       operation,
       1m,
-      () => run_command("{example.name} files"),
+      () => run_command("{example.name} files{route}"),
       _ => work_files(),
     )
 
     var files = paused else break
     saved = Checkpoint.decode(files.get("work/checkpoint") else continue) else continue
     if saved.stage is :in_cells(_, layers) and layers.distance == halfway {
-      names = layers.file_names()
+      names = saved.file_names()
       files.retain((path, _) => {
         path is "work/checkpoint" | "work/counts" or names.has(path.trim_prefix("work/"))
       })
@@ -349,24 +349,39 @@ fn remove_other() {
   scenarios.main_host().run_function(() => io.remove_tree("other") catch e { panic("{e}") })
 }
 
-test "whatever stops it, a folder leaves its hard-linked copy as it was" with scenarios {
-  set_time_limit(300s)
-  route = each("", " route")
+// Links a copy to these files, calls `first`, and then finishes the folder and its copy in turn.
+fn expect_to_spare_a_copy(files: Files, route: Str, first: fn()) {
   expected = CommandResult { stdout: expected_output(:two_way, route != "") }
+  replace_work_files(files)
+  linked = link_to_other()
+  first()
+  expect files_in("other") == linked
+  expect run_command("two_way held{route}") == expected and files_in("other") == linked
+
+  finished = files_in("work")
+  expect finished.keys() == ["checkpoint", "counts"]
+  change_places()
+  expect run_command("two_way files{route}") == expected and files_in("other") == finished
+  remove_other()
+}
+
+test "a folder leaves its hard-linked copy as it was, from any save" with scenarios {
+  set_time_limit(120s)
+  route = each("", " route")
   scenarios.run(program, autostart: false, () => {
     for files in folders_of("two_way files{route}") {
-      replace_work_files(files)
-      linked = link_to_other()
-      _ = simulate(() => run_command("two_way held{route}"))
-      expect files_in("other") == linked
-      expect run_command("two_way held{route}") == expected and files_in("other") == linked
-      expect files_in("work").keys() == ["checkpoint", "counts"]
-
-      finished = files_in("work")
-      change_places()
-      expect run_command("two_way files{route}") == expected and files_in("other") == finished
-      remove_other()
+      expect_to_spare_a_copy(files, route, () => {})
     }
+  })
+}
+
+test "so it does whatever stops it" with scenarios {
+  set_time_limit(300s)
+  route = each("", " route")
+  scenarios.run(program, autostart: false, () => {
+    expect_to_spare_a_copy(unfinished_files(:two_way, route), route, () => {
+      _ = simulate(() => run_command("two_way held{route}"))
+    })
   })
 }
 

@@ -6,6 +6,7 @@ import settings
 import system
 import ./census
 import ./footprint
+import ./journal { Journal }
 import ./packing { TooWide }
 import ./plan { Memory, Plan }
 import ./puzzle { Puzzle }
@@ -16,7 +17,7 @@ import ./trail
 import ./workspace { WrongFolder }
 
 // It overwrites only the checkpoint, the counts and the trail, and removes only runs and the trail.
-// Any other file that it writes is one that it has just created. Each of those four functions says
+// Any other file that it writes is one that it has just created. Each of the functions below says
 // which path it uses.
 claim never uses files except [
   files.read,
@@ -25,6 +26,7 @@ claim never uses files except [
   io.create_new,
   io.save,
   io.open_to_write,
+  io.rename,
   io.remove,
   io.sync,
   io.sync_all,
@@ -35,8 +37,20 @@ claim never uses files except [
 ]
 
 claim never uses io.save except [workspace.Workspace.save]
-claim never uses io.open_to_write except [tally.Tally.open, trail.Trail.open]
+claim never uses io.open_to_write except [Journal.open]
+claim never uses Journal.open except [tally.Tally.open, trail.Trail.open]
+claim never uses io.rename except [Journal.add_after]
 claim never uses io.remove except [runs.remove_file]
+
+// Apart from a new run's, a file's bytes change only through a Journal, which spares a hard link.
+claim never uses io.File.write_at except [
+  Journal.add_after,
+  runs.Writer.add_all,
+  runs.Writer.finish,
+  runs.Run.store,
+]
+
+claim never uses io.File.resize except [Journal.trim_to]
 
 // Counts the positions of a disk-stacking puzzle at each distance from its start. If it's stopped,
 // run it again with the same folder to resume.

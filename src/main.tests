@@ -1,4 +1,5 @@
 // These tests run the real main on a simulated machine.
+import file_details
 import server/scenarios {
   CommandResult, check_concurrent, read_file, read_file_bytes, run_command, write_file,
 }
@@ -234,6 +235,21 @@ test "a full disk doesn't keep it from clearing out its leftovers and answering"
     scenarios.main_host().edit_disk(disk => { disk.free_bytes = 0 })
     expect run_command("puzzle work") == CommandResult { stdout: hanoi_census }
     expect read_file("work/layer-7-0.census") is none
+  })
+}
+
+test "nor does a hard link to its counts, even if they've been added to" with scenarios {
+  with_puzzle(hanoi, () => {
+    answer = run_command("puzzle work --route")
+    counts = concat([read_file_bytes("work/counts") else [], each("", "9\n")])
+    write_file("work/counts", counts)
+    scenarios.main_host().run_function(() => {
+      file_details.make_hard_link("work/counts", "linked") catch e { panic("{e}") }
+    })
+
+    scenarios.main_host().edit_disk(disk => { disk.free_bytes = 0 })
+    expect answer.exit_code == 0 and run_command("puzzle work --route") == answer
+    expect scenarios.main_host().run_function(() => io.read("linked") catch _ { [] }) == counts
   })
 }
 

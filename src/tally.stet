@@ -7,8 +7,9 @@ import crc
 import io
 import leb128
 import ./blocks
+import ./journal { Journal }
 import ./puzzle { Link }
-import ./runs { Damaged, path_in }
+import ./runs { Damaged }
 
 const file_name = "counts"
 const max_unwritten_bytes = 16 << 10
@@ -16,28 +17,29 @@ const max_unwritten_bytes = 16 << 10
 // How much of the file a checkpoint vouches for. Anything after that is left from lost work.
 pub data Mark { size: Size = 0, checksum: u32 = 0 }
 
-pub type Tally { file: io.File, written: Mark, unwritten: Text = "" }
+pub type Tally { journal: Journal, written: Mark, unwritten: Text = "" }
 
 type EndOfCounts {}
 
 // Checks the file against the mark, and only then cuts it there and visits each count.
 pub fn Tally.open(folder: Path, mark: Mark, visit: fn(u64)) -> Tally {
-  claim before io.open_to_write(path) { path == path_in(folder, "counts") }
+  claim before Journal.open(place, name, _) { place == folder and name == "counts" }
 
-  file = io.open_to_write(path_in(folder, file_name))
+  journal = Journal.open(folder, file_name, create: true)
+  file = journal.file
   if file.size() < mark.size { fail Damaged { name: file_name } }
 
   var checksum: u32 = 0
   file.read_with(0, mark.size, chunk => { checksum = crc.crc32(checksum, chunk) })
   if checksum != mark.checksum { fail Damaged { name: file_name } }
 
-  file.resize(mark.size)
-  file.each_line(line => {
+  journal.trim_to(mark.size)
+  file.reader(0, mark.size).each_line(line => {
     if line.is_empty() { fail EndOfCounts {} }
     visit(line.parse_digits_u64(10) else fail Damaged { name: file_name })
   }) catch EndOfCounts {} {}
 
-  Tally { file, written: mark }
+  Tally { journal, written: mark }
 }
 
 pub fn Tally.add(edit self, counts: [u64]) {
@@ -59,14 +61,14 @@ pub fn Tally.add_earlier_moves(edit self, moves: [Link]) {
     leb128.put(edit block, u64(link.to))
   }
 
-  blocks.append(@file, edit @written, edit block)
+  blocks.append(edit @journal, edit @written, edit block)
 }
 
 // Visits the moves of a whole route, which has this many, from the first on.
 pub fn Tally.each_move(self, count: Size, visit: fn(Link)) {
   var unread = @written, visited = 0
   while visited < count {
-    block = blocks.read_back(@file, file_name, edit unread)
+    block = blocks.read_back(@journal.file, file_name, edit unread)
     var at = 0
     while leb128.read(block, edit at) is some(from) and leb128.read(block, edit at) is some(to) {
       visit(Link { from: Size(from), to: Size(to) })
@@ -78,15 +80,17 @@ pub fn Tally.each_move(self, count: Size, visit: fn(Link)) {
 // Makes every count and move durable, and returns the mark that covers them.
 pub fn Tally.sync(edit self) -> Mark {
   claim if succeeds { io.File.sync returned _ and @unwritten.is_empty() }
-  claim before io.File.write_at(_, _, _) { io.File.sync never called }
+  claim if succeeds {
+    after io.File.write_at(_, _, _) returned _ { io.File.sync returned _ }
+  }
 
   @write()
-  @file.sync()
+  @journal.file.sync()
   @written
 }
 
 fn Tally.write(edit self) {
-  @file.write_at(@written.size, @unwritten)
+  @journal.add_after(@written.size, @unwritten)
   @written.size += @unwritten.size
   @written.checksum = crc.crc32(@written.checksum, @unwritten)
   @unwritten.clear()

@@ -6,10 +6,11 @@
 import io
 import leb128
 import ./blocks
+import ./journal { Journal }
 import ./layout { Cell, Layout }
 import ./page { Width }
 import ./run_cursor { Cursor }
-import ./runs { Damaged, Run, path_in }
+import ./runs { Damaged, Run }
 import ./tally { Mark }
 
 // It's named as a run is, so it's cleared out as they are. A merged run's name has two numbers.
@@ -23,23 +24,23 @@ pub type Trail {
   folder: Path,
   width: Width,
   written: Mark,
-  file: io.File? = none,
+  journal: Journal? = none,
   block: List<u8> = [],
   last_key: u64 = 0,  // in this block
 }
 
 // Goes on from the mark. It checks the last block, and only then cuts off what's left of lost work.
 pub fn Trail.open(folder: Path, layout: Layout, mark: Mark) -> Trail {
-  claim before io.open_to_write(path) { path == path_in(folder, "older-0.census") }
+  claim before Journal.open(place, name, _) { place == folder and name == "older-0.census" }
 
   var trail = Trail { folder, width: page.width_for(layout.cell_size()), written: mark }
   if mark.size == 0 { return trail }
 
-  file = io.open_to_write(path_in(folder, file_name), create: false)
+  journal = Journal.open(folder, file_name, create: false)
   var earlier = mark
-  _ = blocks.read_back(file, file_name, edit earlier)
-  file.resize(mark.size)
-  trail.file = file
+  _ = blocks.read_back(journal.file, file_name, edit earlier)
+  journal.trim_to(mark.size)
+  trail.journal = journal
   trail
 }
 
@@ -80,9 +81,9 @@ fn Trail.fill_block(edit self, cells: [Cell]) -> Size {
 }
 
 fn Trail.end_block(edit self) {
-  file = @file.take() else io.create_new(path_in(@folder, file_name), none)
-  blocks.append(file, edit @written, edit @block)
-  @file = file
+  var journal = @journal.take() else Journal.create_new(@folder, file_name)
+  blocks.append(edit journal, edit @written, edit @block)
+  @journal = journal
   @last_key = 0
 }
 

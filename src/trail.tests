@@ -2,6 +2,7 @@ import system { FakeDisk }
 import ./layout { Shape }
 import ./puzzle_file
 import ./rules { Rules }
+import ./runs { path_in }
 import ./sample_runs { clustered_cells, with_members }
 
 with Fs, Disk, FileInfo, FileControl = FakeDisk.new()
