@@ -261,6 +261,28 @@ test "a plain file is refused as a folder, and left as it is" with scenarios {
   })
 }
 
+test "`work/.` is made, resumed or refused as `work` is" with scenarios {
+  with_puzzle("pegs A B C\ndisks 2\nlink all\ngoal C all\n", () => {
+    census = answer_of([1, 2, 2, 4], """
+      A farthest position, at distance 3, from the bottom up:
+      A: 1
+      B: 2
+      C:
+
+      The goal is at distance 3.
+
+      """)
+    moves = "1. disk 1: A -> B\n2. disk 2: A -> C\n3. disk 1: B -> C\n"
+    whole = CommandResult { stdout: "{census.stdout}\nA shortest route to the goal:\n{moves}" }
+    expect run_command("puzzle work/. --route") == whole
+    expect run_command("puzzle work --route") == whole
+    expect run_command("puzzle work/.") == census
+
+    write_file("mine/notes.txt", "my notes\n")
+    expect_failure("puzzle mine/.", 2, "mine/. isn't empty, and has no census in it")
+  })
+}
+
 test "a folder that can't be made is reported" with scenarios {
   with_puzzle(hanoi, () => {
     result = run_command("puzzle puzzle/work")
