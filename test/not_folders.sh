@@ -1,5 +1,6 @@
 #!/bin/sh
-# Whatever FOLDER names and however it's spelled, it's refused unless it's a folder.
+# Whatever FOLDER names and however it's spelled, it's refused unless it's a folder, and is used if
+# it is one.
 set -e
 
 printf 'pegs A B C\ndisks 2\nlink all\n' > puzzle
@@ -25,3 +26,23 @@ ls -l --full-time puzzle things | cmp - before
 mkdir work
 ln -s work link
 for folder in link link/ work/; do "$PROGRAM" puzzle "$folder" > out; done
+
+# Whatever is there, each way to end its name has the same exit code, output and files as none.
+outcome() {
+  rm -rf place
+  mkdir place place/empty place/mine
+  echo 'my notes' | tee place/notes > place/mine/notes
+  cp -R work place/census
+  ln -s census place/link
+  ln -s nowhere place/broken
+  (cd place/empty && "$PROGRAM" ../../puzzle "$1" 2> /dev/null) || echo "exit $?"
+  ls -AR place
+}
+
+for thing in . new ../new/deeper ../empty ../mine ../census "$PWD/place/census" ../link ../broken \
+  ../notes ../notes/below; do
+  outcome "$thing" > expected
+  for ending in / /. /./ //. /./.; do
+    outcome "$thing$ending" | cmp - expected || { echo "$thing$ending isn't $thing"; exit 1; }
+  done
+done
