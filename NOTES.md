@@ -42,7 +42,7 @@ None.
 - The census and the goal's distance are printed before the route is worked out. That work is saved as the
   search's is.
 - A FOLDER that exists and isn't a folder is refused, with exit 2. One that can't be made, such as a path below
-  a plain file, exits with 1.
+  a plain file, exits with 1. Any `/` or `/.` at the end of its name makes no difference.
 - Only one census can use a folder at a time. A second is refused, and doesn't wait.
 - If its folder is moved or replaced while it runs, a census stops by the end of that layer or stretch. It
   resumes from the moved folder, but may leave that layer's unsaved runs under the old name.

@@ -78,6 +78,15 @@ fn stop(exit_code: u8, message: Str) -> u8 {
   io.report(exit_code, "census: {system.unquoted_line(message)}")
 }
 
+// Leaves off any `/` and `/.` at the end. A Path that ends with `/.` can't have a name added to it.
+fn folder_path(written: system.Setting) -> Path {
+  var parts = written.split_settings("/")
+  while parts.size > 1 and parts[parts.size - 1].text() is "" | "." { parts.pop() }
+  var path = parts[0]
+  for part in parts[1..] { path = "{path}/{part}" }
+  if path.text().is_empty() { "{written}/" } else { "{path}" }
+}
+
 // The puzzle doesn't fit in the limit. What it needs isn't known if its file was too long to read.
 type TooLarge { megabytes: i128? = none }
 
@@ -134,7 +143,7 @@ fn main() -> u8 {
   cores.at_most(plan.workers)
   census.take_census(
     puzzle,
-    options.folder.path(),
+    folder_path(options.folder.setting()),
     plan,
     options.save_every,
     options.route,

@@ -86,12 +86,12 @@ pub fn Workspace.open(folder: Path, take beginning: Checkpoint) -> (Workspace, C
   (workspace, found)
 }
 
-// `notes` and `notes/.` are refused if that's a plain file. `notes/work` fails in the same way, but
-// it's only a folder that can't be made.
+// `notes` and `notes/..` are refused if that's a plain file. `notes/work` fails in the same way,
+// but it's only a folder that can't be made.
 fn make_folder(folder: Path) {
   io.make_folders(folder) catch e {
-    ends_with_dot = folder.name() is none
-    if e.reason is :not_folder and (ends_with_dot or io.exists(folder)) {
+    ends_with_dots = folder.name() is none
+    if e.reason is :not_folder and (ends_with_dots or io.exists(folder)) {
       fail WrongFolder.not_folder
     }
 
