@@ -19,7 +19,9 @@ assert ctypes.CDLL(None).prctl(PR_SET_CHILD_SUBREAPER, 1, 0, 0, 0) == 0
 START = 'exec 3<&0; { read -r _ <&3; exec "$@"; } > out 2> err & echo $!'
 
 KILLED = -signal.SIGKILL
-Result = collections.namedtuple("Result", "code out err kilobytes")
+
+# `seconds` is the processor's time, which other work on the machine changes least.
+Result = collections.namedtuple("Result", "code out err kilobytes seconds")
 
 
 # It has that many cores, whatever the machine has.
@@ -40,10 +42,10 @@ def census(puzzle, folder, kilobytes, *options, cores=4, kill_after=None):
             os.kill(pid, signal.SIGKILL)
         time.sleep(0.002)
 
-    peak = ending[2].ru_maxrss
+    peak, seconds = ending[2].ru_maxrss, ending[2].ru_utime + ending[2].ru_stime
     assert 0 < peak <= kilobytes, f"{puzzle} in {folder} used {peak}K under a limit of {kilobytes}K"
     with open("out") as out, open("err") as err:
-        return Result(os.waitstatus_to_exitcode(ending[1]), out.read(), err.read(), peak)
+        return Result(os.waitstatus_to_exitcode(ending[1]), out.read(), err.read(), peak, seconds)
 
 
 def write(name, text):
