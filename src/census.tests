@@ -12,7 +12,7 @@ import ./page
 import ./puzzle { Position }
 import ./puzzle_file
 import ./runs { Run, Writer }
-import ./sample_plans { TinyPlan }
+import ./sample_plans { Methods, TinyPlan }
 import ./sample_runs { joined }
 import ./search { Layers, OldLayers }
 import ./undo
@@ -49,8 +49,9 @@ fn program() -> u8 {
     shape: :small(0, 0),
   }
 
-  if style == "stretches" {
-    tiny = TinyPlan { ..tiny, batch_cells: 8, held_kilobytes: 200, shape: :small(1, 0) }
+  if style is "stretches" | "trickles" {
+    methods = Methods.from_name(style) else panic("it's one of them")
+    tiny = TinyPlan { ..tiny, batch_cells: 8, held_kilobytes: 200, shape: :small(1, 0), methods }
   }
 
   if style == "parallel" {
@@ -232,6 +233,16 @@ test "so does a census that keeps two old layers" with scenarios {
   expect undo.undo_limit(Example.detour.puzzle()) == 2
   (first, second) = each(("files", "stretches"), ("stretches", "held"))
   scenarios.run(program, autostart: false, () => expect_to_resume(:detour, first, second))
+}
+
+test "so does one that goes by trickles" with scenarios {
+  set_time_limit(300s)
+  (example, first, second) = each(
+    (Example.one_way, "trickles", "stretches"),
+    (Example.with_goal, "trickles route", "trickles route"),
+  )
+
+  scenarios.run(program, autostart: false, () => expect_to_resume(example, first, second))
 }
 
 test "so does one whose layers are shared by two workers" with scenarios {

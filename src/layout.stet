@@ -167,6 +167,9 @@ pub fn Layout.footings(self, rules: Rules) -> List<List<u64>> {
 
 pub fn Layout.cell_size(self) -> Size { @smalls.size }
 
+// Returns how many positions a window can have.
+pub fn Layout.window_size(self) -> u64 { u64(@possible.sum(members => members.count_ones())) }
+
 pub inline fn Layout.offset(self, key: u64) -> Int { Int(key & @offset_mask) }
 
 // These return the keys at the ends of the window that a key belongs to.

@@ -1,4 +1,5 @@
 // These tests run the real main on a simulated machine.
+import crc
 import file_details
 import server/scenarios {
   CommandResult, check_concurrent, read_file, read_file_bytes, run_command, write_file,
@@ -668,4 +669,66 @@ test "a `for` with no sizes is refused, with its line's number" with scenarios {
   with_puzzle("pegs A B C\ndisks 3\nlink A <-> B\nlink B <-> C for\n", () => {
     expect_failure("puzzle work", 2, "puzzle:4: expected some sizes")
   })
+}
+
+// The answer is too long to write out, so `checksum` is the CRC-32 of all of it.
+fn expect_long_answer(text: Str, options: Str, parts: [Str], checksum: u32) {
+  with_puzzle(text, () => {
+    result = run_command("puzzle work {options}")
+    expect result.exit_code == 0 and parts.all(part => result.stdout.contains(part))
+    expect crc.crc32(0, result.stdout) == checksum
+  })
+}
+
+test "the top one of some parked disks may still move" with scenarios {
+  text = """
+    pegs A B C D E
+    disks 21
+    link A -> B -> C -> A
+    link D <-> E
+    start A 21..19
+    start D 18..1
+    """
+  parts: [Str; 3] = ["total             54\n", "\n1. disk 1: D -> E\n", "\n22. disk 19: B -> C\n"]
+  expect_long_answer(text, "--route", parts, 0xeaacecd0)
+}
+
+test "smaller disks may land on parked ones" with scenarios {
+  text = """
+    pegs A B C D
+    disks 14
+    link A -> B -> C -> A
+    link C -> D
+    start A 14 13 2 1
+    start D 12..3
+    goal B 14 13
+    goal D 12..1
+    """
+  parts: [Str; 3] = [
+    "total            144\n",
+    "The goal is at distance 14.",
+    "\n6. disk 2: C -> D\n",
+  ]
+  expect_long_answer(text, "--route --memory 8M", parts, 0x3e5c56a8)
+}
+
+test "a peg that disks can't leave, with every layer saved" with scenarios {
+  set_time_limit(120s)
+  text = """
+    pegs A B C D
+    disks 6
+    link A <-> B <-> C
+    link C -> D
+    goal D all
+    """
+  parts: [Str; 2] = ["total           4096\n", "The goal is at distance 734."]
+  expect_long_answer(text, "--memory 8M --save-every 0s", parts, 0x6495154b)
+}
+
+test "a long one-way ring" with scenarios {
+  set_time_limit(120s)
+  names = List.filled_by(200, i => "{i + 1}")
+  text = "pegs {names.join(" ")}\ndisks 2\nlink {names.join(" -> ")} -> 1\n"
+  parts: [Str; 2] = ["total          40000\n", "\n200: 2 1\n"]
+  expect_long_answer(text, "--memory 2G", parts, 0xc5f9f08b)
 }

@@ -2,6 +2,7 @@
 import ./layout { Cell }
 import ./page { Place }
 import ./runs { Piece, PieceReader, Run }
+import ./spans { Span }
 
 // Reading more at once gains nothing.
 pub const max_pages = 64
@@ -124,6 +125,26 @@ fn Cursor.go_to(edit self, number: Size) {
   ahead = (number + 2 - @buffer_start) * page.size
   @pages().prefetch(ahead)
   @pages().prefetch(ahead + page.size / 2)
+}
+
+// Replaces `cells` by those of the page where `key` belongs. Returns the keys that belong there,
+// for which the run has no other cells.
+pub fn read_around(folder: Path, run: Run, key: u64, edit cells: List<Cell>) -> Span {
+  cells.clear()
+  at = run.pieces.partition_point(piece => piece.last < key)
+  var first = if at == 0 { 0 } else { run.pieces[at - 1].last + 1 }
+  piece = run.pieces.get(at) else return Span { first }
+  reader = piece.open(folder)
+  number = find_page(reader, key, 0, piece.page_count, piece.page_count)
+  var bytes = [u8(0); page.size]
+  if number > 0 {
+    reader.read(number - 1, edit bytes)
+    first = page.last_key(bytes) + 1
+  }
+
+  reader.read(number, edit bytes)
+  _ = page.visit_through(bytes, page.start(bytes), u64.max_value(), cell => cells.push(cell))
+  Span { first, last: page.last_key(bytes) }
 }
 
 // Returns the first page in `from..to` that ends with `key` or a larger one. There has to be one.

@@ -10,6 +10,9 @@ type FewLayers = Int where 0 <= it <= 5
 // A stretch has room for a window in each 33 of these.
 type Kilobytes = Int where 0 <= it <= 1000
 
+// Which ways of searching many layers at once a plan allows.
+pub type Methods = stretches | trickles | both
+
 pub data TinyPlan {
   batch_cells: BatchCells,
   max_runs: MaxRuns,
@@ -18,6 +21,7 @@ pub data TinyPlan {
   held_kilobytes: Kilobytes = 0,
   layers_before_stretch: FewLayers = 0,
   is_parallel: Bool = false,
+  methods: Methods = :stretches,
 }
 
 pub fn TinyPlan.plan(self) -> Plan {
@@ -32,6 +36,8 @@ pub fn TinyPlan.plan(self) -> Plan {
     layers_before_stretch: @layers_before_stretch,
     min_shard_cells: 1,
     small_run_bytes: if @holds_runs { 1024 } else { 0 },
+    max_trickle_cells: if @methods is :stretches { 0 } else { 1 << 16 },
+    unpacking_work: if @methods is :trickles { 1 << 30 } else { 0 },
     shape: @shape.limit(),
   }
 }

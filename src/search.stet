@@ -1,10 +1,11 @@
 // The breadth-first search, one layer at a time.
 import ./batches { Pile }
 import ./expand
-import ./layout { Shape }
+import ./layout { Cell, Shape }
 import ./lookout { Lookout }
 import ./merge
 import ./move_table { MoveTable }
+import ./pace { Effort, Ending, Method, Pace }
 import ./page
 import ./plan { Plan }
 import ./puzzle { Puzzle }
@@ -12,8 +13,9 @@ import ./rules { Rules }
 import ./runs { Run, Writer }
 import ./shard { Bitmap }
 import ./spans { Span }
-import ./stretch { Ending, Stretch }
+import ./stretch { Stretch, failed_start }
 import ./survey { Survey, Surveyor }
+import ./trickle { Trickle }
 import ./undo
 
 // All that the search needs to go on. The frontier has the positions at `distance`, and `older`
@@ -92,31 +94,29 @@ fn Layers.older_runs(self) -> List<read Run> {
   runs
 }
 
-// A shorter stretch doesn't repay unpacking its windows, so the next one is put off.
-const min_stretch_layers = 16
-
 pub type Search {
   pub readonly table: MoveTable,
   folder: Path,
   plan: Plan,
   start: u64,
   pub readonly undo_limit: Size?,
-  next_stretch: Size,          // the distance from which to try a Stretch
+  pace: Pace,
   survey: Survey? = none,      // the frontier's, if it was made as that was written
-  bitmaps: List<Bitmap> = [],  // the last Stretch's, which stay in its share of memory
+  bitmaps: List<Bitmap> = [],  // the last stretch's or trickle's, in their share of memory
 }
-  claim @next_stretch >= @plan.layers_before_stretch
 
 pub fn Search.new(puzzle: Puzzle, rules: Rules, limit: Shape, folder: Path, plan: Plan) -> Search {
   claim undo.is_undo_limit(puzzle, result.undo_limit)
 
+  table = MoveTable.new(puzzle, rules, limit)
+  undo_limit = undo.undo_limit(puzzle)
   Search {
-    table: MoveTable.new(puzzle, rules, limit),
+    pace: Pace.new(plan, table.layout.window_size(), undo_limit is none),
+    table,
     folder,
     plan,
     start: rules.packing.pack(puzzle.start),
-    undo_limit: undo.undo_limit(puzzle),
-    next_stretch: plan.layers_before_stretch,
+    undo_limit,
   }
 }
 
@@ -159,23 +159,27 @@ pub fn Search.advance<E>(
   claim @undo_limit == old @undo_limit
 
   distance = layers.distance
-  if distance < @next_stretch { return @advance_one(edit layers, edit lookout, report) }
-  @drop_survey()
-  if @room(layers) == 0 { @store(edit layers) }
-  ending = @advance_many(edit layers, edit lookout, is_due, report)
-  if ending is :no_room and layers.distance < distance + min_stretch_layers {
-    @next_stretch = layers.distance + @plan.layers_before_stretch
+  for method in Method.all {
+    invariant layers.distance == distance and layers.is_complete(@undo_limit)
+
+    if distance < @plan.layers_before_stretch or not @pace.may_try(method, distance) { continue }
+    @drop_survey()
+    if @room(layers) == 0 { @store(edit layers) }
+    ending = @advance_many(method, edit layers, edit lookout, is_due, report)
+    if ending is :last_layer { return false }
+    if layers.distance != distance { return true }
   }
 
-  if ending is :no_room and layers.distance == distance {
-    return @advance_one(edit layers, edit lookout, report)
-  }
-
-  ending is not :last_layer
+  @pace.note_layer(layers.frontier.count())
+  @advance_one(edit layers, edit lookout, report)
 }
+
+// What a stretch or a trickle leaves. It has no runs unless it has moved on by some layers.
+type Passage { ending: Ending, effort: Effort, frontier: Run = Run {}, earlier: Run = Run {} }
 
 fn Search.advance_many<E>(
   edit self,
+  method: Method,
   edit layers: Layers,
   edit lookout: Lookout,
   is_due: fn() -> Bool,
@@ -183,40 +187,90 @@ fn Search.advance_many<E>(
 ) -> Ending {
   proved require layers.is_complete(@undo_limit)
 
-  // The runs have left the stretch its share of memory, unless each is small enough to be held
-  // anyway.
+  // The runs have left it its share of memory, unless each is small enough to be held anyway.
   proved require layers.memory() + @plan.stretch_bytes() <= @plan.held_bytes
     or layers.are_small(@plan.small_run_bytes)
 
   claim if succeeds and result is not :last_layer { layers.is_complete(@undo_limit) }
   claim @undo_limit == old @undo_limit
 
+  Passage { ending, effort, frontier, earlier } = match method {
+    :stretch => @stretch(layers, edit lookout, is_due, report)
+    :trickle => @trickle(layers, edit lookout, is_due, report)
+  }
+
+  distance = layers.distance + effort.layers
+  @pace.note(method, effort, distance)
+  if effort.layers == 0 { return ending }
+  if ending is :last_layer {
+    layers = Layers { distance, frontier, older: [] }
+  } else {
+    layers.frontier = frontier
+    @add_older(edit layers, earlier, distance)
+  }
+
+  ending
+}
+
+fn Search.stretch<E>(
+  edit self,
+  layers: Layers,
+  edit lookout: Lookout,
+  is_due: fn() -> Bool,
+  report: fn([u64]) fails E,
+) -> Passage {
   older = layers.older_runs()
   var stretch = Stretch.start(@folder, @table, @plan, layers.frontier, older, edit @bitmaps)
-    else return :no_room
+    else return Passage { ending: :gave_up, effort: failed_start(@plan, layers.frontier) }
 
   ending = stretch.run(layers.distance, edit lookout, is_due, report)
-  if stretch.layers == 0 {
-    @bitmaps = stretch.into_bitmaps()
-    return ending
-  }
+  cells = if stretch.layers == 0 { [] } else { stretch.frontier() }
+  passage = @passage(layers.distance, ending, stretch.effort(), cells, (edit writer) => {
+    stretch.write_earlier(cells, edit writer)
+  })
 
-  distance = layers.distance + stretch.layers
-  cells = stretch.frontier()
+  @bitmaps = stretch.into_bitmaps()
+  passage
+}
+
+fn Search.trickle<E>(
+  edit self,
+  layers: Layers,
+  edit lookout: Lookout,
+  is_due: fn() -> Bool,
+  report: fn([u64]) fails E,
+) -> Passage {
+  older = layers.older_runs()
+  var trickle = Trickle.start(@folder, @table, @plan, @pace, layers.frontier, older, edit @bitmaps)
+    else return Passage { ending: :gave_up, effort: Effort {} }
+
+  ending = trickle.run(layers.distance, edit lookout, is_due, report)
+  passage = @passage(layers.distance, ending, trickle.effort(), trickle.frontier, (edit writer) => {
+    trickle.write_earlier(edit writer)
+  })
+
+  @bitmaps = trickle.into_bitmaps()
+  passage
+}
+
+// Writes the runs of a series that began at `first_distance`. `cells` is its frontier.
+fn Search.passage<E>(
+  self,
+  first_distance: Size,
+  ending: Ending,
+  effort: Effort,
+  cells: [Cell],
+  write_earlier: fn(edit Writer) fails E,
+) -> Passage {
+  if effort.layers == 0 { return Passage { ending, effort } }
+  distance = first_distance + effort.layers
   var frontier = @writer("layer-{distance}-0", @plan.small_run_bytes)
   frontier.add_all(cells)
-  if ending is :last_layer {
-    // No move leads anywhere new, so the earlier layers aren't needed.
-    layers = Layers { distance, frontier: frontier.finish(), older: [] }
-    return ending
-  }
 
+  // Once no move leads anywhere new, the earlier layers aren't needed.
   var earlier = @writer("stretch-{distance - 1}", @plan.small_run_bytes)
-  stretch.write_earlier(cells, edit earlier)
-  @bitmaps = stretch.into_bitmaps()
-  layers.frontier = frontier.finish()
-  @add_older(edit layers, earlier.finish(), distance)
-  ending
+  if ending is not :last_layer { write_earlier(edit earlier) }
+  Passage { ending, effort, frontier: frontier.finish(), earlier: earlier.finish() }
 }
 
 fn Search.advance_one<E>(

@@ -57,7 +57,10 @@ test "each layer is the model's, under any plan" (seed: u64, tiny: TinyPlan, is_
   _ = expect_the_models_layers(small_puzzle(seed), tiny.plan(), is_due)
 }
 
-test "so is each layer of a stretch that has plenty of room" (seed: u64, tiny: TinyPlan) {
+test "so is each layer of a stretch or a trickle that has plenty of room" (
+  seed: u64,
+  tiny: TinyPlan,
+) {
   roomy = Plan { ..tiny.plan(), held_bytes: 16 << 20, batch_cells: 1 << 16 }
   _ = expect_the_models_layers(small_puzzle(seed), roomy)
 }
@@ -83,10 +86,16 @@ test "a large puzzle's first counts are the model's, and so is its goal's distan
   expect lookout.goal_distance == model.goal_distance(puzzle, first_layers)
 }
 
-test "a stretch finds a goal in any layer" {
+test "a stretch or a trickle finds a goal in any layer" {
   puzzle = puzzle_file.parse("pegs A B C\ndisks 3\nlink A <-> B <-> C")
   shape = Shape { cell_disks: 1, window_disks: each(1, 2, 3) }
-  roomy = Plan { ..Plan.new(64 << 20, plan.min_memory, 1), shape, layers_before_stretch: 0 }
+  roomy = Plan {
+    ..Plan.new(64 << 20, plan.min_memory, 1),
+    shape,
+    layers_before_stretch: 0,
+    unpacking_work: each(0, 256),
+  }
+
   goal = model.layers(puzzle)[each(0..27)][0]
   _ = expect_the_models_layers(Puzzle { ..puzzle, goal }, roomy)
 }
@@ -105,6 +114,7 @@ test "a stretch allocates no bitmaps where the one before it had enough" {
   // Each begins by unpacking the same frontier, which is in 32 windows or more.
   allocated = List.filled_by(2, _ => {
     var again = copy layers
+    search.pace = Pace.new(plan, 1, false)  // One that's cut so short would be put off.
     bytes = sim.bytes_allocated(() => {
       _ = search.advance(edit again, edit lookout, () => true, _ => {})
     })
@@ -137,6 +147,21 @@ test "a window of a stretch may have hundreds of arrivals in one layer" {
     ..Plan.new(64 << 20, plan.min_memory, 1),
     shape,
     layers_before_stretch: 0,
+    unpacking_work: 0,
+  })
+}
+
+// Each of its 2,187 positions has a window to itself, and one table of a trickle has room for
+// 1,536.
+test "stretches, trickles and single layers take over from each other" {
+  set_time_limit(120s)
+  links = each("A -> B -> C -> A", "A <-> B <-> C")
+  puzzle = puzzle_file.parse("pegs A B C D\ndisks 13\nstart A 13..7\nstart D 6..1\nlink {links}")
+  _ = expect_the_models_layers(puzzle, Plan {
+    ..Plan.new(plan.min_memory, plan.min_memory, 1),
+    shape: Shape { cell_disks: 3, window_disks: 6 },
+    held_bytes: each(56 << 10, 16 << 20),
+    layers_before_stretch: 3,
   })
 }
 

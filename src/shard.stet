@@ -81,6 +81,8 @@ pub fn Shard.new(table: MoveTable, max_exits: Size) -> Shard {
 
 pub fn Shard.frontier_size(self) -> Size { @frontier.size }
 
+pub fn Shard.frontier_windows(self) -> Size { @frontier.visits.size }
+
 // Returns how many cells its two layers have room for.
 pub fn Shard.listed_cells(self) -> Int { @frontier.cells.size + @previous.cells.size }
 

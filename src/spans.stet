@@ -7,6 +7,8 @@ import ./runs { Run }
 // The keys from `first` through `last`.
 pub data Span { first: u64 = 0, last: u64 = u64.max_value() }
 
+pub inline fn Span.has(self, key: u64) -> Bool { @first <= key <= @last }
+
 // Returns at most `parts` ascending spans that have every possible key between them, and about
 // equal shares of the run's pages. No window is divided.
 pub fn split(folder: Path, run: Run, parts: Int, offset_mask: u64) -> List<Span> {

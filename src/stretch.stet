@@ -6,6 +6,7 @@
 import ./layout { Cell, max_window_cells }
 import ./lookout { Lookout }
 import ./move_table { MoveTable }
+import ./pace { Effort, Ending }
 import ./plan { Plan }
 import ./radix
 import ./run_cursor { Cursor }
@@ -24,6 +25,9 @@ const cells_per_clock_reading = 1024
 // The frontier changes slowly, and a window that changes cores leaves its cache behind.
 const layers_between_moves = 4
 
+// Unpacking this many windows takes too little time to be worth giving up over.
+const windows_on_trust = 256
+
 type Address { shard: Size, number: Size }
 
 // Where a position is, in a window that's unpacked.
@@ -31,6 +35,7 @@ type Spot { address: Address, offset: Int, member: u64 }
 
 pub type Stretch {
   pub readonly layers: Size = 0,  // how many it has moved on by
+  cells: Size = 0,                // how many those layers have had
   folder: Path,
   table: read MoveTable,
   older: [read Run],
@@ -49,8 +54,6 @@ spec fn window_bytes(shards: [Shard]) -> Int { shards.sum(shard => bytes_of(shar
 spec fn bytes_of(shard: Shard) -> Int {
   bytes_per_bitmap * shard.bitmaps() + bytes_per_window * shard.residents.size
 }
-
-pub type Ending = no_room | paused | last_layer
 
 // It takes the `bitmaps` that earlier stretches have left. If the frontier doesn't fit in the
 // plan's memory, it leaves its own there and returns none.
@@ -73,7 +76,7 @@ pub fn Stretch.start(
     older,
     free_bytes: plan.stretch_bytes(),
     plan,
-    window_size: u64(table.layout.possible.sum(members => members.count_ones())),
+    window_size: table.layout.window_size(),
     shards: [Shard.new(table, plan.batch_cells)],
     inherited: bitmaps.take(),
   }
@@ -110,7 +113,7 @@ pub fn Stretch.run<E>(
     if @is_shared(cells) and round % layers_between_moves == 0 { @even_out() }
     if not @send_exits(cells) {
       @make_room(0)
-      return :no_room
+      return :gave_up
     }
 
     // No earlier layer has the goal, so if it has been seen, it's in the frontier.
@@ -130,6 +133,7 @@ pub fn Stretch.run<E>(
     })
 
     if is_due() { return :paused }
+    if @is_wasteful() { return :gave_up }
 
     // The shards have only the layer that they've just left, so to keep each, it takes one at a
     // time.
@@ -159,6 +163,7 @@ simd fn Stretch.advance_to_an_exit(
     }
 
     @layers += 1
+    @cells += cells
     total += cells
     if total > max_cells
         or @shards.any(shard => not shard.exits.is_empty())
@@ -166,6 +171,24 @@ simd fn Stretch.advance_to_an_exit(
         or @spare_bytes(@most_successors(cells)) < 0 {
       return true
     }
+  }
+}
+
+// Whether the windows that the frontier has left had too few cells to repay unpacking them.
+fn Stretch.is_wasteful(self) -> Bool {
+  var left = @addresses.size
+  for shard in @shards { left -= shard.frontier_windows() }
+  (left - windows_on_trust) * @plan.unpacking_work > @cells
+}
+
+pub fn Stretch.effort(self) -> Effort {
+  Effort { layers: @layers, cells: @cells, waste: @addresses.size * @plan.unpacking_work - @cells }
+}
+
+// A stretch that can't start may have filled its memory with windows before it found that out.
+pub fn failed_start(plan: Plan, frontier: Run) -> Effort {
+  Effort {
+    waste: min(frontier.count(), plan.stretch_bytes() / bytes_per_bitmap) * plan.unpacking_work,
   }
 }
 

@@ -41,7 +41,7 @@ test "so does one whose frontier grows within a window" {
       ending = stretch.run(0, edit lookout, () => is_due, _ => {})
     }
 
-    expect ending == :no_room and stretch.spare_bytes(0) >= 0
+    expect ending == :gave_up and stretch.spare_bytes(0) >= 0
   }
 }
 
