@@ -46,6 +46,7 @@ pub type Trickle {
   bitmap: Window,          // room to sort in
   nearby: List<u64> = [],  // room to move the small disks in
 }
+  claim @bitmap.is_empty()
 
 // It takes the `bitmaps` that stretches have left, and a stretch's share of memory. If the frontier
 // is too wide for it, it leaves them and returns none.
