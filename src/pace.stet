@@ -18,6 +18,7 @@ const work_per_window = 10
 const work_per_lookup = 20
 
 const trickle_work_per_window = 5
+const trickle_start_work_per_cell = 256
 
 // The ways to search many layers at once, with the faster first.
 pub type Method = stretch | trickle
@@ -41,12 +42,20 @@ pub type Pace {
 
 // `window_size` is how many positions a window can have.
 pub fn Pace.new(plan: Plan, window_size: u64, keeps_every_layer: Bool) -> Pace {
-  Pace { plan, can_repay_a_window: window_size >= plan.unpacking_work, keeps_every_layer }
+  Pace { plan, can_repay_a_window: window_size >= 2 * plan.unpacking_work, keeps_every_layer }
 }
 
 pub fn Pace.may_try(self, method: Method, distance: Size) -> Bool {
   turn = @turns[Int(method)]
   distance >= turn.distance and @work >= turn.work and (method is :trickle or @can_repay_a_window)
+}
+
+// Returns how many cells a trickle may go through before a stretch gets another try. `width` is how
+// many its frontier has. Each is allowed more than the last, so it seldom has to start again.
+pub fn Pace.trickle_length(self, width: Int) -> Int {
+  if not @can_repay_a_window { return Int.max_value() }
+  owed = @turns[Int(Method.stretch)].work - @work
+  max(max(owed, @work / 4), trickle_start_work_per_cell * width)
 }
 
 // Takes what a method did on its way to `distance`.

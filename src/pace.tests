@@ -23,6 +23,14 @@ test "one that wasted work is put off until eight times as much has been done" {
   expect pace.may_try(:stretch, 6001)
 }
 
+test "a trickle gives a stretch another try, later each time, if it could ever be repaid" {
+  var pace = pace_for(4096)
+  pace.note(:stretch, Effort { layers: 100, waste: 1000 }, 1000)
+  expect pace.trickle_length(1) == 8000
+  pace.note(:trickle, Effort { layers: 5000, cells: 1_000_000 }, 6000)
+  expect pace.trickle_length(1) == 250_000 and pace_for(1).trickle_length(1) == Int.max_value()
+}
+
 test "a trickle is for thin layers, and for wide ones that would each read many older pages" {
   expect pace_for(4096, 4).trickle_saving(300, 30) > 0
   expect pace_for(4096, 4).trickle_saving(50_000, each(30, 50_000)) < 0

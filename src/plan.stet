@@ -50,7 +50,7 @@ pub data Plan {
   min_shard_cells: Size = 200,        // the same in a Stretch, where the cores start sooner
   layers_before_stretch: Size = 200,  // with fewer layers, opening their runs takes no time
   max_trickle_cells: Size = 1 << 16,  // a wider layer is worth sharing among the cores
-  unpacking_work: Size = 256,         // what it takes to unpack a window, as pace.stet reckons work
+  unpacking_work: Size = 128,         // what it takes to unpack a window, as pace.stet reckons work
   shape: Shape = layout.any_shape,    // the most disks for a new census to put in a window
 } where workers >= 1, batch_cells >= 1, max_runs >= 2, min_part_cells >= 1
 

@@ -28,6 +28,9 @@ const layers_between_moves = 4
 // Unpacking this many windows takes too little time to be worth giving up over.
 const windows_on_trust = 256
 
+// The frontier's windows are unpacked with those that their exits lead to, about this many in all.
+const windows_per_visit = 4
+
 type Address { shard: Size, number: Size }
 
 // Where a position is, in a window that's unpacked.
@@ -177,7 +180,7 @@ simd fn Stretch.advance_to_an_exit(
 // Whether the windows that the frontier has left had too few cells to repay unpacking them.
 fn Stretch.is_wasteful(self) -> Bool {
   var left = @addresses.size
-  for shard in @shards { left -= shard.frontier_windows() }
+  for shard in @shards { left -= windows_per_visit * shard.frontier_windows() }
   (left - windows_on_trust) * @plan.unpacking_work > @cells
 }
 

@@ -99,7 +99,8 @@ pub fn Trickle.run<E>(
   if not @keep_new(@reached.size) { return :gave_up }
   var positions = @finish_next(), counts = List<u64>(), next_reading = 0
   @move_on()
-  while @saving >= 0 and @find_next() {
+  length = @pace.trickle_length(@frontier.size)
+  while @saving >= 0 and @cells < length and @find_next() {
     counts.push(replace(edit positions, @finish_next()))
     if lookout.sought is some(goal) and @frontier_has(goal) {
       lookout.find_goal_at(first_distance + @layers)
