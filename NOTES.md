@@ -24,6 +24,8 @@ None.
 ## Other rules
 - There are just three size rules: `overhang`, `gaps` and `holds`. No two disks have the same size.
 - It gives no warning when a tight limit makes it slow.
+- A folder whose `counts` or trail has another hard link gets its own copy when it first has something to add. If
+  the disk has no room for that, it exits with 1, and can be resumed later.
 - It resumes from the last layer that it saved. Work inside a layer is done again.
 - Layers are held in memory while they fit. They go to sorted files when they outgrow the limit, and at each
   save. A census that fits, and ends before its first save, writes none.

@@ -144,6 +144,8 @@ cores, give it four times as much.
    checksums. One of up to 16 KB is saved inside the checkpoint.
 5. After 200 layers, if the frontier's windows fit in memory, their part of the earlier layers is read
    once and kept unpacked (src/stretch.stet). It's written back as one run when memory fills, or to save.
+   If they don't fit, or have too few positions to repay that, thin layers are searched on one core with
+   hash tables of just the cells that they come to (src/trickle.stet). src/pace.stet chooses.
 6. If the rules show that any move can be undone in k moves, no move leads more than k layers back, so
    older layers are discarded (src/undo.stet). If each link carries the same disks both ways, k is 1. If the
    rules show no such k, as on a one-way ring under Hanoi's rule, every layer is kept, which takes more disk and time.
@@ -162,15 +164,45 @@ These were timed on four cores, with `--memory 64M`:
 | One-way ring of 3 pegs, 13 disks | 1,594,323 | 508,992 | 0.06 s | 3 MB |
 
 With only 8M for each core, less is held in memory: the first puzzle takes about 0.4 s with `--memory 32M`.
-Cells help least with dozens of pegs, where they hold few positions. A long census whose windows don't fit
-in memory, as in step 5, can be 30 times as slow as one whose windows do.
+
+## Which puzzles can be slow
+These times are from four cores, on a machine that's about half as fast as the one above.
+
+**A long census whose layers are scattered over more windows than fit.** It takes thousands of layers, and
+usually one-way links, since every layer is then kept. Pegs that disks can't leave are the worst case. **A larger
+limit helps:** a window takes 33 KB, and about half of a large limit is for windows. The worst slowdown that was
+measured to its end is about **100 times**, in the second row. The third was stopped when it had counted 59% of its
+positions, so it would have been about 130 times, and larger puzzles can be worse.
+
+| Puzzle | Positions | Tight limit | Larger limit |
+|-|-|-|-|
+| `A <-> B <-> C`, `C -> D`, 13 disks | 67,108,864 | 6 s with 8M | 1 s with 12M |
+| The same with `A -> E` too, 11 disks | 48,828,125 | 117 s with 8M | 1.2 s with 256M |
+| That with 12 disks | 244,140,625 | stopped after 590 s with 16M | 7.5 s with 256M |
+| That with 13 disks | 1,220,703,125 | 385 s with 256M | 73 s with 512M |
+| One-way ring of 4 pegs, 15 disks | 1,073,741,824 | 92 s with 8M | 2.8 s with 256M |
+
+**A puzzle whose cells hold only a position or two,** because it has dozens of pegs or its smallest disks are
+parked. Each position then takes 0.1 to 2 microseconds, which can be hundreds of times what it takes in a full cell.
+**A larger limit helps only a little,** by up to about six times. For parked disks, it helps far more to say with
+`holds` that they're never on the other pegs. In the last row, that made it 75 times as fast.
+
+| Puzzle | Positions | Tight limit | 256M | With `holds` |
+|-|-|-|-|-|
+| One-way ring of 200 pegs, 3 disks | 8,000,000 | 13 s with 8M | 2.5 s | |
+| One-way ring of 2,000 pegs, 2 disks | 4,000,000 | 1 s with 32M | 1 s | |
+| One-way ring of 3 pegs, 14 disks, and 9 parked | 4,782,969 | 3 s with 8M | 2 s | 0.14 s |
+| One-way ring of 4 pegs, 12 disks, and 9 parked | 16,777,216 | 39 s with 8M | 9 s | 0.12 s |
+
+A limit of a gigabyte or more can add a second or so, when the search tries to fill it with windows.
 
 ## What's proved, and what's tested
 This goes by the rules in NOTES.md. src/distance.stet says what a move and a distance are, for the claims.
 The proofs trust the compiler and its library, and don't rule out a panic or a run that never ends.
 
 It uses the words of "How it works". *Twins* are the pegs that step 2 swaps, *exits* are the moves that leave a
-window in step 3, a *stretch* is a series of layers that's searched as in step 5, and *k* is step 6's number of moves.
+window in step 3, a *stretch* is a series of layers that's searched in step 5's unpacked windows, a *trickle* is one
+that's searched with its hash tables, and *k* is step 6's number of moves.
 
 **1 and 3. Each position is counted once, at its shortest distance, under any limit.** The method and some
 of its parts are proved. That the whole program gives the right counts is only tested.
@@ -188,12 +220,13 @@ of its parts are proved. That the whole program gives the right counts is only t
   - The vectors apply a table's rotations as a plain loop would.
 - Only tested: reading the rules from the text, the moves of a packed word, the cells' numbering, the tables
   of moves, grouping and swapping twins, counting their copies, putting pages together into runs, the cursors,
-  the merge, the stretches, the choice of a farthest position, and the printing.
+  the merge, the stretches, the trickles, the choice of a farthest position, and the printing.
 - The tests compare with a plain search (src/model.tests), with batches as small as one cell and windows of
   every small size. They take every layer of drawn puzzles with up to five moving disks, and the first layers
   and scattered positions of those with up to ten. test/plain_search.py compares the built program with another
   plain search, on the first 5,000 positions of puzzles with up to 21 disks. test/run.sh and
-  slow/nineteen_disks.sh check published results for four pegs.
+  slow/nineteen_disks.sh check published results for four pegs. test/scattered.py and test/drawn_speed.py time
+  puzzles with parked disks, many pegs or a dead end. Nothing about speed is proved.
 
 **2. A layer is thrown away only when no move can lead back into it.**
 - Proved: with the k that's worked out from the rules, no move from the frontier lands in a layer that may be
@@ -215,8 +248,9 @@ only tested.
 - Proved: opening a folder to resume it saves no checkpoint. That it clears out the runs of lost work, even on a
   full disk, is only tested.
 - Tested: a simulated kill, power cut or disk fault at the file operations of puzzles with two disks, whose k is
-  1, 2 or unknown (src/census.tests). That includes two workers, stretches, goals and routes. Large puzzles get
-  real kills (test/resume.sh, test/routes.py), and test/old_folders.sh resumes folders that earlier versions left.
+  1, 2 or unknown (src/census.tests). That includes two workers, stretches, trickles, goals and routes.
+  Large puzzles get real kills (test/resume.sh, test/routes.py), and test/old_folders.sh resumes folders that
+  earlier versions left.
 
 **5. Damaged files, or another census's, are refused.** It's proved that the checks below are made. That they catch
 a damaged or foreign file is only tested. To tell run files apart, each has a *stamp*: a number that's drawn for it,
@@ -246,6 +280,8 @@ What the process really uses is only measured.
 - Proved: a stretch starts only when the runs leave it its share, or each holds at most 16 KB. Its windows and
   their bitmaps keep within that share. That its lists of cells do too, and the spare bitmaps that it has from
   the stretch before, is only tested.
+- Proved: a trickle starts on the same terms, and has no more tables than fit in that share beside the room for its
+  lists. That the lists keep to their room is only measured.
 - Proved: a window's exits are added to a batch only if they fit, unless they're those of a single cell.
 - Measured, by test/memory.py and slow/long_memory.py: the whole process, with its tables, its buffers and what
   the allocator keeps. That last part can grow over minutes, and few runs that long have been measured.
@@ -256,8 +292,8 @@ What the process really uses is only measured.
 **7 and 10. No file of yours is changed or removed, and no copy is spoiled.** What's proved and checked goes by a
 file's name, and not by who made it. So if you add a file to the folder under a name like those below, it can
 be lost.
-- Proved: it overwrites only `checkpoint`, `counts` and the trail, `older-0.census`, and otherwise only creates
-  new files. It saves no checkpoint in a folder that has other files and no checkpoint, apart from the leftovers
+- Proved: it overwrites or replaces only `checkpoint`, `counts` and the trail, `older-0.census`, and otherwise only
+  creates new files. It saves no checkpoint in a folder that has other files and no checkpoint, apart from the leftovers
   of a save.
 - Proved: it cuts or adds to `counts` or the trail only if it has just found that the file has no other hard link,
   or has just made the file itself. The only other code that writes into a file is that of the runs. That it

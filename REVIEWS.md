@@ -96,3 +96,7 @@ position. Its counts matched the program's wherever it's named below.
   under 256M to 2G. The highest peak in any run was 81% of the limit. Cores beyond four were set by STET_CORES.
 - Speed: about 1,400 drawn puzzles with the default options, and rings, stars and grids of up to 10,000 pegs.
 - A closed or full output, a puzzle from a named pipe, paths that aren't UTF-8, `.` as the folder, and odd options.
+
+## Since those reviews
+The three bugs of speed are fixed, and so is the hard-link backup, which was the first review's first point for the
+owner. The puzzle with two pegs that disks can't leave is still slow under a tight limit, and README.md has its times.
