@@ -46,6 +46,18 @@ test "a bad command or puzzle is refused" with scenarios {
   })
 }
 
+test "an overhang's bits count toward the 64 of a position" with scenarios {
+  with_puzzle("pegs A B C D\ndisks 22\noverhang 1\nlink all\n", () => {
+    expect_failure("puzzle work", 2, "a position would take 66 bits, and a word has 64")
+  })
+}
+
+test "a start that has a disk twice is refused" with scenarios {
+  with_puzzle(hanoi + "start A 3 2\nstart B 2 1\n", () => {
+    expect_failure("puzzle work", 2, "puzzle: the start has disk 2 2 times")
+  })
+}
+
 test "a puzzle that needs more memory is refused, and its folder is left as it is" with scenarios {
   names = List.filled_by(100, i => "P{i}").join(" ")
   with_puzzle(each("pegs {names}\ndisks 1\nlink all", hanoi + "#".repeat(2 << 20)), () => {

@@ -129,6 +129,43 @@ test "a route of no moves is its heading, and a goal that's out of reach has non
   })
 }
 
+test "a route obeys rules that are given in any order, and go past the largest disk"
+    with scenarios {
+  puzzle = """
+    # The lines may come in any order.
+    start mid 2 4
+    peg right holds odd 8..64
+    gaps 1 2 40
+
+    link left <-> mid -> right -> left
+    overhang 9  # past the largest disk
+    start left 1 3 5
+    disks 5
+    pegs left mid right
+    """
+  expect_answer(puzzle, "--route", Answer {
+    counts: [
+      1, 2, 3, 4, 6, 3, 5, 6, 8, 7, 11, 12, 14, 14, 15, 14, 12, 10, 9, 5, 3, 2, 2, 4, 3, 2, 1,
+    ],
+    farthest: ["left: 1", "mid: 5 3 2 4", "right:"],
+    route: """
+      5:left>mid 3:left>mid 1:left>mid 1:mid>right 3:mid>right 5:mid>left 4:mid>left 2:mid>left
+      3:right>left 1:right>left 1:left>mid 3:left>mid 2:left>mid 4:left>mid 5:left>mid 5:mid>right
+      4:mid>left 2:mid>left 3:mid>left 5:right>left 1:mid>right 5:left>mid 3:left>mid 2:left>mid
+      4:left>mid 1:right>left
+      """,
+  })
+}
+
+test "a position that fills the word and can't move has a route of no moves" with scenarios {
+  puzzle = "pegs A B C D\ndisks 32\n"
+  expect_answer(puzzle, "--route", Answer {
+    counts: [1],
+    farthest: ["A: {List.filled_by(32, i => "{32 - i}").join(" ")}", "B:", "C:", "D:"],
+    route: "",
+  })
+}
+
 // Links that carry only some disks
 
 test "a disk that no link carries stays where it is" with scenarios {
@@ -239,6 +276,43 @@ test "smaller disks may land on parked ones" with scenarios {
     goal: :at(14),
     route: """
       1:A>B 1:B>C 2:A>B 1:C>A 2:B>C 2:C>D 1:A>B 1:B>C 1:C>D 13:A>B 13:B>C 14:A>B 13:C>A 13:A>B
+      """,
+  })
+}
+
+test "a route leads to a goal that's hundreds of layers into the Tower of Hanoi" with scenarios {
+  puzzle = "pegs A B C\ndisks 9\nlink all\ngoal C 9 8\ngoal A 7..1\n"
+  expect_answer(puzzle, "--route", Answer {
+    counts: List.filled_by(512, distance => 1 << u64(distance).count_ones()),
+    farthest: ["A: 8 7 6 5 4 3 2 1", "B: 9", "C:"],
+    goal: :at(384),
+    route: """
+      1:A>C 2:A>B 1:C>B 3:A>C 1:B>A 2:B>C 1:A>C 4:A>B 1:C>B 2:C>A 1:B>A 3:C>B 1:A>C 2:A>B 1:C>B
+      5:A>C 1:B>A 2:B>C 1:A>C 3:B>A 1:C>B 2:C>A 1:B>A 4:B>C 1:A>C 2:A>B 1:C>B 3:A>C 1:B>A 2:B>C
+      1:A>C 6:A>B 1:C>B 2:C>A 1:B>A 3:C>B 1:A>C 2:A>B 1:C>B 4:C>A 1:B>A 2:B>C 1:A>C 3:B>A 1:C>B
+      2:C>A 1:B>A 5:C>B 1:A>C 2:A>B 1:C>B 3:A>C 1:B>A 2:B>C 1:A>C 4:A>B 1:C>B 2:C>A 1:B>A 3:C>B
+      1:A>C 2:A>B 1:C>B 7:A>C 1:B>A 2:B>C 1:A>C 3:B>A 1:C>B 2:C>A 1:B>A 4:B>C 1:A>C 2:A>B 1:C>B
+      3:A>C 1:B>A 2:B>C 1:A>C 5:B>A 1:C>B 2:C>A 1:B>A 3:C>B 1:A>C 2:A>B 1:C>B 4:C>A 1:B>A 2:B>C
+      1:A>C 3:B>A 1:C>B 2:C>A 1:B>A 6:B>C 1:A>C 2:A>B 1:C>B 3:A>C 1:B>A 2:B>C 1:A>C 4:A>B 1:C>B
+      2:C>A 1:B>A 3:C>B 1:A>C 2:A>B 1:C>B 5:A>C 1:B>A 2:B>C 1:A>C 3:B>A 1:C>B 2:C>A 1:B>A 4:B>C
+      1:A>C 2:A>B 1:C>B 3:A>C 1:B>A 2:B>C 1:A>C 8:A>B 1:C>B 2:C>A 1:B>A 3:C>B 1:A>C 2:A>B 1:C>B
+      4:C>A 1:B>A 2:B>C 1:A>C 3:B>A 1:C>B 2:C>A 1:B>A 5:C>B 1:A>C 2:A>B 1:C>B 3:A>C 1:B>A 2:B>C
+      1:A>C 4:A>B 1:C>B 2:C>A 1:B>A 3:C>B 1:A>C 2:A>B 1:C>B 6:C>A 1:B>A 2:B>C 1:A>C 3:B>A 1:C>B
+      2:C>A 1:B>A 4:B>C 1:A>C 2:A>B 1:C>B 3:A>C 1:B>A 2:B>C 1:A>C 5:B>A 1:C>B 2:C>A 1:B>A 3:C>B
+      1:A>C 2:A>B 1:C>B 4:C>A 1:B>A 2:B>C 1:A>C 3:B>A 1:C>B 2:C>A 1:B>A 7:C>B 1:A>C 2:A>B 1:C>B
+      3:A>C 1:B>A 2:B>C 1:A>C 4:A>B 1:C>B 2:C>A 1:B>A 3:C>B 1:A>C 2:A>B 1:C>B 5:A>C 1:B>A 2:B>C
+      1:A>C 3:B>A 1:C>B 2:C>A 1:B>A 4:B>C 1:A>C 2:A>B 1:C>B 3:A>C 1:B>A 2:B>C 1:A>C 6:A>B 1:C>B
+      2:C>A 1:B>A 3:C>B 1:A>C 2:A>B 1:C>B 4:C>A 1:B>A 2:B>C 1:A>C 3:B>A 1:C>B 2:C>A 1:B>A 5:C>B
+      1:A>C 2:A>B 1:C>B 3:A>C 1:B>A 2:B>C 1:A>C 4:A>B 1:C>B 2:C>A 1:B>A 3:C>B 1:A>C 2:A>B 1:C>B
+      9:A>C 1:B>A 2:B>C 1:A>C 3:B>A 1:C>B 2:C>A 1:B>A 4:B>C 1:A>C 2:A>B 1:C>B 3:A>C 1:B>A 2:B>C
+      1:A>C 5:B>A 1:C>B 2:C>A 1:B>A 3:C>B 1:A>C 2:A>B 1:C>B 4:C>A 1:B>A 2:B>C 1:A>C 3:B>A 1:C>B
+      2:C>A 1:B>A 6:B>C 1:A>C 2:A>B 1:C>B 3:A>C 1:B>A 2:B>C 1:A>C 4:A>B 1:C>B 2:C>A 1:B>A 3:C>B
+      1:A>C 2:A>B 1:C>B 5:A>C 1:B>A 2:B>C 1:A>C 3:B>A 1:C>B 2:C>A 1:B>A 4:B>C 1:A>C 2:A>B 1:C>B
+      3:A>C 1:B>A 2:B>C 1:A>C 7:B>A 1:C>B 2:C>A 1:B>A 3:C>B 1:A>C 2:A>B 1:C>B 4:C>A 1:B>A 2:B>C
+      1:A>C 3:B>A 1:C>B 2:C>A 1:B>A 5:C>B 1:A>C 2:A>B 1:C>B 3:A>C 1:B>A 2:B>C 1:A>C 4:A>B 1:C>B
+      2:C>A 1:B>A 3:C>B 1:A>C 2:A>B 1:C>B 6:C>A 1:B>A 2:B>C 1:A>C 3:B>A 1:C>B 2:C>A 1:B>A 4:B>C
+      1:A>C 2:A>B 1:C>B 3:A>C 1:B>A 2:B>C 1:A>C 5:B>A 1:C>B 2:C>A 1:B>A 3:C>B 1:A>C 2:A>B 1:C>B
+      4:C>A 1:B>A 2:B>C 1:A>C 3:B>A 1:C>B 2:C>A 1:B>A 8:B>C
       """,
   })
 }

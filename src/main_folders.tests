@@ -170,6 +170,76 @@ test "a file that was copied over the counts is refused whole" with scenarios {
   })
 }
 
+test "a long census with a route is printed again from its folder, until its counts are damaged"
+    with scenarios {
+  puzzle = """
+    pegs A B C D
+    disks 15
+    link A -> B -> C -> A
+    start A 15..10
+    start D 9..1
+    goal B 15..10
+    goal D 9..1
+    """
+  answer = Answer {
+    counts: [
+      1, 1, 1, 1, 1, 2, 1, 1, 1, 1, 1, 1, 1, 2, 2, 2, 1, 1, 1, 2, 1, 1, 1, 1, 1, 1, 1, 2, 1, 1, 1,
+      1, 1, 1, 1, 2, 2, 2, 2, 2, 2, 3, 2, 3, 1, 1, 1, 1, 1, 1, 1, 2, 2, 2, 1, 1, 1, 2, 1, 1, 1, 1,
+      1, 1, 1, 2, 1, 1, 1, 1, 1, 1, 1, 2, 2, 2, 1, 1, 1, 2, 1, 1, 1, 1, 1, 1, 1, 2, 1, 1, 1, 1, 1,
+      1, 1, 2, 2, 2, 2, 2, 2, 3, 2, 3, 2, 2, 2, 2, 2, 3, 2, 3, 3, 3, 2, 2, 2, 4, 3, 3, 1, 1, 1, 2,
+      1, 1, 1, 1, 1, 1, 1, 2, 1, 1, 1, 1, 1, 1, 1, 2, 2, 2, 2, 2, 2, 3, 2, 3, 1, 1, 1, 1, 1, 1, 1,
+      2, 2, 2, 1, 1, 1, 2, 1, 1, 1, 1, 1, 1, 1, 2, 1, 1, 1, 1, 1, 1, 1, 2, 2, 2, 1, 1, 1, 2, 1, 1,
+      1, 1, 1, 1, 1, 2, 1, 1, 1, 1, 1, 1, 1, 2, 2, 2, 2, 2, 2, 3, 2, 3, 1, 1, 1, 1, 1, 1, 1, 2, 2,
+      2, 1, 1, 1, 2, 1, 1, 1, 1, 1, 1, 1, 2, 1, 1, 1, 1, 1, 1, 1, 2, 2, 2, 1, 1, 1, 2, 1, 1, 1, 1,
+      1, 1, 1, 2, 1, 1, 1, 1, 1, 1, 1, 2, 2, 2, 2, 2, 2, 3, 2, 3, 2, 2, 2, 2, 2, 3, 2, 3, 3, 3, 2,
+      2, 2, 4, 3, 3, 2, 2, 2, 3, 2, 3, 2, 2, 2, 2, 2, 3, 2, 3, 3, 3, 2, 2, 2, 4, 3, 3, 3, 3, 3, 4,
+      3, 5, 2, 2, 2, 2, 2, 2, 2, 4, 4, 4, 3, 3, 3, 5, 3, 4, 1, 1, 1, 1, 1, 1, 1, 2, 2, 2, 1, 1, 1,
+      2, 1, 1, 1, 1, 1, 1, 1, 2, 1, 1, 1, 1, 1, 1, 1, 2, 2, 2, 1, 1, 1, 2, 1, 1, 1, 1, 1, 1, 1, 2,
+      1, 1, 1, 1, 1, 1, 1, 2, 2, 2, 2, 2, 2, 3, 2, 3, 2, 2, 2, 2, 2, 3, 2, 3, 3, 3, 2, 2, 2, 4, 3,
+      3, 1, 1, 1, 2, 1, 1, 1, 1, 1, 1, 1, 2, 1, 1, 1, 1, 1, 1, 1, 2, 2, 2, 2, 2, 2, 3, 2, 3, 1, 1,
+      1, 1, 1, 1, 1, 2, 2, 2, 1, 1, 1, 2, 1, 1,
+    ],
+    farthest: ["A:", "B:", "C: 15 14 13 12 11 10", "D: 9 8 7 6 5 4 3 2 1"],
+    goal: :at(327),
+    route: """
+      10:A>B 10:B>C 11:A>B 10:C>A 11:B>C 10:A>B 10:B>C 12:A>B 10:C>A 10:A>B 11:C>A 10:B>C 10:C>A
+      12:B>C 10:A>B 10:B>C 11:A>B 10:C>A 11:B>C 10:A>B 10:B>C 13:A>B 10:C>A 10:A>B 11:C>A 10:B>C
+      11:A>B 10:C>A 10:A>B 12:C>A 10:B>C 10:C>A 11:B>C 10:A>B 11:C>A 10:B>C 10:C>A 13:B>C 10:A>B
+      10:B>C 11:A>B 10:C>A 11:B>C 10:A>B 10:B>C 12:A>B 10:C>A 10:A>B 11:C>A 10:B>C 10:C>A 12:B>C
+      10:A>B 10:B>C 11:A>B 10:C>A 11:B>C 10:A>B 10:B>C 14:A>B 10:C>A 10:A>B 11:C>A 10:B>C 11:A>B
+      10:C>A 10:A>B 12:C>A 10:B>C 10:C>A 11:B>C 10:A>B 10:B>C 12:A>B 10:C>A 10:A>B 11:C>A 10:B>C
+      11:A>B 10:C>A 10:A>B 13:C>A 10:B>C 10:C>A 11:B>C 10:A>B 11:C>A 10:B>C 10:C>A 12:B>C 10:A>B
+      10:B>C 11:A>B 10:C>A 10:A>B 12:C>A 10:B>C 10:C>A 11:B>C 10:A>B 11:C>A 10:B>C 10:C>A 14:B>C
+      10:A>B 10:B>C 11:A>B 10:C>A 11:B>C 10:A>B 10:B>C 12:A>B 10:C>A 10:A>B 11:C>A 10:B>C 10:C>A
+      12:B>C 10:A>B 10:B>C 11:A>B 10:C>A 11:B>C 10:A>B 10:B>C 13:A>B 10:C>A 10:A>B 11:C>A 10:B>C
+      11:A>B 10:C>A 10:A>B 12:C>A 10:B>C 10:C>A 11:B>C 10:A>B 11:C>A 10:B>C 10:C>A 13:B>C 10:A>B
+      10:B>C 11:A>B 10:C>A 11:B>C 10:A>B 10:B>C 12:A>B 10:C>A 10:A>B 11:C>A 10:B>C 10:C>A 12:B>C
+      10:A>B 10:B>C 11:A>B 10:C>A 11:B>C 10:A>B 10:B>C 15:A>B 10:C>A 10:A>B 11:C>A 10:B>C 11:A>B
+      10:C>A 10:A>B 12:C>A 10:B>C 10:C>A 11:B>C 10:A>B 10:B>C 12:A>B 10:C>A 10:A>B 11:C>A 10:B>C
+      11:A>B 10:C>A 10:A>B 13:C>A 10:B>C 10:C>A 11:B>C 10:A>B 11:C>A 10:B>C 10:C>A 12:B>C 10:A>B
+      10:B>C 11:A>B 10:C>A 11:B>C 10:A>B 10:B>C 13:A>B 10:C>A 10:A>B 11:C>A 10:B>C 11:A>B 10:C>A
+      10:A>B 12:C>A 10:B>C 10:C>A 11:B>C 10:A>B 10:B>C 12:A>B 10:C>A 10:A>B 11:C>A 10:B>C 11:A>B
+      10:C>A 10:A>B 14:C>A 10:B>C 10:C>A 11:B>C 10:A>B 11:C>A 10:B>C 10:C>A 12:B>C 10:A>B 10:B>C
+      11:A>B 10:C>A 10:A>B 12:C>A 10:B>C 10:C>A 11:B>C 10:A>B 11:C>A 10:B>C 10:C>A 13:B>C 10:A>B
+      10:B>C 11:A>B 10:C>A 11:B>C 10:A>B 10:B>C 12:A>B 10:C>A 10:A>B 11:C>A 10:B>C 10:C>A 12:B>C
+      10:A>B 10:B>C 11:A>B 10:C>A 11:B>C 10:A>B 10:B>C 14:A>B 10:C>A 10:A>B 11:C>A 10:B>C 11:A>B
+      10:C>A 10:A>B 12:C>A 10:B>C 10:C>A 11:B>C 10:A>B 10:B>C 12:A>B 10:C>A 10:A>B 11:C>A 10:B>C
+      11:A>B 10:C>A 10:A>B 13:C>A 10:B>C 10:C>A 11:B>C 10:A>B 11:C>A 10:B>C 10:C>A 12:B>C 10:A>B
+      10:B>C 11:A>B 10:C>A 11:B>C 10:A>B 10:B>C 13:A>B 10:C>A 10:A>B 11:C>A 10:B>C 11:A>B 10:C>A
+      10:A>B 12:C>A 10:B>C 10:C>A 11:B>C 10:A>B 10:B>C 12:A>B 10:C>A 10:A>B 11:C>A 10:B>C 11:A>B
+      10:C>A 10:A>B
+      """,
+  }
+
+  with_puzzle(puzzle, () => {
+    expect run_command("puzzle work --route -m 8M") == answer.printed()
+    write_file("work/parked.census", puzzle)
+    expect run_command("work/parked.census work") == answer.without_route().printed()
+    write_file("work/counts", "1\n2\n")
+    expect_failure("work/parked.census work --route", 1, "work/counts is damaged")
+  })
+}
+
 test "a finished census clears out its leftovers and answers on a full disk" with scenarios {
   with_puzzle(hanoi, () => {
     expect run_command("puzzle work").exit_code == 0
