@@ -2,9 +2,9 @@
 //
 // Each range of keys has a hash table, which is split in two when it fills. The tables are kept in
 // the bitmaps that stretches use, so that neither has to free memory for the other.
+import ./bitmaps { Bitmap, bytes_per_bitmap }
 import ./layout { Cell, max_window_cells }
 import ./radix
-import ./shard { Bitmap }
 import ./window { Window }
 
 // A slot is two words of a bitmap: a key, and its members. It's free if it has none.
@@ -14,7 +14,7 @@ const max_entries = slots / 4 * 3
 
 claim 2 * slots == max_window_cells
 
-pub const bytes_per_table = 8 * max_window_cells + 64
+pub const bytes_per_table = bytes_per_bitmap + 64
 
 // It has the keys from `first` up to the next table's.
 type Table { first: u64, words: Bitmap, entries: Size = 0 }
@@ -34,18 +34,12 @@ pub fn CellSet.new(cell_size: Size, max_tables: Size, take spare: List<Bitmap>) 
   require 1 <= cell_size <= 64, max_tables >= 1
 
   spare.truncate(max_tables)
-  table = Table { first: 0, words: cleared(spare.pop()) }
+  table = Table { first: 0, words: bitmaps.recycle(spare.pop()) }
   CellSet { shared_bits: 6 - u64(cell_size - 1).bit_width(), max_tables, tables: [table], spare }
 }
 
 // Returns about how many cells it can have, if they come in clusters.
 pub fn CellSet.capacity(self) -> Int { (@max_tables * slots / 2) << @shared_bits }
-
-fn cleared(take spare: Bitmap?) -> Bitmap {
-  var bitmap = spare else return shard.empty_bitmap()
-  bitmap[..].fill(0)
-  bitmap
-}
 
 // Adds a cell's positions, and returns those that are new. If it's full, it adds none.
 pub inline fn CellSet.add(edit self, cell: Cell) -> u64? {
@@ -98,7 +92,7 @@ fn CellSet.split(edit self) {
   half = entries.size / 2
   lower.words[..].fill(0)
   lower.entries = 0
-  var upper = Table { first: entries[half].key, words: cleared(@spare.pop()) }
+  var upper = Table { first: entries[half].key, words: bitmaps.recycle(@spare.pop()) }
   for entry in entries[..half] { _ = lower.add(entry) }
   for entry in entries[half..] { _ = upper.add(entry) }
   @tables.insert(@recent + 1, upper)

@@ -1,5 +1,6 @@
 // The breadth-first search, one layer at a time.
 import ./batches { Pile }
+import ./bitmaps { Bitmap }
 import ./expand
 import ./layout { Cell, Shape }
 import ./lookout { Lookout }
@@ -11,7 +12,6 @@ import ./plan { Plan }
 import ./puzzle { Puzzle }
 import ./rules { Rules }
 import ./runs { Run, Writer }
-import ./shard { Bitmap }
 import ./spans { Span }
 import ./stretch { Stretch, failed_start }
 import ./survey { Survey, Surveyor }

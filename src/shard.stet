@@ -1,13 +1,12 @@
 // One core's share of a stretch of thin layers: some windows, and their part of the frontier.
 import ./bit_moves
+import ./bitmaps { Bitmap }
 import ./explorer { Explorer }
 import ./layout { Cell, max_window_cells }
 import ./move_table { MoveTable, Offset }
 
 // A window keeps the room for this many arrivals from one layer to the next.
 pub const kept_arrivals = 128
-
-pub type Bitmap = Box<[u64; max_window_cells]>
 
 // A window whose earlier layers are unpacked, in `seen`. That has the frontier too. Once the
 // frontier has been through all its positions and has left, it's finished, and needs no bitmap.
@@ -66,8 +65,6 @@ type Scratch {
   nearby: List<u64> = [],      // for each cell, where the small disks' moves lead
 }
 
-pub fn empty_bitmap() -> Bitmap { Box.of([u64(0); max_window_cells]) }
-
 // How many bitmaps it has for windows, in use or spare.
 pub spec fn Shard.bitmaps(self) -> Int {
   @residents.count(resident => resident.seen is not none) + @spare.size
@@ -76,7 +73,7 @@ pub spec fn Shard.bitmaps(self) -> Int {
 pub fn Shard.new(table: MoveTable, max_exits: Size) -> Shard {
   claim result.bitmaps() == 0 and result.residents.size == 0
 
-  Shard { max_exits, explorer: Explorer.new(table), scratch: Scratch { stepped: empty_bitmap() } }
+  Shard { max_exits, explorer: Explorer.new(table), scratch: Scratch { stepped: bitmaps.empty() } }
 }
 
 pub fn Shard.frontier_size(self) -> Size { @frontier.size }

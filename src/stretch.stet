@@ -3,7 +3,8 @@
 // A thin frontier stays in the same few windows for many layers. So when it enters one, that
 // window's part of the earlier layers is read once, and kept unpacked. The stretch ends when memory
 // is full or it's time to save, and what it has seen is then written as one run.
-import ./layout { Cell, max_window_cells }
+import ./bitmaps { Bitmap, bytes_per_bitmap }
+import ./layout { Cell }
 import ./lookout { Lookout }
 import ./move_table { MoveTable }
 import ./pace { Effort, Ending }
@@ -11,11 +12,11 @@ import ./plan { Plan }
 import ./radix
 import ./run_cursor { Cursor }
 import ./runs { Run, Writer }
-import ./shard { Bitmap, Resident, Shard }
+import ./shard { Resident, Shard }
 import ./window { Window }
 
-// A window's list of arrivals is counted with its bitmap.
-const bytes_per_bitmap = 8 * max_window_cells + bytes_per_cell * shard.kept_arrivals
+// A window has a bitmap and a list of arrivals until it's finished.
+const bytes_per_open_window = bytes_per_bitmap + bytes_per_cell * shard.kept_arrivals
 const bytes_per_window = 256
 const bytes_per_cell = 16
 
@@ -55,7 +56,7 @@ pub type Stretch {
 spec fn window_bytes(shards: [Shard]) -> Int { shards.sum(shard => bytes_of(shard)) }
 
 spec fn bytes_of(shard: Shard) -> Int {
-  bytes_per_bitmap * shard.bitmaps() + bytes_per_window * shard.residents.size
+  bytes_per_open_window * shard.bitmaps() + bytes_per_window * shard.residents.size
 }
 
 // It takes the `bitmaps` that earlier stretches have left. If the frontier doesn't fit in the
@@ -191,7 +192,8 @@ pub fn Stretch.effort(self) -> Effort {
 // A stretch that can't start may have filled its memory with windows before it found that out.
 pub fn failed_start(plan: Plan, frontier: Run) -> Effort {
   Effort {
-    waste: min(frontier.count(), plan.stretch_bytes() / bytes_per_bitmap) * plan.unpacking_work,
+    waste: min(frontier.count(), plan.stretch_bytes() / bytes_per_open_window)
+      * plan.unpacking_work,
   }
 }
 
@@ -272,14 +274,14 @@ inline fn Stretch.spare_bytes(self, more_cells: Int) -> Int {
 
 // Frees the inherited bitmaps whose room has been taken, or would be by this many more cells.
 fn Stretch.make_room(edit self, more_cells: Int) {
-  @inherited.truncate(max(@spare_bytes(more_cells), 0) / bytes_per_bitmap)
+  @inherited.truncate(max(@spare_bytes(more_cells), 0) / bytes_per_open_window)
 }
 
 // Passes a cell to its window. Returns false if there's no room for that beside `most_cells`.
 fn Stretch.send(edit self, cell: Cell, most_cells: Size) -> Bool {
   first = @table.layout.first_key(cell.key)
   address = @addresses.get(first) else {
-    if @spare_bytes(most_cells) < bytes_per_bitmap + bytes_per_window { return false }
+    if @spare_bytes(most_cells) < bytes_per_open_window + bytes_per_window { return false }
     @unpack(first)
   }
 
@@ -289,7 +291,7 @@ fn Stretch.send(edit self, cell: Cell, most_cells: Size) -> Bool {
 
 // Reads a window from the older runs, and gives it to the shard that has least to do.
 fn Stretch.unpack(edit self, first: u64) -> Address {
-  proved require @free_bytes >= bytes_per_bitmap + bytes_per_window
+  proved require @free_bytes >= bytes_per_open_window + bytes_per_window
 
   layout = @table.layout
   var seen = @empty_bitmap(), unseen = @window_size
@@ -309,26 +311,23 @@ fn Stretch.unpack(edit self, first: u64) -> Address {
   Address { shard: owner, number }
 }
 
+// A finished window's bitmap has been paid for already, and any other comes out of `free_bytes`.
 fn Stretch.empty_bitmap(edit self) -> Bitmap {
-  proved require @free_bytes >= bytes_per_bitmap
-  claim old @free_bytes - bytes_per_bitmap
+  proved require @free_bytes >= bytes_per_open_window
+  claim old @free_bytes - bytes_per_open_window
     <= @free_bytes
-    <= @plan.stretch_bytes() - window_bytes(@shards) - bytes_per_bitmap
+    <= @plan.stretch_bytes() - window_bytes(@shards) - bytes_per_open_window
 
   for edit shard in @shards {
-    var bitmap = shard.take_spare() else continue
-    bitmap[..].fill(0)
-    return bitmap
+    spare = shard.take_spare() else continue
+    return bitmaps.recycle(spare)
   }
 
-  @free_bytes -= bytes_per_bitmap
-  var bitmap = @inherited.pop() else return shard.empty_bitmap()
-  bitmap[..].fill(0)
-  bitmap
+  @free_bytes -= bytes_per_open_window
+  bitmaps.recycle(@inherited.pop())
 }
 
-// Ends the stretch, and returns its bitmaps for the next. If they were freed, the allocator would
-// keep many of them beside the next one's.
+// Ends the stretch, and returns its bitmaps for the next.
 pub fn Stretch.into_bitmaps(take self) -> List<Bitmap> {
   var bitmaps = @inherited.take()
   for shard in take @shards { bitmaps.append(shard.into_bitmaps()) }

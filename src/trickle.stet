@@ -4,6 +4,7 @@
 // It keeps just the cells that it comes to, and looks up each move by itself. So it's several times
 // as slow as a stretch that fits, but takes no memory or time for the rest of a window.
 import ./bit_moves
+import ./bitmaps { Bitmap }
 import ./cell_set { CellSet, bytes_per_table }
 import ./explorer { Explorer }
 import ./layout { Cell, Layout }
@@ -15,7 +16,6 @@ import ./radix
 import ./run_cursor { Cursor }
 import ./runs { Run, Writer }
 import ./seen { Seen }
-import ./shard { Bitmap }
 import ./window { Window }
 
 // Each cell that a layer may have takes room in three lists and a span, which may have just
