@@ -5,6 +5,7 @@ import io
 import sim
 import server/scenarios { CommandResult, run_command }
 import ./checkpoint { Stage }
+import ./layers { Layers, OldLayers }
 import ./layout
 import ./model
 import ./move_table { MoveTable }
@@ -14,7 +15,6 @@ import ./puzzle_file
 import ./runs { Run, Writer }
 import ./sample_plans { Methods, TinyPlan }
 import ./sample_runs { joined }
-import ./search { Layers, OldLayers }
 import ./undo
 
 // With two-way links there are layers to discard, and otherwise old layers to merge. A move of the

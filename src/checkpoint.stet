@@ -2,9 +2,9 @@
 import bytes { Bytes }
 import crc
 import io
+import ./layers { Layers }
 import ./layout { Shape }
 import ./puzzle { Puzzle }
-import ./search { Layers }
 import ./tally { Mark }
 import ./trace { Trace }
 import ./trail
