@@ -5,6 +5,7 @@
 // one by one. *Work* is reckoned in the time that a trickle takes over one cell, about 50 ns. The
 // rates were measured.
 import ./plan { Plan }
+import ./series { Effort, Method }
 
 // A shorter series doesn't repay reading and writing its runs.
 const min_layers = 16
@@ -19,15 +20,6 @@ const work_per_lookup = 20
 
 const trickle_work_per_window = 5
 const trickle_start_work_per_cell = 256
-
-// The ways to search many layers at once, with the faster first.
-pub type Method = stretch | trickle
-
-// A method gives up if it runs out of memory, or finds that it's the slower way.
-pub type Ending = gave_up | paused | last_layer
-
-// How far a method got, and how much more work it did than another would have.
-pub data Effort { layers: Size = 0, cells: Size = 0, waste: Int = 0 }
 
 // A method isn't tried before this distance, nor until the search has done this much work in all.
 type Turn { distance: Size = 0, work: Int = 0 }

@@ -3,15 +3,16 @@ import ./batches { Pile }
 import ./bitmaps { Bitmap }
 import ./expand
 import ./layers { Layers, take_expired }
-import ./layout { Cell, Shape }
+import ./layout { Shape }
 import ./lookout { Lookout }
 import ./move_table { MoveTable }
-import ./pace { Effort, Ending, Method, Pace }
+import ./pace { Pace }
 import ./page
 import ./plan { Plan }
 import ./puzzle { Puzzle }
 import ./rules { Rules }
-import ./runs { Run, Writer }
+import ./runs { Run }
+import ./series { Effort, Ending, Method, Outcome, run_to_end }
 import ./spans { Span }
 import ./storage { Storage }
 import ./stretch { Stretch, failed_start }
@@ -91,7 +92,7 @@ pub fn Search.advance<E>(
 
     @drop_survey()
     if layers.free_bytes(@storage.plan) == 0 { layers.store(@storage) }
-    ending = @advance_many(method, edit layers, edit lookout, is_due, report)
+    ending = @advance_by_series(method, edit layers, edit lookout, is_due, report)
     if ending is :last_layer { return false }
     if layers.distance != distance { return true }
   }
@@ -100,10 +101,7 @@ pub fn Search.advance<E>(
   @advance_one(edit layers, edit lookout, report)
 }
 
-// What a stretch or a trickle leaves. It has no runs unless it has moved on by some layers.
-type Passage { ending: Ending, effort: Effort, frontier: Run = Run {}, earlier: Run = Run {} }
-
-fn Search.advance_many<E>(
+fn Search.advance_by_series<E>(
   edit self,
   method: Method,
   edit layers: Layers,
@@ -120,11 +118,8 @@ fn Search.advance_many<E>(
   claim if succeeds and result is not :last_layer { layers.is_complete(@undo_limit) }
   claim @undo_limit == old @undo_limit
 
-  Passage { ending, effort, frontier, earlier } = match method {
-    :stretch => @stretch(layers, edit lookout, is_due, report)
-    :trickle => @trickle(layers, edit lookout, is_due, report)
-  }
-
+  Outcome { ending, effort, frontier, earlier } =
+    @run_series(method, layers, edit lookout, is_due, report)
   distance = layers.distance + effort.layers
   @pace.note(method, effort, distance)
   if effort.layers == 0 { return ending }
@@ -138,78 +133,29 @@ fn Search.advance_many<E>(
   ending
 }
 
-fn Search.stretch<E>(
+fn Search.run_series<E>(
   edit self,
+  method: Method,
   layers: Layers,
   edit lookout: Lookout,
   is_due: fn() -> Bool,
   report: fn([u64]) fails E,
-) -> Passage {
+) -> Outcome {
+  Storage { folder, plan, .. } = @storage
+  Layers { distance, frontier, .. } = layers
   older = layers.older_runs()
-  var stretch = Stretch.start(
-    @storage.folder,
-    @table,
-    @storage.plan,
-    layers.frontier,
-    older,
-    edit @bitmaps,
-  ) else return Passage { ending: :gave_up, effort: failed_start(@storage.plan, layers.frontier) }
-
-  ending = stretch.run(layers.distance, edit lookout, is_due, report)
-  cells = if stretch.layers == 0 { [] } else { stretch.frontier() }
-  passage = @passage(layers.distance, ending, stretch.effort(), cells, (edit writer) => {
-    stretch.write_earlier(cells, edit writer)
-  })
-
-  @bitmaps = stretch.into_bitmaps()
-  passage
-}
-
-fn Search.trickle<E>(
-  edit self,
-  layers: Layers,
-  edit lookout: Lookout,
-  is_due: fn() -> Bool,
-  report: fn([u64]) fails E,
-) -> Passage {
-  older = layers.older_runs()
-  var trickle = Trickle.start(
-    @storage.folder,
-    @table,
-    @storage.plan,
-    @pace,
-    layers.frontier,
-    older,
-    edit @bitmaps,
-  ) else return Passage { ending: :gave_up, effort: Effort {} }
-
-  ending = trickle.run(layers.distance, edit lookout, is_due, report)
-  passage = @passage(layers.distance, ending, trickle.effort(), trickle.frontier, (edit writer) => {
-    trickle.write_earlier(edit writer)
-  })
-
-  @bitmaps = trickle.into_bitmaps()
-  passage
-}
-
-// Writes the runs of a series that began at `first_distance`. `cells` is its frontier.
-fn Search.passage<E>(
-  self,
-  first_distance: Size,
-  ending: Ending,
-  effort: Effort,
-  cells: [Cell],
-  write_earlier: fn(edit Writer) fails E,
-) -> Passage {
-  if effort.layers == 0 { return Passage { ending, effort } }
-  distance = first_distance + effort.layers
-  var frontier = @storage.writer("layer-{distance}-0", @storage.plan.small_run_bytes)
-  frontier.add_all(cells)
-
-  // Once no move leads anywhere new, the earlier layers aren't needed.
-  var earlier = @storage.writer("stretch-{distance - 1}", @storage.plan.small_run_bytes)
-  if ending is not :last_layer { write_earlier(edit earlier) }
-  Passage { ending, effort, frontier: frontier.finish(), earlier: earlier.finish() }
+  match method {
+    :stretch => {
+      stretch = Stretch.start(folder, @table, plan, frontier, older, edit @bitmaps)
+        else return Outcome { ending: :gave_up, effort: failed_start(plan, frontier) }
+      run_to_end(stretch, distance, @storage, edit @bitmaps, edit lookout, is_due, report)
+    }
+    :trickle => {
+      trickle = Trickle.start(folder, @table, plan, @pace, frontier, older, edit @bitmaps)
+        else return Outcome { ending: :gave_up, effort: Effort {} }
+      run_to_end(trickle, distance, @storage, edit @bitmaps, edit lookout, is_due, report)
+    }
+  }
 }
 
 fn Search.advance_one<E>(

@@ -7,11 +7,11 @@ import ./bitmaps { Bitmap, bytes_per_bitmap }
 import ./layout { Cell }
 import ./lookout { Lookout }
 import ./move_table { MoveTable }
-import ./pace { Effort, Ending }
 import ./plan { Plan }
 import ./radix
 import ./run_cursor { Cursor }
 import ./runs { Run, Writer }
+import ./series { Effort, Ending, Series, cells_per_clock_reading }
 import ./shard { Resident, Shard }
 import ./window { Window }
 
@@ -19,9 +19,6 @@ import ./window { Window }
 const bytes_per_open_window = bytes_per_bitmap + bytes_per_cell * shard.kept_arrivals
 const bytes_per_window = 256
 const bytes_per_cell = 16
-
-// Reading the clock takes as long as a few cells do, so it's read once for this many.
-const cells_per_clock_reading = 1024
 
 // The frontier changes slowly, and a window that changes cores leaves its cache behind.
 const layers_between_moves = 4
@@ -38,8 +35,8 @@ type Address { shard: Size, number: Size }
 type Spot { address: Address, offset: Int, member: u64 }
 
 pub type Stretch {
-  pub readonly layers: Size = 0,  // how many it has moved on by
-  cells: Size = 0,                // how many those layers have had
+  layers: Size = 0,  // how many it has moved on by
+  cells: Size = 0,   // how many those layers have had
   folder: Path,
   table: read MoveTable,
   older: [read Run],
@@ -101,47 +98,89 @@ pub fn Stretch.start(
   stretch
 }
 
-// Moves on by as many layers as it can, and reports the count of each one that it leaves or ends
-// at. `first_distance` is that of the frontier that it started from.
-pub fn Stretch.run<E>(
-  edit self,
-  first_distance: Size,
-  edit lookout: Lookout,
-  is_due: fn() -> Bool,
-  report: fn([u64]) fails E,
-) -> Ending {
-  var counts = List<u64>(), max_cells = 0, round = 0
-  loop {
-    cells = @frontier_size()
-    round += 1
-    if @is_shared(cells) and round % layers_between_moves == 0 { @even_out() }
-    if not @send_exits(cells) {
+pub Stretch is Series {
+  fn run<E>(
+    edit self,
+    first_distance: Size,
+    edit lookout: Lookout,
+    is_due: fn() -> Bool,
+    report: fn([u64]) fails E,
+  ) -> Ending {
+    var counts = List<u64>(), max_cells = 0, round = 0
+    loop {
+      cells = @frontier_size()
+      round += 1
+      if @is_shared(cells) and round % layers_between_moves == 0 { @even_out() }
+      if not @send_exits(cells) {
+        @make_room(0)
+        return :gave_up
+      }
+
+      // No earlier layer has the goal, so if it has been seen, it's in the frontier.
+      var goal = @spot_of(lookout.sought)
+      if @has_seen(goal) {
+        lookout.find_goal_at(first_distance + @layers)
+        goal = none
+      }
+
+      counts.clear()
+      has_more = @advance_to_an_exit(max_cells, goal, edit counts)
       @make_room(0)
-      return :gave_up
+      report(counts)
+      if not has_more { return :last_layer }
+      lookout.leave((edit trail) => {
+        for shard in @shards { trail.add_all(shard.previous_cells()) }
+      })
+
+      if is_due() { return :paused }
+      if @is_wasteful() { return :gave_up }
+
+      // The shards have only the layer that they've just left, so to keep each, it takes one at a
+      // time.
+      max_cells = if lookout.keeps_layers() { 0 } else { cells_per_clock_reading }
     }
+  }
 
-    // No earlier layer has the goal, so if it has been seen, it's in the frontier.
-    var goal = @spot_of(lookout.sought)
-    if @has_seen(goal) {
-      lookout.find_goal_at(first_distance + @layers)
-      goal = none
+  fn effort(self) -> Effort {
+    Effort {
+      layers: @layers,
+      cells: @cells,
+      waste: @addresses.size * @plan.unpacking_work - @cells,
     }
+  }
 
-    counts.clear()
-    has_more = @advance_to_an_exit(max_cells, goal, edit counts)
-    @make_room(0)
-    report(counts)
-    if not has_more { return :last_layer }
-    lookout.leave((edit trail) => {
-      for shard in @shards { trail.add_all(shard.previous_cells()) }
-    })
+  fn take_frontier(edit self) -> List<Cell> {
+    var cells = @shards.flat_map(shard => copy shard.frontier_cells()), spare = copy cells
+    var bitmap = Window.new(@table.layout.offset_mask)
+    cells.truncate(radix.sort_distinct(edit cells, edit spare, edit bitmap))
+    cells
+  }
 
-    if is_due() { return :paused }
-    if @is_wasteful() { return :gave_up }
+  fn write_earlier(self, frontier: [Cell], edit writer: Writer) {
+    var bitmap = Window.new(@table.layout.offset_mask), room = bitmap.room(), next = 0
+    for first in @addresses.keys().sorted() {
+      address = @addresses[first]
+      resident = @shards[address.shard].residents[address.number]
+      if not resident.has_news { continue }
+      for offset, possible in @table.layout.possible {
+        members = if resident.seen is some(seen) { seen[offset] & possible } else { possible }
+        bitmap.add(Cell { key: u64(offset), members })
+      }
 
-    // The shards have only the layer that they've just left, so to keep each, it takes one at a
-    // time.
-    max_cells = if lookout.keeps_layers() { 0 } else { cells_per_clock_reading }
+      while next < frontier.size and frontier[next].key <= bitmap.last_key(first) {
+        bitmap.remove(frontier[next])
+        next += 1
+      }
+
+      count = bitmap.drain(first, edit room)
+      writer.add_all(room[..count])
+    }
+  }
+
+  fn into_bitmaps(take self) -> List<Bitmap> {
+    var bitmaps = @inherited.take()
+    for shard in take @shards { bitmaps.append(shard.into_bitmaps()) }
+    bitmaps
   }
 }
 
@@ -183,10 +222,6 @@ fn Stretch.is_wasteful(self) -> Bool {
   var left = @addresses.size
   for shard in @shards { left -= windows_per_visit * shard.frontier_windows() }
   (left - windows_on_trust) * @plan.unpacking_work > @cells
-}
-
-pub fn Stretch.effort(self) -> Effort {
-  Effort { layers: @layers, cells: @cells, waste: @addresses.size * @plan.unpacking_work - @cells }
 }
 
 // A stretch that can't start may have filled its memory with windows before it found that out.
@@ -325,42 +360,4 @@ fn Stretch.empty_bitmap(edit self) -> Bitmap {
 
   @free_bytes -= bytes_per_open_window
   bitmaps.recycle(@inherited.pop())
-}
-
-// Ends the stretch, and returns its bitmaps for the next.
-pub fn Stretch.into_bitmaps(take self) -> List<Bitmap> {
-  var bitmaps = @inherited.take()
-  for shard in take @shards { bitmaps.append(shard.into_bitmaps()) }
-  bitmaps
-}
-
-// Returns the frontier's cells in ascending order.
-pub fn Stretch.frontier(self) -> List<Cell> {
-  var cells = @shards.flat_map(shard => copy shard.frontier_cells()), spare = copy cells
-  var bitmap = Window.new(@table.layout.offset_mask)
-  cells.truncate(radix.sort_distinct(edit cells, edit spare, edit bitmap))
-  cells
-}
-
-// Writes the layers that the stretch has left behind, which may come with some that are older
-// still.
-pub fn Stretch.write_earlier(self, frontier: [Cell], edit writer: Writer) {
-  var bitmap = Window.new(@table.layout.offset_mask), room = bitmap.room(), next = 0
-  for first in @addresses.keys().sorted() {
-    address = @addresses[first]
-    resident = @shards[address.shard].residents[address.number]
-    if not resident.has_news { continue }
-    for offset, possible in @table.layout.possible {
-      members = if resident.seen is some(seen) { seen[offset] & possible } else { possible }
-      bitmap.add(Cell { key: u64(offset), members })
-    }
-
-    while next < frontier.size and frontier[next].key <= bitmap.last_key(first) {
-      bitmap.remove(frontier[next])
-      next += 1
-    }
-
-    count = bitmap.drain(first, edit room)
-    writer.add_all(room[..count])
-  }
 }

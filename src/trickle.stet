@@ -10,20 +10,18 @@ import ./explorer { Explorer }
 import ./layout { Cell, Layout }
 import ./lookout { Lookout }
 import ./move_table { MoveTable }
-import ./pace { Effort, Ending, Pace }
+import ./pace { Pace }
 import ./plan { Plan }
 import ./radix
 import ./run_cursor { Cursor }
 import ./runs { Run, Writer }
 import ./seen { Seen }
+import ./series { Effort, Ending, Series, cells_per_clock_reading }
 import ./window { Window }
 
 // Each cell that a layer may have takes room in three lists and a span, which may have just
 // doubled. At the end, two layers are copied and sorted.
 const bytes_per_cell = 192
-
-// Reading the clock takes as long as a few cells do, so it's read once for this many.
-const cells_per_clock_reading = 1024
 
 // The older cells around the frontier's are to take a third of the memory, half on either side.
 const sides_per_capacity = 6
@@ -32,10 +30,10 @@ const sides_per_capacity = 6
 const batch_size = 64
 
 pub type Trickle {
-  pub readonly frontier: List<Cell> = [],  // in ascending order
-  layers: Size = 0,                        // how many it has moved on by
-  cells: Size = 0,                         // how many those have had
-  saving: Int = 0,                         // the work that it has saved on them
+  frontier: List<Cell> = [],  // in ascending order
+  layers: Size = 0,           // how many it has moved on by
+  cells: Size = 0,            // how many those have had
+  saving: Int = 0,            // the work that it has saved on them
   table: read MoveTable,
   pace: Pace,
   seen: Seen,
@@ -86,49 +84,74 @@ pub fn Trickle.start(
   }
 }
 
-// Moves on by as many layers as it can, and reports the count of each one that it leaves or ends
-// at. `first_distance` is that of the frontier that it started from. Call it once.
-pub fn Trickle.run<E>(
-  edit self,
-  first_distance: Size,
-  edit lookout: Lookout,
-  is_due: fn() -> Bool,
-  report: fn([u64]) fails E,
-) -> Ending {
-  // The frontier enters as though moves had reached it.
-  if not @keep_new(@reached.size) { return :gave_up }
-  var positions = @finish_next(), counts = List<u64>(), next_reading = 0
-  @move_on()
-  length = @pace.trickle_length(@frontier.size)
-  while @saving >= 0 and @cells < length and @find_next() {
-    counts.push(replace(edit positions, @finish_next()))
-    if lookout.sought is some(goal) and @frontier_has(goal) {
-      lookout.find_goal_at(first_distance + @layers)
-    }
-
-    if @next.is_empty() {
-      report(counts)
-      return :last_layer
-    }
-
-    lookout.leave((edit trail) => trail.add_all(@frontier))
+pub Trickle is Series {
+  // Call this just once.
+  fn run<E>(
+    edit self,
+    first_distance: Size,
+    edit lookout: Lookout,
+    is_due: fn() -> Bool,
+    report: fn([u64]) fails E,
+  ) -> Ending {
+    // The frontier enters as though moves had reached it.
+    if not @keep_new(@reached.size) { return :gave_up }
+    var positions = @finish_next(), counts = List<u64>(), next_reading = 0
     @move_on()
-    @layers += 1
-    @cells += @frontier.size
-    @saving += saving_on(@frontier, @table.layout, @pace)
-    if @cells < next_reading { continue }
+    length = @pace.trickle_length(@frontier.size)
+    while @saving >= 0 and @cells < length and @find_next() {
+      counts.push(replace(edit positions, @finish_next()))
+      if lookout.sought is some(goal) and @frontier_has(goal) {
+        lookout.find_goal_at(first_distance + @layers)
+      }
+
+      if @next.is_empty() {
+        report(counts)
+        return :last_layer
+      }
+
+      lookout.leave((edit trail) => trail.add_all(@frontier))
+      @move_on()
+      @layers += 1
+      @cells += @frontier.size
+      @saving += saving_on(@frontier, @table.layout, @pace)
+      if @cells < next_reading { continue }
+
+      report(counts)
+      if is_due() { return :paused }
+      counts.clear()
+      next_reading = @cells + cells_per_clock_reading
+    }
 
     report(counts)
-    if is_due() { return :paused }
-    counts.clear()
-    next_reading = @cells + cells_per_clock_reading
+    :gave_up
   }
 
-  report(counts)
-  :gave_up
-}
+  fn effort(self) -> Effort { Effort { layers: @layers, cells: @cells } }
 
-pub fn Trickle.effort(self) -> Effort { Effort { layers: @layers, cells: @cells } }
+  fn take_frontier(edit self) -> List<Cell> { @frontier.take() }
+
+  fn write_earlier(self, frontier: [Cell], edit writer: Writer) {
+    var later = frontier + @next, at = 0, cells = List<Cell>()
+    later.sort_by(cell => cell.key)
+    @seen.cells.each_cell(cell => {
+      var members = cell.members
+      while later.get(at) is some(newer) and newer.key == cell.key {
+        members &= ~newer.members
+        at += 1
+      }
+
+      if members != 0 { cells.push(Cell { key: cell.key, members }) }
+      if cells.size == batch_size {
+        writer.add_all(cells)
+        cells.clear()
+      }
+    })
+
+    writer.add_all(cells)
+  }
+
+  fn into_bitmaps(take self) -> List<Bitmap> { (take @seen).into_cells().into_bitmaps() }
+}
 
 inline fn saving_on(layer: [Cell], layout: Layout, pace: Pace) -> Int {
   var windows = 1
@@ -235,26 +258,3 @@ simd fn Trickle.finish_next(edit self) -> u64 {
   @next.truncate(count)
   positions
 }
-
-// Writes the layers that it has left behind, which come with some that are older still.
-pub fn Trickle.write_earlier(self, edit writer: Writer) {
-  var later = @frontier + @next, at = 0, cells = List<Cell>()
-  later.sort_by(cell => cell.key)
-  @seen.cells.each_cell(cell => {
-    var members = cell.members
-    while later.get(at) is some(newer) and newer.key == cell.key {
-      members &= ~newer.members
-      at += 1
-    }
-
-    if members != 0 { cells.push(Cell { key: cell.key, members }) }
-    if cells.size == batch_size {
-      writer.add_all(cells)
-      cells.clear()
-    }
-  })
-
-  writer.add_all(cells)
-}
-
-pub fn Trickle.into_bitmaps(take self) -> List<Bitmap> { (take @seen).into_cells().into_bitmaps() }
