@@ -50,11 +50,13 @@ pub fn Pace.trickle_length(self, width: Int) -> Int {
   max(max(owed, @work / 4), trickle_start_work_per_cell * width)
 }
 
-// Takes what a method did on its way to `distance`.
+// Takes what a method did on its way to `distance`. The frontier changes slowly, so one that
+// stopped short would do so again in the next few layers, and each try throws away the frontier's
+// survey.
 pub fn Pace.note(edit self, method: Method, effort: Effort, distance: Size) {
   @work += effort.cells
   @turns[Int(method)] = Turn {
-    distance: distance + if effort.layers < min_layers { @plan.layers_before_stretch } else { 0 },
+    distance: distance + if effort.layers < min_layers { @plan.layers_before_retry } else { 0 },
     work: @work + patience * effort.waste,
   }
 }

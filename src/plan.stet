@@ -43,12 +43,13 @@ pub data Plan {
   batch_cells: Size,
   buffer_bytes: Size,                 // for reading the runs of one merge
   max_runs: Size,                     // how many batches one merge may take
-  held_bytes: Size,                   // for runs that have no file, and for a Stretch
+  held_bytes: Size,                   // for runs that have no file, and for a Series
   overshoot_cells: Size = 4096,       // how far the last window's exits may go past a batch's size
   small_run_bytes: Size = 16 << 10,   // a run this small is always held, even in a checkpoint
   min_part_cells: Size = 1 << 11,     // a smaller job isn't worth another core
   min_shard_cells: Size = 200,        // the same in a Stretch, where the cores start sooner
-  layers_before_stretch: Size = 200,  // with fewer layers, opening their runs takes no time
+  layers_before_series: Size = 200,   // with fewer layers, opening their runs takes no time
+  layers_before_retry: Size = 200,    // how long to wait after a series that was too short
   max_trickle_cells: Size = 1 << 16,  // a wider layer is worth sharing among the cores
   unpacking_work: Size = 128,         // what it takes to unpack a window, as pace.stet reckons work
   shape: Shape = layout.any_shape,    // the most disks for a new census to put in a window
@@ -91,16 +92,17 @@ pub fn Plan.parts(self, cells: Int) -> Int {
   (cells / @min_part_cells).clamp(1, min(parts_per_worker * @workers, @max_runs))
 }
 
-// Returns how much memory the runs may hold. Once there may be stretches, the two have separate
+// Returns how much memory the runs may hold. Once there may be a series, the two have separate
 // shares, since the allocator is slow to give one of them what the other has freed.
 pub fn Plan.run_bytes(self, distance: Size) -> Int {
   claim 0 <= result <= @held_bytes
-  claim if distance >= @layers_before_stretch { result + @stretch_bytes() <= @held_bytes }
+  claim if distance >= @layers_before_series { result + @series_bytes() <= @held_bytes }
 
-  if distance < @layers_before_stretch { @held_bytes } else { @held_bytes - @stretch_bytes() }
+  if distance < @layers_before_series { @held_bytes } else { @held_bytes - @series_bytes() }
 }
 
-pub fn Plan.stretch_bytes(self) -> Size { @held_bytes / 8 * 7 }
+// Returns the share of a stretch or a trickle. Only one of them runs at a time.
+pub fn Plan.series_bytes(self) -> Size { @held_bytes / 8 * 7 }
 
 // Returns how much of a new run each of its parts may hold in memory, when there's `room` for it.
 pub fn Plan.allowance(self, room: Int, parts: Int) -> Size {

@@ -19,7 +19,7 @@ pub data TinyPlan {
   holds_runs: Bool,
   shape: AnyShape,
   held_kilobytes: Kilobytes = 0,
-  layers_before_stretch: FewLayers = 0,
+  layers_before_series: FewLayers = 0,
   is_parallel: Bool = false,
   methods: Methods = :stretches,
 }
@@ -33,7 +33,8 @@ pub fn TinyPlan.plan(self) -> Plan {
     buffer_bytes: 0,
     max_runs: @max_runs,
     held_bytes: @held_kilobytes << 10,
-    layers_before_stretch: @layers_before_stretch,
+    layers_before_series: @layers_before_series,
+    layers_before_retry: @layers_before_series,
     min_shard_cells: 1,
     small_run_bytes: if @holds_runs { 1024 } else { 0 },
     max_trickle_cells: if @methods is :stretches { 0 } else { 1 << 16 },

@@ -86,7 +86,7 @@ pub fn Search.advance<E>(
   for method in Method.all {
     invariant layers.distance == distance and layers.is_complete(@undo_limit)
 
-    if distance < @storage.plan.layers_before_stretch or not @pace.may_try(method, distance) {
+    if distance < @storage.plan.layers_before_series or not @pace.may_try(method, distance) {
       continue
     }
 
@@ -112,7 +112,7 @@ fn Search.advance_by_series<E>(
   proved require layers.is_complete(@undo_limit)
 
   // The runs have left it its share of memory, unless each is small enough to be held anyway.
-  proved require layers.memory() + @storage.plan.stretch_bytes() <= @storage.plan.held_bytes
+  proved require layers.memory() + @storage.plan.series_bytes() <= @storage.plan.held_bytes
     or layers.are_small(@storage.plan.small_run_bytes)
 
   claim if succeeds and result is not :last_layer { layers.is_complete(@undo_limit) }

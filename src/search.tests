@@ -92,7 +92,8 @@ test "a stretch or a trickle finds a goal in any layer" {
   roomy = Plan {
     ..Plan.new(64 << 20, plan.min_memory, 1),
     shape,
-    layers_before_stretch: 0,
+    layers_before_series: 0,
+    layers_before_retry: 0,
     unpacking_work: each(0, 256),
   }
 
@@ -104,7 +105,13 @@ test "a stretch or a trickle finds a goal in any layer" {
 test "a stretch allocates no bitmaps where the one before it had enough" {
   puzzle = puzzle_file.parse("pegs A B C\ndisks 9\nlink all")
   tiny = TinyPlan { batch_cells: 400, max_runs: 5, holds_runs: true, shape: :small(1, 0) }
-  plan = Plan { ..tiny.plan(), held_bytes: 4 << 20, layers_before_stretch: 125 }
+  plan = Plan {
+    ..tiny.plan(),
+    held_bytes: 4 << 20,
+    layers_before_series: 125,
+    layers_before_retry: 125,
+  }
+
   var search = Search.new(puzzle, Rules.new(puzzle), plan.shape, ".", plan)
   var lookout = Lookout.new(search.table, none, none), layers = search.first_layer()
   while layers.distance < 125 {
@@ -146,7 +153,8 @@ test "a window of a stretch may have hundreds of arrivals in one layer" {
   _ = expect_the_models_layers(puzzle, Plan {
     ..Plan.new(64 << 20, plan.min_memory, 1),
     shape,
-    layers_before_stretch: 0,
+    layers_before_series: 0,
+    layers_before_retry: 0,
     unpacking_work: 0,
   })
 }
@@ -161,7 +169,8 @@ test "stretches, trickles and single layers take over from each other" {
     ..Plan.new(plan.min_memory, plan.min_memory, 1),
     shape: Shape { cell_disks: 3, window_disks: 6 },
     held_bytes: each(56 << 10, 16 << 20),
-    layers_before_stretch: 3,
+    layers_before_series: 3,
+    layers_before_retry: 3,
   })
 }
 

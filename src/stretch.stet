@@ -45,10 +45,10 @@ pub type Stretch {
   window_size: u64,  // how many positions a window can have
   shards: List<Shard>,
   addresses: Map<u64, Address> = Map(),  // by a window's first key
-  inherited: List<Bitmap>,  // unused bitmaps from earlier stretches, in the room that's free
+  inherited: List<Bitmap>,  // unused bitmaps from the last series, in the room that's free
 }
   // The windows and their bitmaps never take more than the stretch's share of memory.
-  claim 0 <= @free_bytes <= @plan.stretch_bytes() - window_bytes(@shards)
+  claim 0 <= @free_bytes <= @plan.series_bytes() - window_bytes(@shards)
 
 spec fn window_bytes(shards: [Shard]) -> Int { shards.sum(shard => bytes_of(shard)) }
 
@@ -56,7 +56,7 @@ spec fn bytes_of(shard: Shard) -> Int {
   bytes_per_open_window * shard.bitmaps() + bytes_per_window * shard.residents.size
 }
 
-// It takes the `bitmaps` that earlier stretches have left. If the frontier doesn't fit in the
+// It takes the `bitmaps` that the last series has left. If the frontier doesn't fit in the
 // plan's memory, it leaves its own there and returns none.
 pub fn Stretch.start(
   folder: Path,
@@ -70,12 +70,12 @@ pub fn Stretch.start(
 
   // The frontier is listed twice, since it enters as though each of its cells were an exit.
   most_cells = 2 * frontier.count()
-  if most_cells > plan.stretch_bytes() / bytes_per_cell { return none }
+  if most_cells > plan.series_bytes() / bytes_per_cell { return none }
   var stretch = Stretch {
     folder,
     table,
     older,
-    free_bytes: plan.stretch_bytes(),
+    free_bytes: plan.series_bytes(),
     plan,
     window_size: table.layout.window_size(),
     shards: [Shard.new(table, plan.batch_cells)],
@@ -227,8 +227,7 @@ fn Stretch.is_wasteful(self) -> Bool {
 // A stretch that can't start may have filled its memory with windows before it found that out.
 pub fn failed_start(plan: Plan, frontier: Run) -> Effort {
   Effort {
-    waste: min(frontier.count(), plan.stretch_bytes() / bytes_per_open_window)
-      * plan.unpacking_work,
+    waste: min(frontier.count(), plan.series_bytes() / bytes_per_open_window) * plan.unpacking_work,
   }
 }
 
@@ -351,7 +350,7 @@ fn Stretch.empty_bitmap(edit self) -> Bitmap {
   proved require @free_bytes >= bytes_per_open_window
   claim old @free_bytes - bytes_per_open_window
     <= @free_bytes
-    <= @plan.stretch_bytes() - window_bytes(@shards) - bytes_per_open_window
+    <= @plan.series_bytes() - window_bytes(@shards) - bytes_per_open_window
 
   for edit shard in @shards {
     spare = shard.take_spare() else continue

@@ -15,7 +15,7 @@ test "a stretch stops before it outgrows its share" (seed: u64, tiny: TinyPlan) 
   plan = Plan { ..tiny.plan(), batch_cells: 1 << 16 }
   table = MoveTable.new(puzzle, Rules.new(puzzle), plan.shape)
   start = run_of("layer", [table.layout.cell_of(table.rules.packing.pack(puzzle.start))], 1)
-  var spare = List.filled_by(plan.stretch_bytes() / bytes_per_open_window, _ => bitmaps.empty())
+  var spare = List.filled_by(plan.series_bytes() / bytes_per_open_window, _ => bitmaps.empty())
   var stretch = Stretch.start(".", table, plan, start, [], edit spare) else return
   var lookout = Lookout.new(table, none, none)
   while stretch.layers < 200 {

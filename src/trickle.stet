@@ -46,7 +46,7 @@ pub type Trickle {
 }
   claim @bitmap.is_empty()
 
-// It takes the `bitmaps` that stretches have left, and a stretch's share of memory. If the frontier
+// It takes the `bitmaps` that the last series has left, and its share of memory. If the frontier
 // is too wide for it, it leaves them and returns none.
 pub fn Trickle.start(
   folder: Path,
@@ -61,11 +61,11 @@ pub fn Trickle.start(
 
   claim if succeeds and result is some(trickle) {
     bytes_per_table * trickle.seen.cells.max_tables + bytes_per_cell * trickle.max_cells
-      <= plan.stretch_bytes()
+      <= plan.series_bytes()
   }
 
-  max_cells = min(plan.stretch_bytes() / 4 / bytes_per_cell, plan.max_trickle_cells)
-  max_tables = (plan.stretch_bytes() - max_cells * bytes_per_cell) / bytes_per_table
+  max_cells = min(plan.series_bytes() / 4 / bytes_per_cell, plan.max_trickle_cells)
+  max_tables = (plan.series_bytes() - max_cells * bytes_per_cell) / bytes_per_table
   if frontier.count() > max_cells or max_tables == 0 { return none }
 
   var cursor = Cursor.new(folder, frontier, 0, 16), reached = List<Cell>()
