@@ -1,8 +1,8 @@
-// The breadth-first search, one layer at a time.
-import ./batches { Pile }
+// The breadth-first search, which has three ways to move on. Any layer can be searched by itself
+// (single_layer.stet). Many thin ones are quicker as a series, which is a stretch or a trickle
+// (series.stet). A Pace chooses among them, and they all find the same layers.
 import ./bitmaps { Bitmap }
-import ./expand
-import ./layers { Layers, take_expired }
+import ./layers { Layers }
 import ./layout { Shape }
 import ./lookout { Lookout }
 import ./move_table { MoveTable }
@@ -11,12 +11,11 @@ import ./page
 import ./plan { Plan }
 import ./puzzle { Puzzle }
 import ./rules { Rules }
-import ./runs { Run }
 import ./series { Effort, Ending, Method, Outcome, run_to_end }
-import ./spans { Span }
+import ./single_layer { next_layer, survey_of }
 import ./storage { Storage }
 import ./stretch { Stretch, failed_start }
-import ./survey { Survey, Surveyor }
+import ./survey { Survey }
 import ./trickle { Trickle }
 import ./undo
 
@@ -27,7 +26,7 @@ pub type Search {
   pub readonly undo_limit: Size?,
   pace: Pace,
   survey: Survey? = none,      // the frontier's, if it was made as that was written
-  bitmaps: List<Bitmap> = [],  // the last stretch's or trickle's, in their share of memory
+  bitmaps: List<Bitmap> = [],  // from the last series, in its share of memory
 }
 
 pub fn Search.new(puzzle: Puzzle, rules: Rules, limit: Shape, folder: Path, plan: Plan) -> Search {
@@ -98,7 +97,7 @@ pub fn Search.advance<E>(
   }
 
   @pace.note_layer(layers.frontier.count())
-  @advance_one(edit layers, edit lookout, report)
+  @advance_by_one_layer(edit layers, edit lookout, report)
 }
 
 fn Search.advance_by_series<E>(
@@ -158,7 +157,7 @@ fn Search.run_series<E>(
   }
 }
 
-fn Search.advance_one<E>(
+fn Search.advance_by_one_layer<E>(
   edit self,
   edit layers: Layers,
   edit lookout: Lookout,
@@ -170,10 +169,10 @@ fn Search.advance_one<E>(
 
   // The next layer's cells are spread much as the frontier's are, so the same spans suit both.
   parts = @storage.split(layers.frontier, layers.frontier.count())
-  survey = @survey.take() else @survey_of(layers, parts)
+  survey = @survey.take() else survey_of(@storage, @table, layers, parts)
   report([survey.positions])
   lookout.look_in(@storage.folder, layers.frontier, layers.distance)
-  (next, next_survey) = @next_layer(edit layers, survey, parts)
+  (next, next_survey) = next_layer(@storage, @table, edit layers, @undo_limit, survey, parts)
   survey.remove_files(@storage.folder)
   if next.pieces.is_empty() { return false }
   lookout.leave((edit trail) => trail.add_run(layers.frontier, @table.layout))
@@ -194,94 +193,4 @@ pub fn Search.prepare_to_save(edit self, edit layers: Layers) {
 
 fn Search.drop_survey(edit self) {
   if @survey.take() is some(survey) { survey.remove_files(@storage.folder) }
-}
-
-fn Search.survey_of(self, layers: Layers, parts: [Span]) -> Survey {
-  claim if succeeds {
-    result.memory()
-      <= max(@storage.plan.run_bytes(layers.distance) - layers.memory(), 0)
-        + @storage.most_excess(parts.size)
-  }
-
-  allowance = @storage.plan.allowance(layers.free_bytes(@storage.plan) / 4, parts.size)
-
-  // No run is used up, but the claim isn't proved through `spans.map`.
-  found = spans.map_using_up(parts, [], (part, _) => {
-    var surveyor = @surveyor(layers.distance, part)
-    surveyor.add_span(@storage.folder, layers.frontier, parts[part])
-    surveyor.finish(@storage.plan.max_runs / parts.size, allowance)
-  })
-
-  prove found.size <= parts.size
-    and every survey in found { survey.memory() <= allowance + runs.block_size }
-  var whole = Survey {}
-  for part, survey in take found {
-    invariant whole.memory() <= part * (allowance + runs.block_size)
-
-    whole.add(survey)
-  }
-
-  whole
-}
-
-// Each window of the new layer is surveyed as it's written, while it's still in the cache.
-fn Search.next_layer(self, edit layers: Layers, survey: Survey, parts: [Span]) -> (Run, Survey) {
-  proved require layers.is_complete(@undo_limit)
-  claim layers.distance == old layers.distance
-  claim layers.is_complete_for(layers.distance + 1, @undo_limit)
-
-  // The new layer and its exits keep to what's left of the runs' share of memory.
-  spec left = @storage.plan.run_bytes(old layers.distance) - (old layers).memory() - survey.memory()
-  claim if succeeds {
-    result.0.memory() + result.1.memory() <= max(left, 0) + 2 * @storage.most_excess(parts.size)
-  }
-
-  distance = layers.distance + 1
-  quarter = (layers.free_bytes(@storage.plan) - survey.memory_bytes()) / 4
-  layer_allowance = @storage.plan.allowance(3 * quarter, parts.size)
-  exits_allowance = @storage.plan.allowance(quarter, parts.size)
-
-  // This is the last use of the runs that are about to be discarded.
-  expiring = take_expired(edit layers.older, distance, @undo_limit)
-  found = spans.map_using_up(parts, expiring, (part, share) => {
-    var older = layers.older_runs()
-    for run in share { older.push(run) }
-    var writer = @storage.writer("layer-{distance}-{part}", layer_allowance)
-    var surveyor = @surveyor(distance, part)
-    expand.each_new_window(
-      @storage.folder,
-      @table,
-      layers.frontier,
-      survey.exits,
-      older,
-      parts[part],
-      @storage.plan.buffer_bytes,
-      cells => {
-        writer.add_all(cells)
-        surveyor.add_window(cells)
-      },
-    )
-
-    (writer.finish(), surveyor.finish(@storage.plan.max_runs / parts.size, exits_allowance))
-  })
-
-  spec each_part = layer_allowance + exits_allowance + 2 * runs.block_size
-  prove found.size <= parts.size
-    and every part in found { part.0.memory() + part.1.memory() <= each_part }
-  var next = Run {}, next_survey = Survey {}
-  for done, (run, part) in take found {
-    invariant next.memory() + next_survey.memory() <= done * each_part
-
-    next.pieces.append(take run.pieces)
-    next_survey.add(part)
-  }
-
-  (next, next_survey)
-}
-
-fn Search.surveyor(self, distance: Size, part: Int) -> Surveyor {
-  Surveyor.new(
-    @table,
-    Pile.new(@storage.folder, "exits-{distance}-{part}", @storage.plan, @table.layout),
-  )
 }

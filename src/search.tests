@@ -3,6 +3,7 @@ import system { FakeDisk }
 import ./farthest
 import ./model
 import ./puzzle_file
+import ./runs
 import ./sample_plans { TinyPlan }
 import ./sample_puzzles { large_puzzle, small_puzzle, with_any_goal }
 import ./sample_runs { cells_in, difference, joined }
