@@ -10,7 +10,7 @@ import ./route { print_route }
 import ./rules { Rules }
 import ./runs { Damaged }
 import ./search { Search }
-import ./tally { Mark, Tally }
+import ./tally { Tally }
 import ./trace { Trace, Tracer }
 import ./trail { Trail }
 import ./workspace { Workspace, checkpoint_name }
@@ -31,14 +31,7 @@ pub fn take_census(
   }
 
   rules = Rules.new(puzzle)
-  beginning = Checkpoint {
-    puzzle,
-    counts: Mark {},
-    stage: :starting,
-    trail: if wants_route { Mark {} } else { none },
-  }
-
-  var (workspace, checkpoint) = Workspace.open(folder, beginning)
+  var (workspace, checkpoint) = Workspace.open(folder, Checkpoint.beginning(puzzle, wants_route))
   var report = Report.new()
   var tally = Tally.open(folder, checkpoint.counts, count => report.add_layers([count]))
   report.flush()
@@ -124,15 +117,14 @@ fn end_search(
   farthest_word: u64,
 ) {
   is_out_of_reach = checkpoint.puzzle.goal is not none and checkpoint.goal_distance is none
-  if checkpoint.trail is some(mark) and mark.size > 0 and not is_out_of_reach {
+  if checkpoint.trail_to_read() is not none and not is_out_of_reach {
     packing = table.rules.packing
     end = checkpoint.puzzle.goal else packing.unpack_covers(farthest_word)
     checkpoint.stage =
       :tracing(table.layout.shape, farthest_word, Trace { word: packing.pack(end) })
     tally.end_counts()
   } else {
-    checkpoint.stage = :finished(farthest_word)
-    checkpoint.trail = checkpoint.trail.map(_ => Mark {})
+    checkpoint.finish(farthest_word)
   }
 }
 
@@ -146,21 +138,21 @@ fn trace_route(
   save_every: Duration,
 ) {
   :tracing(shape, farthest_word, trace) = checkpoint.stage else return
-  unread = checkpoint.trail else panic("a route is only traced if it has a trail")
+  unread = checkpoint.trail_to_read() else panic("a route is only traced if it has a trail")
   var tracer = Tracer.new(folder, table, trace, unread), saved_at = Clock.monotonic()
   while checkpoint.stage is not :finished(_) {
     moves = tracer.go_back()
     if moves.is_empty() { continue }
     tally.add_earlier_moves(moves)
     if tracer.unread.size == 0 {
-      checkpoint.stage = :finished(farthest_word)
+      checkpoint.finish(farthest_word)
     } else if Clock.monotonic() - saved_at >= save_every {
       checkpoint.stage = :tracing(shape, farthest_word, tracer.trace)
+      checkpoint.trail = tracer.unread
     } else {
       continue
     }
 
-    checkpoint.trail = tracer.unread
     checkpoint.counts = tally.sync()
     workspace.save(checkpoint)
     saved_at = Clock.monotonic()

@@ -78,8 +78,8 @@ const halfway = 2
 
 fn leave_census(puzzle: Puzzle, take stage: Stage) {
   var (workspace, checkpoint) =
-    Workspace.open("work", Checkpoint { puzzle, counts: Mark {}, stage: :starting })
-  var tally = Tally.open("work", Mark {}, _ => {})
+    Workspace.open("work", Checkpoint.beginning(puzzle, wants_route: false))
+  var tally = Tally.open("work", checkpoint.counts, _ => {})
   tally.add(model.layers(puzzle)[..halfway].map(layer => u64(layer.size)))
   if edit stage is :in_cells(_, layers) {
     layers.frontier.store("work", 0)

@@ -10,8 +10,7 @@ import ./trace { Trace }
 import ./trail
 
 // `counts` covers the layers before the frontier, or all of them and the route's known moves once
-// the search has ended. `trail` is none unless the census was begun with a route, and is empty once
-// it's finished.
+// the search has ended. `wants_route` and `trail_to_read` say what `trail` means.
 pub data Checkpoint {
   puzzle: Puzzle,
   counts: Mark,
@@ -37,6 +36,28 @@ const heading = "census checkpoint 1\n"
 // A checksum comes between the heading and the body.
 const body_at = heading.size + 4
 
+pub fn Checkpoint.beginning(take puzzle: Puzzle, wants_route: Bool) -> Checkpoint {
+  trail: Mark? = if wants_route { Mark {} } else { none }
+  Checkpoint { puzzle, counts: Mark {}, stage: :starting, trail }
+}
+
+// Whether the census was begun with --route. That never changes.
+pub fn Checkpoint.wants_route(self) -> Bool { @trail is not none }
+
+// Returns the mark of the layers that are kept for a route, or none if there aren't any. The trail
+// has a file just while there are some.
+pub fn Checkpoint.trail_to_read(self) -> Mark? {
+  if @trail is some(mark) and mark.size > 0 { mark } else { none }
+}
+
+// A finished census needs no layers, not even the trail's.
+pub fn Checkpoint.finish(edit self, farthest: u64) {
+  claim @wants_route() == (old self).wants_route() and @trail_to_read() is none
+
+  @stage = :finished(farthest)
+  if @wants_route() { @trail = Mark {} }
+}
+
 spec fn Stage.is_in(self, names: [Text]) -> Bool {
   if self is :in_words(layers) | :in_cells(_, layers) { layers.are_in(names) } else { true }
 }
@@ -59,7 +80,7 @@ pub fn Checkpoint.file_names(self) -> List<Text> {
   claim @is_in(result)
 
   var names = @stage.file_names()
-  if @trail is some(mark) and mark.size > 0 { names.push(trail.file_name) }
+  if @trail_to_read() is not none { names.push(trail.file_name) }
   names
 }
 

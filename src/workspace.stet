@@ -78,7 +78,7 @@ pub fn Workspace.open(folder: Path, take beginning: Checkpoint) -> (Workspace, C
 
   found = Checkpoint.decode(file.read_all()) else fail Damaged { name: checkpoint_name }
   if found.puzzle != beginning.puzzle { fail WrongFolder.other_puzzle }
-  if beginning.trail is not none and found.trail is none { fail WrongFolder.no_route }
+  if beginning.wants_route() and not found.wants_route() { fail WrongFolder.no_route }
   if found.stage.is_too_old() { fail WrongFolder.too_old }
 
   io.sync(folder)  // Its writer may have died before its name was durable.

@@ -1,12 +1,11 @@
 import system { FakeDisk }
 import ./puzzle_file
-import ./tally { Mark }
 
 with Fs, Disk, FileInfo, FileControl = FakeDisk.new()
 
 fn beginning() -> Checkpoint {
   puzzle = puzzle_file.parse("pegs A B C\ndisks 2") catch _ { panic("it's valid") }
-  Checkpoint { puzzle, counts: Mark {}, stage: :starting }
+  Checkpoint.beginning(puzzle, wants_route: false)
 }
 
 type Numbers = List<u16> where it.size <= 3
