@@ -84,6 +84,15 @@ pub fn Checkpoint.file_names(self) -> List<Text> {
   names
 }
 
+// Returns the shape of its cells, or none if it has no layers to read.
+pub fn Stage.shape(self) -> Shape? {
+  match self {
+    :in_words(_) => panic("the first version's folders are refused as they're opened")
+    :in_cells(shape, _) | :tracing(shape, _, _) => shape
+    :starting | :finished(_) => none
+  }
+}
+
 // Whether an earlier version left it in a state that can't safely be resumed.
 pub fn Stage.is_too_old(self) -> Bool {
   match self {
