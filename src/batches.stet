@@ -1,5 +1,6 @@
 // Takes cells in any order, and turns each batch of them into a sorted run. Duplicates between
 // batches are left for a later merge.
+import ./folder_files { batch_label }
 import ./layout { Cell, Layout, OffsetMask }
 import ./merge
 import ./page { Width }
@@ -122,5 +123,5 @@ fn Pile.combine(edit self, sources: [Run]) -> Run {
 
 fn Pile.next_writer(edit self, max_held_bytes: Size) -> Writer {
   @written += 1
-  Writer.new(@folder, "{@label}-{@written}", @width, max_held_bytes)
+  Writer.new(@folder, batch_label(@label, @written), @width, max_held_bytes)
 }

@@ -6,8 +6,8 @@
 // block is checked as it's read, and none can stand in for another.
 import crc
 import io
+import ./folder_files { Damaged }
 import ./journal { Journal }
-import ./runs { Damaged }
 import ./tally { Mark }
 
 // A damaged size can't make it read more than this.

@@ -1,6 +1,7 @@
 // Takes a census to its end, from wherever its folder says that it has got to.
 import ./checkpoint { Checkpoint }
 import ./farthest
+import ./folder_files { Damaged, checkpoint_name }
 import ./lookout { Lookout }
 import ./move_table { MoveTable }
 import ./plan { Plan }
@@ -8,12 +9,11 @@ import ./puzzle { Position, Puzzle }
 import ./report { Report, print_goal }
 import ./route { print_route }
 import ./rules { Rules }
-import ./runs { Damaged }
 import ./search { Search }
 import ./tally { Tally }
 import ./trace { Trace, Tracer }
 import ./trail { Trail }
-import ./workspace { Workspace, checkpoint_name }
+import ./workspace { Workspace }
 
 // A save is due once `interval` has passed since the last.
 type SaveTimer { interval: Duration, started: MonotonicTime }

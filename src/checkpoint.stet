@@ -2,12 +2,12 @@
 import bytes { Bytes }
 import crc
 import io
+import ./folder_files { trail_name }
 import ./layers { Layers }
 import ./layout { Shape }
 import ./puzzle { Puzzle }
 import ./tally { Mark }
 import ./trace { Trace }
-import ./trail
 
 // `counts` covers the layers before the frontier, or all of them and the route's known moves once
 // the search has ended. `wants_route` and `trail_to_read` say what `trail` means.
@@ -73,14 +73,14 @@ fn Stage.file_names(self) -> List<Text> {
 
 // Whether these names include every file of layers that it needs.
 pub spec fn Checkpoint.is_in(self, names: [Text]) -> Bool {
-  @stage.is_in(names) and if @trail is some(mark) and mark.size > 0 { names.has(trail.file_name) }
+  @stage.is_in(names) and if @trail is some(mark) and mark.size > 0 { names.has(trail_name) }
 }
 
 pub fn Checkpoint.file_names(self) -> List<Text> {
   claim @is_in(result)
 
   var names = @stage.file_names()
-  if @trail_to_read() is not none { names.push(trail.file_name) }
+  if @trail_to_read() is not none { names.push(trail_name) }
   names
 }
 

@@ -4,11 +4,7 @@
 // time. So before each change, it looks whether the file has another name.
 import file_details
 import io
-import ./runs { path_in }
-import ./workspace { WrongFolder }
-
-// It's named as a run is, so it's cleared out if the copying is cut short.
-const draft_name = "older-1.census"
+import ./folder_files { WrongFolder, draft_name, path_in }
 
 pub type Journal { folder: Path, name: Text, pub readonly file: io.File }
 
@@ -51,7 +47,8 @@ fn is_shared(file: io.File) -> Bool {
   file_details.metadata_of(file).links > 1
 }
 
-// Gives the file's name to a copy of its first `size` bytes, and returns that.
+// Gives the file's name to a copy of its first `size` bytes, and returns that. The draft is a
+// working file, so it's cleared out if the copying is cut short.
 fn Journal.replace_by_copy(self, size: Size) -> io.File {
   claim before io.rename(from, to, durable) {
     durable and from == path_in(@folder, "older-1.census") and to == path_in(@folder, @name)

@@ -195,5 +195,5 @@ fn merge_from(edit older: List<OldLayers>, first: Size, storage: Storage) {
   (oldest, newest) = (older[first].oldest, older[older.size - 1].newest)
   sources = runs_of(older.split_off(first))
   parts = storage.split(sources[0], sources.sum(run => run.count()))
-  older.push(OldLayers { run: storage.merged("older-{newest}", sources, parts), oldest, newest })
+  older.push(OldLayers { run: storage.merged(newest, sources, parts), oldest, newest })
 }

@@ -5,18 +5,19 @@ import io
 import settings
 import system
 import ./census
+import ./folder_files { Damaged, WrongFolder }
 import ./footprint
 import ./journal { Journal }
 import ./packing { TooWide }
 import ./plan { Memory, Plan }
 import ./puzzle { Puzzle }
 import ./puzzle_file { Mistake }
-import ./runs { Damaged }
 import ./tally
 import ./trail
-import ./workspace { WrongFolder }
+import ./workspace
+import ./runs
 
-// It overwrites only the checkpoint, the counts and the trail, and removes only runs and the trail.
+// It overwrites only the checkpoint, the counts and the trail, and removes only working files.
 // Any other file that it writes is one that it has just created. Each of the functions below says
 // which path it uses.
 claim never uses files except [
@@ -40,7 +41,7 @@ claim never uses io.save except [workspace.Workspace.save]
 claim never uses io.open_to_write except [Journal.open]
 claim never uses Journal.open except [tally.Tally.open, trail.Trail.open]
 claim never uses io.rename except [Journal.add_after]
-claim never uses io.remove except [runs.remove_file]
+claim never uses io.remove except [folder_files.remove_file]
 
 // Apart from a new run's, a file's bytes change only through a Journal, which spares a hard link.
 claim never uses io.File.write_at except [

@@ -16,7 +16,7 @@ test "a merge agrees with a Map" (seeds: Seeds, ends: (u64, u64)?, offset_bits: 
   sources = seeds.map(seed => clustered_cells(seed, 1500))
   (a, b) = ends else (0, u64.max_value())
   span = Span { first: min(a, b) & ~mask, last: max(a, b) | mask }
-  var writer = Writer.new(".", "older-0", 8, 0)
+  var writer = Writer.new(".", "older-0-0", 8, 0)
   merge(".", runs_of("exits", sources), span, mask, 8 * page.size, edit writer)
   expect cells_in(".", writer.finish())
     == joined(sources.flatten()).filter(cell => span.first <= cell.key <= span.last)

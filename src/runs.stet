@@ -2,6 +2,7 @@
 // sorted batch of the positions that it leads to.
 import crc
 import io
+import ./folder_files { Damaged, path_in, remove_file, run_name }
 import ./layout { Cell }
 import ./page { Width }
 
@@ -22,15 +23,6 @@ pub data Piece {
 
 // Early versions drew no stamps, so nothing tells one of their files from another census's.
 pub fn Piece.is_unstamped_file(self) -> Bool { @held is none and @stamp == 0 }
-
-// A file doesn't have what was written to it.
-pub data Damaged { name: Text }
-
-const file_suffix = ".census"
-
-// A run's label is one of these and some numbers, as in layer-7-0. Only earlier versions wrote
-// the last two.
-const label_words: List<Text> = ["layer", "older", "stretch", "exits", "converted", "batch"]
 
 pub fn Run.count(self) -> Int { @pieces.sum(piece => piece.count) }
 
@@ -82,26 +74,6 @@ pub fn Run.remove_files(self, folder: Path) {
   for name in @file_names() { remove_file(folder, name) }
 }
 
-pub fn path_in(folder: Path, name: Str) -> Path { "{folder}/{name}" }
-
-// Whether a census could have given this name to a run. A file with any other is the user's.
-pub fn is_run_file(name: Str) -> Bool {
-  claim if result { name.ends_with(".census") }
-
-  label = name.strip_suffix(file_suffix) else return false
-  (word, some(numbers)) = label.cut('-') else return false
-  label_words.has(word) and numbers.split('-').all(number => number.parse_digits(10) is not none)
-}
-
-// If a power failure brings the file back, it's removed again when the census resumes.
-pub fn remove_file(folder: Path, name: Str) {
-  require is_run_file(name)
-
-  claim before io.remove(path, _) { path == path_in(folder, name) and name.ends_with(".census") }
-
-  io.remove(path_in(folder, name), durable: false)
-}
-
 fn Piece.page_salt(self, number: Int) -> u32 { crc.crc32(0, @name) +% @stamp +% u32.wrap(number) }
 
 // Reads a piece's pages. Its file is open for as long as this lives.
@@ -112,7 +84,10 @@ pub fn Piece.open(self, folder: Path) -> PieceReader {
 
   claim if succeeds { (result.file is none) == (@held is not none) }
 
-  PieceReader { piece: self, file: if @held is none { io.open("{folder}/{@name}") } else { none } }
+  PieceReader {
+    piece: self,
+    file: if @held is none { io.open(path_in(folder, @name)) } else { none },
+  }
 }
 
 // Fills `pages`, starting with the page numbered `first`, and checks each one that's from a file.
@@ -164,12 +139,7 @@ spec fn is_within(pieces: [Piece], max_held_bytes: Int) -> Bool {
 pub fn Writer.new(folder: Path, label: Str, width: Width, max_held_bytes: Size) -> Writer {
   claim result.max_held_bytes == max_held_bytes
 
-  name = "{label}{file_suffix}"
-  if not is_run_file(name) {
-    panic("a run that's left behind has to be known by its name")
-  }
-
-  Writer { folder, name, width, max_held_bytes }
+  Writer { folder, name: run_name(label), width, max_held_bytes }
 }
 
 // Each key has to be larger than the one before.
@@ -227,7 +197,7 @@ fn Writer.end_block(edit self) {
     return
   }
 
-  file = @file.take() else io.create_new("{@folder}/{@name}", none)
+  file = @file.take() else io.create_new(path_in(@folder, @name), none)
   @pieces = [write_out(file, pieces)]
   @file = file
 }
@@ -243,7 +213,7 @@ pub fn Run.store(edit self, folder: Path, max_held_bytes: Size) {
     if rest.all(piece => piece.held is none) {
       @pieces.append(replace(edit rest, later))
     } else {
-      file = io.create_new("{folder}/{rest[0].name}", none)
+      file = io.create_new(path_in(folder, rest[0].name), none)
       @pieces.push(write_out(file, replace(edit rest, later)))
       file.close()
     }

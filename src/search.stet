@@ -2,6 +2,7 @@
 // (single_layer.stet). Many thin ones are quicker as a series, which is a stretch or a trickle
 // (series.stet). A Pace chooses among them, and they all find the same layers.
 import ./bitmaps { Bitmap }
+import ./folder_files { start_label }
 import ./layers { Layers }
 import ./layout { Shape }
 import ./lookout { Lookout }
@@ -47,7 +48,7 @@ pub fn Search.new(puzzle: Puzzle, rules: Rules, limit: Shape, folder: Path, plan
 pub fn Search.shape(self) -> Shape { @table.layout.shape }
 
 pub fn Search.first_layer(self) -> Layers {
-  var writer = @storage.writer("layer-0", page.size)
+  var writer = @storage.writer(start_label, page.size)
   writer.add_all([@table.layout.cell_of(@start)])
   Layers { distance: 0, frontier: writer.finish(), older: [] }
 }

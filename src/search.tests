@@ -3,7 +3,6 @@ import system { FakeDisk }
 import ./farthest
 import ./model
 import ./puzzle_file
-import ./runs
 import ./sample_plans { TinyPlan }
 import ./sample_puzzles { large_puzzle, small_puzzle, with_any_goal }
 import ./sample_runs { cells_in, difference, joined }
@@ -128,7 +127,7 @@ test "a stretch allocates no bitmaps where the one before it had enough" {
     })
 
     for name in again.file_names() {
-      if not layers.file_names().has(name) { runs.remove_file(".", name) }
+      if not layers.file_names().has(name) { folder_files.remove_file(".", name) }
     }
 
     bytes

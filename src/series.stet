@@ -2,11 +2,11 @@
 // stretch and a trickle are the two kinds, and this is what they share.
 import io
 import ./bitmaps { Bitmap }
+import ./folder_files { Damaged, WrongFolder, layer_label, series_label }
 import ./layout { Cell }
 import ./lookout { Lookout }
-import ./runs { Damaged, Run, Writer }
+import ./runs { Run, Writer }
 import ./storage { Storage }
-import ./workspace { WrongFolder }
 
 // Reading the clock takes as long as a few cells do, so it's read once for this many.
 pub const cells_per_clock_reading = 1024
@@ -72,11 +72,11 @@ fn write_runs(
   if effort.layers == 0 { return Outcome { ending, effort } }
   distance = first_distance + effort.layers
   cells = series.take_frontier()
-  var frontier = storage.writer("layer-{distance}-0", storage.plan.small_run_bytes)
+  var frontier = storage.writer(layer_label(distance, 0), storage.plan.small_run_bytes)
   frontier.add_all(cells)
 
   // Once no move leads anywhere new, the earlier layers aren't needed.
-  var earlier = storage.writer("stretch-{distance - 1}", storage.plan.small_run_bytes)
+  var earlier = storage.writer(series_label(distance - 1), storage.plan.small_run_bytes)
   if ending is not :last_layer { series.write_earlier(cells, edit earlier) }
   Outcome { ending, effort, frontier: frontier.finish(), earlier: earlier.finish() }
 }

@@ -2,6 +2,7 @@
 // however wide the layer is, since whatever doesn't fit in memory goes to files.
 import ./batches { Pile }
 import ./expand
+import ./folder_files { exits_label, layer_label }
 import ./layers { Layers, take_expired }
 import ./move_table { MoveTable }
 import ./runs { Run }
@@ -67,7 +68,7 @@ pub fn next_layer(
   found = spans.map_using_up(parts, expiring, (part, share) => {
     var older = layers.older_runs()
     for run in share { older.push(run) }
-    var writer = storage.writer("layer-{distance}-{part}", layer_allowance)
+    var writer = storage.writer(layer_label(distance, part), layer_allowance)
     var surveyor = new_surveyor(storage, table, distance, part)
     expand.each_new_window(
       storage.folder,
@@ -103,6 +104,6 @@ pub fn next_layer(
 fn new_surveyor(storage: Storage, table: MoveTable, distance: Size, part: Int) -> Surveyor {
   Surveyor.new(
     table,
-    Pile.new(storage.folder, "exits-{distance}-{part}", storage.plan, table.layout),
+    Pile.new(storage.folder, exits_label(distance, part), storage.plan, table.layout),
   )
 }

@@ -1,4 +1,5 @@
 // Writes, divides and merges the runs of one search, in its folder and within its plan.
+import ./folder_files { merged_label }
 import ./layout { Layout, OffsetMask }
 import ./merge
 import ./page { Width }
@@ -38,12 +39,12 @@ pub spec fn Storage.most_excess(self, parts: Int) -> Int {
 
 // A merged run may live long, and its blocks would keep the allocator from reusing those around
 // them. So it's only held if it's small.
-pub fn Storage.merged(self, label: Str, sources: [Run], parts: [Span]) -> Run {
+pub fn Storage.merged(self, newest: Size, sources: [Run], parts: [Span]) -> Run {
   claim if succeeds { result.memory() <= @most_excess(parts.size) }
 
   allowance = @plan.allowance(0, parts.size)
   found = spans.map(parts, part => {
-    var writer = @writer("{label}-{part}", allowance)
+    var writer = @writer(merged_label(newest, part), allowance)
     merge.merge(@folder, sources, parts[part], @offset_mask, @plan.buffer_bytes, edit writer)
     writer.finish()
   })

@@ -7,11 +7,10 @@ import crc
 import io
 import leb128
 import ./blocks
+import ./folder_files { Damaged, counts_name }
 import ./journal { Journal }
 import ./puzzle { Link }
-import ./runs { Damaged }
 
-const file_name = "counts"
 const max_unwritten_bytes = 16 << 10
 
 // How much of the file a checkpoint vouches for. Anything after that is left from lost work.
@@ -25,18 +24,18 @@ type EndOfCounts {}
 pub fn Tally.open(folder: Path, mark: Mark, visit: fn(u64)) -> Tally {
   claim before Journal.open(place, name, _) { place == folder and name == "counts" }
 
-  journal = Journal.open(folder, file_name, create: true)
+  journal = Journal.open(folder, counts_name, create: true)
   file = journal.file
-  if file.size() < mark.size { fail Damaged { name: file_name } }
+  if file.size() < mark.size { fail Damaged { name: counts_name } }
 
   var checksum: u32 = 0
   file.read_with(0, mark.size, chunk => { checksum = crc.crc32(checksum, chunk) })
-  if checksum != mark.checksum { fail Damaged { name: file_name } }
+  if checksum != mark.checksum { fail Damaged { name: counts_name } }
 
   journal.trim_to(mark.size)
   file.reader(0, mark.size).each_line(line => {
     if line.is_empty() { fail EndOfCounts {} }
-    visit(line.parse_digits_u64(10) else fail Damaged { name: file_name })
+    visit(line.parse_digits_u64(10) else fail Damaged { name: counts_name })
   }) catch EndOfCounts {} {}
 
   Tally { journal, written: mark }
@@ -68,7 +67,7 @@ pub fn Tally.add_earlier_moves(edit self, moves: [Link]) {
 pub fn Tally.each_move(self, count: Size, visit: fn(Link)) {
   var unread = @written, visited = 0
   while visited < count {
-    block = blocks.read_back(@journal.file, file_name, edit unread)
+    block = blocks.read_back(@journal.file, counts_name, edit unread)
     var at = 0
     while leb128.read(block, edit at) is some(from) and leb128.read(block, edit at) is some(to) {
       visit(Link { from: Size(from), to: Size(to) })

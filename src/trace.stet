@@ -3,11 +3,11 @@
 // Any move into a position from the layer before its own can end a shortest route to it. So taking
 // the preferred one each time gives the route that README.md promises, whatever the search's plan.
 import io
+import ./folder_files { path_in, trail_name }
 import ./layout { Cell }
 import ./move_table { MoveTable }
 import ./puzzle { Link }
 import ./rules { Lane }
-import ./runs { path_in }
 import ./tally { Mark }
 import ./trail
 
@@ -29,7 +29,7 @@ pub type Tracer {
 pub fn Tracer.new(folder: Path, table: MoveTable, trace: Trace, unread: Mark) -> Tracer {
   from table
 
-  var tracer = Tracer { trace, unread, table, file: io.open(path_in(folder, trail.file_name)) }
+  var tracer = Tracer { trace, unread, table, file: io.open(path_in(folder, trail_name)) }
   tracer.find_ways()
   tracer
 }

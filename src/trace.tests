@@ -84,5 +84,5 @@ test "so is one whose layers take several blocks" {
   }
 
   expect route_to(end, puzzle, plan, each(false, true)) == model.route(puzzle, layers, end)
-  expect io.read(path_in(".", trail.file_name)).size > 16 << 10
+  expect io.read(path_in(".", trail_name)).size > 16 << 10
 }

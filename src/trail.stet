@@ -6,15 +6,13 @@
 import io
 import leb128
 import ./blocks
+import ./folder_files { Damaged, trail_name }
 import ./journal { Journal }
 import ./layout { Cell, Layout }
 import ./page { Width }
 import ./run_cursor { Cursor }
-import ./runs { Damaged, Run }
+import ./runs { Run }
 import ./tally { Mark }
-
-// It's named as a run is, so it's cleared out as they are. A merged run's name has two numbers.
-pub const file_name = "older-0.census"
 
 const block_size = 16 << 10
 const buffer_pages = 16
@@ -36,9 +34,9 @@ pub fn Trail.open(folder: Path, layout: Layout, mark: Mark) -> Trail {
   var trail = Trail { folder, width: page.width_for(layout.cell_size()), written: mark }
   if mark.size == 0 { return trail }
 
-  journal = Journal.open(folder, file_name, create: false)
+  journal = Journal.open(folder, trail_name, create: false)
   var earlier = mark
-  _ = blocks.read_back(journal.file, file_name, edit earlier)
+  _ = blocks.read_back(journal.file, trail_name, edit earlier)
   journal.trim_to(mark.size)
   trail.journal = journal
   trail
@@ -81,7 +79,7 @@ fn Trail.fill_block(edit self, cells: [Cell]) -> Size {
 }
 
 fn Trail.end_block(edit self) {
-  var journal = @journal.take() else Journal.create_new(@folder, file_name)
+  var journal = @journal.take() else Journal.create_new(@folder, trail_name)
   blocks.append(edit journal, edit @written, edit @block)
   @journal = journal
   @last_key = 0
@@ -89,14 +87,14 @@ fn Trail.end_block(edit self) {
 
 // Returns the cells of the block that ends at `mark`, and moves that to its start.
 pub fn read_back(file: io.File, layout: Layout, edit mark: Mark) -> List<Cell> {
-  var block = blocks.read_back(file, file_name, edit mark)
+  var block = blocks.read_back(file, trail_name, edit mark)
   end = block.size
   block.put_le64(0)  // Members are always loaded as 8 bytes.
   width = page.width_for(layout.cell_size())
   mask = u64.max_value() >> (64 - 8 * width)
   var cells = List<Cell>(), at = 0, key: u64 = 0
   while at < end {
-    key ^= leb128.read(block, edit at) else fail Damaged { name: file_name }
+    key ^= leb128.read(block, edit at) else fail Damaged { name: trail_name }
     cells.push(Cell { key, members: block.load_le64(at) & mask })
     at += width
   }

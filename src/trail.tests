@@ -1,8 +1,8 @@
 import system { FakeDisk }
+import ./folder_files { path_in }
 import ./layout { Shape }
 import ./puzzle_file
 import ./rules { Rules }
-import ./runs { path_in }
 import ./sample_runs { clustered_cells, with_members }
 
 with Fs, Disk, FileInfo, FileControl = FakeDisk.new()
@@ -26,7 +26,7 @@ fn extended(layout: Layout, mark: Mark, layers: [List<Cell>]) -> Mark {
 fn layers_at(layout: Layout, end: Mark) -> List<List<Cell>> {
   var mark = end, all = List<Cell>()
   while mark.size > 0 {
-    all = read_back(io.open(path_in(".", file_name)), layout, edit mark) + all
+    all = read_back(io.open(path_in(".", trail_name)), layout, edit mark) + all
   }
 
   all.split_where(cell => cell.members == 0).map(layer => copy layer).split_off(1)
@@ -48,17 +48,17 @@ test "layers after the mark are replaced" {
   _ = extended(layout, mark, [lost])
   end = extended(layout, mark, [second])
   expect layers_at(layout, end) == [first, second]
-  expect io.read(path_in(".", file_name)).size == end.size
+  expect io.read(path_in(".", trail_name)).size == end.size
 }
 
 test "another trail's file is refused, and left as it is" {
   layout = layout_of(3)
   mark = extended(layout, Mark {}, [with_members([7])])
-  runs.remove_file(".", file_name)
+  folder_files.remove_file(".", trail_name)
   _ = extended(layout, Mark {}, [with_members([6, 8])])
-  other = io.read(path_in(".", file_name))
+  other = io.read(path_in(".", trail_name))
   expect Trail.open(".", layout, mark) fails Damaged { name: "older-0.census" }
-  expect io.read(path_in(".", file_name)) == other
+  expect io.read(path_in(".", trail_name)) == other
 }
 
 test "an empty trail has no file" {

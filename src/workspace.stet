@@ -3,21 +3,11 @@
 import file_trees
 import io
 import ./checkpoint { Checkpoint }
-import ./runs { Damaged, path_in }
-
-pub const checkpoint_name = "checkpoint"
-
-pub table WrongFolder | reason: Str {
-  not_folder          | "isn't a folder"
-  in_use              | "is in use by another census"
-  other_files         | "isn't empty, and has no census in it"
-  other_puzzle        | "has the census of a different puzzle"
-  no_route            | "was begun without --route, so start again with --route in an empty folder"
-  too_old             | "has a census that's too old to resume, so start again in an empty folder"
-  replaced            | "was moved or replaced while in use"
+import ./folder_files {
+  Damaged, WrongFolder, checkpoint_name, is_working_file, path_in, remove_file,
 }
 
-// `saved_files` has the runs that the checkpoint on disk names.
+// `saved_files` has the working files that the checkpoint on disk names.
 pub type Workspace { folder: Path, lock: io.Lock, saved_files: List<Text> = [] }
 
 // Returns the checkpoint to go on from, which is `beginning` if the folder is empty or missing.
@@ -99,8 +89,8 @@ fn make_folder(folder: Path) {
   }
 }
 
-// Replaces the checkpoint, and removes every run that it doesn't name. Its counts have to be
-// synced.
+// Replaces the checkpoint, and removes every working file that it doesn't name. Its counts have to
+// be synced.
 pub fn Workspace.save(edit self, checkpoint: Checkpoint) {
   // The runs and their names are durable before the checkpoint is, and that's before any removal.
   claim before io.save(_, _, _) { io.sync_all returned _ and io.sync returned _ }
@@ -130,7 +120,7 @@ pub fn Workspace.save(edit self, checkpoint: Checkpoint) {
   @keep_only(names)
 }
 
-// Takes the runs that the checkpoint on disk names, and removes the rest.
+// Takes the working files that the checkpoint on disk names, and removes the rest.
 fn Workspace.keep_only(edit self, take names: List<Text>) {
   claim before Workspace.release(workspace, _) { workspace.saved_files == old names }
   claim @saved_files == old names
@@ -140,17 +130,16 @@ fn Workspace.keep_only(edit self, take names: List<Text>) {
   io.sync(@folder)  // After the last save, nothing would remove a run that came back.
 }
 
-// Removes those of these runs that the checkpoint doesn't need. The rest go at a later save.
+// Removes those of these working files that the checkpoint doesn't need. The rest go at a later
+// save.
 pub fn Workspace.release(self, names: [Text]) {
-  claim before runs.remove_file(_, name) {
-    name.ends_with(".census") and not @saved_files.has(name)
-  }
+  claim before remove_file(_, name) { name.ends_with(".census") and not @saved_files.has(name) }
 
-  claim before runs.remove_file(_, _) { Workspace.check_folder returned _ }
+  claim before remove_file(_, _) { Workspace.check_folder returned _ }
 
   @check_folder()
   for name in names {
-    if runs.is_run_file(name) and not @saved_files.has(name) { runs.remove_file(@folder, name) }
+    if is_working_file(name) and not @saved_files.has(name) { remove_file(@folder, name) }
   }
 }
 
