@@ -4,11 +4,9 @@
 //
 // A Mark for the whole file vouches for its last block, and that has the Mark for the rest. So each
 // block is checked as it's read, and none can stand in for another.
-import crc
 import io
 import ./folder_files { Damaged }
-import ./journal { Journal }
-import ./tally { Mark }
+import ./journal { Journal, Mark, mark_after }
 
 // A damaged size can't make it read more than this.
 pub const max_size = 64 << 10
@@ -47,8 +45,4 @@ pub fn read_back(file: io.File, name: Str, edit mark: Mark) -> List<u8> {
   block.truncate(end - start)
   mark = earlier
   block
-}
-
-fn mark_after(mark: Mark, added: [u8]) -> Mark {
-  Mark { size: mark.size + added.size, checksum: crc.crc32(mark.checksum, added) }
 }

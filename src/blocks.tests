@@ -1,3 +1,4 @@
+import crc
 import system { FakeDisk }
 
 with Fs, Disk, FileInfo, FileControl = FakeDisk.new()

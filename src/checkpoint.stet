@@ -3,10 +3,10 @@ import bytes { Bytes }
 import crc
 import io
 import ./folder_files { trail_name }
+import ./journal { Mark }
 import ./layers { Layers }
 import ./layout { Shape }
 import ./puzzle { Puzzle }
-import ./tally { Mark }
 import ./trace { Trace }
 
 // `counts` covers the layers before the frontier, or all of them and the route's known moves once

@@ -2,9 +2,18 @@
 //
 // A copy of the folder that's made of hard links shares it, and such a copy may be made at any
 // time. So before each change, it looks whether the file has another name.
+import crc
 import file_details
 import io
 import ./folder_files { WrongFolder, draft_name, path_in }
+
+// How much of a journal a checkpoint vouches for. Anything after that is left from lost work.
+pub data Mark { size: Size = 0, checksum: u32 = 0 }
+
+// Returns the mark that covers these next bytes too.
+pub fn mark_after(mark: Mark, added: [u8]) -> Mark {
+  Mark { size: mark.size + added.size, checksum: crc.crc32(mark.checksum, added) }
+}
 
 pub type Journal { folder: Path, name: Text, pub readonly file: io.File }
 

@@ -1,11 +1,11 @@
 // Watches the search's layers go by, to find the one that has the goal. If a route is wanted, it
 // keeps the layers before that one, or before the last if there's no goal.
+import ./journal { Mark }
 import ./layout { Cell }
 import ./move_table { MoveTable }
 import ./puzzle { Position }
 import ./run_cursor { Cursor }
 import ./runs { Run }
-import ./tally { Mark }
 import ./trail { Trail }
 
 pub type Lookout {

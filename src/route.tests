@@ -1,6 +1,6 @@
 import system { FakeDisk, FakeStdout }
+import ./journal { Mark }
 import ./puzzle_file
-import ./tally { Mark }
 
 with Fs, Disk, FileInfo, FileControl = FakeDisk.new()
 with Stdout, Console = FakeStdout.new()

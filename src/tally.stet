@@ -3,18 +3,14 @@
 //
 // If there's a route, an empty line follows, and then its moves in blocks. They're found from the
 // last back, so the block that it begins with comes at the end of the file.
-import crc
 import io
 import leb128
 import ./blocks
 import ./folder_files { Damaged, counts_name }
-import ./journal { Journal }
+import ./journal { Journal, Mark, mark_after }
 import ./puzzle { Link }
 
 const max_unwritten_bytes = 16 << 10
-
-// How much of the file a checkpoint vouches for. Anything after that is left from lost work.
-pub data Mark { size: Size = 0, checksum: u32 = 0 }
 
 pub type Tally { journal: Journal, written: Mark, unwritten: Text = "" }
 
@@ -28,9 +24,9 @@ pub fn Tally.open(folder: Path, mark: Mark, visit: fn(u64)) -> Tally {
   file = journal.file
   if file.size() < mark.size { fail Damaged { name: counts_name } }
 
-  var checksum: u32 = 0
-  file.read_with(0, mark.size, chunk => { checksum = crc.crc32(checksum, chunk) })
-  if checksum != mark.checksum { fail Damaged { name: counts_name } }
+  var found = Mark {}
+  file.read_with(0, mark.size, chunk => { found = mark_after(found, chunk) })
+  if found != mark { fail Damaged { name: counts_name } }
 
   journal.trim_to(mark.size)
   file.reader(0, mark.size).each_line(line => {
@@ -90,7 +86,6 @@ pub fn Tally.sync(edit self) -> Mark {
 
 fn Tally.write(edit self) {
   @journal.add_after(@written.size, @unwritten)
-  @written.size += @unwritten.size
-  @written.checksum = crc.crc32(@written.checksum, @unwritten)
+  @written = mark_after(@written, @unwritten)
   @unwritten.clear()
 }

@@ -4,11 +4,11 @@
 // the preferred one each time gives the route that README.md promises, whatever the search's plan.
 import io
 import ./folder_files { path_in, trail_name }
+import ./journal { Mark }
 import ./layout { Cell }
 import ./move_table { MoveTable }
 import ./puzzle { Link }
 import ./rules { Lane }
-import ./tally { Mark }
 import ./trail
 
 // How far back a route is known. The unread trail has just the layers before that of `word`, and

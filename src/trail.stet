@@ -7,12 +7,11 @@ import io
 import leb128
 import ./blocks
 import ./folder_files { Damaged, trail_name }
-import ./journal { Journal }
+import ./journal { Journal, Mark }
 import ./layout { Cell, Layout }
 import ./page { Width }
 import ./run_cursor { Cursor }
 import ./runs { Run }
-import ./tally { Mark }
 
 const block_size = 16 << 10
 const buffer_pages = 16
