@@ -8,7 +8,7 @@ import ./plan { Plan }
 import ./radix
 import ./runs { Run, Writer }
 import ./spans { Span }
-import ./window { Window }
+import ./window_set { WindowSet }
 
 // Each Pile's lists are kept for the next. They're large and often mostly unused, so if they were
 // allocated anew for every layer, they would spread over far more memory than they take.
@@ -96,9 +96,9 @@ pub fn Pile.finish(take self, max_runs: Size, max_held_bytes: Size) -> List<Run>
 fn Pile.sort_batch(edit self, max_held_bytes: Size) -> Run {
   claim if succeeds { result.memory() <= runs.most_memory(max_held_bytes) }
 
-  var bitmap = Window.new(@offset_mask), writer = @next_writer(max_held_bytes)
+  var set = WindowSet.new(@offset_mask), writer = @next_writer(max_held_bytes)
   @spare.grow_to(@batch.size, Cell { key: 0, members: 0 })
-  count = radix.sort_distinct(edit @batch, edit @spare[..@batch.size], edit bitmap)
+  count = radix.sort_distinct(edit @batch, edit @spare[..@batch.size], edit set)
   writer.add_all(@batch[..count])
   @batch.clear()
   writer.finish()

@@ -5,7 +5,7 @@
 import ./bitmaps { Bitmap, bytes_per_bitmap }
 import ./layout { Cell, max_window_cells }
 import ./radix
-import ./window { Window }
+import ./window_set { WindowSet }
 
 // A slot is two words of a bitmap: a key, and its members. It's free if it has none.
 const slot_bits = 11
@@ -79,8 +79,8 @@ fn Table.sorted_entries(self) -> List<Cell> {
   var entries =
     List.filled_by(slots, slot => Cell { key: @words[2 * slot], members: @words[2 * slot + 1] })
   entries.retain(entry => entry.members != 0)
-  var spare = copy entries, bitmap = Window.new(max_window_cells - 1)
-  _ = radix.sort_distinct(edit entries, edit spare, edit bitmap)
+  var spare = copy entries, set = WindowSet.new(max_window_cells - 1)
+  _ = radix.sort_distinct(edit entries, edit spare, edit set)
   entries
 }
 

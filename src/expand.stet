@@ -10,7 +10,7 @@ import ./move_table { MoveTable }
 import ./run_cursor { Cursor }
 import ./runs { Run }
 import ./spans { Span }
-import ./window { Window }
+import ./window_set { WindowSet }
 
 // Visits the positions of `span` that are one move from the frontier, and are in neither it nor an
 // older run. They come in order, a whole window's at once. `exits` has all the frontier's exits.
@@ -29,15 +29,15 @@ pub fn each_new_window<E>(
   var arrivals = Sources.new(folder, exits, span, pages)
   var seen = older.map(run => Cursor.new(folder, run, span.first, pages))
   var explorer = Explorer.new(table)
-  var bitmap = Window.new(table.layout.offset_mask), cells = bitmap.room()
+  var set = WindowSet.new(table.layout.offset_mask), cells = set.room()
   while earlier(cursor.head(), arrivals.head()) is some(head) and head <= span.last {
-    (first, last) = (bitmap.first_key(head), bitmap.last_key(head))
+    (first, last) = (set.first_key(head), set.last_key(head))
     count = cursor.read_through(last, edit cells)
-    arrivals.add_to(edit bitmap, last)
-    bitmap.replace_by_moves(table, cells[..count])
-    for edit run in seen { merge.subtract(edit bitmap, edit run, first) }
+    arrivals.add_to(edit set, last)
+    set.replace_by_moves(table, cells[..count])
+    for edit run in seen { merge.subtract(edit set, edit run, first) }
 
-    reached = bitmap.drain(first, edit cells)
+    reached = set.drain(first, edit cells)
     legal = explorer.keep_legal(table, edit cells[..reached])
     visit(cells[..legal])
   }

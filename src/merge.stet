@@ -1,13 +1,13 @@
 // Merges runs, and leaves out duplicates and the positions of other runs.
 //
-// It goes a Window at a time: the sources set their bits, the excluded runs clear theirs, and the
+// It goes a window at a time: the sources set their bits, the excluded runs clear theirs, and the
 // rest is written. Cells aren't compared with each other, so more sources cost little more.
 import ./layout { OffsetMask }
 import ./page
 import ./run_cursor { BufferPages, Cursor }
 import ./runs { Run, Writer }
 import ./spans { Span }
-import ./window { Window }
+import ./window_set { WindowSet }
 
 // A source that has cells left, and the key of the next.
 type Waiting { head: u64, source: Size }
@@ -30,11 +30,11 @@ pub fn Sources.new(folder: Path, runs: [Run], span: Span, pages: BufferPages) ->
 pub fn Sources.head(self) -> u64? { @queue.peek()?.head }
 
 // Adds the cells through the key `last`, which have to be in one window.
-pub fn Sources.add_to(edit self, edit bitmap: Window, last: u64) {
+pub fn Sources.add_to(edit self, edit set: WindowSet, last: u64) {
   while @queue.peek() is some(waiting) and waiting.head <= last {
     source = waiting.source
     @queue.pop(is_earlier)
-    @cursors[source].visit_through(last, cell => bitmap.add(cell))
+    @cursors[source].visit_through(last, cell => set.add(cell))
     @enqueue(source)
   }
 }
@@ -62,21 +62,21 @@ pub fn merge(
   claim writer.max_held_bytes == old writer.max_held_bytes
 
   var sources = Sources.new(folder, runs, span, buffer_pages(buffer_bytes, runs.size))
-  var bitmap = Window.new(offset_mask), cells = bitmap.room()
+  var set = WindowSet.new(offset_mask), cells = set.room()
   while sources.head() is some(head) {
-    sources.add_to(edit bitmap, bitmap.last_key(head))
-    count = bitmap.drain(bitmap.first_key(head), edit cells)
+    sources.add_to(edit set, set.last_key(head))
+    count = set.drain(set.first_key(head), edit cells)
     writer.add_all(cells[..count])
   }
 }
 
 // Removes the cursor's positions from the window that starts at `first`. It skips the pages that
 // can't hold a member, since a run of old layers may be millions of times larger than the new one.
-pub fn subtract(edit bitmap: Window, edit cursor: Cursor, first: u64) {
-  last = bitmap.last_key(first)
+pub fn subtract(edit set: WindowSet, edit cursor: Cursor, first: u64) {
+  last = set.last_key(first)
   while cursor.head() is some(head) and head <= last {
-    member = bitmap.first_from(max(head, first)) else return
+    member = set.first_from(max(head, first)) else return
     cursor.skip_to(member)
-    cursor.visit_page(last, cell => bitmap.remove(cell))
+    cursor.visit_page(last, cell => set.remove(cell))
   }
 }

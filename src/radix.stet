@@ -1,9 +1,9 @@
 // A radix sort that joins duplicates. It splits cells by their keys' highest digit until a bucket
-// fits in a Window, which then takes all the remaining bits as one digit.
+// fits in a WindowSet, which then takes all the remaining bits as one digit.
 part proofs/radix
 
 import ./layout { Cell, OffsetMask, has_position, is_ascending, max_window_cells }
-import ./window { Window, listed }
+import ./window_set { WindowSet, listed }
 
 const max_digit_bits = 11
 
@@ -29,22 +29,22 @@ spec fn has_same_positions(sorted: [Cell], cells: [Cell]) -> Bool {
 // Puts one cell for each key at the start of `cells`, in ascending order, and returns how many
 // there are. The rest of `cells`, and `spare`, are overwritten. The window has to be empty, and
 // ends so.
-pub fn sort_distinct(edit cells: [Cell], edit spare: [Cell], edit bitmap: Window) -> Size {
+pub fn sort_distinct(edit cells: [Cell], edit spare: [Cell], edit set: WindowSet) -> Size {
   require spare.size == cells.size
-  proved require bitmap.is_empty()
+  proved require set.is_empty()
 
   claim result <= cells.size and is_sorted_from(cells[..result], old cells)
-  claim bitmap.is_empty() and bitmap.offset_mask == old bitmap.offset_mask
+  claim set.is_empty() and set.offset_mask == old set.offset_mask
 
   if cells.size <= few { return insertion_sort(edit cells) }
   width = differing_bits(cells).bit_width()
-  window_bits = bitmap.offset_mask.bit_width()
+  window_bits = set.offset_mask.bit_width()
   if width <= window_bits {
-    prove every cell in cells { bitmap.first_key(cell.key) == bitmap.first_key(cells[0].key) } by {
-      share_a_window(cell.key, cells[0].key, differing_bits(cells), bitmap.offset_mask)
+    prove every cell in cells { set.first_key(cell.key) == set.first_key(cells[0].key) } by {
+      share_a_window(cell.key, cells[0].key, differing_bits(cells), set.offset_mask)
     }
 
-    return window_sort(edit cells, edit bitmap)
+    return window_sort(edit cells, edit set)
   }
 
   // More buckets than cells would take longer to visit than they'd save.
@@ -66,7 +66,7 @@ pub fn sort_distinct(edit cells: [Cell], edit spare: [Cell], edit bitmap: Window
 
     spec done = cells[..count]
     proof buckets_are_adjacent(input, digit, bucket)
-    distinct = sort_distinct(edit spare[start..end], edit cells[start..end], edit bitmap)
+    distinct = sort_distinct(edit spare[start..end], edit cells[start..end], edit set)
     spec more = spare[start..start + distinct]
     proof a_bucket_follows(input, digit, bucket, done, more)
     cells[count..count + distinct].copy_from(spare[start..start + distinct])
@@ -141,19 +141,17 @@ fn distribute(cells: [Cell], edit out: [Cell], shift: Int, digit_bits: Int) -> L
   places
 }
 
-fn window_sort(edit cells: [Cell], edit bitmap: Window) -> Size {
-  proved require bitmap.is_empty()
-  proved require every cell in cells {
-    bitmap.first_key(cell.key) == bitmap.first_key(cells[0].key)
-  }
+fn window_sort(edit cells: [Cell], edit set: WindowSet) -> Size {
+  proved require set.is_empty()
+  proved require every cell in cells { set.first_key(cell.key) == set.first_key(cells[0].key) }
 
   claim result <= cells.size and is_sorted_from(cells[..result], old cells)
-  claim bitmap.is_empty() and bitmap.offset_mask == old bitmap.offset_mask
+  claim set.is_empty() and set.offset_mask == old set.offset_mask
 
-  base = bitmap.first_key(cells[0].key)
-  for cell in cells { bitmap.add(cell) }
-  proof a_window_sorts(cells, bitmap.all_members(), base, bitmap.offset_mask)
-  bitmap.drain(base, edit cells)
+  base = set.first_key(cells[0].key)
+  for cell in cells { set.add(cell) }
+  proof a_window_sorts(cells, set.all_members(), base, set.offset_mask)
+  set.drain(base, edit cells)
 }
 
 fn insertion_sort(edit cells: [Cell]) -> Size {

@@ -2,10 +2,10 @@ import random
 import ./sample_runs { joined }
 
 fn expect_sorted(cells: [Cell]) {
-  var sorted = copy cells, spare = copy cells, bitmap = Window.new(each(0, 4095))
-  count = sort_distinct(edit sorted, edit spare, edit bitmap)
+  var sorted = copy cells, spare = copy cells, set = WindowSet.new(each(0, 4095))
+  count = sort_distinct(edit sorted, edit spare, edit set)
   expect sorted[..count] == joined(cells)
-  expect bitmap.first_from(0) is none
+  expect set.first_from(0) is none
 }
 
 test "it sorts a few cells, and joins the duplicates" (cells: [Cell]) {

@@ -13,7 +13,7 @@ import ./run_cursor { Cursor }
 import ./runs { Run, Writer }
 import ./series { Effort, Ending, Series, cells_per_clock_reading }
 import ./shard { Resident, Shard }
-import ./window { Window }
+import ./window_set { WindowSet }
 
 // A window has a bitmap and a list of arrivals until it's finished.
 const bytes_per_open_window = bytes_per_bitmap + bytes_per_cell * shard.kept_arrivals
@@ -151,28 +151,28 @@ pub Stretch is Series {
 
   fn take_frontier(edit self) -> List<Cell> {
     var cells = @shards.flat_map(shard => copy shard.frontier_cells()), spare = copy cells
-    var bitmap = Window.new(@table.layout.offset_mask)
-    cells.truncate(radix.sort_distinct(edit cells, edit spare, edit bitmap))
+    var set = WindowSet.new(@table.layout.offset_mask)
+    cells.truncate(radix.sort_distinct(edit cells, edit spare, edit set))
     cells
   }
 
   fn write_earlier(self, frontier: [Cell], edit writer: Writer) {
-    var bitmap = Window.new(@table.layout.offset_mask), room = bitmap.room(), next = 0
+    var set = WindowSet.new(@table.layout.offset_mask), room = set.room(), next = 0
     for first in @addresses.keys().sorted() {
       address = @addresses[first]
       resident = @shards[address.shard].residents[address.number]
       if not resident.has_news { continue }
       for offset, possible in @table.layout.possible {
         members = if resident.seen is some(seen) { seen[offset] & possible } else { possible }
-        bitmap.add(Cell { key: u64(offset), members })
+        set.add(Cell { key: u64(offset), members })
       }
 
-      while next < frontier.size and frontier[next].key <= bitmap.last_key(first) {
-        bitmap.remove(frontier[next])
+      while next < frontier.size and frontier[next].key <= set.last_key(first) {
+        set.remove(frontier[next])
         next += 1
       }
 
-      count = bitmap.drain(first, edit room)
+      count = set.drain(first, edit room)
       writer.add_all(room[..count])
     }
   }

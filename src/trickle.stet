@@ -17,7 +17,7 @@ import ./run_cursor { Cursor }
 import ./runs { Run, Writer }
 import ./seen { Seen }
 import ./series { Effort, Ending, Series, cells_per_clock_reading }
-import ./window { Window }
+import ./window_set { WindowSet }
 
 // Each cell that a layer may have takes room in three lists and a span, which may have just
 // doubled. At the end, two layers are copied and sorted.
@@ -41,10 +41,10 @@ pub type Trickle {
   reached: List<Cell>,    // where some moves lead, which is yet to be looked up
   next: List<Cell> = [],  // what's been found of the next layer
   explorer: Explorer,
-  bitmap: Window,          // room to sort in
+  set: WindowSet,          // room to sort in
   nearby: List<u64> = [],  // room to move the small disks in
 }
-  claim @bitmap.is_empty()
+  claim @set.is_empty()
 
 // It takes the `bitmaps` that the last series has left, and its share of memory. If the frontier
 // is too wide for it, it leaves them and returns none.
@@ -80,7 +80,7 @@ pub fn Trickle.start(
     max_cells,
     reached,
     explorer: Explorer.new(table),
-    bitmap: Window.new(table.layout.offset_mask),
+    set: WindowSet.new(table.layout.offset_mask),
   }
 }
 
@@ -244,7 +244,7 @@ fn Trickle.keep_new(edit self, width: Size) -> Bool {
 simd fn Trickle.finish_next(edit self) -> u64 {
   table = @table
   @reached.grow_to(@next.size, Cell { key: 0, members: 0 })
-  @next.truncate(radix.sort_distinct(edit @next, edit @reached[..@next.size], edit @bitmap))
+  @next.truncate(radix.sort_distinct(edit @next, edit @reached[..@next.size], edit @set))
   var start = 0, count = 0, positions: u64 = 0
   while start < @next.size {
     end = window_end(@next, start, table.layout)

@@ -1,5 +1,5 @@
 // What the loops that scan a window's bits rely on.
-part of window
+part of window_set
 
 // Whether the cells before offset `end` have been moved to `out`, and the rest are as they were.
 spec fn is_drained(before: [u64], now: [u64], base: u64, end: Int, out: [Cell]) -> Bool {

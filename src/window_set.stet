@@ -1,46 +1,47 @@
 // A set of positions from one window, kept as a bitmap that fits in the fastest cache. Adding cells
 // and then draining them sorts them and drops the duplicates.
-part proofs/window
+part proofs/window_set
 
 import masks
 import ./bit_moves
+import ./bitmaps { Bitmap }
 import ./layout { Cell, OffsetMask, max_window_cells }
 import ./move_table { MoveTable }
 
 // `groups` has a bit for each 64 cells that may have members, so that a nearly empty window is
 // quick to drain.
-pub type Window {
+pub type WindowSet {
   pub readonly offset_mask: OffsetMask,
-  cells: Box<[u64; max_window_cells]>,
+  bitmap: Bitmap,
   groups: u64 = 0,
   nearby: List<u64> = [],  // room to move the small disks in
 }
 
-pub spec fn Window.all_members(self) -> [u64] { @cells[..] }
-pub spec fn Window.members_at(self, offset: Int) -> u64 { @cells.get(offset) else 0 }
+pub spec fn WindowSet.all_members(self) -> [u64] { @bitmap[..] }
+pub spec fn WindowSet.members_at(self, offset: Int) -> u64 { @bitmap.get(offset) else 0 }
 
-pub spec fn Window.is_empty(self) -> Bool {
+pub spec fn WindowSet.is_empty(self) -> Bool {
   every offset in 0..max_window_cells { @members_at(offset) == 0 }
 }
 
 // Whether every cell that has members is within the window, and in one of `groups`.
-pub spec fn Window.is_tidy(self) -> Bool {
+pub spec fn WindowSet.is_tidy(self) -> Bool {
   every offset in 0..max_window_cells {
     @members_at(offset) == 0 or (u64(offset) & ~@offset_mask == 0 and has_bit(@groups, offset / 64))
   }
 }
 
-pub fn Window.new(offset_mask: OffsetMask) -> Window {
+pub fn WindowSet.new(offset_mask: OffsetMask) -> WindowSet {
   claim result.is_empty() and result.offset_mask == offset_mask
 
-  Window { offset_mask, cells: Box.of([u64(0); max_window_cells]) }
+  WindowSet { offset_mask, bitmap: bitmaps.empty() }
 }
 
 // These return the keys at the ends of the window that a key belongs to.
-pub inline fn Window.first_key(self, key: u64) -> u64 { key & ~@offset_mask }
-pub inline fn Window.last_key(self, key: u64) -> u64 { key | @offset_mask }
+pub inline fn WindowSet.first_key(self, key: u64) -> u64 { key & ~@offset_mask }
+pub inline fn WindowSet.last_key(self, key: u64) -> u64 { key | @offset_mask }
 
-pub inline fn Window.add(edit self, cell: Cell) {
+pub inline fn WindowSet.add(edit self, cell: Cell) {
   claim @offset_mask == old @offset_mask
   claim if (old self).is_tidy() { @is_tidy() }
   claim every other in 0..max_window_cells {
@@ -50,11 +51,11 @@ pub inline fn Window.add(edit self, cell: Cell) {
   }
 
   offset = Int(cell.key & @offset_mask)
-  @cells[offset] |= cell.members
+  @bitmap[offset] |= cell.members
   @groups |= u64(1) << (offset / 64)
 }
 
-pub inline fn Window.remove(edit self, cell: Cell) {
+pub inline fn WindowSet.remove(edit self, cell: Cell) {
   claim if (old self).is_tidy() { @is_tidy() }
   claim every other in 0..max_window_cells {
     @members_at(other)
@@ -62,14 +63,14 @@ pub inline fn Window.remove(edit self, cell: Cell) {
         & ~if other == cell.key & @offset_mask { cell.members } else { u64(0) }
   }
 
-  @cells[Int(cell.key & @offset_mask)] &= ~cell.members
+  @bitmap[Int(cell.key & @offset_mask)] &= ~cell.members
 }
 
 // Adds the positions that these cells lead to when a small or a middle disk moves, and then removes
 // the cells' own.
-pub simd fn Window.replace_by_moves(edit self, table: MoveTable, cells: [Cell]) {
+pub simd fn WindowSet.replace_by_moves(edit self, table: MoveTable, cells: [Cell]) {
   bit_moves.make_room(edit @nearby, cells.size)
-  edit bitmap = @cells[..]
+  edit bitmap = @bitmap[..]
   edit nearby = @nearby[..cells.size]
   offset_mask = @offset_mask
   groups_reached = table.groups_reached[..]
@@ -86,13 +87,13 @@ pub simd fn Window.replace_by_moves(edit self, table: MoveTable, cells: [Cell]) 
   @groups = groups
   table.small_moves.apply(edit @nearby, cells.size)
   for i, reached in @nearby[..cells.size] {
-    edit members = @cells[Int(cells[i].key & offset_mask)]
+    edit members = @bitmap[Int(cells[i].key & offset_mask)]
     members = (members | reached) & ~cells[i].members
   }
 }
 
 // Returns the key of the first cell with members, from `key` to the end of its window.
-pub simd fn Window.first_from(self, key: u64) -> u64? {
+pub simd fn WindowSet.first_from(self, key: u64) -> u64? {
   // It never passes over a member.
   claim every later in Int(key & @offset_mask)..max_window_cells {
     if @is_tidy() and @members_at(later) != 0 {
@@ -136,26 +137,26 @@ pub simd fn Window.first_from(self, key: u64) -> u64? {
 
 // Moves the cells that have members to `out`, in ascending order, and returns how many there are.
 // `base` is the window's `first_key`.
-pub simd fn Window.drain(edit self, base: u64, edit out: [Cell]) -> Size {
+pub simd fn WindowSet.drain(edit self, base: u64, edit out: [Cell]) -> Size {
   claim @offset_mask == old @offset_mask and result <= out.size
   claim if (old self).is_tidy() {
     @is_empty() and out[..result] == listed((old self).all_members(), base, max_window_cells)
   }
 
   spec was_tidy = @is_tidy()
-  spec before = @cells[..]
+  spec before = @bitmap[..]
   var count: Size = 0, groups = replace(edit @groups, 0)
   spec all_groups = groups
   spec var done = 0
   while groups != 0 {
     invariant every k in 0..64 { has_bit(groups, k) == (k >= done and has_bit(all_groups, k)) }
     invariant if was_tidy {
-      is_drained(before, @cells[..], base, 64 * done, out[..count])
+      is_drained(before, @bitmap[..], base, 64 * done, out[..count])
     }
 
     group = groups.trailing_zeros()
     prove if was_tidy {
-      is_drained(before, @cells[..], base, 64 * group, out[..count])
+      is_drained(before, @bitmap[..], base, 64 * group, out[..count])
     } by {
       nothing_between(before, base, 64 * done, 64 * group)
     }
@@ -172,7 +173,7 @@ pub simd fn Window.drain(edit self, base: u64, edit out: [Cell]) -> Size {
         }
       }
 
-      invariant if was_tidy { is_drained(before, @cells[..], base, next, out[..count]) }
+      invariant if was_tidy { is_drained(before, @bitmap[..], base, next, out[..count]) }
 
       offset = 64 * group + occupied.trailing_zeros()
       proof lowest_bit(occupied)
@@ -181,14 +182,14 @@ pub simd fn Window.drain(edit self, base: u64, edit out: [Cell]) -> Size {
         nothing_between(before, base, next, offset)
       }
 
-      out[count] = Cell { key: base | u64(offset), members: replace(edit @cells[offset], 0) }
+      out[count] = Cell { key: base | u64(offset), members: replace(edit @bitmap[offset], 0) }
       count += 1
       occupied &= occupied - 1
       spec next = offset + 1
     }
 
     prove if was_tidy {
-      is_drained(before, @cells[..], base, 64 * group + 64, out[..count])
+      is_drained(before, @bitmap[..], base, 64 * group + 64, out[..count])
     } by {
       nothing_between(before, base, next, 64 * group + 64)
     }
@@ -198,7 +199,7 @@ pub simd fn Window.drain(edit self, base: u64, edit out: [Cell]) -> Size {
   }
 
   prove if was_tidy {
-    is_drained(before, @cells[..], base, max_window_cells, out[..count])
+    is_drained(before, @bitmap[..], base, max_window_cells, out[..count])
   } by {
     nothing_between(before, base, 64 * done, max_window_cells)
   }
@@ -217,15 +218,15 @@ pub spec fn listed(members: [u64], base: u64, end: Int) -> [Cell] {
   }
 }
 
-inline fn Window.occupied(self, group: Int) -> u64 {
+inline fn WindowSet.occupied(self, group: Int) -> u64 {
   require 0 <= group < 64
 
-  claim every k in 0..64 { has_bit(result, k) == (@cells[64 * group + k] != 0) }
+  claim every k in 0..64 { has_bit(result, k) == (@bitmap[64 * group + k] != 0) }
 
-  masks.bitmask_x64(k => @cells[64 * group + k] != 0)
+  masks.bitmask_x64(k => @bitmap[64 * group + k] != 0)
 }
 
 // Returns room for all the cells of a window.
-pub fn Window.room(self) -> List<Cell> {
+pub fn WindowSet.room(self) -> List<Cell> {
   List.filled(Int(@offset_mask) + 1, Cell { key: 0, members: 0 })
 }
