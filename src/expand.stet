@@ -29,9 +29,9 @@ pub fn each_new_window<E>(
   var arrivals = Sources.new(folder, exits, span, pages)
   var seen = older.map(run => Cursor.new(folder, run, span.first, pages))
   var explorer = Explorer.new(table)
-  var set = WindowSet.new(table.layout.offset_mask), cells = set.room()
+  var set = WindowSet.new(table.layout.offset_mask), cells = set.room_to_drain()
   while earlier(cursor.head(), arrivals.head()) is some(head) and head <= span.last {
-    (first, last) = (set.first_key(head), set.last_key(head))
+    (first, last) = (table.layout.first_key(head), table.layout.last_key(head))
     count = cursor.read_through(last, edit cells)
     arrivals.add_to(edit set, last)
     set.replace_by_moves(table, cells[..count])

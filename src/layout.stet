@@ -31,6 +31,10 @@ pub const any_shape = Shape { cell_disks: 64, window_disks: 64 }
 // The bits of a key that number a cell within its window.
 pub type OffsetMask = u64 where it < max_window_cells and it & (it + 1) == 0
 
+// These return the keys at the ends of the window that a key belongs to.
+pub inline fn OffsetMask.first_key(self, key: u64) -> u64 { key & ~self }
+pub inline fn OffsetMask.last_key(self, key: u64) -> u64 { key | self }
+
 pub type Layout {
   pub readonly shape: Shape,
   pub readonly small: Disks,
@@ -172,9 +176,8 @@ pub fn Layout.window_size(self) -> u64 { u64(@possible.sum(members => members.co
 
 pub inline fn Layout.offset(self, key: u64) -> Int { Int(key & @offset_mask) }
 
-// These return the keys at the ends of the window that a key belongs to.
-pub inline fn Layout.first_key(self, key: u64) -> u64 { key & ~@offset_mask }
-pub inline fn Layout.last_key(self, key: u64) -> u64 { key | @offset_mask }
+pub inline fn Layout.first_key(self, key: u64) -> u64 { @offset_mask.first_key(key) }
+pub inline fn Layout.last_key(self, key: u64) -> u64 { @offset_mask.last_key(key) }
 
 // These return the fields of the small, middle and large disks, at their places in the word.
 pub inline fn Layout.small_part(self, bit: Int) -> u64 { @smalls.key_at(bit) }
@@ -205,9 +208,6 @@ pub fn Layout.cell_of(self, word: u64) -> Cell {
   bit = @bit_of(word) else panic("every legal position has a bit")
   Cell { key: @window_of(word) | u64(offset), members: u64(1) << bit }
 }
-
-// Returns room for all the cells of a window.
-pub fn Layout.room(self) -> List<Cell> { List.filled(@possible.size, Cell { key: 0, members: 0 }) }
 
 pub inline fn count_members(cells: [Cell]) -> u64 {
   var count = 0

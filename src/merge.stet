@@ -62,10 +62,10 @@ pub fn merge(
   claim writer.max_held_bytes == old writer.max_held_bytes
 
   var sources = Sources.new(folder, runs, span, buffer_pages(buffer_bytes, runs.size))
-  var set = WindowSet.new(offset_mask), cells = set.room()
+  var set = WindowSet.new(offset_mask), cells = set.room_to_drain()
   while sources.head() is some(head) {
-    sources.add_to(edit set, set.last_key(head))
-    count = set.drain(set.first_key(head), edit cells)
+    sources.add_to(edit set, offset_mask.last_key(head))
+    count = set.drain(offset_mask.first_key(head), edit cells)
     writer.add_all(cells[..count])
   }
 }
@@ -73,7 +73,7 @@ pub fn merge(
 // Removes the cursor's positions from the window that starts at `first`. It skips the pages that
 // can't hold a member, since a run of old layers may be millions of times larger than the new one.
 pub fn subtract(edit set: WindowSet, edit cursor: Cursor, first: u64) {
-  last = set.last_key(first)
+  last = set.offset_mask.last_key(first)
   while cursor.head() is some(head) and head <= last {
     member = set.first_from(max(head, first)) else return
     cursor.skip_to(member)

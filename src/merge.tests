@@ -27,11 +27,11 @@ fn subtracted(sources: [List<Cell>], excluded: [List<Cell>], mask: OffsetMask) -
   excluded_runs = runs_of("layer", excluded)
   var adders = Sources.new(".", source_runs, Span {}, 2)
   var removers = excluded_runs.map(run => Cursor.new(".", run, 0, 2))
-  var set = WindowSet.new(mask), room = set.room(), cells = List<Cell>()
+  var set = WindowSet.new(mask), room = set.room_to_drain(), cells = List<Cell>()
   while adders.head() is some(head) {
-    adders.add_to(edit set, set.last_key(head))
-    for edit cursor in removers { subtract(edit set, edit cursor, set.first_key(head)) }
-    count = set.drain(set.first_key(head), edit room)
+    adders.add_to(edit set, mask.last_key(head))
+    for edit cursor in removers { subtract(edit set, edit cursor, mask.first_key(head)) }
+    count = set.drain(mask.first_key(head), edit room)
     cells.extend(room[..count])
   }
 

@@ -40,7 +40,9 @@ pub fn sort_distinct(edit cells: [Cell], edit spare: [Cell], edit set: WindowSet
   width = differing_bits(cells).bit_width()
   window_bits = set.offset_mask.bit_width()
   if width <= window_bits {
-    prove every cell in cells { set.first_key(cell.key) == set.first_key(cells[0].key) } by {
+    prove every cell in cells {
+      set.offset_mask.first_key(cell.key) == set.offset_mask.first_key(cells[0].key)
+    } by {
       share_a_window(cell.key, cells[0].key, differing_bits(cells), set.offset_mask)
     }
 
@@ -143,12 +145,14 @@ fn distribute(cells: [Cell], edit out: [Cell], shift: Int, digit_bits: Int) -> L
 
 fn window_sort(edit cells: [Cell], edit set: WindowSet) -> Size {
   proved require set.is_empty()
-  proved require every cell in cells { set.first_key(cell.key) == set.first_key(cells[0].key) }
+  proved require every cell in cells {
+    set.offset_mask.first_key(cell.key) == set.offset_mask.first_key(cells[0].key)
+  }
 
   claim result <= cells.size and is_sorted_from(cells[..result], old cells)
   claim set.is_empty() and set.offset_mask == old set.offset_mask
 
-  base = set.first_key(cells[0].key)
+  base = set.offset_mask.first_key(cells[0].key)
   for cell in cells { set.add(cell) }
   proof a_window_sorts(cells, set.all_members(), base, set.offset_mask)
   set.drain(base, edit cells)

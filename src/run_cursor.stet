@@ -1,11 +1,14 @@
 // Reads a run in ascending order, and can skip far ahead without reading what's in between.
-import ./layout { Cell }
+import ./layout { Cell, Layout }
 import ./page { Place }
 import ./runs { Piece, PieceReader, Run }
 import ./spans { Span }
 
 // Reading more at once gains nothing.
 pub const max_pages = 64
+
+// What a cursor reads at once, unless it shares a merge's buffers.
+const usual_pages = 16
 
 pub type BufferPages = Int where 1 <= it <= max_pages
 
@@ -20,7 +23,12 @@ pub type Cursor {
 }
 
 // Starts at the first key that's at least `start`.
-pub fn Cursor.new(folder: Path, run: Run, start: u64, max_buffer_pages: BufferPages) -> Cursor {
+pub fn Cursor.new(
+  folder: Path,
+  run: Run,
+  start: u64,
+  max_buffer_pages: BufferPages = usual_pages,
+) -> Cursor {
   from run
 
   var cursor = Cursor { folder, pieces: run.pieces, max_buffer_pages }
@@ -52,6 +60,15 @@ pub fn Cursor.read_through(edit self, limit: u64, edit out: [Cell]) -> Size {
   }
 
   count
+}
+
+// Visits and passes the windows through the one with the key `limit`, each with all its cells.
+pub fn Cursor.visit_windows<E>(edit self, layout: Layout, limit: u64, visit: fn([Cell]) fails E) {
+  var cells = List.filled(layout.possible.size, Cell { key: 0, members: 0 })
+  while @head() is some(head) and head <= layout.last_key(limit) {
+    count = @read_through(layout.last_key(head), edit cells)
+    visit(cells[..count])
+  }
 }
 
 // Passes all the cells whose keys are less than `key`.

@@ -29,6 +29,8 @@ const windows_on_trust = 256
 // The frontier's windows are unpacked with those that their exits lead to, about this many in all.
 const windows_per_visit = 4
 
+type NoRoom {}
+
 type Address { shard: Size, number: Size }
 
 // Where a position is, in a window that's unpacked.
@@ -83,15 +85,14 @@ pub fn Stretch.start(
   }
 
   stretch.make_room(most_cells)
-  var cursor = Cursor.new(folder, frontier, 0, 16), cells = table.layout.room()
-  while cursor.head() is some(head) {
-    count = cursor.read_through(table.layout.last_key(head), edit cells)
-    for cell in cells[..count] {
-      if not stretch.send(cell, most_cells) {
-        bitmaps = stretch.into_bitmaps()
-        return none
-      }
+  var cursor = Cursor.new(folder, frontier, 0)
+  cursor.visit_windows(table.layout, u64.max_value(), cells => {
+    for cell in cells {
+      if not stretch.send(cell, most_cells) { fail NoRoom {} }
     }
+  }) catch NoRoom {} {
+    bitmaps = stretch.into_bitmaps()
+    return none
   }
 
   stretch.advance_shards(frontier.count())
@@ -157,7 +158,7 @@ pub Stretch is Series {
   }
 
   fn write_earlier(self, frontier: [Cell], edit writer: Writer) {
-    var set = WindowSet.new(@table.layout.offset_mask), room = set.room(), next = 0
+    var set = WindowSet.new(@table.layout.offset_mask), room = set.room_to_drain(), next = 0
     for first in @addresses.keys().sorted() {
       address = @addresses[first]
       resident = @shards[address.shard].residents[address.number]
@@ -167,7 +168,7 @@ pub Stretch is Series {
         set.add(Cell { key: u64(offset), members })
       }
 
-      while next < frontier.size and frontier[next].key <= set.last_key(first) {
+      while next < frontier.size and frontier[next].key <= @table.layout.last_key(first) {
         set.remove(frontier[next])
         next += 1
       }
@@ -330,7 +331,7 @@ fn Stretch.unpack(edit self, first: u64) -> Address {
   layout = @table.layout
   var seen = @empty_bitmap(), unseen = @window_size
   for run in @older {
-    var cursor = Cursor.new(@folder, run, first, 16)
+    var cursor = Cursor.new(@folder, run, first)
     cursor.visit_through(layout.last_key(first), cell => {
       offset = layout.offset(cell.key)
       unseen -= u64((cell.members & layout.possible[offset] & ~seen[offset]).count_ones())

@@ -8,8 +8,6 @@ import ./run_cursor { Cursor }
 import ./runs { Run }
 import ./spans { Span }
 
-const buffer_pages = 16
-
 // `positions` is how many the layer stands for.
 pub data Survey { positions: u64 = 0, exits: List<Run> = [] }
 
@@ -78,11 +76,9 @@ simd fn add_exits_that_fit(
 
 // Takes a span of a layer that wasn't surveyed as it was written.
 pub fn Surveyor.add_span(edit self, folder: Path, layer: Run, span: Span) {
-  var cursor = Cursor.new(folder, layer, span.first, buffer_pages), cells = @table.layout.room()
-  while cursor.head() is some(head) and head <= span.last {
-    count = cursor.read_through(@table.layout.last_key(head), edit cells)
-    @add_window(cells[..count])
-  }
+  var cursor = Cursor.new(folder, layer, span.first)
+  layout = @table.layout
+  cursor.visit_windows(layout, span.last, cells => @add_window(cells))
 }
 
 pub fn Surveyor.finish(take self, max_runs: Size, max_held_bytes: Size) -> Survey {

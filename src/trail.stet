@@ -14,7 +14,6 @@ import ./run_cursor { Cursor }
 import ./runs { Run }
 
 const block_size = 16 << 10
-const buffer_pages = 16
 
 // There's no file until something is written.
 pub type Trail {
@@ -52,11 +51,8 @@ pub fn Trail.add_all(edit self, cells: [Cell]) {
 }
 
 pub fn Trail.add_run(edit self, run: Run, layout: Layout) {
-  var cursor = Cursor.new(@folder, run, 0, buffer_pages), cells = layout.room()
-  while cursor.head() is some(head) {
-    count = cursor.read_through(layout.last_key(head), edit cells)
-    @add_all(cells[..count])
-  }
+  var cursor = Cursor.new(@folder, run, 0)
+  cursor.visit_windows(layout, u64.max_value(), cells => @add_all(cells))
 }
 
 // Writes all that has been added, and returns the mark that covers it. A save syncs the file.

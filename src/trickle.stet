@@ -68,7 +68,7 @@ pub fn Trickle.start(
   max_tables = (plan.series_bytes() - max_cells * bytes_per_cell) / bytes_per_table
   if frontier.count() > max_cells or max_tables == 0 { return none }
 
-  var cursor = Cursor.new(folder, frontier, 0, 16), reached = List<Cell>()
+  var cursor = Cursor.new(folder, frontier, 0), reached = List<Cell>()
   cursor.visit_through(u64.max_value(), cell => reached.push(cell))
   if saving_on(reached, table.layout, pace) < 0 { return none }
 

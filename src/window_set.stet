@@ -37,10 +37,6 @@ pub fn WindowSet.new(offset_mask: OffsetMask) -> WindowSet {
   WindowSet { offset_mask, bitmap: bitmaps.empty() }
 }
 
-// These return the keys at the ends of the window that a key belongs to.
-pub inline fn WindowSet.first_key(self, key: u64) -> u64 { key & ~@offset_mask }
-pub inline fn WindowSet.last_key(self, key: u64) -> u64 { key | @offset_mask }
-
 pub inline fn WindowSet.add(edit self, cell: Cell) {
   claim @offset_mask == old @offset_mask
   claim if (old self).is_tidy() { @is_tidy() }
@@ -97,7 +93,7 @@ pub simd fn WindowSet.first_from(self, key: u64) -> u64? {
   // It never passes over a member.
   claim every later in Int(key & @offset_mask)..max_window_cells {
     if @is_tidy() and @members_at(later) != 0 {
-      result is some(found) and found <= @first_key(key) | u64(later)
+      result is some(found) and found <= @offset_mask.first_key(key) | u64(later)
     }
   }
 
@@ -120,13 +116,14 @@ pub simd fn WindowSet.first_from(self, key: u64) -> u64? {
       spec first = 64 * group + occupied.trailing_zeros()
       prove every later in offset..max_window_cells {
         if @is_tidy() and @members_at(later) != 0 {
-          first <= later and @first_key(key) | u64(first) <= @first_key(key) | u64(later)
+          first <= later
+            and @offset_mask.first_key(key) | u64(first) <= @offset_mask.first_key(key) | u64(later)
         }
       } by {
-        keys_follow_offsets(@first_key(key), @offset_mask, u64(first), u64(later))
+        keys_follow_offsets(@offset_mask.first_key(key), @offset_mask, u64(first), u64(later))
       }
 
-      return @first_key(key) | u64(64 * group + occupied.trailing_zeros())
+      return @offset_mask.first_key(key) | u64(64 * group + occupied.trailing_zeros())
     }
 
     groups &= groups - 1
@@ -226,7 +223,7 @@ inline fn WindowSet.occupied(self, group: Int) -> u64 {
   masks.bitmask_x64(k => @bitmap[64 * group + k] != 0)
 }
 
-// Returns room for all the cells of a window.
-pub fn WindowSet.room(self) -> List<Cell> {
+// Returns room to drain into, with a cell for every offset that the mask allows.
+pub fn WindowSet.room_to_drain(self) -> List<Cell> {
   List.filled(Int(@offset_mask) + 1, Cell { key: 0, members: 0 })
 }

@@ -3,7 +3,7 @@ import ./sample_runs { difference }
 type Offset = Int where 0 <= it < max_window_cells
 
 fn drained(edit set: WindowSet, base: u64) -> List<Cell> {
-  var cells = set.room()
+  var cells = set.room_to_drain()
   count = set.drain(base, edit cells)
   copy cells[..count]
 }
@@ -15,7 +15,7 @@ test "it acts as a sorted set" (
   from: Offset,
 ) {
   var set = WindowSet.new(4095)
-  base = set.first_key(anywhere)
+  base = set.offset_mask.first_key(anywhere)
   adding = added.map(((offset, members)) => Cell { key: base + u64(offset), members })
   removing = removed.map(((offset, members)) => Cell { key: base + u64(offset), members })
   for cell in adding { set.add(cell) }
@@ -32,8 +32,8 @@ test "the largest key fits in the last window" {
   largest = u64.max_value()
   var set = WindowSet.new(4095)
   set.add(Cell { key: largest, members: 1 })
-  expect set.last_key(largest) == largest
-  expect set.first_from(set.first_key(largest)) == largest
+  expect set.offset_mask.last_key(largest) == largest
+  expect set.first_from(set.offset_mask.first_key(largest)) == largest
   set.remove(Cell { key: largest, members: 1 })
   expect set.first_from(largest) is none
 }
