@@ -1,4 +1,5 @@
 // Stops a census in every way that the simulated machine can, and resumes it under another plan.
+import cli
 import crc
 import file_details
 import io
@@ -13,7 +14,8 @@ import ./page
 import ./puzzle { Position }
 import ./puzzle_file
 import ./runs { Run, Writer }
-import ./sample_plans { Methods, TinyPlan }
+import ./sample_answers { Answer }
+import ./sample_plans { TinyPlan }
 import ./sample_runs { joined }
 import ./undo
 
@@ -34,49 +36,76 @@ fn Example.puzzle(self) -> Puzzle {
   puzzle_file.parse(@text) catch _ { panic("the examples are valid") }
 }
 
-// Stands in for main, with the arguments EXAMPLE STYLE [route].
-fn program() -> u8 {
-  [name, style, ..] = Env.args() else panic("expected two arguments")
-  wants_route = Env.args().size > 2
-  save_every = if style == "seldom" { 1h } else { 0s }
-  example = Example.from_name(name) else panic("no such example")
+// How a census searches its layers, and where it keeps them.
+type Style = files | held | stretches | trickles | parallel
 
+fn Style.plan(self) -> Plan {
   // With no disks in a window, every move leaves its own, so batches are sorted and merged too.
-  var tiny = TinyPlan {
-    batch_cells: 1,
-    max_runs: 2,
-    holds_runs: style == "held",
-    shape: :small(0, 0),
+  by_layers = TinyPlan { batch_cells: 1, max_runs: 2, holds_runs: false, shape: :small(0, 0) }
+  by_series = TinyPlan { ..by_layers, batch_cells: 8, held_kilobytes: 200, shape: :small(1, 0) }
+  tiny = match self {
+    :files => by_layers
+    :held => TinyPlan { ..by_layers, holds_runs: true }
+    :stretches => TinyPlan { ..by_series, methods: :stretches }
+    :trickles => TinyPlan { ..by_series, methods: :trickles }
+    :parallel => TinyPlan { ..by_layers, batch_cells: 8, is_parallel: true }
   }
 
-  if style is "stretches" | "trickles" {
-    methods = Methods.from_name(style) else panic("it's one of them")
-    tiny = TinyPlan { ..tiny, batch_cells: 8, held_kilobytes: 200, shape: :small(1, 0), methods }
+  tiny.plan()
+}
+
+// One run of a census in the folder `work`.
+data Command { example: Example, style: Style, route: Bool, save_every: Duration }
+
+Command is cli.Cli { example as "--example", style as "--style" }
+
+fn Command.new(
+  example: Example,
+  style: Style,
+  route: Bool = false,
+  save_every: Duration = 0s,
+) -> Command {
+  Command { example, style, route, save_every }
+}
+
+fn Command.run(self) -> CommandResult {
+  route = if @route { " --route" } else { "" }
+  run_command("--example {@example.name} --style {@style.name} --save-every {@save_every}{route}")
+}
+
+// Stands in for main, which can't be given such small plans.
+fn program() -> u8 {
+  Command { example, style, route, save_every } = cli.read<Command>("census") catch e {
+    panic("{e}")
   }
 
-  if style == "parallel" {
-    tiny = TinyPlan { ..tiny, batch_cells: 8, is_parallel: true }
-  }
-
-  puzzle = example.puzzle()
-  {
-    match style {
-      "leave_gap" => leave_census(puzzle, without_the_first_layer(in_pieces(puzzle, tiny.plan())))
-      "leave_shape" => leave_census(puzzle, with_any_shape(in_pieces(puzzle, tiny.plan())))
-      "leave_pieces" => leave_census(puzzle, in_pieces(puzzle, tiny.plan()))
-      else => take_census(puzzle, "work", tiny.plan(), save_every, wants_route)
-    }
-  } catch e {
+  take_census(example.puzzle(), "work", style.plan(), save_every, route) catch e {
     return io.report(1, "{e}")
   }
 
   0
 }
 
+fn with_program(scene: fn()) { scenarios.run(program, autostart: false, scene) }
+
 // The distance at which `leave_census` leaves one.
 const halfway = 2
 
-fn leave_census(puzzle: Puzzle, take stage: Stage) {
+// Leaves a folder as a census in this style might have saved it, once `alter` has changed its
+// stage.
+fn leave_census(example: Example, style: Style, alter: concurrent fn(edit Stage)) {
+  scenarios.main_host().run_function(() => {
+    {
+      var stage = in_pieces(example.puzzle(), style.plan())
+      alter(edit stage)
+      save_halfway(example.puzzle(), stage)
+    } catch e {
+      panic("{e}")
+    }
+  })
+}
+
+fn save_halfway(puzzle: Puzzle, take stage: Stage) {
   var (workspace, checkpoint) =
     Workspace.open("work", Checkpoint.beginning(puzzle, wants_route: false))
   var tally = Tally.open("work", checkpoint.counts, _ => {})
@@ -122,49 +151,34 @@ fn in_pieces(puzzle: Puzzle, plan: Plan) -> Stage {
   }))
 }
 
-fn without_the_first_layer(take stage: Stage) -> Stage {
-  if edit stage is :in_cells(_, layers) { layers.older.remove(0) }
-  stage
-}
-
-fn with_any_shape(take stage: Stage) -> Stage {
-  if edit stage is :in_cells(shape, _) { shape = layout.any_shape }
-  stage
-}
-
-// Works out the whole output from the model.
-fn expected_output(example: Example, wants_route: Bool = false) -> Text {
-  puzzle = example.puzzle()
+// Works out the whole answer from the model.
+fn Example.answer(self, route: Bool = false) -> Answer {
+  puzzle = @puzzle()
   layers = model.layers(puzzle)
-  var output = "distance      positions\n"
-  for distance, layer in layers {
-    output.add("{"{distance}".pad_start(8)}{"{layer.size}".pad_start(15)}\n")
+  var answer = Answer {
+    counts: layers.map(layer => Int(layer.size)),
+    farthest: puzzle.describe(model.preferred(puzzle, layers[layers.size - 1])),
   }
 
-  farthest = model.preferred(puzzle, layers[layers.size - 1])
-  output.add("   total{"{layers.flatten().size}".pad_start(15)}\n\n")
-  output.add("A farthest position, at distance {layers.size - 1}, from the bottom up:\n")
-  output.add(puzzle.describe(farthest).join("\n") + "\n")
   if puzzle.goal is not none {
-    output.add(match model.goal_distance(puzzle, layers) {
-      some(distance) => "\nThe goal is at distance {distance}.\n"
-      none => "\nThe goal can't be reached.\n"
-    })
-  }
-
-  if wants_route and model.end_of_route(puzzle, layers) is some(end) {
-    name = if puzzle.goal is none { "that position" } else { "the goal" }
-    output.add("\nA shortest route to {name}:\n")
-    var position = copy puzzle.start
-    for i, link in model.route(puzzle, layers, end) {
-      disk = position[link.from].pop() else panic("the model's moves are legal")
-      position[link.to].push(disk)
-      (from, to) = (puzzle.pegs[link.from].name, puzzle.pegs[link.to].name)
-      output.add("{i + 1}. disk {disk}: {from} -> {to}\n")
+    answer.goal = match model.goal_distance(puzzle, layers) {
+      some(distance) => :at(distance)
+      none => :out_of_reach
     }
   }
 
-  output
+  if route and model.end_of_route(puzzle, layers) is some(end) {
+    var position = copy puzzle.start, moves = ""
+    for link in model.route(puzzle, layers, end) {
+      disk = position[link.from].pop() else panic("the model's moves are legal")
+      position[link.to].push(disk)
+      moves.add("{disk}:{puzzle.pegs[link.from].name}>{puzzle.pegs[link.to].name} ")
+    }
+
+    answer.route = moves
+  }
+
+  answer
 }
 
 // The contents of each file, by its path.
@@ -184,13 +198,13 @@ fn replace_work_files(files: Files) {
 }
 
 // Returns the files of the save that a real run makes halfway.
-fn unfinished_files(example: Example, route: Str = "") -> Files {
+fn unfinished_files(example: Example, route: Bool = false) -> Files {
   for operation in 1..10_000 by 20 {
     replace_work_files(Files())
     (_, paused) = sim.pause_at_file_operation(
       operation,
       1m,
-      () => run_command("{example.name} files{route}"),
+      () => Command(example, :files, route).run(),
       _ => work_files(),
     )
 
@@ -209,72 +223,76 @@ fn unfinished_files(example: Example, route: Str = "") -> Files {
   panic("it saves every layer")
 }
 
-// Runs a command in the style `first` while things go wrong, and then one in the style `second`.
-fn expect_to_resume(example: Example, first: Str, second: Str) {
-  expected = expected_output(example, second.ends_with(" route"))
-  stopped = simulate(() => run_command("{example.name} {first}"))
+// Runs a command while things go wrong, and then again in another style, with every layer saved.
+fn expect_to_resume(first: Command, next_style: Style) {
+  expected = first.example.answer(first.route).output()
+  stopped = simulate(() => first.run())
   expect expected.starts_with(stopped.stdout)
   expect stopped.exit_code != 0 or stopped.stdout == expected
 
-  expect run_command("{example.name} {second}") == CommandResult { stdout: expected }
+  expect Command(first.example, next_style, first.route).run() == CommandResult { stdout: expected }
   expect work_files().keys().sorted() == ["work/checkpoint", "work/counts"]
 }
 
-test "whatever stops it, it resumes to the same answer" with scenarios {
+test "a census resumes to the same answer, whatever stops it" with scenarios {
   set_time_limit(300s)
   example = each(Example.two_way, :one_way)
-  (first, second) =
-    each(("files", "held"), ("held", "files"), ("seldom", "files"), ("stretches", "files"))
-  scenarios.run(program, autostart: false, () => expect_to_resume(example, first, second))
-}
-
-test "so does a census that keeps two old layers" with scenarios {
-  set_time_limit(300s)
-  expect undo.undo_limit(Example.detour.puzzle()) == 2
-  (first, second) = each(("files", "stretches"), ("stretches", "held"))
-  scenarios.run(program, autostart: false, () => expect_to_resume(:detour, first, second))
-}
-
-test "so does one that goes by trickles" with scenarios {
-  set_time_limit(300s)
-  (example, first, second) = each(
-    (Example.one_way, "trickles", "stretches"),
-    (Example.with_goal, "trickles route", "trickles route"),
+  (first, next_style) = each(
+    (Command(example, :files), Style.held),
+    (Command(example, :held), Style.files),
+    (Command(example, :files, save_every: 1h), Style.files),
+    (Command(example, :stretches), Style.files),
   )
 
-  scenarios.run(program, autostart: false, () => expect_to_resume(example, first, second))
+  with_program(() => expect_to_resume(first, next_style))
 }
 
-test "so does one whose layers are shared by two workers" with scenarios {
+test "a census that keeps two old layers resumes to the same answer" with scenarios {
   set_time_limit(300s)
-  scenarios.run(program, autostart: false, () => {
-    expect run_command("detour leave_pieces") == CommandResult {}
-    expect_to_resume(:detour, "parallel", "held")
+  expect undo.undo_limit(Example.detour.puzzle()) == 2
+  (style, next_style) = each((Style.files, Style.stretches), (Style.stretches, Style.held))
+  with_program(() => expect_to_resume(Command(:detour, style), next_style))
+}
+
+test "a census that goes by trickles resumes to the same answer" with scenarios {
+  set_time_limit(300s)
+  (first, next_style) = each(
+    (Command(:one_way, :trickles), Style.stretches),
+    (Command(:with_goal, :trickles, route: true), Style.trickles),
+  )
+
+  with_program(() => expect_to_resume(first, next_style))
+}
+
+test "a census whose layers are shared by two workers resumes to the same answer" with scenarios {
+  set_time_limit(300s)
+  with_program(() => {
+    leave_census(:detour, :parallel, _ => {})
+    expect_to_resume(Command(:detour, :parallel), :held)
   })
 }
 
-test "so does one that has a goal, or is asked for a route" with scenarios {
+test "a census with a goal or a route resumes to the same answer" with scenarios {
   set_time_limit(300s)
-  (example, first, second) = each(
-    (Example.with_goal, "stretches", "held"),
-    (Example.with_goal, "held route", "stretches route"),
-    (Example.two_way, "stretches route", "files route"),
-    (Example.one_way, "seldom route", "held route"),
-    (Example.no_way, "held route", "held route"),
-    (Example.restricted, "stretches route", "files route"),
+  (first, next_style) = each(
+    (Command(:with_goal, :stretches), Style.held),
+    (Command(:with_goal, :held, route: true), Style.stretches),
+    (Command(:two_way, :stretches, route: true), Style.files),
+    (Command(:one_way, :files, route: true, save_every: 1h), Style.held),
+    (Command(:no_way, :held, route: true), Style.held),
+    (Command(:restricted, :stretches, route: true), Style.files),
   )
 
-  scenarios.run(program, autostart: false, () => expect_to_resume(example, first, second))
+  with_program(() => expect_to_resume(first, next_style))
 }
 
 // Returns the folder as a run leaves it just before each new checkpoint replaces the last, and at
 // its end. So each has lost work in it, apart from the last.
-fn folders_of(arguments: Str) -> List<Files> {
+fn folders_of(command: Command) -> List<Files> {
   var folders = List<Files>()
   for operation in 1..10_000 {
     replace_work_files(Files())
-    (_, paused) =
-      sim.pause_at_file_operation(operation, 1m, () => run_command(arguments), _ => work_files())
+    (_, paused) = sim.pause_at_file_operation(operation, 1m, () => command.run(), _ => work_files())
     files = paused else break
     saved = files.get("work/checkpoint") else continue
     if folders.last() is some(last) and last["work/checkpoint"] == saved { folders.pop() }
@@ -292,8 +310,8 @@ fn stage_of(files: Files) -> Stage {
 test "a route survives a run without it, from any save" with scenarios {
   set_time_limit(120s)
   example = each(Example.two_way, :with_goal, :no_way)
-  scenarios.run(program, autostart: false, () => {
-    folders = folders_of("{example.name} held route")
+  with_program(() => {
+    folders = folders_of(Command(example, :held, route: true))
     tracing = folders.count(files => stage_of(files) is :tracing(_, _, _))
     expect tracing == match example {
       :two_way => 3
@@ -303,21 +321,19 @@ test "a route survives a run without it, from any save" with scenarios {
 
     for files in folders {
       replace_work_files(files)
-      expect run_command("{example.name} stretches")
-        == CommandResult { stdout: expected_output(example) }
+      expect Command(example, :stretches).run() == example.answer().printed()
       expect work_files().keys().sorted() == ["work/checkpoint", "work/counts"]
-      expect run_command("{example.name} held route")
-        == CommandResult { stdout: expected_output(example, true) }
+      expect Command(example, :held, route: true).run() == example.answer(route: true).printed()
     }
   })
 }
 
 test "a folder begun without a route refuses one at any save, and is unchanged" with scenarios {
   set_time_limit(120s)
-  scenarios.run(program, autostart: false, () => {
-    for files in folders_of("with_goal held") {
+  with_program(() => {
+    for files in folders_of(Command(:with_goal, :held)) {
       replace_work_files(files)
-      refusal = run_command("with_goal held route")
+      refusal = Command(:with_goal, :held, route: true).run()
       expect refusal.stderr.contains("no_route") and refusal.stdout == "" and work_files() == files
     }
   })
@@ -361,26 +377,26 @@ fn remove_other() {
 }
 
 // Links a copy to these files, calls `first`, and then finishes the folder and its copy in turn.
-fn expect_to_spare_a_copy(files: Files, route: Str, first: fn()) {
-  expected = CommandResult { stdout: expected_output(:two_way, route != "") }
+fn expect_to_spare_a_copy(files: Files, route: Bool, first: fn()) {
+  expected = Example.two_way.answer(route).printed()
   replace_work_files(files)
   linked = link_to_other()
   first()
   expect files_in("other") == linked
-  expect run_command("two_way held{route}") == expected and files_in("other") == linked
+  expect Command(:two_way, :held, route).run() == expected and files_in("other") == linked
 
   finished = files_in("work")
   expect finished.keys() == ["checkpoint", "counts"]
   change_places()
-  expect run_command("two_way files{route}") == expected and files_in("other") == finished
+  expect Command(:two_way, :files, route).run() == expected and files_in("other") == finished
   remove_other()
 }
 
 test "a folder leaves its hard-linked copy as it was, from any save" with scenarios {
   set_time_limit(120s)
-  route = each("", " route")
-  scenarios.run(program, autostart: false, () => {
-    for files in folders_of("two_way files{route}") {
+  route = each(false, true)
+  with_program(() => {
+    for files in folders_of(Command(:two_way, :files, route)) {
       expect_to_spare_a_copy(files, route, () => {})
     }
   })
@@ -388,10 +404,10 @@ test "a folder leaves its hard-linked copy as it was, from any save" with scenar
 
 test "so it does whatever stops it" with scenarios {
   set_time_limit(300s)
-  route = each("", " route")
-  scenarios.run(program, autostart: false, () => {
+  route = each(false, true)
+  with_program(() => {
     expect_to_spare_a_copy(unfinished_files(:two_way, route), route, () => {
-      _ = simulate(() => run_command("two_way held{route}"))
+      _ = simulate(() => Command(:two_way, :held, route).run())
     })
   })
 }
@@ -399,14 +415,14 @@ test "so it does whatever stops it" with scenarios {
 // The one file that's being written at that moment may still grow in the copy.
 test "so does one that's copied while it runs, and both have the answer" with scenarios {
   set_time_limit(300s)
-  expected = CommandResult { stdout: expected_output(:two_way, true) }
-  scenarios.run(program, autostart: false, () => {
+  expected = Example.two_way.answer(route: true).printed()
+  with_program(() => {
     for operation in 1..10_000 {
       replace_work_files(Files())
       (result, paused) = sim.pause_at_file_operation(
         operation,
         1m,
-        () => run_command("two_way held route"),
+        () => Command(:two_way, :held, route: true).run(),
         _ => {
           if work_files().has("work/checkpoint") { link_to_other() } else { Files() }
         },
@@ -419,7 +435,8 @@ test "so does one that's copied while it runs, and both have the answer" with sc
 
       finished = files_in("work")
       change_places()
-      expect run_command("two_way held route") == expected and files_in("other") == finished
+      expect Command(:two_way, :held, route: true).run() == expected
+        and files_in("other") == finished
       remove_other()
     }
   })
@@ -429,10 +446,10 @@ type Harm = changed | cut_short | emptied | removed | from_another_puzzle
 
 test "harm to the part of a trail or a route that a save needs is refused" with scenarios {
   set_time_limit(120s)
-  expected = expected_output(:two_way, true)
-  scenarios.run(program, autostart: false, () => {
-    others = folders_of("in_a_line held route")
-    for save, whole in folders_of("two_way held route") {
+  expected = Example.two_way.answer(route: true).output()
+  with_program(() => {
+    others = folders_of(Command(:in_a_line, :held, route: true))
+    for save, whole in folders_of(Command(:two_way, :held, route: true)) {
       saved = Checkpoint.decode(whole["work/checkpoint"]) else panic("it isn't damaged")
       trail_size = saved.trail?.size else panic("it was begun with a route")
       for (path, size) in [
@@ -448,7 +465,7 @@ test "harm to the part of a trail or a route that a save needs is refused" with 
         for files in harmed {
           if files.get(path)?.first_items(size) == whole[path][..size] { continue }
           replace_work_files(files)
-          resumed = run_command("two_way held route")
+          resumed = Command(:two_way, :held, route: true).run()
           expect resumed.exit_code == 1 and expected.starts_with(resumed.stdout)
         }
       }
@@ -457,8 +474,8 @@ test "harm to the part of a trail or a route that a save needs is refused" with 
 }
 
 test "harm to any file of an unfinished census is refused" with scenarios {
-  expected = expected_output(:two_way)
-  scenarios.run(program, autostart: false, () => {
+  expected = Example.two_way.answer().output()
+  with_program(() => {
     others = unfinished_files(:in_a_line)
     whole = unfinished_files(:two_way)
     expect whole.size == 4  // The checkpoint, the counts, the frontier and the layer before it.
@@ -474,7 +491,7 @@ test "harm to any file of an unfinished census is refused" with scenarios {
         }
 
         replace_work_files(files)
-        resumed = run_command("two_way held")
+        resumed = Command(:two_way, :held).run()
         expect resumed.exit_code == 1 and expected.starts_with(resumed.stdout)
       }
     }
@@ -512,8 +529,8 @@ fn subsets(names: [Text]) -> List<List<Text>> {
 }
 
 test "no mix of run files, with stamps or without, gives a wrong count" with scenarios {
-  expected = expected_output(:two_way)
-  scenarios.run(program, autostart: false, () => {
+  expected = Example.two_way.answer().output()
+  with_program(() => {
     others = unfinished_files(:in_a_line)
     whole = unfinished_files(:two_way)
     names: List<Text> = whole.keys()
@@ -527,7 +544,7 @@ test "no mix of run files, with stamps or without, gives a wrong count" with sce
           files["work/layer-9-0.census"] = copy "left over".bytes
           files["work/counts"].extend("9\n")
           replace_work_files(files)
-          resumed = run_command("two_way held")
+          resumed = Command(:two_way, :held).run()
           expect expected.starts_with(resumed.stdout)
           expect resumed.exit_code != 0 or resumed.stdout == expected
           expect (resumed.exit_code == 0) == (unstamped + swapped).is_empty()
@@ -540,23 +557,29 @@ test "no mix of run files, with stamps or without, gives a wrong count" with sce
 }
 
 test "a checkpoint is refused if it lacks a layer that a move may lead back to" with scenarios {
-  scenarios.run(program, autostart: false, () => {
+  with_program(() => {
     (example, is_needed) =
       each((Example.two_way, false), (Example.detour, true), (Example.one_way, true))
-    expect run_command("{example.name} leave_gap") == CommandResult {}
-    resumed = run_command("{example.name} held")
+    leave_census(example, :held, (edit stage) => {
+      if edit stage is :in_cells(_, layers) { layers.older.remove(0) }
+    })
+
+    resumed = Command(example, :held).run()
     if is_needed {
       expect resumed.exit_code == 1 and resumed.stderr.contains("Damaged")
     } else {
-      expect resumed == CommandResult { stdout: expected_output(example) }
+      expect resumed == example.answer().printed()
     }
   })
 }
 
 test "so is one whose cells have a shape that this puzzle's can't" with scenarios {
-  scenarios.run(program, autostart: false, () => {
-    expect run_command("two_way leave_shape") == CommandResult {}
-    resumed = run_command("two_way held")
+  with_program(() => {
+    leave_census(:two_way, :held, (edit stage) => {
+      if edit stage is :in_cells(shape, _) { shape = layout.any_shape }
+    })
+
+    resumed = Command(:two_way, :held).run()
     expect resumed.exit_code == 1 and resumed.stderr.contains("Damaged")
   })
 }
