@@ -47,7 +47,7 @@ test "a change or a cut anywhere is found before a wrong block is returned" {
   }
 }
 
-test "so is a block from another file, though it has the same size and place" {
+test "a block from another file is refused, though it has the same size and place" {
   _ = written([[9], [2]])
   other = io.read("file")
   mark = written([[1], [2]])

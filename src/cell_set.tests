@@ -7,7 +7,7 @@ fn cells_of(set: CellSet) -> List<Cell> {
   cells
 }
 
-test "it keeps what a Map would, until it's full" (seed: u64) {
+test "a CellSet keeps what a Map would, until it's full" (seed: u64) {
   var rng = random.new(seed)
   cell_size = 1 + rng.below(1 << rng.below(7))
   max_tables = 1 + rng.below(4)

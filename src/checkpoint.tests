@@ -35,7 +35,9 @@ test "what follows the stage is the same for any stage, and less than a new chec
   expect beginning.encode().size - 64 <= size <= beginning.encode().size
 }
 
-test "that holds for the largest numbers, and a new checkpoint with no route" (puzzle: Puzzle) {
+test "what follows the stage is less than a new checkpoint, even with the largest numbers" (
+  puzzle: Puzzle,
+) {
   largest = Mark { size: 1 << 56, checksum: u32.max_value() }
   beginning = Checkpoint { puzzle, counts: Mark {}, stage: :starting }
   saved = Checkpoint { ..beginning, counts: largest, goal_distance: 1 << 56, trail: largest }

@@ -71,7 +71,10 @@ test "every position of a small puzzle has the model's moves" (seed: u64, shape:
   expect_each_ones_moves(puzzle, shape.limit(), layers.flatten())
 }
 
-test "so do the positions of a large puzzle, near its start or not" (seed: u64, shape: AnyShape) {
+test "a large puzzle's positions have the model's moves, near its start or not" (
+  seed: u64,
+  shape: AnyShape,
+) {
   puzzle = large_puzzle(seed)
   expect_the_models_moves(puzzle, shape.limit(), model.first_layers(puzzle, 300))
 
@@ -95,7 +98,7 @@ test "a puzzle with many links gets smaller windows" {
   expect_the_models_moves(puzzle, layout.any_shape, [model.successors(puzzle, puzzle.start)])
 }
 
-test "so does one whose links need too many masks" {
+test "a puzzle whose links need too many masks gets smaller windows" {
   names = List.filled_by(48, i => "P{i}").join(" ")
   puzzle = puzzle_file.parse("pegs {names}\ndisks 2\nlink all")
   expect MoveTable.new(puzzle, Rules.new(puzzle), layout.any_shape).layout.shape.window_disks == 1

@@ -9,7 +9,7 @@ fn started() -> Journal {
   journal
 }
 
-test "a link that's made while it's open keeps its bytes, each time" {
+test "a hard link that's made while a journal is open keeps its bytes, each time" {
   var journal = started()
   file_details.make_hard_link("work/counts", "first")
   journal.trim_to(4)
@@ -20,7 +20,7 @@ test "a link that's made while it's open keeps its bytes, each time" {
   expect io.read_text("work/counts") == "kept!?" and io.list_names("work") == ["counts"]
 }
 
-test "it doesn't replace the file of a folder that has taken the place of its own" {
+test "a journal doesn't replace the file of a folder that has taken the place of its own" {
   var journal = started()
   file_details.make_hard_link("work/counts", "link")
   io.rename("work", "moved")

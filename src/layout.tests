@@ -20,7 +20,11 @@ test "every reachable position has a bit of its own" (seed: u64, shape: AnyShape
   expect_own_bits(Rules.new(puzzle), shape.limit(), model.layers(puzzle).flatten())
 }
 
-test "so do positions that fill the word" (wide: Wide, seed: u64, shape: AnyShape) {
+test "positions that fill the word have bits of their own" (
+  wide: Wide,
+  seed: u64,
+  shape: AnyShape,
+) {
   expect_own_bits(Rules.new(wide.puzzle()), shape.limit(), wide.walk(seed))
 }
 

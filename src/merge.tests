@@ -38,7 +38,11 @@ fn subtracted(sources: [List<Cell>], excluded: [List<Cell>], mask: OffsetMask) -
   cells
 }
 
-test "so does subtracting" (source_seeds: Seeds, excluded_seeds: Seeds, offset_bits: OffsetBits) {
+test "subtracting runs agrees with a Map" (
+  source_seeds: Seeds,
+  excluded_seeds: Seeds,
+  offset_bits: OffsetBits,
+) {
   sources = source_seeds.map(seed => clustered_cells(seed, 1500))
   excluded = excluded_seeds.map(seed => clustered_cells(~seed, 1500))
   expect subtracted(sources, excluded, (u64(1) << offset_bits) - 1)

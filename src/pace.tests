@@ -14,7 +14,7 @@ test "a method that was short is put off for some layers, and the other isn't" {
   expect not pace.may_try(method, 1199) and pace.may_try(method, 1200) and pace.may_try(other, 1000)
 }
 
-test "one that wasted work is put off until eight times as much has been done" {
+test "a method that wasted work is put off until eight times as much has been done" {
   var pace = pace_for(4096)
   pace.note(:stretch, Effort { layers: 100, cells: 500, waste: 1000 }, 1000)
   pace.note(:trickle, Effort { layers: 5000, cells: 7999 }, 6000)

@@ -102,7 +102,7 @@ test "two files are the same puzzle just when they let the same disks along the 
   }
 }
 
-test "every kind of line" {
+test "every kind of line is read" {
   puzzle = parse("""
     pegs left right
     disks 6

@@ -8,12 +8,17 @@ fn expect_sorted(cells: [Cell]) {
   expect set.first_from(0) is none
 }
 
-test "it sorts a few cells, and joins the duplicates" (cells: [Cell]) {
+test "a few cells are sorted, and their duplicates are joined" (cells: [Cell]) {
   expect_sorted(cells.filter(cell => cell.members != 0))
 }
 
 // The masks choose which bits vary, so the keys are dense, sparse or in clusters.
-test "it sorts many cells" (seed: u64, fixed: u64, mask: u64, size: u8) {
+test "many cells are sorted, however their keys are spread" (
+  seed: u64,
+  fixed: u64,
+  mask: u64,
+  size: u8,
+) {
   var rng = random.new(seed)
   varying = each(mask, 0, 0xff, 0x1fff, 0xf000_0000_0000_0c3f, u64.max_value())
   expect_sorted(List.filled_by(Int(size) * 8, _ => {

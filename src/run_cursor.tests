@@ -9,12 +9,12 @@ fn far_apart(count: Int) -> List<Cell> {
   with_members(List.filled_by(count, i => u64(i + 1) << 50))
 }
 
-test "it reads a whole run, across its pages and pieces" {
+test "a cursor reads a whole run, across its pages and pieces" {
   cells = far_apart(each(0, 1, 3000))
   expect cells_in(".", run_of("layer", cells, each(700, 3000))) == cells
 }
 
-test "it skips and visits as a list does" (seed: u64, buffer_pages: BufferPages) {
+test "a cursor skips and visits as a list does" (seed: u64, buffer_pages: BufferPages) {
   var rng = random.new(seed)
   cells = far_apart(4000)
   run = run_of("layer", cells, rng.between(200, 4000))

@@ -78,7 +78,7 @@ test "a file that's cut short, reordered or swapped for another is noticed" {
   expect cells_of(run.pieces[0]) fails Damaged { name: "layer-1.census" }
 }
 
-test "so is another census's file of the same name" {
+test "another census's file of the same name is noticed" {
   cells = far_apart(100)
   _ = written("layer-1", cells[1..], 0)
   other = io.read("layer-1.census")

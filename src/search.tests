@@ -57,7 +57,7 @@ test "each layer is the model's, under any plan" (seed: u64, tiny: TinyPlan, is_
   _ = expect_the_models_layers(small_puzzle(seed), tiny.plan(), is_due)
 }
 
-test "so is each layer of a stretch or a trickle that has plenty of room" (
+test "each layer is the model's, in a stretch or a trickle that has plenty of room" (
   seed: u64,
   tiny: TinyPlan,
 ) {

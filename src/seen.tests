@@ -22,7 +22,7 @@ test "a position is new just once, and only if no older run has it" (seed: u64) 
   }
 }
 
-test "it gives no answer if the older cells or their spans don't fit" {
+test "a position isn't looked up if the older cells or their spans don't fit" {
   cells = List.filled_by(5000, i => Cell { key: u64(2 * i), members: 1 })
   run = run_of("layer", cells, cells.size)
   var older = List<read Run>()

@@ -26,7 +26,7 @@ test "a stretch stops before it outgrows its share" (seed: u64, tiny: TinyPlan) 
 }
 
 // Drawn puzzles run out of room for a window first. This has one, so its cells have to fit.
-test "so does one whose frontier grows within a window" {
+test "a stretch stops before its frontier outgrows its share, even within one window" {
   puzzle = puzzle_file.parse("pegs A B C D\ndisks 6\nlink all")
   table = MoveTable.new(puzzle, Rules.new(puzzle), Shape { cell_disks: 0, window_disks: 6 })
   start = run_of("layer", [table.layout.cell_of(table.rules.packing.pack(puzzle.start))], 1)
@@ -45,7 +45,7 @@ test "so does one whose frontier grows within a window" {
   }
 }
 
-test "one whose frontier doesn't fit leaves its bitmaps for the next" {
+test "a stretch whose frontier doesn't fit leaves its bitmaps for the next" {
   puzzle = puzzle_file.parse("pegs A B C\ndisks 3\nlink all")
   table = MoveTable.new(puzzle, Rules.new(puzzle), Shape { cell_disks: 0, window_disks: 0 })
   frontier = run_of("layer", [Cell { key: 0, members: 1 }, Cell { key: 1, members: 1 }], 2)

@@ -49,7 +49,7 @@ test "the route is the model's, under any plan" (seed: u64, tiny: TinyPlan, is_d
   expect route_to(end, puzzle, plan, is_due) == model.route(puzzle, layers, end)
 }
 
-test "so is a route through a large puzzle's first layers" (
+test "a route through a large puzzle's first layers is the model's" (
   seed: u64,
   tiny: TinyPlan,
   is_due: Bool,
@@ -62,7 +62,7 @@ test "so is a route through a large puzzle's first layers" (
     == model.route(puzzle, layers, goal)
 }
 
-test "so is one whose positions fill the word" (wide: Wide, tiny: TinyPlan) {
+test "a route whose positions fill the word is the model's" (wide: Wide, tiny: TinyPlan) {
   puzzle = wide.puzzle()
   layers = model.first_layers(puzzle, 200)
   goal = model.preferred(puzzle, layers[layers.size - 1])
@@ -71,7 +71,7 @@ test "so is one whose positions fill the word" (wide: Wide, tiny: TinyPlan) {
 }
 
 // Each cell has one position, so the blocks end inside layers.
-test "so is one whose layers take several blocks" {
+test "a route whose layers take several blocks is the model's" {
   set_time_limit(120s)
   puzzle = puzzle_file.parse(
     "pegs A B C D E\ndisks 6\nlink all\nstart B 6 3\nstart A 5 2\nstart E 4\nstart D 1"

@@ -8,7 +8,7 @@ fn drained(edit set: WindowSet, base: u64) -> List<Cell> {
   copy cells[..count]
 }
 
-test "it acts as a sorted set" (
+test "a WindowSet acts as a sorted set" (
   anywhere: u64,
   added: [(Offset, u64)],
   removed: [(Offset, u64)],
