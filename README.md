@@ -224,7 +224,7 @@ of its parts are proved. That the whole program gives the right counts is only t
 - The tests compare with a plain search (src/model.tests), with batches as small as one cell and windows of
   every small size. They take every layer of drawn puzzles with up to five moving disks, and the first layers
   and scattered positions of those with up to ten. test/plain_search.py compares the built program with another
-  plain search, on the first 5,000 positions of puzzles with up to 21 disks. test/run.sh and
+  plain search, on the first 5,000 positions of puzzles with up to 21 disks. test/known_results.sh and
   slow/nineteen_disks.sh check published results for four pegs. test/scattered.py and test/drawn_speed.py time
   puzzles with parked disks, many pegs or a dead end. Nothing about speed is proved.
 
@@ -285,7 +285,7 @@ What the process really uses is only measured.
 - Proved: a window's exits are added to a batch only if they fit, unless they're those of a single cell.
 - Measured, by test/memory.py and slow/long_memory.py: the whole process, with its tables, its buffers and what
   the allocator keeps. That last part can grow over minutes, and few runs that long have been measured.
-- Measured, by test/large_puzzles.py and test/drawn_puzzles.py: that the rule's rates are enough, when a puzzle
+- Measured, by test/large_puzzles.py and test/drawn_memory.py: that the rule's rates are enough, when a puzzle
   is refused, counted or resumed, or is given a larger puzzle's folder.
 - Measured, by test/routes.py: the whole process, while it keeps the trail and traces and prints a route.
 

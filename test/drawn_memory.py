@@ -2,7 +2,7 @@
 # Draws puzzle files that are large in any way, right or wrong, and finds the least limit under which
 # each isn't refused for its size. Each also gets the folders of the earlier ones. Every run has to
 # stay within its limit, as `census` checks.
-# Usage: drawn_puzzles.py [FIRST_SEED COUNT]
+# Usage: drawn_memory.py [FIRST_SEED COUNT]
 import os
 import random
 import shutil
