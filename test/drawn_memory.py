@@ -9,9 +9,10 @@ import shutil
 import subprocess
 import sys
 
-from measure import KILLED, census, write
+from measure import K, KILLED, M, census, write
+from puzzle_text import ring
 
-LEAST, MOST = 8 << 10, 1 << 50
+LEAST, MOST = 8 * M, 2**40 * M
 
 
 def spread(rng, low, high):
@@ -31,8 +32,7 @@ def draw_links(rng, names):
         return [f"link {names[0]} <-> {name}" for name in names[1:]]
     if kind == "drawn":
         return ["link {} -> {}".format(*rng.sample(names, 2)) for _ in range(8 * count)]
-    arrow = " <-> " if kind == "ring" else " -> "
-    return [] if kind == "none" else ["link " + arrow.join(names + names[:1])]
+    return [] if kind == "none" else [ring(names, "<->" if kind == "ring" else "->")]
 
 
 def draw_rules(rng, seed):
@@ -88,20 +88,21 @@ def is_refused(result):
 
 
 # The working folder has other files in it, so a puzzle that fits gets no further than that.
-def fits(puzzle, kilobytes, cores=4):
-    return not is_refused(census(puzzle, ".", kilobytes, cores=cores))
+def fits(puzzle, limit, cores=4):
+    return not is_refused(census(puzzle, ".", limit, cores=cores))
 
 
-def fits_from_pipe(puzzle, kilobytes):
+def fits_from_pipe(puzzle, limit):
     with subprocess.Popen(["sh", "-c", 'cat "$0" > pipe', puzzle]):
-        return fits("pipe", kilobytes)
+        return fits("pipe", limit)
 
 
+# It searches in whole kilobytes.
 def least_limit(puzzle):
     low, high = LEAST, MOST
     while low < high:
-        middle = min((low + high) // 2, 2 * low - LEAST)
-        low, high = (low, middle) if fits(puzzle, middle) else (middle + 1, high)
+        middle = min((low + high) // 2 // K * K, 2 * low - LEAST)
+        low, high = (low, middle) if fits(puzzle, middle) else (middle + K, high)
     return low
 
 
@@ -109,8 +110,8 @@ def check(puzzle, earlier_folders):
     least = least_limit(puzzle)
     assert fits(puzzle, least, cores=1) and fits_from_pipe(puzzle, least)
     if least > LEAST:
-        assert is_refused(census(puzzle, "work", least - 1, cores=1)) and not os.path.exists("work")
-        assert not fits_from_pipe(puzzle, least - 1)
+        assert is_refused(census(puzzle, "work", least - K, cores=1)) and not os.path.exists("work")
+        assert not fits_from_pipe(puzzle, least - K)
 
     # The second run resumes the first. The third has just enough for several cores.
     results = [
@@ -129,7 +130,7 @@ def check(puzzle, earlier_folders):
         assert census(write("small", "pegs A B\ndisks 1"), earlier_folders[-1], LEAST).code == 2
     for folder in ["work", "other"]:
         shutil.rmtree(folder, ignore_errors=True)
-    print(puzzle, f"{least}K", [(result.code, result.kilobytes) for result in results], flush=True)
+    print(puzzle, f"{least // K}K", [(result.code, f"{result.peak // K}K") for result in results], flush=True)
 
 
 os.mkfifo("pipe")

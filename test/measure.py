@@ -18,15 +18,19 @@ PR_SET_CHILD_SUBREAPER = 36
 assert ctypes.CDLL(None).prctl(PR_SET_CHILD_SUBREAPER, 1, 0, 0, 0) == 0
 START = 'exec 3<&0; { read -r _ <&3; exec "$@"; } > out 2> err & echo $!'
 
+# Every limit and size is in bytes, as in 8 * M.
+K = 1 << 10
+M = 1 << 20
+
 KILLED = -signal.SIGKILL
 
 # `seconds` is the processor's time, which other work on the machine changes least.
-Result = collections.namedtuple("Result", "code out err kilobytes seconds")
+Result = collections.namedtuple("Result", "code out err peak seconds")
 
 
 # It has that many cores, whatever the machine has.
-def census(puzzle, folder, kilobytes, *options, cores=4, kill_after=None):
-    command = [os.environ["PROGRAM"], puzzle, folder, "--memory", f"{kilobytes}K", *options]
+def census(puzzle, folder, limit, *options, cores=4, kill_after=None):
+    command = [os.environ["PROGRAM"], puzzle, folder, "--memory", str(limit), *options]
     with subprocess.Popen(
         ["sh", "-c", START, "sh", *command],
         stdin=subprocess.PIPE,
@@ -42,10 +46,14 @@ def census(puzzle, folder, kilobytes, *options, cores=4, kill_after=None):
             os.kill(pid, signal.SIGKILL)
         time.sleep(0.002)
 
-    peak, seconds = ending[2].ru_maxrss, ending[2].ru_utime + ending[2].ru_stime
-    assert 0 < peak <= kilobytes, f"{puzzle} in {folder} used {peak}K under a limit of {kilobytes}K"
+    peak, seconds = ending[2].ru_maxrss * K, ending[2].ru_utime + ending[2].ru_stime
+    assert 0 < peak <= limit, f"{puzzle} in {folder} used {peak // K}K under a limit of {limit // K}K"
     with open("out") as out, open("err") as err:
         return Result(os.waitstatus_to_exitcode(ending[1]), out.read(), err.read(), peak, seconds)
+
+
+def total_in(out):
+    return int(out.split("\n   total ")[1].split()[0])
 
 
 def write(name, text):

@@ -7,9 +7,8 @@ import shutil
 import subprocess
 import time
 
-from measure import KILLED, census, write
-
-M = 1024
+from measure import K, KILLED, M, census, write
+from puzzle_text import numbered, puzzle_text, ring
 
 
 # Plays a route under Hanoi's rule, from a tower on A to a tower on `end`, and returns its length.
@@ -27,8 +26,8 @@ def moves_in(out, disks, end, is_linked):
     return len(lines)
 
 
-def answer(puzzle, folder, kilobytes, *options, cores=4):
-    result = census(puzzle, folder, kilobytes, *options, cores=cores)
+def answer(puzzle, folder, limit, *options, cores=4):
+    result = census(puzzle, folder, limit, *options, cores=cores)
     assert (result.code, result.err) == (0, ""), result.err
     assert sorted(os.listdir(folder)) == ["checkpoint", "counts"]
     return result.out
@@ -52,13 +51,13 @@ def check(rules, goal, distance):
     assert whole.startswith(with_goal + "\nA shortest route")
     assert answer(puzzle, "work", 8 * M) == with_goal
     assert answer(puzzle, "work", 8 * M, "--route") == whole
-    for megabytes, cores in [(32, 4), (256, 1), (256, 3)]:
-        assert fresh_answer(puzzle, megabytes * M, "--route", cores=cores) == whole
+    for limit, cores in [(32 * M, 4), (256 * M, 1), (256 * M, 3)]:
+        assert fresh_answer(puzzle, limit, "--route", cores=cores) == whole
 
     # The kills come a little later each time, so they land in the search, the tracing and the printing.
     shutil.rmtree("work")
     for attempt in range(1, 1000):
-        limit = [8, 64, 20][attempt % 3] * M
+        limit = [8 * M, 64 * M, 20 * M][attempt % 3]
         result = census(puzzle, "work", limit, "--route", "--save-every", "5ms", kill_after=0.01 * attempt)
         assert result.code in [0, KILLED] and whole.startswith(result.out), result.err
         if result.code == 0:
@@ -80,7 +79,7 @@ with subprocess.Popen(command, stdout=subprocess.PIPE, text=True) as process:
     assert "1. disk 1: A -> B\n" in process.stdout
     time.sleep(0.5)
     with open(f"/proc/{process.pid}/status") as status:
-        assert int(re.search(r"VmHWM:\s*(\d+)", status.read())[1]) <= 8 * M
+        assert int(re.search(r"VmHWM:\s*(\d+)", status.read())[1]) * K <= 8 * M
     process.kill()
 
 # Its frontier is shared among the cores in stretches. The only shortest route is the well-known one.
@@ -88,9 +87,13 @@ hanoi = check("pegs A B C\ndisks 16\nlink all\n", "goal C all\n", 2**16 - 1)
 assert moves_in(hanoi, 16, "C", lambda a, b: a != b) == 2**16 - 1
 
 # Large puzzles need no more for a goal and a route than README.md gives for their census.
-for count, disks, is_ring, megabytes, moves in [(64, 10, False, 8, 19), (256, 3, False, 39, 5), (10_000, 1, True, 95, 5000)]:
-    names = [f"P{peg}".ljust(256 if count == 64 else 0, "x") for peg in range(count)]
-    links = " <-> ".join(names + names[:1]) if is_ring else "all"
-    text = f"pegs {' '.join(names)}\ndisks {disks}\nlink {links}\ngoal {names[count // 2]} all\n"
-    last = fresh_answer(write("puzzle", text), megabytes * M, "--route").splitlines()[-1]
-    assert last.startswith(f"{moves}. disk 1: ") and last.endswith(f" -> {names[count // 2]}")
+long_names = [name.ljust(256, "x") for name in numbered(64)]
+for names, disks, links, limit, moves in [
+    (long_names, 10, "link all", 8 * M, 19),
+    (numbered(256), 3, "link all", 39 * M, 5),
+    (numbered(10_000), 1, ring(numbered(10_000), "<->"), 95 * M, 5000),
+]:
+    goal = names[len(names) // 2]
+    text = puzzle_text(names, disks, links, f"goal {goal} all")
+    last = fresh_answer(write("puzzle", text), limit, "--route").splitlines()[-1]
+    assert last.startswith(f"{moves}. disk 1: ") and last.endswith(f" -> {goal}")
