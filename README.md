@@ -100,7 +100,7 @@ If the puzzle has a goal, the census still runs to its end. Then it says `The go
 `The goal can't be reached.`, and exits with 0 either way. The goal is that exact position, and not the same
 stacks on other pegs.
 
-With `--route`, the output ends with the moves. Three pegs, two disks and `goal C all` give this:
+With `--route`, the output ends with the moves. Three pegs, two disks, `link all` and `goal C all` give this:
 
     The goal is at distance 3.
 
@@ -159,14 +159,13 @@ That took one census from 9 s to 0.12 s.
   goal's distance is right, is only tested.
 - **A stopped census resumes to the same answer.** It is proved that a save takes its steps in a safe order. That the
   answer is the same is only tested.
-- **A damaged file is refused, and doesn't become a wrong answer.** It is proved that stored positions and moves are
-  checked as they are read. That the checks catch damage is only tested, and about one random change in four billion
-  would pass them.
+- **A damaged file is refused, and doesn't become a wrong answer.** What is read from the folder is compared with a
+  checksum on every run. That this catches damage is only tested, and about one random change in four billion would pass.
 - **It stays within your memory limit.** It is proved that the sizes that it plans add up to no more than the limit.
   What the process really uses is only measured.
-- **It leaves your files and backups alone.** It is proved to overwrite only its own three files, and it checks the
-  name of each file that it removes. It goes by names, so don't put a file with a name like `layer-7-0.census` or
-  `batch-2027.census` in its folder. That a backup is never spoiled is only tested.
+- **It leaves your files and backups alone.** It is proved to overwrite only `checkpoint`, `counts` and
+  `older-0.census` in its folder, and it checks the name of each file that it removes. It goes by names alone, so don't
+  put a file there with a name like `layer-7-0.census` or `batch-2027.census`. That a backup is never spoiled is only tested.
 
 Something that is *proved* holds for every input, and something that is *tested* held for the inputs that were tried.
 The proofs trust the Stet compiler and its library. They say nothing about speed, and they don't rule out a crash or
@@ -189,8 +188,9 @@ this check allows just the legal moves.
 
 **Resuming and damage.** It is proved that a save puts all that it needs safely on the disk before it takes the place
 of the last save, and only then clears out old files. It is also proved that a folder is only resumed for its own
-puzzle. The tests simulate kills, power cuts and disk faults in small censuses, and really kill large ones. They also
-change, cut short, remove and swap the files, and open folders that earlier versions left.
+puzzle, and that whatever is read from a layer's file or a stored route has passed its checksum. The tests simulate
+kills, power cuts and disk faults in small censuses, and really kill large ones. They also change, cut short, remove
+and swap the files, and open folders that earlier versions left.
 
 **Memory.** It is proved that a puzzle is only built, and its folder only opened, if the memory that it is reckoned to
 need fits the limit. That the reckoning follows the rule above is only tested. Few runs of more than a few minutes
