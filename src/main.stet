@@ -12,10 +12,10 @@ import ./packing { TooWide }
 import ./plan { Memory, Plan }
 import ./puzzle { Puzzle }
 import ./puzzle_file { Mistake }
+import ./runs
 import ./tally
 import ./trail
 import ./workspace
-import ./runs
 
 // It overwrites only the checkpoint, the counts and the trail, and removes only working files.
 // Any other file that it writes is one that it has just created. Each of the functions below says
